@@ -1,0 +1,23 @@
+# Notes
+
+## Open questions
+SPEC.md is a short brief. These are the choices that change the numbers, for the owner to confirm.
+- **What is uniformity?** Haralick's angular second moment, the sum of the squared shares of the
+  pair table. It isn't the square root of that, which some tools call energy.
+- **Which pixels are neighbors, and does their order count?** The caller chooses. The default is
+  the pixel to the right, in either order (Haralick's symmetric table).
+- **What happens at the border?** The window is cut off there, and nothing is padded or mirrored,
+  so the maps have the image's size.
+- **Is a masked pixel's own window measured?** Yes, from the valid pairs around it. SPEC.md only
+  marks windows that have no valid pairs.
+
+## Rules that must always hold
+1. The counts at every position equal a fresh count of that window.
+2. The contrast and uniformity in my maps are those of that fresh count, with no drift across the
+   image, and whatever the number of cores.
+3. What lies under my mask never affects a result.
+4. A window with no valid pairs is marked, and can't be mistaken for a smooth one. No other is.
+5. A pair whose count reaches zero frees its slot at once, so the table's size depends on the
+   window and not on how much of the image has gone by.
+6. Two different pairs of gray levels are never counted as one, anywhere in the sixteen-bit range.
+7. An image or options that make no sense are refused with a reason, and never measured wrongly.
