@@ -1,0 +1,72 @@
+// The pairs in one window, and the measures that come from their running sums.
+import ./keys { PairKey, key_of, levels_of, unordered_key_of }
+import ./options { Order }
+import ./table { Capacity, PairTable }
+
+pub type PairCounts { table: PairTable, order: Order, squared_differences: Int = 0 }
+
+// The measures of a window that has at least one valid pair.
+pub data Texture {
+  // The mean squared difference between a pair's levels. It's 0 where the image is flat.
+  contrast: F64,
+
+  // The sum of the squared shares of the table's cells, or angular second moment. It's 1 where the
+  // image is flat, and nears 0 where every pair is different.
+  uniformity: F64,
+
+  // How many valid pairs were measured.
+  pairs: Int,
+}
+
+// Returns the window's measures in constant time, or none if it has no valid pairs.
+pub fn PairCounts.texture(self) -> Texture? {
+  claim (result is none) == (@total() == 0)
+
+  if @table.total == 0 { return none }
+
+  // A symmetric table adds up to twice the pairs. A count of n is either two cells of n, or one of
+  // 2n if the levels are equal.
+  pairs = F64(@table.total)
+  uniformity = match @order {
+    :directed => F64(@table.squares) / (pairs * pairs)
+    :symmetric => F64(@table.squares + @table.equal_level_squares) / (2.0 * pairs * pairs)
+  }
+
+  Texture { contrast: F64(@squared_differences) / pairs, uniformity, pairs: @table.total }
+}
+
+// Returns the number of valid pairs in the window.
+pub fn PairCounts.total(self) -> Int { @table.total }
+
+// Returns how many pairs have these levels. If the order is symmetric, they may be either way
+// round.
+pub fn PairCounts.count(self, first: u16, second: u16) -> Int {
+  match @order {
+    :directed => @table.count(key_of(first, second))
+    :symmetric => @table.count(unordered_key_of(first, second))
+  }
+}
+
+// Calls visit with each pair of levels in the window and its count, in no particular order. A
+// symmetric pair is visited once, with its lower level first. This looks at the whole table.
+pub fn PairCounts.each<E>(self, visit: fn(u16, u16, Int) fails E) fails E {
+  @table.each((key, count) => {
+    (first, second) = levels_of(key)
+    visit(first, second, count)
+  })
+}
+
+internal fn PairCounts.new(capacity: Capacity, order: Order) -> PairCounts {
+  PairCounts { table: PairTable.new(capacity), order }
+}
+
+// `squared_differences` is the sum for all of the edge's pairs.
+internal fn PairCounts.add_edge(edit self, edge: [PairKey], squared_differences: Int) {
+  @table.add(edge)
+  @squared_differences += squared_differences
+}
+
+internal fn PairCounts.remove_edge(edit self, edge: [PairKey], squared_differences: Int) {
+  @table.remove(edge)
+  @squared_differences -= squared_differences
+}
