@@ -1,4 +1,31 @@
 // Measures local texture in sixteen-bit images, by counting the pairs of neighboring gray levels in
 // a sliding window.
+//
+// There's a window around every pixel, cut off where the image ends. A pair is valid if both of its
+// pixels are in the window and neither is masked.
 
 pub module
+
+import ./src/axis { Span }
+import ./src/counts as counts_module
+import ./src/image as image_module
+import ./src/options as options_module
+import ./src/snake { Plan }
+
+pub type Image = image_module.Image
+pub type ImageError = image_module.ImageError
+pub type Length = image_module.Length
+pub type Offset = options_module.Offset
+pub type Options = options_module.Options
+pub type OptionsError = options_module.OptionsError
+pub type Order = options_module.Order
+pub type PairCounts = counts_module.PairCounts
+pub type Texture = counts_module.Texture
+pub type TooManyPairs = snake.TooManyPairs
+
+// Calls visit with each pixel's x and y, and the counts of the window around it. It goes right
+// along the top row, left along the next, and so on, and stops at the first call that fails.
+pub fn scan<E>(image: Image, options: Options, visit: fn(Int, Int, PairCounts) fails E)
+    fails E | OptionsError | TooManyPairs {
+  Plan.new(image, options).snake(image, Span { start: 0, end: image.height }, visit)
+}

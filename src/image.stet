@@ -25,7 +25,8 @@ pub ImageError is Shown {
 }
 
 // The pixels go row by row from the top left. So does the mask, where true leaves a pixel out.
-pub fn Image.new(pixels: [u16], width: Int, height: Int, mask: [Bool]? = none) -> Image {
+pub fn Image.new(pixels: [u16], width: Int, height: Int, mask: [Bool]? = none) -> Image
+    fails ImageError {
   claim succeeds
     == (width >= 0
       and height >= 0

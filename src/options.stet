@@ -33,7 +33,7 @@ pub OptionsError is Shown {
   }
 }
 
-pub fn Options.check(self) {
+internal fn Options.check(self) {
   claim succeeds
     == (@offsets.size > 0 and every offset in @offsets {
       (offset.dx != 0 or offset.dy != 0)

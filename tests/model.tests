@@ -1,0 +1,101 @@
+// A slow, plain count of one window, written from the spec. It uses only the package's data types.
+import random
+import texture { Image, Offset, Options, Texture }
+
+pub data Scene { width: Int, height: Int, pixels: List<u16>, mask: List<Bool>?, options: Options }
+
+pub fn Scene.image(self) -> Image {
+  match @mask {
+    some(mask) => Image.new(@pixels, @width, @height, mask)
+    none => Image.new(@pixels, @width, @height)
+  }
+}
+
+// Returns the levels of every valid pair in the window around a pixel.
+pub fn Scene.pairs_at(self, center_x: Int, center_y: Int) -> List<(u16, u16)> {
+  left = center_x - (@options.window_width - 1) / 2
+  top = center_y - (@options.window_height - 1) / 2
+  columns = (max(left, 0), min(left + @options.window_width, @width))
+  rows = (max(top, 0), min(top + @options.window_height, @height))
+
+  var pairs = List<(u16, u16)>()
+  for y in rows.0..rows.1 {
+    for x in columns.0..columns.1 {
+      for offset in @options.offsets {
+        (other_x, other_y) = (x + offset.dx, y + offset.dy)
+        if not (columns.0 <= other_x < columns.1 and rows.0 <= other_y < rows.1) { continue }
+
+        (first, second) = (y * @width + x, other_y * @width + other_x)
+        if @mask is some(mask) and (mask[first] or mask[second]) { continue }
+        pairs.push((@pixels[first], @pixels[second]))
+      }
+    }
+  }
+
+  pairs
+}
+
+// Builds the textbook's table, and measures that.
+pub fn Scene.texture_at(self, x: Int, y: Int) -> Texture? {
+  pairs = @pairs_at(x, y)
+  if pairs.is_empty() { return none }
+
+  var cells = Map<(u16, u16), Int>()
+  for (first, second) in pairs {
+    cells.increment((first, second))
+    if @options.order is :symmetric { cells.increment((second, first)) }
+  }
+
+  var total = 0, differences = 0, squares = 0
+  for (first, second), count in cells {
+    total += count
+    differences += count * (Int(first) - second).pow(2)
+    squares += count * count
+  }
+
+  Texture {
+    contrast: F64(differences) / F64(total),
+    uniformity: F64(squares) / F64(total * total),
+    pairs: pairs.size,
+  }
+}
+
+// Makes a scene of up to the given size. Its window may be larger than its image.
+pub fn random_scene(seed: u32, max_width: Int, max_height: Int) -> Scene {
+  var rng = random.new(seed)
+  width = 1 + rng.below(max_width)
+  height = 1 + rng.below(max_height)
+
+  // With a few levels pairs repeat, and with many they collide in the table.
+  var levels: List<u16> = [0, 65_535, 1, 32_768]
+  for _ in 0..200 { levels.push(u16(rng.below(65_536))) }
+  level_count = [1, 2, 4, 8, levels.size][rng.below(5)]
+  masked_share = [0.0, 0.05, 0.3, 0.8][rng.below(4)]
+
+  var pixels = List<u16>(), mask = List<Bool>()
+  for _ in 0..width * height {
+    pixels.push(levels[rng.below(level_count)])
+    mask.push(rng.chance(masked_share))
+  }
+
+  options = random_options(edit rng)
+  Scene { width, height, pixels, mask: if rng.chance(0.75) { mask } else { none }, options }
+}
+
+fn random_options(edit rng: random.Rng) -> Options {
+  window_width = 1 + rng.below(9)
+  window_height = if window_width == 1 { 2 + rng.below(8) } else { 1 + rng.below(9) }
+  offset_count = 1 + rng.below(3)
+
+  var offsets = List<Offset>()
+  while offsets.size < offset_count {
+    reach = [1, 8][rng.below(2)]
+    dx = rng.below(2 * reach + 1) - reach
+    dy = rng.below(2 * reach + 1) - reach
+    fits = dx.abs() < window_width and dy.abs() < window_height
+    if fits and (dx, dy) != (0, 0) { offsets.push(Offset { dx, dy }) }
+  }
+
+  order: texture.Order = if rng.chance(0.5) { :symmetric } else { :directed }
+  Options { window_width, window_height, offsets, order }
+}
