@@ -9,12 +9,14 @@ pub module
 import ./src/axis { Span }
 import ./src/counts as counts_module
 import ./src/image as image_module
+import ./src/maps
 import ./src/options as options_module
 import ./src/snake { Plan }
 
 pub type Image = image_module.Image
 pub type ImageError = image_module.ImageError
 pub type Length = image_module.Length
+pub type Maps = maps.Maps
 pub type Offset = options_module.Offset
 pub type Options = options_module.Options
 pub type OptionsError = options_module.OptionsError
@@ -22,6 +24,12 @@ pub type Order = options_module.Order
 pub type PairCounts = counts_module.PairCounts
 pub type Texture = counts_module.Texture
 pub type TooManyPairs = snake.TooManyPairs
+
+// Returns maps of the contrast and the uniformity around each pixel. A large image uses all cores.
+pub fn measure(image: Image, options: Options = Options {}) -> Maps
+    fails OptionsError | TooManyPairs {
+  maps.measure(image, Plan.new(image, options))
+}
 
 // Calls visit with each pixel's x and y, and the counts of the window around it. It goes right
 // along the top row, left along the next, and so on, and stops at the first call that fails.
