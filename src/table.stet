@@ -2,6 +2,7 @@
 //
 // A slot is free just when its count is zero. There are no tombstones: when a count reaches zero,
 // the pairs that had probed past its slot move back. So the table never needs to be rebuilt.
+import hint
 import ./keys { PairKey, has_equal_levels }
 
 // Up to here a count fits in 32 bits, and a window's sums of squares fit in an Int.
@@ -12,7 +13,7 @@ pub type Capacity = Int where 0 <= it <= max_pairs
 // A collision costs a mispredicted branch, which takes longer than the rest of an update. So a
 // table is kept almost empty, for as long as that doesn't push it out of the processor's caches.
 const sparse_slots_per_pair = 32
-const max_sparse_slots = 1 << 18
+const max_sparse_slots = 1 << 19
 const dense_slots_per_pair = 2
 
 // A free slot's key means nothing.
@@ -88,8 +89,10 @@ pub fn PairTable.remove(edit self, pairs: [PairKey]) {
     count = slots[at].count - 1
     slots[at] = Slot { key, count }
 
-    // The first test is hard to predict, so the two share one branch, which is seldom taken.
-    if (count == 0) & (slots[next_slot(slots, at)].count != 0) { close_gap(edit slots, shift, at) }
+    if leaves_gap(count, slots[next_slot(slots, at)].count) {
+      hint.cold_path()
+      close_gap(edit slots, shift, at)
+    }
 
     step = square_step(count)
     squares -= step
@@ -118,8 +121,27 @@ fn square_step(count: u32) -> Int {
 // Returns the slot that has the key, or else the free one where it belongs.
 inline fn find_slot(slots: [Slot], shift: Shift, key: PairKey) -> Int {
   var at = home_slot(shift, key)
-  while (slots[at].key != key) & (slots[at].count != 0) { at = next_slot(slots, at) }
+  if is_taken_by_another(slots[at], key) {
+    hint.cold_path()
+    while is_taken_by_another(slots[at], key) { at = next_slot(slots, at) }
+  }
+
   at
+}
+
+// Either half of this test is hard to predict, but both are seldom true. Arithmetic makes them one
+// branch, in fewer instructions than `&` of two comparisons takes.
+fn is_taken_by_another(slot: Slot, key: PairKey) -> Bool {
+  claim result == (slot.count != 0 and slot.key != key)
+
+  u64(slot.key ^ key) * u64(slot.count) != 0
+}
+
+// Whether a slot has been freed just before one that's in use. This is one branch too.
+fn leaves_gap(count: u32, next_count: u32) -> Bool {
+  claim result == (count == 0 and next_count != 0)
+
+  ((Int(count) - 1) & -Int(next_count)) < 0
 }
 
 // Fills a slot that was just freed, if a later pair could otherwise no longer be found, and does

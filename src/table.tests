@@ -83,7 +83,7 @@ test "a full table has room for any turnover of new pairs" {
 test index_bits {
   0         => 1
   42        => 11
-  100_000   => 18
+  100_000   => 19
   1_000_000 => 21
   max_pairs => 31
 }
