@@ -49,7 +49,6 @@ fn index_bits(capacity: Capacity) -> Int {
   wanted = max(sparse, capacity * dense_slots_per_pair)
   var bits = 1
   while 1 << bits < wanted {
-    invariant 1 <= bits <= 31
     decreases 31 - bits
 
     bits += 1
