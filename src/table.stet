@@ -2,7 +2,6 @@
 //
 // A slot is free just when its count is zero. There are no tombstones: when a count reaches zero,
 // the pairs that had probed past its slot move back. So the table never needs to be rebuilt.
-import hint
 import ./keys { PairKey, has_equal_levels }
 
 // Up to here a count fits in 32 bits, and a window's sums of squares fit in an Int.
@@ -88,10 +87,7 @@ pub fn PairTable.remove(edit self, pairs: [PairKey]) {
     count = slots[at].count - 1
     slots[at] = Slot { key, count }
 
-    if leaves_gap(count, slots[next_slot(slots, at)].count) {
-      hint.cold_path()
-      close_gap(edit slots, shift, at)
-    }
+    if leaves_gap(count, slots[next_slot(slots, at)].count) { close_gap(edit slots, shift, at) }
 
     step = square_step(count)
     squares -= step
@@ -120,11 +116,7 @@ fn square_step(count: u32) -> Int {
 // Returns the slot that has the key, or else the free one where it belongs.
 inline fn find_slot(slots: [Slot], shift: Shift, key: PairKey) -> Int {
   var at = home_slot(shift, key)
-  if is_taken_by_another(slots[at], key) {
-    hint.cold_path()
-    while is_taken_by_another(slots[at], key) { at = next_slot(slots, at) }
-  }
-
+  while is_taken_by_another(slots[at], key) { at = next_slot(slots, at) }
   at
 }
 
