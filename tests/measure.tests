@@ -67,3 +67,11 @@ test "bad options are refused" {
     window_width: 1,
   }) fails :offset_outside_window(Offset { dx: 1, dy: 0 })
 }
+
+test "a refusal says what's wrong" {
+  expect "{texture.ImageError.wrong_mask_size}" == "the mask doesn't have one entry for each pixel"
+  expect "{texture.TooManyPairs {}}" == "a window would hold more than 1,073,741,824 pairs"
+
+  too_long = texture.OptionsError.offset_outside_window(Offset { dx: -7, dy: 2 })
+  expect "{too_long}" == "no pair with the offset (-7, 2) fits in the window"
+}
