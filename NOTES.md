@@ -21,3 +21,14 @@ SPEC.md is a short brief. These are the choices that change the numbers, for the
    window and not on how much of the image has gone by.
 6. Two different pairs of gray levels are never counted as one, anywhere in the sixteen-bit range.
 7. An image or options that make no sense are refused with a reason, and never measured wrongly.
+
+## Other rules
+- An image with no pixels gives empty maps, and a scan of it visits nothing.
+- A window may be larger than the image. An offset that's longer than the image has no pairs, and
+  isn't an error.
+- An offset that's listed twice is counted twice.
+- The limit of 2^30 pairs counts only the part of a window that's inside the image, and ignores the
+  mask.
+- A symmetric pair counts once in `pairs`, `total`, `count` and `each`, though the measures treat it
+  as being in the table in both orders.
+- `maps.at` panics for a position outside the image, since none means that a window has no pairs.

@@ -1,3 +1,91 @@
 # texture
-Measures local texture in sixteen-bit images, by counting the pairs of neighboring gray levels in a
-sliding window. SPEC.md has the brief, and NOTES.md has the rules.
+Measures local texture in sixteen-bit images. A window snakes across the image, and a small hash
+table counts the pairs of neighboring gray levels inside it. You get maps of contrast and
+uniformity, with a value for every pixel.
+
+Add it to a project with `stet add PATH/TO/THIS/FOLDER imaging/texture`, and then:
+
+```stet
+import imaging/texture { Image, Options }
+
+fn main() {
+  pixels: List<u16> = [0, 0, 1, 1, 0, 0, 1, 1, 0, 2, 2, 2, 2, 2, 3, 3]  // Row by row.
+  mask = pixels.map(level => level == 3)  // True leaves a pixel out. The mask is optional.
+  image = Image.new(pixels, 4, 4, mask)
+  options = Options { window_width: 3, window_height: 3 }
+
+  maps = texture.measure(image, options)
+  match maps.at(1, 1) {  // This prints "6 pairs, contrast 1".
+    some(here) => Console.print("{here.pairs} pairs, contrast {here.contrast}")
+    none => Console.print("no valid pairs")
+  }
+
+  // For a measure of your own, look at the counts themselves.
+  texture.scan(image, options, (x, y, counts) => {
+    Console.print("({x}, {y}) has 0 beside 1 {counts.count(0, 1)} times in {counts.total()}")
+  })
+}
+```
+
+demo/main.stet compares the grain of three patches and draws their maps. Build and run it with
+`stet build demo/main.stet -o tmp/demo && tmp/demo`.
+
+## What it measures
+A pair is valid if both of its pixels are in the window and neither is masked. The window is cut off
+where the image ends. If p(i, j) is the share of the valid pairs that have the levels i and j:
+
+| Map | Value |
+|-|-|
+| `contrast` | The sum of (i - j)² p(i, j), in squared gray levels |
+| `uniformity` | The sum of p(i, j)², or angular second moment |
+| `pairs` | The number of valid pairs |
+
+A window with no valid pairs has 0 in `pairs` and NaN in the other maps, and `maps.at` returns none
+for it. Uniformity is higher where there are few pairs, as beside a mask or a border, so compare
+windows that have about as many.
+
+| Option | Default | Meaning |
+|-|-|-|
+| `window_width`, `window_height` | 7 | Centered on the pixel. An even size has its extra column on the right, or its extra row below. |
+| `offsets` | `[Offset { dx: 1, dy: 0 }]` | Where a pixel's neighbors are, to the right and down. Several offsets are counted together. |
+| `order` | `:symmetric` | p has each pair in both orders, as Haralick's table does. With `:directed` it has only the order that the offset gives. |
+
+`Image.new` fails with an `ImageError` if the sizes disagree. `measure` and `scan` fail with an
+`OptionsError` if there's no offset, or one is (0, 0) or doesn't fit in the window, and with
+`TooManyPairs` if a window would hold more than 2^30 pairs.
+
+## Speed
+A move costs one edge of the window, so time grows with the window's height and the number of
+offsets. `measure` uses all cores, and `scan` uses one. The maps take 20 bytes for each pixel. Each
+core also keeps the table, and about 4 × (window height + 24) bytes for each column and offset.
+
+These times are from bench/main.stet on a shared machine, for a 4096 by 4096 image of heavy noise:
+
+| Window | One core | Four cores |
+|-|-:|-:|
+| 3 by 3 | 0.5 s | 0.15 s |
+| 7 by 7 | 0.9 s | 0.25 s |
+| 15 by 15 | 1.8 s | 0.45 s |
+| 31 by 31 | 4 s | 1 s |
+| 101 by 101 | 18 s | 4.7 s |
+
+## What's proved and what's tested
+Proved, for every call that returns:
+- Two different pairs of levels never get the same key, apart from the two orders of a symmetric
+  pair, and a key gives its levels back.
+- Along each axis, the positions worked out for a window are just those of the pairs with both
+  pixels in the window and the image. The edges worked out for a move are just what it loses and
+  gains. Reading the pixels at those positions is only tested.
+- An image is accepted just when its sizes agree, and the check of the options passes just when
+  there are offsets and each is nonzero and fits in the window.
+
+Only tested:
+- The counts, contrast and uniformity at every position equal a fresh count (tests/model.tests), on
+  generated images, masks and options. They also match the example in Haralick's paper.
+- What's under the mask changes nothing, and just the windows with no valid pairs are marked.
+- A count of zero frees its slot at once, and the other pairs can still be found, in a table that's
+  crowded to force collisions. That a search of the table ends isn't proved.
+- On a 12-megapixel image, the maps from all cores equal a single scan's, and a fresh count at about
+  28,000 positions (test/large.stet).
+
+Indexes and sums that aren't proved safe are checked at run time, so a bug there would panic.
