@@ -1,27 +1,90 @@
-// Times the maps of a 4096 by 4096 scan. The amount of noise sets how many different pairs a window
-// has, from one to nearly all of them.
+// Times the maps of a batch of made-up 4096 by 4096 scans, each with three windows and two sets of
+// neighbors. Each line ends with a digest of its maps, so that two builds can be compared.
 import random
-import texture { Image, Options }
+import texture { Image, Maps, Offset, Options }
 
 const side = 4096
 
-fn noisy_pixels(levels: Int) -> List<u16> {
-  var rng = random.new(1), pixels = List<u16>()
-  for _ in 0..side * side { pixels.push(u16(20_000 + rng.below(levels))) }
-  pixels
+// `grain` is the noise's standard deviation, and `shading` is how far the brightness drifts either
+// way across the object. Both are in gray levels.
+data Specimen { grain: F64, shading: F64 }
+
+const batch: List<Specimen> = [
+  Specimen { grain: 2.0, shading: 300.0 },
+  Specimen { grain: 4.0, shading: 4000.0 },
+  Specimen { grain: 100.0, shading: 300.0 },
+  Specimen { grain: 300.0, shading: 4000.0 },
+]
+
+const right: List<Offset> = [Offset { dx: 1, dy: 0 }]
+
+const four_neighbors: List<Offset> = [
+  Offset { dx: 1, dy: 0 },
+  Offset { dx: 1, dy: 1 },
+  Offset { dx: 0, dy: 1 },
+  Offset { dx: -1, dy: 1 },
+]
+
+fn scan_pixels(specimen: Specimen, edit rng: random.Rng) -> List<u16> {
+  waves = List.filled_by(side, at => (5.0 * F64(at) / F64(side)).sin())
+  List.filled_by(side * side, at => {
+    shade = specimen.shading * (waves[at % side] + waves[at / side]) / 2.0
+    u16((30_000.0 + shade + specimen.grain * rng.normal()).to_int_clamped(0, 65_535))
+  })
+}
+
+// Masks the surround of an object with rounded corners, and some specks of dust. That's about a
+// tenth of the pixels.
+fn scan_mask(edit rng: random.Rng) -> List<Bool> {
+  var mask = List.filled_by(side * side, at => {
+    (at % side - side / 2).pow(4) + (at / side - side / 2).pow(4) > 2030.pow(4)
+  })
+
+  for _ in 0..3000 {
+    (x, y, radius) = (rng.between(8, side - 9), rng.between(8, side - 9), rng.between(1, 8))
+    for dy in -radius..=radius {
+      for dx in -radius..=radius {
+        if dx * dx + dy * dy <= radius * radius { mask[(y + dy) * side + x + dx] = true }
+      }
+    }
+  }
+
+  mask
+}
+
+fn digest(maps: Maps) -> u64 {
+  var sum: u64 = 0
+  for at, pairs in maps.pairs {
+    sum = sum *% 31 +% maps.contrast[at].bits() +% 3 *% maps.uniformity[at].bits() +% u64(pairs)
+  }
+
+  sum
+}
+
+// Returns the time that the scan's six sets of maps took.
+fn time_scan(specimen: Specimen) -> Duration {
+  var rng = random.new(1), total = 0s
+  pixels = scan_pixels(specimen, edit rng)
+  mask = scan_mask(edit rng)
+  image = Image.new(pixels, side, side, mask)
+  for offsets in [right, four_neighbors] {
+    for window in [7, 15, 31] {
+      start = Clock.monotonic()
+      maps =
+        texture.measure(image, Options { window_width: window, window_height: window, offsets })
+      elapsed = Clock.monotonic() - start
+
+      total += elapsed
+      label = "grain {specimen.grain}, offsets {offsets.size}, window {window}"
+      Console.print("{label}: {elapsed.ms()} ms, {digest(maps).hex(16)}")
+    }
+  }
+
+  total
 }
 
 fn main() {
-  for levels in [1, 12, 4000] {
-    pixels = noisy_pixels(levels)
-    image = Image.new(pixels, side, side)
-    for window in [3, 7, 15, 31, 101] {
-      start = Clock.monotonic()
-      maps = texture.measure(image, Options { window_width: window, window_height: window })
-      elapsed = Clock.monotonic() - start
-
-      middle = maps.at(side / 2, side / 2) else panic("an unmasked window has pairs")
-      Console.print("{levels} levels, window {window}: {elapsed.ms()} ms, {middle.uniformity}")
-    }
-  }
+  var total = 0s
+  for specimen in batch { total += time_scan(specimen) }
+  Console.print("the batch: {total.ms()} ms")
 }
