@@ -1,0 +1,52 @@
+// A window that's small enough to be counted in the 16-bit lanes of a vector.
+import ./image { Image, Length }
+import ./options { Offset, Options, Order }
+
+// A symmetric pair of equal levels is counted twice, and that count still has to fit in a lane.
+pub const max_window_pairs = 32_767
+
+// The window isn't cut off at the border here, since a patch masks whatever lies beyond that.
+pub type Window {
+  // How far it reaches from its center, to the left and up.
+  pub readonly left: Size,
+  pub readonly top: Size,
+  pub readonly width: Size,
+  pub readonly height: Size,
+  pub readonly blocks: List<Block>,
+  pub readonly order: Order,
+
+  // How many pairs it holds if none is masked.
+  pub readonly capacity: Int where 1 <= it <= max_window_pairs,
+}
+
+// A window's pairs at one offset, which form a rectangle. As on an axis, a pair's position is its
+// left column and its upper row.
+pub data Block { offset: Offset, width: Size, height: Size }
+
+// Returns none if the window has too many pairs, or can't have any. The options have to be valid.
+pub fn Window.of(image: Image, options: Options) -> Window? {
+  if image.pixels.is_empty() { return none }
+
+  (left, width) = fit(options.window_width, image.width)
+  (top, height) = fit(options.window_height, image.height)
+  var blocks = List<Block>(), capacity = 0
+  for offset in options.offsets {
+    if offset.dx.abs() >= image.width or offset.dy.abs() >= image.height { continue }
+
+    block = Block { offset, width: width - offset.dx.abs(), height: height - offset.dy.abs() }
+    capacity += block.width * block.height
+    if capacity > max_window_pairs { return none }
+    blocks.push(block)
+  }
+
+  if capacity == 0 { return none }
+  Window { left, top, width, height, blocks, order: options.order, capacity }
+}
+
+// Returns how far a window reaches before its center, and its length, without the part that's
+// outside the image wherever the center is.
+fn fit(window_length: Int, image_length: Length) -> (Size, Size) {
+  before = min((window_length - 1) / 2, image_length - 1)
+  after = min(window_length / 2, image_length - 1)
+  (before, before + 1 + after)
+}
