@@ -2,7 +2,7 @@
 // measured. Whatever is outside the image is masked, so the loops that read it have no borders.
 import ./axis { Span }
 import ./image { Image }
-import ./options { Offset }
+import ./options { Offset, Order }
 import ./window { Window }
 
 // The widest vector that reads a patch, in pixels.
@@ -62,4 +62,15 @@ pub inline fn Patch.pairs<n>(self, offset: Offset, x: Int, y: Int) -> Pairs<n> {
   for k in 0..n { pairs.seconds[k] = seconds[k] }
   for k in 0..n { pairs.is_masked[k] = first_masks[k] | second_masks[k] }
   pairs
+}
+
+// Puts the lower level of a symmetric pair first.
+pub inline fn Pairs.in_order(self, order: Order) -> Pairs<n> {
+  var sorted = self
+  if order is :symmetric {
+    for k in 0..n { sorted.firsts[k] = min(@firsts[k], @seconds[k]) }
+    for k in 0..n { sorted.seconds[k] = max(@firsts[k], @seconds[k]) }
+  }
+
+  sorted
 }

@@ -1,0 +1,59 @@
+import random
+import texture { Offset, Options }
+import ../tests/model { Scene, random_scene }
+import ../tests/samples { Sample, sample_of }
+
+fn expect_fresh_matches(sample: Sample, is_upward: Bool) {
+  row_size = sample.patch.columns.round_up(lanes)
+  var table = ChainedTable.new(sample.window)
+  var out = List.filled(row_size * sample.patch.rows, i32(-1))
+  for x in 0..row_size by lanes {
+    strip = Strip.new(sample.patch, sample.window, x, is_upward)
+    table.slide(sample.patch, strip, edit out, row_size)
+  }
+
+  for row in 0..sample.patch.rows {
+    for x in 0..sample.patch.columns { expect out[row * row_size + x] == sample.matches_at(x, row) }
+  }
+}
+
+test "a strip's matches are a fresh count's" (seed: u32, is_upward: Bool) {
+  expect_fresh_matches(sample_of(random_scene(seed, 40, 12), seed) else return, is_upward)
+}
+
+test "pairs with the same hash are told apart, even as the ids run out" {
+  var rng = random.new(1), keys = List<u32>(), pixels = List<u16>()
+  for key in 0..400_000 {
+    if hash_of(u32(key)) == 0 { keys.push(u32(key)) }
+  }
+
+  for _ in 0..3500 {
+    key = keys[rng.below(keys.size)]
+    pixels.extend([u16(key >> 16), u16.wrap(key)])
+  }
+
+  mask = pixels.map(_ => rng.chance(0.1))
+  offsets: List<Offset> = [Offset { dx: 1, dy: 0 }, Offset { dx: 0, dy: 2 }]
+  options = Options { window_width: 3, window_height: 8, offsets, order: :directed }
+  sample = sample_of(Scene { width: 2, height: 3500, pixels, mask, options }, 1) else panic("fits")
+  expect keys.size > 4 and sample.patch.rows * stride_of(sample.window) > 2 * id_count
+  expect_fresh_matches(sample, false)
+}
+
+test "a slot is free as soon as its counts reach zero" (seed: u32) {
+  Sample { patch, window, .. } = sample_of(random_scene(seed, 12, 12), seed) else return
+  var table = ChainedTable.new(window), matches = [i32(0); lanes]
+  strip = Strip.new(patch, window, 0, false)
+  for step in 0..strip.steps() {
+    table.move(patch, strip, step, edit matches)
+
+    slots = table.slots
+    free = Set.of(slots.free[..slots.free_size])
+    expect free.size == slots.free_size
+    for slot in 1..=min(slots.free.size, 150) {
+      expect free.has(u16(slot)) == slots.counts.chunk(slot, lanes).all(count => count == 0)
+    }
+  }
+
+  expect table.slots.free_size == table.slots.free.size and matches == [0; lanes]
+}
