@@ -28,7 +28,7 @@ pub type TooManyPairs = snake.TooManyPairs
 // Returns maps of the contrast and the uniformity around each pixel. A large image uses all cores.
 pub fn measure(image: Image, options: Options = Options {}) -> Maps
     fails OptionsError | TooManyPairs {
-  maps.measure(image, Plan.new(image, options))
+  maps.measure(image, options)
 }
 
 // Calls visit with each pixel's x and y, and the counts of the window around it. It goes right

@@ -3,12 +3,17 @@ import parallel
 import ./axis { Span }
 import ./counts { Texture }
 import ./image { Image, Length }
+import ./options { Options }
 import ./snake { Plan }
+import ./strips
+import ./window { Window }
 
 // Each band has its own table, and starts by counting a whole window. These keep that cost small,
 // and leave enough bands to share among the cores.
 const max_bands = 64
 const min_band_pixels = 1 << 15
+
+type Method = strips(Window) | one_window(Plan)
 
 // Each map has an item for every pixel, row by row, which describes the window around that pixel.
 // A window with no valid pairs has 0 in `pairs`, and NaN in the other two maps.
@@ -29,13 +34,18 @@ pub fn Maps.at(self, x: Int, y: Int) -> Texture? {
   Texture { contrast: @contrast[at], uniformity: @uniformity[at], pairs: @pairs[at] }
 }
 
-pub fn measure(image: Image, plan: Plan) -> Maps {
+pub fn measure(image: Image, options: Options) -> Maps {
+  plan = Plan.new(image, options)
   band_rows = max(image.height.ceil_div(max_bands), min_band_pixels.ceil_div(max(image.width, 1)))
-  measure_in_bands(image, plan, band_rows)
+  if Window.of(image, options) is some(window) and strips.suits(image, window) {
+    return measure_in_bands(image, :strips(window), max(band_rows, 256))
+  }
+
+  measure_in_bands(image, :one_window(plan), band_rows)
 }
 
 // The sums are exact integers, so the maps don't depend on where the bands begin.
-fn measure_in_bands(image: Image, plan: Plan, band_rows: Int) -> Maps {
+fn measure_in_bands(image: Image, method: Method, band_rows: Int) -> Maps {
   require band_rows > 0
 
   size = image.pixels.size
@@ -48,14 +58,24 @@ fn measure_in_bands(image: Image, plan: Plan, band_rows: Int) -> Maps {
     edit band_uniformity = uniformity.chunk_up_to(band, band_size)
     edit band_pairs = pairs.chunk_up_to(band, band_size)
     rows = Span { start: band * band_rows, end: min((band + 1) * band_rows, image.height) }
-    plan.snake(image, rows, (x, y, counts) => {
-      at = (y - rows.start) * image.width + x
-      texture = counts.texture()
-        else Texture { contrast: F64.nan(), uniformity: F64.nan(), pairs: 0 }
-      band_contrast[at] = texture.contrast
-      band_uniformity[at] = texture.uniformity
-      band_pairs[at] = u32(texture.pairs)
-    })
+    match method {
+      :strips(window) => strips.measure_band(
+        image,
+        window,
+        rows,
+        edit band_contrast,
+        edit band_uniformity,
+        edit band_pairs,
+      )
+      :one_window(plan) => plan.snake(image, rows, (x, y, counts) => {
+        at = (y - rows.start) * image.width + x
+        texture = counts.texture()
+          else Texture { contrast: F64.nan(), uniformity: F64.nan(), pairs: 0 }
+        band_contrast[at] = texture.contrast
+        band_uniformity[at] = texture.uniformity
+        band_pairs[at] = u32(texture.pairs)
+      })
+    }
   })
 
   Maps { width: image.width, height: image.height, contrast, uniformity, pairs }

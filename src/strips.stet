@@ -1,0 +1,67 @@
+// Measures a band of the image a patch at a time. The windows snake through each patch in strips,
+// down one and up the next.
+import ./axis { Span }
+import ./chained { ChainedTable }
+import ./image { Image }
+import ./patch { Patch }
+import ./strip { Strip }
+import ./sums { RowSums }
+import ./window { Window }
+
+// A larger patch overlaps its neighbors less, but no longer stays in a core's own cache.
+const patch_columns = 256
+const patch_rows = 256
+
+// What it takes to set up the tables, and to move a strip or a window by one row for one offset,
+// measured in updates of a table.
+const setup_cost = 10_000
+const strip_move_cost = 30
+const window_move_cost = 4
+
+// Whether strips can measure an image, and should be quicker than one window at a time. They aren't
+// if it's tiny or very narrow, or if the window is much wider than it's tall.
+pub fn suits(image: Image, window: Window) -> Bool {
+  if not chained.fits(window) { return false }
+
+  strip_moves = image.width.ceil_div(chained.lanes) * (image.height + window.height)
+  strip_cost = window.blocks.sum(block => block.width + chained.lanes + strip_move_cost)
+  window_cost = window.blocks.sum(block => 2 * block.height + window_move_cost)
+  setup_cost + strip_moves * strip_cost < image.pixels.size * window_cost
+}
+
+// The three slices are the maps' items for the given rows.
+pub fn measure_band(
+  image: Image,
+  window: Window,
+  band: Span,
+  edit contrast: [F64],
+  edit uniformity: [F64],
+  edit pairs: [u32],
+) {
+  var patch = Patch.new(), sums = RowSums.new(), table = ChainedTable.new(window)
+  row_size = min(image.width.round_up(chained.lanes), patch_columns)
+  var matches = List.filled(row_size * min(band.end - band.start, patch_rows), i32(0))
+  for top in band.start..band.end by patch_rows {
+    for left in 0..image.width by patch_columns {
+      columns = Span { start: left, end: min(left + patch_columns, image.width) }
+      patch.load(image, window, columns, Span { start: top, end: min(top + patch_rows, band.end) })
+      for x in 0..patch.columns by chained.lanes {
+        strip = Strip.new(patch, window, x, x / chained.lanes % 2 == 1)
+        table.slide(patch, strip, edit matches, row_size)
+      }
+
+      for row in 0..patch.rows {
+        start = (top + row - band.start) * image.width + left
+        end = start + patch.columns
+        sums.move_to(patch, window, row)
+        sums.measure(
+          window,
+          matches[row * row_size..row * row_size + patch.columns],
+          edit contrast[start..end],
+          edit uniformity[start..end],
+          edit pairs[start..end],
+        )
+      }
+    }
+  }
+}
