@@ -1,4 +1,4 @@
-import ../tests/model { Scene, random_scene }
+import ../tests/model { Scene, grainy_scene, random_scene }
 
 fn expect_fresh_maps(scene: Scene, method: Method, band_rows: Int) {
   maps = measure_in_bands(scene.image(), method, band_rows)
@@ -12,8 +12,8 @@ test "the maps are those of a fresh count, wherever the bands begin" (seed: u32,
   expect_fresh_maps(scene, :one_window(Plan.new(scene.image(), scene.options)), 1 + Int(cut) % 7)
 }
 
-test "so are the maps that strips make" (seed: u32, cut: u8) {
-  scene = random_scene(seed, 70, 10)
+test "so are the maps that strips make" (seed: u32, cut: u8, is_grainy: Bool) {
+  scene = if is_grainy { grainy_scene(seed, 70, 10) } else { random_scene(seed, 70, 10) }
   window = Window.of(scene.image(), scene.options) else return
   expect_fresh_maps(scene, :strips(window), 1 + Int(cut) % 11)
 }

@@ -84,6 +84,7 @@ pub fn Edge.new<n>(window: Window) -> Edge<n> {
     }
   }
 
+  increments.grow_to(65_536 + n, 0)
   Edge { runs, size, increments }
 }
 

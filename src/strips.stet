@@ -2,6 +2,7 @@
 // down one and up the next.
 import ./axis { Span }
 import ./chained { ChainedTable }
+import ./direct { DirectTable, perfect_hash }
 import ./image { Image }
 import ./patch { Patch }
 import ./strip { Strip }
@@ -39,6 +40,7 @@ pub fn measure_band(
   edit pairs: [u32],
 ) {
   var patch = Patch.new(), sums = RowSums.new(), table = ChainedTable.new(window)
+  var fine = DirectTable.new(window)
   row_size = min(image.width.round_up(chained.lanes), patch_columns)
   var matches = List.filled(row_size * min(band.end - band.start, patch_rows), i32(0))
   for top in band.start..band.end by patch_rows {
@@ -46,6 +48,19 @@ pub fn measure_band(
       columns = Span { start: left, end: min(left + patch_columns, image.width) }
       patch.load(image, window, columns, Span { start: top, end: min(top + patch_rows, band.end) })
       for x in 0..patch.columns by chained.lanes {
+        if perfect_hash(patch, window, x) is some(left_hash)
+            and perfect_hash(patch, window, x + 16) is some(right_hash) {
+          fine.slide(patch, Strip.new(patch, window, x, false), left_hash, edit matches, row_size)
+          fine.slide(
+            patch,
+            Strip.new(patch, window, x + 16, true),
+            right_hash,
+            edit matches,
+            row_size,
+          )
+          continue
+        }
+
         strip = Strip.new(patch, window, x, x / chained.lanes % 2 == 1)
         table.slide(patch, strip, edit matches, row_size)
       }

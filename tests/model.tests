@@ -82,6 +82,22 @@ pub fn random_scene(seed: u32, max_width: Int, max_height: Int) -> Scene {
   Scene { width, height, pixels, mask: if rng.chance(0.75) { mask } else { none }, options }
 }
 
+// Makes a scene whose levels are grain on a slope. They wrap around at the ends of their range.
+pub fn grainy_scene(seed: u32, max_width: Int, max_height: Int) -> Scene {
+  var rng = random.new(i128(seed) + 1)
+  scene = random_scene(seed, max_width, max_height)
+  base = [0, 65_500, rng.below(65_536)][rng.below(3)]
+  grain = [1, 2, 4, 16, 100][rng.below(5)]
+  (across, down) = (rng.between(-3, 3), rng.between(-8, 8))
+  pixels = List.filled_by(scene.pixels.size, at => {
+    u16.wrap(
+      base + (across * (at % scene.width) + down * (at / scene.width)) / 2 + rng.below(grain)
+    )
+  })
+
+  Scene { ..scene, pixels }
+}
+
 fn random_options(edit rng: random.Rng) -> Options {
   window_width = 1 + rng.below(9)
   window_height = if window_width == 1 { 2 + rng.below(8) } else { 1 + rng.below(9) }
