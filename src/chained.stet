@@ -168,7 +168,8 @@ inline fn ChainedTable.read_run(edit self, patch: Patch, strip: Strip, run: Run,
 
   leaves = u16(step + run.block.height)
   for at in 0..run.size by lanes {
-    pairs = patch.pairs<lanes>(run.block.offset, strip.x + at, row).in_order(@order)
+    pairs =
+      patch.grid(run.block.offset).pairs<lanes>(row * patch.stride + strip.x + at).in_order(@order)
     first_increment = run.first_increment + u16(2 * lanes * at)
     edit keys = @nodes.keys[start + at..start + at + lanes]
     edit increments = @nodes.increments[start + at..start + at + lanes]

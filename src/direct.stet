@@ -44,10 +44,11 @@ inline fn extremes_of(patch: Patch, window: Window, x: Int, top: Int) -> Extreme
   var lowest = [u16(65_535); 32], highest = [u16(0); 32], widest = [u16(0); 32]
   for block in window.blocks {
     size = block.width + lanes - 1
+    grid = patch.grid(block.offset)
     for at in 0..size by 32 {
       used = u16(min(size - at, 32))
       for row in top..min(top + window.height, patch.rows + block.height - 1) {
-        pairs = patch.pairs<32>(block.offset, x + at, row)
+        pairs = grid.pairs<32>(row * patch.stride + x + at)
         for k in 0..32 {
           is_left_out = pairs.is_masked[k] | (u16(k) >= used)
           low = min(pairs.firsts[k], pairs.seconds[k])
@@ -131,6 +132,7 @@ simd fn DirectTable.hash_edges(
 ) {
   (factor, last_slot) = (hash.spacing -% 1, u16(hash.slots - 1))
   for run in @edge.runs {
+    grid = patch.grid(run.block.offset)
     for at in 0..run.size by 32 {
       var plain = [u16(0); 32]
       for k in 0..32 {
@@ -139,7 +141,7 @@ simd fn DirectTable.hash_edges(
 
       for step in first..last {
         row = strip.entering(run.block, step) else continue
-        pairs = patch.pairs<32>(run.block.offset, strip.x + at, row).in_order(@order)
+        pairs = grid.pairs<32>(row * patch.stride + strip.x + at).in_order(@order)
         start = (step & (@ring_rows - 1)) * @stride + run.start + at
         edit places = @places[start..start + 32]
         edit increments = @increments[start..start + 32]

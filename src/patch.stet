@@ -3,19 +3,23 @@
 import ./axis { Span }
 import ./image { Image }
 import ./options { Offset, Order }
-import ./window { Window }
+import ./window { Window, max_side }
 
 // The widest vector that reads a patch, in pixels.
 pub const vector_pixels = 32
 
+// A larger patch overlaps its neighbors less, but no longer stays in a core's own cache.
+pub const max_columns = 256
+pub const max_rows = 256
+
 // The window (x, y) of a patch has its top left pixel at the patch's (x, y).
 pub type Patch {
   // How many windows there are, across and down.
-  pub readonly columns: Size = 0,
+  pub readonly columns: Int where 0 <= it <= max_columns = 0,
   pub readonly rows: Size = 0,
 
   // The length of a row of pixels. That has room for the last vector to overshoot.
-  pub readonly stride: Size = 0,
+  pub readonly stride: Int where 0 <= it <= max_columns + max_side + vector_pixels = 0,
   pub readonly levels: List<u16> = [],
   pub readonly is_masked: List<Bool> = [],
 }
@@ -50,17 +54,35 @@ pub fn Patch.load(edit self, image: Image, window: Window, columns: Span, rows: 
   }
 }
 
-// Returns the pairs at n positions, starting from (x, y).
-pub inline fn Patch.pairs<n>(self, offset: Offset, x: Int, y: Int) -> Pairs<n> {
-  first = (y + max(-offset.dy, 0)) * @stride + x + max(-offset.dx, 0)
+// All of a patch's pairs at one offset. The one at (x, y) has the index y * stride + x.
+pub type PairGrid { firsts: [u16], seconds: [u16], first_masks: [Bool], second_masks: [Bool] }
+  where seconds.size == firsts.size
+    and first_masks.size == firsts.size
+    and second_masks.size == firsts.size
+
+pub inline fn Patch.grid(self, offset: Offset) -> PairGrid {
+  first = max(-offset.dy, 0) * @stride + max(-offset.dx, 0)
   second = first + offset.dy * @stride + offset.dx
-  (firsts, seconds) = (@levels[first..first + n], @levels[second..second + n])
-  (first_masks, second_masks) = (@is_masked[first..first + n], @is_masked[second..second + n])
+  size = @levels.size - max(first, second)
+  PairGrid {
+    firsts: @levels[first..first + size],
+    seconds: @levels[second..second + size],
+    first_masks: @is_masked[first..first + size],
+    second_masks: @is_masked[second..second + size],
+  }
+}
+
+// Returns the n pairs from an index on.
+pub inline fn PairGrid.pairs<n>(self, at: Int) -> Pairs<n> {
+  require 0 <= at <= @firsts.size - n
 
   var pairs = Pairs { firsts: [u16(0); n], seconds: [u16(0); n], is_masked: [false; n] }
-  for k in 0..n { pairs.firsts[k] = firsts[k] }
-  for k in 0..n { pairs.seconds[k] = seconds[k] }
-  for k in 0..n { pairs.is_masked[k] = first_masks[k] | second_masks[k] }
+  for k in 0..n { pairs.firsts[k] = @firsts[at + k] }
+  for k in 0..n { pairs.seconds[k] = @seconds[at + k] }
+  for k in 0..n {
+    pairs.is_masked[k] = @first_masks[at + k] | @second_masks[at + k]
+  }
+
   pairs
 }
 

@@ -8,7 +8,7 @@ test "each window of a patch has the valid pairs of the image's window" (seed: u
       var found = List<(u16, u16)>()
       for block in window.blocks {
         for down in 0..block.height {
-          pairs = patch.pairs<16>(block.offset, column, row + down)
+          pairs = patch.grid(block.offset).pairs<16>((row + down) * patch.stride + column)
           for k in 0..block.width {
             if not pairs.is_masked[k] { found.push((pairs.firsts[k], pairs.seconds[k])) }
           }

@@ -4,14 +4,10 @@ import ./axis { Span }
 import ./chained { ChainedTable }
 import ./direct { DirectTable, perfect_hash }
 import ./image { Image }
-import ./patch { Patch }
+import ./patch { Patch, max_columns, max_rows }
 import ./strip { Strip }
 import ./sums { RowSums }
 import ./window { Window }
-
-// A larger patch overlaps its neighbors less, but no longer stays in a core's own cache.
-const patch_columns = 256
-const patch_rows = 256
 
 // What it takes to set up the tables, and to move a strip or a window by one row for one offset,
 // measured in updates of a table.
@@ -39,14 +35,14 @@ pub fn measure_band(
   edit uniformity: [F64],
   edit pairs: [u32],
 ) {
-  var patch = Patch.new(), sums = RowSums.new(), table = ChainedTable.new(window)
+  var patch = Patch.new(), sums = RowSums.new(window), table = ChainedTable.new(window)
   var fine = DirectTable.new(window)
-  row_size = min(image.width.round_up(chained.lanes), patch_columns)
-  var matches = List.filled(row_size * min(band.end - band.start, patch_rows), i32(0))
-  for top in band.start..band.end by patch_rows {
-    for left in 0..image.width by patch_columns {
-      columns = Span { start: left, end: min(left + patch_columns, image.width) }
-      patch.load(image, window, columns, Span { start: top, end: min(top + patch_rows, band.end) })
+  row_size = min(image.width.round_up(chained.lanes), max_columns)
+  var matches = List.filled(row_size * min(band.end - band.start, max_rows), i32(0))
+  for top in band.start..band.end by max_rows {
+    for left in 0..image.width by max_columns {
+      columns = Span { start: left, end: min(left + max_columns, image.width) }
+      patch.load(image, window, columns, Span { start: top, end: min(top + max_rows, band.end) })
       for x in 0..patch.columns by chained.lanes {
         if perfect_hash(patch, window, x) is some(left_hash)
             and perfect_hash(patch, window, x + 16) is some(right_hash) {

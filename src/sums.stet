@@ -1,41 +1,144 @@
 // Keeps the running sums that need no table, for a whole row of a patch's windows, and works out
 // the measures from them.
 //
-// A pair is added to the column where it enters a window that's moving right, and to the one where
-// it leaves. A window's sum is then all that has entered up to its last column, less all that has
-// left. The sums are whole numbers below 2^47, so they're exact as floats.
-import ./patch { Pairs, Patch, vector_pixels }
-import ./window { Block, Window }
+// Each column of pairs has its sums, which gain a row and lose one as the windows move down. A
+// window's sums are then those of the one on its left, with one column more and one less.
+import ./patch { Pairs, Patch, max_columns }
+import ./window { Block, Side, Window, max_side }
 
-// Two counts in one number: the valid pairs in its low half, and in its high half those that count
-// twice. Both fit for a whole window, but a difference may borrow, so the arithmetic wraps.
-type Tally = u32
+const lanes = 16
 
-pub type RowSums { entering: Columns, leaving: Columns, windows: Columns }
+// Each sum has three parts, so that none needs more than 31 bits for a window: the low halves of
+// the squared differences, their high halves, and a tally. A tally has the valid pairs in its low
+// half, and in its high half those that count twice. The difference of two sums may wrap around.
+const parts = 3
 
-type Columns { squared_differences: List<F64> = [], tallies: List<Tally> = [] }
+type Sums = [[u32; lanes]; parts]
 
-pub fn RowSums.new() -> RowSums {
-  RowSums { entering: Columns {}, leaving: Columns {}, windows: Columns {} }
+// There are columns of zeros on the left, from which the first window slides in.
+const margin = 2 * max_side
+const part_size = margin + max_columns + max_side + lanes
+
+pub type RowSums {
+  // The columns of all blocks with the same width are added together.
+  groups: List<Group>,
+  windows: [[u32; max_columns]; parts] = [[0; max_columns]; parts],
+}
+
+type Group { width: Side, columns: [[u32; part_size]; parts] = [[0; part_size]; parts] }
+
+pub fn RowSums.new(window: Window) -> RowSums {
+  var groups = List<Group>()
+  for block in window.blocks {
+    if not groups.any(group => group.width == block.width) {
+      groups.push(Group { width: block.width })
+    }
+  }
+
+  RowSums { groups }
 }
 
 // Moves to a row of the patch. That has to be its first, or the one below the last.
 pub fn RowSums.move_to(edit self, patch: Patch, window: Window, row: Int) {
-  if row == 0 {
-    @entering.reset(patch.stride + window.width)
-    @leaving.reset(patch.stride + window.width)
-    @windows.reset(patch.stride)
-    for block in window.blocks {
-      for gained in 0..block.height { @exchange(patch, window, block, gained, none) }
+  for edit group in @groups {
+    if row == 0 {
+      for edit part in group.columns { part[margin..].fill(0) }
     }
-  } else {
+
     for block in window.blocks {
-      @exchange(patch, window, block, row + block.height - 1, row - 1)
+      if block.width == group.width { group.move_to(patch, window, block, row) }
     }
   }
 
-  size = (patch.columns + window.width - 1).round_up(16)
-  add_up(edit @windows, @entering, @leaving, size)
+  @add_up(patch, window)
+}
+
+simd fn Group.move_to(edit self, patch: Patch, window: Window, block: Block, row: Int) {
+  equal_tally: u32 = if window.order is :symmetric { 0x1_0001 } else { 1 }
+  grid = patch.grid(block.offset)
+  vectors = (patch.columns + block.width - 1).ceil_div(lanes)
+  if row == 0 {
+    for y in 0..block.height {
+      for v in 0..vectors {
+        gained = sums_of(grid.pairs<lanes>(y * patch.stride + v * lanes), equal_tally)
+        @add(v * lanes, gained)
+      }
+    }
+
+    return
+  }
+
+  (front, back) = ((row + block.height - 1) * patch.stride, (row - 1) * patch.stride)
+  for v in 0..vectors {
+    var change = sums_of(grid.pairs<lanes>(front + v * lanes), equal_tally)
+    lost = sums_of(grid.pairs<lanes>(back + v * lanes), equal_tally)
+    for part in 0..parts {
+      for k in 0..lanes { change[part][k] = change[part][k] -% lost[part][k] }
+    }
+
+    @add(v * lanes, change)
+  }
+}
+
+inline fn sums_of(pairs: Pairs<lanes>, equal_tally: u32) -> Sums {
+  var sums = [[u32(0); lanes]; parts]
+  for k in 0..lanes {
+    difference = u32(pairs.firsts[k]) -% u32(pairs.seconds[k])
+    square = if pairs.is_masked[k] { 0 } else { difference *% difference }
+    sums[0][k] = square & 0xffff
+    sums[1][k] = square >> 16
+    sums[2][k] = if pairs.is_masked[k] { 0 } else if difference == 0 { equal_tally } else { 1 }
+  }
+
+  sums
+}
+
+inline fn Group.add(edit self, x: Int, sums: Sums) {
+  require 0 <= x <= part_size - margin - lanes
+
+  for part in 0..parts {
+    for k in 0..lanes {
+      @columns[part][margin + x + k] = @columns[part][margin + x + k] +% sums[part][k]
+    }
+  }
+}
+
+// Works out each window's sums from the columns'.
+simd fn RowSums.add_up(edit self, patch: Patch, window: Window) {
+  var before = [[u32(0); lanes]; parts]
+  for v in -(window.width - 1).ceil_div(lanes)..patch.columns.ceil_div(lanes) {
+    x = v * lanes
+    var changes = [[u32(0); lanes]; parts]
+    for group in @groups {
+      back = margin + x - 1
+      for part in 0..parts {
+        for k in 0..lanes {
+          change = group.columns[part][back + group.width + k] -% group.columns[part][back + k]
+          changes[part][k] = changes[part][k] +% change
+        }
+      }
+    }
+
+    for part in 0..parts {
+      sums = running_sums(changes[part])
+      for k in 0..lanes { @windows[part][max(x, 0) + k] = before[part][k] +% sums[k] }
+      for k in 0..lanes { before[part][k] = before[part][k] +% sums[lanes - 1] }
+    }
+  }
+}
+
+inline fn running_sums(items: [u32; lanes]) -> [u32; lanes] {
+  add_from<8>(add_from<4>(add_from<2>(add_from<1>(items))))
+}
+
+// Adds to each lane the one that's `back` before it.
+inline fn add_from<back>(items: [u32; lanes]) -> [u32; lanes] {
+  var sums = [u32(0); lanes]
+  for k in 0..lanes {
+    sums[k] = items[k] +% if k >= back { items[k - back] } else { 0 }
+  }
+
+  sums
 }
 
 // Fills in the row's measures. `matches` is what a strip's table counted for each window.
@@ -47,122 +150,48 @@ pub simd fn RowSums.measure(
   edit uniformity: [F64],
   edit pairs: [u32],
 ) {
+  require matches.size <= max_columns
   require contrast.size == matches.size, uniformity.size == matches.size, pairs.size == matches.size
 
-  last = window.width - 1
-  squared_differences = @windows.squared_differences[last..last + matches.size]
-  tallies = @windows.tallies[last..last + matches.size]
   orders = if window.order is :symmetric { 2.0 } else { 1.0 }
-  for x in 0..matches.size {
-    (valid, doubled) = (i32(tallies[x] & 0xffff), i32(tallies[x] >> 16))
+  var x: Size = 0
+  while x + 8 <= matches.size {
+    @measure_at<8>(x, orders, matches, edit contrast, edit uniformity, edit pairs)
+    x += 8
+  }
 
-    // n squared is n, plus twice the ways to choose two of n. With no pairs, 0 / 0 gives NaN.
-    squares = F64(valid + doubled) + 2.0 * F64(matches[x])
-    contrast[x] = squared_differences[x] / F64(valid)
-    uniformity[x] = squares / (orders * F64(valid) * F64(valid))
-    pairs[x] = u32(valid)
+  for rest in x..matches.size {
+    @measure_at<1>(rest, orders, matches, edit contrast, edit uniformity, edit pairs)
   }
 }
 
-fn Columns.reset(edit self, size: Size) {
-  @squared_differences.clear()
-  @squared_differences.grow_to(size, 0.0)
-  @tallies.clear()
-  @tallies.grow_to(size, 0)
-}
-
-// Adds one row of a block's pairs to the columns, and takes another away.
-simd fn RowSums.exchange(
-  edit self,
-  patch: Patch,
-  window: Window,
-  block: Block,
-  gained_row: Int,
-  lost_row: Int?,
+inline fn RowSums.measure_at<n>(
+  self,
+  x: Int,
+  orders: F64,
+  matches: [i32],
+  edit contrast: [F64],
+  edit uniformity: [F64],
+  edit pairs: [u32],
 ) {
-  equal_tally: Tally = if window.order is :symmetric { 0x1_0001 } else { 1 }
-  for x in 0..patch.columns + block.width - 1 by 16 {
-    (gained, gained_tallies) = parts_of(patch.pairs<16>(block.offset, x, gained_row), equal_tally)
-    (lost, lost_tallies) = match lost_row {
-      some(row) => parts_of(patch.pairs<16>(block.offset, x, row), equal_tally)
-      none => ([i32(0); 16], [Tally(0); 16])
-    }
-
-    var squares = [0.0; 16], tallies = [Tally(0); 16]
-    for k in 0..16 {
-      squares[k] = F64(gained[k]) * F64(gained[k]) - F64(lost[k]) * F64(lost[k])
-    }
-
-    for k in 0..16 { tallies[k] = gained_tallies[k] -% lost_tallies[k] }
-    @entering.add(x + window.width - block.width, squares, tallies)
-    @leaving.add(x + window.width, squares, tallies)
-  }
-}
-
-// Returns each pair's difference and its tally, which are both zero if it's masked.
-inline fn parts_of(pairs: Pairs<16>, equal_tally: Tally) -> ([i32; 16], [Tally; 16]) {
-  var differences = [i32(0); 16], tallies = [Tally(0); 16]
-  for k in 0..16 {
-    difference = i32(pairs.firsts[k]) - i32(pairs.seconds[k])
-    differences[k] = if pairs.is_masked[k] { 0 } else { difference }
-    tallies[k] = if pairs.is_masked[k] { 0 } else if difference == 0 { equal_tally } else { 1 }
+  var differences = [0.0; n], squares = [0.0; n], valid = [0.0; n]
+  for k in 0..n {
+    differences[k] =
+      F64(i32.wrap(@windows[0][x + k])) + 65_536.0 * F64(i32.wrap(@windows[1][x + k]))
   }
 
-  (differences, tallies)
-}
-
-inline fn Columns.add(edit self, at: Int, squares: [F64; 16], tallies: [Tally; 16]) {
-  edit old_squares = @squared_differences[at..at + 16]
-  edit old_tallies = @tallies[at..at + 16]
-  for k in 0..16 { old_squares[k] += squares[k] }
-  for k in 0..16 { old_tallies[k] = old_tallies[k] +% tallies[k] }
-}
-
-// Sets each of the first `size` columns to the sums of the window that ends there.
-simd fn add_up(edit windows: Columns, entering: Columns, leaving: Columns, size: Size) {
-  edit squares = windows.squared_differences[..size]
-  edit tallies = windows.tallies[..size]
-  (squares_in, squares_out) =
-    (entering.squared_differences[..size], leaving.squared_differences[..size])
-  (tallies_in, tallies_out) = (entering.tallies[..size], leaving.tallies[..size])
-
-  var squares_before = [0.0; 8], at: Size = 0
-  while at + 8 <= size {
-    var sums = [0.0; 8]
-    for k in 0..8 { sums[k] = squares_in[at + k] - squares_out[at + k] }
-    sums = add_floats_from<4>(add_floats_from<2>(add_floats_from<1>(sums)))
-    for k in 0..8 { squares[at + k] = sums[k] + squares_before[k] }
-    for k in 0..8 { squares_before[k] += sums[7] }
-    at += 8
+  // n squared is n, plus twice the ways to choose two of n.
+  for k in 0..n {
+    tally = @windows[2][x + k]
+    valid[k] = F64(i32(tally & 0xffff))
+    squares[k] = valid[k] + F64(i32(tally >> 16)) + 2.0 * F64(matches[x + k])
   }
 
-  var tallies_before = [Tally(0); 16]
-  at = 0
-  while at + 16 <= size {
-    var sums = [Tally(0); 16]
-    for k in 0..16 { sums[k] = tallies_in[at + k] -% tallies_out[at + k] }
-    sums = add_tallies_from<8>(add_tallies_from<4>(add_tallies_from<2>(add_tallies_from<1>(sums))))
-    for k in 0..16 { tallies[at + k] = sums[k] +% tallies_before[k] }
-    for k in 0..16 { tallies_before[k] = tallies_before[k] +% sums[15] }
-    at += 16
-  }
-}
-
-// Adds to each lane the one that's `back` before it. Doubling `back` each time gives running sums.
-inline fn add_floats_from<back>(lanes: [F64; 8]) -> [F64; 8] {
-  var sums = [0.0; 8]
-  for k in 0..8 {
-    sums[k] = lanes[k] + if k >= back { lanes[k - back] } else { 0.0 }
+  // With no valid pairs, 0 / 0 gives NaN.
+  for k in 0..n { contrast[x + k] = differences[k] / valid[k] }
+  for k in 0..n {
+    uniformity[x + k] = squares[k] / (orders * valid[k] * valid[k])
   }
 
-  sums
-}
-
-inline fn add_tallies_from<back>(lanes: [Tally; 16]) -> [Tally; 16] {
-  var sums = [Tally(0); 16]
-  for k in 0..16 {
-    sums[k] = lanes[k] +% if k >= back { lanes[k - back] } else { 0 }
-  }
-
-  sums
+  for k in 0..n { pairs[x + k] = @windows[2][x + k] & 0xffff }
 }

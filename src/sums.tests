@@ -4,7 +4,7 @@ import ../tests/samples { sample_of }
 test "the running sums give a fresh count's measures, from its matches" (seed: u32) {
   sample = sample_of(random_scene(seed, 40, 6), seed) else return
   size = sample.patch.columns
-  var sums = RowSums.new(), pairs = List.filled(size, u32(9))
+  var sums = RowSums.new(sample.window), pairs = List.filled(size, u32(9))
   var contrast = List.filled(size, 9.0), uniformity = List.filled(size, 9.0)
   for row in 0..sample.patch.rows {
     matches = List.filled_by(size, column => sample.matches_at(column, row))

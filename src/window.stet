@@ -5,13 +5,18 @@ import ./options { Offset, Options, Order }
 // A symmetric pair of equal levels is counted twice, and that count still has to fit in a lane.
 pub const max_window_pairs = 32_767
 
+// A patch has to be this much larger than the windows' centers, and still fit in a cache.
+pub const max_side = 256
+
+pub type Side = Int where 1 <= it <= max_side
+
 // The window isn't cut off at the border here, since a patch masks whatever lies beyond that.
 pub type Window {
   // How far it reaches from its center, to the left and up.
   pub readonly left: Size,
   pub readonly top: Size,
-  pub readonly width: Size,
-  pub readonly height: Size,
+  pub readonly width: Side,
+  pub readonly height: Side,
   pub readonly blocks: List<Block>,
   pub readonly order: Order,
 
@@ -21,14 +26,16 @@ pub type Window {
 
 // A window's pairs at one offset, which form a rectangle. As on an axis, a pair's position is its
 // left column and its upper row.
-pub data Block { offset: Offset, width: Size, height: Size }
+pub data Block { offset: Offset, width: Side, height: Side }
 
-// Returns none if the window has too many pairs, or can't have any. The options have to be valid.
+// Returns none if the window is too large, or can't have any pairs. The options have to be valid.
 pub fn Window.of(image: Image, options: Options) -> Window? {
   if image.pixels.is_empty() { return none }
 
   (left, width) = fit(options.window_width, image.width)
   (top, height) = fit(options.window_height, image.height)
+  if width > max_side or height > max_side { return none }
+
   var blocks = List<Block>(), capacity = 0
   for offset in options.offsets {
     if offset.dx.abs() >= image.width or offset.dy.abs() >= image.height { continue }

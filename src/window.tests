@@ -14,7 +14,7 @@ test "a window has a block of pairs for each offset that fits in the image" {
 
 test "a window's counts have to fit in a lane" {
   expect window_of(200, 200, Options { window_width: 218, window_height: 151 }) is not none
-  expect window_of(200, 200, Options { window_width: 257, window_height: 128 }) is none
+  expect window_of(200, 200, Options { window_width: 129, window_height: 256 }) is none
   expect window_of(200, 200, Options { window_width: Int.max_value(), window_height: 99 }) is none
 }
 
