@@ -6,14 +6,15 @@
 // so its node is all that it needs. It gets a slot of counts when a second one enters.
 import masks
 import ./options { Order }
-import ./patch { Patch }
-import ./strip { Edge, Run, Strip, count_in, count_out, edge_size, max_edge_size }
+import ./patch { PairGrid, Patch }
+import ./strip { Edge, Path, Run, Step, Strip, count_in, count_out, edge_size, max_edge_size }
 import ./window { Window }
 
 pub const lanes = 32
 
 type NodeId = u16
 const id_count = 1 << 16
+const max_ring_size = id_count / 2
 
 // Slot 0 stands for none.
 type SlotId = u16
@@ -27,16 +28,18 @@ pub type ChainedTable {
   nodes: Nodes,
 
   // Each edge takes `stride` ids, and the next one starts at `next_id`.
-  stride: Size,
-  next_id: Int,
+  stride: Int where 64 <= it <= 2048,
+  next_id: Int where 0 <= it <= id_count,
   hashes: List<u16>,
+  candidates: List<u16>,
   repeats: List<Repeat>,
   slots: Slots,
 }
 
 // A node's place in each list is its id modulo the list's size, which is a power of two.
 type Nodes {
-  keys: List<u32>,
+  // With its hash, a pair's second level tells what its first is.
+  seconds: List<u16>,
   older: List<NodeId>,
   increments: List<u16>,
   slots: List<SlotId>,
@@ -44,6 +47,11 @@ type Nodes {
   // The step in which the pair leaves, or 0 if it's masked.
   leaves: List<u16>,
 }
+  where 64 <= seconds.size <= max_ring_size
+    and older.size == seconds.size
+    and increments.size == seconds.size
+    and slots.size == seconds.size
+    and leaves.size == seconds.size
 
 // The places of a node that's entering, and of the newest one before it that has the same levels.
 type Repeat { node: u16, earlier: u16 }
@@ -64,7 +72,7 @@ type Departure { slot: SlotId, increment: u16 }
 
 // Whether a window is small enough for this table.
 pub fn fits(window: Window) -> Bool {
-  edge_size(window, lanes) <= max_edge_size and ring_size(window) <= id_count / 2
+  edge_size(window, lanes) <= max_edge_size and ring_size(window) <= max_ring_size
 }
 
 pub fn ChainedTable.new(window: Window) -> ChainedTable {
@@ -78,7 +86,7 @@ pub fn ChainedTable.new(window: Window) -> ChainedTable {
     order: window.order,
     heads: List.filled(1 << 16, 0),
     nodes: Nodes {
-      keys: List.filled(size, 0),
+      seconds: List.filled(size, 0),
       older: List.filled(size, 0),
       increments: List.filled(size, 0),
       slots: List.filled(size, 0),
@@ -87,7 +95,8 @@ pub fn ChainedTable.new(window: Window) -> ChainedTable {
     stride,
     next_id: size,
     hashes: List.filled(stride, 0),
-    repeats: List.filled(stride, Repeat { node: 0, earlier: 0 }),
+    candidates: List.filled(stride + 8, 0),
+    repeats: List.filled(stride + 8, Repeat { node: 0, earlier: 0 }),
     slots: Slots {
       counts: List.filled((slot_count + 1) * lanes, 0),
       free: List.filled_by(slot_count, i => u16(slot_count - i)),
@@ -101,139 +110,184 @@ pub fn ChainedTable.new(window: Window) -> ChainedTable {
 // An edge's last vector may overshoot it.
 fn stride_of(window: Window) -> Size {
   last = window.blocks[window.blocks.size - 1].width + lanes - 1
-  power_of_two_from(max(edge_size(window, lanes) - last + last.round_up(lanes), 64))
+  power_of_two_from(max(edge_size(window, lanes) - last + last.round_up(32), 64))
 }
 
-fn ring_size(window: Window) -> Int { stride_of(window) * power_of_two_from(window.height) }
+fn ring_size(window: Window) -> Int { stride_of(window) * power_of_two_from(window.height + 1) }
 
 fn power_of_two_from(least: Int) -> Int { 1 << (least - 1).bit_width() }
 
-// Slides a strip through a patch, and writes its windows' matches, in rows of `row_size`.
-pub simd fn ChainedTable.slide(
-  edit self,
-  patch: Patch,
-  strip: Strip,
-  edit out: [i32],
-  row_size: Int,
-) {
+// Where one run of a strip's edge gets its pairs.
+type Source { run: Run, grid: PairGrid, path: Path }
+
+// Slides a strip through a patch, and records its windows' matches.
+pub simd fn ChainedTable.slide(edit self, patch: Patch, strip: Strip, edit out: [i32]) {
+  sources = @start(patch, strip)
   var matches = [i32(0); lanes]
   for step in 0..strip.steps() {
-    @move(patch, strip, step, edit matches)
-    if strip.row_after(step) is some(row) {
-      edit part = out[row * row_size + strip.x..row * row_size + strip.x + lanes]
-      for k in 0..lanes { part[k] = matches[k] }
-    }
+    @move(sources, strip, step, edit matches)
+    strip.record(step, matches, edit out)
   }
 }
 
+inline fn ChainedTable.start(edit self, patch: Patch, strip: Strip) -> List<Source> {
+  sources = @edge.runs.map(run => {
+    Source { run, grid: patch.grid(run.block.offset), path: strip.path(patch, run.block) }
+  })
+
+  @read_edge(sources, 0, @next_id)
+  sources
+}
+
+// Each edge is read a step early. That gives the vector stores time to finish before single items
+// are loaded from them, and the same the other way round for the links.
 inline fn ChainedTable.move(
   edit self,
-  patch: Patch,
+  sources: [Source],
   strip: Strip,
-  step: Int,
+  step: Step,
   edit matches: [i32; lanes],
 ) {
   @slots.take_departures(@edge.increments, @stride, step, edit matches)
-
   if @next_id == id_count { @renumber() }
-  if step < strip.rows + strip.window_height - 1 {
-    for i in 0..@edge.runs.size { @read_run(patch, strip, @edge.runs[i], step) }
+  if strip.has_entering(strip.window_height, step) {
     @link_edge()
-    repeats = @find_repeats(step, @next_id - (strip.window_height - 1) * @stride)
+    @read_edge(sources, step + 1, @next_id + @stride)
+    oldest = u16(@next_id - (strip.window_height - 1) * @stride)
+    candidates = @list_candidates(oldest)
+    repeats = @find_repeats(candidates, step, oldest)
     @count_repeats(repeats, edit matches)
   }
 
   @next_id += @stride
 }
 
-fn hash_of(key: u32) -> u16 { u16((key *% 0x9e37_79b1) >> 16) }
+// Two pairs with the same second level have different hashes, since the first's factor is odd.
+fn hash_of(first: u16, second: u16) -> u16 {
+  first *% 0x79b1 +% second *% 0x9e37 +% u16((u32(second) * 0x79b1) >> 16)
+}
 
-fn ChainedTable.place_of(self, id: Int) -> Int { id & (@nodes.keys.size - 1) }
+fn Nodes.place_of(self, id: Int) -> Int { id & (@seconds.size - 1) }
 
 // Lowers every id by the same amount, when they've run out. One that has long left becomes 0.
 simd fn ChainedTable.renumber(edit self) {
-  drop = u16(id_count - @nodes.keys.size)
-  for edit id in @heads { id = id.saturating_sub(drop) }
-  for edit id in @nodes.older { id = id.saturating_sub(drop) }
+  drop = u16(id_count - @nodes.older.size)
+  for edit id in @heads { id = max(id, drop) - drop }
+  for edit id in @nodes.older { id = max(id, drop) - drop }
   @next_id -= drop
 }
 
-// Fills in the nodes of the pairs that a run gains in a step.
-inline fn ChainedTable.read_run(edit self, patch: Patch, strip: Strip, run: Run, step: Int) {
-  start = @place_of(@next_id) + run.start
-  row = strip.entering(run.block, step) else {
-    @nodes.leaves[start..start + run.size].fill(0)
-    return
-  }
-
-  leaves = u16(step + run.block.height)
-  for at in 0..run.size by lanes {
-    pairs =
-      patch.grid(run.block.offset).pairs<lanes>(row * patch.stride + strip.x + at).in_order(@order)
-    first_increment = run.first_increment + u16(2 * lanes * at)
-    edit keys = @nodes.keys[start + at..start + at + lanes]
-    edit increments = @nodes.increments[start + at..start + at + lanes]
-    edit slots = @nodes.slots[start + at..start + at + lanes]
-    edit all_leaves = @nodes.leaves[start + at..start + at + lanes]
-    edit hashes = @hashes[run.start + at..run.start + at + lanes]
-    var new_keys = [u32(0); lanes]
-    for k in 0..lanes {
-      new_keys[k] = (u32(pairs.firsts[k]) << 16) | u32(pairs.seconds[k])
+// Fills in the nodes and the hashes of the pairs that enter in a step.
+inline fn ChainedTable.read_edge(edit self, sources: [Source], step: Step, first_id: Int) {
+  first = @nodes.place_of(first_id)
+  edit all_seconds = @nodes.seconds[first..first + @stride]
+  edit all_increments = @nodes.increments[first..first + @stride]
+  edit all_slots = @nodes.slots[first..first + @stride]
+  edit all_leaves = @nodes.leaves[first..first + @stride]
+  edit all_hashes = @hashes[..@stride]
+  for Source { run, grid, path } in sources {
+    if not path.first_step <= step < path.end_step {
+      all_leaves[run.start..run.start + run.size].fill(0)
+      continue
     }
 
-    for k in 0..lanes { keys[k] = new_keys[k] }
-    for k in 0..lanes { hashes[k] = hash_of(new_keys[k]) }
-    for k in 0..lanes { slots[k] = 0 }
-    for k in 0..lanes {
-      all_leaves[k] = if pairs.is_masked[k] { 0 } else { leaves }
-    }
+    (index, last_step) = (path.index_at(step), u16(step + run.block.height))
+    for vector in 0..(run.size + 31) / 32 {
+      pairs = grid.pairs<32>(index + 32 * vector).in_order(@order)
+      start = run.start + 32 * vector
+      first_increment = run.first_increment +% u16.wrap(2 * lanes * 32 * vector)
+      edit seconds = all_seconds[start..start + 32]
+      edit increments = all_increments[start..start + 32]
+      edit slots = all_slots[start..start + 32]
+      edit leaves = all_leaves[start..start + 32]
+      edit hashes = all_hashes[start..start + 32]
+      for k in 0..32 { hashes[k] = hash_of(pairs.firsts[k], pairs.seconds[k]) }
+      for k in 0..32 { seconds[k] = pairs.seconds[k] }
+      for k in 0..32 { slots[k] = 0 }
+      for k in 0..32 {
+        leaves[k] = if pairs.is_masked[k] { 0 } else { last_step }
+      }
 
-    for k in 0..lanes {
-      increments[k] = first_increment
-        +% u16(2 * lanes * k)
-        +% if pairs.firsts[k] == pairs.seconds[k] { lanes } else { 0 }
+      for k in 0..32 {
+        increments[k] = first_increment
+          +% u16(2 * lanes * k)
+          +% if pairs.firsts[k] == pairs.seconds[k] { lanes } else { 0 }
+      }
     }
   }
 }
 
 // Puts each node of the edge at the head of its chain.
 inline fn ChainedTable.link_edge(edit self) {
-  start = @place_of(@next_id)
+  start = @nodes.place_of(@next_id)
   edit heads = @heads[..1 << 16]
   edit older = @nodes.older[start..start + @edge.size]
+  hashes = @hashes[..older.size]
   first_id = @next_id
-  for at, hash in @hashes[..@edge.size] {
-    older[at] = heads[Int(hash)]
-    heads[Int(hash)] = u16.wrap(first_id + at)
+  var at: Size = 0
+  while at + 8 <= hashes.size {
+    for i in 0..8 {
+      hash = Int(hashes[at + i])
+      older[at + i] = heads[hash]
+      heads[hash] = u16.wrap(first_id + at + i)
+    }
+
+    at += 8
+  }
+
+  for rest in at..hashes.size {
+    hash = Int(hashes[rest])
+    older[rest] = heads[hash]
+    heads[hash] = u16.wrap(first_id + rest)
   }
 }
 
-// Lists the edge's pairs whose levels are already in the table, and returns how many there are.
-inline fn ChainedTable.find_repeats(edit self, step: Int, oldest: Int) -> Int {
-  start = @place_of(@next_id)
-  size = @nodes.keys.size
-  (keys, older, leaves) = (@nodes.keys[..], @nodes.older[..size], @nodes.leaves[..size])
-  edit repeats = @repeats[..]
-  oldest_id = u16(oldest)
-  var found = 0
-  for at in start..start + @edge.size by 64 {
+// Lists the places of the edge's valid pairs that aren't alone in their chains, and returns how
+// many.
+inline fn ChainedTable.list_candidates(edit self, oldest: NodeId) -> Int {
+  start = @nodes.place_of(@next_id)
+  (older, leaves) = (@nodes.older[start..start + @stride], @nodes.leaves[start..start + @stride])
+  var found: Size = 0
+  for vector in 0..(@edge.size + 63) / 64 {
+    at = 64 * vector
     (links, ends) = (older[at..at + 64], leaves[at..at + 64])
-    var linked = masks.bitmask_x64(k => (links[k] >= oldest_id) & (ends[k] != 0))
-    while linked != 0 {
-      node = at + masks.first_set_bit(linked)
-      linked = masks.clear_first_set_bit(linked)
+    var linked = masks.bitmask_x64(k => (links[k] >= oldest) & (ends[k] != 0))
+    end = found + linked.count_ones()
 
-      key = keys[node]
-      var earlier = Int(older[node]) & (size - 1)
-      var is_same = (keys[earlier] == key) & (leaves[earlier] > step)
-      while (not is_same) & (older[earlier] >= oldest_id) {
-        earlier = Int(older[earlier]) & (size - 1)
-        is_same = (keys[earlier] == key) & (leaves[earlier] > step)
+    // A loop for just the set bits would end unpredictably, which costs more than the spare stores.
+    loop {
+      edit few = @candidates[found..found + 8]
+      for i in 0..8 {
+        few[i] = u16.wrap(start + at + masks.first_set_bit(linked))
+        linked = masks.clear_first_set_bit(linked)
       }
 
-      repeats[found] = Repeat { node: u16(node), earlier: u16(earlier) }
-      found += Int(is_same)
+      found += 8
+      if linked == 0 { break }
     }
+
+    found = end
+  }
+
+  found
+}
+
+// Lists the candidates whose levels are already in the table, and returns how many there are.
+inline fn ChainedTable.find_repeats(edit self, candidates: Int, step: Step, oldest: NodeId) -> Int {
+  (seconds, older, leaves) = (@nodes.seconds[..], @nodes.older[..], @nodes.leaves[..])
+  edit repeats = @repeats[..]
+  var found = 0
+  for node in @candidates[..candidates] {
+    second = seconds[node]
+    var earlier = @nodes.place_of(older[node])
+    var is_same = (seconds[earlier] == second) & (leaves[earlier] > step)
+    while (not is_same) & (older[earlier] >= oldest) {
+      earlier = @nodes.place_of(older[earlier])
+      is_same = (seconds[earlier] == second) & (leaves[earlier] > step)
+    }
+
+    repeats[found] = Repeat { node, earlier: u16(earlier) }
+    found += Int(is_same)
   }
 
   found

@@ -1,51 +1,58 @@
 import random
 import texture { Offset, Options }
+import ./patch { max_columns }
 import ../tests/model { Scene, random_scene }
 import ../tests/samples { Sample, sample_of }
 
-fn expect_fresh_matches(sample: Sample, is_upward: Bool) {
-  row_size = sample.patch.columns.round_up(lanes)
-  var table = ChainedTable.new(sample.window)
-  var out = List.filled(row_size * sample.patch.rows, i32(-1))
-  for x in 0..row_size by lanes {
+fn expect_fresh_matches(edit table: ChainedTable, sample: Sample, is_upward: Bool) {
+  var out = List.filled(max_columns * sample.patch.rows, i32(-1))
+  for x in 0..sample.patch.columns by lanes {
     strip = Strip.new(sample.patch, sample.window, x, is_upward)
-    table.slide(sample.patch, strip, edit out, row_size)
+    table.slide(sample.patch, strip, edit out)
   }
 
   for row in 0..sample.patch.rows {
-    for x in 0..sample.patch.columns { expect out[row * row_size + x] == sample.matches_at(x, row) }
+    for x in 0..sample.patch.columns {
+      expect out[row * max_columns + x] == sample.matches_at(x, row)
+    }
   }
 }
 
 test "a strip's matches are a fresh count's" (seed: u32, is_upward: Bool) {
-  expect_fresh_matches(sample_of(random_scene(seed, 40, 12), seed) else return, is_upward)
+  sample = sample_of(random_scene(seed, 40, 12), seed) else return
+  var table = ChainedTable.new(sample.window)
+  expect_fresh_matches(edit table, sample, is_upward)
 }
 
 test "pairs with the same hash are told apart, even as the ids run out" {
-  var rng = random.new(1), keys = List<u32>(), pixels = List<u16>()
-  for key in 0..400_000 {
-    if hash_of(u32(key)) == 0 { keys.push(u32(key)) }
+  var rng = random.new(1), keys = List<[u16; 2]>(), pixels = List<u16>()
+  for second in 0..5 {
+    for first in 0..65_536 {
+      if hash_of(u16(first), u16(second)) == 0 { keys.push([u16(first), u16(second)]) }
+    }
   }
 
-  for _ in 0..3500 {
-    key = keys[rng.below(keys.size)]
-    pixels.extend([u16(key >> 16), u16.wrap(key)])
-  }
+  for _ in 0..256 { pixels.extend(keys[rng.below(keys.size)]) }
 
   mask = pixels.map(_ => rng.chance(0.1))
   offsets: List<Offset> = [Offset { dx: 1, dy: 0 }, Offset { dx: 0, dy: 2 }]
   options = Options { window_width: 3, window_height: 8, offsets, order: :directed }
-  sample = sample_of(Scene { width: 2, height: 3500, pixels, mask, options }, 1) else panic("fits")
-  expect keys.size > 4 and sample.patch.rows * stride_of(sample.window) > 2 * id_count
-  expect_fresh_matches(sample, false)
+  sample = sample_of(Scene { width: 2, height: 256, pixels, mask, options }, 1) else panic("fits")
+  expect keys.size == 5
+
+  var table = ChainedTable.new(sample.window)
+  for _ in 0..=2 * id_count / (sample.patch.rows * table.stride) {
+    expect_fresh_matches(edit table, sample, false)
+  }
 }
 
 test "a slot is free as soon as its counts reach zero" (seed: u32) {
   Sample { patch, window, .. } = sample_of(random_scene(seed, 12, 12), seed) else return
   var table = ChainedTable.new(window), matches = [i32(0); lanes]
   strip = Strip.new(patch, window, 0, false)
+  sources = table.start(patch, strip)
   for step in 0..strip.steps() {
-    table.move(patch, strip, step, edit matches)
+    table.move(sources, strip, step, edit matches)
 
     slots = table.slots
     free = Set.of(slots.free[..slots.free_size])

@@ -5,8 +5,8 @@
 // soon as its counts are zero.
 import ./options { Order }
 import ./patch { Patch, vector_pixels }
-import ./strip { Edge, Run, Strip, count_in, count_out }
-import ./window { Window }
+import ./strip { Edge, EdgeSize, Step, Strip, count_in, count_out, max_edge_size }
+import ./window { Side, Window, max_side }
 
 // Twice as many would be slower, since a load waits longer for an earlier store of 64 bytes.
 pub const lanes = 16
@@ -43,7 +43,7 @@ type Extremes { lowest: u16 = 65_535, highest: u16 = 0, widest: u16 = 0 }
 inline fn extremes_of(patch: Patch, window: Window, x: Int, top: Int) -> Extremes {
   var lowest = [u16(65_535); 32], highest = [u16(0); 32], widest = [u16(0); 32]
   for block in window.blocks {
-    size = block.width + lanes - 1
+    size = block.width + 2 * lanes - 1
     grid = patch.grid(block.offset)
     for at in 0..size by 32 {
       used = u16(min(size - at, 32))
@@ -76,49 +76,55 @@ const batch_steps = 16
 
 pub type DirectTable {
   edge: Edge<lanes>,
+  parts: List<Part>,
   order: Order,
   counts: List<u16>,
 
-  // The edges of the last `ring_rows` steps, each `stride` long.
+  // A ring of the last few steps' edges, each `stride` long. Its rows are a power of two.
   places: List<Place>,
   increments: List<u16>,
-  stride: Size,
-  ring_rows: Size,
+  stride: Int where 0 <= it <= 2 * max_edge_size,
+  last_row: Int where 0 <= it < 2 * max_side,
 
-  // How many pairs' matches can be added up in 16 bits.
-  span: Size,
+  // Whether the matches of eight pairs could be too many for 16 bits.
+  is_large: Bool,
 }
 
+// Neighboring runs of an edge that stay for as many steps.
+type Part { start: EdgeSize, size: EdgeSize, height: Side }
+
 pub fn DirectTable.new(window: Window) -> DirectTable {
-  var edge = Edge<lanes>.new(window)
+  var edge = Edge<lanes>.new(window), parts = List<Part>()
+  for run in edge.runs {
+    if edit parts.last() is some(part) and part.height == run.block.height {
+      part.size += run.size
+    } else {
+      parts.push(Part { start: run.start, size: run.size, height: run.block.height })
+    }
+  }
+
   stride = (edge.size + vector_pixels).round_up(vector_pixels)
   ring_rows = power_of_two_from(window.height + batch_steps)
   DirectTable {
     edge,
+    parts,
     order: window.order,
     counts: List.filled(max_slots * lanes, 0),
     places: List.filled(ring_rows * stride, 0),
     increments: List.filled(ring_rows * stride, 0),
     stride,
-    ring_rows,
-    span: 65_535 / (2 * window.capacity),
+    last_row: ring_rows - 1,
+    is_large: 8 * 2 * window.capacity > 65_535,
   }
 }
 
-// Slides a strip through a patch, and writes its windows' matches, in rows of `row_size`.
-pub fn DirectTable.slide(
-  edit self,
-  patch: Patch,
-  strip: Strip,
-  hash: Hash,
-  edit out: [i32],
-  row_size: Int,
-) {
+// Slides a strip through a patch, and records its windows' matches.
+pub fn DirectTable.slide(edit self, patch: Patch, strip: Strip, hash: Hash, edit out: [i32]) {
   var matches = [i32(0); lanes]
   for first in 0..strip.steps() by batch_steps {
     last = min(first + batch_steps, strip.steps())
     @hash_edges(patch, strip, hash, first, last)
-    @move(strip, first, last, edit matches, edit out, row_size)
+    @move(strip, first, last, edit matches, edit out)
   }
 }
 
@@ -127,27 +133,32 @@ simd fn DirectTable.hash_edges(
   patch: Patch,
   strip: Strip,
   hash: Hash,
-  first: Int,
-  last: Int,
+  first: Step,
+  last: Step,
 ) {
-  (factor, last_slot) = (hash.spacing -% 1, u16(hash.slots - 1))
+  (factor, last_slot) = (hash.spacing -% 1, u16(hash.slots - 1) & (max_slots - 1))
+  edit all_places = @places[..]
+  edit all_increments = @increments[..all_places.size]
   for run in @edge.runs {
     grid = patch.grid(run.block.offset)
+    path = strip.path(patch, run.block)
     for at in 0..run.size by 32 {
       var plain = [u16(0); 32]
       for k in 0..32 {
         plain[k] = run.first_increment +% u16.wrap(2 * lanes * (at + k))
       }
 
-      for step in first..last {
-        row = strip.entering(run.block, step) else continue
-        pairs = grid.pairs<32>(row * patch.stride + strip.x + at).in_order(@order)
-        start = (step & (@ring_rows - 1)) * @stride + run.start + at
-        edit places = @places[start..start + 32]
-        edit increments = @increments[start..start + 32]
+      for step in max(first, path.first_step)..min(last, path.end_step) {
+        pairs = grid.pairs<32>(path.index_at(step) + at).in_order(@order)
+        start = (step & @last_row) * @stride + run.start + at
+        edit places = all_places[start..start + 32]
+        edit increments = all_increments[start..start + 32]
+
+        // A masked pair changes nothing, but a run of them in one slot would wait for each other.
         var slots = [u16(0); 32]
         for k in 0..32 {
-          slots[k] = (pairs.firsts[k] *% factor +% pairs.seconds[k]) & last_slot
+          slot = (pairs.firsts[k] *% factor +% pairs.seconds[k]) & last_slot
+          slots[k] = if pairs.is_masked[k] { u16(k) } else { slot }
         }
 
         for k in 0..32 { places[k] = u32(slots[k] & (max_slots - 1)) * lanes }
@@ -163,77 +174,125 @@ simd fn DirectTable.hash_edges(
 simd fn DirectTable.move(
   edit self,
   strip: Strip,
-  first: Int,
-  last: Int,
+  first: Step,
+  last: Step,
   edit totals: [i32; lanes],
   edit out: [i32],
-  row_size: Int,
 ) {
   edit counts = @counts[..max_slots * lanes]
   vectors = @edge.increments[..65_536 + lanes]
+  (places, increments) = (@places[..], @increments[..@places.size])
   var matches = totals
   for step in first..last {
-    for run in @edge.runs {
-      front = (step & (@ring_rows - 1)) * @stride + run.start
-      back = ((step - run.block.height) & (@ring_rows - 1)) * @stride + run.start
-      (front_places, front_increments) =
-        (@places[front..front + run.size], @increments[front..front + run.size])
-      (back_places, back_increments) =
-        (@places[back..back + run.size], @increments[back..back + run.size])
-      span = if run.block.width <= @span { run.size } else { @span }
-      gains = strip.entering(run.block, step) is not none
-      loses = strip.leaving(run.block, step) is not none
-      for start in 0..run.size by span {
-        var gained = [u16(0); lanes], lost = [u16(0); lanes]
-        end = min(start + span, run.size)
-        if gains and loses {
-          for at in start..end {
-            take_out(edit counts, vectors, back_places[at], back_increments[at], edit lost)
-            put_in(edit counts, vectors, front_places[at], front_increments[at], edit gained)
-          }
-        } else if gains {
-          for at in start..end {
-            put_in(edit counts, vectors, front_places[at], front_increments[at], edit gained)
-          }
-        } else if loses {
-          for at in start..end {
-            take_out(edit counts, vectors, back_places[at], back_increments[at], edit lost)
-          }
-        }
-
-        for k in 0..lanes { matches[k] = matches[k] +% (i32(gained[k]) - i32(lost[k])) }
+    for part in @parts {
+      if strip.has_entering(part.height, step - part.height) {
+        start = ((step - part.height) & @last_row) * @stride + part.start
+        end = start + part.size
+        update(
+          edit counts,
+          vectors,
+          places[start..end],
+          increments[start..end],
+          @is_large,
+          false,
+          edit matches,
+        )
       }
     }
 
-    if strip.row_after(step) is some(row) {
-      edit part = out[row * row_size + strip.x..row * row_size + strip.x + lanes]
-      for k in 0..lanes { part[k] = matches[k] }
+    for part in @parts {
+      if strip.has_entering(part.height, step) {
+        start = (step & @last_row) * @stride + part.start
+        end = start + part.size
+        update(
+          edit counts,
+          vectors,
+          places[start..end],
+          increments[start..end],
+          @is_large,
+          true,
+          edit matches,
+        )
+      }
     }
+
+    strip.record(step, matches, edit out)
   }
 
   totals = matches
 }
 
-inline fn put_in(
+inline fn update(
   edit counts: [u16],
   vectors: [u16],
-  place: Place,
-  increment: u16,
-  edit sum: [u16; lanes],
+  places: [Place],
+  increments: [u16],
+  is_large: Bool,
+  is_entering: Bool,
+  edit matches: [i32; lanes],
 ) {
-  at = Int(increment)
-  matches = count_in<lanes>(edit counts[Int(place)..Int(place) + lanes], vectors[at..at + lanes])
-  for k in 0..lanes { sum[k] = sum[k] +% matches[k] }
+  var at: Size = 0
+  if not is_large {
+    while at + 8 <= places.size {
+      update_some<8>(
+        edit counts,
+        vectors,
+        places[at..at + 8],
+        increments[at..at + 8],
+        is_entering,
+        edit matches,
+      )
+      at += 8
+    }
+
+    if at + 4 <= places.size {
+      update_some<4>(
+        edit counts,
+        vectors,
+        places[at..at + 4],
+        increments[at..at + 4],
+        is_entering,
+        edit matches,
+      )
+      at += 4
+    }
+  }
+
+  while at < places.size {
+    update_some<1>(
+      edit counts,
+      vectors,
+      places[at..at + 1],
+      increments[at..at + 1],
+      is_entering,
+      edit matches,
+    )
+    at += 1
+  }
 }
 
-inline fn take_out(
+inline fn update_some<n>(
   edit counts: [u16],
   vectors: [u16],
-  place: Place,
-  increment: u16,
-  edit sum: [u16; lanes],
+  places: [Place],
+  increments: [u16],
+  is_entering: Bool,
+  edit matches: [i32; lanes],
 ) {
-  at = Int(increment)
-  matches = count_out<lanes>(edit counts[Int(place)..Int(place) + lanes], vectors[at..at + lanes])
-  for k in 0..lanes { sum[k] = sum[k] +% matches[k] }
+  var sum = [u16(0); lanes]
+  for i in 0..n {
+    (place, at) = (Int(places[i]), Int(increments[i]))
+    edit slot = counts[place..place + lanes]
+    some_matches = if is_entering {
+      count_in<lanes>(edit slot, vectors[at..at + lanes])
+    } else {
+      count_out<lanes>(edit slot, vectors[at..at + lanes])
+    }
+
+    for k in 0..lanes { sum[k] = sum[k] +% some_matches[k] }
+  }
+
+  for k in 0..lanes {
+    matches[k] = if is_entering { matches[k] +% i32(sum[k]) } else { matches[k] -% i32(sum[k]) }
+  }
 }

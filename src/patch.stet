@@ -12,11 +12,14 @@ pub const vector_pixels = 32
 pub const max_columns = 256
 pub const max_rows = 256
 
+pub type Column = Int where 0 <= it <= max_columns
+pub type Rows = Int where 0 <= it <= max_rows
+
 // The window (x, y) of a patch has its top left pixel at the patch's (x, y).
 pub type Patch {
   // How many windows there are, across and down.
-  pub readonly columns: Int where 0 <= it <= max_columns = 0,
-  pub readonly rows: Size = 0,
+  pub readonly columns: Column = 0,
+  pub readonly rows: Rows = 0,
 
   // The length of a row of pixels. That has room for the last vector to overshoot.
   pub readonly stride: Int where 0 <= it <= max_columns + max_side + vector_pixels = 0,

@@ -5,43 +5,63 @@
 // A table's running sum is each window's matches: the ways to choose two of its pairs that have the
 // same levels. A pair that enters makes as many matches as its count was. A symmetric pair of equal
 // levels counts twice, as it does in Haralick's table.
-import ./patch { Patch }
-import ./window { Block, Window }
+import ./patch { Column, Patch, Rows, max_columns, max_rows }
+import ./window { Block, Side, Window, max_side }
 
 // In each step the windows lose their back edge and gain a front one. They start just outside the
 // patch and end just outside its other end, so that the table is empty again.
-pub data Strip { x: Int, is_upward: Bool, rows: Size, window_height: Size }
+pub data Strip { x: Column, is_upward: Bool, rows: Rows, window_height: Side }
 
-pub fn Strip.new(patch: Patch, window: Window, x: Int, is_upward: Bool) -> Strip {
+pub type Step = Int where -max_side <= it <= max_rows + 2 * max_side
+
+pub fn Strip.new(patch: Patch, window: Window, x: Column, is_upward: Bool) -> Strip {
   Strip { x, is_upward, rows: patch.rows, window_height: window.height }
 }
 
-pub fn Strip.steps(self) -> Int { @rows + 2 * @window_height - 1 }
+pub fn Strip.steps(self) -> Step { @rows + 2 * @window_height - 1 }
 
-// Returns the row of a block's pairs that enters in a step. It leaves `block.height` steps later.
-pub fn Strip.entering(self, block: Block, step: Int) -> Int? {
-  @row_at(step - @window_height + block.height, @rows + block.height - 1)
+// Whether a step adds a row to a block of this height. That row leaves `height` steps later.
+pub fn Strip.has_entering(self, height: Side, step: Step) -> Bool {
+  @window_height - height <= step < @rows + @window_height - 1
 }
 
-pub fn Strip.leaving(self, block: Block, step: Int) -> Int? {
-  @entering(block, step - block.height)
+// The steps in which a block gains a row of pairs, and where those rows are in its grid.
+pub data Path { first_step: Step, end_step: Step, origin: i32, pace: i32 }
+
+pub fn Strip.path(self, patch: Patch, block: Block) -> Path {
+  (first_step, end_step) = (@window_height - block.height, @rows + @window_height - 1)
+  (origin_row, direction) = if @is_upward { (end_step - 1, -1) } else { (-first_step, 1) }
+  Path {
+    first_step,
+    end_step,
+    origin: i32(origin_row * patch.stride + @x),
+    pace: i32(direction * patch.stride),
+  }
 }
 
-// Returns the row of the patch's windows that a step ends at.
-pub fn Strip.row_after(self, step: Int) -> Int? { @row_at(step - @window_height + 1, @rows) }
+pub fn Path.index_at(self, step: Step) -> Int { @origin + step * @pace }
 
-fn Strip.row_at(self, distance: Int, rows: Int) -> Int? {
-  if not 0 <= distance < rows { return none }
-  if @is_upward { rows - 1 - distance } else { distance }
+// Writes the windows' matches after a step, if they're inside the patch. `out` has a row of
+// `max_columns` for each of the patch's.
+pub inline fn Strip.record<n>(self, step: Step, matches: [i32; n], edit out: [i32]) {
+  distance = step - @window_height + 1
+  if not 0 <= distance < @rows { return }
+
+  row = if @is_upward { @rows - 1 - distance } else { distance }
+  start = row * max_columns + @x
+  edit part = out[start..start + n]
+  for k in 0..n { part[k] = matches[k] }
 }
 
 // The most pairs that a strip's edge can have.
 pub const max_edge_size = 1023
 
+pub type EdgeSize = Int where 0 <= it <= max_edge_size
+
 // An edge has a run of pairs for each block. This says what each of them adds to a slot.
 pub type Edge<n> {
   pub readonly runs: List<Run>,
-  pub readonly size: Size,
+  pub readonly size: EdgeSize,
 
   // Vectors of n lanes, end to end. The first is all zeros, for a masked pair.
   pub readonly increments: List<u16>,
@@ -49,7 +69,7 @@ pub type Edge<n> {
 
 // The run's pairs are at `start..start + size` in the edge. Each has two increments in a row, from
 // `first_increment` on. The second is for when its levels are equal.
-pub data Run { block: Block, start: Size, size: Size, first_increment: u16 }
+pub data Run { block: Block, start: EdgeSize, size: EdgeSize, first_increment: u16 }
 
 pub fn edge_size(window: Window, lanes: Int) -> Int {
   window.blocks.sum(block => block.width + lanes - 1)
@@ -88,8 +108,8 @@ pub fn Edge.new<n>(window: Window) -> Edge<n> {
   Edge { runs, size, increments }
 }
 
-// Counts are kept negated, modulo 2^16. An increment of -1 is then also a mask that picks out the
-// lanes of the pair's windows, and so is one of -2, since it's only added to even counts.
+// An increment is negated, modulo 2^16, and subtracted. That's because -1 is also a mask that picks
+// out the lanes of the pair's windows, and so is -2, which only meets even counts.
 //
 // Adds a pair to a slot's counts, and returns the matches that it makes.
 pub inline fn count_in<n>(edit counts: [u16], increment: [u16]) -> [u16; n] {
@@ -97,8 +117,8 @@ pub inline fn count_in<n>(edit counts: [u16], increment: [u16]) -> [u16; n] {
 
   (before, change) = (lanes_of<n>(counts), lanes_of<n>(increment))
   var matches = [u16(0); n]
-  for k in 0..n { matches[k] = 0 -% (before[k] & change[k]) }
-  for k in 0..n { counts[k] = before[k] +% change[k] }
+  for k in 0..n { matches[k] = before[k] & change[k] }
+  for k in 0..n { counts[k] = before[k] -% change[k] }
   matches
 }
 
@@ -108,8 +128,8 @@ pub inline fn count_out<n>(edit counts: [u16], increment: [u16]) -> [u16; n] {
 
   change = lanes_of<n>(increment)
   var after = lanes_of<n>(counts), matches = [u16(0); n]
-  for k in 0..n { after[k] = after[k] -% change[k] }
-  for k in 0..n { matches[k] = 0 -% (after[k] & change[k]) }
+  for k in 0..n { after[k] = after[k] +% change[k] }
+  for k in 0..n { matches[k] = after[k] & change[k] }
   for k in 0..n { counts[k] = after[k] }
   matches
 }

@@ -37,28 +37,18 @@ pub fn measure_band(
 ) {
   var patch = Patch.new(), sums = RowSums.new(window), table = ChainedTable.new(window)
   var fine = DirectTable.new(window)
-  row_size = min(image.width.round_up(chained.lanes), max_columns)
-  var matches = List.filled(row_size * min(band.end - band.start, max_rows), i32(0))
+  var matches = List.filled(max_columns * min(band.end - band.start, max_rows), i32(0))
   for top in band.start..band.end by max_rows {
     for left in 0..image.width by max_columns {
       columns = Span { start: left, end: min(left + max_columns, image.width) }
       patch.load(image, window, columns, Span { start: top, end: min(top + max_rows, band.end) })
       for x in 0..patch.columns by chained.lanes {
-        if perfect_hash(patch, window, x) is some(left_hash)
-            and perfect_hash(patch, window, x + 16) is some(right_hash) {
-          fine.slide(patch, Strip.new(patch, window, x, false), left_hash, edit matches, row_size)
-          fine.slide(
-            patch,
-            Strip.new(patch, window, x + 16, true),
-            right_hash,
-            edit matches,
-            row_size,
-          )
-          continue
+        if perfect_hash(patch, window, x) is some(hash) {
+          fine.slide(patch, Strip.new(patch, window, x, false), hash, edit matches)
+          fine.slide(patch, Strip.new(patch, window, x + 16, true), hash, edit matches)
+        } else {
+          table.slide(patch, Strip.new(patch, window, x, x / chained.lanes % 2 == 1), edit matches)
         }
-
-        strip = Strip.new(patch, window, x, x / chained.lanes % 2 == 1)
-        table.slide(patch, strip, edit matches, row_size)
       }
 
       for row in 0..patch.rows {
@@ -67,7 +57,7 @@ pub fn measure_band(
         sums.move_to(patch, window, row)
         sums.measure(
           window,
-          matches[row * row_size..row * row_size + patch.columns],
+          matches[row * max_columns..row * max_columns + patch.columns],
           edit contrast[start..end],
           edit uniformity[start..end],
           edit pairs[start..end],
