@@ -5,12 +5,15 @@
 // unlinking: a chain just ends at it. A pair that's alone has a count of one and makes no matches,
 // so its node is all that it needs. It gets a slot of counts when a second one enters.
 import masks
+import ./counting { count_in, count_out }
 import ./options { Order }
 import ./patch { PairGrid, Patch }
-import ./strip { Edge, Path, Run, Step, Strip, count_in, count_out, edge_size, max_edge_size }
+import ./strip {
+  Edge, Path, Run, Step, Strip, power_of_two_from, strip_width, edge_size, max_edge_size,
+}
 import ./window { Window }
 
-pub const lanes = 32
+pub const lanes = strip_width
 
 type NodeId = u16
 const id_count = 1 << 16
@@ -20,7 +23,7 @@ const max_ring_size = id_count / 2
 type SlotId = u16
 
 pub type ChainedTable {
-  edge: Edge<lanes>,
+  edge: Edge<u16, lanes>,
   order: Order,
 
   // The newest node for each hash.
@@ -79,7 +82,7 @@ pub fn ChainedTable.new(window: Window) -> ChainedTable {
   require fits(window)
 
   (size, stride) = (ring_size(window), stride_of(window))
-  edge = Edge<lanes>.new(window)
+  edge = Edge<u16, lanes>.new(window)
   slot_count = edge.size * window.height
   ChainedTable {
     edge,
@@ -114,8 +117,6 @@ fn stride_of(window: Window) -> Size {
 }
 
 fn ring_size(window: Window) -> Int { stride_of(window) * power_of_two_from(window.height + 1) }
-
-fn power_of_two_from(least: Int) -> Int { 1 << (least - 1).bit_width() }
 
 // Where one run of a strip's edge gets its pairs.
 type Source { run: Run, grid: PairGrid, path: Path }
@@ -316,7 +317,7 @@ inline fn ChainedTable.join(edit self, node: Int, slot: SlotId) -> [u16; lanes] 
   due = Int(@nodes.leaves[node]) & (@slots.departure_sizes.size - 1)
   @slots.departures[due * @stride + @slots.departure_sizes[due]] = Departure { slot, increment }
   @slots.departure_sizes[due] += 1
-  count_in<lanes>(
+  count_in<u16, lanes>(
     edit @slots.counts.chunk(slot, lanes),
     @edge.increments[Int(increment)..Int(increment) + lanes],
   )
@@ -334,7 +335,7 @@ inline fn Slots.take_departures(
   for departure in @departures[due * stride..due * stride + @departure_sizes[due]] {
     edit counts = @counts.chunk(departure.slot, lanes)
     at = Int(departure.increment)
-    lost = count_out<lanes>(edit counts, increments[at..at + lanes])
+    lost = count_out<u16, lanes>(edit counts, increments[at..at + lanes])
     for k in 0..lanes { matches[k] = matches[k] -% i32(lost[k]) }
     @free[@free_size] = departure.slot
     @free_size += Int(masks.bitmask_x32(k => counts[k] != 0) == 0)

@@ -5,8 +5,12 @@
 // A table's running sum is each window's matches: the ways to choose two of its pairs that have the
 // same levels. A pair that enters makes as many matches as its count was. A symmetric pair of equal
 // levels counts twice, as it does in Haralick's table.
+import ./counting { Count }
 import ./patch { Column, Patch, Rows, max_columns, max_rows }
 import ./window { Block, Side, Window, max_side }
+
+// The most windows that a strip has.
+pub const strip_width = 32
 
 // In each step the windows lose their back edge and gain a front one. They start just outside the
 // patch and end just outside its other end, so that the table is empty again.
@@ -56,15 +60,18 @@ pub inline fn Strip.record<n>(self, step: Step, matches: [i32; n], edit out: [i3
 // The most pairs that a strip's edge can have.
 pub const max_edge_size = 1023
 
+// There's room for a vector at any index that fits in 16 bits, so reading one needs no guard.
+pub const increments_size = 65_536 + strip_width
+
 pub type EdgeSize = Int where 0 <= it <= max_edge_size
 
 // An edge has a run of pairs for each block. This says what each of them adds to a slot.
-pub type Edge<n> {
+pub type Edge<C: Count, n> {
   pub readonly runs: List<Run>,
   pub readonly size: EdgeSize,
 
   // Vectors of n lanes, end to end. The first is all zeros, for a masked pair.
-  pub readonly increments: List<u16>,
+  pub readonly increments: List<C>,
 }
 
 // The run's pairs are at `start..start + size` in the edge. Each has two increments in a row, from
@@ -75,11 +82,11 @@ pub fn edge_size(window: Window, lanes: Int) -> Int {
   window.blocks.sum(block => block.width + lanes - 1)
 }
 
-pub fn Edge.new<n>(window: Window) -> Edge<n> {
+pub fn Edge.new(window: Window) -> Edge<C, n> {
   require n > 0, edge_size(window, n) <= max_edge_size
 
   equal_weight: u16 = if window.order is :symmetric { 2 } else { 1 }
-  var runs = List<Run>(), size = 0, increments = List.filled(n, u16(0))
+  var runs = List<Run>(), size = 0, increments = List.filled(n, C.wrapping(0))
   for block in window.blocks {
     run = Run {
       block,
@@ -98,46 +105,15 @@ pub fn Edge.new<n>(window: Window) -> Edge<n> {
     for position in 0..run.size {
       for weight in [1, equal_weight] {
         for lane in 0..n {
-          increments.push(if lane <= position < lane + block.width { 0 -% weight } else { 0 })
+          is_inside = lane <= position < lane + block.width
+          increments.push(C.wrapping(if is_inside { 0 -% weight } else { 0 }))
         }
       }
     }
   }
 
-  increments.grow_to(65_536 + n, 0)
+  increments.grow_to(increments_size, C.wrapping(0))
   Edge { runs, size, increments }
 }
 
-// An increment is negated, modulo 2^16, and subtracted. That's because -1 is also a mask that picks
-// out the lanes of the pair's windows, and so is -2, which only meets even counts.
-//
-// Adds a pair to a slot's counts, and returns the matches that it makes.
-pub inline fn count_in<n>(edit counts: [u16], increment: [u16]) -> [u16; n] {
-  require counts.size == n, increment.size == n
-
-  (before, change) = (lanes_of<n>(counts), lanes_of<n>(increment))
-  var matches = [u16(0); n]
-  for k in 0..n { matches[k] = before[k] & change[k] }
-  for k in 0..n { counts[k] = before[k] -% change[k] }
-  matches
-}
-
-// Takes a pair from a slot's counts, and returns the matches that it was in.
-pub inline fn count_out<n>(edit counts: [u16], increment: [u16]) -> [u16; n] {
-  require counts.size == n, increment.size == n
-
-  change = lanes_of<n>(increment)
-  var after = lanes_of<n>(counts), matches = [u16(0); n]
-  for k in 0..n { after[k] = after[k] +% change[k] }
-  for k in 0..n { matches[k] = after[k] & change[k] }
-  for k in 0..n { counts[k] = after[k] }
-  matches
-}
-
-inline fn lanes_of<n>(items: [u16]) -> [u16; n] {
-  require items.size == n
-
-  var lanes = [u16(0); n]
-  for k in 0..n { lanes[k] = items[k] }
-  lanes
-}
+pub fn power_of_two_from(least: Int) -> Int { 1 << (least - 1).bit_width() }

@@ -81,13 +81,18 @@ simd fn Group.move_to(edit self, patch: Patch, window: Window, block: Block, row
 }
 
 inline fn sums_of(pairs: Pairs<lanes>, equal_tally: u32) -> Sums {
-  var sums = [[u32(0); lanes]; parts]
+  var differences = [u32(0); lanes], valid = [u32(0); lanes], sums = [[u32(0); lanes]; parts]
+  for k in 0..lanes { valid[k] = u32(pairs.is_masked[k]) -% 1 }
   for k in 0..lanes {
-    difference = u32(pairs.firsts[k]) -% u32(pairs.seconds[k])
-    square = if pairs.is_masked[k] { 0 } else { difference *% difference }
-    sums[0][k] = square & 0xffff
-    sums[1][k] = square >> 16
-    sums[2][k] = if pairs.is_masked[k] { 0 } else if difference == 0 { equal_tally } else { 1 }
+    differences[k] = u32(pairs.firsts[k]) -% u32(pairs.seconds[k])
+  }
+
+  var squares = [u32(0); lanes]
+  for k in 0..lanes { squares[k] = (differences[k] *% differences[k]) & valid[k] }
+  for k in 0..lanes { sums[0][k] = squares[k] & 0xffff }
+  for k in 0..lanes { sums[1][k] = squares[k] >> 16 }
+  for k in 0..lanes {
+    sums[2][k] = (if differences[k] == 0 { equal_tally } else { 1 }) & valid[k]
   }
 
   sums

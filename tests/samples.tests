@@ -22,6 +22,14 @@ pub fn sample_of(scene: Scene, seed: u32) -> Sample? {
   Sample { scene, window, patch, x, y }
 }
 
+pub fn whole_sample(scene: Scene) -> Sample {
+  var patch = Patch.new()
+  window = Window.of(scene.image(), scene.options) else panic("the scene has a small window")
+  (columns, rows) = (Span { start: 0, end: scene.width }, Span { start: 0, end: scene.height })
+  patch.load(scene.image(), window, columns, rows)
+  Sample { scene, window, patch, x: 0, y: 0 }
+}
+
 // Counts afresh the ways to choose two pairs with the same levels from one of the patch's windows.
 // In symmetric order, those of equal levels count twice.
 pub fn Sample.matches_at(self, column: Int, row: Int) -> i32 {

@@ -1,0 +1,67 @@
+// Looks for a hash under which no two pairs in a strip's windows collide. There's a small one where
+// the grain is fine, since the levels under the windows are then close together.
+import ./patch { Column, Patch, vector_pixels }
+import ./strip { strip_width, power_of_two_from }
+import ./window { Window }
+
+pub const max_slots = 1 << 15
+
+// A pair's slot is its first level times `spacing`, plus its difference, modulo `slots`. That's a
+// power of two.
+pub data Hash { spacing: u16, slots: Int where 1 <= it <= max_slots }
+
+pub inline fn Hash.slot_of(self, first: u16, second: u16) -> u16 {
+  (first *% (@spacing -% 1) +% second) & u16(@slots - 1)
+}
+
+pub type Grain = all_masked | fine(Hash) | coarse
+
+// Looks at the pairs of the strip that starts at column x. The answer holds for either direction.
+pub simd fn survey(patch: Patch, window: Window, x: Column) -> Grain {
+  // The pairs that are in the table together come from two neighboring groups of rows.
+  var widest = 0, spread = -1, above = Extremes {}, spacing = 1
+  for top in 0..patch.rows + window.height - 1 by window.height {
+    here = extremes_of(patch, window, x, top)
+    widest = max(widest, here.widest)
+    spread = max(spread, Int(max(here.highest, above.highest)) - min(here.lowest, above.lowest))
+    spacing = 1 + if window.order is :symmetric { widest } else { 2 * widest }
+    if (spread + 1) * spacing > max_slots { return :coarse }
+    above = here
+  }
+
+  if spread < 0 { return :all_masked }
+  :fine(Hash { spacing: u16(spacing), slots: power_of_two_from((spread + 1) * spacing) })
+}
+
+// The range of some valid pairs' levels, and their largest difference.
+type Extremes { lowest: u16 = 65_535, highest: u16 = 0, widest: u16 = 0 }
+
+const lanes = vector_pixels
+
+inline fn extremes_of(patch: Patch, window: Window, x: Column, top: Int) -> Extremes {
+  var lowest = [u16(65_535); lanes], highest = [u16(0); lanes], widest = [u16(0); lanes]
+  for block in window.blocks {
+    size = block.width + strip_width - 1
+    grid = patch.grid(block.offset)
+    for at in 0..size by lanes {
+      used = u16(min(size - at, lanes))
+      for row in top..min(top + window.height, patch.rows + block.height - 1) {
+        pairs = grid.pairs<lanes>(row * patch.stride + x + at)
+        for k in 0..lanes {
+          is_left_out = pairs.is_masked[k] | (u16(k) >= used)
+          low = min(pairs.firsts[k], pairs.seconds[k])
+          high = max(pairs.firsts[k], pairs.seconds[k])
+          lowest[k] = if is_left_out { lowest[k] } else { min(lowest[k], low) }
+          highest[k] = if is_left_out { highest[k] } else { max(highest[k], high) }
+          widest[k] = if is_left_out { widest[k] } else { max(widest[k], high - low) }
+        }
+      }
+    }
+  }
+
+  var all = Extremes {}
+  for k in 0..lanes { all.lowest = min(all.lowest, lowest[k]) }
+  for k in 0..lanes { all.highest = max(all.highest, highest[k]) }
+  for k in 0..lanes { all.widest = max(all.widest, widest[k]) }
+  all
+}
