@@ -163,9 +163,11 @@ inline fn ChainedTable.move(
   @next_id += @stride
 }
 
-// Two pairs with the same second level have different hashes, since the first's factor is odd.
+// Two pairs with the same second level have different hashes, since the first's factor is odd. The
+// factors came from a search, and make nearby pairs collide less often than chance would. That also
+// holds if the levels are multiples of 4, 16, 64, 256 or 257, as a scanner with fewer bits gives.
 fn hash_of(first: u16, second: u16) -> u16 {
-  first *% 0x79b1 +% second *% 0x9e37 +% u16((u32(second) * 0x79b1) >> 16)
+  first *% 0x222f +% second *% 0x5d0b +% u16((u32(second) * 0x8bb3) >> 16)
 }
 
 fn Nodes.place_of(self, id: Int) -> Int { id & (@seconds.size - 1) }

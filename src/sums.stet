@@ -82,7 +82,10 @@ simd fn Group.move_to(edit self, patch: Patch, window: Window, block: Block, row
 
 inline fn sums_of(pairs: Pairs<lanes>, equal_tally: u32) -> Sums {
   var differences = [u32(0); lanes], valid = [u32(0); lanes], sums = [[u32(0); lanes]; parts]
-  for k in 0..lanes { valid[k] = u32(pairs.is_masked[k]) -% 1 }
+  for k in 0..lanes {
+    valid[k] = if pairs.is_masked[k] { 0 } else { 0xffff_ffff }
+  }
+
   for k in 0..lanes {
     differences[k] = u32(pairs.firsts[k]) -% u32(pairs.seconds[k])
   }
