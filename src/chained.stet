@@ -9,9 +9,10 @@ import ./counting { count_in, count_out }
 import ./options { Order }
 import ./patch { PairGrid, Patch }
 import ./strip {
-  Edge, Path, Run, Step, Strip, power_of_two_from, strip_width, edge_size, max_edge_size,
+  Edge, Path, EdgeSize, Step, Strip, power_of_two_from, strip_width, edge_size, increments_size,
+  max_edge_size,
 }
-import ./window { Window }
+import ./window { Side, Window }
 
 pub const lanes = strip_width
 
@@ -68,7 +69,7 @@ type Slots {
 
   // For each step to come, as a ring, the pairs that have to be taken from a slot then.
   departures: List<Departure>,
-  departure_sizes: List<u16>,
+  departure_ends: List<Size>,
 }
 
 type Departure { slot: SlotId, increment: u16 }
@@ -105,7 +106,7 @@ pub fn ChainedTable.new(window: Window) -> ChainedTable {
       free: List.filled_by(slot_count, i => u16(slot_count - i)),
       free_size: slot_count,
       departures: List.filled(size, Departure { slot: 0, increment: 0 }),
-      departure_sizes: List.filled(size / stride, 0),
+      departure_ends: List.filled_by(size / stride, due => due * stride),
     },
   }
 }
@@ -118,8 +119,9 @@ fn stride_of(window: Window) -> Size {
 
 fn ring_size(window: Window) -> Int { stride_of(window) * power_of_two_from(window.height + 1) }
 
-// Where one run of a strip's edge gets its pairs.
-type Source { run: Run, grid: PairGrid, path: Path }
+// Where one vector of a strip's edge gets its pairs. One that overshoots its run is overwritten by
+// the next.
+type Source { grid: PairGrid, path: Path, start: EdgeSize, height: Side, first_increment: u16 }
 
 // Slides a strip through a patch, and records its windows' matches.
 pub simd fn ChainedTable.slide(edit self, patch: Patch, strip: Strip, edit out: [i32]) {
@@ -132,9 +134,18 @@ pub simd fn ChainedTable.slide(edit self, patch: Patch, strip: Strip, edit out: 
 }
 
 inline fn ChainedTable.start(edit self, patch: Patch, strip: Strip) -> List<Source> {
-  sources = @edge.runs.map(run => {
-    Source { run, grid: patch.grid(run.block.offset), path: strip.path(patch, run.block) }
-  })
+  var sources = List<Source>()
+  for run in @edge.runs {
+    for at in 0..run.size by lanes {
+      sources.push(Source {
+        grid: patch.grid(run.block.offset),
+        path: strip.path(patch, run.block, at),
+        start: run.start + at,
+        height: run.block.height,
+        first_increment: run.first_increment + u16(2 * lanes * at),
+      })
+    }
+  }
 
   @read_edge(sources, 0, @next_id)
   sources
@@ -149,7 +160,7 @@ inline fn ChainedTable.move(
   step: Step,
   edit matches: [i32; lanes],
 ) {
-  @slots.take_departures(@edge.increments, @stride, step, edit matches)
+  @slots.take_departures(@edge.increments[..increments_size], @stride, step, edit matches)
   if @next_id == id_count { @renumber() }
   if strip.has_entering(strip.window_height, step) {
     @link_edge()
@@ -188,40 +199,36 @@ inline fn ChainedTable.read_edge(edit self, sources: [Source], step: Step, first
   edit all_slots = @nodes.slots[first..first + @stride]
   edit all_leaves = @nodes.leaves[first..first + @stride]
   edit all_hashes = @hashes[..@stride]
-  for Source { run, grid, path } in sources {
-    if not path.first_step <= step < path.end_step {
-      all_leaves[run.start..run.start + run.size].fill(0)
+  for source in sources {
+    start = source.start
+    edit leaves = all_leaves[start..start + lanes]
+    if not source.path.first_step <= step < source.path.end_step {
+      for k in 0..lanes { leaves[k] = 0 }
       continue
     }
 
-    (index, last_step) = (path.index_at(step), u16(step + run.block.height))
-    for vector in 0..(run.size + 31) / 32 {
-      pairs = grid.pairs<32>(index + 32 * vector).in_order(@order)
-      start = run.start + 32 * vector
-      first_increment = run.first_increment +% u16.wrap(2 * lanes * 32 * vector)
-      edit seconds = all_seconds[start..start + 32]
-      edit increments = all_increments[start..start + 32]
-      edit slots = all_slots[start..start + 32]
-      edit leaves = all_leaves[start..start + 32]
-      edit hashes = all_hashes[start..start + 32]
-      for k in 0..32 { hashes[k] = hash_of(pairs.firsts[k], pairs.seconds[k]) }
-      for k in 0..32 { seconds[k] = pairs.seconds[k] }
-      for k in 0..32 { slots[k] = 0 }
-      for k in 0..32 {
-        leaves[k] = if pairs.is_masked[k] { 0 } else { last_step }
-      }
+    pairs = source.grid.pairs<lanes>(source.path.index_at(step)).in_order(@order)
+    last_step = u16(step + source.height)
+    edit seconds = all_seconds[start..start + lanes]
+    edit increments = all_increments[start..start + lanes]
+    edit slots = all_slots[start..start + lanes]
+    edit hashes = all_hashes[start..start + lanes]
+    for k in 0..lanes { hashes[k] = hash_of(pairs.firsts[k], pairs.seconds[k]) }
+    for k in 0..lanes { seconds[k] = pairs.seconds[k] }
+    for k in 0..lanes { slots[k] = 0 }
+    for k in 0..lanes {
+      leaves[k] = if pairs.is_masked[k] { 0 } else { last_step }
+    }
 
-      for k in 0..32 {
-        increments[k] = first_increment
-          +% u16(2 * lanes * k)
-          +% if pairs.firsts[k] == pairs.seconds[k] { lanes } else { 0 }
-      }
+    for k in 0..lanes {
+      plain = source.first_increment +% u16(2 * lanes * k)
+      increments[k] = plain +% if pairs.firsts[k] == pairs.seconds[k] { lanes } else { 0 }
     }
   }
 }
 
 // Puts each node of the edge at the head of its chain.
-inline fn ChainedTable.link_edge(edit self) {
+fn ChainedTable.link_edge(edit self) {
   start = @nodes.place_of(@next_id)
   edit heads = @heads[..1 << 16]
   edit older = @nodes.older[start..start + @edge.size]
@@ -276,7 +283,7 @@ inline fn ChainedTable.list_candidates(edit self, oldest: NodeId) -> Int {
 }
 
 // Lists the candidates whose levels are already in the table, and returns how many there are.
-inline fn ChainedTable.find_repeats(edit self, candidates: Int, step: Step, oldest: NodeId) -> Int {
+fn ChainedTable.find_repeats(edit self, candidates: Int, step: Step, oldest: NodeId) -> Int {
   (seconds, older, leaves) = (@nodes.seconds[..], @nodes.older[..], @nodes.leaves[..])
   edit repeats = @repeats[..]
   var found = 0
@@ -297,32 +304,40 @@ inline fn ChainedTable.find_repeats(edit self, candidates: Int, step: Step, olde
 }
 
 inline fn ChainedTable.count_repeats(edit self, found: Int, edit matches: [i32; lanes]) {
-  for i in 0..found {
-    repeat = @repeats[i]
-    (node, earlier) = (Int(repeat.node), Int(repeat.earlier))
+  increments = @edge.increments[..increments_size]
+  for repeat in @repeats[..found] {
+    (node, earlier) = (@nodes.place_of(repeat.node), @nodes.place_of(repeat.earlier))
     var slot = @nodes.slots[earlier]
     if slot == 0 {
-      @slots.free_size -= 1
-      slot = @slots.free[@slots.free_size]
-      _ = @join(earlier, slot)
+      slot = @slots.take_free()
+      _ = @slots.add(edit @nodes, earlier, slot, increments)
     }
 
-    gained = @join(node, slot)
+    gained = @slots.add(edit @nodes, node, slot, increments)
     for k in 0..lanes { matches[k] = matches[k] +% i32(gained[k]) }
   }
 }
 
+inline fn Slots.take_free(edit self) -> SlotId {
+  @free_size -= 1
+  @free[@free_size]
+}
+
 // Counts a node in a slot until it leaves, and returns the matches that it makes.
-inline fn ChainedTable.join(edit self, node: Int, slot: SlotId) -> [u16; lanes] {
-  @nodes.slots[node] = slot
-  increment = @nodes.increments[node]
-  due = Int(@nodes.leaves[node]) & (@slots.departure_sizes.size - 1)
-  @slots.departures[due * @stride + @slots.departure_sizes[due]] = Departure { slot, increment }
-  @slots.departure_sizes[due] += 1
-  count_in<u16, lanes>(
-    edit @slots.counts.chunk(slot, lanes),
-    @edge.increments[Int(increment)..Int(increment) + lanes],
-  )
+inline fn Slots.add(
+  edit self,
+  edit nodes: Nodes,
+  node: Int,
+  slot: SlotId,
+  increments: [u16],
+) -> [u16; lanes] {
+  nodes.slots[node] = slot
+  increment = nodes.increments[node]
+  edit end = @departure_ends[Int(nodes.leaves[node]) & (@departure_ends.size - 1)]
+  @departures[end] = Departure { slot, increment }
+  end += 1
+  at = Int(increment)
+  count_in<u16, lanes>(edit @counts.chunk(slot, lanes), increments[at..at + lanes])
 }
 
 // Takes the pairs that leave in a step from their slots, and frees each that reaches zero.
@@ -333,8 +348,8 @@ inline fn Slots.take_departures(
   step: Int,
   edit matches: [i32; lanes],
 ) {
-  due = step & (@departure_sizes.size - 1)
-  for departure in @departures[due * stride..due * stride + @departure_sizes[due]] {
+  due = step & (@departure_ends.size - 1)
+  for departure in @departures[due * stride..@departure_ends[due]] {
     edit counts = @counts.chunk(departure.slot, lanes)
     at = Int(departure.increment)
     lost = count_out<u16, lanes>(edit counts, increments[at..at + lanes])
@@ -343,5 +358,5 @@ inline fn Slots.take_departures(
     @free_size += Int(masks.bitmask_x32(k => counts[k] != 0) == 0)
   }
 
-  @departure_sizes[due] = 0
+  @departure_ends[due] = due * stride
 }

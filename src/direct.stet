@@ -99,12 +99,12 @@ simd fn DirectTable.hash_edges(
   edit all_increments = @increments[..all_places.size]
   for run in @edge.runs {
     grid = patch.grid(run.block.offset)
-    path = strip.path(patch, run.block)
     for at in 0..run.size by 32 {
+      path = strip.path(patch, run.block, at)
       var plain = [u16(0); 32]
       for k in 0..32 { plain[k] = run.first_increment +% u16.wrap(2 * n * (at + k)) }
       for step in max(first, path.first_step)..min(last, path.end_step) {
-        pairs = grid.pairs<32>(path.index_at(step) + at).in_order(@order)
+        pairs = grid.pairs<32>(path.index_at(step)).in_order(@order)
         start = (step & @last_row) * @stride + run.start + at
         edit places = all_places[start..start + 32]
         edit increments = all_increments[start..start + 32]

@@ -32,13 +32,13 @@ pub fn Strip.has_entering(self, height: Side, step: Step) -> Bool {
 // The steps in which a block gains a row of pairs, and where those rows are in its grid.
 pub data Path { first_step: Step, end_step: Step, origin: i32, pace: i32 }
 
-pub fn Strip.path(self, patch: Patch, block: Block) -> Path {
+pub fn Strip.path(self, patch: Patch, block: Block, at: Int) -> Path {
   (first_step, end_step) = (@window_height - block.height, @rows + @window_height - 1)
   (origin_row, direction) = if @is_upward { (end_step - 1, -1) } else { (-first_step, 1) }
   Path {
     first_step,
     end_step,
-    origin: i32(origin_row * patch.stride + @x),
+    origin: i32(origin_row * patch.stride + @x + at),
     pace: i32(direction * patch.stride),
   }
 }
