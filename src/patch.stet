@@ -30,6 +30,9 @@ pub type Patch {
 // Neighboring pairs of one row. Where a pair is masked, its levels mean nothing.
 pub data Pairs<n> { firsts: [u16; n], seconds: [u16; n], is_masked: [Bool; n] }
 
+// The rows that are copied are too short and far apart for the processor to fetch them by itself.
+const rows_ahead = 6
+
 pub fn Patch.new() -> Patch { Patch {} }
 
 // Copies what's under the windows whose centers are in the given columns and rows of the image.
@@ -49,9 +52,14 @@ pub fn Patch.load(edit self, image: Image, window: Window, columns: Span, rows: 
 
     from = (top + row) * image.width + inside.start
     to = row * @stride + inside.start - left
+    ahead = from + rows_ahead * image.width
+    for at in ahead..ahead + size + 31 by 32 { image.pixels.prefetch(at) }
     @levels[to..to + size].copy_from(image.pixels[from..from + size])
     match image.mask {
-      some(mask) => @is_masked[to..to + size].copy_from(mask[from..from + size])
+      some(mask) => {
+        for at in ahead..ahead + size + 63 by 64 { mask.prefetch(at) }
+        @is_masked[to..to + size].copy_from(mask[from..from + size])
+      }
       none => @is_masked[to..to + size].fill(false)
     }
   }

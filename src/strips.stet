@@ -47,6 +47,16 @@ pub fn measure_band(
       for row in 0..patch.rows {
         start = (top + row - band.start) * image.width + left
         end = start + patch.columns
+        if row + 1 < patch.rows {
+          for at in start + image.width..end + image.width by 16 {
+            contrast.prefetch(at)
+            contrast.prefetch(at + 8)
+            uniformity.prefetch(at)
+            uniformity.prefetch(at + 8)
+            pairs.prefetch(at)
+          }
+        }
+
         sums.move_to(patch, window, row)
         sums.measure(
           window,
