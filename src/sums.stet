@@ -3,65 +3,56 @@
 //
 // Each column of pairs has its sums, which gain a row and lose one as the windows move down. A
 // window's sums are then those of the one on its left, with one column more and one less.
-import ./patch { Pairs, Patch, max_columns }
+import ./patch { Pairs, Patch, max_columns, vector_pixels }
 import ./window { Block, Side, Window, max_side }
 
-const lanes = 16
-
-// Each sum has three parts, so that none needs more than 31 bits for a window: the low halves of
-// the squared differences, their high halves, and a tally. A tally has the valid pairs in its low
-// half, and in its high half those that count twice. The difference of two sums may wrap around.
-const parts = 3
-
-type Sums = [[u32; lanes]; parts]
-
 // There are columns of zeros on the left, from which the first window slides in.
-const margin = 2 * max_side
-const part_size = margin + max_columns + max_side + lanes
+const margin = max_side + vector_pixels
+const column_count = margin + max_columns + max_side + vector_pixels
 
-pub type RowSums {
-  // The columns of all blocks with the same width are added together.
-  groups: List<Group>,
-  windows: [[u32; max_columns]; parts] = [[0; max_columns]; parts],
+// The squared differences are added up by their low and high halves, so that no sum needs more than
+// 31 bits for a window. The change from one sum to the next may be negative, and so wraps around.
+type Columns {
+  lows: [u32; column_count] = [0; column_count],
+  highs: [u32; column_count] = [0; column_count],
+  valid: [u16; column_count] = [0; column_count],
+  equal: [u16; column_count] = [0; column_count],
 }
 
-type Group { width: Side, columns: [[u32; part_size]; parts] = [[0; part_size]; parts] }
+pub type RowSums {
+  // The blocks that have the same width share their columns.
+  widths: List<Side>,
+  columns: List<Columns>,
+
+  // Each window's lows, its highs, and its valid and equal pairs in the two halves of a number.
+  windows: [[u32; max_columns]; 3] = [[0; max_columns]; 3],
+}
 
 pub fn RowSums.new(window: Window) -> RowSums {
-  var groups = List<Group>()
-  for block in window.blocks {
-    if not groups.any(group => group.width == block.width) {
-      groups.push(Group { width: block.width })
-    }
-  }
-
-  RowSums { groups }
+  var widths = List<Side>()
+  for block in window.blocks { widths.push_unique(block.width) }
+  RowSums { columns: List.filled(widths.size, Columns {}), widths }
 }
 
 // Moves to a row of the patch. That has to be its first, or the one below the last.
 pub fn RowSums.move_to(edit self, patch: Patch, window: Window, row: Int) {
-  for edit group in @groups {
-    if row == 0 {
-      for edit part in group.columns { part[margin..].fill(0) }
-    }
-
+  for i, edit columns in @columns {
+    if row == 0 { columns = Columns {} }
     for block in window.blocks {
-      if block.width == group.width { group.move_to(patch, window, block, row) }
+      if block.width == @widths[i] { columns.move_to(patch, block, row) }
     }
   }
 
   @add_up(patch, window)
 }
 
-simd fn Group.move_to(edit self, patch: Patch, window: Window, block: Block, row: Int) {
-  equal_tally: u32 = if window.order is :symmetric { 0x1_0001 } else { 1 }
+simd fn Columns.move_to(edit self, patch: Patch, block: Block, row: Int) {
   grid = patch.grid(block.offset)
-  vectors = (patch.columns + block.width - 1).ceil_div(lanes)
+  size = patch.columns + block.width - 1
   if row == 0 {
     for y in 0..block.height {
-      for v in 0..vectors {
-        gained = sums_of(grid.pairs<lanes>(y * patch.stride + v * lanes), equal_tally)
-        @add(v * lanes, gained)
+      for x in 0..size by vector_pixels {
+        @exchange(x, Terms.of(grid.pairs<vector_pixels>(y * patch.stride + x)), Terms {})
       }
     }
 
@@ -69,65 +60,93 @@ simd fn Group.move_to(edit self, patch: Patch, window: Window, block: Block, row
   }
 
   (front, back) = ((row + block.height - 1) * patch.stride, (row - 1) * patch.stride)
-  for v in 0..vectors {
-    var change = sums_of(grid.pairs<lanes>(front + v * lanes), equal_tally)
-    lost = sums_of(grid.pairs<lanes>(back + v * lanes), equal_tally)
-    for part in 0..parts {
-      for k in 0..lanes { change[part][k] = change[part][k] -% lost[part][k] }
-    }
-
-    @add(v * lanes, change)
+  for x in 0..size by vector_pixels {
+    gained = Terms.of(grid.pairs<vector_pixels>(front + x))
+    @exchange(x, gained, Terms.of(grid.pairs<vector_pixels>(back + x)))
   }
 }
 
-inline fn sums_of(pairs: Pairs<lanes>, equal_tally: u32) -> Sums {
-  var differences = [u32(0); lanes], valid = [u32(0); lanes], sums = [[u32(0); lanes]; parts]
-  for k in 0..lanes {
-    valid[k] = if pairs.is_masked[k] { 0 } else { 0xffff_ffff }
-  }
-
-  for k in 0..lanes {
-    differences[k] = u32(pairs.firsts[k]) -% u32(pairs.seconds[k])
-  }
-
-  var squares = [u32(0); lanes]
-  for k in 0..lanes { squares[k] = (differences[k] *% differences[k]) & valid[k] }
-  for k in 0..lanes { sums[0][k] = squares[k] & 0xffff }
-  for k in 0..lanes { sums[1][k] = squares[k] >> 16 }
-  for k in 0..lanes {
-    sums[2][k] = (if differences[k] == 0 { equal_tally } else { 1 }) & valid[k]
-  }
-
-  sums
+// What some neighboring pairs add to their columns. It's all zeros where one is masked.
+type Terms {
+  differences: [u16; vector_pixels] = [0; vector_pixels],
+  valid: [u16; vector_pixels] = [0; vector_pixels],
+  equal: [u16; vector_pixels] = [0; vector_pixels],
 }
 
-inline fn Group.add(edit self, x: Int, sums: Sums) {
-  require 0 <= x <= part_size - margin - lanes
+inline fn Terms.of(pairs: Pairs<vector_pixels>) -> Terms {
+  var gaps = [u16(0); vector_pixels], differences = [u16(0); vector_pixels]
+  var valid = [u16(0); vector_pixels], equal = [u16(0); vector_pixels]
+  for k in 0..vector_pixels {
+    gaps[k] = max(pairs.firsts[k], pairs.seconds[k]) - min(pairs.firsts[k], pairs.seconds[k])
+  }
 
-  for part in 0..parts {
-    for k in 0..lanes {
-      @columns[part][margin + x + k] = @columns[part][margin + x + k] +% sums[part][k]
-    }
+  for k in 0..vector_pixels {
+    valid[k] = if pairs.is_masked[k] { 0 } else { 1 }
+  }
+
+  for k in 0..vector_pixels {
+    differences[k] = if valid[k] == 0 { 0 } else { gaps[k] }
+  }
+
+  for k in 0..vector_pixels {
+    equal[k] = if gaps[k] == 0 { valid[k] } else { 0 }
+  }
+
+  Terms { differences, valid, equal }
+}
+
+inline fn Columns.exchange(edit self, x: Int, gained: Terms, lost: Terms) {
+  require 0 <= x <= column_count - margin - vector_pixels
+
+  at = margin + x
+  var added = [u32(0); vector_pixels], taken = [u32(0); vector_pixels]
+  for k in 0..vector_pixels {
+    added[k] = u32(gained.differences[k]) * u32(gained.differences[k])
+  }
+
+  for k in 0..vector_pixels {
+    taken[k] = u32(lost.differences[k]) * u32(lost.differences[k])
+  }
+
+  for k in 0..vector_pixels {
+    @lows[at + k] = @lows[at + k] +% (added[k] & 0xffff) -% (taken[k] & 0xffff)
+  }
+
+  for k in 0..vector_pixels {
+    @highs[at + k] = @highs[at + k] +% (added[k] >> 16) -% (taken[k] >> 16)
+  }
+
+  for k in 0..vector_pixels {
+    @valid[at + k] = @valid[at + k] +% gained.valid[k] -% lost.valid[k]
+  }
+
+  for k in 0..vector_pixels {
+    @equal[at + k] = @equal[at + k] +% gained.equal[k] -% lost.equal[k]
   }
 }
+
+const lanes = 16
 
 // Works out each window's sums from the columns'.
 simd fn RowSums.add_up(edit self, patch: Patch, window: Window) {
-  var before = [[u32(0); lanes]; parts]
-  for v in -(window.width - 1).ceil_div(lanes)..patch.columns.ceil_div(lanes) {
-    x = v * lanes
-    var changes = [[u32(0); lanes]; parts]
-    for group in @groups {
+  widths = @widths[..@columns.size]
+  var before = [[u32(0); lanes]; 3]
+  for vector in -(window.width - 1).ceil_div(lanes)..patch.columns.ceil_div(lanes) {
+    x = vector * lanes
+    var changes = [[u32(0); lanes]; 3]
+    for i, columns in @columns {
       back = margin + x - 1
-      for part in 0..parts {
-        for k in 0..lanes {
-          change = group.columns[part][back + group.width + k] -% group.columns[part][back + k]
-          changes[part][k] = changes[part][k] +% change
-        }
+      front = back + widths[i]
+      for k in 0..lanes {
+        changes[0][k] = changes[0][k] +% columns.lows[front + k] -% columns.lows[back + k]
+        changes[1][k] = changes[1][k] +% columns.highs[front + k] -% columns.highs[back + k]
+        valid = u32(columns.valid[front + k]) -% u32(columns.valid[back + k])
+        equal = u32(columns.equal[front + k]) -% u32(columns.equal[back + k])
+        changes[2][k] = changes[2][k] +% valid +% (equal <<% 16)
       }
     }
 
-    for part in 0..parts {
+    for part in 0..3 {
       sums = running_sums(changes[part])
       for k in 0..lanes { @windows[part][max(x, 0) + k] = before[part][k] +% sums[k] }
       for k in 0..lanes { before[part][k] = before[part][k] +% sums[lanes - 1] }
@@ -192,7 +211,7 @@ inline fn RowSums.measure_at<n>(
   for k in 0..n {
     tally = @windows[2][x + k]
     valid[k] = F64(i32(tally & 0xffff))
-    squares[k] = valid[k] + F64(i32(tally >> 16)) + 2.0 * F64(matches[x + k])
+    squares[k] = valid[k] + (orders - 1.0) * F64(i32(tally >> 16)) + 2.0 * F64(matches[x + k])
   }
 
   // With no valid pairs, 0 / 0 gives NaN.
