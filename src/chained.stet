@@ -124,9 +124,9 @@ fn ring_size(window: Window) -> Int { stride_of(window) * power_of_two_from(wind
 type Source { grid: PairGrid, path: Path, start: EdgeSize, height: Side, first_increment: u16 }
 
 // Slides a strip through a patch, and records its windows' matches.
-pub simd fn ChainedTable.slide(edit self, patch: Patch, strip: Strip, edit out: [i32]) {
+pub simd fn ChainedTable.slide(edit self, patch: Patch, strip: Strip, edit out: [u32]) {
   sources = @start(patch, strip)
-  var matches = [i32(0); lanes]
+  var matches = [u32(0); lanes]
   for step in 0..strip.steps() {
     @move(sources, strip, step, edit matches)
     strip.record(step, matches, edit out)
@@ -158,7 +158,7 @@ inline fn ChainedTable.move(
   sources: [Source],
   strip: Strip,
   step: Step,
-  edit matches: [i32; lanes],
+  edit matches: [u32; lanes],
 ) {
   @slots.take_departures(@edge.increments[..increments_size], @stride, step, edit matches)
   if @next_id == id_count { @renumber() }
@@ -303,7 +303,7 @@ fn ChainedTable.find_repeats(edit self, candidates: Int, step: Step, oldest: Nod
   found
 }
 
-inline fn ChainedTable.count_repeats(edit self, found: Int, edit matches: [i32; lanes]) {
+inline fn ChainedTable.count_repeats(edit self, found: Int, edit matches: [u32; lanes]) {
   increments = @edge.increments[..increments_size]
   for repeat in @repeats[..found] {
     (node, earlier) = (@nodes.place_of(repeat.node), @nodes.place_of(repeat.earlier))
@@ -314,7 +314,7 @@ inline fn ChainedTable.count_repeats(edit self, found: Int, edit matches: [i32; 
     }
 
     gained = @slots.add(edit @nodes, node, slot, increments)
-    for k in 0..lanes { matches[k] = matches[k] +% i32(gained[k]) }
+    for k in 0..lanes { matches[k] = matches[k] +% u32(gained[k]) }
   }
 }
 
@@ -346,14 +346,14 @@ inline fn Slots.take_departures(
   increments: [u16],
   stride: Int,
   step: Int,
-  edit matches: [i32; lanes],
+  edit matches: [u32; lanes],
 ) {
   due = step & (@departure_ends.size - 1)
   for departure in @departures[due * stride..@departure_ends[due]] {
     edit counts = @counts.chunk(departure.slot, lanes)
     at = Int(departure.increment)
     lost = count_out<u16, lanes>(edit counts, increments[at..at + lanes])
-    for k in 0..lanes { matches[k] = matches[k] -% i32(lost[k]) }
+    for k in 0..lanes { matches[k] = matches[k] -% u32(lost[k]) }
     @free[@free_size] = departure.slot
     @free_size += Int(masks.bitmask_x32(k => counts[k] != 0) == 0)
   }

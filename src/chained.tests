@@ -5,7 +5,7 @@ import ../tests/model { Scene, random_scene }
 import ../tests/samples { Sample, sample_of }
 
 fn expect_fresh_matches(edit table: ChainedTable, sample: Sample, is_upward: Bool) {
-  var out = List.filled(max_columns * sample.patch.rows, i32(-1))
+  var out = List.filled(max_columns * sample.patch.rows, u32(9999))
   for x in 0..sample.patch.columns by lanes {
     strip = Strip.new(sample.patch, sample.window, x, is_upward)
     table.slide(sample.patch, strip, edit out)
@@ -48,7 +48,7 @@ test "pairs with the same hash are told apart, even as the ids run out" {
 
 test "a slot is free as soon as its counts reach zero" (seed: u32) {
   Sample { patch, window, .. } = sample_of(random_scene(seed, 12, 12), seed) else return
-  var table = ChainedTable.new(window), matches = [i32(0); lanes]
+  var table = ChainedTable.new(window), matches = [u32(0); lanes]
   strip = Strip.new(patch, window, 0, false)
   sources = table.start(patch, strip)
   for step in 0..strip.steps() {

@@ -13,7 +13,7 @@ import ./strip { Edge, EdgeSize, Step, Strip, increments_size, max_edge_size, po
 import ./window { Side, Window, max_side }
 
 // The pairs of this many steps are hashed together.
-const batch_steps = 16
+const batch_steps = 32
 
 pub type DirectTable<C: Count, n> {
   edge: Edge<C, n>,
@@ -69,9 +69,9 @@ pub fn DirectTable.slide(
   patch: Patch,
   strip: Strip,
   hash: Hash,
-  edit out: [i32],
+  edit out: [u32],
 ) -> u16? {
-  var matches = [i32(0); n], peak: u16 = 0
+  var matches = [u32(0); n], peak: u16 = 0
   for first in 0..strip.steps() by batch_steps {
     last = min(first + batch_steps, strip.steps())
     @hash_edges(patch, strip, hash, first, last)
@@ -132,8 +132,8 @@ simd fn DirectTable.move(
   strip: Strip,
   first: Step,
   last: Step,
-  edit totals: [i32; n],
-  edit out: [i32],
+  edit totals: [u32; n],
+  edit out: [u32],
 ) -> u16 {
   edit counts = @counts[..max_slots * 32]
   vectors = @edge.increments[..increments_size]
@@ -185,7 +185,7 @@ type Updates { places: [Place], increments: [u16] } where increments.size == pla
 inline fn Updates.apply<n>(
   self,
   span: Int,
-  edit matches: [i32; n],
+  edit matches: [u32; n],
   update: fn(Int, Int, edit [u16; n]),
   is_gain: Bool,
 ) {
@@ -206,7 +206,7 @@ inline fn Updates.apply<n>(
     }
 
     for k in 0..n {
-      matches[k] = if is_gain { matches[k] +% i32(sum[k]) } else { matches[k] -% i32(sum[k]) }
+      matches[k] = if is_gain { matches[k] +% u32(sum[k]) } else { matches[k] -% u32(sum[k]) }
     }
   }
 }

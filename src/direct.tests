@@ -8,7 +8,7 @@ import ../tests/samples { Sample, sample_of, whole_sample }
 fn slides_correctly<C: Count, n>(sample: Sample, is_upward: Bool) -> Bool {
   :fine(hash) = survey(sample.patch, sample.window, 0) else return true
   var table = DirectTable<C, n>.new(sample.window)
-  var out = List.filled(max_columns * sample.patch.rows, i32(-1))
+  var out = List.filled(max_columns * sample.patch.rows, u32(9999))
   strip = Strip.new(sample.patch, sample.window, 0, is_upward)
   peak = table.slide(sample.patch, strip, hash, edit out)
   expect table.counts[..hash.slots * n].all(count => count.widened() == 0)

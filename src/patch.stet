@@ -99,11 +99,10 @@ pub inline fn PairGrid.pairs<n>(self, at: Int) -> Pairs<n> {
 
 // Puts the lower level of a symmetric pair first.
 pub inline fn Pairs.in_order(self, order: Order) -> Pairs<n> {
-  var sorted = self
-  if order is :symmetric {
-    for k in 0..n { sorted.firsts[k] = min(@firsts[k], @seconds[k]) }
-    for k in 0..n { sorted.seconds[k] = max(@firsts[k], @seconds[k]) }
-  }
-
-  sorted
+  // A mask decides, since a branch would move the lanes out of their registers.
+  keep: u16 = if order is :symmetric { 0 } else { 0xffff }
+  var firsts = [u16(0); n], seconds = [u16(0); n]
+  for k in 0..n { firsts[k] = min(@firsts[k], @seconds[k] | keep) }
+  for k in 0..n { seconds[k] = max(@seconds[k], @firsts[k] & ~keep) }
+  Pairs { firsts, seconds, is_masked: @is_masked }
 }

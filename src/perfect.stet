@@ -20,7 +20,7 @@ pub type Grain = all_masked | fine(Hash) | coarse
 pub simd fn survey(patch: Patch, window: Window, x: Column) -> Grain {
   // The pairs that are in the table together come from two neighboring groups of rows.
   var widest = 0, spread = -1, above = Extremes {}, spacing = 1
-  for top in 0..patch.rows + window.height - 1 by window.height {
+  for top in 0..patch.rows + window.height - 1 by group_rows(window) {
     here = extremes_of(patch, window, x, top)
     widest = max(widest, here.widest)
     spread = max(spread, Int(max(here.highest, above.highest)) - min(here.lowest, above.lowest))
@@ -32,6 +32,8 @@ pub simd fn survey(patch: Patch, window: Window, x: Column) -> Grain {
   if spread < 0 { return :all_masked }
   :fine(Hash { spacing: u16(spacing), slots: power_of_two_from((spread + 1) * spacing) })
 }
+
+fn group_rows(window: Window) -> Int { max(window.height, 32) }
 
 // The range of some valid pairs' levels, and their largest difference.
 type Extremes { lowest: u16 = 65_535, highest: u16 = 0, widest: u16 = 0 }
@@ -45,16 +47,26 @@ inline fn extremes_of(patch: Patch, window: Window, x: Column, top: Int) -> Extr
     grid = patch.grid(block.offset)
     for at in 0..size by lanes {
       used = u16(min(size - at, lanes))
-      for row in top..min(top + window.height, patch.rows + block.height - 1) {
+      var beyond = [u16(0); lanes]
+      for k in 0..lanes {
+        beyond[k] = if u16(k) < used { 0 } else { 0xffff }
+      }
+
+      for row in top..min(top + group_rows(window), patch.rows + block.height - 1) {
         pairs = grid.pairs<lanes>(row * patch.stride + x + at)
+        var skipped = [u16(0); lanes], low = [u16(0); lanes], high = [u16(0); lanes]
         for k in 0..lanes {
-          is_left_out = pairs.is_masked[k] | (u16(k) >= used)
-          low = min(pairs.firsts[k], pairs.seconds[k])
-          high = max(pairs.firsts[k], pairs.seconds[k])
-          lowest[k] = if is_left_out { lowest[k] } else { min(lowest[k], low) }
-          highest[k] = if is_left_out { highest[k] } else { max(highest[k], high) }
-          widest[k] = if is_left_out { widest[k] } else { max(widest[k], high - low) }
+          skipped[k] = if pairs.is_masked[k] { 0xffff } else { beyond[k] }
         }
+
+        for k in 0..lanes { low[k] = min(pairs.firsts[k], pairs.seconds[k]) | skipped[k] }
+        for k in 0..lanes {
+          high[k] = max(pairs.firsts[k], pairs.seconds[k]) & ~skipped[k]
+        }
+
+        for k in 0..lanes { lowest[k] = min(lowest[k], low[k]) }
+        for k in 0..lanes { highest[k] = max(highest[k], high[k]) }
+        for k in 0..lanes { widest[k] = max(widest[k], max(high[k], low[k]) - low[k]) }
       }
     }
   }

@@ -47,7 +47,7 @@ pub fn Path.index_at(self, step: Step) -> Int { @origin + step * @pace }
 
 // Writes the windows' matches after a step, if they're inside the patch. `out` has a row of
 // `max_columns` for each of the patch's.
-pub inline fn Strip.record<n>(self, step: Step, matches: [i32; n], edit out: [i32]) {
+pub inline fn Strip.record<n>(self, step: Step, matches: [u32; n], edit out: [u32]) {
   distance = step - @window_height + 1
   if not 0 <= distance < @rows { return }
 

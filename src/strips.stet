@@ -37,7 +37,7 @@ pub fn measure_band(
   edit pairs: [u32],
 ) {
   var patch = Patch.new(), sums = RowSums.new(window), tables = Tables {}
-  var matches = List.filled(max_columns * min(band.end - band.start, max_rows), i32(0))
+  var matches = List.filled(max_columns * min(band.end - band.start, max_rows), u32(0))
   for top in band.start..band.end by max_rows {
     for left in 0..image.width by max_columns {
       columns = Span { start: left, end: min(left + max_columns, image.width) }
@@ -84,11 +84,11 @@ const half_width = strip_width / 2
 const crowded_count = 224
 
 // Records the matches of the strip that starts at column x, with the quickest table that can.
-fn Tables.slide(edit self, patch: Patch, window: Window, x: Column, edit matches: [i32]) {
+fn Tables.slide(edit self, patch: Patch, window: Window, x: Column, edit matches: [u32]) {
   strip = Strip.new(patch, window, x, x / strip_width % 2 == 1)
   match survey(patch, window, x) {
     :all_masked => {
-      for step in 0..strip.steps() { strip.record(step, [i32(0); strip_width], edit matches) }
+      for step in 0..strip.steps() { strip.record(step, [u32(0); strip_width], edit matches) }
     }
     :coarse => {
       if @chained is none { @chained = ChainedTable.new(window) }

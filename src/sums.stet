@@ -172,7 +172,7 @@ inline fn add_from<back>(items: [u32; lanes]) -> [u32; lanes] {
 pub simd fn RowSums.measure(
   self,
   window: Window,
-  matches: [i32],
+  matches: [u32],
   edit contrast: [F64],
   edit uniformity: [F64],
   edit pairs: [u32],
@@ -196,22 +196,21 @@ inline fn RowSums.measure_at<n>(
   self,
   x: Int,
   orders: F64,
-  matches: [i32],
+  matches: [u32],
   edit contrast: [F64],
   edit uniformity: [F64],
   edit pairs: [u32],
 ) {
   var differences = [0.0; n], squares = [0.0; n], valid = [0.0; n]
   for k in 0..n {
-    differences[k] =
-      F64(i32.wrap(@windows[0][x + k])) + 65_536.0 * F64(i32.wrap(@windows[1][x + k]))
+    differences[k] = float_of(u64(@windows[0][x + k]) + (u64(@windows[1][x + k]) << 16))
   }
 
   // n squared is n, plus twice the ways to choose two of n.
+  for k in 0..n { valid[k] = float_of(u64(@windows[2][x + k]) & 0xffff) }
   for k in 0..n {
-    tally = @windows[2][x + k]
-    valid[k] = F64(i32(tally & 0xffff))
-    squares[k] = valid[k] + (orders - 1.0) * F64(i32(tally >> 16)) + 2.0 * F64(matches[x + k])
+    doubled = (orders - 1.0) * float_of(u64(@windows[2][x + k]) >> 16)
+    squares[k] = valid[k] + doubled + 2.0 * float_of(u64(matches[x + k]))
   }
 
   // With no valid pairs, 0 / 0 gives NaN.
@@ -221,4 +220,9 @@ inline fn RowSums.measure_at<n>(
   }
 
   for k in 0..n { pairs[x + k] = @windows[2][x + k] & 0xffff }
+}
+
+// Converts a number below 2^52, in a way that AVX2 has instructions for.
+inline fn float_of(whole: u64) -> F64 {
+  F64.from_bits(whole | 0x4330_0000_0000_0000) - 4_503_599_627_370_496.0
 }

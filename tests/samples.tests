@@ -32,7 +32,7 @@ pub fn whole_sample(scene: Scene) -> Sample {
 
 // Counts afresh the ways to choose two pairs with the same levels from one of the patch's windows.
 // In symmetric order, those of equal levels count twice.
-pub fn Sample.matches_at(self, column: Int, row: Int) -> i32 {
+pub fn Sample.matches_at(self, column: Int, row: Int) -> u32 {
   is_symmetric = @scene.options.order is :symmetric
   var counts = Map<(u16, u16), Int>(), matches = 0
   for (first, second) in @scene.pairs_at(@x + column, @y + row) {
@@ -41,5 +41,5 @@ pub fn Sample.matches_at(self, column: Int, row: Int) -> i32 {
     counts.increment(levels)
   }
 
-  i32(matches)
+  u32(matches)
 }
