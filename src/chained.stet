@@ -5,23 +5,20 @@
 // unlinking: a chain just ends at it. A pair that's alone has a count of one and makes no matches,
 // so its node is all that it needs. It gets a slot of counts when a second one enters.
 import masks
-import ./counting { count_in, count_out }
 import ./options { Order }
 import ./patch { PairGrid, Patch }
+import ./slots { SlotId, Slots }
 import ./strip {
-  Edge, Path, EdgeSize, Step, Strip, power_of_two_from, strip_width, edge_size, increments_size,
-  max_edge_size,
+  Edge, EdgeSize, Path, Step, Strip, edge_size, increments_size, max_edge_size, power_of_two_from,
+  strip_width,
 }
 import ./window { Side, Window }
 
-pub const lanes = strip_width
+const lanes = strip_width
 
 type NodeId = u16
 const id_count = 1 << 16
 const max_ring_size = id_count / 2
-
-// Slot 0 stands for none.
-type SlotId = u16
 
 pub type ChainedTable {
   edge: Edge<u16, lanes>,
@@ -30,14 +27,16 @@ pub type ChainedTable {
   // The newest node for each hash.
   heads: List<NodeId>,
   nodes: Nodes,
+  slots: Slots,
 
   // Each edge takes `stride` ids, and the next one starts at `next_id`.
   stride: Int where 64 <= it <= 2048,
   next_id: Int where 0 <= it <= id_count,
+
+  // Buffers for one edge.
   hashes: List<u16>,
   candidates: List<u16>,
   repeats: List<Repeat>,
-  slots: Slots,
 }
 
 // A node's place in each list is its id modulo the list's size, which is a power of two.
@@ -46,6 +45,8 @@ type Nodes {
   seconds: List<u16>,
   older: List<NodeId>,
   increments: List<u16>,
+
+  // This is 0 while the pair is alone.
   slots: List<SlotId>,
 
   // The step in which the pair leaves, or 0 if it's masked.
@@ -60,20 +61,6 @@ type Nodes {
 // The places of a node that's entering, and of the newest one before it that has the same levels.
 type Repeat { node: u16, earlier: u16 }
 
-type Slots {
-  counts: List<u16>,
-
-  // The first `free_size` of these are the slots whose counts are all zero.
-  free: List<SlotId>,
-  free_size: Int,
-
-  // For each step to come, as a ring, the pairs that have to be taken from a slot then.
-  departures: List<Departure>,
-  departure_ends: List<Size>,
-}
-
-type Departure { slot: SlotId, increment: u16 }
-
 // Whether a window is small enough for this table.
 pub fn fits(window: Window) -> Bool {
   edge_size(window, lanes) <= max_edge_size and ring_size(window) <= max_ring_size
@@ -84,7 +71,6 @@ pub fn ChainedTable.new(window: Window) -> ChainedTable {
 
   (size, stride) = (ring_size(window), stride_of(window))
   edge = Edge<u16, lanes>.new(window)
-  slot_count = edge.size * window.height
   ChainedTable {
     edge,
     order: window.order,
@@ -101,20 +87,14 @@ pub fn ChainedTable.new(window: Window) -> ChainedTable {
     hashes: List.filled(stride, 0),
     candidates: List.filled(stride + 8, 0),
     repeats: List.filled(stride + 8, Repeat { node: 0, earlier: 0 }),
-    slots: Slots {
-      counts: List.filled((slot_count + 1) * lanes, 0),
-      free: List.filled_by(slot_count, i => u16(slot_count - i)),
-      free_size: slot_count,
-      departures: List.filled(size, Departure { slot: 0, increment: 0 }),
-      departure_ends: List.filled_by(size / stride, due => due * stride),
-    },
+    slots: Slots.new(size / stride, stride),
   }
 }
 
-// An edge's last vector may overshoot it.
+// An edge's last vector may overshoot it, and its links are searched 64 at a time.
 fn stride_of(window: Window) -> Size {
   last = window.blocks[window.blocks.size - 1].width + lanes - 1
-  power_of_two_from(max(edge_size(window, lanes) - last + last.round_up(32), 64))
+  power_of_two_from(max(edge_size(window, lanes) - last + last.round_up(lanes), 64))
 }
 
 fn ring_size(window: Window) -> Int { stride_of(window) * power_of_two_from(window.height + 1) }
@@ -133,6 +113,7 @@ pub simd fn ChainedTable.slide(edit self, patch: Patch, strip: Strip, edit out: 
   }
 }
 
+// Reads a strip's first edge, and returns the sources of them all.
 inline fn ChainedTable.start(edit self, patch: Patch, strip: Strip) -> List<Source> {
   var sources = List<Source>()
   for run in @edge.runs {
@@ -160,7 +141,7 @@ inline fn ChainedTable.move(
   step: Step,
   edit matches: [u32; lanes],
 ) {
-  @slots.take_departures(@edge.increments[..increments_size], @stride, step, edit matches)
+  @slots.remove_due(step, @edge.increments[..increments_size], edit matches)
   if @next_id == id_count { @renumber() }
   if strip.has_entering(strip.window_height, step) {
     @link_edge()
@@ -303,60 +284,21 @@ fn ChainedTable.find_repeats(edit self, candidates: Int, step: Step, oldest: Nod
   found
 }
 
+// Counts each repeat in the slot of the earlier pair, which is given one if it was alone.
 inline fn ChainedTable.count_repeats(edit self, found: Int, edit matches: [u32; lanes]) {
   increments = @edge.increments[..increments_size]
+  @slots.reserve(found)
   for repeat in @repeats[..found] {
     (node, earlier) = (@nodes.place_of(repeat.node), @nodes.place_of(repeat.earlier))
     var slot = @nodes.slots[earlier]
     if slot == 0 {
       slot = @slots.take_free()
-      _ = @slots.add(edit @nodes, earlier, slot, increments)
+      @nodes.slots[earlier] = slot
+      _ = @slots.add(slot, @nodes.increments[earlier], @nodes.leaves[earlier], increments)
     }
 
-    gained = @slots.add(edit @nodes, node, slot, increments)
+    @nodes.slots[node] = slot
+    gained = @slots.add(slot, @nodes.increments[node], @nodes.leaves[node], increments)
     for k in 0..lanes { matches[k] = matches[k] +% u32(gained[k]) }
   }
-}
-
-inline fn Slots.take_free(edit self) -> SlotId {
-  @free_size -= 1
-  @free[@free_size]
-}
-
-// Counts a node in a slot until it leaves, and returns the matches that it makes.
-inline fn Slots.add(
-  edit self,
-  edit nodes: Nodes,
-  node: Int,
-  slot: SlotId,
-  increments: [u16],
-) -> [u16; lanes] {
-  nodes.slots[node] = slot
-  increment = nodes.increments[node]
-  edit end = @departure_ends[Int(nodes.leaves[node]) & (@departure_ends.size - 1)]
-  @departures[end] = Departure { slot, increment }
-  end += 1
-  at = Int(increment)
-  count_in<u16, lanes>(edit @counts.chunk(slot, lanes), increments[at..at + lanes])
-}
-
-// Takes the pairs that leave in a step from their slots, and frees each that reaches zero.
-inline fn Slots.take_departures(
-  edit self,
-  increments: [u16],
-  stride: Int,
-  step: Int,
-  edit matches: [u32; lanes],
-) {
-  due = step & (@departure_ends.size - 1)
-  for departure in @departures[due * stride..@departure_ends[due]] {
-    edit counts = @counts.chunk(departure.slot, lanes)
-    at = Int(departure.increment)
-    lost = count_out<u16, lanes>(edit counts, increments[at..at + lanes])
-    for k in 0..lanes { matches[k] = matches[k] -% u32(lost[k]) }
-    @free[@free_size] = departure.slot
-    @free_size += Int(masks.bitmask_x32(k => counts[k] != 0) == 0)
-  }
-
-  @departure_ends[due] = due * stride
 }

@@ -53,14 +53,18 @@ test "a slot is free as soon as its counts reach zero" (seed: u32) {
   sources = table.start(patch, strip)
   for step in 0..strip.steps() {
     table.move(sources, strip, step, edit matches)
-
-    slots = table.slots
-    free = Set.of(slots.free[..slots.free_size])
-    expect free.size == slots.free_size
-    for slot in 1..=min(slots.free.size, 150) {
-      expect free.has(u16(slot)) == slots.counts.chunk(slot, lanes).all(count => count == 0)
-    }
+    expect table.slots.taken() == table.nodes.slots_in_use(step, table.edge.size, table.stride)
   }
 
-  expect table.slots.free_size == table.slots.free.size and matches == [0; lanes]
+  expect table.slots.taken() == 0 and matches == [0; lanes]
+}
+
+// Returns how many different slots the nodes that are still in the windows have.
+fn Nodes.slots_in_use(self, step: Int, size: Int, stride: Int) -> Int {
+  var slots = Set<SlotId>()
+  for node, slot in @slots {
+    if node % stride < size and slot != 0 and @leaves[node] > step { slots.add(slot) }
+  }
+
+  slots.size
 }

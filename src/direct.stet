@@ -25,14 +25,14 @@ pub type DirectTable<C: Count, n> {
   span: Int where 1 <= it <= 65_535,
 
   // A ring of the last few steps' edges, each `stride` long. Its number of rows is a power of two.
-  places: List<Place>,
+  places: List<Place<n>>,
   increments: List<u16>,
   stride: Int where 0 <= it <= 2 * max_edge_size,
   last_row: Int where 0 <= it < 2 * max_side,
 }
 
 // Where a slot's counts begin.
-type Place = u32 where it <= (max_slots - 1) * 32
+type Place<n> = u32 where it <= (max_slots - 1) * n
 
 // Neighboring runs of an edge that stay for as many steps.
 type Part { start: EdgeSize, size: EdgeSize, height: Side }
@@ -53,7 +53,7 @@ pub fn DirectTable.new(window: Window) -> DirectTable<C, n> {
     edge,
     parts,
     order: window.order,
-    counts: List.filled(max_slots * 32, C.wrapping(0)),
+    counts: List.filled(max_slots * n, C.wrapping(0)),
     span: 65_535 / min(2 * window.capacity, C.most),
     places: List.filled(ring_rows * stride, 0),
     increments: List.filled(ring_rows * stride, 0),
@@ -135,7 +135,7 @@ simd fn DirectTable.move(
   edit totals: [u32; n],
   edit out: [u32],
 ) -> u16 {
-  edit counts = @counts[..max_slots * 32]
+  edit counts = @counts[..max_slots * n]
   vectors = @edge.increments[..increments_size]
   (places, increments) = (@places[..], @increments[..@places.size])
   var matches = totals, peaks = [u16(0); n]
@@ -144,31 +144,34 @@ simd fn DirectTable.move(
       if not strip.has_entering(part.height, step - part.height) { continue }
 
       start = ((step - part.height) & @last_row) * @stride + part.start
-      pairs = Updates {
+      pairs = Updates<n> {
         places: places[start..start + part.size],
         increments: increments[start..start + part.size],
       }
 
-      pairs.apply(@span, edit matches, (place, vector, edit sum) => {
-        lost = count_out<C, n>(edit counts[place..place + n], vectors[vector..vector + n])
-        for k in 0..n { sum[k] = sum[k] +% lost[k] }
-      }, false)
+      lost = pairs.add_up(@span, (place, vector) => {
+        count_out<C, n>(edit counts[place..place + n], vectors[vector..vector + n])
+      })
+
+      for k in 0..n { matches[k] = matches[k] -% lost[k] }
     }
 
     for part in @parts {
       if not strip.has_entering(part.height, step) { continue }
 
       start = (step & @last_row) * @stride + part.start
-      pairs = Updates {
+      pairs = Updates<n> {
         places: places[start..start + part.size],
         increments: increments[start..start + part.size],
       }
 
-      pairs.apply(@span, edit matches, (place, vector, edit sum) => {
-        gained = count_in<C, n>(edit counts[place..place + n], vectors[vector..vector + n])
-        for k in 0..n { peaks[k] = max(peaks[k], gained[k]) }
-        for k in 0..n { sum[k] = sum[k] +% gained[k] }
-      }, true)
+      gained = pairs.add_up(@span, (place, vector) => {
+        found = count_in<C, n>(edit counts[place..place + n], vectors[vector..vector + n])
+        for k in 0..n { peaks[k] = max(peaks[k], found[k]) }
+        found
+      })
+
+      for k in 0..n { matches[k] = matches[k] +% gained[k] }
     }
 
     strip.record(step, matches, edit out)
@@ -180,33 +183,35 @@ simd fn DirectTable.move(
   peak
 }
 
-type Updates { places: [Place], increments: [u16] } where increments.size == places.size
+// Some pairs of one edge.
+type Updates<n> { places: [Place<n>], increments: [u16] } where increments.size == places.size
 
-inline fn Updates.apply<n>(
-  self,
-  span: Int,
-  edit matches: [u32; n],
-  update: fn(Int, Int, edit [u16; n]),
-  is_gain: Bool,
-) {
-  var at: Size = 0
+// Calls update with each pair's place and increment, and adds up the matches that it returns. They
+// are widened once in `span` pairs. Adding four at a time keeps each sum from waiting for the last.
+inline fn Updates.add_up(self, span: Int, update: fn(Int, Int) -> [u16; n]) -> [u32; n] {
+  var total = [u32(0); n], at: Size = 0
   while at < @places.size {
     end = min(at + span, @places.size)
     var sum = [u16(0); n]
     while at + 4 <= end {
       var few = [u16(0); n]
-      for i in 0..4 { update(@places[at + i], @increments[at + i], edit few) }
+      for i in 0..4 {
+        matches = update(@places[at + i], @increments[at + i])
+        for k in 0..n { few[k] = few[k] +% matches[k] }
+      }
+
       for k in 0..n { sum[k] = sum[k] +% few[k] }
       at += 4
     }
 
     while at < end {
-      update(@places[at], @increments[at], edit sum)
+      matches = update(@places[at], @increments[at])
+      for k in 0..n { sum[k] = sum[k] +% matches[k] }
       at += 1
     }
 
-    for k in 0..n {
-      matches[k] = if is_gain { matches[k] +% u32(sum[k]) } else { matches[k] -% u32(sum[k]) }
-    }
+    for k in 0..n { total[k] = total[k] +% u32(sum[k]) }
   }
+
+  total
 }
