@@ -15,6 +15,9 @@ import ./window { Side, Window, max_side }
 // The pairs of this many steps are hashed together.
 const batch_steps = 32
 
+// How many pairs are hashed at once.
+const lanes = vector_pixels
+
 pub type DirectTable<C: Count, n> {
   edge: Edge<C, n>,
   parts: List<Part>,
@@ -47,7 +50,7 @@ pub fn DirectTable.new(window: Window) -> DirectTable<C, n> {
     }
   }
 
-  stride = (edge.size + vector_pixels).round_up(vector_pixels)
+  stride = (edge.size + lanes).round_up(lanes)
   ring_rows = power_of_two_from(window.height + batch_steps)
   DirectTable {
     edge,
@@ -99,25 +102,25 @@ simd fn DirectTable.hash_edges(
   edit all_increments = @increments[..all_places.size]
   for run in @edge.runs {
     grid = patch.grid(run.block.offset)
-    for at in 0..run.size by 32 {
+    for at in 0..run.size by lanes {
       path = strip.path(patch, run.block, at)
-      var plain = [u16(0); 32]
-      for k in 0..32 { plain[k] = run.first_increment +% u16.wrap(2 * n * (at + k)) }
+      var plain = [u16(0); lanes]
+      for k in 0..lanes { plain[k] = run.first_increment +% u16.wrap(2 * n * (at + k)) }
       for step in max(first, path.first_step)..min(last, path.end_step) {
-        pairs = grid.pairs<32>(path.index_at(step)).in_order(@order)
+        pairs = grid.pairs<lanes>(path.index_at(step)).in_order(@order)
         start = (step & @last_row) * @stride + run.start + at
-        edit places = all_places[start..start + 32]
-        edit increments = all_increments[start..start + 32]
+        edit places = all_places[start..start + lanes]
+        edit increments = all_increments[start..start + lanes]
 
         // A masked pair changes nothing, but a run of them in one slot would wait for each other.
-        var slots = [u16(0); 32]
-        for k in 0..32 {
+        var slots = [u16(0); lanes]
+        for k in 0..lanes {
           slot = hash.slot_of(pairs.firsts[k], pairs.seconds[k])
           slots[k] = if pairs.is_masked[k] { u16(k) } else { slot }
         }
 
-        for k in 0..32 { places[k] = u32(slots[k] & (max_slots - 1)) * u32(n) }
-        for k in 0..32 {
+        for k in 0..lanes { places[k] = u32(slots[k] & (max_slots - 1)) * u32(n) }
+        for k in 0..lanes {
           increment = plain[k] +% if pairs.firsts[k] == pairs.seconds[k] { u16(n) } else { 0 }
           increments[k] = if pairs.is_masked[k] { 0 } else { increment }
         }

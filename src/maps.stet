@@ -1,11 +1,11 @@
 // Measures every window of an image, in bands of rows that run on separate cores.
 import parallel
 import ./axis { Span }
+import ./bands { measure_band, rows_for_strips, strips_suit }
 import ./counts { Texture }
 import ./image { Image, Length }
 import ./options { Options }
 import ./snake { Plan }
-import ./strips
 import ./window { Window }
 
 // Each band has its own table, and starts by counting a whole window. These keep that cost small,
@@ -13,6 +13,7 @@ import ./window { Window }
 const max_bands = 64
 const min_band_pixels = 1 << 15
 
+// Strips are far quicker, but they can't take every window, and don't pay on a tiny image.
 type Method = strips(Window) | one_window(Plan)
 
 // Each map has an item for every pixel, row by row, which describes the window around that pixel.
@@ -37,8 +38,8 @@ pub fn Maps.at(self, x: Int, y: Int) -> Texture? {
 pub fn measure(image: Image, options: Options) -> Maps {
   plan = Plan.new(image, options)
   band_rows = max(image.height.ceil_div(max_bands), min_band_pixels.ceil_div(max(image.width, 1)))
-  if Window.of(image, options) is some(window) and strips.suits(image, window) {
-    return measure_in_bands(image, :strips(window), max(band_rows, 256))
+  if Window.of(image, options) is some(window) and strips_suit(image, window) {
+    return measure_in_bands(image, :strips(window), max(band_rows, rows_for_strips(image, window)))
   }
 
   measure_in_bands(image, :one_window(plan), band_rows)
@@ -59,14 +60,8 @@ fn measure_in_bands(image: Image, method: Method, band_rows: Int) -> Maps {
     edit band_pairs = pairs.chunk_up_to(band, band_size)
     rows = Span { start: band * band_rows, end: min((band + 1) * band_rows, image.height) }
     match method {
-      :strips(window) => strips.measure_band(
-        image,
-        window,
-        rows,
-        edit band_contrast,
-        edit band_uniformity,
-        edit band_pairs,
-      )
+      :strips(window) =>
+        measure_band(image, window, rows, edit band_contrast, edit band_uniformity, edit band_pairs)
       :one_window(plan) => plan.snake(image, rows, (x, y, counts) => {
         at = (y - rows.start) * image.width + x
         texture = counts.texture()

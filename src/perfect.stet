@@ -1,7 +1,7 @@
 // Looks for a hash under which no two pairs in a strip's windows collide. There's a small one where
 // the grain is fine, since the levels under the windows are then close together.
 import ./patch { Column, Patch, vector_pixels }
-import ./strip { strip_width, power_of_two_from }
+import ./strip { power_of_two_from, strip_width }
 import ./window { Window }
 
 pub const max_slots = 1 << 15
@@ -33,6 +33,7 @@ pub simd fn survey(patch: Patch, window: Window, x: Column) -> Grain {
   :fine(Hash { spacing: u16(spacing), slots: power_of_two_from((spread + 1) * spacing) })
 }
 
+// A group is at least as tall as the window. Shorter ones than this take longer to look at.
 fn group_rows(window: Window) -> Int { max(window.height, 32) }
 
 // The range of some valid pairs' levels, and their largest difference.

@@ -4,7 +4,8 @@
 //
 // A table's running sum is each window's matches: the ways to choose two of its pairs that have the
 // same levels. A pair that enters makes as many matches as its count was. A symmetric pair of equal
-// levels counts twice, as it does in Haralick's table.
+// levels counts twice, as it does in Haralick's table. So a window's matches are below 2^30, and
+// the wrapping operators on them only ever see sums that fit.
 import ./counting { Count }
 import ./patch { Column, Patch, Rows, max_columns, max_rows }
 import ./window { Block, Side, Window, max_side }
@@ -32,6 +33,7 @@ pub fn Strip.has_entering(self, height: Side, step: Step) -> Bool {
 // The steps in which a block gains a row of pairs, and where those rows are in its grid.
 pub data Path { first_step: Step, end_step: Step, origin: i32, pace: i32 }
 
+// `at` is a position in the block's run.
 pub fn Strip.path(self, patch: Patch, block: Block, at: Int) -> Path {
   (first_step, end_step) = (@window_height - block.height, @rows + @window_height - 1)
   (origin_row, direction) = if @is_upward { (end_step - 1, -1) } else { (-first_step, 1) }

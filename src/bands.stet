@@ -1,0 +1,86 @@
+// Measures a band of the image a patch at a time. The windows snake through each patch in strips,
+// down one and up the next.
+import ./axis { Span }
+import ./chained
+import ./image { Image }
+import ./patch { Patch, max_columns, max_rows }
+import ./strip { strip_width }
+import ./sums { RowSums }
+import ./tables { Tables }
+import ./window { Window }
+
+// What it takes to set up the tables, and to move a strip or a window by one row for one offset,
+// measured in updates of a table.
+const setup_cost = 6000
+const strip_move_cost = 30
+const window_move_cost = 4
+
+// Whether strips can measure an image, and should be quicker than one window at a time. They aren't
+// if it's tiny or very narrow, or if the window is much wider than it's tall.
+pub fn strips_suit(image: Image, window: Window) -> Bool {
+  if not chained.fits(window) { return false }
+
+  // Near the end of a row, a single window's edge is outside the image and costs nothing.
+  edges = max(image.width - window.width / 2, 0)
+  row_cost = window.blocks.sum(block => 2 * block.height * edges + window_move_cost * image.width)
+  step_cost = window.blocks.sum(block => 2 * (block.width + strip_width) + strip_move_cost)
+  steps = image.width.ceil_div(strip_width) * (image.height + window.height)
+  setup_cost + steps * step_cost < image.height * row_cost
+}
+
+// A strip takes a window's height to get going, so a band is as tall as a patch if that leaves
+// enough bands for the cores.
+const min_bands = 16
+const min_band_windows = 4
+
+pub fn rows_for_strips(image: Image, window: Window) -> Int {
+  max(min(image.height.ceil_div(min_bands), max_rows), min_band_windows * window.height)
+}
+
+// The three slices are the maps' items for the given rows.
+pub fn measure_band(
+  image: Image,
+  window: Window,
+  band: Span,
+  edit contrast: [F64],
+  edit uniformity: [F64],
+  edit pairs: [u32],
+) {
+  var patch = Patch.new(), sums = RowSums.new(window), tables = Tables.new()
+  var matches = List.filled(max_columns * min(band.end - band.start, max_rows), u32(0))
+  for top in band.start..band.end by max_rows {
+    for left in 0..image.width by max_columns {
+      columns = Span { start: left, end: min(left + max_columns, image.width) }
+      patch.load(image, window, columns, Span { start: top, end: min(top + max_rows, band.end) })
+      for x in 0..patch.columns by strip_width { tables.slide(patch, window, x, edit matches) }
+
+      for row in 0..patch.rows {
+        start = (top + row - band.start) * image.width + left
+        end = start + patch.columns
+        if row + 1 < patch.rows {
+          prefetch_maps(contrast, uniformity, pairs, start + image.width, end + image.width)
+        }
+
+        sums.move_to(patch, window, row)
+        sums.measure(
+          window,
+          matches[row * max_columns..row * max_columns + patch.columns],
+          edit contrast[start..end],
+          edit uniformity[start..end],
+          edit pairs[start..end],
+        )
+      }
+    }
+  }
+}
+
+// Asks for each cache line of the maps' items from `start` up to `end`, which are written next.
+fn prefetch_maps(contrast: [F64], uniformity: [F64], pairs: [u32], start: Int, end: Int) {
+  for at in start..end by 16 {
+    contrast.prefetch(at)
+    contrast.prefetch(at + 8)
+    uniformity.prefetch(at)
+    uniformity.prefetch(at + 8)
+    pairs.prefetch(at)
+  }
+}
