@@ -159,8 +159,14 @@ inline fn ChainedTable.move(
 // factors came from a search, and make nearby pairs collide less often than chance would. That also
 // holds if the levels are multiples of 4, 16, 64, 256 or 257, as a scanner with fewer bits gives.
 fn hash_of(first: u16, second: u16) -> u16 {
-  first *% 0x222f +% second *% 0x5d0b +% u16((u32(second) * 0x8bb3) >> 16)
+  claim first_level_of(result, second) == first
+
+  first *% 0x222f +% scrambled(second)
 }
+
+fn scrambled(level: u16) -> u16 { level *% 0x5d0b +% u16((u32(level) * 0x8bb3) >> 16) }
+
+spec fn first_level_of(hash: u16, second: u16) -> u16 { (hash -% scrambled(second)) *% 0x64cf }
 
 fn Nodes.place_of(self, id: Int) -> Int { id & (@seconds.size - 1) }
 

@@ -1,4 +1,5 @@
 // A window that's small enough to be counted in the 16-bit lanes of a vector.
+import ./axis { shows }
 import ./image { Image, Length }
 import ./options { Offset, Options, Order }
 
@@ -53,6 +54,16 @@ pub fn Window.of(image: Image, options: Options) -> Window? {
 // Returns how far a window reaches before its center, and its length, without the part that's
 // outside the image wherever the center is.
 fn fit(window_length: Int, image_length: Length) -> (Size, Size) {
+  require window_length > 0, image_length > 0
+
+  // Around any pixel, it shows just the part of the image that the whole window does.
+  claim every center in 0..image_length {
+    every pixel in 0..image_length {
+      (0 <= pixel - center + result.0 < result.1)
+        == shows(image_length, window_length, center, pixel)
+    }
+  }
+
   before = min((window_length - 1) / 2, image_length - 1)
   after = min(window_length / 2, image_length - 1)
   (before, before + 1 + after)

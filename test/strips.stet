@@ -60,7 +60,13 @@ fn extreme_scenes() -> List<Scene> {
 
   mask = List.filled(width * height, false)
   all_options.flat_map(options => {
-    [flat, checkered, speckled].map(pixels => Scene { width, height, pixels, mask, options })
+    [copy flat, copy checkered, copy speckled].map(pixels => Scene {
+      width,
+      height,
+      pixels,
+      mask,
+      options,
+    })
   })
 }
 
