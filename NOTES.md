@@ -11,14 +11,19 @@ SPEC.md is a short brief. These are the choices that change the numbers, for the
 - **Is a masked pixel's own window measured?** Yes, from the valid pairs around it. SPEC.md only
   marks windows that have no valid pairs.
 
+One more changes no number.
+- **May several windows share the sliding table?** I took it that they may. For speed, `measure`
+  snakes 32 neighboring windows at a time, and a slot is freed when its count is zero in all of
+  them. `scan` still moves one.
+
 ## Rules that must always hold
 1. The counts at every position equal a fresh count of that window.
 2. The contrast and uniformity in my maps are those of that fresh count, with no drift across the
    image, and whatever the number of cores.
 3. What lies under my mask never affects a result.
 4. A window with no valid pairs is marked, and can't be mistaken for a smooth one. No other is.
-5. A pair whose count reaches zero frees its slot at once, so the table's size depends on the
-   window and not on how much of the image has gone by.
+5. A pair whose count reaches zero, in every window that shares the table, frees its slot at once.
+   So a table's size is bounded whatever the image's, and however much of it has gone by.
 6. Two different pairs of gray levels are never counted as one, anywhere in the sixteen-bit range.
 7. An image or options that make no sense are refused with a reason, and never measured wrongly.
 

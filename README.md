@@ -55,37 +55,58 @@ windows that have about as many.
 `TooManyPairs` if a window would hold more than 2^30 pairs.
 
 ## Speed
-A move costs one edge of the window, so time grows with the window's height and the number of
-offsets. `measure` uses all cores, and `scan` uses one. The maps take 20 bytes for each pixel. Each
-core also keeps the table, and about 4 × (window height + 24) bytes for each column and offset.
+`measure` uses all cores. It slides 32 windows side by side, down one strip of the image and up the
+next, through one table whose slots have a count for each window. So a pair is looked up once for
+all the windows that it's in. Each strip gets the table that suits its levels:
 
-These times are from bench/main.stet on a shared machine, for a 4096 by 4096 image of heavy noise:
+| Grain | Table |
+|-|-|
+| Fine, so that most pairs repeat | src/direct.stet, with a hash that has no collisions in that strip |
+| Anything else | src/chained.stet, where only the pairs that repeat need a slot of counts |
 
-| Window | One core | Four cores |
-|-|-:|-:|
-| 3 by 3 | 0.5 s | 0.15 s |
-| 7 by 7 | 0.9 s | 0.25 s |
-| 15 by 15 | 1.8 s | 0.45 s |
-| 31 by 31 | 4 s | 1 s |
-| 101 by 101 | 18 s | 4.7 s |
+`scan` moves one window on one core, at a cost of one edge for each move. `measure` does that too,
+on all cores, for a tiny or very narrow image and for a window that's too large for strips. They
+take square windows of up to 127 pixels a side with one offset, and up to 63 with four.
+
+These times are from bench/main.stet on four shared cores with AVX-512, for a 4096 by 4096 scan.
+With only AVX2 they're about a quarter longer. bench/unusual.stet times other shapes and windows.
+
+| Grain's standard deviation | Offsets | 7 by 7 | 15 by 15 | 31 by 31 |
+|-|-|-:|-:|-:|
+| 4 levels | 1 | 25 ms | 26 ms | 31 ms |
+| 4 levels | 4 | 49 ms | 56 ms | 74 ms |
+| 300 levels | 1 | 21 ms | 22 ms | 26 ms |
+| 300 levels | 4 | 40 ms | 45 ms | 64 ms |
+
+The maps take 20 bytes for each pixel. With these windows, each core needs another 1 to 3 MB. A
+single window needs its table, and about 4 × (window height + 24) bytes for each column and offset.
 
 ## What's proved and what's tested
 Proved, for every call that returns:
-- Two different pairs of levels never get the same key, apart from the two orders of a symmetric
-  pair, and a key gives its levels back.
-- Along each axis, the positions worked out for a window are just those of the pairs with both
-  pixels in the window and the image. The edges worked out for a move are just what it loses and
-  gains. Reading the pixels at those positions is only tested.
 - An image is accepted just when its sizes agree, and the check of the options passes just when
   there are offsets and each is nonzero and fits in the window.
+- For a single window, two different pairs of levels never get the same key, apart from the two
+  orders of a symmetric pair, and a key gives its levels back.
+- For a single window, the positions worked out along each axis are just those of the pairs with
+  both pixels in the window and the image. The edges worked out for a move are just what it loses
+  and gains. Reading the pixels at those positions is only tested.
+- For strips, trimming a window to the image's size along an axis changes none of the pixels that it
+  covers. Which pairs a strip then reads is only tested.
+- In the chained table, a pair's hash and its second level give its first level back. That the
+  direct table's hash has no collisions is only tested.
 
 Only tested:
 - The counts, contrast and uniformity at every position equal a fresh count (tests/model.tests), on
-  generated images, masks and options. They also match the example in Haralick's paper.
+  generated images, masks and options, both for a single window and for each of the strips' tables.
+  They also match the example in Haralick's paper.
 - What's under the mask changes nothing, and just the windows with no valid pairs are marked.
-- A count of zero frees its slot at once, and the other pairs can still be found, in a table that's
-  crowded to force collisions. That a search of the table ends isn't proved.
-- On a 12-megapixel image, the maps from all cores equal a single scan's, and a fresh count at about
+- A count of zero frees its slot at once, and the other pairs can still be found, in tables that are
+  made to collide. That a search of a table ends isn't proved.
+- The strips' counts and sums fit in their vector lanes, and a byte that overflows is noticed, so
+  that its strip is counted again in 16 bits. The lanes use wrapping arithmetic, with no check at
+  run time. test/strips.stet tries the highest counts and contrast in about the largest windows.
+- In the built program, the maps from all cores equal a single scan's on 120 varied scenes
+  (test/strips.stet) and on a 12-megapixel image, where they also equal a fresh count at about
   28,000 positions (test/large.stet).
 
-Indexes and sums that aren't proved safe are checked at run time, so a bug there would panic.
+Other indexes and sums that aren't proved safe are checked at run time, so a bug there would panic.
