@@ -70,6 +70,21 @@ fn extreme_scenes() -> List<Scene> {
   })
 }
 
+// These drift so slowly that the direct table has only a few slots, and none to spare.
+fn terraced_scenes() -> List<Scene> {
+  (width, height) = (64, 200)
+  mask = List.filled(width * height, false)
+  var scenes = List<Scene>()
+  for (window_height, terrace) in [(100, 50), (33, 16), (70, 9), (20, 7)] {
+    for rise in [1, -1] {
+      pixels = List.filled_by(mask.size, at => u16(1000 + rise * (at / width).ceil_div(terrace)))
+      scenes.push(Scene { width, height, pixels, mask, options: Options { window_height } })
+    }
+  }
+
+  scenes
+}
+
 fn compare(scene: Scene, number: Int) {
   image = Image.new(scene.pixels, scene.width, scene.height, scene.mask)
   maps = texture.measure(image, scene.options)
@@ -85,5 +100,5 @@ fn compare(scene: Scene, number: Int) {
 fn main() {
   var rng = random.new(1)
   for number in 0..120 { compare(random_scene(edit rng), number) }
-  for number, scene in extreme_scenes() { compare(scene, -1 - number) }
+  for number, scene in extreme_scenes() + terraced_scenes() { compare(scene, -1 - number) }
 }

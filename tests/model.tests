@@ -98,6 +98,22 @@ pub fn grainy_scene(seed: u32, max_width: Int, max_height: Int) -> Scene {
   Scene { ..scene, pixels }
 }
 
+// Makes a narrow scene with a tall window, whose level changes by one in a few of its rows. A hash
+// that's only just large enough for such a scene has no slots to spare.
+pub fn terraced_scene(seed: u32) -> Scene {
+  var rng = random.new(seed), pixels = List<u16>(), level = 1000
+  (height, window_height) = (rng.between(33, 200), rng.between(2, 120))
+  (rise, terrace) = ([-1, 1][rng.below(2)], rng.between(1, window_height))
+  for _ in 0..height {
+    if rng.below(terrace) == 0 { level += rise }
+    pixels.extend([u16(level), u16(level)])
+  }
+
+  order: texture.Order = if rng.chance(0.5) { :symmetric } else { :directed }
+  options = Options { window_width: 3, window_height, order }
+  Scene { width: 2, height, pixels, mask: none, options }
+}
+
 fn random_options(edit rng: random.Rng) -> Options {
   window_width = 1 + rng.below(9)
   window_height = if window_width == 1 { 2 + rng.below(8) } else { 1 + rng.below(9) }
