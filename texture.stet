@@ -11,7 +11,7 @@ import ./src/counts as counts_module
 import ./src/image as image_module
 import ./src/maps
 import ./src/options as options_module
-import ./src/snake { Plan }
+import ./src/snake { Plan, has_too_many_pairs }
 
 pub type Image = image_module.Image
 pub type ImageError = image_module.ImageError
@@ -28,6 +28,9 @@ pub type TooManyPairs = snake.TooManyPairs
 // Returns maps of the contrast and the uniformity around each pixel. A large image uses all cores.
 pub fn measure(image: Image, options: Options = Options {}) -> Maps
     fails OptionsError | TooManyPairs {
+  claim (fails OptionsError) == not options.is_valid()
+  claim (fails TooManyPairs) == has_too_many_pairs(image, options)
+
   maps.measure(image, options)
 }
 
@@ -35,5 +38,8 @@ pub fn measure(image: Image, options: Options = Options {}) -> Maps
 // along the top row, left along the next, and so on, and stops at the first call that fails.
 pub fn scan<E>(image: Image, options: Options, visit: fn(Int, Int, PairCounts) fails E)
     fails E | OptionsError | TooManyPairs {
+  claim (fails OptionsError) == not options.is_valid()
+  claim (fails TooManyPairs) == has_too_many_pairs(image, options)
+
   Plan.new(image, options).snake(image, Span { start: 0, end: image.height }, visit)
 }

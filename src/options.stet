@@ -33,13 +33,16 @@ pub OptionsError is Shown {
   }
 }
 
+pub spec fn Options.is_valid(self) -> Bool {
+  @offsets.size > 0 and every offset in @offsets {
+    (offset.dx != 0 or offset.dy != 0)
+      and max(offset.dx, -offset.dx) < @window_width
+      and max(offset.dy, -offset.dy) < @window_height
+  }
+}
+
 internal fn Options.check(self) {
-  claim succeeds
-    == (@offsets.size > 0 and every offset in @offsets {
-      (offset.dx != 0 or offset.dy != 0)
-        and max(offset.dx, -offset.dx) < @window_width
-        and max(offset.dy, -offset.dy) < @window_height
-    })
+  claim succeeds == @is_valid()
 
   if @window_width < 1 or @window_height < 1 { fail OptionsError.empty_window }
   if @offsets.is_empty() { fail OptionsError.no_offsets }

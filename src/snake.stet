@@ -5,7 +5,7 @@ import ./columns { Columns }
 import ./counts { PairCounts }
 import ./image { Image }
 import ./keys { PairKey }
-import ./options { Offset, Options, Order }
+import ./options { Offset, Options, OptionsError, Order }
 import ./pair_row { PairRow }
 import ./table { Capacity, max_pairs }
 
@@ -25,11 +25,31 @@ pub TooManyPairs is Shown {
   }
 }
 
+// Whether the options are valid, but the window holds more than 2^30 pairs where it covers as much
+// of the image as it can. The mask is ignored.
+pub spec fn has_too_many_pairs(image: Image, options: Options) -> Bool {
+  options.is_valid()
+    and options.offsets.sum(offset => most_pairs_at(image, options, offset)) > 1 << 30
+}
+
+spec fn most_pairs_at(image: Image, options: Options, offset: Offset) -> Int {
+  claim result >= 0
+
+  columns = min(options.window_width, image.width) - max(offset.dx, -offset.dx)
+  rows = min(options.window_height, image.height) - max(offset.dy, -offset.dy)
+  max(columns, 0) * max(rows, 0)
+}
+
 pub fn Plan.new(image: Image, options: Options) -> Plan {
+  claim (fails OptionsError) == not options.is_valid()
+  claim (fails TooManyPairs) == has_too_many_pairs(image, options)
+
   options.check()
 
   var layouts = List<Layout>(), capacity: Capacity = 0
-  for offset in options.offsets {
+  for done, offset in options.offsets {
+    invariant capacity == options.offsets[..done].sum(each => most_pairs_at(image, options, each))
+
     across = Axis.new(image.width, options.window_width, offset.dx.abs())
     down = Axis.new(image.height, options.window_height, offset.dy.abs())
     pairs = across.longest_span() * down.longest_span()
