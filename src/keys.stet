@@ -2,6 +2,7 @@
 //
 // A pair enters and leaves the table once for each row of the window, so it's scrambled once here
 // and the table only has to shift it. Every step can be undone, so no two pairs share a key.
+import ./tally { Pair, is_equal }
 
 // The low half of a key is zero just when the two levels are equal. Each step of the scrambling
 // keeps that true, so the table can tell without unpacking the key.
@@ -35,6 +36,26 @@ pub fn levels_of(key: PairKey) -> (u16, u16) {
 
 pub fn has_equal_levels(key: PairKey) -> Bool { u16.wrap(key) == 0 }
 
+// The pairs that some keys stand for.
+pub spec fn pairs_of(keys: [PairKey]) -> [Pair] { keys.map(key => levels_of(key)) }
+
+// One pair never has two keys.
+pub proof fn keys_differ(a: PairKey, b: PairKey) {
+  claim (levels_of(a) == levels_of(b)) == (a == b)
+  claim has_equal_levels(a) == is_equal(levels_of(a))
+
+  key_comes_back(a)
+  key_comes_back(b)
+}
+
+proof fn key_comes_back(key: PairKey) {
+  claim key_of(levels_of(key).0, levels_of(key).1) == key
+
+  factors_can_be_undone(key)
+  factors_can_be_undone(fold_high_byte(key *% second_inverse))
+  prove scramble(unscramble(key)) == key
+}
+
 fn scramble(bits: u32) -> u32 {
   claim unscramble(result) == bits
   claim (u16.wrap(result) == 0) == (u16.wrap(bits) == 0)
@@ -60,6 +81,8 @@ fn fold_high_byte(bits: u32) -> u32 {
 proof fn factors_can_be_undone(bits: u32) {
   claim bits *% first_factor *% first_inverse == bits
   claim bits *% second_factor *% second_inverse == bits
+  claim bits *% first_inverse *% first_factor == bits
+  claim bits *% second_inverse *% second_factor == bits
   claim (u16.wrap(bits *% first_factor) == 0) == (u16.wrap(bits) == 0)
   claim (u16.wrap(bits *% second_factor) == 0) == (u16.wrap(bits) == 0)
 }

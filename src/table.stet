@@ -2,7 +2,10 @@
 //
 // A slot is free just when its count is zero. There are no tombstones: when a count reaches zero,
 // the pairs that had probed past its slot move back. So the table never needs to be rebuilt.
-import ./keys { PairKey, has_equal_levels }
+import ./keys { PairKey, has_equal_levels, keys_differ, levels_of, pairs_of }
+import ./tally { Pair, are_same_pairs, squares_after_adding, squares_after_removing, without_one }
+
+part proofs/table
 
 // Up to here a count fits in 32 bits, and a window's sums of squares fit in an Int.
 pub const max_pairs = 1 << 30
@@ -29,13 +32,22 @@ pub type PairTable {
   // The sum of the squared counts, and the part of it that's from pairs of equal levels.
   pub readonly squares: Int = 0,
   pub readonly equal_level_squares: Int = 0,
+
+  // The pairs that have been added and not removed.
+  pub readonly held: ProofOnly<List<Pair>> = proof_only([]),
 }
+  claim stores(@slots, @shift, @held)
+  claim @total == @held.size and @total <= @capacity < @slots.size
+  claim @squares == tally.squares(@held)
+  claim @equal_level_squares == tally.equal_level_squares(@held)
 
 // A key is shifted right by this much to give its home, the first slot that it tries.
 type Shift = Int where 1 <= it <= 31
 
 // Returns an empty table, whose counts may add up to at most `capacity`.
 pub fn PairTable.new(capacity: Capacity) -> PairTable {
+  claim result.held == []
+
   bits = index_bits(capacity)
   PairTable { slots: List.filled(1 << bits, Slot { key: 0, count: 0 }), shift: 32 - bits, capacity }
 }
@@ -60,31 +72,57 @@ fn index_bits(capacity: Capacity) -> Int {
 pub fn PairTable.add(edit self, pairs: [PairKey]) {
   require pairs.size <= @capacity - @total
 
+  claim @held == old @held + pairs_of(pairs)
+  claim terminates
+
   edit slots = @slots[..]
   shift = @shift
   var squares = @squares, equal_level_squares = @equal_level_squares
-  for key in pairs {
+  spec var held = old @held
+  for done, key in pairs {
+    invariant held == old @held + pairs_of(pairs[..done])
+    invariant stores(slots, shift, held)
+    invariant squares == tally.squares(held)
+    invariant equal_level_squares == tally.equal_level_squares(held)
+
     at = find_slot(slots, shift, key)
     count = slots[at].count
+    proof adding_keeps_the_table(slots, shift, held, at, Slot { key, count: count + 1 })
     slots[at] = Slot { key, count: count + 1 }
 
     step = square_step(count)
     squares += step
     equal_level_squares += if has_equal_levels(key) { step } else { 0 }
+    proof squares_after_adding(held, levels_of(key))
+    proof keys_differ(key, key)
+    prove pairs_of(pairs[..done + 1]) == pairs_of(pairs[..done]) + [levels_of(key)]
+    spec held = held + [levels_of(key)]
   }
 
   @total += pairs.size
   (@squares, @equal_level_squares) = (squares, equal_level_squares)
+  @held = proof_only(held)
 }
 
 // Takes one from the count of each key. It panics if that count is already zero.
 pub fn PairTable.remove(edit self, pairs: [PairKey]) {
+  claim are_same_pairs(@held + pairs_of(pairs), old @held)
+  claim terminates
+
   edit slots = @slots[..]
   shift = @shift
   var squares = @squares, equal_level_squares = @equal_level_squares
-  for key in pairs {
+  spec var held = old @held
+  for done, key in pairs {
+    invariant are_same_pairs(held + pairs_of(pairs[..done]), old @held)
+    invariant held.size == old @total - done
+    invariant stores(slots, shift, held)
+    invariant squares == tally.squares(held)
+    invariant equal_level_squares == tally.equal_level_squares(held)
+
     at = find_slot(slots, shift, key)
     count = slots[at].count - 1
+    proof removing_leaves_one_gap(slots, shift, held, at, Slot { key, count })
     slots[at] = Slot { key, count }
 
     if leaves_gap(count, slots[next_slot(slots, at)].count) { close_gap(edit slots, shift, at) }
@@ -92,13 +130,25 @@ pub fn PairTable.remove(edit self, pairs: [PairKey]) {
     step = square_step(count)
     squares -= step
     equal_level_squares -= if has_equal_levels(key) { step } else { 0 }
+    proof squares_after_removing(held, levels_of(key))
+    proof keys_differ(key, key)
+    prove pairs_of(pairs[..done + 1]) == pairs_of(pairs[..done]) + [levels_of(key)]
+    spec held = without_one(held, levels_of(key))
   }
 
   @total -= pairs.size
   (@squares, @equal_level_squares) = (squares, equal_level_squares)
+  @held = proof_only(held)
 }
 
-pub fn PairTable.count(self, key: PairKey) -> Int { @slots[find_slot(@slots, @shift, key)].count }
+pub fn PairTable.count(self, key: PairKey) -> Int {
+  claim result == @held.count_of(levels_of(key))
+  claim terminates
+
+  at = find_slot(@slots, @shift, key)
+  proof no_other_slot_has_it(@slots, @shift, key, at)
+  @slots[at].count
+}
 
 // Calls visit with the key and the count in each slot that's in use.
 pub fn PairTable.each<E>(self, visit: fn(PairKey, Int) fails E) fails E {
@@ -115,8 +165,27 @@ fn square_step(count: u32) -> Int {
 
 // Returns the slot that has the key, or else the free one where it belongs.
 inline fn find_slot(slots: [Slot], shift: Shift, key: PairKey) -> Int {
+  proved require fits_shift(slots, shift), stored_total(slots) < slots.size
+  claim is_slot_for(slots, shift, key, result)
+  claim terminates
+
+  spec home = home_slot(shift, key)
+  spec free = free_slot(slots)
   var at = home_slot(shift, key)
-  while is_taken_by_another(slots[at], key) { at = next_slot(slots, at) }
+  while is_taken_by_another(slots[at], key) {
+    invariant 0 <= at < slots.size
+      and probes(slots.size, home, at) <= probes(slots.size, home, free)
+    invariant every passed in 0..slots.size {
+      if probes(slots.size, home, passed) < probes(slots.size, home, at) {
+        slots[passed].count != 0 and slots[passed].key != key
+      }
+    }
+
+    decreases probes(slots.size, at, free)
+
+    at = next_slot(slots, at)
+  }
+
   at
 }
 
@@ -138,8 +207,27 @@ fn leaves_gap(count: u32, next_count: u32) -> Bool {
 // Fills a slot that was just freed, if a later pair could otherwise no longer be found, and does
 // the same for the slot which that pair leaves.
 fn close_gap(edit slots: [Slot], shift: Shift, freed: Int) {
+  proved require fits_shift(slots, shift), 0 <= freed < slots.size, slots[freed].count == 0
+  proved require has_no_twins(slots), stored_total(slots) < slots.size - 1
+  proved require has_one_gap(slots, shift, freed, next_slot(slots, freed))
+  claim has_no_gaps(slots, shift) and has_no_twins(slots)
+  claim stored_total(slots) == stored_total(old slots)
+  claim every key: PairKey { stored(slots, key) == stored(old slots, key) }
+  claim terminates
+
+  // The loop stops at the latest at this slot, which was already free.
+  spec free = free_slot(slots.with_item_at(freed, Slot { key: 0, count: 1 }))
   var gap = freed, at = next_slot(slots, freed)
   while slots[at].count != 0 {
+    invariant 0 <= gap < slots.size and 0 <= at < slots.size and 0 <= free < slots.size
+    invariant slots[gap].count == 0 and slots[free].count == 0
+    invariant 0 < probes(slots.size, gap, at) <= probes(slots.size, gap, free)
+    invariant has_one_gap(slots, shift, gap, at) and has_no_twins(slots)
+    invariant stored_total(slots) == stored_total(old slots)
+    invariant every key: PairKey { stored(slots, key) == stored(old slots, key) }
+    decreases probes(slots.size, at, free)
+
+    proof gap_moves_on(slots, shift, gap, at)
     if distance(slots, home_slot(shift, slots[at].key), at) >= distance(slots, gap, at) {
       slots[gap] = slots[at]
       slots[at].count = 0
@@ -148,11 +236,29 @@ fn close_gap(edit slots: [Slot], shift: Shift, freed: Int) {
 
     at = next_slot(slots, at)
   }
+
+  proof gap_is_harmless(slots, shift, gap, at)
 }
 
-fn home_slot(shift: Shift, key: PairKey) -> Int { Int(key) >> shift }
+fn home_slot(shift: Shift, key: PairKey) -> Int {
+  claim 0 <= result < 1 << (32 - shift)
+
+  Int(key) >> shift
+}
 
 // The number of slots is a power of two, and the first slot follows the last.
-fn next_slot(slots: [Slot], at: Int) -> Int { (at + 1) & (slots.size - 1) }
+fn next_slot(slots: [Slot], at: Int) -> Int {
+  claim if slots.size.is_power_of_two() and 0 <= at < slots.size {
+    result == if at + 1 == slots.size { 0 } else { at + 1 }
+  }
 
-fn distance(slots: [Slot], from: Int, to: Int) -> Int { (to - from) & (slots.size - 1) }
+  (at + 1) & (slots.size - 1)
+}
+
+fn distance(slots: [Slot], from: Int, to: Int) -> Int {
+  claim if slots.size.is_power_of_two() and 0 <= from < slots.size and 0 <= to < slots.size {
+    result == probes(slots.size, from, to)
+  }
+
+  (to - from) & (slots.size - 1)
+}
