@@ -9,8 +9,8 @@ pub type Axis {
   pub readonly size: Length,
 
   // Where a window's first and last pairs are, relative to its center, unless the image ends first.
-  first: Int,
-  last: Int,
+  pub readonly first: Int,
+  pub readonly last: Int,
 }
   claim @first <= 0 and 0 <= @last - @first < Int.max_value()
 

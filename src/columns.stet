@@ -2,19 +2,37 @@
 //
 // The window's left or right edge is then one slice of keys, with its sum ready. So a sideways move
 // reads no pixels and tests no mask, which makes a scan about twice as fast.
-import ./keys { PairKey }
+import ./fresh { listed }
+import ./keys { PairKey, levels_of, pairs_of }
 import ./pair_row { PairRow }
+import ./tally { Pair, squared_difference, squared_differences }
+
+part proofs/columns
 
 // A column's keys drift toward the end of its space, and move back once in this many rows.
 const spare_slots = 16
 
 pub type Columns { keys: List<PairKey>, columns: List<Column>, space_per_column: Int }
+  claim @space_per_column > 0 and @keys.size == @columns.size * @space_per_column
+  claim every x in 0..@columns.size { @columns[x].is_sound(@keys, x, @space_per_column) }
 
 // A queue of the keys in `start..end`, with the top row's first.
 type Column { start: Int, end: Int, squared_differences: Int }
 
+pub spec fn Columns.size(self) -> Int { @columns.size }
+
+// The most rows that it can hold.
+pub spec fn Columns.room(self) -> Int { @space_per_column }
+
+pub spec fn Columns.pairs_at(self, x: Int) -> [Pair] {
+  if 0 <= x < @columns.size { @columns[x].pairs(@keys) } else { [] }
+}
+
 // Returns `size` empty columns, which can hold up to `height` rows at a time.
 pub fn Columns.new(size: Size, height: Size) -> Columns {
+  claim result.size() == size and result.room() >= height
+  claim every x in 0..size { result.pairs_at(x) == [] }
+
   space_per_column = height + spare_slots
   Columns {
     keys: List.filled(size * space_per_column, 0),
@@ -25,14 +43,36 @@ pub fn Columns.new(size: Size, height: Size) -> Columns {
   }
 }
 
-pub fn Columns.keys_at(self, x: Int) -> [PairKey] { @keys[@columns[x].start..@columns[x].end] }
+pub fn Columns.keys_at(self, x: Int) -> [PairKey] {
+  claim pairs_of(result) == @pairs_at(x)
 
-pub fn Columns.squared_differences_at(self, x: Int) -> Int { @columns[x].squared_differences }
+  @keys[@columns[x].start..@columns[x].end]
+}
+
+pub fn Columns.squared_differences_at(self, x: Int) -> Int {
+  claim result == squared_differences(@pairs_at(x))
+
+  @columns[x].squared_differences
+}
 
 pub fn Columns.add_bottom_row(edit self, row: PairRow) {
+  proved require every x in 0..@size() { @pairs_at(x).size < @room() }
+  claim @size() == (old self).size() and @room() == (old self).room()
+  claim every x in 0..@size() {
+    @pairs_at(x) == (old self).pairs_at(x) + listed(row.pair_at(x))
+  }
+
   for x, edit column in @columns {
+    invariant @keys.size == old @keys.size and @columns.size == old @columns.size
+    invariant every i in 0..@columns.size { @columns[i].is_sound(@keys, i, @space_per_column) }
+    invariant every i in 0..@columns.size {
+      @columns[i].pairs(@keys)
+        == (old self).pairs_at(i) + if i < x { listed(row.pair_at(i)) } else { [] }
+    }
+
     if row.is_masked[x] { continue }
 
+    spec (keys, before) = (@keys, column)
     base = x * @space_per_column
     if column.end == base + @space_per_column {
       size = column.end - column.start
@@ -43,14 +83,35 @@ pub fn Columns.add_bottom_row(edit self, row: PairRow) {
     @keys[column.end] = row.keys[x]
     column.end += 1
     column.squared_differences += row.squared_differences[x]
+    prove base <= column.start < column.end <= base + @space_per_column
+    prove @keys[column.start..column.end] == keys[before.start..before.end] + [row.keys[x]]
+    proof column_grows(keys, before, @keys, column, x, @space_per_column, row.keys[x])
   }
 }
 
 // `row` has to be the earliest of the rows that are still here.
 pub fn Columns.drop_top_row(edit self, row: PairRow) {
+  proved require every x in 0..@size() {
+    if row.pair_at(x) is some(pair) { @pairs_at(x).first() == pair }
+  }
+
+  claim @size() == (old self).size() and @room() == (old self).room()
+  claim every x in 0..@size() {
+    @pairs_at(x) == (old self).pairs_at(x)[listed(row.pair_at(x)).size..]
+  }
+
   for x, edit column in @columns {
+    invariant @columns.size == old @columns.size
+    invariant every i in x..@columns.size { @columns[i] == (old @columns)[i] }
+    invariant every i in 0..x {
+      @columns[i].is_sound(@keys, i, @space_per_column)
+        and @columns[i].pairs(@keys) == (old self).pairs_at(i)[listed(row.pair_at(i)).size..]
+    }
+
     if row.is_masked[x] { continue }
 
+    prove (old self).pairs_at(x).first() == levels_of(row.keys[x])
+    proof column_shrinks(@keys, column, x, @space_per_column)
     column.start += 1
     column.squared_differences -= row.squared_differences[x]
   }

@@ -1,9 +1,14 @@
 // The pairs in one window, and the measures that come from their running sums.
-import ./keys { PairKey, key_of, levels_of, unordered_key_of }
+import ./keys { PairKey, key_of, levels_of, pairs_of, unordered_key_of }
 import ./options { Order }
 import ./table { Capacity, PairTable }
+import ./tally { Pair, are_same_pairs, sums_ignore_order }
 
-pub type PairCounts { table: PairTable, order: Order, squared_differences: Int = 0 }
+pub type PairCounts { table: PairTable, pub readonly order: Order, squared_differences: Int = 0 }
+  claim @squared_differences == tally.squared_differences(@table.held)
+
+// The pairs that have been counted. A symmetric one has its lower level first.
+pub spec fn PairCounts.pairs(self) -> [Pair] { @table.held }
 
 // The measures of a window that has at least one valid pair.
 pub data Texture {
@@ -36,11 +41,19 @@ pub fn PairCounts.texture(self) -> Texture? {
 }
 
 // Returns the number of valid pairs in the window.
-pub fn PairCounts.total(self) -> Int { @table.total }
+pub fn PairCounts.total(self) -> Int {
+  claim result == @pairs().size
+
+  @table.total
+}
 
 // Returns how many pairs have these levels. If the order is symmetric, they may be either way
 // round.
 pub fn PairCounts.count(self, first: u16, second: u16) -> Int {
+  spec is_swapped = @order is :symmetric and first > second
+
+  claim result == @pairs().count_of(if is_swapped { (second, first) } else { (first, second) })
+
   match @order {
     :directed => @table.count(key_of(first, second))
     :symmetric => @table.count(unordered_key_of(first, second))
@@ -57,16 +70,25 @@ pub fn PairCounts.each<E>(self, visit: fn(u16, u16, Int) fails E) fails E {
 }
 
 internal fn PairCounts.new(capacity: Capacity, order: Order) -> PairCounts {
+  claim result.pairs() == [] and result.order == order
+
   PairCounts { table: PairTable.new(capacity), order }
 }
 
 // `squared_differences` is the sum for all of the edge's pairs.
 internal fn PairCounts.add_edge(edit self, edge: [PairKey], squared_differences: Int) {
+  proved require squared_differences == tally.squared_differences(pairs_of(edge))
+  claim @pairs() == (old self).pairs() + pairs_of(edge) and @order == old @order
+
   @table.add(edge)
   @squared_differences += squared_differences
 }
 
 internal fn PairCounts.remove_edge(edit self, edge: [PairKey], squared_differences: Int) {
+  proved require squared_differences == tally.squared_differences(pairs_of(edge))
+  claim are_same_pairs(@pairs() + pairs_of(edge), (old self).pairs()) and @order == old @order
+
   @table.remove(edge)
+  proof sums_ignore_order(@table.held + pairs_of(edge), old @table.held)
   @squared_differences -= squared_differences
 }

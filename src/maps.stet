@@ -48,6 +48,7 @@ pub fn measure(image: Image, options: Options) -> Maps {
 // The sums are exact integers, so the maps don't depend on where the bands begin.
 fn measure_in_bands(image: Image, method: Method, band_rows: Int) -> Maps {
   require band_rows > 0
+  proved require if method is :one_window(plan) { plan.suits(image) }
 
   size = image.pixels.size
   var contrast = List.filled(size, 0.0), uniformity = List.filled(size, 0.0)

@@ -1,21 +1,49 @@
 // Turns one row of an image into the pairs that it has at one offset. This is the only module that
 // reads pixels or the mask.
+import ./fresh { Layer, picture_of, pixel_is_read }
 import ./image { Image }
-import ./keys { PairKey, key_of, unordered_key_of }
+import ./keys { PairKey, key_of, levels_of, unordered_key_of }
 import ./options { Offset, Order }
+import ./tally { Pair, squared_difference }
 
 // Each list has an item for every position, so that the loops which fill them can be vectorized.
 // Where a pair is masked, its key and its difference mean nothing.
 pub type PairRow {
-  offset: Offset,
-  order: Order,
+  pub readonly offset: Offset,
+  pub readonly order: Order,
   pub readonly keys: List<PairKey>,
   pub readonly squared_differences: List<u32>,
   pub readonly is_masked: List<Bool>,
 }
+  claim @is_masked.size == @keys.size
+  claim @squared_differences.size == @keys.size and every x in 0..@keys.size {
+    @squared_differences[x] == squared_difference(levels_of(@keys[x]))
+  }
+
+pub spec fn PairRow.pair_at(self, x: Int) -> Pair? {
+  if 0 <= x < @keys.size and not @is_masked[x] { levels_of(@keys[x]) } else { none }
+}
+
+pub spec fn PairRow.layer(self, image: Image) -> Layer {
+  Layer { picture: picture_of(image), offset: @offset, order: @order }
+}
+
+// Whether this is a buffer for the image's rows.
+pub spec fn PairRow.suits(self, image: Image) -> Bool {
+  @keys.size == @layer(image).columns()
+    and (image.mask is not none or every x in 0..@is_masked.size { not @is_masked[x] })
+}
+
+// Whether this has just the valid pairs of the layer's row y.
+pub spec fn PairRow.shows(self, layer: Layer, y: Int) -> Bool {
+  every x in 0..@keys.size { @pair_at(x) == layer.pair_at(x, y) }
+}
 
 // Returns a buffer for rows of `size` pairs from one image, which `read` then fills.
 pub fn PairRow.new(size: Size, offset: Offset, order: Order) -> PairRow {
+  claim result.offset == offset and result.order == order and result.keys.size == size
+  claim every x in 0..size { not result.is_masked[x] }
+
   PairRow {
     offset,
     order,
@@ -27,6 +55,10 @@ pub fn PairRow.new(size: Size, offset: Offset, order: Order) -> PairRow {
 
 // Reads the pairs whose upper pixel is in row `y`.
 pub fn PairRow.read(edit self, image: Image, y: Int) {
+  proved require @suits(image), 0 <= y < @layer(image).rows()
+  claim @offset == old @offset and @order == old @order and @suits(image)
+  claim @shows(@layer(image), y)
+
   size = @keys.size
   if size == 0 { return }
 
@@ -39,10 +71,27 @@ pub fn PairRow.read(edit self, image: Image, y: Int) {
   if image.mask is some(mask) {
     fill_is_masked(edit @is_masked, mask[first..first + size], mask[second..second + size])
   }
+
+  spec (left, top) = (max(-@offset.dx, 0), y + max(-@offset.dy, 0))
+  prove every x in 0..size {
+    @layer(image).pair_at(x, y) == if @is_masked[x] { none } else { some(levels_of(@keys[x])) }
+  } by {
+    pixel_is_read(image, left + x, top, first + x)
+    pixel_is_read(image, left + x + @offset.dx, top + @offset.dy, second + x)
+  }
 }
 
 simd fn fill_keys(edit out: [PairKey], firsts: [u16], seconds: [u16], order: Order) {
   require firsts.size == out.size, seconds.size == out.size
+
+  claim every x in 0..out.size {
+    levels_of(out[x])
+      == if order is :symmetric and firsts[x] > seconds[x] {
+        (seconds[x], firsts[x])
+      } else {
+        (firsts[x], seconds[x])
+      }
+  }
 
   match order {
     :symmetric => for x in 0..out.size { out[x] = unordered_key_of(firsts[x], seconds[x]) }
@@ -52,6 +101,11 @@ simd fn fill_keys(edit out: [PairKey], firsts: [u16], seconds: [u16], order: Ord
 
 simd fn fill_squared_differences(edit out: [u32], firsts: [u16], seconds: [u16]) {
   require firsts.size == out.size, seconds.size == out.size
+
+  claim every x in 0..out.size {
+    out[x] == squared_difference((firsts[x], seconds[x]))
+      and out[x] == squared_difference((seconds[x], firsts[x]))
+  }
 
   for x in 0..out.size {
     difference = u32(max(firsts[x], seconds[x]) - min(firsts[x], seconds[x]))

@@ -3,11 +3,15 @@
 import ./axis { Axis, Span }
 import ./columns { Columns }
 import ./counts { PairCounts }
+import ./fresh { Layer, cut, first_pairs, picture_of }
 import ./image { Image }
-import ./keys { PairKey }
+import ./keys { PairKey, pairs_of }
 import ./options { Offset, Options, OptionsError, Order }
 import ./pair_row { PairRow }
 import ./table { Capacity, max_pairs }
+import ./tally { Pair, are_same_pairs }
+
+part proofs/snake
 
 // Options that have been checked, and fitted to an image's size.
 pub type Plan { layouts: List<Layout>, order: Order, capacity: Capacity }
@@ -40,7 +44,15 @@ spec fn most_pairs_at(image: Image, options: Options, offset: Offset) -> Int {
   max(columns, 0) * max(rows, 0)
 }
 
+// Whether this plan's windows are the ones that the options ask for, in this image.
+pub spec fn Plan.is_for(self, image: Image, options: Options) -> Bool {
+  @order == options.order
+    and @suits(image)
+    and covers(@layouts, image, options, options.offsets.size)
+}
+
 pub fn Plan.new(image: Image, options: Options) -> Plan {
+  claim if succeeds { result.is_for(image, options) }
   claim (fails OptionsError) == not options.is_valid()
   claim (fails TooManyPairs) == has_too_many_pairs(image, options)
 
@@ -49,11 +61,15 @@ pub fn Plan.new(image: Image, options: Options) -> Plan {
   var layouts = List<Layout>(), capacity: Capacity = 0
   for done, offset in options.offsets {
     invariant capacity == options.offsets[..done].sum(each => most_pairs_at(image, options, each))
+    invariant every layout in layouts { layout.suits(image, options.order) }
+    invariant covers(layouts, image, options, done)
 
     across = Axis.new(image.width, options.window_width, offset.dx.abs())
     down = Axis.new(image.height, options.window_height, offset.dy.abs())
     pairs = across.longest_span() * down.longest_span()
     capacity = Capacity.of(capacity + pairs) else fail TooManyPairs {}
+
+    proof layout_covers_its_offset(layouts, Layout { offset, across, down }, image, options, done)
 
     // An offset that's longer than the image has no pairs.
     if pairs > 0 { layouts.push(Layout { offset, across, down }) }
@@ -65,20 +81,24 @@ pub fn Plan.new(image: Image, options: Options) -> Plan {
 // Calls visit with the x, the y and the counts of each window whose center is in the given rows.
 pub inline fn Plan.snake<E>(self, image: Image, rows: Span, visit: fn(Int, Int, PairCounts) fails E)
     fails E {
+  proved require @suits(image) and rows.start <= rows.end
+
   if image.width == 0 or rows.start == rows.end { return }
 
   var counts = PairCounts.new(@capacity, @order), x = 0, step = 1
-  var tracks = @layouts.map(layout => Track.new(layout, @order))
-  for edit track in tracks { track.start(edit counts, image, rows.start) }
-
+  var tracks = @start(edit counts, image, rows.start)
   for y in rows.start..rows.end {
-    if y > rows.start {
-      for edit track in tracks { track.move_down(edit counts, image, x, y) }
-    }
+    invariant @is_followed_by(tracks, image, max(y - 1, rows.start))
+    invariant @is_counted_by(counts, image, x, max(y - 1, rows.start))
+    invariant (step == 1 and x == 0) or (step == -1 and x == image.width - 1)
 
+    if y > rows.start { @move_down(edit tracks, edit counts, image, x, y) }
     visit(x, y, counts)
-    for _ in 1..image.width {
-      for track in tracks { track.move_sideways(edit counts, x, x + step) }
+    for visits in 1..image.width {
+      invariant @is_counted_by(counts, image, x, y)
+      invariant x == if step == 1 { visits - 1 } else { image.width - visits }
+
+      @move_sideways(tracks, edit counts, image, x, x + step, y)
       x += step
       visit(x, y, counts)
     }
@@ -87,9 +107,90 @@ pub inline fn Plan.snake<E>(self, image: Image, rows: Span, visit: fn(Int, Int, 
   }
 }
 
+// Counts the window at the left end of row `y`, and returns a track for each layout.
+fn Plan.start(self, edit counts: PairCounts, image: Image, y: Int) -> List<Track> {
+  proved require @suits(image) and counts.pairs() == [] and counts.order == @order
+  claim @is_followed_by(result, image, y) and @is_counted_by(counts, image, 0, y)
+
+  var tracks = List<Track>()
+  for done, layout in @layouts {
+    invariant tracks.size == done and counts.order == @order
+    invariant every i in 0..done { tracks[i].follows(@layouts[i], image, @order, y) }
+    invariant counts.pairs() == pairs_in(@layouts[..done], image, @order, 0, y)
+
+    var track = Track.new(layout, @order)
+    track.start(edit counts, image, y)
+    proof track_has_its_layout(@layouts, done, track, image, @order, 0, y)
+    tracks.push(track)
+  }
+
+  tracks
+}
+
+// Moves the window to (x, y) from the row above.
+fn Plan.move_down(
+  self,
+  edit tracks: [Track],
+  edit counts: PairCounts,
+  image: Image,
+  x: Int,
+  y: Int,
+) {
+  proved require @is_followed_by(tracks, image, y - 1) and @is_counted_by(counts, image, x, y - 1)
+  claim @is_followed_by(tracks, image, y) and @is_counted_by(counts, image, x, y)
+
+  for done, edit track in tracks {
+    invariant counts.order == @order
+    invariant every i in 0..done { tracks[i].follows(@layouts[i], image, @order, y) }
+    invariant every i in done..tracks.size { tracks[i].follows(@layouts[i], image, @order, y - 1) }
+    invariant are_same_pairs(
+      counts.pairs() + pairs_in(@layouts[..done], image, @order, x, y - 1),
+      (old counts).pairs() + pairs_in(@layouts[..done], image, @order, x, y),
+    )
+
+    proof track_has_its_layout(@layouts, done, track, image, @order, x, y - 1)
+    track.move_down(edit counts, image, x, y)
+    proof track_has_its_layout(@layouts, done, track, image, @order, x, y)
+  }
+}
+
+// Moves the window by one along row `y`.
+inline fn Plan.move_sideways(
+  self,
+  tracks: [Track],
+  edit counts: PairCounts,
+  image: Image,
+  from: Int,
+  to: Int,
+  y: Int,
+) {
+  proved require @is_followed_by(tracks, image, y) and @is_counted_by(counts, image, from, y)
+  claim @is_counted_by(counts, image, to, y)
+
+  for done, track in tracks {
+    invariant counts.order == @order
+    invariant are_same_pairs(
+      counts.pairs() + pairs_in(@layouts[..done], image, @order, from, y),
+      (old counts).pairs() + pairs_in(@layouts[..done], image, @order, to, y),
+    )
+
+    proof track_has_its_layout(@layouts, done, track, image, @order, from, y)
+    proof track_has_its_layout(@layouts, done, track, image, @order, to, y)
+    track.move_sideways(edit counts, from, to, proof_only(image))
+  }
+}
+
 // Supplies the window with the pairs of one offset. Each move deletes before it adds, so the table
 // never holds more than one window's pairs.
-type Track { across: Axis, down: Axis, columns: Columns, row: PairRow }
+type Track {
+  across: Axis,
+  down: Axis,
+  columns: Columns,
+  row: PairRow,
+
+  // The rows of pairs that are in the columns.
+  rows: ProofOnly<Span> = proof_only(Span { start: 0, end: 0 }),
+}
 
 fn Track.new(layout: Layout, order: Order) -> Track {
   Track {
@@ -102,11 +203,36 @@ fn Track.new(layout: Layout, order: Order) -> Track {
 
 // Counts the window at the left end of row `y`.
 fn Track.start(edit self, edit counts: PairCounts, image: Image, y: Int) {
+  proved require @is_sound(image) and @rows.start == @rows.end
+  claim @is_like(old self) and counts.order == old counts.order and @is_at(image, y)
+  claim counts.pairs() == (old counts).pairs() + @pairs(image, 0)
+
   rows = @down.span(y)
-  for row in rows.start..rows.end { @add_row(edit counts, image, 0, row) }
+  @rows = proof_only(Span { start: rows.start, end: rows.start })
+  for row in rows.start..rows.end {
+    invariant @is_like(old self) and counts.order == old counts.order and @is_sound(image)
+    invariant @rows.start == rows.start and @rows.end == row
+    invariant counts.pairs() == (old counts).pairs() + @pairs(image, 0)
+
+    @add_row(edit counts, image, 0, row)
+  }
 }
 
-inline fn Track.move_sideways(self, edit counts: PairCounts, from: Int, to: Int) {
+inline fn Track.move_sideways(
+  self,
+  edit counts: PairCounts,
+  from: Int,
+  to: Int,
+  image: ProofOnly<Image>,
+) {
+  proved require @is_sound(image)
+  claim counts.order == old counts.order
+  claim are_same_pairs(
+    counts.pairs() + @pairs(image, from),
+    (old counts).pairs() + @pairs(image, to),
+  )
+
+  proof edge_columns(self, image, min(from, to))
   if @across.leaving(from, to) is some(x) {
     counts.remove_edge(@columns.keys_at(x), @columns.squared_differences_at(x))
   }
@@ -118,29 +244,69 @@ inline fn Track.move_sideways(self, edit counts: PairCounts, from: Int, to: Int)
 
 // Moves the window to (x, y) from the row above.
 fn Track.move_down(edit self, edit counts: PairCounts, image: Image, x: Int, y: Int) {
+  proved require @is_at(image, y - 1)
+  claim @is_like(old self) and counts.order == old counts.order and @is_at(image, y)
+  claim are_same_pairs(
+    counts.pairs() + (old self).pairs(image, x),
+    (old counts).pairs() + @pairs(image, x),
+  )
+
   if @down.leaving(y - 1, y) is some(row) { @remove_row(edit counts, image, x, row) }
   if @down.entering(y - 1, y) is some(row) { @add_row(edit counts, image, x, row) }
 }
 
 fn Track.add_row(edit self, edit counts: PairCounts, image: Image, x: Int, row: Int) {
+  proved require @is_sound(image) and row == @rows.end and row < @down.size
+  proved require row - @rows.start < @down.longest_span()
+  claim @is_like(old self) and counts.order == old counts.order and @is_sound(image)
+  claim @rows.start == old @rows.start and @rows.end == row + 1
+  claim counts.pairs() == (old counts).pairs() + @row_of(image, x, row)
+  claim @pairs(image, x) == (old self).pairs(image, x) + @row_of(image, x, row)
+
   @row.read(image, row)
+  proof columns_gain_a_row(@row.layer(image), @rows.start, row)
   @columns.add_bottom_row(@row)
+  @rows = proof_only(Span { ..@rows, end: row + 1 })
   (edge, squared_differences) = valid_pairs(@row, @across.span(x))
+  proof row_is_read(self, image, x, row, @across.span(x))
   counts.add_edge(edge, squared_differences)
 }
 
 fn Track.remove_row(edit self, edit counts: PairCounts, image: Image, x: Int, row: Int) {
+  proved require @is_sound(image) and row == @rows.start and row < @rows.end
+  claim @is_like(old self) and counts.order == old counts.order and @is_sound(image)
+  claim @rows.start == row + 1 and @rows.end == old @rows.end
+  claim are_same_pairs(counts.pairs() + @row_of(image, x, row), (old counts).pairs())
+  claim (old self).pairs(image, x) == @row_of(image, x, row) + @pairs(image, x)
+
   @row.read(image, row)
+  proof columns_lose_a_row(@row.layer(image), row, @rows.end)
+  proof fresh.top_row_splits(
+    @row.layer(image),
+    x + @across.first,
+    x + @across.last + 1,
+    row,
+    @rows.end,
+  )
   @columns.drop_top_row(@row)
+  @rows = proof_only(Span { ..@rows, start: row + 1 })
   (edge, squared_differences) = valid_pairs(@row, @across.span(x))
+  proof row_is_read(self, image, x, row, @across.span(x))
   counts.remove_edge(edge, squared_differences)
 }
 
 // Returns the keys of the valid pairs in part of a row, and the sum of their squared differences.
 fn valid_pairs(row: PairRow, span: Span) -> (List<PairKey>, Int) {
+  claim pairs_of(result.0) == pairs_between(row, span.start, span.end)
+  claim result.1 == tally.squared_differences(pairs_of(result.0))
+
   var edge = List<PairKey>(), squared_differences = 0
   for x in span.start..span.end {
+    invariant pairs_of(edge) == pairs_between(row, span.start, x)
+    invariant squared_differences == tally.squared_differences(pairs_of(edge))
+
     if row.is_masked[x] { continue }
+    prove pairs_of(edge + [row.keys[x]]) == pairs_of(edge) + [keys.levels_of(row.keys[x])]
     edge.push(row.keys[x])
     squared_differences += row.squared_differences[x]
   }

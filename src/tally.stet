@@ -6,6 +6,18 @@ pub type Pair = (u16, u16)
 
 pub spec fn is_equal(pair: Pair) -> Bool { pair.0 == pair.1 }
 
+pub spec fn squared_difference(pair: Pair) -> Int {
+  opaque
+
+  claim 0 <= result <= 65_535 * 65_535
+
+  (Int(pair.0) - pair.1) * (Int(pair.0) - pair.1)
+}
+
+pub spec fn squared_differences(pairs: [Pair]) -> Int {
+  pairs.sum(pair => squared_difference(pair))
+}
+
 // Whether two lists have the same pairs, in any order.
 pub spec fn are_same_pairs(a: [Pair], b: [Pair]) -> Bool {
   every pair: Pair { a.count_of(pair) == b.count_of(pair) }
@@ -39,10 +51,11 @@ pub proof fn squares_after_adding(pairs: [Pair], pair: Pair) {
     == equal_level_squares(pairs) + if is_equal(pair) { step } else { 0 }
 }
 
-pub proof fn squares_ignore_order(a: [Pair], b: [Pair]) {
+pub proof fn sums_ignore_order(a: [Pair], b: [Pair]) {
   require are_same_pairs(a, b)
 
   claim squares(a) == squares(b) and equal_level_squares(a) == equal_level_squares(b)
+  claim a.size == b.size and squared_differences(a) == squared_differences(b)
 
   prove is_permutation(a, b)
 }
@@ -58,5 +71,5 @@ pub proof fn squares_after_removing(pairs: [Pair], pair: Pair) {
     == equal_level_squares(pairs) - if is_equal(pair) { step } else { 0 }
 
   squares_after_adding(rest, pair)
-  squares_ignore_order(rest + [pair], pairs)
+  sums_ignore_order(rest + [pair], pairs)
 }

@@ -1,0 +1,275 @@
+// What the tracks and the counts hold as the window moves.
+part of snake
+
+spec fn Layout.layer(self, image: Image, order: Order) -> Layer {
+  Layer { picture: picture_of(image), offset: @offset, order }
+}
+
+spec fn Layout.suits(self, image: Image, order: Order) -> Bool {
+  @across.size == @layer(image, order).columns() and @down.size == @layer(image, order).rows()
+}
+
+spec fn Layout.pairs(self, image: Image, order: Order, x: Int, y: Int) -> [Pair] {
+  (left, right) = (x + @across.first, x + @across.last + 1)
+  @layer(image, order).rectangle(left, right, y + @down.first, y + @down.last + 1)
+}
+
+spec fn pairs_in(layouts: [Layout], image: Image, order: Order, x: Int, y: Int) -> [Pair] {
+  last = layouts.last() else return []
+  pairs_in(layouts[..layouts.size - 1], image, order, x, y) + last.pairs(image, order, x, y)
+}
+
+// Whether the layouts have the pairs of the first few offsets, wherever the window is.
+spec fn covers(layouts: [Layout], image: Image, options: Options, offsets: Int) -> Bool {
+  opaque
+
+  every x: Int {
+    every y: Int {
+      pairs_in(layouts, image, options.order, x, y) == first_pairs(image, options, offsets, x, y)
+    }
+  }
+}
+
+proof fn layout_covers_its_offset(
+  layouts: [Layout],
+  layout: Layout,
+  image: Image,
+  options: Options,
+  done: Int,
+) {
+  require 0 <= done < options.offsets.size, covers(layouts, image, options, done)
+  require layout.offset == options.offsets[done], layout.suits(image, options.order)
+  require layout.across.first == -((options.window_width - 1) / 2)
+  require layout.down.first == -((options.window_height - 1) / 2)
+  require layout.across.last + 1 - layout.across.first
+    == options.window_width - max(layout.offset.dx, -layout.offset.dx)
+  require layout.down.last + 1 - layout.down.first
+    == options.window_height - max(layout.offset.dy, -layout.offset.dy)
+
+  claim covers(layouts + [layout], image, options, done + 1)
+  claim if layout.across.size == 0 or layout.down.size == 0 {
+    covers(layouts, image, options, done + 1)
+  }
+
+  prove every x: Int {
+    every y: Int {
+      first_pairs(image, options, done + 1, x, y)
+        == first_pairs(image, options, done, x, y) + layout.pairs(image, options.order, x, y)
+    }
+  }
+
+  prove every x: Int {
+    every y: Int {
+      (layout.across.size > 0 and layout.down.size > 0)
+        or layout.pairs(image, options.order, x, y) == []
+    }
+  } by {
+    empty_layout(layout, image, options.order, x, y)
+  }
+}
+
+proof fn empty_layout(layout: Layout, image: Image, order: Order, x: Int, y: Int) {
+  require layout.suits(image, order)
+
+  claim (layout.across.size > 0 and layout.down.size > 0) or layout.pairs(image, order, x, y) == []
+
+  layer = layout.layer(image, order)
+  (top, bottom) = (y + layout.down.first, y + layout.down.last + 1)
+  fresh.rectangle_is_cut_off(
+    layer,
+    x + layout.across.first,
+    x + layout.across.last + 1,
+    top,
+    bottom,
+  )
+  fresh.rectangle_fits(layer, 0, 0, cut(top, layer.rows()), cut(bottom, layer.rows()))
+}
+
+pub spec fn Plan.suits(self, image: Image) -> Bool {
+  opaque
+
+  every layout in @layouts { layout.suits(image, @order) }
+}
+
+spec fn Plan.is_followed_by(self, tracks: [Track], image: Image, y: Int) -> Bool {
+  opaque
+
+  tracks.size == @layouts.size
+    and every i in 0..tracks.size { tracks[i].follows(@layouts[i], image, @order, y) }
+}
+
+pub spec fn Plan.is_counted_by(self, counts: PairCounts, image: Image, x: Int, y: Int) -> Bool {
+  opaque
+
+  counts.order == @order and are_same_pairs(counts.pairs(), pairs_in(@layouts, image, @order, x, y))
+}
+
+pub proof fn counts_are_fresh(
+  plan: Plan,
+  counts: PairCounts,
+  image: Image,
+  options: Options,
+  x: Int,
+  y: Int,
+) {
+  require plan.is_for(image, options), plan.is_counted_by(counts, image, x, y)
+  require Int.min_value() <= x <= Int.max_value(), Int.min_value() <= y <= Int.max_value()
+
+  claim counts.order == options.order
+  claim are_same_pairs(counts.pairs(), fresh.fresh_pairs(image, options, x, y))
+}
+
+// The columns have just the valid pairs of the track's rows.
+spec fn Track.is_sound(self, image: Image) -> Bool {
+  layer = @row.layer(image)
+  @row.suits(image)
+    and @across.size == layer.columns()
+    and @down.size == layer.rows()
+    and @columns.size() == @across.size
+    and @columns.room() >= @down.longest_span()
+    and 0 <= @rows.start <= @rows.end <= @down.size
+    and every x in 0..@across.size {
+      @columns.pairs_at(x) == column_of(layer, x, @rows.start, @rows.end)
+    }
+}
+
+spec fn column_of(layer: Layer, x: Int, top: Int, bottom: Int) -> [Pair] {
+  opaque
+
+  layer.rectangle(x, x + 1, top, bottom)
+}
+
+// Its rows are those of the windows around row y.
+spec fn Track.is_at(self, image: Image, y: Int) -> Bool {
+  @is_sound(image)
+    and @rows.start == cut(y + @down.first, @down.size)
+    and @rows.end == cut(y + @down.last + 1, @down.size)
+}
+
+spec fn Track.is_like(self, other: Track) -> Bool {
+  @across == other.across
+    and @down == other.down
+    and @row.offset == other.row.offset
+    and @row.order == other.row.order
+}
+
+spec fn Track.follows(self, layout: Layout, image: Image, order: Order, y: Int) -> Bool {
+  @across == layout.across
+    and @down == layout.down
+    and @row.offset == layout.offset
+    and @row.order == order
+    and @is_at(image, y)
+}
+
+// The pairs that the track has for the window around column x.
+spec fn Track.pairs(self, image: Image, x: Int) -> [Pair] {
+  @row.layer(image).rectangle(x + @across.first, x + @across.last + 1, @rows.start, @rows.end)
+}
+
+spec fn Track.row_of(self, image: Image, x: Int, y: Int) -> [Pair] {
+  @row.layer(image).row(x + @across.first, x + @across.last + 1, y)
+}
+
+proof fn track_has_its_layout(
+  layouts: [Layout],
+  at: Int,
+  track: Track,
+  image: Image,
+  order: Order,
+  x: Int,
+  y: Int,
+) {
+  require 0 <= at < layouts.size, track.follows(layouts[at], image, order, y)
+
+  claim pairs_in(layouts[..at + 1], image, order, x, y)
+    == pairs_in(layouts[..at], image, order, x, y) + track.pairs(image, x)
+
+  layer = track.row.layer(image)
+  (left, right) = (x + track.across.first, x + track.across.last + 1)
+  fresh.rectangle_is_cut_off(layer, left, right, y + track.down.first, y + track.down.last + 1)
+  fresh.rectangle_is_cut_off(layer, left, right, track.rows.start, track.rows.end)
+  prove layouts[..at + 1][..at] == layouts[..at]
+}
+
+proof fn columns_gain_a_row(layer: Layer, top: Int, row: Int) {
+  require top <= row
+
+  claim every x: Int { column_of(layer, x, top, row).size <= row - top } by {
+    fresh.rectangle_fits(layer, x, x + 1, top, row)
+  }
+
+  claim every x: Int {
+    column_of(layer, x, top, row + 1)
+      == column_of(layer, x, top, row) + fresh.listed(layer.pair_at(x, row))
+  }
+}
+
+proof fn columns_lose_a_row(layer: Layer, row: Int, bottom: Int) {
+  require row < bottom
+
+  claim every x: Int {
+    column_of(layer, x, row, bottom)
+      == fresh.listed(layer.pair_at(x, row)) + column_of(layer, x, row + 1, bottom)
+  } by {
+    fresh.top_row_splits(layer, x, x + 1, row, bottom)
+  }
+}
+
+// The windows around x and x + 1 differ by a column at each end.
+proof fn edge_columns(track: Track, image: Image, x: Int) {
+  require track.is_sound(image)
+
+  spec left = x + track.across.first
+  spec right = x + track.across.last + 1
+
+  claim are_same_pairs(
+    track.pairs(image, x) + track.columns.pairs_at(right),
+    track.columns.pairs_at(left) + track.pairs(image, x + 1),
+  )
+
+  (layer, rows) = (track.row.layer(image), track.rows)
+  fresh.columns_split(layer, left, right, right + 1, rows.start, rows.end)
+  fresh.columns_split(layer, left, left + 1, right + 1, rows.start, rows.end)
+  any_column(track, image, left)
+  any_column(track, image, right)
+}
+
+proof fn any_column(track: Track, image: Image, x: Int) {
+  require track.is_sound(image)
+
+  spec layer = track.row.layer(image)
+  spec rows = track.rows
+
+  claim track.columns.pairs_at(x) == layer.rectangle(x, x + 1, rows.start, rows.end)
+
+  fresh.rectangle_is_cut_off(layer, x, x + 1, rows.start, rows.end)
+  fresh.rectangle_fits(
+    layer,
+    cut(x, layer.columns()),
+    cut(x + 1, layer.columns()),
+    rows.start,
+    rows.end,
+  )
+}
+
+spec fn pairs_between(row: PairRow, start: Int, end: Int) -> [Pair] {
+  decreases end - start
+
+  if end <= start { return [] }
+  pairs_between(row, start, end - 1) + fresh.listed(row.pair_at(end - 1))
+}
+
+proof fn row_is_read(track: Track, image: Image, x: Int, y: Int, span: Span) {
+  require track.row.shows(track.row.layer(image), y), track.row.suits(image)
+  require track.across.size == track.row.keys.size
+  require span.start == cut(x + track.across.first, track.across.size)
+  require span.end == cut(x + track.across.last + 1, track.across.size)
+
+  claim pairs_between(track.row, span.start, span.end) == track.row_of(image, x, y)
+
+  layer = track.row.layer(image)
+  fresh.row_is_cut_off(layer, x + track.across.first, x + track.across.last + 1, y)
+  prove every end in span.start..span.end + 1 {
+    pairs_between(track.row, span.start, end) == layer.row(span.start, end, y)
+  }
+}
