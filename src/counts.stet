@@ -2,7 +2,7 @@
 import ./keys { PairKey, key_of, levels_of, pairs_of, unordered_key_of }
 import ./options { Order }
 import ./table { Capacity, PairTable }
-import ./tally { Pair, are_same_pairs, sums_ignore_order }
+import ./tally { Pair, are_same_pairs, contrast_of, sums_ignore_order, uniformity_of }
 
 pub type PairCounts { table: PairTable, pub readonly order: Order, squared_differences: Int = 0 }
   claim @squared_differences == tally.squared_differences(@table.held)
@@ -26,6 +26,11 @@ pub data Texture {
 // Returns the window's measures in constant time, or none if it has no valid pairs.
 pub fn PairCounts.texture(self) -> Texture? {
   claim (result is none) == (@total() == 0)
+  claim if result is some(texture) {
+    texture.pairs == @pairs().size
+      and identical(texture.contrast, contrast_of(@pairs()))
+      and identical(texture.uniformity, uniformity_of(@pairs(), @order))
+  }
 
   if @table.total == 0 { return none }
 

@@ -3,9 +3,12 @@ import parallel
 import ./axis { Span }
 import ./bands { measure_band, rows_for_strips, strips_suit }
 import ./counts { Texture }
+import ./fresh { fresh_pairs }
 import ./image { Image, Length }
+import ./measured { Items, band_is_added, writing_spoils_nothing }
 import ./options { Options }
-import ./snake { Plan }
+import ./snake { Plan, comes_before }
+import ./tally { measures_ignore_order }
 import ./window { Window }
 
 // Each band has its own table, and starts by counting a whole window. These keep that cost small,
@@ -26,6 +29,15 @@ pub data Maps {
   pairs: List<u32>,
 }
 
+// Whether the maps have the measures of a fresh count at every position.
+pub spec fn Maps.are_fresh(self, image: Image, options: Options) -> Bool {
+  items = Items { top: 0, contrast: @contrast, uniformity: @uniformity, pairs: @pairs }
+  @width == image.width
+    and @height == image.height
+    and items.has_size(image.pixels.size)
+    and items.are_fresh_in(image, options, 0, image.width, 0, image.height)
+}
+
 // Returns the measures of the window around a pixel, or none if it has no valid pairs.
 pub fn Maps.at(self, x: Int, y: Int) -> Texture? {
   require 0 <= x < @width, 0 <= y < @height
@@ -39,16 +51,22 @@ pub fn measure(image: Image, options: Options) -> Maps {
   plan = Plan.new(image, options)
   band_rows = max(image.height.ceil_div(max_bands), min_band_pixels.ceil_div(max(image.width, 1)))
   if Window.of(image, options) is some(window) and strips_suit(image, window) {
-    return measure_in_bands(image, :strips(window), max(band_rows, rows_for_strips(image, window)))
+    return measure_in_bands(
+      image,
+      options,
+      :strips(window),
+      max(band_rows, rows_for_strips(image, window)),
+    )
   }
 
-  measure_in_bands(image, :one_window(plan), band_rows)
+  measure_in_bands(image, options, :one_window(plan), band_rows)
 }
 
 // The sums are exact integers, so the maps don't depend on where the bands begin.
-fn measure_in_bands(image: Image, method: Method, band_rows: Int) -> Maps {
+fn measure_in_bands(image: Image, options: Options, method: Method, band_rows: Int) -> Maps {
   require band_rows > 0
-  proved require if method is :one_window(plan) { plan.suits(image) }
+  proved require if method is :one_window(plan) { plan.is_for(image, options) }
+  claim if method is :one_window(_) { result.are_fresh(image, options) }
 
   size = image.pixels.size
   var contrast = List.filled(size, 0.0), uniformity = List.filled(size, 0.0)
@@ -56,6 +74,19 @@ fn measure_in_bands(image: Image, method: Method, band_rows: Int) -> Maps {
   band_size = band_rows * image.width
   bands = if size == 0 { 0 } else { size.ceil_div(band_size) }
   parallel.each_index(bands, band => {
+    invariant if method is :one_window(_) {
+      Items { top: 0, contrast, uniformity, pairs }.are_fresh_in(
+        image,
+        options,
+        0,
+        image.width,
+        0,
+        min(band * band_rows, image.height),
+      )
+    }
+
+    spec before = Items { top: 0, contrast, uniformity, pairs }
+    proof band_is_inside(image, band, band_rows)
     edit band_contrast = contrast.chunk_up_to(band, band_size)
     edit band_uniformity = uniformity.chunk_up_to(band, band_size)
     edit band_pairs = pairs.chunk_up_to(band, band_size)
@@ -63,16 +94,92 @@ fn measure_in_bands(image: Image, method: Method, band_rows: Int) -> Maps {
     match method {
       :strips(window) =>
         measure_band(image, window, rows, edit band_contrast, edit band_uniformity, edit band_pairs)
-      :one_window(plan) => plan.snake(image, rows, (x, y, counts) => {
-        at = (y - rows.start) * image.width + x
-        texture = counts.texture()
-          else Texture { contrast: F64.nan(), uniformity: F64.nan(), pairs: 0 }
-        band_contrast[at] = texture.contrast
-        band_uniformity[at] = texture.uniformity
-        band_pairs[at] = u32(texture.pairs)
-      })
+      :one_window(plan) => snake_band(
+        image,
+        options,
+        plan,
+        rows,
+        edit band_contrast,
+        edit band_uniformity,
+        edit band_pairs,
+      )
+    }
+
+    spec part = Items {
+      top: rows.start,
+      contrast: band_contrast,
+      uniformity: band_uniformity,
+      pairs: band_pairs,
+    }
+
+    spec after = Items { top: 0, contrast, uniformity, pairs }
+    proof if method is :one_window(_) {
+      band_is_added(before, part, after, image, options, rows.end)
     }
   })
 
+  prove if image.width > 0 { bands * band_rows >= image.height }
   Maps { width: image.width, height: image.height, contrast, uniformity, pairs }
+}
+
+// Measures a band with one window. The three slices are the maps' items for its rows.
+fn snake_band(
+  image: Image,
+  options: Options,
+  plan: Plan,
+  rows: Span,
+  edit contrast: [F64],
+  edit uniformity: [F64],
+  edit pairs: [u32],
+) {
+  proved require plan.is_for(image, options) and rows.start <= rows.end
+  proved require contrast.size == pairs.size and uniformity.size == pairs.size
+  claim Items { top: rows.start, contrast, uniformity, pairs }.are_fresh_in(
+    image,
+    options,
+    0,
+    image.width,
+    rows.start,
+    rows.end,
+  )
+
+  plan.snake(image, rows, (x, y, counts) => {
+    invariant every row in rows.start..rows.end {
+      every column in 0..image.width {
+        if comes_before(rows, column, row, x, y) {
+          Items { top: rows.start, contrast, uniformity, pairs }.are_fresh(
+            image, options, column, row,
+          )
+        }
+      }
+    }
+
+    spec before = Items { top: rows.start, contrast, uniformity, pairs }
+    at = (y - rows.start) * image.width + x
+    texture = counts.texture() else Texture { contrast: F64.nan(), uniformity: F64.nan(), pairs: 0 }
+    contrast[at] = texture.contrast
+    uniformity[at] = texture.uniformity
+    pairs[at] = u32(texture.pairs)
+
+    spec after = Items { top: rows.start, contrast, uniformity, pairs }
+    prove after.are_fresh(image, options, x, y) by {
+      snake.counts_are_fresh(plan, counts, image, options, x, y)
+      measures_ignore_order(counts.pairs(), fresh_pairs(image, options, x, y), options.order)
+      tally.just_empty_windows_are_marked(counts.pairs(), options.order)
+    }
+
+    proof writing_spoils_nothing(before, after, image, options, x, x + 1, y)
+  })
+}
+
+proof fn band_is_inside(image: Image, band: Int, band_rows: Int) {
+  require band >= 0, band_rows > 0, band * (band_rows * image.width) < image.pixels.size
+
+  spec start = band * band_rows
+  spec end = min((band + 1) * band_rows, image.height)
+
+  claim image.width > 0 and start < end
+  claim band * (band_rows * image.width) == start * image.width
+  claim min(band_rows * image.width, image.pixels.size - start * image.width)
+    == (end - start) * image.width
 }

@@ -1,7 +1,7 @@
 import ../tests/model { Scene, grainy_scene, random_scene }
 
 fn expect_fresh_maps(scene: Scene, method: Method, band_rows: Int) {
-  maps = measure_in_bands(scene.image(), method, band_rows)
+  maps = measure_in_bands(scene.image(), scene.options, method, band_rows)
   for y in 0..scene.height {
     for x in 0..scene.width { expect maps.at(x, y) == scene.texture_at(x, y) }
   }

@@ -78,6 +78,11 @@ pub fn Plan.new(image: Image, options: Options) -> Plan {
   Plan { layouts, order: options.order, capacity }
 }
 
+// Whether a snake through these rows visits (x, y) before (next_x, next_y).
+pub spec fn comes_before(rows: Span, x: Int, y: Int, next_x: Int, next_y: Int) -> Bool {
+  y < next_y or (y == next_y and if (y - rows.start) % 2 == 0 { x < next_x } else { x > next_x })
+}
+
 // Calls visit with the x, the y and the counts of each window whose center is in the given rows.
 pub inline fn Plan.snake<E>(self, image: Image, rows: Span, visit: fn(Int, Int, PairCounts) fails E)
     fails E {
@@ -90,7 +95,8 @@ pub inline fn Plan.snake<E>(self, image: Image, rows: Span, visit: fn(Int, Int, 
   for y in rows.start..rows.end {
     invariant @is_followed_by(tracks, image, max(y - 1, rows.start))
     invariant @is_counted_by(counts, image, x, max(y - 1, rows.start))
-    invariant (step == 1 and x == 0) or (step == -1 and x == image.width - 1)
+    invariant step == if (y - rows.start) % 2 == 0 { 1 } else { -1 }
+    invariant x == if step == 1 { 0 } else { image.width - 1 }
 
     if y > rows.start { @move_down(edit tracks, edit counts, image, x, y) }
     visit(x, y, counts)

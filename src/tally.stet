@@ -1,6 +1,8 @@
 // The sums that a fresh count makes of a list of pairs. This is only for claims, and is never
 // built.
 
+import ./options { Order }
+
 // A pair's first and second gray levels.
 pub type Pair = (u16, u16)
 
@@ -30,6 +32,26 @@ pub spec fn squares(pairs: [Pair]) -> Int { pairs.sum(pair => pairs.count_of(pai
 pub spec fn equal_level_squares(pairs: [Pair]) -> Int {
   pairs.sum(pair => if is_equal(pair) { pairs.count_of(pair) } else { 0 })
 }
+
+// The measures of a window that has these pairs. With none, each is 0 / 0, which is NaN.
+pub spec fn contrast_of(pairs: [Pair]) -> F64 {
+  opaque
+
+  float(squared_differences(pairs)) / float(pairs.size)
+}
+
+pub spec fn uniformity_of(pairs: [Pair], order: Order) -> F64 {
+  opaque
+
+  size = float(pairs.size)
+  match order {
+    :directed => float(squares(pairs)) / (size * size)
+    :symmetric => float(squares(pairs) + equal_level_squares(pairs)) / (2.0 * size * size)
+  }
+}
+
+// No window's sums are outside an Int's range.
+pub spec fn float(whole: Int) -> F64 { F64(min(max(whole, Int.min_value()), Int.max_value())) }
 
 // Returns the list without one of the pair, if it has one.
 pub spec fn without_one(pairs: [Pair], pair: Pair) -> [Pair] {
@@ -72,4 +94,26 @@ pub proof fn squares_after_removing(pairs: [Pair], pair: Pair) {
 
   squares_after_adding(rest, pair)
   sums_ignore_order(rest + [pair], pairs)
+}
+
+pub proof fn measures_ignore_order(a: [Pair], b: [Pair], order: Order) {
+  require are_same_pairs(a, b)
+
+  claim a.size == b.size and identical(contrast_of(a), contrast_of(b))
+  claim identical(uniformity_of(a, order), uniformity_of(b, order))
+
+  sums_ignore_order(a, b)
+}
+
+// A window with no valid pairs can't be mistaken for a smooth one, and no other is marked.
+pub proof fn just_empty_windows_are_marked(pairs: [Pair], order: Order) {
+  claim contrast_of(pairs).is_nan() == (pairs.size == 0)
+  claim uniformity_of(pairs, order).is_nan() == (pairs.size == 0)
+
+  size = float(pairs.size)
+  if pairs.size > 0 {
+    prove 1.0 <= size <= 1e19
+    prove 0.5 <= size * size <= 1e39 and 0.5 <= 2.0 * size * size <= 1e39
+    cases order
+  }
 }
