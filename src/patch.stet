@@ -1,9 +1,13 @@
 // A copy of the pixels under a rectangle of windows, which stays in the cache while they're
 // measured. Whatever is outside the image is masked, so the loops that read it have no borders.
 import ./axis { Span }
+import ./fresh { Layer, Picture, picture_of }
 import ./image { Image }
 import ./options { Offset, Order }
-import ./window { Window, max_side }
+import ./tally { Pair }
+import ./window { Block, Window, max_side, pairs_of_blocks }
+
+part proofs/patch
 
 // The widest vector that reads a patch, in pixels.
 pub const vector_pixels = 32
@@ -26,6 +30,27 @@ pub type Patch {
   pub readonly levels: List<u16> = [],
   pub readonly is_masked: List<Bool> = [],
 }
+  claim @is_masked.size == @levels.size
+
+pub spec fn Patch.picture(self, window: Window) -> Picture {
+  Picture {
+    width: @stride,
+    height: @rows + window.height - 1,
+    levels: @levels,
+    is_masked: @is_masked,
+  }
+}
+
+// Whether the patch has every pixel that its strips read.
+pub spec fn Patch.has_room_for(self, window: Window) -> Bool {
+  @stride >= @columns + window.width + vector_pixels
+    and @levels.size >= (@rows + window.height - 1) * @stride
+}
+
+// The valid pairs of the patch's window (x, y).
+pub spec fn Patch.pairs_at(self, window: Window, x: Int, y: Int) -> [Pair] {
+  window.pairs_at(@picture(window), x, y)
+}
 
 // Neighboring pairs of one row. Where a pair is masked, its levels mean nothing.
 pub data Pairs<n> { firsts: [u16; n], seconds: [u16; n], is_masked: [Bool; n] }
@@ -37,6 +62,18 @@ pub fn Patch.new() -> Patch { Patch {} }
 
 // Copies what's under the windows whose centers are in the given columns and rows of the image.
 pub fn Patch.load(edit self, image: Image, window: Window, columns: Span, rows: Span) {
+  proved require 0 <= columns.start < columns.end <= image.width
+  claim @columns == columns.end - columns.start and @rows == rows.end - rows.start
+  claim @has_room_for(window)
+
+  // Each window has just the valid pairs that it has in the image.
+  claim every y in 0..@rows {
+    every x in 0..@columns {
+      (left, top) = (columns.start + x - window.left, rows.start + y - window.top)
+      @pairs_at(window, x, y) == window.pairs_at(picture_of(image), left, top)
+    }
+  }
+
   (@columns, @rows) = (columns.end - columns.start, rows.end - rows.start)
   @stride = @columns.round_up(vector_pixels) + window.width.round_up(vector_pixels) + vector_pixels
   pixel_rows = @rows + window.height - 1
@@ -46,9 +83,17 @@ pub fn Patch.load(edit self, image: Image, window: Window, columns: Span, rows: 
   (left, top) = (columns.start - window.left, rows.start - window.top)
   inside = Span { start: max(left, 0), end: min(left + @columns + window.width - 1, image.width) }
   size = inside.end - inside.start
+  spec width = @columns + window.width - 1
   for row in 0..pixel_rows {
+    invariant @levels.size == @is_masked.size and @levels.size >= pixel_rows * @stride
+    invariant is_copy(@picture(window), picture_of(image), left, top, width, row)
+
+    spec before = @picture(window)
     @is_masked.chunk(row, @stride).fill(true)
-    if not 0 <= top + row < image.height { continue }
+    if not 0 <= top + row < image.height {
+      proof row_is_copied(before, @picture(window), image, left, top, width, row)
+      continue
+    }
 
     from = (top + row) * image.width + inside.start
     to = row * @stride + inside.start - left
@@ -62,6 +107,26 @@ pub fn Patch.load(edit self, image: Image, window: Window, columns: Span, rows: 
       }
       none => @is_masked[to..to + size].fill(false)
     }
+
+    proof row_is_copied(before, @picture(window), image, left, top, width, row)
+  }
+
+  prove every y in 0..@rows {
+    every x in 0..@columns {
+      @pairs_at(window, x, y) == window.pairs_at(picture_of(image), left + x, top + y)
+    }
+  } by {
+    blocks_are_copied(
+      window.blocks,
+      window,
+      @picture(window),
+      picture_of(image),
+      left,
+      top,
+      width,
+      x,
+      y,
+    )
   }
 }
 
@@ -70,6 +135,34 @@ pub type PairGrid { firsts: [u16], seconds: [u16], first_masks: [Bool], second_m
   where seconds.size == firsts.size
     and first_masks.size == firsts.size
     and second_masks.size == firsts.size
+
+// The pair at an index, or none if it's masked.
+pub spec fn PairGrid.pair_at(self, at: Int, order: Order) -> Pair? {
+  opaque
+
+  if not 0 <= at < @firsts.size or @first_masks[at] or @second_masks[at] { return none }
+  in_order((@firsts[at], @seconds[at]), order)
+}
+
+// Whether the grid has just the pairs of a layer.
+pub spec fn PairGrid.shows(self, layer: Layer) -> Bool {
+  opaque
+
+  every y in 0..layer.rows() {
+    every x in 0..layer.columns() {
+      @pair_at(y * layer.picture.width + x, layer.order) == layer.pair_at(x, y)
+    }
+  }
+}
+
+// The pair in lane k, or none if it's masked.
+pub spec fn Pairs.at(self, k: Int) -> Pair? {
+  if 0 <= k < n and not @is_masked[k] { (@firsts[k], @seconds[k]) } else { none }
+}
+
+pub spec fn in_order(pair: Pair, order: Order) -> Pair {
+  if order is :symmetric and pair.0 > pair.1 { (pair.1, pair.0) } else { pair }
+}
 
 pub inline fn Patch.grid(self, offset: Offset) -> PairGrid {
   first = max(-offset.dy, 0) * @stride + max(-offset.dx, 0)
@@ -87,6 +180,12 @@ pub inline fn Patch.grid(self, offset: Offset) -> PairGrid {
 pub inline fn PairGrid.pairs<n>(self, at: Int) -> Pairs<n> {
   require 0 <= at <= @firsts.size - n
 
+  claim every k in 0..n {
+    every order: Order {
+      result.at(k).map(pair => in_order(pair, order)) == @pair_at(at + k, order)
+    }
+  }
+
   var pairs = Pairs { firsts: [u16(0); n], seconds: [u16(0); n], is_masked: [false; n] }
   for k in 0..n { pairs.firsts[k] = @firsts[at + k] }
   for k in 0..n { pairs.seconds[k] = @seconds[at + k] }
@@ -99,6 +198,8 @@ pub inline fn PairGrid.pairs<n>(self, at: Int) -> Pairs<n> {
 
 // Puts the lower level of a symmetric pair first.
 pub inline fn Pairs.in_order(self, order: Order) -> Pairs<n> {
+  claim every k in 0..n { result.at(k) == @at(k).map(pair => in_order(pair, order)) }
+
   // A mask decides, since a branch would move the lanes out of their registers.
   keep: u16 = if order is :symmetric { 0 } else { 0xffff }
   var firsts = [u16(0); n], seconds = [u16(0); n]

@@ -1,7 +1,11 @@
 // A window that's small enough to be counted in the 16-bit lanes of a vector.
 import ./axis { shows }
+import ./fresh { Layer, Picture, cut, first_pairs, fresh_pairs, picture_of }
 import ./image { Image, Length }
 import ./options { Offset, Options, Order }
+import ./tally { Pair }
+
+part proofs/window
 
 // A symmetric pair of equal levels is counted twice, and that count still has to fit in a lane.
 pub const max_window_pairs = 32_767
@@ -24,13 +28,51 @@ pub type Window {
   // How many pairs it holds if none is masked.
   pub readonly capacity: Int where 1 <= it <= max_window_pairs,
 }
+  claim @left < @width and @top < @height and @blocks.size > 0
+  claim every block in @blocks { block.fits(@width, @height) }
+  claim @capacity == @blocks.sum(block => block.width * block.height)
 
 // A window's pairs at one offset, which form a rectangle. As on an axis, a pair's position is its
 // left column and its upper row.
 pub data Block { offset: Offset, width: Side, height: Side }
 
+pub spec fn Block.fits(self, window_width: Int, window_height: Int) -> Bool {
+  @width == window_width - max(@offset.dx, -@offset.dx)
+    and @height == window_height - max(@offset.dy, -@offset.dy)
+}
+
+// The valid pairs of some blocks, in the window whose top left pixel is a picture's (x, y).
+pub spec fn pairs_of_blocks(
+  blocks: [Block],
+  order: Order,
+  picture: Picture,
+  x: Int,
+  y: Int,
+) -> [Pair] {
+  last = blocks.last() else return []
+  layer = Layer { picture, offset: last.offset, order }
+  pairs_of_blocks(blocks[..blocks.size - 1], order, picture, x, y)
+    + layer.rectangle(x, x + last.width, y, y + last.height)
+}
+
+pub spec fn Window.layer(self, picture: Picture, block: Block) -> Layer {
+  Layer { picture, offset: block.offset, order: @order }
+}
+
+pub spec fn Window.pairs_at(self, picture: Picture, x: Int, y: Int) -> [Pair] {
+  pairs_of_blocks(@blocks, @order, picture, x, y)
+}
+
+// Whether it has the pairs that the options ask for, around every pixel of the image.
+pub spec fn Window.is_for(self, image: Image, options: Options) -> Bool {
+  @order == options.order and covers(@blocks, @left, @top, image, options, options.offsets.size)
+}
+
 // Returns none if the window is too large, or can't have any pairs. The options have to be valid.
 pub fn Window.of(image: Image, options: Options) -> Window? {
+  proved require options.is_valid()
+  claim if result is some(window) { window.is_for(image, options) }
+
   if image.pixels.is_empty() { return none }
 
   (left, width) = fit(options.window_width, image.width)
@@ -38,12 +80,18 @@ pub fn Window.of(image: Image, options: Options) -> Window? {
   if width > max_side or height > max_side { return none }
 
   var blocks = List<Block>(), capacity = 0
-  for offset in options.offsets {
+  for done, offset in options.offsets {
+    invariant every block in blocks { block.fits(width, height) }
+    invariant capacity == blocks.sum(block => block.width * block.height)
+    invariant covers(blocks, left, top, image, options, done)
+
+    proof long_offset_is_covered(blocks, left, top, image, options, done)
     if offset.dx.abs() >= image.width or offset.dy.abs() >= image.height { continue }
 
     block = Block { offset, width: width - offset.dx.abs(), height: height - offset.dy.abs() }
     capacity += block.width * block.height
     if capacity > max_window_pairs { return none }
+    proof block_covers_its_offset(blocks, block, left, top, image, options, done)
     blocks.push(block)
   }
 

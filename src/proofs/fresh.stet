@@ -109,3 +109,42 @@ pub proof fn rectangle_fits(layer: Layer, left: Int, right: Int, top: Int, botto
 
   if top < bottom { rectangle_fits(layer, left, right, top, bottom - 1) }
 }
+
+pub proof fn window_of_empty_layer(layer: Layer, width: Int, height: Int, x: Int, y: Int) {
+  require layer.columns() == 0 or layer.rows() == 0
+
+  claim layer.window(width, height, x, y) == []
+
+  (left, top) = (x - (width - 1) / 2, y - (height - 1) / 2)
+  right = left + width - max(layer.offset.dx, -layer.offset.dx)
+  bottom = top + height - max(layer.offset.dy, -layer.offset.dy)
+  rectangle_is_cut_off(layer, left, right, top, bottom)
+  rectangle_fits(layer, 0, 0, cut(top, layer.rows()), cut(bottom, layer.rows()))
+}
+
+pub proof fn rectangle_is_moved(
+  layer: Layer,
+  other: Layer,
+  across: Int,
+  down: Int,
+  left: Int,
+  right: Int,
+  top: Int,
+  bottom: Int,
+) {
+  require every y in top..bottom {
+    every x in left..right { layer.pair_at(x, y) == other.pair_at(across + x, down + y) }
+  }
+
+  decreases bottom - top
+
+  claim layer.rectangle(left, right, top, bottom)
+    == other.rectangle(across + left, across + right, down + top, down + bottom)
+
+  if top < bottom {
+    rectangle_is_moved(layer, other, across, down, left, right, top, bottom - 1)
+    prove every end in left..right + 1 {
+      layer.row(left, end, bottom - 1) == other.row(across + left, across + end, down + bottom - 1)
+    }
+  }
+}

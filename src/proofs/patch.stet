@@ -1,0 +1,149 @@
+// Why a patch's windows have the same pairs as the image's.
+part of patch
+
+// Whether a picture's first columns and rows are the original's from (left, top) on.
+spec fn is_copy(
+  picture: Picture,
+  original: Picture,
+  left: Int,
+  top: Int,
+  columns: Int,
+  rows: Int,
+) -> Bool {
+  every y in 0..rows {
+    every x in 0..columns {
+      picture.level_at(x, y) == original.level_at(left + x, top + y)
+    }
+  }
+}
+
+proof fn row_is_copied(
+  before: Picture,
+  after: Picture,
+  image: Image,
+  left: Int,
+  top: Int,
+  columns: Int,
+  row: Int,
+) {
+  spec start = row * after.width
+  spec from = (top + row) * image.width + left
+
+  require is_copy(before, picture_of(image), left, top, columns, row)
+  require after.width == before.width, after.height == before.height
+  require 0 <= columns <= after.width, 0 <= row < after.height
+  require after.levels.size == before.levels.size, after.is_masked.size == after.levels.size
+  require before.is_masked.size == after.levels.size, start + after.width <= after.levels.size
+  require every at in 0..start {
+    after.levels[at] == before.levels[at] and after.is_masked[at] == before.is_masked[at]
+  }
+
+  require every x in 0..columns {
+    if 0 <= left + x < image.width and 0 <= top + row < image.height {
+      image.pixels.get(from + x) == after.levels[start + x]
+        and after.is_masked[start + x] == (image.mask is some(mask) and mask.get(from + x) == true)
+    } else {
+      after.is_masked[start + x]
+    }
+  }
+
+  claim is_copy(after, picture_of(image), left, top, columns, row + 1)
+
+  prove every y in 0..row {
+    every x in 0..columns { after.level_at(x, y) == before.level_at(x, y) }
+  } by {
+    prove 0 <= y * after.width + x < start
+    unfold after.level_at(x, y)
+    unfold before.level_at(x, y)
+  }
+
+  prove every x in 0..columns {
+    after.level_at(x, row) == picture_of(image).level_at(left + x, top + row)
+  } by {
+    unfold after.level_at(x, row)
+    unfold picture_of(image).level_at(left + x, top + row)
+  }
+}
+
+proof fn blocks_are_copied(
+  blocks: [Block],
+  window: Window,
+  picture: Picture,
+  original: Picture,
+  left: Int,
+  top: Int,
+  columns: Int,
+  x: Int,
+  y: Int,
+) {
+  require is_copy(picture, original, left, top, columns, picture.height)
+  require every block in blocks { block.fits(window.width, window.height) }
+  require 0 <= x <= columns - window.width, 0 <= y <= picture.height - window.height
+
+  claim pairs_of_blocks(blocks, window.order, picture, x, y)
+    == pairs_of_blocks(blocks, window.order, original, left + x, top + y)
+
+  if blocks.last() is some(last) {
+    blocks_are_copied(
+      blocks[..blocks.size - 1],
+      window,
+      picture,
+      original,
+      left,
+      top,
+      columns,
+      x,
+      y,
+    )
+    (layer, source) = (window.layer(picture, last), window.layer(original, last))
+    prove every row in y..y + last.height {
+      every column in x..x + last.width {
+        layer.pair_at(column, row) == source.pair_at(left + column, top + row)
+      }
+    } by {
+      unfold layer.pair_at(column, row)
+      unfold source.pair_at(left + column, top + row)
+    }
+
+    fresh.rectangle_is_moved(layer, source, left, top, x, x + last.width, y, y + last.height)
+  }
+}
+
+// A patch's grid for a block has just that block's pairs.
+pub proof fn grid_shows_layer(patch: Patch, window: Window, block: Block, grid: PairGrid) {
+  require patch.has_room_for(window), block.fits(window.width, window.height)
+  require grid == patch.grid(block.offset)
+
+  spec layer = window.layer(patch.picture(window), block)
+
+  claim grid.shows(layer)
+
+  (left, top) = (max(-block.offset.dx, 0), max(-block.offset.dy, 0))
+  (right, bottom) = (left + block.offset.dx, top + block.offset.dy)
+  prove every y in 0..layer.rows() {
+    every x in 0..layer.columns() {
+      grid.pair_at(y * patch.stride + x, window.order) == layer.pair_at(x, y)
+    }
+  } by {
+    pixel_is_in_patch(patch, window, x + left, y + top)
+    pixel_is_in_patch(patch, window, x + right, y + bottom)
+    unfold layer.pair_at(x, y)
+    unfold grid.pair_at(y * patch.stride + x, window.order)
+  }
+}
+
+proof fn pixel_is_in_patch(patch: Patch, window: Window, x: Int, y: Int) {
+  require patch.has_room_for(window), 0 <= x < patch.stride, 0 <= y < patch.rows + window.height - 1
+
+  spec at = y * patch.stride + x
+
+  claim 0 <= at < patch.levels.size
+  claim patch.picture(window).level_at(x, y)
+    == if patch.is_masked[at] { none } else { some(patch.levels[at]) }
+}
+
+pub proof fn grid_has_pair(grid: PairGrid, layer: Layer, x: Int, y: Int) {
+  require grid.shows(layer), 0 <= x < layer.columns(), 0 <= y < layer.rows()
+
+  claim grid.pair_at(y * layer.picture.width + x, layer.order) == layer.pair_at(x, y)
+}

@@ -1,0 +1,116 @@
+// Why trimming a window, and leaving out its longest offsets, loses no pairs.
+part of window
+
+// Whether the blocks have the pairs of the first few offsets, around every pixel.
+spec fn covers(
+  blocks: [Block],
+  left: Int,
+  top: Int,
+  image: Image,
+  options: Options,
+  offsets: Int,
+) -> Bool {
+  opaque
+
+  every x in 0..image.width {
+    every y in 0..image.height {
+      pairs_of_blocks(blocks, options.order, picture_of(image), x - left, y - top)
+        == first_pairs(image, options, offsets, x, y)
+    }
+  }
+}
+
+proof fn long_offset_is_covered(
+  blocks: [Block],
+  left: Int,
+  top: Int,
+  image: Image,
+  options: Options,
+  done: Int,
+) {
+  require 0 <= done < options.offsets.size, covers(blocks, left, top, image, options, done)
+
+  spec layer = Layer {
+    picture: picture_of(image),
+    offset: options.offsets[done],
+    order: options.order,
+  }
+
+  claim if layer.columns() == 0 or layer.rows() == 0 {
+    covers(blocks, left, top, image, options, done + 1)
+  }
+
+  if layer.columns() == 0 or layer.rows() == 0 {
+    prove every x in 0..image.width {
+      every y in 0..image.height {
+        first_pairs(image, options, done + 1, x, y) == first_pairs(image, options, done, x, y)
+      }
+    } by {
+      fresh.window_of_empty_layer(layer, options.window_width, options.window_height, x, y)
+    }
+  }
+}
+
+proof fn block_covers_its_offset(
+  blocks: [Block],
+  block: Block,
+  left: Int,
+  top: Int,
+  image: Image,
+  options: Options,
+  done: Int,
+) {
+  spec right = min(options.window_width / 2, image.width - 1)
+  spec bottom = min(options.window_height / 2, image.height - 1)
+
+  require 0 <= done < options.offsets.size, covers(blocks, left, top, image, options, done)
+  require options.window_width > 0, options.window_height > 0
+  require left == min((options.window_width - 1) / 2, image.width - 1)
+  require top == min((options.window_height - 1) / 2, image.height - 1)
+  require block.offset == options.offsets[done], block.fits(left + 1 + right, top + 1 + bottom)
+
+  claim covers(blocks + [block], left, top, image, options, done + 1)
+
+  layer = Layer { picture: picture_of(image), offset: block.offset, order: options.order }
+  (across, down) = (max(block.offset.dx, -block.offset.dx), max(block.offset.dy, -block.offset.dy))
+  prove every x in 0..image.width {
+    every y in 0..image.height {
+      layer.rectangle(x - left, x - left + block.width, y - top, y - top + block.height)
+        == layer.window(options.window_width, options.window_height, x, y)
+    }
+  } by {
+    (whole_x, whole_y) = (x - (options.window_width - 1) / 2, y - (options.window_height - 1) / 2)
+    (end_x, end_y) =
+      (whole_x + options.window_width - across, whole_y + options.window_height - down)
+    fresh.rectangle_is_cut_off(
+      layer,
+      x - left,
+      x - left + block.width,
+      y - top,
+      y - top + block.height,
+    )
+    fresh.rectangle_is_cut_off(layer, whole_x, end_x, whole_y, end_y)
+    prove cut(x - left, layer.columns()) == cut(whole_x, layer.columns())
+    prove cut(y - top, layer.rows()) == cut(whole_y, layer.rows())
+    prove cut(x - left + block.width, layer.columns()) == cut(end_x, layer.columns())
+    prove cut(y - top + block.height, layer.rows()) == cut(end_y, layer.rows())
+  }
+}
+
+pub proof fn window_is_fresh(window: Window, image: Image, options: Options, x: Int, y: Int) {
+  require window.is_for(image, options), 0 <= x < image.width, 0 <= y < image.height
+
+  claim window.pairs_at(picture_of(image), x - window.left, y - window.top)
+    == fresh_pairs(image, options, x, y)
+}
+
+pub proof fn blocks_fit(blocks: [Block], order: Order, picture: Picture, x: Int, y: Int) {
+  claim pairs_of_blocks(blocks, order, picture, x, y).size
+    <= blocks.sum(block => block.width * block.height)
+
+  if blocks.last() is some(last) {
+    blocks_fit(blocks[..blocks.size - 1], order, picture, x, y)
+    layer = Layer { picture, offset: last.offset, order }
+    fresh.rectangle_fits(layer, x, x + last.width, y, y + last.height)
+  }
+}
