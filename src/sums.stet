@@ -3,8 +3,12 @@
 //
 // Each column of pairs has its sums, which gain a row and lose one as the windows move down. A
 // window's sums are then those of the one on its left, with one column more and one less.
-import ./patch { Pairs, Patch, max_columns, vector_pixels }
-import ./window { Block, Side, Window, max_side }
+import ./fresh { Layer, Picture }
+import ./patch { PairGrid, Patch, grid_has_pair, grid_shows_layer, max_columns, vector_pixels }
+import ./tally { Pair, equal_level_count, squared_difference, squared_differences }
+import ./window { Block, Side, Window, blocks_fit, max_side, max_window_pairs, pairs_of_blocks }
+
+part proofs/sums
 
 // There are columns of zeros on the left, from which the first window slides in.
 const margin = max_side + vector_pixels
@@ -28,31 +32,105 @@ pub type RowSums {
   windows: [[u32; max_columns]; 3] = [[0; max_columns]; 3],
 }
 
+// Whether the sums for the row's window x are exactly those of these pairs.
+pub spec fn RowSums.has_sums(self, x: Int, pairs: [Pair]) -> Bool {
+  opaque
+
+  0 <= x < max_columns
+    and pairs.size <= max_window_pairs
+    and @windows[0][x] + 65_536 * @windows[1][x] == squared_differences(pairs)
+    and @windows[2][x] == pairs.size + 65_536 * equal_level_count(pairs)
+}
+
 pub fn RowSums.new(window: Window) -> RowSums {
+  claim result.suits(window)
+
   var widths = List<Side>()
-  for block in window.blocks { widths.push_unique(block.width) }
+  for done, block in window.blocks {
+    invariant are_widths_of(widths, window, done)
+
+    widths.push_unique(block.width)
+  }
+
   RowSums { columns: List.filled(widths.size, Columns {}), widths }
 }
 
-// Moves to a row of the patch. That has to be its first, or the one below the last.
+// Moves to a row of the patch.
 pub fn RowSums.move_to(edit self, patch: Patch, window: Window, row: Int) {
+  proved require @suits(window) and patch.has_room_for(window) and 0 <= row < patch.rows
+  proved require row == 0 or @is_at(patch, window, row - 1)
+  claim @suits(window) and @is_at(patch, window, row)
+  claim every x in 0..patch.columns { @has_sums(x, patch.pairs_at(window, x, row)) }
+
   for i, edit columns in @columns {
-    if row == 0 { columns = Columns {} }
-    for block in window.blocks {
-      if block.width == @widths[i] { columns.move_to(patch, block, row) }
+    invariant @columns.size == @widths.size
+    invariant every j in 0..i {
+      @columns[j].have(patch, window, @widths[j], row, window.blocks.size)
     }
+
+    invariant every j in i..@columns.size { identical(@columns[j], (old @columns)[j]) }
+
+    columns.move_blocks(patch, window, @widths[i], row)
   }
 
   @add_up(patch, window)
+  prove every x in 0..patch.columns { @has_sums(x, patch.pairs_at(window, x, row)) } by {
+    sums_are_exact(self, patch, window, row, x)
+  }
 }
 
-simd fn Columns.move_to(edit self, patch: Patch, block: Block, row: Int) {
+// Moves all the blocks that share these columns.
+fn Columns.move_blocks(edit self, patch: Patch, window: Window, width: Side, row: Int) {
+  proved require patch.has_room_for(window) and 0 <= row < patch.rows
+  proved require row == 0 or @have(patch, window, width, row - 1, window.blocks.size)
+  claim @have(patch, window, width, row, window.blocks.size)
+
+  if row == 0 { self = Columns {} }
+  proof columns_start_a_row(self, patch, window, width, row)
+  for done, block in window.blocks {
+    invariant @have(patch, window, width, row, done)
+
+    spec before = self
+    if block.width == width { @move_to(patch, window, block, row) }
+    proof columns_take_a_block(before, self, patch, window, width, row, done)
+  }
+}
+
+simd fn Columns.move_to(edit self, patch: Patch, window: Window, block: Block, row: Int) {
+  spec layer = window.layer(patch.picture(window), block)
+  spec end = patch.columns + block.width - 1
+
+  proved require patch.has_room_for(window) and block.fits(window.width, window.height)
+  proved require 0 <= row < patch.rows
+  claim @have_moved(old self, layer, end, row, block.height, end, row + block.height)
+
   grid = patch.grid(block.offset)
   size = patch.columns + block.width - 1
+  proof grid_shows_layer(patch, window, block, grid)
   if row == 0 {
     for y in 0..block.height {
+      invariant @have_moved(old self, layer, end, 0, block.height, end, y)
+
       for x in 0..size by vector_pixels {
-        @exchange(x, Terms.of(grid.pairs<vector_pixels>(y * patch.stride + x)), Terms {})
+        invariant @have_moved(old self, layer, end, 0, block.height, x, y + 1)
+
+        spec before = self
+        gained = Terms.at(grid, y * patch.stride + x)
+        @exchange(x, gained, Terms {})
+        proof terms_are_read(grid, layer, gained, x, y)
+        proof vector_is_added(
+          old self,
+          before,
+          self,
+          gained,
+          Terms {},
+          layer,
+          end,
+          0,
+          block.height,
+          x,
+          y + 1,
+        )
       }
     }
 
@@ -61,8 +139,26 @@ simd fn Columns.move_to(edit self, patch: Patch, block: Block, row: Int) {
 
   (front, back) = ((row + block.height - 1) * patch.stride, (row - 1) * patch.stride)
   for x in 0..size by vector_pixels {
-    gained = Terms.of(grid.pairs<vector_pixels>(front + x))
-    @exchange(x, gained, Terms.of(grid.pairs<vector_pixels>(back + x)))
+    invariant @have_moved(old self, layer, end, row, block.height, x, row + block.height)
+
+    spec before = self
+    (gained, lost) = (Terms.at(grid, front + x), Terms.at(grid, back + x))
+    @exchange(x, gained, lost)
+    proof terms_are_read(grid, layer, gained, x, row + block.height - 1)
+    proof terms_are_read(grid, layer, lost, x, row - 1)
+    proof vector_is_added(
+      old self,
+      before,
+      self,
+      gained,
+      lost,
+      layer,
+      end,
+      row,
+      block.height,
+      x,
+      row + block.height,
+    )
   }
 }
 
@@ -73,7 +169,10 @@ type Terms {
   equal: [u16; vector_pixels] = [0; vector_pixels],
 }
 
-inline fn Terms.of(pairs: Pairs<vector_pixels>) -> Terms {
+inline fn Terms.at(grid: PairGrid, index: Int) -> Terms {
+  claim result.are_read(grid, index)
+
+  pairs = grid.pairs<vector_pixels>(index)
   var gaps = [u16(0); vector_pixels], differences = [u16(0); vector_pixels]
   var valid = [u16(0); vector_pixels], equal = [u16(0); vector_pixels]
   for k in 0..vector_pixels {
@@ -92,11 +191,17 @@ inline fn Terms.of(pairs: Pairs<vector_pixels>) -> Terms {
     equal[k] = if gaps[k] == 0 { valid[k] } else { 0 }
   }
 
+  prove every k in 0..vector_pixels {
+    Terms { differences, valid, equal }.stand_for(k, grid.pair_at(index + k, :directed))
+  }
+
   Terms { differences, valid, equal }
 }
 
 inline fn Columns.exchange(edit self, x: Int, gained: Terms, lost: Terms) {
   require 0 <= x <= column_count - margin - vector_pixels
+
+  claim @have_exchanged(old self, x, gained, lost)
 
   at = margin + x
   var added = [u32(0); vector_pixels], taken = [u32(0); vector_pixels]
@@ -129,32 +234,112 @@ const lanes = 16
 
 // Works out each window's sums from the columns'.
 simd fn RowSums.add_up(edit self, patch: Patch, window: Window) {
+  proved require @suits(window) and every columns in @columns { columns.have_margin() }
+  claim identical(@columns, old @columns) and @widths == old @widths
+  claim every part in 0..3 {
+    every x in 0..patch.columns {
+      wraps_to(window_sum(@columns, @widths, @columns.size, part, x), @windows[part][x])
+    }
+  }
+
   widths = @widths[..@columns.size]
   var before = [[u32(0); lanes]; 3]
+  spec first = -(window.width - 1).ceil_div(lanes) * lanes
+  prove every part in 0..3 {
+    window_sum(@columns, @widths, @columns.size, part, first - 1) == 0
+  } by {
+    margin_adds_nothing(@columns, @widths, @columns.size, part, first - 1)
+  }
+
   for vector in -(window.width - 1).ceil_div(lanes)..patch.columns.ceil_div(lanes) {
-    x = vector * lanes
-    var changes = [[u32(0); lanes]; 3]
-    for i, columns in @columns {
-      back = margin + x - 1
-      front = back + widths[i]
-      for k in 0..lanes {
-        changes[0][k] = changes[0][k] +% columns.lows[front + k] -% columns.lows[back + k]
-        changes[1][k] = changes[1][k] +% columns.highs[front + k] -% columns.highs[back + k]
-        valid = u32(columns.valid[front + k]) -% u32(columns.valid[back + k])
-        equal = u32(columns.equal[front + k]) -% u32(columns.equal[back + k])
-        changes[2][k] = changes[2][k] +% valid +% (equal <<% 16)
+    invariant every part in 0..3 {
+      every k in 0..lanes {
+        wraps_to(
+          window_sum(@columns, @widths, @columns.size, part, vector * lanes - 1),
+          before[part][k],
+        )
       }
     }
 
+    invariant every part in 0..3 {
+      every at in 0..min(vector * lanes, max_columns) {
+        wraps_to(window_sum(@columns, @widths, @columns.size, part, at), @windows[part][at])
+      }
+    }
+
+    x = vector * lanes
+    var changes = [[u32(0); lanes]; 3]
+    for i, columns in @columns {
+      invariant every part in 0..3 {
+        every k in 0..lanes {
+          wraps_to(change_at(@columns, @widths, i, part, x + k), changes[part][k])
+        }
+      }
+
+      spec earlier = changes
+      columns.add_changes(x, widths[i], edit changes)
+      prove every part in 0..3 {
+        every k in 0..lanes {
+          wraps_to(change_at(@columns, @widths, i + 1, part, x + k), changes[part][k])
+        }
+      } by {
+        change_grows(@columns, @widths, i, part, x + k, earlier[part][k], changes[part][k])
+      }
+    }
+
+    spec (earlier, windows) = (before, @windows)
     for part in 0..3 {
+      invariant every done in 0..part {
+        every k in 0..lanes {
+          wraps_to(
+            window_sum(@columns, @widths, @columns.size, done, x + lanes - 1),
+            before[done][k],
+          )
+        }
+      }
+
+      invariant every done in 0..part {
+        every at in 0..min(x + lanes, max_columns) {
+          wraps_to(window_sum(@columns, @widths, @columns.size, done, at), @windows[done][at])
+        }
+      }
+
+      invariant every later in part..3 {
+        before[later] == earlier[later] and @windows[later] == windows[later]
+      }
+
       sums = running_sums(changes[part])
+      proof changes_add_up(@columns, @widths, part, x, before[part], changes[part], sums)
       for k in 0..lanes { @windows[part][max(x, 0) + k] = before[part][k] +% sums[k] }
       for k in 0..lanes { before[part][k] = before[part][k] +% sums[lanes - 1] }
     }
   }
 }
 
+// Adds what these columns change in the sums, from each window's left neighbor to itself.
+inline fn Columns.add_changes(self, x: Int, width: Side, edit changes: [[u32; lanes]; 3]) {
+  claim every part in 0..3 {
+    every k in 0..lanes {
+      change = @part_at(part, x + k - 1 + width) - @part_at(part, x + k - 1)
+      wraps_to((old changes)[part][k] + change, changes[part][k])
+    }
+  }
+
+  back = margin + x - 1
+  front = back + width
+  for k in 0..lanes {
+    changes[0][k] = changes[0][k] +% @lows[front + k] -% @lows[back + k]
+    changes[1][k] = changes[1][k] +% @highs[front + k] -% @highs[back + k]
+    valid = u32(@valid[front + k]) -% u32(@valid[back + k])
+    equal = u32(@equal[front + k]) -% u32(@equal[back + k])
+    changes[2][k] = changes[2][k] +% valid +% (equal <<% 16)
+  }
+}
+
 inline fn running_sums(items: [u32; lanes]) -> [u32; lanes] {
+  claim result[0] == items[0]
+  claim every k in 1..lanes { result[k] == result[k - 1] +% items[k] }
+
   add_from<8>(add_from<4>(add_from<2>(add_from<1>(items))))
 }
 

@@ -8,6 +8,8 @@ pub type Pair = (u16, u16)
 
 pub spec fn is_equal(pair: Pair) -> Bool { pair.0 == pair.1 }
 
+pub spec fn equal_level_count(pairs: [Pair]) -> Int { pairs.sum(pair => Int(is_equal(pair))) }
+
 pub spec fn squared_difference(pair: Pair) -> Int {
   opaque
 
@@ -78,6 +80,7 @@ pub proof fn sums_ignore_order(a: [Pair], b: [Pair]) {
 
   claim squares(a) == squares(b) and equal_level_squares(a) == equal_level_squares(b)
   claim a.size == b.size and squared_differences(a) == squared_differences(b)
+  claim equal_level_count(a) == equal_level_count(b)
 
   prove is_permutation(a, b)
 }
