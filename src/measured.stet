@@ -1,8 +1,22 @@
 // Says what the maps should hold. This is only for claims, and is never built.
+import ./floats { float_of_is_exact }
 import ./fresh { fresh_pairs }
 import ./image { Image }
-import ./options { Options }
+import ./options { Options, Order }
 import ./tally { Pair, contrast_of, uniformity_of }
+
+// Whether these are the measures of a window that has these pairs.
+pub spec fn are_measures(
+  contrast: F64,
+  uniformity: F64,
+  count: u32,
+  pairs: [Pair],
+  order: Order,
+) -> Bool {
+  count == pairs.size
+    and identical(uniformity, uniformity_of(pairs, order))
+    and (identical(contrast, contrast_of(pairs)) or not float_of_is_exact())
+}
 
 // The items of the three maps, for some whole rows of the image from `top` down.
 pub spec data Items { top: Int, contrast: List<F64>, uniformity: List<F64>, pairs: List<u32> }
@@ -15,9 +29,7 @@ pub spec fn Items.has_size(self, size: Int) -> Bool {
 pub spec fn Items.measure(self, at: Int, pairs: [Pair], options: Options) -> Bool {
   0 <= at < @pairs.size
     and @has_size(@pairs.size)
-    and @pairs[at] == pairs.size
-    and identical(@contrast[at], contrast_of(pairs))
-    and identical(@uniformity[at], uniformity_of(pairs, options.order))
+    and are_measures(@contrast[at], @uniformity[at], @pairs[at], pairs, options.order)
 }
 
 // Whether the items for (x, y) are those of a fresh count of the window around it.

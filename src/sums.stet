@@ -3,9 +3,12 @@
 //
 // Each column of pairs has its sums, which gain a row and lose one as the windows move down. A
 // window's sums are then those of the one on its left, with one column more and one less.
+import ./floats { float_of }
 import ./fresh { Layer, Picture }
+import ./measured { are_measures }
+import ./options { Order }
 import ./patch { PairGrid, Patch, grid_has_pair, grid_shows_layer, max_columns, vector_pixels }
-import ./tally { Pair, equal_level_count, squared_difference, squared_differences }
+import ./tally { Pair, equal_level_count, matches_of, squared_difference, squared_differences }
 import ./window { Block, Side, Window, blocks_fit, max_side, max_window_pairs, pairs_of_blocks }
 
 part proofs/sums
@@ -70,6 +73,8 @@ pub fn RowSums.move_to(edit self, patch: Patch, window: Window, row: Int) {
 
     invariant every j in i..@columns.size { identical(@columns[j], (old @columns)[j]) }
 
+    if row == 0 { columns = Columns {} }
+    proof columns_start_a_row(columns, patch, window, @widths[i], row)
     columns.move_blocks(patch, window, @widths[i], row)
   }
 
@@ -82,11 +87,9 @@ pub fn RowSums.move_to(edit self, patch: Patch, window: Window, row: Int) {
 // Moves all the blocks that share these columns.
 fn Columns.move_blocks(edit self, patch: Patch, window: Window, width: Side, row: Int) {
   proved require patch.has_room_for(window) and 0 <= row < patch.rows
-  proved require row == 0 or @have(patch, window, width, row - 1, window.blocks.size)
+  proved require @have(patch, window, width, row, 0)
   claim @have(patch, window, width, row, window.blocks.size)
 
-  if row == 0 { self = Columns {} }
-  proof columns_start_a_row(self, patch, window, width, row)
   for done, block in window.blocks {
     invariant @have(patch, window, width, row, done)
 
@@ -353,6 +356,25 @@ inline fn add_from<back>(items: [u32; lanes]) -> [u32; lanes] {
   sums
 }
 
+// Whether these are the measures of window x, if `matches` is right for it.
+pub spec fn RowSums.lead_to(
+  self,
+  x: Int,
+  order: Order,
+  matches: u32,
+  contrast: F64,
+  uniformity: F64,
+  count: u32,
+) -> Bool {
+  opaque
+
+  every pairs: List<Pair> {
+    if @has_sums(x, pairs) and matches == matches_of(pairs, order) {
+      are_measures(contrast, uniformity, count, pairs, order)
+    }
+  }
+}
+
 // Fills in the row's measures. `matches` is what a strip's table counted for each window.
 pub simd fn RowSums.measure(
   self,
@@ -365,37 +387,62 @@ pub simd fn RowSums.measure(
   require matches.size <= max_columns
   require contrast.size == matches.size, uniformity.size == matches.size, pairs.size == matches.size
 
-  orders = if window.order is :symmetric { 2.0 } else { 1.0 }
+  claim every x in 0..matches.size {
+    @lead_to(x, window.order, matches[x], contrast[x], uniformity[x], pairs[x])
+  }
+
   var x: Size = 0
   while x + 8 <= matches.size {
-    @measure_at<8>(x, orders, matches, edit contrast, edit uniformity, edit pairs)
+    invariant x <= matches.size and every i in 0..x {
+      @lead_to(i, window.order, matches[i], contrast[i], uniformity[i], pairs[i])
+    }
+
+    @measure_at<8>(x, window.order, matches, edit contrast, edit uniformity, edit pairs)
     x += 8
   }
 
   for rest in x..matches.size {
-    @measure_at<1>(rest, orders, matches, edit contrast, edit uniformity, edit pairs)
+    invariant every i in 0..rest {
+      @lead_to(i, window.order, matches[i], contrast[i], uniformity[i], pairs[i])
+    }
+
+    @measure_at<1>(rest, window.order, matches, edit contrast, edit uniformity, edit pairs)
   }
 }
 
 inline fn RowSums.measure_at<n>(
   self,
   x: Int,
-  orders: F64,
+  order: Order,
   matches: [u32],
   edit contrast: [F64],
   edit uniformity: [F64],
   edit pairs: [u32],
 ) {
+  proved require 0 <= x <= matches.size - n and matches.size <= max_columns
+  proved require contrast.size == matches.size and uniformity.size == matches.size
+  proved require pairs.size == matches.size
+  claim every i in 0..x {
+    identical(contrast[i], (old contrast)[i])
+      and identical(uniformity[i], (old uniformity)[i])
+      and pairs[i] == (old pairs)[i]
+  }
+
+  claim every i in x..x + n {
+    @lead_to(i, order, matches[i], contrast[i], uniformity[i], pairs[i])
+  }
+
+  (orders, doubled) = if order is :symmetric { (2.0, u32(0xffff)) } else { (1.0, u32(0)) }
   var differences = [0.0; n], squares = [0.0; n], valid = [0.0; n]
   for k in 0..n {
     differences[k] = float_of(u64(@windows[0][x + k]) + (u64(@windows[1][x + k]) << 16))
   }
 
   // n squared is n, plus twice the ways to choose two of n.
-  for k in 0..n { valid[k] = float_of(u64(@windows[2][x + k]) & 0xffff) }
+  for k in 0..n { valid[k] = F64(i32(@windows[2][x + k] & 0xffff)) }
   for k in 0..n {
-    doubled = (orders - 1.0) * float_of(u64(@windows[2][x + k]) >> 16)
-    squares[k] = valid[k] + doubled + 2.0 * float_of(u64(matches[x + k]))
+    cells = (@windows[2][x + k] & 0xffff) + ((@windows[2][x + k] >> 16) & doubled)
+    squares[k] = F64(i32.wrap(cells +% 2 *% matches[x + k]))
   }
 
   // With no valid pairs, 0 / 0 gives NaN.
@@ -405,9 +452,17 @@ inline fn RowSums.measure_at<n>(
   }
 
   for k in 0..n { pairs[x + k] = @windows[2][x + k] & 0xffff }
-}
-
-// Converts a number below 2^52, in a way that AVX2 has instructions for.
-inline fn float_of(whole: u64) -> F64 {
-  F64.from_bits(whole | 0x4330_0000_0000_0000) - 4_503_599_627_370_496.0
+  prove every i in x..x + n {
+    @lead_to(i, order, matches[i], contrast[i], uniformity[i], pairs[i])
+  } by {
+    floats_are_measures(
+      self,
+      i,
+      order,
+      matches[i],
+      differences[i - x],
+      squares[i - x],
+      valid[i - x],
+    )
+  }
 }

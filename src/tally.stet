@@ -35,6 +35,20 @@ pub spec fn equal_level_squares(pairs: [Pair]) -> Int {
   pairs.sum(pair => if is_equal(pair) { pairs.count_of(pair) } else { 0 })
 }
 
+// What a pair adds to its count in a strip. Haralick's table has equal levels twice in one cell.
+pub spec fn weight_of(pair: Pair, order: Order) -> Int {
+  if order is :symmetric and is_equal(pair) { 2 } else { 1 }
+}
+
+// The ways to choose two pairs with the same levels, each with the weight of those levels.
+pub spec fn matches_of(pairs: [Pair], order: Order) -> Int {
+  opaque
+
+  last = pairs.last() else return 0
+  rest = pairs[..pairs.size - 1]
+  matches_of(rest, order) + weight_of(last, order) * rest.count_of(last)
+}
+
 // The measures of a window that has these pairs. With none, each is 0 / 0, which is NaN.
 pub spec fn contrast_of(pairs: [Pair]) -> F64 {
   opaque
@@ -118,5 +132,28 @@ pub proof fn just_empty_windows_are_marked(pairs: [Pair], order: Order) {
     prove 1.0 <= size <= 1e19
     prove 0.5 <= size * size <= 1e39 and 0.5 <= 2.0 * size * size <= 1e39
     cases order
+  }
+}
+
+pub proof fn matches_give_squares(pairs: [Pair], order: Order) {
+  spec matches = matches_of(pairs, order)
+
+  claim 0 <= equal_level_count(pairs) <= pairs.size
+  claim 0 <= matches <= pairs.size * pairs.size - pairs.size
+  claim match order {
+    :directed => squares(pairs) == pairs.size + 2 * matches
+    :symmetric => {
+      squares(pairs) + equal_level_squares(pairs)
+        == pairs.size + equal_level_count(pairs) + 2 * matches
+    }
+  }
+
+  if pairs.last() is some(last) {
+    rest = pairs[..pairs.size - 1]
+    prove pairs == rest + [last]
+    matches_give_squares(rest, order)
+    squares_after_adding(rest, last)
+    unfold matches_of(pairs, order)
+    prove 0 <= rest.count_of(last) <= rest.size
   }
 }

@@ -725,3 +725,59 @@ proof fn sums_are_exact(sums: RowSums, patch: Patch, window: Window, row: Int, x
 
   totals_are_sums(pairs)
 }
+
+proof fn floats_are_measures(
+  sums: RowSums,
+  x: Int,
+  order: Order,
+  matches: u32,
+  differences: F64,
+  squares: F64,
+  valid: F64,
+) {
+  require 0 <= x < max_columns
+
+  spec count = sums.windows[2][x] & 0xffff
+  spec cells = count + if order is :symmetric { sums.windows[2][x] >> 16 } else { 0 }
+  spec orders = if order is :symmetric { 2.0 } else { 1.0 }
+
+  require identical(differences, float_of(u64(sums.windows[0][x] + 65_536 * sums.windows[1][x])))
+  require identical(valid, F64(count))
+  require cells + 2 * matches >= 1 << 31 or identical(squares, F64(Int(cells) + 2 * matches))
+
+  claim sums.lead_to(
+    x,
+    order,
+    matches,
+    differences / valid,
+    squares / (orders * valid * valid),
+    count,
+  )
+
+  prove every pairs: List<Pair> {
+    if sums.has_sums(x, pairs) and matches == matches_of(pairs, order) {
+      are_measures(differences / valid, squares / (orders * valid * valid), count, pairs, order)
+    }
+  } by {
+    unfold sums.has_sums(x, pairs)
+    tally.matches_give_squares(pairs, order)
+    prove count == pairs.size and sums.windows[2][x] >> 16 == equal_level_count(pairs)
+    prove pairs.size * pairs.size <= 32_767 * 32_767
+    prove cells + 2 * matches < 1 << 31
+    prove identical(valid, tally.float(pairs.size))
+    if order is :symmetric {
+      prove identical(squares, tally.float(tally.squares(pairs) + tally.equal_level_squares(pairs)))
+      prove identical(squares / (2.0 * valid * valid), tally.uniformity_of(pairs, :symmetric))
+    } else {
+      prove order is :directed
+      prove identical(squares, tally.float(tally.squares(pairs)))
+      prove identical(squares / (valid * valid), tally.uniformity_of(pairs, :directed))
+      prove identical(orders, 1.0)
+      prove identical(1.0 * valid * valid, valid * valid)
+    }
+
+    prove if floats.float_of_is_exact() {
+      identical(differences, tally.float(squared_differences(pairs)))
+    }
+  }
+}
