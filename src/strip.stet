@@ -118,4 +118,8 @@ pub fn Edge.new(window: Window) -> Edge<C, n> {
   Edge { runs, size, increments }
 }
 
-pub fn power_of_two_from(least: Int) -> Int { 1 << (least - 1).bit_width() }
+pub fn power_of_two_from(least: Int) -> Int {
+  claim least <= result < 2 * least and result.is_power_of_two()
+
+  1 << (least - 1).bit_width()
+}

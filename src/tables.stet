@@ -24,6 +24,8 @@ pub fn Tables.new() -> Tables { Tables {} }
 // Records the matches of the strip that starts at column x. The window has to be the same each
 // time.
 pub fn Tables.slide(edit self, patch: Patch, window: Window, x: Column, edit out: [u32]) {
+  proved require patch.has_room_for(window) and x < patch.columns
+
   strip = Strip.new(patch, window, x, x / strip_width % 2 == 1)
   match survey(patch, window, x) {
     :all_masked => for step in 0..strip.steps() {
