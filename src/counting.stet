@@ -32,9 +32,41 @@ pub u16 is Count {
   fn masked(self, mask: u16) -> u16 { self & mask }
 }
 
+// What an increment's lane adds to a count.
+pub spec fn amount_of<C: Count>(change: C) -> Int {
+  if change.widened() == 0 { 0 } else { Int(C.most) + 1 - change.widened() }
+}
+
+// Whether an increment's lane can serve as a mask for this count.
+pub spec fn can_mask(amount: Int, count: Int) -> Bool {
+  amount == 1 or (amount == 2 and count % 2 == 0)
+}
+
+// Whether a lane went from `before` to `after` and found `matches`, as adding a pair should.
+pub spec fn is_counted_in(before: Int, amount: Int, most: Int, after: Int, matches: Int) -> Bool {
+  if amount == 0 { return after == before and matches == 0 }
+  not can_mask(amount, before)
+    or (matches == before and (before + amount > most or after == before + amount))
+}
+
+pub spec fn is_counted_out(before: Int, amount: Int, after: Int, matches: Int) -> Bool {
+  if amount == 0 { return after == before and matches == 0 }
+  not can_mask(amount, before) or before < amount or (after == before - amount and matches == after)
+}
+
 // Adds a pair to a slot, and returns the matches that it makes in each window.
 pub inline fn count_in<C: Count, n>(edit slot: [C], increment: [C]) -> [u16; n] {
   require slot.size == n, increment.size == n
+
+  claim every k in 0..n {
+    is_counted_in(
+      (old slot)[k].widened(),
+      amount_of(increment[k]),
+      C.most,
+      slot[k].widened(),
+      result[k],
+    )
+  }
 
   var matches = [u16(0); n]
   for k in 0..n {
@@ -49,6 +81,10 @@ pub inline fn count_in<C: Count, n>(edit slot: [C], increment: [C]) -> [u16; n] 
 // Takes a pair from a slot, and returns the matches that it was in.
 pub inline fn count_out<C: Count, n>(edit slot: [C], increment: [C]) -> [u16; n] {
   require slot.size == n, increment.size == n
+
+  claim every k in 0..n {
+    is_counted_out((old slot)[k].widened(), amount_of(increment[k]), slot[k].widened(), result[k])
+  }
 
   var matches = [u16(0); n]
   for k in 0..n {

@@ -41,6 +41,8 @@ type Place<n> = u32 where it <= (max_slots - 1) * n
 type Part { start: EdgeSize, size: EdgeSize, height: Side }
 
 pub fn DirectTable.new(window: Window) -> DirectTable<C, n> {
+  claim result.edge.window == window
+
   var edge = Edge<C, n>.new(window), parts = List<Part>()
   for run in edge.runs {
     if edit parts.last() is some(part) and part.height == run.block.height {
@@ -74,6 +76,8 @@ pub fn DirectTable.slide(
   hash: Hash,
   edit out: [u32],
 ) -> u16? {
+  claim if result is some(peak) { peak <= C.most - 2 }
+
   var matches = [u32(0); n], peak: u16 = 0
   for first in 0..strip.steps() by batch_steps {
     last = min(first + batch_steps, strip.steps())

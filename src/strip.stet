@@ -6,9 +6,11 @@
 // same levels. A pair that enters makes as many matches as its count was. A symmetric pair of equal
 // levels counts twice, as it does in Haralick's table. So a window's matches are below 2^30, and
 // the wrapping operators on them only ever see sums that fit.
-import ./counting { Count }
+import ./counting { Count, amount_of }
 import ./patch { Column, Patch, Rows, max_columns, max_rows }
 import ./window { Block, Side, Window, max_side }
+
+part proofs/strip
 
 // The most windows that a strip has.
 pub const strip_width = 32
@@ -74,7 +76,13 @@ pub type Edge<C: Count, n> {
 
   // Vectors of n lanes, end to end. The first is all zeros, for a masked pair.
   pub readonly increments: List<C>,
+  pub readonly window: ProofOnly<Window>,
 }
+  claim are_runs_of(@runs, @window, n, @window.blocks.size, @size)
+  claim @increments.size == increments_size and every k in 0..n { amount_of(@increments[k]) == 0 }
+  claim every run in @runs {
+    run.has_increments(@increments, n, equal_weight_of(@window), run.size)
+  }
 
 // The run's pairs are at `start..start + size` in the edge. Each has two increments in a row, from
 // `first_increment` on. The second is for when its levels are equal.
@@ -87,9 +95,16 @@ pub fn edge_size(window: Window, lanes: Int) -> Int {
 pub fn Edge.new(window: Window) -> Edge<C, n> {
   require n > 0, edge_size(window, n) <= max_edge_size
 
+  claim result.window == window
+
   equal_weight: u16 = if window.order is :symmetric { 2 } else { 1 }
   var runs = List<Run>(), size = 0, increments = List.filled(n, C.wrapping(0))
-  for block in window.blocks {
+  for done, block in window.blocks {
+    invariant are_runs_of(runs, window, n, done, size) and n <= increments.size <= n + 2 * n * size
+    invariant size == window.blocks[..done].sum(each => each.width + n - 1)
+    invariant every k in 0..n { amount_of(increments[k]) == 0 }
+    invariant every run in runs { run.has_increments(increments, n, equal_weight, run.size) }
+
     run = Run {
       block,
       start: size,
@@ -103,19 +118,50 @@ pub fn Edge.new(window: Window) -> Edge<C, n> {
       continue
     }
 
+    prove size <= max_edge_size
+    spec before = increments
+    add_increments<C, n>(edit increments, run, equal_weight)
+    proof increments_stay(runs, before, increments, n, equal_weight)
     runs.push(run)
-    for position in 0..run.size {
-      for weight in [1, equal_weight] {
-        for lane in 0..n {
-          is_inside = lane <= position < lane + block.width
-          increments.push(C.wrapping(if is_inside { 0 -% weight } else { 0 }))
-        }
-      }
-    }
   }
 
+  spec before = increments
   increments.grow_to(increments_size, C.wrapping(0))
-  Edge { runs, size, increments }
+  proof increments_stay(runs, before, increments, n, equal_weight)
+  Edge { runs, size, increments, window: proof_only(window) }
+}
+
+fn add_increments<C: Count, n>(edit increments: List<C>, run: Run, equal_weight: u16) {
+  proved require run.first_increment == increments.size and 1 <= equal_weight <= 2
+  proved require increments.size + 2 * n * run.size <= 65_536
+  claim increments.size == old increments.size + 2 * n * run.size
+  claim every at in 0..old increments.size { identical(increments[at], (old increments)[at]) }
+  claim run.has_increments(increments, n, equal_weight, run.size)
+
+  for position in 0..run.size {
+    invariant increments.size == old increments.size + 2 * n * position
+    invariant every at in 0..old increments.size { identical(increments[at], (old increments)[at]) }
+    invariant run.has_increments(increments, n, equal_weight, position)
+
+    add_increment<C, n>(edit increments, run, position, 1)
+    add_increment<C, n>(edit increments, run, position, equal_weight)
+  }
+}
+
+fn add_increment<C: Count, n>(edit increments: List<C>, run: Run, position: Int, weight: u16) {
+  spec start = old increments.size
+
+  proved require 1 <= weight <= 2
+  claim increments.size == start + n
+  claim every at in 0..start { identical(increments[at], (old increments)[at]) }
+  claim every at in start..start + n {
+    amount_of(increments[at]) == run.amount(position, at - start, weight)
+  }
+
+  for lane in 0..n {
+    is_inside = lane <= position < lane + run.block.width
+    increments.push(C.wrapping(if is_inside { 0 -% weight } else { 0 }))
+  }
 }
 
 pub fn power_of_two_from(least: Int) -> Int {
