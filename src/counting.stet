@@ -7,11 +7,21 @@
 // The type of a lane. Twice as many bytes fit in a vector, but they may overflow.
 pub trait Count: Plain + Copy {
   const most: u16
+
   wrapping(n: u16) -> Self
+    claim result.widened() == n & Self.most
+
   widened(self) -> u16
+    claim result <= Self.most and (Self.most == 255 or Self.most == 65_535)
+
   plus(self, other: Self) -> Self
+    claim result.widened() == (@widened() +% other.widened()) & Self.most
+
   minus(self, other: Self) -> Self
+    claim result.widened() == (@widened() -% other.widened()) & Self.most
+
   masked(self, mask: Self) -> Self
+    claim result.widened() == @widened() & mask.widened()
 }
 
 pub u8 is Count {

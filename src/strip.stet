@@ -52,6 +52,8 @@ pub fn Path.index_at(self, step: Step) -> Int { @origin + step * @pace }
 // Writes the windows' matches after a step, if they're inside the patch. `out` has a row of
 // `max_columns` for each of the patch's.
 pub inline fn Strip.record<n>(self, step: Step, matches: [u32; n], edit out: [u32]) {
+  claim @has_written(old out, out, step, matches)
+
   distance = step - @window_height + 1
   if not 0 <= distance < @rows { return }
 

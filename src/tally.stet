@@ -157,3 +157,13 @@ pub proof fn matches_give_squares(pairs: [Pair], order: Order) {
     prove 0 <= rest.count_of(last) <= rest.size
   }
 }
+
+pub proof fn matches_ignore_order(a: [Pair], b: [Pair], order: Order) {
+  require are_same_pairs(a, b)
+
+  claim matches_of(a, order) == matches_of(b, order)
+
+  sums_ignore_order(a, b)
+  matches_give_squares(a, order)
+  matches_give_squares(b, order)
+}

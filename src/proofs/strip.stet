@@ -1,6 +1,29 @@
 // What an edge's runs and increments are.
 part of strip
 
+// Whether `after` has the matches in the row of a step, and is otherwise like `before`.
+pub spec fn Strip.has_written(
+  self,
+  before: [u32],
+  after: [u32],
+  step: Int,
+  matches: [u32],
+) -> Bool {
+  distance = step - @window_height + 1
+  start = (if @is_upward { @rows - 1 - distance } else { distance }) * max_columns + @x
+  is_inside = 0 <= distance < @rows
+  after.size == before.size
+    and (not is_inside or start + matches.size <= after.size)
+    and every at in 0..after.size {
+      after[at]
+        == if is_inside and start <= at < start + matches.size {
+          matches[at - start]
+        } else {
+          before[at]
+        }
+    }
+}
+
 pub spec fn Run.end(self) -> Int { @start + @size }
 
 // Whether these are the runs of the first few blocks, end to end up to `size`.
