@@ -49,10 +49,18 @@ pub fn measure_band(
   var patch = Patch.new(), sums = RowSums.new(window), tables = Tables.new()
   var matches = List.filled(max_columns * min(band.end - band.start, max_rows), u32(0))
   for top in band.start..band.end by max_rows {
+    invariant tables.are_ready_for(window) and sums.suits(window)
+
     for left in 0..image.width by max_columns {
+      invariant tables.are_ready_for(window) and sums.suits(window)
+
       columns = Span { start: left, end: min(left + max_columns, image.width) }
       patch.load(image, window, columns, Span { start: top, end: min(top + max_rows, band.end) })
-      for x in 0..patch.columns by strip_width { tables.slide(patch, window, x, edit matches) }
+      for x in 0..patch.columns by strip_width {
+        invariant tables.are_ready_for(window) and x % strip_width == 0
+
+        tables.slide(patch, window, x, edit matches)
+      }
 
       for row in 0..patch.rows {
         start = (top + row - band.start) * image.width + left

@@ -3,9 +3,9 @@
 import ./counting { Count, amount_of }
 import ./fresh { Layer, Picture, listed }
 import ./patch { PairGrid, Patch, grid_has_pair, max_columns }
-import ./strip { Edge, Run, Strip, are_runs_of, strip_width }
+import ./strip { Edge, Path, Run, Strip, are_runs_of, strip_width }
 import ./tally { Pair, are_same_pairs, matches_of, weight_of }
-import ./window { Window, pairs_of_blocks }
+import ./window { Block, Window, pairs_of_blocks }
 
 part proofs/sweep
 
@@ -47,24 +47,45 @@ pub spec fn has_matches_at(out: [u32], window: Window, picture: Picture, x: Int,
     and matches == matches_of(window.pairs_at(picture, x, y), window.order)
 }
 
-// The same for all of a patch's windows that are left of a column.
-pub spec fn has_matches(out: [u32], window: Window, picture: Picture, columns: Int) -> Bool {
+// The same for all of a patch's windows in some columns.
+pub spec fn has_matches(
+  out: [u32],
+  window: Window,
+  picture: Picture,
+  left: Int,
+  right: Int,
+) -> Bool {
   every y in 0..picture.height - window.height + 1 {
-    every x in 0..columns { has_matches_at(out, window, picture, x, y) }
+    every x in left..right { has_matches_at(out, window, picture, x, y) }
   }
 }
 
-// The same for the windows left of the strip, and for its own before a step.
+// Whether the windows left of a column have kept what was recorded for them.
+pub spec fn keeps_left_of(before: [u32], after: [u32], column: Int) -> Bool {
+  after.size == before.size
+    and every at in 0..after.size { at % max_columns >= column or after[at] == before[at] }
+}
+
+// Whether `out` has the matches of the strip's windows before a step.
 pub spec fn Sweep.has_recorded(self, out: [u32], step: Int) -> Bool {
   opaque
 
   every y in 0..@strip.rows {
-    every x in 0..@strip.x + @lanes {
-      if x < @strip.x or (if @strip.is_upward { y > @top(step) } else { y < @top(step) }) {
+    every x in @strip.x..@strip.x + @lanes {
+      if (if @strip.is_upward { y > @top(step) } else { y < @top(step) }) {
         has_matches_at(out, @window, @picture, x, y)
       }
     }
   }
+}
+
+// Whether this is where a block's pairs are in its grid, from a position in its run on.
+pub spec fn Sweep.follows(self, path: Path, height: Int, position: Int) -> Bool {
+  path.first_step == @window.height - height
+    and path.end_step == @picture.height
+    and every step in Int(path.first_step)..path.end_step {
+      path.origin + step * path.pace == @row(height, step) * @picture.width + @strip.x + position
+    }
 }
 
 // Whether these are the lanes' matches.

@@ -2,8 +2,9 @@
 import ./chained { ChainedTable }
 import ./direct { DirectTable }
 import ./patch { Column, Patch }
-import ./perfect { Hash, survey }
+import ./perfect { Course, Hash, survey }
 import ./strip { Strip, strip_width }
+import ./sweep as sweeps { can_slide, has_matches, keeps_left_of }
 import ./window { Window }
 
 const half_width = strip_width / 2
@@ -19,12 +20,31 @@ pub type Tables {
   is_crowded: Bool = false,
 }
 
-pub fn Tables.new() -> Tables { Tables {} }
+// Whether the tables that have been made are for this window, and empty.
+pub spec fn Tables.are_ready_for(self, window: Window) -> Bool {
+  (if @narrow is some(table) { table.is_ready_for(window) } else { true })
+    and if @wide is some(table) { table.is_ready_for(window) } else { true }
+}
+
+// Whether the tables can slide the strip, with the hash that its survey chose.
+spec fn can_hash(patch: Patch, window: Window, strip: Strip, hash: Hash) -> Bool {
+  can_slide(patch, window, strip, strip_width)
+    and strip.x % strip_width == 0
+    and hash.is_perfect(Course { window, picture: patch.picture(window), x: strip.x })
+}
+
+pub fn Tables.new() -> Tables {
+  claim every window: Window { result.are_ready_for(window) }
+
+  Tables {}
+}
 
 // Records the matches of the strip that starts at column x. The window has to be the same each
 // time.
 pub fn Tables.slide(edit self, patch: Patch, window: Window, x: Column, edit out: [u32]) {
-  proved require patch.has_room_for(window) and x < patch.columns
+  proved require patch.has_room_for(window) and x < patch.columns and x % strip_width == 0
+  proved require @are_ready_for(window)
+  claim @are_ready_for(window)
 
   strip = Strip.new(patch, window, x, x / strip_width % 2 == 1)
   match survey(patch, window, x) {
@@ -55,6 +75,12 @@ fn Tables.slide_narrow(
   hash: Hash,
   edit out: [u32],
 ) -> Bool {
+  proved require @are_ready_for(window) and can_hash(patch, window, strip, hash)
+  claim @are_ready_for(window) and keeps_left_of(old out, out, strip.x)
+  claim if result {
+    has_matches(out, window, patch.picture(window), strip.x, strip.x + strip_width)
+  }
+
   var table = @narrow.take() else DirectTable<u8, strip_width>.new(window)
   peak = table.slide(patch, strip, hash, edit out)
   @narrow = table
@@ -70,10 +96,22 @@ fn Tables.slide_wide(
   hash: Hash,
   edit out: [u32],
 ) {
+  proved require @are_ready_for(window) and can_hash(patch, window, strip, hash)
+  claim @are_ready_for(window) and keeps_left_of(old out, out, strip.x)
+  claim has_matches(out, window, patch.picture(window), strip.x, strip.x + strip_width)
+
   var table = @wide.take() else DirectTable<u16, half_width>.new(window)
   @is_crowded = false
-  for half in [strip, Strip { ..strip, x: strip.x + half_width, is_upward: not strip.is_upward }] {
+  for done, half in [
+    strip,
+    Strip { ..strip, x: strip.x + half_width, is_upward: not strip.is_upward },
+  ] {
+    invariant table.is_ready_for(window) and keeps_left_of(old out, out, strip.x)
+    invariant has_matches(out, window, patch.picture(window), strip.x, strip.x + done * half_width)
+
+    spec before = out
     peak = table.slide(patch, half, hash, edit out) else panic("a window's counts fit in 16 bits")
+    proof sweeps.matches_are_kept(before, out, window, patch.picture(window), strip.x, half.x)
     if peak >= crowded_count { @is_crowded = true }
   }
 

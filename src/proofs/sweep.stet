@@ -401,15 +401,20 @@ pub proof fn cell_is_read(sweep: Sweep, number: Int, grid: PairGrid, cell: Cell,
   )
 }
 
+pub proof fn path_is_followed(sweep: Sweep, patch: Patch, block: Block, position: Int, path: Path) {
+  require sweep.is_valid(),
+    sweep.picture.width == patch.stride,
+    path == sweep.strip.path(patch, block, position)
+
+  claim sweep.follows(path, block.height, position) by { cases sweep.strip.is_upward }
+}
+
 pub proof fn records_add_up(sweep: Sweep, out: [u32], step: Int) {
   require sweep.is_valid()
 
-  spec (window, picture, x) = (sweep.window, sweep.picture, sweep.strip.x)
-
-  claim if has_matches(out, window, picture, x) { sweep.has_recorded(out, 0) }
-  claim if sweep.has_recorded(out, step) { has_matches(out, window, picture, x) }
-  claim if sweep.has_recorded(out, step) and step >= picture.height {
-    has_matches(out, window, picture, x + sweep.lanes)
+  claim sweep.has_recorded(out, 0)
+  claim if sweep.has_recorded(out, step) and step >= sweep.picture.height {
+    has_matches(out, sweep.window, sweep.picture, sweep.strip.x, sweep.strip.x + sweep.lanes)
   }
 }
 
@@ -420,20 +425,19 @@ pub proof fn step_is_recorded(
   step: Int,
   matches: [u32],
 ) {
-  require sweep.is_valid(),
-    sweep.strip.has_written(before, after, step, matches),
-    matches.size == sweep.lanes
+  require sweep.is_valid(), sweep.strip.has_written(before, after, step, matches)
+  require matches.size == sweep.lanes
 
   spec (window, picture, left) = (sweep.window, sweep.picture, sweep.strip.x)
 
-  claim if has_matches(before, window, picture, left) { has_matches(after, window, picture, left) }
+  claim keeps_left_of(before, after, left)
   claim if sweep.has_recorded(before, step) and sweep.has_totals(before_step(step + 1), matches) {
     sweep.has_recorded(after, step + 1)
   }
 
   prove every y in 0..sweep.strip.rows {
-    every x in 0..left + sweep.lanes {
-      if x < left or y != sweep.top(step) {
+    every x in left..left + sweep.lanes {
+      if y != sweep.top(step) {
         has_matches_at(after, window, picture, x, y)
           == has_matches_at(before, window, picture, x, y)
       } else {
@@ -444,7 +448,28 @@ pub proof fn step_is_recorded(
   } by {
     unfold has_matches_at(after, window, picture, x, y)
     unfold has_matches_at(before, window, picture, x, y)
-    if x >= left { lane_is_the_window(sweep, x - left, step) }
+    lane_is_the_window(sweep, x - left, step)
+  }
+}
+
+pub proof fn matches_are_kept(
+  before: [u32],
+  after: [u32],
+  window: Window,
+  picture: Picture,
+  left: Int,
+  right: Int,
+) {
+  require 0 <= left, right <= max_columns, keeps_left_of(before, after, right)
+  require has_matches(before, window, picture, left, right)
+
+  claim has_matches(after, window, picture, left, right)
+
+  prove every y in 0..picture.height - window.height + 1 {
+    every x in left..right { has_matches_at(after, window, picture, x, y) }
+  } by {
+    prove has_matches_at(before, window, picture, x, y)
+    prove (y * max_columns + x) % max_columns == x
   }
 }
 
