@@ -1,8 +1,11 @@
 // The counts of the pairs that repeat in a chained table. A slot is taken for two pairs with the
 // same levels, and is free again as soon as the last of them has left.
 import masks
-import ./counting { count_in, count_out }
+import ./counting { amount_of, count_in, count_out, is_counted_in, is_counted_out }
 import ./strip { Step, increments_size, strip_width }
+import ./sweep as sweeps { Cell, Held, Sweep, before_step }
+
+part proofs/slots
 
 const lanes = strip_width
 
@@ -21,12 +24,15 @@ pub type Slots {
   row_ends: List<Size>,
   row_size: Size,
 }
+  claim Int(@row_ends.size).is_power_of_two()
 
 type Departure { slot: SlotId, increment: u16 }
 
 // Up to `row_size` pairs may leave in one step. A pair stays for fewer steps than `rows`.
 pub fn Slots.new(rows: Size, row_size: Size) -> Slots {
   require rows.is_power_of_two()
+
+  claim result.is_idle(rows, row_size)
 
   Slots {
     counts: List.filled(lanes, 0),
@@ -38,16 +44,24 @@ pub fn Slots.new(rows: Size, row_size: Size) -> Slots {
 
 // Makes sure that there are at least this many free slots.
 pub fn Slots.reserve(edit self, wanted: Int) {
+  claim @has_grown(old self)
+
   for _ in @free_size..wanted {
+    invariant @has_grown(old self)
+
+    spec before = self
     @counts.grow_by(lanes, 0)
     @free.push(0)
     @free[@free_size] = u16(@free.size)
     @free_size += 1
+    proof slot_is_made(old self, before, self)
   }
 }
 
 // Returns the slot that was freed last, which is likeliest to be in the cache. There has to be one.
 pub inline fn Slots.take_free(edit self) -> SlotId {
+  claim @has_taken(old self, result)
+
   @free_size -= 1
   @free[@free_size]
 }
@@ -62,6 +76,8 @@ pub inline fn Slots.add(
   increments: [u16],
 ) -> [u16; lanes] {
   require increments.size == increments_size
+
+  claim @has_added(old self, Departure { slot, increment }, leaves, increments, result)
 
   edit end = @row_ends[Int(leaves) & (@row_ends.size - 1)]
   @departures[end] = Departure { slot, increment }
@@ -79,17 +95,68 @@ pub inline fn Slots.remove_due(
 ) {
   require increments.size == increments_size
 
-  row = step & (@row_ends.size - 1)
-  for departure in @departures[row * @row_size..@row_ends[row]] {
-    edit counts = @counts.chunk(departure.slot, lanes)
-    at = Int(departure.increment)
-    lost = count_out<u16, lanes>(edit counts, increments[at..at + lanes])
-    for k in 0..lanes { matches[k] = matches[k] -% u32(lost[k]) }
-    @free[@free_size] = departure.slot
-    @free_size += Int(masks.bitmask_x32(k => counts[k] != 0) == 0)
+  claim every ledger: Ledger {
+    if ledger.is_before(old self, increments, old matches, step) {
+      ledger.is_after(self, matches, step)
+    }
   }
 
-  @row_ends[row] = row * @row_size
+  row = step & (@row_ends.size - 1)
+  prove every ledger: Ledger {
+    if ledger.is_before(self, increments, matches, step) {
+      ledger.is_leaving(self, increments, matches, step, 0)
+    }
+  } by {
+    leaving_begins(ledger, self, increments, matches, step)
+  }
+
+  first = row * @row_size
+  for at in first..@row_ends[row] {
+    invariant @row_ends == old @row_ends
+      and @row_size == old @row_size
+      and @departures == old @departures
+    invariant every ledger: Ledger {
+      if ledger.is_before(old self, increments, old matches, step) {
+        ledger.is_leaving(self, increments, matches, step, at - first)
+      }
+    }
+
+    spec (before, old_matches) = (self, matches)
+    lost = @remove(@departures[at], increments)
+    for k in 0..lanes { matches[k] = matches[k] -% u32(lost[k]) }
+    prove every ledger: Ledger {
+      if ledger.is_leaving(before, increments, old_matches, step, at - first) {
+        ledger.is_leaving(self, increments, matches, step, at + 1 - first)
+      }
+    } by {
+      cell_leaves(ledger, before, self, increments, old_matches, lost, matches, step, at - first)
+    }
+  }
+
+  spec before = self
+  @row_ends[row] = first
+  prove every ledger: Ledger {
+    if ledger.is_before(old self, increments, old matches, step) {
+      ledger.is_after(self, matches, step)
+    }
+  } by {
+    leaving_ends(ledger, before, self, increments, matches, step)
+  }
+}
+
+// Takes a pair from its slot, and returns the matches that it was in.
+inline fn Slots.remove(edit self, departure: Departure, increments: [u16]) -> [u16; lanes] {
+  claim @has_removed(old self, departure, increments, result)
+
+  edit counts = @counts.chunk(departure.slot, lanes)
+  at = Int(departure.increment)
+  lost = count_out<u16, lanes>(edit counts, increments[at..at + lanes])
+  @free[@free_size] = departure.slot
+  is_zero = masks.bitmask_x32(k => counts[k] != 0) == 0
+  prove is_zero == every k in 0..lanes { counts[k] == 0 }
+  @free_size += Int(is_zero)
+  prove is_zero == @is_zero(departure.slot)
+  lost
 }
 
 // Returns how many slots are taken.

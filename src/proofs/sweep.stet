@@ -484,3 +484,80 @@ pub proof fn step_is_over(sweep: Sweep, step: Int) {
     lanes_agree(sweep, done, before_step(step + 1), k)
   }
 }
+
+// One of the lanes whose windows a place is in.
+pub spec fn Sweep.lane_of(self, at: Int) -> Int {
+  opaque
+
+  if @runs.get(@run_at(at)) is some(run) { min(at - run.start, @lanes - 1) } else { 0 }
+}
+
+pub proof fn place_is_covered(sweep: Sweep, at: Int) {
+  require sweep.is_valid(), 0 <= at < sweep.size
+
+  claim 0 <= sweep.lane_of(at) < sweep.lanes and sweep.covers(sweep.lane_of(at), at)
+
+  place_has_a_run(sweep, at)
+  cell_is_in_run(sweep, sweep.run_at(at), Cell { at, step: 0 })
+}
+
+// Whether no other cell that's held has this one's pair.
+pub spec fn Sweep.is_alone(self, held: Held, cell: Cell) -> Bool {
+  opaque
+
+  every other: Cell {
+    other == cell or not @holds(held, other) or @pair(other) != @pair(cell)
+  }
+}
+
+proof fn column_has_cell(sweep: Sweep, held: Held, cell: Cell, pair: Pair, at: Int, end: Int) {
+  require sweep.holds(held, cell), sweep.pair(cell) == pair
+  decreases end
+
+  spec own = Int(at == cell.at and 0 <= cell.step < end)
+
+  claim sweep.column(held, at, end).count_of(pair) >= own
+  claim if sweep.is_alone(held, cell) { sweep.column(held, at, end).count_of(pair) == own }
+
+  if end > 0 { column_has_cell(sweep, held, cell, pair, at, end - 1) }
+}
+
+proof fn columns_have_cell(sweep: Sweep, held: Held, cell: Cell, pair: Pair, k: Int, end: Int) {
+  require sweep.holds(held, cell), sweep.pair(cell) == pair, 0 <= cell.step < sweep.picture.height
+  decreases end
+
+  spec own = Int(cell.at < end and sweep.covers(k, cell.at))
+
+  claim sweep.columns(held, k, end).count_of(pair) >= own
+  claim if sweep.is_alone(held, cell) { sweep.columns(held, k, end).count_of(pair) == own }
+
+  if end > 0 {
+    columns_have_cell(sweep, held, cell, pair, k, end - 1)
+    column_has_cell(sweep, held, cell, pair, end - 1, sweep.picture.height)
+  }
+}
+
+pub proof fn lane_has_cell(sweep: Sweep, held: Held, cell: Cell, pair: Pair, k: Int) {
+  require sweep.is_valid(), sweep.holds(held, cell), sweep.pair(cell) == pair
+
+  claim sweep.count(held, k, pair) >= sweep.amount(cell, k)
+  claim if sweep.is_alone(held, cell) { sweep.count(held, k, pair) == sweep.amount(cell, k) }
+
+  cell_is_inside(sweep, cell)
+  columns_have_cell(sweep, held, cell, pair, k, sweep.size)
+  unfold sweep.count(held, k, pair)
+  unfold sweep.lane(held, k)
+}
+
+// A cell that's masked or alone makes no matches, and changes no other pair's counts.
+pub proof fn lone_cell_changes_nothing(sweep: Sweep, less: Held, more: Held, cell: Cell, k: Int) {
+  require sweep.is_valid(), sweep.differ_by(less, more, cell), sweep.is_alone(less, cell)
+
+  claim sweep.matches(more, k) == sweep.matches(less, k)
+  claim every pair: Pair {
+    sweep.pair(cell) == pair or sweep.count(more, k, pair) == sweep.count(less, k, pair)
+  }
+
+  lane_gains_a_cell(sweep, less, more, cell, k)
+  if sweep.pair(cell) is some(pair) { lane_lacks(sweep, less, k, pair) }
+}
