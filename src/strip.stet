@@ -97,7 +97,7 @@ pub fn edge_size(window: Window, lanes: Int) -> Int {
 pub fn Edge.new(window: Window) -> Edge<C, n> {
   require n > 0, edge_size(window, n) <= max_edge_size
 
-  claim result.window == window
+  claim result.window == window and result.size == edge_size(window, n)
 
   equal_weight: u16 = if window.order is :symmetric { 2 } else { 1 }
   var runs = List<Run>(), size = 0, increments = List.filled(n, C.wrapping(0))

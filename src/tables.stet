@@ -22,7 +22,8 @@ pub type Tables {
 
 // Whether the tables that have been made are for this window, and empty.
 pub spec fn Tables.are_ready_for(self, window: Window) -> Bool {
-  (if @narrow is some(table) { table.is_ready_for(window) } else { true })
+  (if @chained is some(table) { table.is_ready_for(window) } else { true })
+    and (if @narrow is some(table) { table.is_ready_for(window) } else { true })
     and if @wide is some(table) { table.is_ready_for(window) } else { true }
 }
 
@@ -61,6 +62,10 @@ pub fn Tables.slide(edit self, patch: Patch, window: Window, x: Column, edit out
 }
 
 fn Tables.slide_chained(edit self, patch: Patch, window: Window, strip: Strip, edit out: [u32]) {
+  proved require @are_ready_for(window) and can_slide(patch, window, strip, strip_width)
+  claim @are_ready_for(window) and keeps_left_of(old out, out, strip.x)
+  claim has_matches(out, window, patch.picture(window), strip.x, strip.x + strip_width)
+
   var table = @chained.take() else ChainedTable.new(window)
   table.slide(patch, strip, edit out)
   @chained = table

@@ -161,6 +161,15 @@ pub proof fn sweep_begins(slots: Slots, sweep: Sweep, rows: Int, row_size: Int) 
   prove slots.has_counts(ledger, before_step(0))
 }
 
+pub proof fn later_cells_have_no_slot(slots: Slots, ledger: Ledger, held: Held) {
+  require slots.keep(ledger, held)
+
+  claim every cell: Cell { cell.step <= held.step or ledger.slot_of(cell) == 0 }
+
+  unfold slots.keep(ledger, held)
+  unfold ledger.lists(held)
+}
+
 pub proof fn sweep_ends(slots: Slots, ledger: Ledger) {
   spec steps = ledger.sweep.picture.height + ledger.sweep.window.height
 
