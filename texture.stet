@@ -33,6 +33,9 @@ pub fn measure(image: Image, options: Options = Options {}) -> Maps
   claim (fails OptionsError) == not options.is_valid()
   claim (fails TooManyPairs) == has_too_many_pairs(image, options)
 
+  // At every position, the maps have the measures of a fresh count of that window.
+  claim if succeeds { result.are_fresh(image, options) }
+
   maps.measure(image, options)
 }
 

@@ -2,12 +2,16 @@
 // down one and up the next.
 import ./axis { Span }
 import ./chained
+import ./fresh { fresh_pairs }
 import ./image { Image }
+import ./measured { Items, are_measures, writing_spoils_nothing }
+import ./options { Options }
 import ./patch { Patch, max_columns, max_rows }
 import ./strip { strip_width }
 import ./sums { RowSums }
+import ./sweep { has_matches_at }
 import ./tables { Tables }
-import ./window { Window }
+import ./window { Window, window_is_fresh }
 
 // What it takes to set up the tables, and to move a strip or a window by one row for one offset,
 // measured in updates of a table.
@@ -40,29 +44,66 @@ pub fn rows_for_strips(image: Image, window: Window) -> Int {
 // The three slices are the maps' items for the given rows.
 pub fn measure_band(
   image: Image,
+  options: Options,
   window: Window,
   band: Span,
   edit contrast: [F64],
   edit uniformity: [F64],
   edit pairs: [u32],
 ) {
+  proved require window.is_for(image, options) and 0 <= band.start <= band.end <= image.height
+  proved require contrast.size == pairs.size and uniformity.size == pairs.size
+  claim Items { top: band.start, contrast, uniformity, pairs }.are_fresh_in(
+    image,
+    options,
+    0,
+    image.width,
+    band.start,
+    band.end,
+  )
+
   var patch = Patch.new(), sums = RowSums.new(window), tables = Tables.new()
   var matches = List.filled(max_columns * min(band.end - band.start, max_rows), u32(0))
   for top in band.start..band.end by max_rows {
     invariant tables.are_ready_for(window) and sums.suits(window)
+    invariant Items { top: band.start, contrast, uniformity, pairs }.are_fresh_in(
+      image,
+      options,
+      0,
+      image.width,
+      band.start,
+      min(top, band.end),
+    )
 
+    rows = Span { start: top, end: min(top + max_rows, band.end) }
     for left in 0..image.width by max_columns {
       invariant tables.are_ready_for(window) and sums.suits(window)
+      invariant are_done(
+        Items { top: band.start, contrast, uniformity, pairs },
+        image,
+        options,
+        rows,
+        min(left, image.width),
+        0,
+        0,
+      )
 
       columns = Span { start: left, end: min(left + max_columns, image.width) }
-      patch.load(image, window, columns, Span { start: top, end: min(top + max_rows, band.end) })
-      for x in 0..patch.columns by strip_width {
-        invariant tables.are_ready_for(window) and x % strip_width == 0
-
-        tables.slide(patch, window, x, edit matches)
-      }
-
+      patch.load(image, window, columns, rows)
+      tables.slide_all(patch, window, edit matches)
       for row in 0..patch.rows {
+        invariant sums.suits(window) and (row == 0 or sums.is_at(patch, window, row - 1))
+        invariant are_done(
+          Items { top: band.start, contrast, uniformity, pairs },
+          image,
+          options,
+          rows,
+          left,
+          patch.columns,
+          row,
+        )
+
+        spec before = Items { top: band.start, contrast, uniformity, pairs }
         start = (top + row - band.start) * image.width + left
         end = start + patch.columns
         if row + 1 < patch.rows {
@@ -77,9 +118,71 @@ pub fn measure_band(
           edit uniformity[start..end],
           edit pairs[start..end],
         )
+
+        spec after = Items { top: band.start, contrast, uniformity, pairs }
+        prove every x in left..columns.end { after.are_fresh(image, options, x, top + row) } by {
+          (column, at) = (x - left, start + (x - left))
+          window_is_fresh(window, image, options, x, top + row)
+          prove patch.pairs_at(window, column, row) == fresh_pairs(image, options, x, top + row)
+          prove sums.lead_to(
+            column,
+            window.order,
+            matches[row * max_columns + column],
+            contrast[at],
+            uniformity[at],
+            pairs[at],
+          )
+          window_is_measured(sums, patch, window, matches, column, row, after, at)
+        }
+
+        proof writing_spoils_nothing(before, after, image, options, left, columns.end, top + row)
       }
     }
   }
+}
+
+// Whether the rows above a patch are done, and its own rows up to its left side. So are the first
+// `done` rows of the patch itself, which is `width` wide.
+spec fn are_done(
+  items: Items,
+  image: Image,
+  options: Options,
+  rows: Span,
+  left: Int,
+  width: Int,
+  done: Int,
+) -> Bool {
+  items.are_fresh_in(image, options, 0, image.width, items.top, rows.start)
+    and items.are_fresh_in(image, options, 0, left, rows.start, rows.end)
+    and items.are_fresh_in(image, options, left, left + width, rows.start, rows.start + done)
+}
+
+proof fn window_is_measured(
+  sums: RowSums,
+  patch: Patch,
+  window: Window,
+  matches: [u32],
+  x: Int,
+  y: Int,
+  items: Items,
+  at: Int,
+) {
+  spec pairs = patch.pairs_at(window, x, y)
+
+  require sums.has_sums(x, pairs), has_matches_at(matches, window, patch.picture(window), x, y)
+  require 0 <= at < items.pairs.size,
+    items.has_size(items.pairs.size),
+    0 <= y * max_columns + x < matches.size
+  require sums.lead_to(
+    x,
+    window.order,
+    matches[y * max_columns + x],
+    items.contrast[at],
+    items.uniformity[at],
+    items.pairs[at],
+  )
+
+  claim are_measures(items.contrast[at], items.uniformity[at], items.pairs[at], pairs, window.order)
 }
 
 // Asks for each cache line of the maps' items from `start` up to `end`, which are written next.

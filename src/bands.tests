@@ -1,4 +1,4 @@
-import ./options { Offset, Options }
+import ./options { Offset }
 
 fn suits(width: Int, height: Int, window_width: Int, window_height: Int) -> Bool {
   pixels = List.filled(width * height, u16(0))

@@ -42,12 +42,23 @@ pub spec fn Maps.are_fresh(self, image: Image, options: Options) -> Bool {
 pub fn Maps.at(self, x: Int, y: Int) -> Texture? {
   require 0 <= x < @width, 0 <= y < @height
 
+  spec index = y * @width + x
+
+  claim (result is none) == (@pairs[index] == 0)
+  claim if result is some(texture) {
+    texture.pairs == @pairs[index]
+      and identical(texture.contrast, @contrast[index])
+      and identical(texture.uniformity, @uniformity[index])
+  }
+
   at = y * @width + x
   if @pairs[at] == 0 { return none }
   Texture { contrast: @contrast[at], uniformity: @uniformity[at], pairs: @pairs[at] }
 }
 
 pub fn measure(image: Image, options: Options) -> Maps {
+  claim if succeeds { result.are_fresh(image, options) }
+
   plan = Plan.new(image, options)
   band_rows = max(image.height.ceil_div(max_bands), min_band_pixels.ceil_div(max(image.width, 1)))
   if Window.of(image, options) is some(window) and strips_suit(image, window) {
@@ -65,8 +76,12 @@ pub fn measure(image: Image, options: Options) -> Maps {
 // The sums are exact integers, so the maps don't depend on where the bands begin.
 fn measure_in_bands(image: Image, options: Options, method: Method, band_rows: Int) -> Maps {
   require band_rows > 0
-  proved require if method is :one_window(plan) { plan.is_for(image, options) }
-  claim if method is :one_window(_) { result.are_fresh(image, options) }
+  proved require match method {
+    :strips(window) => window.is_for(image, options)
+    :one_window(plan) => plan.is_for(image, options)
+  }
+
+  claim result.are_fresh(image, options)
 
   size = image.pixels.size
   var contrast = List.filled(size, 0.0), uniformity = List.filled(size, 0.0)
@@ -74,16 +89,14 @@ fn measure_in_bands(image: Image, options: Options, method: Method, band_rows: I
   band_size = band_rows * image.width
   bands = if size == 0 { 0 } else { size.ceil_div(band_size) }
   parallel.each_index(bands, band => {
-    invariant if method is :one_window(_) {
-      Items { top: 0, contrast, uniformity, pairs }.are_fresh_in(
-        image,
-        options,
-        0,
-        image.width,
-        0,
-        min(band * band_rows, image.height),
-      )
-    }
+    invariant Items { top: 0, contrast, uniformity, pairs }.are_fresh_in(
+      image,
+      options,
+      0,
+      image.width,
+      0,
+      min(band * band_rows, image.height),
+    )
 
     spec before = Items { top: 0, contrast, uniformity, pairs }
     proof band_is_inside(image, band, band_rows)
@@ -92,8 +105,15 @@ fn measure_in_bands(image: Image, options: Options, method: Method, band_rows: I
     edit band_pairs = pairs.chunk_up_to(band, band_size)
     rows = Span { start: band * band_rows, end: min((band + 1) * band_rows, image.height) }
     match method {
-      :strips(window) =>
-        measure_band(image, window, rows, edit band_contrast, edit band_uniformity, edit band_pairs)
+      :strips(window) => measure_band(
+        image,
+        options,
+        window,
+        rows,
+        edit band_contrast,
+        edit band_uniformity,
+        edit band_pairs,
+      )
       :one_window(plan) => snake_band(
         image,
         options,
@@ -113,9 +133,7 @@ fn measure_in_bands(image: Image, options: Options, method: Method, band_rows: I
     }
 
     spec after = Items { top: 0, contrast, uniformity, pairs }
-    proof if method is :one_window(_) {
-      band_is_added(before, part, after, image, options, rows.end)
-    }
+    proof band_is_added(before, part, after, image, options, rows.end)
   })
 
   prove if image.width > 0 { bands * band_rows >= image.height }

@@ -4,7 +4,7 @@ import ./fresh { Picture }
 import ./patch { Column, PairGrid, Patch, grid_has_pair, grid_shows_layer, vector_pixels }
 import ./strip { power_of_two_from, strip_width }
 import ./tally { Pair }
-import ./window { Window }
+import ./window { Window, pairs_of_blocks }
 
 part proofs/perfect
 
@@ -34,6 +34,10 @@ pub spec fn Course.pair_at(self, spot: Spot) -> Pair? {
   @window.layer(@picture, block).pair_at(@x + spot.at, spot.row)
 }
 
+pub spec fn Course.is_all_masked(self) -> Bool {
+  every spot: Spot { @pair_at(spot) is none }
+}
+
 // Whether two different pairs never share a slot, if they can be in the table together.
 pub spec fn Hash.is_perfect(self, course: Course) -> Bool {
   opaque
@@ -54,9 +58,7 @@ pub simd fn survey(patch: Patch, window: Window, x: Column) -> Grain {
 
   proved require patch.has_room_for(window) and x <= patch.columns
   claim if result is :fine(hash) { hash.is_perfect(course) }
-  claim if result is :all_masked {
-    every spot: Spot { course.pair_at(spot) is none }
-  }
+  claim if result is :all_masked { course.is_all_masked() }
 
   // The pairs that are in the table together come from two neighboring groups of rows.
   var widest = 0, spread = -1, above = Extremes {}, spacing = 1

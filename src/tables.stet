@@ -1,7 +1,7 @@
 // Chooses the quickest table that can count each strip.
 import ./chained { ChainedTable }
 import ./direct { DirectTable }
-import ./patch { Column, Patch }
+import ./patch { Column, Patch, max_columns }
 import ./perfect { Course, Hash, survey }
 import ./strip { Strip, strip_width }
 import ./sweep as sweeps { can_slide, has_matches, keeps_left_of }
@@ -40,24 +40,66 @@ pub fn Tables.new() -> Tables {
   Tables {}
 }
 
-// Records the matches of the strip that starts at column x. The window has to be the same each
-// time.
-pub fn Tables.slide(edit self, patch: Patch, window: Window, x: Column, edit out: [u32]) {
+// Records the matches of all of a patch's windows.
+pub fn Tables.slide_all(edit self, patch: Patch, window: Window, edit out: [u32]) {
+  proved require patch.has_room_for(window) and @are_ready_for(window)
+  claim @are_ready_for(window) and has_matches(out, window, patch.picture(window), 0, patch.columns)
+
+  for x in 0..patch.columns by strip_width {
+    invariant @are_ready_for(window) and x % strip_width == 0
+    invariant has_matches(out, window, patch.picture(window), 0, x)
+
+    spec before = out
+    @slide(patch, window, x, edit out)
+    proof sweeps.matches_are_kept(before, out, window, patch.picture(window), 0, x)
+  }
+}
+
+// Records the matches of the strip that starts at column x.
+fn Tables.slide(edit self, patch: Patch, window: Window, x: Column, edit out: [u32]) {
   proved require patch.has_room_for(window) and x < patch.columns and x % strip_width == 0
   proved require @are_ready_for(window)
-  claim @are_ready_for(window)
+  claim @are_ready_for(window) and keeps_left_of(old out, out, x)
+  claim has_matches(out, window, patch.picture(window), x, x + strip_width)
 
   strip = Strip.new(patch, window, x, x / strip_width % 2 == 1)
   match survey(patch, window, x) {
-    :all_masked => for step in 0..strip.steps() {
-      strip.record(step, [u32(0); strip_width], edit out)
-    }
+    :all_masked => record_no_matches(patch, window, strip, edit out)
     :coarse => @slide_chained(patch, window, strip, edit out)
     :fine(hash) => {
       if @is_crowded or not @slide_narrow(patch, window, strip, hash, edit out) {
         @slide_wide(patch, window, strip, hash, edit out)
       }
     }
+  }
+}
+
+fn record_no_matches(patch: Patch, window: Window, strip: Strip, edit out: [u32]) {
+  spec picture = patch.picture(window)
+  spec course = Course { window, picture, x: strip.x }
+
+  proved require can_slide(patch, window, strip, strip_width) and course.is_all_masked()
+  claim keeps_left_of(old out, out, strip.x)
+  claim has_matches(out, window, picture, strip.x, strip.x + strip_width)
+
+  for step in 0..strip.steps() {
+    invariant keeps_left_of(old out, out, strip.x)
+    invariant every y in 0..strip.rows {
+      every x in Int(strip.x)..strip.x + strip_width {
+        distance = if strip.is_upward { strip.rows - 1 - y } else { y }
+        distance >= step - window.height + 1 or out.get(y * max_columns + x) == 0
+      }
+    }
+
+    strip.record(step, [u32(0); strip_width], edit out)
+  }
+
+  prove every y in 0..strip.rows {
+    every x in Int(strip.x)..strip.x + strip_width {
+      sweeps.has_matches_at(out, window, picture, x, y)
+    }
+  } by {
+    perfect.masked_blocks_are_empty(course, window.blocks.size, x, y)
   }
 }
 

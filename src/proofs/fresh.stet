@@ -148,3 +148,18 @@ pub proof fn rectangle_is_moved(
     }
   }
 }
+
+pub proof fn rectangle_is_empty(layer: Layer, left: Int, right: Int, top: Int, bottom: Int) {
+  require every y in top..bottom {
+    every x in left..right { layer.pair_at(x, y) is none }
+  }
+
+  decreases bottom - top
+
+  claim layer.rectangle(left, right, top, bottom) == []
+
+  if top < bottom {
+    rectangle_is_empty(layer, left, right, top, bottom - 1)
+    prove every end in left..right + 1 { layer.row(left, end, bottom - 1) == [] }
+  }
+}

@@ -273,3 +273,29 @@ proof fn hash_is_perfect(course: Course, spread: Int, widest: Int, hash: Hash) {
     }
   }
 }
+
+pub proof fn masked_blocks_are_empty(course: Course, count: Int, x: Int, y: Int) {
+  require course.is_all_masked(), 0 <= count <= course.window.blocks.size
+  require course.x <= x < course.x + strip_width
+  decreases count
+
+  spec blocks = course.window.blocks[..count]
+
+  claim pairs_of_blocks(blocks, course.window.order, course.picture, x, y) == []
+
+  if count > 0 {
+    masked_blocks_are_empty(course, count - 1, x, y)
+    block = blocks[count - 1]
+    layer = course.window.layer(course.picture, block)
+    prove every row in y..y + block.height {
+      every column in x..x + block.width { layer.pair_at(column, row) is none }
+    } by {
+      spot = Spot { block: count - 1, at: column - course.x, row }
+      prove course.pair_at(spot) is none
+      unfold course.pair_at(spot)
+    }
+
+    fresh.rectangle_is_empty(layer, x, x + block.width, y, y + block.height)
+    prove blocks[..count - 1] == course.window.blocks[..count - 1]
+  }
+}
