@@ -1,0 +1,136 @@
+// What follows from the claims on `measure` and `scan`, which say that they find the pairs of
+// src/fresh.stet and the sums of src/tally.stet. These laws check those two definitions against the
+// spec's own words.
+import ./src/axis { shows }
+import ./src/floats { float_of_is_exact }
+import ./src/fresh { Layer, Picture, first_pairs, fresh_pairs, picture_of }
+import ./src/image { Image }
+import ./src/maps { Maps }
+import ./src/measured { Items }
+import ./src/options { Options }
+import ./src/tally { Pair, equal_level_squares, squared_differences, squares }
+
+// A window with no valid pairs is marked in all three maps, and no other is marked in any.
+pub proof fn just_empty_windows_are_marked(
+  maps: Maps,
+  image: Image,
+  options: Options,
+  x: Int,
+  y: Int,
+) {
+  require maps.are_fresh(image, options), 0 <= x < image.width, 0 <= y < image.height
+
+  spec at = y * image.width + x
+  spec is_empty = fresh_pairs(image, options, x, y).size == 0
+
+  claim (maps.at(x, y) is none) == is_empty and (maps.pairs[at] == 0) == is_empty
+  claim maps.uniformity[at].is_nan() == is_empty
+  claim if float_of_is_exact() { maps.contrast[at].is_nan() == is_empty }
+
+  items = Items { top: 0, contrast: maps.contrast, uniformity: maps.uniformity, pairs: maps.pairs }
+  prove items.are_fresh(image, options, x, y)
+  unfold items.are_fresh(image, options, x, y)
+  tally.just_empty_windows_are_marked(fresh_pairs(image, options, x, y), options.order)
+}
+
+// What lies under the mask is in no window's pairs, so it never affects a result.
+pub proof fn masked_pixels_are_ignored(a: Image, b: Image, options: Options, x: Int, y: Int) {
+  require a.width == b.width, a.height == b.height, a.mask == b.mask
+  require every at in 0..a.pixels.size {
+    (a.mask is some(mask) and mask[at]) or a.pixels[at] == b.pixels[at]
+  }
+
+  claim fresh_pairs(a, options, x, y) == fresh_pairs(b, options, x, y)
+
+  only_the_window_matters(a, b, options, x, y)
+}
+
+// Nor does a pixel that's outside the window.
+pub proof fn only_the_window_matters(a: Image, b: Image, options: Options, x: Int, y: Int) {
+  require a.width == b.width, a.height == b.height
+  require every row in 0..a.height {
+    every column in 0..a.width {
+      if shows(a.width, options.window_width, x, column)
+          and shows(a.height, options.window_height, y, row) {
+        picture_of(a).level_at(column, row) == picture_of(b).level_at(column, row)
+      }
+    }
+  }
+
+  claim fresh_pairs(a, options, x, y) == fresh_pairs(b, options, x, y)
+
+  prove every count in 0..options.offsets.size + 1 {
+    first_pairs(a, options, count, x, y) == first_pairs(b, options, count, x, y)
+  } by {
+    if count > 0 {
+      one = Layer {
+        picture: picture_of(a),
+        offset: options.offsets[count - 1],
+        order: options.order,
+      }
+
+      layers_agree(one, picture_of(b), options.window_width, options.window_height, x, y)
+    }
+  }
+}
+
+proof fn layers_agree(layer: Layer, picture: Picture, width: Int, height: Int, x: Int, y: Int) {
+  require layer.picture.width == picture.width, layer.picture.height == picture.height
+  require every row in 0..picture.height {
+    every column in 0..picture.width {
+      if shows(picture.width, width, x, column) and shows(picture.height, height, y, row) {
+        layer.picture.level_at(column, row) == picture.level_at(column, row)
+      }
+    }
+  }
+
+  spec other = Layer { ..layer, picture }
+
+  claim layer.window(width, height, x, y) == other.window(width, height, x, y)
+
+  (left, top) = (x - (width - 1) / 2, y - (height - 1) / 2)
+  right = left + width - max(layer.offset.dx, -layer.offset.dx)
+  bottom = top + height - max(layer.offset.dy, -layer.offset.dy)
+  prove every row in top..bottom {
+    every column in left..right { layer.pair_at(column, row) == other.pair_at(column, row) }
+  } by {
+    unfold layer.pair_at(column, row)
+    unfold other.pair_at(column, row)
+    fresh.pair_is_inside(layer, column, row)
+    fresh.pair_is_inside(other, column, row)
+  }
+
+  fresh.rectangle_is_moved(layer, other, 0, 0, left, right, top, bottom)
+}
+
+// Haralick's table has each pair in both orders.
+spec fn in_both_orders(pairs: [Pair]) -> [Pair] {
+  last = pairs.last() else return []
+  in_both_orders(pairs[..pairs.size - 1]) + [last] + [(last.1, last.0)]
+}
+
+// The symmetric measures are those of that table, which has twice the pairs and is never built.
+pub proof fn symmetric_sums_are_haralicks(pairs: [Pair]) {
+  require every pair in pairs { pair.0 <= pair.1 }
+
+  spec both = in_both_orders(pairs)
+
+  claim both.size == 2 * pairs.size
+  claim every pair: Pair {
+    both.count_of(pair) == pairs.count_of(pair) + pairs.count_of((pair.1, pair.0))
+  }
+
+  claim squared_differences(both) == 2 * squared_differences(pairs)
+  claim squares(both) == 2 * (squares(pairs) + equal_level_squares(pairs))
+
+  if pairs.last() is some(last) {
+    (rest, swapped) = (pairs[..pairs.size - 1], (last.1, last.0))
+    prove pairs == rest + [last]
+    symmetric_sums_are_haralicks(rest)
+    count_of_positive(rest, swapped)
+    prove tally.squared_difference(swapped) == tally.squared_difference(last)
+    tally.squares_after_adding(rest, last)
+    tally.squares_after_adding(in_both_orders(rest), last)
+    tally.squares_after_adding(in_both_orders(rest) + [last], swapped)
+  }
+}
