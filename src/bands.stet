@@ -62,6 +62,8 @@ pub fn measure_band(
     band.end,
   )
 
+  claim terminates
+
   var patch = Patch.new(), sums = RowSums.new(window), tables = Tables.new()
   var matches = List.filled(max_columns * min(band.end - band.start, max_rows), u32(0))
   for top in band.start..band.end by max_rows {

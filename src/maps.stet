@@ -161,6 +161,8 @@ fn snake_band(
     rows.end,
   )
 
+  claim terminates
+
   plan.snake(image, rows, (x, y, counts) => {
     invariant every row in rows.start..rows.end {
       every column in 0..image.width {

@@ -157,6 +157,17 @@ pub fn PairTable.each<E>(self, visit: fn(PairKey, Int) fails E) fails E {
   }
 }
 
+// A pair whose count is zero has no slot, and each other pair has one slot, with its count.
+pub proof fn only_held_pairs_have_slots(table: PairTable) {
+  claim has_no_twins(table.slots)
+  claim every at in 0..table.slots.size {
+    slot = table.slots[at]
+    slot.count == 0 or slot.count == table.held.count_of(levels_of(slot.key))
+  } by {
+    slot_is_found(table.slots, at)
+  }
+}
+
 fn square_step(count: u32) -> Int {
   claim result == (count + 1) * (count + 1) - count * count
 

@@ -101,6 +101,17 @@ proof fn no_other_slot_has_it(slots: [Slot], shift: Shift, key: PairKey, at: Int
   sum_without(slots, at, slot => share_of(slot, key))
 }
 
+proof fn slot_is_found(slots: [Slot], at: Int) {
+  require has_no_twins(slots), 0 <= at < slots.size, slots[at].count != 0
+
+  spec key = slots[at].key
+
+  claim stored(slots, key) == slots[at].count
+
+  sum_bounds(slots.without(at), slot => share_of(slot, key), 0, 0)
+  sum_without(slots, at, slot => share_of(slot, key))
+}
+
 proof fn adding_keeps_the_table(slots: [Slot], shift: Shift, pairs: [Pair], at: Int, slot: Slot) {
   require stores(slots, shift, pairs), is_slot_for(slots, shift, slot.key, at)
   require slot.count == slots[at].count + 1
