@@ -20,9 +20,10 @@ spec fn Slots.frees_at_zero(self) -> Bool {
     }
 }
 
-// Whether no pair is waiting to leave.
+// Whether every slot is free, and no pair is waiting to leave.
 pub spec fn Slots.is_idle(self, rows: Int, row_size: Int) -> Bool {
-  @frees_at_zero()
+  (every slot in 1..@free.size + 1 { @is_zero(slot) })
+    and @frees_at_zero()
     and @row_ends.size == rows
     and @row_size == row_size
     and every row in 0..rows { @row_ends[row] == row * row_size }
@@ -119,6 +120,47 @@ spec fn Slots.has_counts(self, ledger: Ledger, held: Held) -> Bool {
   }
 }
 
+// Whether any cell that's held has been given this slot.
+spec fn Ledger.needs(self, held: Held, slot: Int) -> Bool {
+  any cell: Cell { @sweep.holds(held, cell) and @slot_of(cell) == slot }
+}
+
+// A slot that no cell needs is zero.
+spec fn Slots.waste_nothing(self, ledger: Ledger, held: Held) -> Bool {
+  opaque
+
+  every slot in 1..@free.size + 1 { @is_zero(slot) or ledger.needs(held, slot) }
+}
+
+// A change that's only to one slot wastes none of the others.
+proof fn nothing_is_wasted(
+  before: Slots,
+  after: Slots,
+  ledger: Ledger,
+  next: Ledger,
+  from: Held,
+  to: Held,
+  slot: Int,
+) {
+  require before.waste_nothing(ledger, from),
+    slot == 0 or after.is_zero(slot) or next.needs(to, slot)
+  require every other in 1..after.free.size + 1 {
+    other == slot
+      or after.is_zero(other)
+      or (other <= before.free.size and not before.is_zero(other))
+  }
+
+  require every cell: Cell {
+    if ledger.sweep.holds(from, cell)
+        and ledger.slot_of(cell) != 0
+        and ledger.slot_of(cell) != slot {
+      next.sweep.holds(to, cell) and next.slot_of(cell) == ledger.slot_of(cell)
+    }
+  }
+
+  claim after.waste_nothing(next, to)
+}
+
 spec fn Ledger.is_departure(self, departure: Departure?, cell: Cell) -> Bool {
   departure is some(it) and it.slot == @slot_of(cell) and it.increment == @sweep.increment(cell)
 }
@@ -145,6 +187,24 @@ pub spec fn Slots.keep(self, ledger: Ledger, held: Held) -> Bool {
     and ledger.has_rows(@departures, @row_ends, @row_size)
     and @frees_at_zero()
     and @has_counts(ledger, held)
+    and @waste_nothing(ledger, held)
+}
+
+// Whenever a table is between two of its pairs, a slot is free just if none of its windows needs
+// it.
+pub proof fn just_needed_slots_are_taken(slots: Slots, ledger: Ledger, held: Held, slot: SlotId) {
+  require slots.keep(ledger, held), 1 <= slot <= slots.free.size
+
+  claim (slots.free_list().count_of(slot) == 0) == ledger.needs(held, slot)
+
+  unfold slots.keep(ledger, held)
+  unfold slots.frees_at_zero()
+  unfold slots.waste_nothing(ledger, held)
+  prove every cell: Cell {
+    if ledger.sweep.holds(held, cell) and ledger.slot_of(cell) == slot { not slots.is_zero(slot) }
+  } by {
+    slot_is_in_use(slots, ledger, held, cell)
+  }
 }
 
 pub proof fn sweep_begins(slots: Slots, sweep: Sweep, rows: Int, row_size: Int) {
@@ -159,6 +219,7 @@ pub proof fn sweep_begins(slots: Slots, sweep: Sweep, rows: Int, row_size: Int) 
   prove ledger.lists(before_step(0))
   prove ledger.has_rows(slots.departures, slots.row_ends, slots.row_size)
   prove slots.has_counts(ledger, before_step(0))
+  prove slots.waste_nothing(ledger, before_step(0))
 }
 
 pub proof fn later_cells_have_no_slot(slots: Slots, ledger: Ledger, held: Held) {
@@ -183,6 +244,8 @@ pub proof fn sweep_ends(slots: Slots, ledger: Ledger) {
   prove every row in 0..ledger.due.size { ledger.due[row].size == 0 } by {
     if ledger.due[row].first() is some(cell) { count_of_positive(ledger.due[row], cell) }
   }
+
+  unfold slots.waste_nothing(ledger, before_step(steps))
 }
 
 // Whether this has the same counts and departures as before, and perhaps more free slots.
@@ -193,6 +256,7 @@ pub spec fn Slots.has_grown(self, before: Slots) -> Bool {
     and @free.size >= before.free.size
     and @counts.size >= before.counts.size
     and (every at in 0..before.counts.size { @counts[at] == before.counts[at] })
+    and (every at in before.counts.size..@counts.size { @counts[at] == 0 })
     and (@frees_at_zero() or not before.frees_at_zero())
 }
 
@@ -223,6 +287,7 @@ pub proof fn growing_keeps(before: Slots, after: Slots, ledger: Ledger, held: He
   }
 
   prove after.has_counts(ledger, held)
+  nothing_is_wasted(before, after, ledger, ledger, held, held, 0)
 }
 
 pub proof fn keeping_goes_on(slots: Slots, ledger: Ledger, step: Int) {
@@ -237,6 +302,7 @@ pub proof fn keeping_goes_on(slots: Slots, ledger: Ledger, step: Int) {
   prove ledger.tells_apart(before_step(step + 1))
   prove ledger.lists(before_step(step + 1))
   counts_agree(slots, ledger, done, before_step(step + 1))
+  nothing_is_wasted(slots, slots, ledger, ledger, done, before_step(step + 1), 0)
 }
 
 proof fn counts_agree(slots: Slots, ledger: Ledger, a: Held, b: Held) {
@@ -321,6 +387,7 @@ pub proof fn lone_cells_enter(
     prove sweep.is_alone(less, cell) and sweep.differ_by(less, more, cell)
     prove ledger.slot_of(cell) == 0 by { unfold ledger.lists(less) }
     lone_cell_needs_nothing(slots, ledger, less, more, cell)
+    nothing_is_wasted(slots, slots, ledger, ledger, less, more, 0)
     prove ledger.tells_apart(more) by {
       unfold sweep.is_alone(less, cell)
       unfold ledger.tells_apart(less)
@@ -584,6 +651,8 @@ pub proof fn slot_is_opened(
   slot_is_in_use(after, listed, held, cell)
   prove after.free_list() == taken.free_list()
   prove after.frees_at_zero()
+  prove sweep.holds(held, cell) and listed.slot_of(cell) == slot
+  nothing_is_wasted(before, after, ledger, listed, held, held, slot)
 }
 
 // What a cell's coming or going does to its slot is what it does to its pair's counts.
@@ -700,6 +769,8 @@ pub proof fn slot_is_joined(
   slot_is_in_use(after, listed, more, cell)
   other_slots_stay(before, after, slot)
   prove after.frees_at_zero() by { unfold before.frees_at_zero() }
+  prove sweep.holds(more, cell) and listed.slot_of(cell) == slot
+  nothing_is_wasted(before, after, ledger, listed, less, more, slot)
 }
 
 // Whether all is right before a step.
@@ -746,6 +817,7 @@ spec fn Ledger.is_leaving(
     and @has_rows(slots.departures, slots.row_ends, slots.row_size)
     and slots.frees_at_zero()
     and slots.has_counts(self, @leaving(step, done))
+    and slots.waste_nothing(self, @leaving(step, done))
     and @sweep.has_totals(@leaving(step, done), matches)
 }
 
@@ -815,6 +887,15 @@ proof fn leaving_begins(
   unfold slots.keep(ledger, before_step(step))
   prove ledger.sweep.size >= 0 by { unfold ledger.sweep.is_valid() }
   lone_cells_leave(slots, ledger, matches, step, ledger.sweep.size)
+  prove every cell: Cell {
+    if ledger.sweep.holds(before_step(step), cell) and ledger.slot_of(cell) != 0 {
+      ledger.sweep.holds(ledger.leaving(step, 0), cell)
+    }
+  } by {
+    due_cells_leave(ledger, step, cell)
+  }
+
+  nothing_is_wasted(slots, slots, ledger, ledger, before_step(step), ledger.leaving(step, 0), 0)
 }
 
 spec fn Slots.has_removed(
@@ -936,6 +1017,18 @@ proof fn cell_leaves(
   }
 
   counts_follow(before, after, ledger, more, less, less, more, cell)
+  if not ledger.needs(less, slot) and sweep.pair(cell) is some(pair) {
+    prove every other: Cell { not sweep.holds(less, other) or sweep.pair(other) != pair } by {
+      unfold ledger.tells_apart(more)
+    }
+
+    prove every k in 0..lanes { after.count_at(slot, k) == 0 } by {
+      sweeps.lane_lacks(sweep, less, k, pair)
+    }
+  }
+
+  other_slots_stay(before, after, slot)
+  nothing_is_wasted(before, after, ledger, ledger, more, less, slot)
 }
 
 proof fn leaving_ends(
@@ -977,4 +1070,5 @@ proof fn leaving_ends(
   prove next.has_rows(after.departures, after.row_ends, after.row_size)
   prove after.frees_at_zero() by { unfold before.frees_at_zero() }
   prove after.has_counts(next, held) by { unfold before.has_counts(ledger, held) }
+  nothing_is_wasted(before, after, ledger, next, held, held, 0)
 }
