@@ -29,7 +29,6 @@ pub proof fn just_empty_windows_are_marked(
 
   items = Items { top: 0, contrast: maps.contrast, uniformity: maps.uniformity, pairs: maps.pairs }
   prove items.are_fresh(image, options, x, y)
-  unfold items.are_fresh(image, options, x, y)
   tally.just_empty_windows_are_marked(fresh_pairs(image, options, x, y), options.order)
 }
 
@@ -91,14 +90,6 @@ proof fn layers_agree(layer: Layer, picture: Picture, width: Int, height: Int, x
   (left, top) = (x - (width - 1) / 2, y - (height - 1) / 2)
   right = left + width - max(layer.offset.dx, -layer.offset.dx)
   bottom = top + height - max(layer.offset.dy, -layer.offset.dy)
-  prove every row in top..bottom {
-    every column in left..right { layer.pair_at(column, row) == other.pair_at(column, row) }
-  } by {
-    unfold layer.pair_at(column, row)
-    unfold other.pair_at(column, row)
-    fresh.pair_is_inside(layer, column, row)
-    fresh.pair_is_inside(other, column, row)
-  }
 
   fresh.rectangle_is_moved(layer, other, 0, 0, left, right, top, bottom)
 }

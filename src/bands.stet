@@ -68,18 +68,9 @@ pub fn measure_band(
   var matches = List.filled(max_columns * min(band.end - band.start, max_rows), u32(0))
   for top in band.start..band.end by max_rows {
     invariant tables.are_ready_for(window) and sums.suits(window)
-    invariant Items { top: band.start, contrast, uniformity, pairs }.are_fresh_in(
-      image,
-      options,
-      0,
-      image.width,
-      band.start,
-      min(top, band.end),
-    )
 
     rows = Span { start: top, end: min(top + max_rows, band.end) }
     for left in 0..image.width by max_columns {
-      invariant tables.are_ready_for(window) and sums.suits(window)
       invariant are_done(
         Items { top: band.start, contrast, uniformity, pairs },
         image,
@@ -94,7 +85,6 @@ pub fn measure_band(
       patch.load(image, window, columns, rows)
       tables.slide_all(patch, window, edit matches)
       for row in 0..patch.rows {
-        invariant sums.suits(window) and (row == 0 or sums.is_at(patch, window, row - 1))
         invariant are_done(
           Items { top: band.start, contrast, uniformity, pairs },
           image,
@@ -125,15 +115,6 @@ pub fn measure_band(
         prove every x in left..columns.end { after.are_fresh(image, options, x, top + row) } by {
           (column, at) = (x - left, start + (x - left))
           window_is_fresh(window, image, options, x, top + row)
-          prove patch.pairs_at(window, column, row) == fresh_pairs(image, options, x, top + row)
-          prove sums.lead_to(
-            column,
-            window.order,
-            matches[row * max_columns + column],
-            contrast[at],
-            uniformity[at],
-            pairs[at],
-          )
           window_is_measured(sums, patch, window, matches, column, row, after, at)
         }
 

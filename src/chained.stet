@@ -143,18 +143,15 @@ pub simd fn ChainedTable.slide(edit self, patch: Patch, strip: Strip, edit out: 
   claim has_matches(out, window, patch.picture(window), strip.x, strip.x + lanes)
 
   spec sweep = sweep_of(@edge, patch, strip)
-  proof sweeps.sweep_is_valid(@edge, patch, strip)
   sources = @start(patch, strip)
   var matches = [u32(0); lanes]
   prove every k in 0..lanes { sweep.matches(before_step(0), k) == 0 } by {
     sweeps.lane_is_empty(sweep, 0, k)
   }
 
-  proof sweeps.records_add_up(sweep, out, 0)
   for step in 0..strip.steps() {
-    invariant @edge == old @edge and @ring.sweep == sweep and @is_at(step)
-    invariant sweep.has_totals(before_step(step), matches) and sweep.has_recorded(out, step)
-    invariant keeps_left_of(old out, out, strip.x)
+    // The table and the matches are those of the windows before this step.
+    invariant @is_at(step) and sweep.has_totals(before_step(step), matches)
 
     @move(sources, strip, step, edit matches)
     spec before = out
@@ -329,7 +326,6 @@ inline fn ChainedTable.read_edge(edit self, sources: [Source], step: Step, first
   claim @nodes.older == old @nodes.older and ring.has_hashes(@hashes, step)
   claim ring.has_nodes(@nodes, @ledger, ring.oldest(step - 1), (step + 1) * @stride)
 
-  proof ring_is_valid(ring)
   proof id_has_a_place(ring, first_id - step * @stride, step * @stride)
   first = @nodes.place_of(first_id)
   read_nodes(
@@ -389,7 +385,6 @@ inline fn read_nodes(
 
     index = source.path.index_at(step)
     pairs = source.grid.pairs<lanes>(index).in_order(order)
-    prove every k in 0..lanes { pairs.at(k) == source.grid.pair_at(index + k, order) }
     proof source_is_read(source, sweep, step, index)
     last_step = u16(step + source.height)
     edit seconds = all_seconds[start..start + lanes]
@@ -434,7 +429,6 @@ fn ChainedTable.link_edge(edit self, step: Step) {
 
   proof ring_is_valid(@ring)
   proof id_has_a_place(@ring, @next_id - step * @stride, step * @stride)
-  proof edge_has_room(@stride, @next_id, id_count)
   start = @nodes.place_of(@next_id)
   link_all(
     edit @heads[..1 << 16],
@@ -475,8 +469,6 @@ inline fn link_all(edit heads: [NodeId], edit older: [NodeId], hashes: [u16], fi
   }
 
   for rest in at..hashes.size {
-    invariant are_linked(old heads, heads, older, hashes, first_id, rest)
-
     hash = Int(hashes[rest])
     older[rest] = heads[hash]
     heads[hash] = u16.wrap(first_id + rest)
@@ -573,28 +565,11 @@ fn ChainedTable.find_repeats(edit self, candidates: Int, step: Step, oldest: Nod
   for done, node in @candidates[..candidates] {
     invariant ring.are_repeats(repeats, found, step, after_candidates(@candidates, done, start))
 
-    spec before = repeats
     (earlier, is_same) = @nodes.find_same(node, step, oldest, proof_only(chains))
     repeats[found] = Repeat { node, earlier }
-    proof repeat_is_listed(
-      ring,
-      before,
-      repeats,
-      found,
-      step,
-      after_candidates(@candidates, done, start),
-      is_same,
-    )
     found += Int(is_same)
   }
 
-  proof repeats_are_complete(
-    ring,
-    repeats,
-    found,
-    step,
-    after_candidates(@candidates, candidates, start),
-  )
   found
 }
 
@@ -667,7 +642,6 @@ inline fn ChainedTable.count_repeats(
   @slots.reserve(found)
   proof slot_module.growing_keeps(old @slots, @slots, @ledger, entering(sweep, step, 0))
   for done, repeat in @repeats[..found] {
-    invariant @nodes.older == old @nodes.older
     invariant ring.has_entered(
       @nodes,
       @slots,

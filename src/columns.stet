@@ -63,8 +63,6 @@ pub fn Columns.add_bottom_row(edit self, row: PairRow) {
   }
 
   for x, edit column in @columns {
-    invariant @keys.size == old @keys.size and @columns.size == old @columns.size
-    invariant every i in 0..@columns.size { @columns[i].is_sound(@keys, i, @space_per_column) }
     invariant every i in 0..@columns.size {
       @columns[i].pairs(@keys)
         == (old self).pairs_at(i) + if i < x { listed(row.pair_at(i)) } else { [] }
@@ -83,8 +81,6 @@ pub fn Columns.add_bottom_row(edit self, row: PairRow) {
     @keys[column.end] = row.keys[x]
     column.end += 1
     column.squared_differences += row.squared_differences[x]
-    prove base <= column.start < column.end <= base + @space_per_column
-    prove @keys[column.start..column.end] == keys[before.start..before.end] + [row.keys[x]]
     proof column_grows(keys, before, @keys, column, x, @space_per_column, row.keys[x])
   }
 }

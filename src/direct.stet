@@ -116,17 +116,10 @@ pub fn DirectTable.slide(
     sweeps.sweep_is_valid(@edge, patch, strip)
     hash_suits_sweep(hash, course, sweep)
     empty_table_is_stored<C, n>(sweep, hash, @counts, 0)
-    sweeps.records_add_up(sweep, out, 0)
-    ring_starts_empty(@ring(), sweep, hash)
   }
 
   var matches = [u32(0); n], peak: u16 = 0
   for first in 0..strip.steps() by batch_steps {
-    invariant identical(@edge, old @edge) and is_clear(@counts, hash.slots * n)
-    invariant keeps_left_of(old out, out, strip.x)
-    invariant @ring().has_steps(sweep, hash, min(first, strip.steps()))
-    invariant is_at<C, n>(sweep, hash, @counts, matches, out, min(first, strip.steps()))
-
     last = min(first + batch_steps, strip.steps())
     @hash_edges(patch, strip, hash, first, last)
     peak = max(
@@ -137,8 +130,6 @@ pub fn DirectTable.slide(
       @counts[..hash.slots * n].fill(C.wrapping(0))
       return none
     }
-
-    proof ring_forgets(@ring(), sweep, hash, first, last)
   }
 
   proof empty_table_is_stored<C, n>(sweep, hash, @counts, strip.steps())
@@ -374,7 +365,6 @@ inline fn Edges.count<n, C: Count>(
 
     invariant phase.has_counts<C, n>(counts, peaks, reached)
       and phase.has_totals<C>(matches, peaks, reached)
-    invariant if has_overflowed<C>(old peaks) { has_overflowed<C>(peaks) }
 
     entry = if is_entering { step } else { step - part.height }
     proof part_has_its_height(phase.sweep, part)
@@ -439,7 +429,6 @@ inline fn Updates.count<n, C: Count>(
   while at < @places.size {
     invariant at <= @places.size and phase.has_counts<C, n>(counts, peaks, start + at)
     invariant has_overflowed<C>(peaks) or phase.adds_up<C>(total, start, start + at)
-    invariant if has_overflowed<C>(old peaks) { has_overflowed<C>(peaks) }
 
     spec (from, was_overflowed) = (at, has_overflowed<C>(peaks))
     end = min(at + span, @places.size)
@@ -478,23 +467,11 @@ inline fn Updates.count<n, C: Count>(
     }
 
     while at < end {
-      invariant from <= at <= end and phase.has_counts<C, n>(counts, peaks, start + at)
       invariant has_overflowed<C>(peaks)
         or (not was_overflowed and phase.adds_up<C>(sum, start + from, start + at))
 
       matches = @count_one(at, is_entering, edit counts, vectors, edit peaks, phase, start)
-      spec before = sum
       for k in 0..n { sum[k] = sum[k] +% matches[k] }
-      proof sums_join<C>(
-        phase,
-        span,
-        before,
-        matches,
-        sum,
-        start + from,
-        start + at,
-        start + at + 1,
-      )
       at += 1
     }
 
@@ -537,7 +514,6 @@ inline fn Updates.count_one<n, C: Count>(
     for k in 0..n { peaks[k] = max(peaks[k], found[k]) }
   }
 
-  prove is_entry(phase.sweep, phase.hash, phase.cell(start + at), place, vector)
   proof pair_is_counted<C, n>(
     phase,
     start + at,

@@ -45,7 +45,6 @@ pub proof fn keys_differ(a: PairKey, b: PairKey) {
   claim has_equal_levels(a) == is_equal(levels_of(a))
 
   key_comes_back(a)
-  key_comes_back(b)
 }
 
 proof fn key_comes_back(key: PairKey) {

@@ -99,7 +99,6 @@ fn measure_in_bands(image: Image, options: Options, method: Method, band_rows: I
     )
 
     spec before = Items { top: 0, contrast, uniformity, pairs }
-    proof band_is_inside(image, band, band_rows)
     edit band_contrast = contrast.chunk_up_to(band, band_size)
     edit band_uniformity = uniformity.chunk_up_to(band, band_size)
     edit band_pairs = pairs.chunk_up_to(band, band_size)
@@ -190,16 +189,4 @@ fn snake_band(
 
     proof writing_spoils_nothing(before, after, image, options, x, x + 1, y)
   })
-}
-
-proof fn band_is_inside(image: Image, band: Int, band_rows: Int) {
-  require band >= 0, band_rows > 0, band * (band_rows * image.width) < image.pixels.size
-
-  spec start = band * band_rows
-  spec end = min((band + 1) * band_rows, image.height)
-
-  claim image.width > 0 and start < end
-  claim band * (band_rows * image.width) == start * image.width
-  claim min(band_rows * image.width, image.pixels.size - start * image.width)
-    == (end - start) * image.width
 }

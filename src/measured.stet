@@ -87,12 +87,6 @@ pub proof fn writing_spoils_nothing(
     every x in 0..image.width {
       if before.are_fresh(image, options, x, row) { after.are_fresh(image, options, x, row) }
     }
-  } by {
-    at = (row - after.top) * image.width + x
-    prove (start + left <= at < start + right) == (row == y and left <= x < right)
-    prove if before.are_fresh(image, options, x, row) and not (row == y and left <= x < right) {
-      before.agree_at(after, at)
-    }
   }
 }
 
@@ -119,16 +113,4 @@ pub proof fn band_is_added(
   require after.pairs[start..end] == band.pairs
 
   claim after.are_fresh_in(image, options, 0, image.width, 0, bottom)
-
-  prove every y in 0..bottom {
-    every x in 0..image.width { after.are_fresh(image, options, x, y) }
-  } by {
-    if y < band.top {
-      prove before.are_fresh(image, options, x, y)
-      prove before.agree_at(after, y * image.width + x)
-    } else {
-      prove band.are_fresh(image, options, x, y)
-      prove y * image.width + x == start + ((y - band.top) * image.width + x)
-    }
-  }
 }

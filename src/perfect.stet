@@ -120,9 +120,6 @@ inline fn extremes_of(patch: Patch, window: Window, x: Column, top: Int) -> Extr
     grid = patch.grid(block.offset)
     proof grid_shows_layer(patch, window, block, grid)
     for at in 0..size by lanes {
-      invariant at % lanes == 0
-        and found.cover(course, top, bottom, Spot { block: number, at, row: top })
-
       used = u16(min(size - at, lanes))
       var beyond = [u16(0); lanes]
       for k in 0..lanes {
@@ -131,8 +128,6 @@ inline fn extremes_of(patch: Patch, window: Window, x: Column, top: Int) -> Extr
 
       end = min(top + group_rows(window), patch.rows + block.height - 1)
       for row in top..end {
-        invariant found.cover(course, top, bottom, Spot { block: number, at, row })
-
         spec before = found
         found.add(grid, row * patch.stride + x + at, beyond)
         proof vector_is_covered(
@@ -155,16 +150,12 @@ inline fn extremes_of(patch: Patch, window: Window, x: Column, top: Int) -> Extr
         found,
       )
     }
-
-    prove found.cover(course, top, bottom, Spot { block: number, at: size, row: top })
-    proof block_is_covered(course, top, bottom, Spot { block: number, at: size, row: top }, found)
   }
 
   var all = Extremes {}
   for k in 0..lanes { all.lowest = min(all.lowest, found.lowest[k]) }
   for k in 0..lanes { all.highest = max(all.highest, found.highest[k]) }
   for k in 0..lanes { all.widest = max(all.widest, found.widest[k]) }
-  proof lanes_are_joined(course, top, bottom, found, all)
   all
 }
 

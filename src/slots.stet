@@ -112,9 +112,6 @@ pub inline fn Slots.remove_due(
 
   first = row * @row_size
   for at in first..@row_ends[row] {
-    invariant @row_ends == old @row_ends
-      and @row_size == old @row_size
-      and @departures == old @departures
     invariant every ledger: Ledger {
       if ledger.is_before(old self, increments, old matches, step) {
         ledger.is_leaving(self, increments, matches, step, at - first)
@@ -153,9 +150,7 @@ inline fn Slots.remove(edit self, departure: Departure, increments: [u16]) -> [u
   lost = count_out<u16, lanes>(edit counts, increments[at..at + lanes])
   @free[@free_size] = departure.slot
   is_zero = masks.bitmask_x32(k => counts[k] != 0) == 0
-  prove is_zero == every k in 0..lanes { counts[k] == 0 }
   @free_size += Int(is_zero)
-  prove is_zero == @is_zero(departure.slot)
   lost
 }
 

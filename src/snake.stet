@@ -101,7 +101,6 @@ pub inline fn Plan.snake<E>(self, image: Image, rows: Span, visit: fn(Int, Int, 
     if y > rows.start { @move_down(edit tracks, edit counts, image, x, y) }
     visit(x, y, counts)
     for visits in 1..image.width {
-      invariant @is_counted_by(counts, image, x, y)
       invariant x == if step == 1 { visits - 1 } else { image.width - visits }
 
       @move_sideways(tracks, edit counts, image, x, x + step, y)
@@ -122,7 +121,6 @@ fn Plan.start(self, edit counts: PairCounts, image: Image, y: Int) -> List<Track
   for done, layout in @layouts {
     invariant tracks.size == done and counts.order == @order
     invariant every i in 0..done { tracks[i].follows(@layouts[i], image, @order, y) }
-    invariant counts.pairs() == pairs_in(@layouts[..done], image, @order, 0, y)
 
     var track = Track.new(layout, @order)
     track.start(edit counts, image, y)
@@ -146,9 +144,7 @@ fn Plan.move_down(
   claim @is_followed_by(tracks, image, y) and @is_counted_by(counts, image, x, y)
 
   for done, edit track in tracks {
-    invariant counts.order == @order
     invariant every i in 0..done { tracks[i].follows(@layouts[i], image, @order, y) }
-    invariant every i in done..tracks.size { tracks[i].follows(@layouts[i], image, @order, y - 1) }
     invariant are_same_pairs(
       counts.pairs() + pairs_in(@layouts[..done], image, @order, x, y - 1),
       (old counts).pairs() + pairs_in(@layouts[..done], image, @order, x, y),
@@ -174,7 +170,6 @@ inline fn Plan.move_sideways(
   claim @is_counted_by(counts, image, to, y)
 
   for done, track in tracks {
-    invariant counts.order == @order
     invariant are_same_pairs(
       counts.pairs() + pairs_in(@layouts[..done], image, @order, from, y),
       (old counts).pairs() + pairs_in(@layouts[..done], image, @order, to, y),
@@ -308,11 +303,7 @@ fn valid_pairs(row: PairRow, span: Span) -> (List<PairKey>, Int) {
 
   var edge = List<PairKey>(), squared_differences = 0
   for x in span.start..span.end {
-    invariant pairs_of(edge) == pairs_between(row, span.start, x)
-    invariant squared_differences == tally.squared_differences(pairs_of(edge))
-
     if row.is_masked[x] { continue }
-    prove pairs_of(edge + [row.keys[x]]) == pairs_of(edge) + [keys.levels_of(row.keys[x])]
     edge.push(row.keys[x])
     squared_differences += row.squared_differences[x]
   }

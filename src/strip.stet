@@ -141,10 +141,6 @@ fn add_increments<C: Count, n>(edit increments: List<C>, run: Run, equal_weight:
   claim run.has_increments(increments, n, equal_weight, run.size)
 
   for position in 0..run.size {
-    invariant increments.size == old increments.size + 2 * n * position
-    invariant every at in 0..old increments.size { identical(increments[at], (old increments)[at]) }
-    invariant run.has_increments(increments, n, equal_weight, position)
-
     add_increment<C, n>(edit increments, run, position, 1)
     add_increment<C, n>(edit increments, run, position, equal_weight)
   }

@@ -49,11 +49,7 @@ pub fn RowSums.new(window: Window) -> RowSums {
   claim result.suits(window)
 
   var widths = List<Side>()
-  for done, block in window.blocks {
-    invariant are_widths_of(widths, window, done)
-
-    widths.push_unique(block.width)
-  }
+  for block in window.blocks { widths.push_unique(block.width) }
 
   RowSums { columns: List.filled(widths.size, Columns {}), widths }
 }
@@ -66,11 +62,6 @@ pub fn RowSums.move_to(edit self, patch: Patch, window: Window, row: Int) {
   claim every x in 0..patch.columns { @has_sums(x, patch.pairs_at(window, x, row)) }
 
   for i, edit columns in @columns {
-    invariant @columns.size == @widths.size
-    invariant every j in 0..i {
-      @columns[j].have(patch, window, @widths[j], row, window.blocks.size)
-    }
-
     invariant every j in i..@columns.size { identical(@columns[j], (old @columns)[j]) }
 
     if row == 0 { columns = Columns {} }
@@ -91,8 +82,6 @@ fn Columns.move_blocks(edit self, patch: Patch, window: Window, width: Side, row
   claim @have(patch, window, width, row, window.blocks.size)
 
   for done, block in window.blocks {
-    invariant @have(patch, window, width, row, done)
-
     spec before = self
     if block.width == width { @move_to(patch, window, block, row) }
     proof columns_take_a_block(before, self, patch, window, width, row, done)
@@ -120,7 +109,6 @@ simd fn Columns.move_to(edit self, patch: Patch, window: Window, block: Block, r
         spec before = self
         gained = Terms.at(grid, y * patch.stride + x)
         @exchange(x, gained, Terms {})
-        proof terms_are_read(grid, layer, gained, x, y)
         proof vector_is_added(
           old self,
           before,
@@ -148,7 +136,6 @@ simd fn Columns.move_to(edit self, patch: Patch, window: Window, block: Block, r
     (gained, lost) = (Terms.at(grid, front + x), Terms.at(grid, back + x))
     @exchange(x, gained, lost)
     proof terms_are_read(grid, layer, gained, x, row + block.height - 1)
-    proof terms_are_read(grid, layer, lost, x, row - 1)
     proof vector_is_added(
       old self,
       before,
@@ -192,10 +179,6 @@ inline fn Terms.at(grid: PairGrid, index: Int) -> Terms {
 
   for k in 0..vector_pixels {
     equal[k] = if gaps[k] == 0 { valid[k] } else { 0 }
-  }
-
-  prove every k in 0..vector_pixels {
-    Terms { differences, valid, equal }.stand_for(k, grid.pair_at(index + k, :directed))
   }
 
   Terms { differences, valid, equal }
@@ -250,20 +233,9 @@ simd fn RowSums.add_up(edit self, patch: Patch, window: Window) {
   spec first = -(window.width - 1).ceil_div(lanes) * lanes
   prove every part in 0..3 {
     window_sum(@columns, @widths, @columns.size, part, first - 1) == 0
-  } by {
-    margin_adds_nothing(@columns, @widths, @columns.size, part, first - 1)
   }
 
   for vector in -(window.width - 1).ceil_div(lanes)..patch.columns.ceil_div(lanes) {
-    invariant every part in 0..3 {
-      every k in 0..lanes {
-        wraps_to(
-          window_sum(@columns, @widths, @columns.size, part, vector * lanes - 1),
-          before[part][k],
-        )
-      }
-    }
-
     invariant every part in 0..3 {
       every at in 0..min(vector * lanes, max_columns) {
         wraps_to(window_sum(@columns, @widths, @columns.size, part, at), @windows[part][at])
@@ -279,18 +251,9 @@ simd fn RowSums.add_up(edit self, patch: Patch, window: Window) {
         }
       }
 
-      spec earlier = changes
       columns.add_changes(x, widths[i], edit changes)
-      prove every part in 0..3 {
-        every k in 0..lanes {
-          wraps_to(change_at(@columns, @widths, i + 1, part, x + k), changes[part][k])
-        }
-      } by {
-        change_grows(@columns, @widths, i, part, x + k, earlier[part][k], changes[part][k])
-      }
     }
 
-    spec (earlier, windows) = (before, @windows)
     for part in 0..3 {
       invariant every done in 0..part {
         every k in 0..lanes {
@@ -305,10 +268,6 @@ simd fn RowSums.add_up(edit self, patch: Patch, window: Window) {
         every at in 0..min(x + lanes, max_columns) {
           wraps_to(window_sum(@columns, @widths, @columns.size, done, at), @windows[done][at])
         }
-      }
-
-      invariant every later in part..3 {
-        before[later] == earlier[later] and @windows[later] == windows[later]
       }
 
       sums = running_sums(changes[part])
@@ -393,10 +352,6 @@ pub simd fn RowSums.measure(
 
   var x: Size = 0
   while x + 8 <= matches.size {
-    invariant x <= matches.size and every i in 0..x {
-      @lead_to(i, window.order, matches[i], contrast[i], uniformity[i], pairs[i])
-    }
-
     @measure_at<8>(x, window.order, matches, edit contrast, edit uniformity, edit pairs)
     x += 8
   }

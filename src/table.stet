@@ -79,11 +79,8 @@ pub fn PairTable.add(edit self, pairs: [PairKey]) {
   shift = @shift
   var squares = @squares, equal_level_squares = @equal_level_squares
   spec var held = old @held
-  for done, key in pairs {
-    invariant held == old @held + pairs_of(pairs[..done])
+  for key in pairs {
     invariant stores(slots, shift, held)
-    invariant squares == tally.squares(held)
-    invariant equal_level_squares == tally.equal_level_squares(held)
 
     at = find_slot(slots, shift, key)
     count = slots[at].count
@@ -95,7 +92,6 @@ pub fn PairTable.add(edit self, pairs: [PairKey]) {
     equal_level_squares += if has_equal_levels(key) { step } else { 0 }
     proof squares_after_adding(held, levels_of(key))
     proof keys_differ(key, key)
-    prove pairs_of(pairs[..done + 1]) == pairs_of(pairs[..done]) + [levels_of(key)]
     spec held = held + [levels_of(key)]
   }
 
@@ -180,18 +176,9 @@ inline fn find_slot(slots: [Slot], shift: Shift, key: PairKey) -> Int {
   claim is_slot_for(slots, shift, key, result)
   claim terminates
 
-  spec home = home_slot(shift, key)
   spec free = free_slot(slots)
   var at = home_slot(shift, key)
   while is_taken_by_another(slots[at], key) {
-    invariant 0 <= at < slots.size
-      and probes(slots.size, home, at) <= probes(slots.size, home, free)
-    invariant every passed in 0..slots.size {
-      if probes(slots.size, home, passed) < probes(slots.size, home, at) {
-        slots[passed].count != 0 and slots[passed].key != key
-      }
-    }
-
     decreases probes(slots.size, at, free)
 
     at = next_slot(slots, at)
@@ -234,7 +221,6 @@ fn close_gap(edit slots: [Slot], shift: Shift, freed: Int) {
     invariant slots[gap].count == 0 and slots[free].count == 0
     invariant 0 < probes(slots.size, gap, at) <= probes(slots.size, gap, free)
     invariant has_one_gap(slots, shift, gap, at) and has_no_twins(slots)
-    invariant stored_total(slots) == stored_total(old slots)
     invariant every key: PairKey { stored(slots, key) == stored(old slots, key) }
     decreases probes(slots.size, at, free)
 
@@ -248,6 +234,7 @@ fn close_gap(edit slots: [Slot], shift: Shift, freed: Int) {
     at = next_slot(slots, at)
   }
 
+  // No search can need the gap that's left.
   proof gap_is_harmless(slots, shift, gap, at)
 }
 

@@ -46,12 +46,9 @@ pub fn Tables.slide_all(edit self, patch: Patch, window: Window, edit out: [u32]
   claim @are_ready_for(window) and has_matches(out, window, patch.picture(window), 0, patch.columns)
 
   for x in 0..patch.columns by strip_width {
-    invariant @are_ready_for(window) and x % strip_width == 0
     invariant has_matches(out, window, patch.picture(window), 0, x)
 
-    spec before = out
     @slide(patch, window, x, edit out)
-    proof sweeps.matches_are_kept(before, out, window, patch.picture(window), 0, x)
   }
 }
 
@@ -83,7 +80,6 @@ fn record_no_matches(patch: Patch, window: Window, strip: Strip, edit out: [u32]
   claim has_matches(out, window, picture, strip.x, strip.x + strip_width)
 
   for step in 0..strip.steps() {
-    invariant keeps_left_of(old out, out, strip.x)
     invariant every y in 0..strip.rows {
       every x in Int(strip.x)..strip.x + strip_width {
         distance = if strip.is_upward { strip.rows - 1 - y } else { y }

@@ -150,11 +150,8 @@ pub proof fn matches_give_squares(pairs: [Pair], order: Order) {
 
   if pairs.last() is some(last) {
     rest = pairs[..pairs.size - 1]
-    prove pairs == rest + [last]
     matches_give_squares(rest, order)
     squares_after_adding(rest, last)
-    unfold matches_of(pairs, order)
-    prove 0 <= rest.count_of(last) <= rest.size
   }
 }
 

@@ -58,9 +58,6 @@ proof fn ring_is_valid(ring: Ring) {
   claim sweep.size <= ring.stride and ring.size >= (sweep.window.height + 1) * ring.stride
   claim sweep.strip.window_height == sweep.window.height
   claim sweep.picture.height == sweep.strip.rows + sweep.window.height - 1
-
-  unfold ring.is_valid()
-  unfold sweep.is_valid()
 }
 
 // The steps in which pairs enter.
@@ -95,17 +92,8 @@ proof fn id_has_a_place(ring: Ring, origin: Int, number: Int) {
 
   claim (origin + number) % ring.size == ring.place(number)
 
-  unfold ring.is_valid()
   turns = (origin - ring.start) / ring.size
   prove origin + number == ring.start + number + turns * ring.size
-}
-
-proof fn places_differ(ring: Ring, a: Int, b: Int) {
-  require ring.is_valid(), a >= 0, b >= 0, -ring.size < a - b < ring.size
-
-  claim (ring.place(a) == ring.place(b)) == (a == b)
-
-  unfold ring.is_valid()
 }
 
 proof fn edge_has_room(stride: Int, start: Int, end: Int) {
@@ -124,15 +112,9 @@ proof fn node_is_in_edge(ring: Ring, step: Int, at: Int) {
   claim (first + at) % ring.stride == at
   claim ring.cell(step * ring.stride + at) == Cell { at, step }
 
-  unfold ring.is_valid()
   (rows, id) = (ring.size / ring.stride, ring.start + step * ring.stride)
-  row = ring.start / ring.stride + step - id / ring.size * rows
-  prove ring.size == rows * ring.stride
   prove first == id - id / ring.size * ring.size
-  prove first == row * ring.stride
-  prove first % ring.stride == 0
   edge_has_room(ring.stride, first, ring.size)
-  prove (id + at) % ring.size == first + at
 }
 
 proof fn number_has_a_cell(ring: Ring, number: Int) {
@@ -143,23 +125,6 @@ proof fn number_has_a_cell(ring: Ring, number: Int) {
   claim 0 <= cell.at < ring.stride
     and cell.step >= 0
     and number == cell.step * ring.stride + cell.at
-
-  unfold ring.is_valid()
-}
-
-// An edge's places aren't those of the nodes that came shortly before it.
-proof fn node_is_outside_edge(ring: Ring, step: Int, number: Int) {
-  require ring.is_valid(), max(ring.oldest(step - 1), 0) <= number < step * ring.stride
-
-  spec first = ring.place(step * ring.stride)
-
-  claim not first <= ring.place(number) < first + ring.stride
-
-  ring_is_valid(ring)
-  if first <= ring.place(number) < first + ring.stride {
-    node_is_in_edge(ring, step, ring.place(number) - first)
-    places_differ(ring, number, step * ring.stride + ring.place(number) - first)
-  }
 }
 
 spec fn Source.end(self, sweep: Sweep) -> Int {
@@ -215,7 +180,6 @@ proof fn source_is_added(sources: [Source], source: Source, sweep: Sweep, number
   claim reach(sources + [source], sweep, min(source.start + lanes, run.end()))
 
   sweeps.cell_is_in_run(sweep, number, Cell { at: source.start, step: 0 })
-  prove source.is_right(sweep) and source.end(sweep) == min(source.start + lanes, run.end())
 }
 
 proof fn idle_source_is_read(source: Source, sweep: Sweep, step: Int) {
@@ -227,9 +191,6 @@ proof fn idle_source_is_read(source: Source, sweep: Sweep, step: Int) {
   claim every at in Int(source.start)..source.end(sweep) {
     sweep.pair(Cell { at, step }) is none
   } by {
-    unfold source.is_right(sweep)
-    unfold source.end(sweep)
-    sweeps.cell_is_in_run(sweep, sweep.run_at(source.start), Cell { at, step })
     sweeps.cell_is_inside(sweep, Cell { at, step })
   }
 }
@@ -251,8 +212,6 @@ proof fn source_is_read(source: Source, sweep: Sweep, step: Int, index: Int) {
         true
       }
   } by {
-    unfold source.is_right(sweep)
-    unfold source.end(sweep)
     sweeps.cell_is_read(
       sweep,
       sweep.run_at(source.start),
@@ -365,13 +324,10 @@ proof fn edge_is_stored(
   claim ring.has_hashes(hashes, step)
   claim ring.has_nodes(after, ledger, ring.oldest(step - 1), (step + 1) * ring.stride)
 
-  ring_is_valid(ring)
   prove every number in max(ring.oldest(step - 1), 0)..(step + 1) * ring.stride {
     ring.has_node(after, number, ledger.slot_of(ring.cell(number)))
   } by {
-    if number < step * ring.stride {
-      node_is_outside_edge(ring, step, number)
-    } else {
+    if number < step * ring.stride {} else {
       node_is_in_edge(ring, step, number - step * ring.stride)
     }
   }
@@ -472,8 +428,6 @@ proof fn chains_start_empty(chains: Chains, heads: [NodeId], older: [NodeId]) {
     every id in heads { id < chains.origin + chains.oldest }
 
   claim chains.hold(heads, older)
-
-  prove chains.has_heads(heads)
 }
 
 proof fn table_is_ready(table: ChainedTable, step: Int) {
@@ -484,11 +438,6 @@ proof fn table_is_ready(table: ChainedTable, step: Int) {
   slot_module.sweep_ends(table.slots, table.ledger)
   chains = table.chains(step)
   unfold chains.hold(table.heads, table.nodes.older)
-  prove every hash in 0..table.heads.size {
-    table.heads[hash] < chains.origin + chains.hashes.size
-  } by {
-    unfold chains.is_link(table.heads[hash], hash, chains.hashes.size)
-  }
 }
 
 proof fn chains_age(chains: Chains, heads: [NodeId], older: [NodeId], oldest: Int) {
@@ -497,10 +446,6 @@ proof fn chains_age(chains: Chains, heads: [NodeId], older: [NodeId], oldest: In
   spec later = Chains { ..chains, oldest }
 
   claim later.hold(heads, older)
-
-  unfold chains.hold(heads, older)
-  prove later.has_heads(heads)
-  prove later.has_links(older)
 }
 
 spec fn are_lowered(before: [NodeId], after: [NodeId], drop: Int) -> Bool {
@@ -528,12 +473,7 @@ proof fn chains_are_renumbered(
 
   claim lowered.hold(heads, older) and ring.is_origin(lowered.origin)
 
-  prove ring.is_origin(lowered.origin) by { unfold ring.is_valid() }
-  ring_is_valid(ring)
   prove drop - chains.origin < min(chains.oldest, chains.hashes.size)
-  unfold chains.hold(old_heads, old_older)
-  prove lowered.has_heads(heads)
-  prove lowered.has_links(older)
 }
 
 // The id at the head of a hash's chain, once some of an edge's nodes are linked.
@@ -595,7 +535,6 @@ proof fn newest_is_a_link(
 
   if count > 0 {
     newest_is_a_link(chains, heads, hashes, stride, count - 1, hash)
-    prove longer.hashes[first + count - 1] == padded(hashes, stride)[count - 1]
   }
 }
 
@@ -638,8 +577,6 @@ proof fn edge_is_linked(
 
   claim longer.hold(heads, older) and has_clear_ends(older, ring.stride, ring.sweep.size)
 
-  ring_is_valid(ring)
-  unfold chains.hold(old_heads, old_older)
   prove every hash in 0..heads.size { longer.is_link(heads[hash], hash, first + ring.stride) } by {
     newest_is_a_link(chains, old_heads, hashes, ring.stride, ring.stride, hash)
   }
@@ -649,14 +586,8 @@ proof fn edge_is_linked(
       or (older.get(ring.place(number)) is some(id)
         and longer.is_link(id, longer.hashes[number], number))
   } by {
-    if number < first {
-      node_is_outside_edge(ring, step, number)
-      if old_older.get(ring.place(number)) is some(id) {
-        prove chains.is_link(id, chains.hashes[number], number)
-      }
-    } else {
+    if number < first {} else {
       node_is_in_edge(ring, step, number - first)
-      prove longer.hashes[number] == padded(hashes, ring.stride)[number - first]
       newest_is_a_link(
         chains,
         old_heads,
@@ -668,13 +599,7 @@ proof fn edge_is_linked(
     }
   }
 
-  prove every number in 0..first + ring.stride { ring.is_hash(number, longer.hashes[number]) } by {
-    if number >= first {
-      node_is_in_edge(ring, step, number - first)
-      prove longer.hashes[number] == padded(hashes, ring.stride)[number - first]
-      unfold ring.has_hashes(hashes, step)
-    }
-  }
+  prove every number in 0..first + ring.stride { ring.is_hash(number, longer.hashes[number]) }
 
   prove every place in start..start + hashes.size { place % ring.stride < ring.sweep.size } by {
     node_is_in_edge(ring, step, place - start)
@@ -731,14 +656,6 @@ proof fn listing_begins(search: Search, places: [u16], size: Int, first: Int, ma
   require every k in 0..64 { has_bit(mask, k) == search.is_candidate(first + k) }
 
   claim search.is_listing(places, first, mask, size + mask.count_ones(), size)
-
-  prove every place in first..first + masks.first_set_bit(mask) {
-    not search.is_candidate(place)
-  } by {
-    prove not has_bit(mask, place - first)
-  }
-
-  list_skips(search, places, size, first, first + masks.first_set_bit(mask))
 }
 
 proof fn one_bit_fewer(mask: u64) {
@@ -765,21 +682,8 @@ proof fn bit_is_listed(
 
   unfold search.is_listing(before, first, mask, end, next)
   one_bit_fewer(mask)
-  if mask == 0 {
-    prove search.is_listed(after, end, first + 64)
-  } else {
+  if mask == 0 {} else {
     prove search.is_candidate(first + bit)
-    prove search.is_listed(after, next + 1, first + bit + 1) by {
-      unfold search.is_listed(before, next, first + bit)
-    }
-
-    prove masks.first_set_bit(rest) > bit
-    prove every place in first + bit + 1..first + masks.first_set_bit(rest) {
-      not search.is_candidate(place)
-    } by {
-      prove not has_bit(rest, place - first)
-      prove not has_bit(mask, place - first)
-    }
 
     list_skips(search, after, next + 1, first + bit + 1, first + masks.first_set_bit(rest))
   }
@@ -824,8 +728,6 @@ proof fn table_is_searchable(table: ChainedTable, step: Int) {
   )
 
   claim table.chains(step).are_searchable(table.nodes, step)
-
-  unfold table.chains(step).hold(table.heads, table.nodes.older)
 }
 
 // Whether a search for the node `own` stops at this one, if it comes to it.
@@ -858,10 +760,7 @@ proof fn search_begins(chains: Chains, nodes: Nodes, step: Int, at: Int) {
   claim (nodes.leaves.get(place) == 0) == (ring.sweep.pair(Cell { at, step }) is none)
 
   unfold chains.are_searchable(nodes, step)
-  ring_is_valid(ring)
   node_is_in_edge(ring, step, at)
-  prove max(chains.oldest, 0) <= own < chains.hashes.size
-  prove ring.is_hash(own, chains.hashes[own]) and ring.has_pair(nodes, own)
 }
 
 // Each link leads to an older node, so a search ends.
@@ -881,10 +780,7 @@ proof fn link_is_followed(chains: Chains, nodes: Nodes, step: Int, own: Int, num
     every passed in max(chains.oldest, 0)..own { not chains.is_same(nodes, step, own, passed) }
   }
 
-  unfold chains.are_searchable(nodes, step)
-  unfold chains.has_reached(nodes, step, own, number)
   prove chains.is_link(id, chains.hashes[own], number)
-  unfold chains.is_link(id, chains.hashes[own], number)
   if next >= chains.oldest { id_has_a_place(chains.ring, chains.origin, next) }
 }
 
@@ -911,12 +807,11 @@ proof fn same_is_held(chains: Chains, nodes: Nodes, step: Int, at: Int, number: 
       and sweep.pair(cell) == sweep.pair(Cell { at, step }))
 
   unfold chains.are_searchable(nodes, step)
-  ring_is_valid(ring)
   node_is_in_edge(ring, step, at)
   number_has_a_cell(ring, number)
   prove cell.step < step or (cell.step == step and cell.at < at)
-  prove ring.is_hash(own, chains.hashes[own]) and ring.has_pair(nodes, own)
-  prove ring.is_hash(number, chains.hashes[number]) and ring.has_pair(nodes, number)
+
+  // A search doesn't compare the first levels, since the hash stands in for them.
   if sweep.pair(cell) is some(a) and sweep.pair(Cell { at, step }) is some(b) {
     hash_tells_apart(a, b)
   }
@@ -940,9 +835,6 @@ proof fn search_finds_nothing(chains: Chains, nodes: Nodes, step: Int, at: Int) 
   } by {
     number = other.step * ring.stride + other.at
     sweeps.cell_is_inside(sweep, other)
-    node_is_in_edge(ring, other.step, other.at)
-    prove step - sweep.window.height < other.step <= step
-    prove max(chains.oldest, 0) <= number < own by { cases other.step == step }
     same_is_held(chains, nodes, step, at, number)
   }
 }
@@ -960,15 +852,10 @@ proof fn place_has_a_number(ring: Ring, step: Int, number: Int) {
 
   claim ring.number_at(ring.place(number), step) == number
 
-  ring_is_valid(ring)
   node_is_in_edge(ring, step, 0)
   first = step * ring.stride
-  prove ring.start >= 0 by { unfold ring.is_valid() }
   (turns, other_turns) = ((ring.start + first) / ring.size, (ring.start + number) / ring.size)
-  prove ring.place(first) == ring.start + first - turns * ring.size
-  prove ring.place(number) == ring.start + number - other_turns * ring.size
   prove turns - 1 <= other_turns <= turns
-  cases other_turns == turns
 }
 
 // Where in the edge a repeat enters.
@@ -1004,9 +891,6 @@ proof fn search_ends(chains: Chains, nodes: Nodes, step: Int, at: Int, number: I
     nodes.older[earlier] >= chains.origin + chains.oldest or are_alone(ring.sweep, step, at, at + 1)
   }
 
-  prove ring.is_valid() and step >= 0 and chains.oldest == ring.oldest(step)
-  prove max(chains.oldest, 0) <= number and chains.hashes.get(number) == chains.hashes.get(own)
-  ring_is_valid(ring)
   node_is_in_edge(ring, step, at)
   if chains.is_same(nodes, step, own, number) {
     same_is_held(chains, nodes, step, at, number)
@@ -1036,10 +920,6 @@ proof fn other_places_are_alone(chains: Chains, nodes: Nodes, step: Int, search:
     at >= ring.sweep.size or ring.sweep.is_alone(entering(ring.sweep, step, at), Cell { at, step })
   }
 
-  prove ring.is_valid()
-    and step >= 0
-    and search.oldest > 0
-    and has_clear_ends(nodes.older, ring.stride, ring.sweep.size)
   node_is_in_edge(ring, step, at)
   if at < ring.sweep.size and not search.is_candidate(search.start + at) {
     search_begins(chains, nodes, step, at)
@@ -1077,9 +957,6 @@ proof fn candidates_are_enough(
   }
 
   prove ring.is_valid()
-  ring_is_valid(ring)
-  prove end <= start + ring.stride by { unfold ring.is_valid() }
-  unfold search.is_listed(places, count, end)
   prove every i in 0..count + 1 { after_candidates(places, i, start) >= 0 }
   prove every place in start..end {
     if search.is_candidate(place) {
@@ -1090,10 +967,6 @@ proof fn candidates_are_enough(
     }
   } by {
     other_places_are_alone(chains, nodes, step, search, place - start)
-  }
-
-  prove every at in 0..sweep.size {
-    search.is_candidate(start + at) or sweep.is_alone(entering(sweep, step, at), Cell { at, step })
   }
 }
 
@@ -1114,42 +987,6 @@ spec fn Ring.are_repeats(self, repeats: [Repeat], count: Int, step: Int, end: In
       @is_repeat(repeats[i], step)
         and @skips(step, @after_repeats(repeats, i, step), @entry_of(repeats[i], step))
     }
-}
-
-proof fn repeat_is_listed(
-  ring: Ring,
-  before: [Repeat],
-  after: [Repeat],
-  count: Int,
-  step: Int,
-  end: Int,
-  is_same: Bool,
-) {
-  require ring.are_repeats(before, count, step, end),
-    0 <= count < after.size,
-    after.size == before.size
-
-  spec at = ring.entry_of(after[count], step)
-
-  require every i in 0..count { after[i] == before[i] }
-  require ring.skips(step, end, at)
-  require if is_same {
-    ring.is_repeat(after[count], step)
-  } else {
-    are_alone(ring.sweep, step, at, at + 1)
-  }
-
-  claim ring.are_repeats(after, count + Int(is_same), step, at + 1)
-
-  prove every i in 0..count + 1 {
-    ring.after_repeats(after, i, step) == ring.after_repeats(before, i, step)
-  }
-}
-
-proof fn repeats_are_complete(ring: Ring, repeats: [Repeat], count: Int, step: Int, end: Int) {
-  require ring.are_repeats(repeats, count, step, end), ring.skips(step, end, ring.sweep.size)
-
-  claim ring.are_repeats(repeats, count, step, ring.sweep.size)
 }
 
 // Whether all is right in a step, once the cells before a place have entered.
@@ -1187,8 +1024,6 @@ proof fn repeat_has_nodes(ring: Ring, nodes: Nodes, ledger: Ledger, repeat: Repe
   claim ring.has_node(nodes, own, ledger.slot_of(cell))
     and ring.has_node(nodes, other, ledger.slot_of(twin))
 
-  unfold ring.is_repeat(repeat, step)
-  ring_is_valid(ring)
   node_is_in_edge(ring, step, at)
 }
 
@@ -1213,14 +1048,8 @@ proof fn node_gets_a_slot(
 
   claim ring.has_nodes(after, listed, from, to)
 
-  ring_is_valid(ring)
   prove every other in max(from, 0)..to {
     ring.has_node(after, other, listed.slot_of(ring.cell(other)))
-  } by {
-    places_differ(ring, other, number)
-    number_has_a_cell(ring, other)
-    number_has_a_cell(ring, number)
-    prove ring.has_node(before, other, ledger.slot_of(ring.cell(other)))
   }
 }
 

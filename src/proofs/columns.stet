@@ -60,9 +60,6 @@ proof fn column_is_left_alone(
   }
 
   claim column.pairs(new_keys) == column.pairs(keys)
-
-  prove column.end <= x * space or column.start >= x * space + space
-  prove new_keys[column.start..column.end] == keys[column.start..column.end]
 }
 
 proof fn column_shrinks(keys: [PairKey], column: Column, x: Int, space: Int) {

@@ -70,12 +70,7 @@ proof fn cell_is_a_spot(course: Course, sweep: Sweep, cell: Cell) {
 
   claim sweep.pair(cell) is none or course.pair_at(spot_of(course, sweep, cell)) == sweep.pair(cell)
 
-  if sweep.pair(cell) is not none {
-    sweeps.place_has_a_run(sweep, cell.at)
-    sweeps.cell_is_in_run(sweep, sweep.run_at(cell.at), cell)
-    unfold sweep.is_valid()
-    unfold course.pair_at(spot_of(course, sweep, cell))
-  }
+  if sweep.pair(cell) is not none { sweeps.place_has_a_run(sweep, cell.at) }
 }
 
 proof fn hash_suits_sweep(hash: Hash, course: Course, sweep: Sweep) {
@@ -94,9 +89,6 @@ proof fn hash_suits_sweep(hash: Hash, course: Course, sweep: Sweep) {
   } by {
     cell_is_a_spot(course, sweep, a)
     cell_is_a_spot(course, sweep, b)
-    (first, second) = (spot_of(course, sweep, a), spot_of(course, sweep, b))
-    prove max(first.row - second.row, second.row - first.row) < course.window.height
-    unfold hash.is_perfect(course)
   }
 }
 
@@ -150,10 +142,6 @@ proof fn stored_alike<C: Count, n>(sweep: Sweep, hash: Hash, counts: [C], a: Hel
   require sweep.agree(a, b)
 
   claim stores<C, n>(sweep, hash, counts, a) == stores<C, n>(sweep, hash, counts, b)
-
-  prove every k: Int { sweep.lane(a, k) == sweep.lane(b, k) } by {
-    sweeps.lanes_agree(sweep, a, b, k)
-  }
 }
 
 // Whether a place and an increment are those of a cell.
@@ -205,16 +193,6 @@ spec fn Ring.has_steps(self, sweep: Sweep, hash: Hash, end: Int) -> Bool {
   @has_batch(sweep, hash, end, end)
 }
 
-proof fn ring_starts_empty(ring: Ring, sweep: Sweep, hash: Hash) {
-  claim ring.has_steps(sweep, hash, 0)
-}
-
-proof fn ring_forgets(ring: Ring, sweep: Sweep, hash: Hash, first: Int, last: Int) {
-  require ring.has_batch(sweep, hash, first, last), first <= last
-
-  claim ring.has_steps(sweep, hash, last)
-}
-
 // The steps that are being hashed.
 spec data Batch { sweep: Sweep, hash: Hash, first: Int, last: Int, stride: Int, rows: Int }
 
@@ -258,12 +236,6 @@ proof fn idle_steps_are_hashed(
   require to <= from or to <= sweep.window.height - run.block.height or from >= sweep.picture.height
 
   claim batch.is_hashed(places, increments, at, run.end(), to)
-
-  prove every cell: Cell {
-    if run.start <= cell.at < run.end() { sweep.stay(cell.at) == run.block.height }
-  } by {
-    sweeps.cell_is_in_run(sweep, number, cell)
-  }
 }
 
 spec fn is_hashed_pair(
@@ -322,15 +294,6 @@ proof fn vector_is_hashed<n>(
   }
 }
 
-proof fn rows_differ(rows: Int, stride: Int, a: Int, b: Int) {
-  require rows > 0, stride >= 0, a >= 0, b >= 0, a != b, -rows < a - b < rows
-
-  claim a % rows * stride + stride <= b % rows * stride
-    or b % rows * stride + stride <= a % rows * stride
-
-  prove a % rows != b % rows
-}
-
 proof fn vector_is_stored(
   batch: Batch,
   at: Int,
@@ -364,41 +327,6 @@ proof fn vector_is_stored(
   }
 
   claim batch.is_hashed(places, increments, at, end, step + 1)
-
-  before = Ring {
-    places: old_places,
-    increments: old_increments,
-    stride: batch.stride,
-    rows: batch.rows,
-  }
-
-  after = Ring { ..before, places, increments }
-  prove every cell: Cell {
-    if batch.first - sweep.window.height <= cell.step < batch.last {
-      if cell.step == step and at <= cell.at {
-        cell.at >= min(at + lanes, end) or after.has(sweep, batch.hash, cell)
-      } else {
-        after.has(sweep, batch.hash, cell) or not before.has(sweep, batch.hash, cell)
-      }
-    }
-  } by {
-    unfold after.index_of(cell)
-    unfold before.index_of(cell)
-    if cell.step >= 0 and cell.step != step {
-      rows_differ(batch.rows, batch.stride, cell.step, step)
-    }
-
-    if cell.step == step and at <= cell.at < min(at + lanes, end) {
-      k = cell.at - at
-      prove is_entry(
-        sweep,
-        batch.hash,
-        Cell { at: at + k, step },
-        places[start + k],
-        increments[start + k],
-      )
-    }
-  }
 }
 
 // The half of a step in which pairs leave, or the half in which they enter.
@@ -485,7 +413,6 @@ proof fn part_has_its_height(sweep: Sweep, part: Part) {
   claim sweep.picture.height == sweep.strip.rows + sweep.window.height - 1
 
   prove every at in part.start..part.start + part.size { sweep.stay(at) == part.height } by {
-    sweeps.place_has_a_run(sweep, at)
     sweeps.cell_is_in_run(sweep, sweep.run_at(at), Cell { at, step: 0 })
   }
 }
@@ -515,9 +442,7 @@ proof fn part_is_idle<C: Count, n>(
   }
 
   stored_alike<C, n>(sweep, phase.hash, counts, before, after)
-  prove every k: Int { sweep.matches(before, k) == sweep.matches(after, k) } by {
-    sweeps.lanes_agree(sweep, before, after, k)
-  }
+  prove every k: Int { sweep.matches(before, k) == sweep.matches(after, k) }
 }
 
 proof fn part_is_in_ring(ring: Ring, phase: Phase, part: Part, entry: Int, row: Int) {
@@ -536,20 +461,6 @@ proof fn part_is_in_ring(ring: Ring, phase: Phase, part: Part, entry: Int, row: 
     ring.increments[start..start + part.size],
     part.start,
   )
-
-  prove every i in 0..part.size {
-    is_entry(
-      sweep,
-      phase.hash,
-      phase.cell(part.start + i),
-      ring.places[start + i],
-      ring.increments[start + i],
-    )
-  } by {
-    unfold ring.has_phase(phase)
-    prove ring.has(sweep, phase.hash, phase.cell(part.start + i))
-    unfold ring.index_of(phase.cell(part.start + i))
-  }
 }
 
 proof fn totals_change<C: Count>(
@@ -606,10 +517,6 @@ proof fn sums_join<C: Count>(
   claim if phase.adds_up<C>(a, from, middle) and phase.adds_up<C>(b, middle, to) {
     phase.adds_up<C>(sum, from, to)
   }
-
-  limit = count_limit<C>(phase.sweep.window)
-  prove (to - from) * limit <= span * limit
-  prove (middle - from) * limit + (to - middle) * limit == (to - from) * limit
 }
 
 proof fn sum_is_widened<C: Count>(
@@ -629,10 +536,6 @@ proof fn sum_is_widened<C: Count>(
   claim if phase.adds_up<C>(a, from, middle) and phase.adds_up<C>(b, middle, to) {
     phase.adds_up<C>(sum, from, to)
   }
-
-  limit = count_limit<C>(phase.sweep.window)
-  prove (to - from) * limit <= max_edge_size * 65_535
-  prove (middle - from) * limit + (to - middle) * limit == (to - from) * limit
 }
 
 proof fn load_of_one_pair(pairs: [Pair], order: Order, hash: Hash, pair: Pair) {
@@ -641,10 +544,7 @@ proof fn load_of_one_pair(pairs: [Pair], order: Order, hash: Hash, pair: Pair) {
   claim load(pairs, order, hash, slot_of(hash, pair))
     == weight_of(pair, order) * pairs.count_of(pair)
 
-  if pairs.size > 0 {
-    load_of_one_pair(pairs[..pairs.size - 1], order, hash, pair)
-    prove pairs == pairs[..pairs.size - 1] + [pairs[pairs.size - 1]]
-  }
+  if pairs.size > 0 { load_of_one_pair(pairs[..pairs.size - 1], order, hash, pair) }
 }
 
 // No other pair is in a pair's slot.
@@ -666,9 +566,7 @@ proof fn load_is_a_count(
   prove every other in sweep.lane(held, k) {
     other == pair or slot_of(hash, other) != slot_of(hash, pair)
   } by {
-    unfold suits(hash, sweep)
     sweeps.lane_lacks(sweep, held, k, other)
-    count_of_positive(sweep.lane(held, k), other)
   }
 
   load_of_one_pair(sweep.lane(held, k), sweep.window.order, hash, pair)
@@ -746,7 +644,6 @@ proof fn lane_is_counted<C: Count>(
   if sweep.pair(cell) is some(pair) {
     load_is_a_count(sweep, phase.hash, phase.held(at), cell, pair, k, step)
     sweeps.lane_fits(sweep, less, k, step)
-    prove sweep.count(more, k, pair) == sweep.count(less, k, pair) + amount
   }
 }
 
@@ -786,23 +683,14 @@ proof fn pair_is_counted<C: Count, n>(
   claim has_overflowed<C>(peaks)
     or (not has_overflowed<C>(old_peaks) and phase.adds_up<C>(found, at, at + 1))
 
-  unfold is_entry(sweep, hash, cell, place, vector)
   unfold phase.has_counts<C, n>(before, old_peaks, at)
-  prove every k in 0..n { amount_of(vectors[vector + k]) == sweep.amount(cell, k) } by {
-    unfold sweep.has_increments(vectors)
-  }
+  prove every k in 0..n { amount_of(vectors[vector + k]) == sweep.amount(cell, k) }
 
-  prove every i in hash.slots * n..after.size { after[i].widened() == 0 } by {
-    prove before[i].widened() == 0
-    if place <= i < place + n {
-      prove after[place + (i - place)].widened() == before[place + (i - place)].widened()
-    }
-  }
+  prove every i in hash.slots * n..after.size { after[i].widened() == 0 }
 
   if not has_overflowed<C>(peaks) {
     prove every k in 0..n { peaks[k] <= C.most - 2 }
     prove not has_overflowed<C>(old_peaks)
-    unfold stores<C, n>(sweep, hash, before, phase.held(at))
     sign = if phase.is_entering { 1 } else { -1 }
     prove every k in 0..n {
       after[place + k].widened() == before[place + k].widened() + sign * sweep.amount(cell, k)
@@ -820,25 +708,17 @@ proof fn pair_is_counted<C: Count, n>(
       )
     }
 
-    prove phase.adds_up<C>(found, at, at + 1)
     (less, more) = if phase.is_entering {
       (phase.held(at), phase.held(at + 1))
     } else {
       (phase.held(at + 1), phase.held(at))
     }
 
-    prove sweep.differ_by(less, more, cell)
     prove every i in 0..after.size {
       after[i].widened()
         == load(sweep.lane(phase.held(at + 1), i % n), sweep.window.order, hash, i / n)
     } by {
       load_gains_a_cell(sweep, hash, less, more, cell, i % n, i / n)
-      if place <= i < place + n {
-        prove after[place + (i - place)].widened()
-          == before[place + (i - place)].widened() + sign * sweep.amount(cell, i - place)
-      }
     }
-
-    prove stores<C, n>(sweep, hash, after, phase.held(at + 1))
   }
 }

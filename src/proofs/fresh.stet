@@ -42,8 +42,6 @@ pub proof fn top_row_splits(layer: Layer, left: Int, right: Int, top: Int, botto
 
   claim layer.rectangle(left, right, top, bottom)
     == layer.row(left, right, top) + layer.rectangle(left, right, top + 1, bottom)
-
-  rows_split(layer, left, right, top, top + 1, bottom)
 }
 
 pub proof fn columns_split(
@@ -78,10 +76,7 @@ pub proof fn row_is_cut_off(layer: Layer, left: Int, right: Int, y: Int) {
     == layer.row(cut(left, layer.columns()), cut(right, layer.columns()), y)
   claim 0 <= y < layer.rows() or layer.row(left, right, y) == []
 
-  if left < right {
-    row_is_cut_off(layer, left, right - 1, y)
-    pair_is_inside(layer, right - 1, y)
-  }
+  if left < right { row_is_cut_off(layer, left, right - 1, y) }
 }
 
 // Only the part of a rectangle that's inside the picture matters.
@@ -158,8 +153,5 @@ pub proof fn rectangle_is_empty(layer: Layer, left: Int, right: Int, top: Int, b
 
   claim layer.rectangle(left, right, top, bottom) == []
 
-  if top < bottom {
-    rectangle_is_empty(layer, left, right, top, bottom - 1)
-    prove every end in left..right + 1 { layer.row(left, end, bottom - 1) == [] }
-  }
+  if top < bottom { rectangle_is_empty(layer, left, right, top, bottom - 1) }
 }

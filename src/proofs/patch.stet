@@ -48,21 +48,6 @@ proof fn row_is_copied(
   }
 
   claim is_copy(after, picture_of(image), left, top, columns, row + 1)
-
-  prove every y in 0..row {
-    every x in 0..columns { after.level_at(x, y) == before.level_at(x, y) }
-  } by {
-    prove 0 <= y * after.width + x < start
-    unfold after.level_at(x, y)
-    unfold before.level_at(x, y)
-  }
-
-  prove every x in 0..columns {
-    after.level_at(x, row) == picture_of(image).level_at(left + x, top + row)
-  } by {
-    unfold after.level_at(x, row)
-    unfold picture_of(image).level_at(left + x, top + row)
-  }
 }
 
 proof fn blocks_are_copied(
@@ -96,14 +81,6 @@ proof fn blocks_are_copied(
       y,
     )
     (layer, source) = (window.layer(picture, last), window.layer(original, last))
-    prove every row in y..y + last.height {
-      every column in x..x + last.width {
-        layer.pair_at(column, row) == source.pair_at(left + column, top + row)
-      }
-    } by {
-      unfold layer.pair_at(column, row)
-      unfold source.pair_at(left + column, top + row)
-    }
 
     fresh.rectangle_is_moved(layer, source, left, top, x, x + last.width, y, y + last.height)
   }
@@ -117,29 +94,6 @@ pub proof fn grid_shows_layer(patch: Patch, window: Window, block: Block, grid: 
   spec layer = window.layer(patch.picture(window), block)
 
   claim grid.shows(layer)
-
-  (left, top) = (max(-block.offset.dx, 0), max(-block.offset.dy, 0))
-  (right, bottom) = (left + block.offset.dx, top + block.offset.dy)
-  prove every y in 0..layer.rows() {
-    every x in 0..layer.columns() {
-      grid.pair_at(y * patch.stride + x, window.order) == layer.pair_at(x, y)
-    }
-  } by {
-    pixel_is_in_patch(patch, window, x + left, y + top)
-    pixel_is_in_patch(patch, window, x + right, y + bottom)
-    unfold layer.pair_at(x, y)
-    unfold grid.pair_at(y * patch.stride + x, window.order)
-  }
-}
-
-proof fn pixel_is_in_patch(patch: Patch, window: Window, x: Int, y: Int) {
-  require patch.has_room_for(window), 0 <= x < patch.stride, 0 <= y < patch.rows + window.height - 1
-
-  spec at = y * patch.stride + x
-
-  claim 0 <= at < patch.levels.size
-  claim patch.picture(window).level_at(x, y)
-    == if patch.is_masked[at] { none } else { some(patch.levels[at]) }
 }
 
 pub proof fn grid_has_pair(grid: PairGrid, layer: Layer, x: Int, y: Int) {

@@ -24,12 +24,6 @@ proof fn spot_is_inside(course: Course, spot: Spot) {
       and spot.row < course.picture.height
       and (course.window.order is :directed or pair.0 <= pair.1)
   }
-
-  if course.window.blocks.get(spot.block) is some(block) {
-    layer = course.window.layer(course.picture, block)
-    fresh.pair_is_inside(layer, course.x + spot.at, spot.row)
-    unfold layer.pair_at(course.x + spot.at, spot.row)
-  }
 }
 
 spec fn LaneExtremes.lane(self, k: Int) -> Extremes {
@@ -101,24 +95,6 @@ proof fn vector_is_covered(
   require after.have_added(before, grid, index, beyond)
 
   claim after.cover(course, top, bottom, Spot { ..next, row: next.row + 1 })
-
-  prove every spot: Spot {
-    if spot.block == next.block
-        and spot.row == next.row
-        and next.at <= spot.at < next.at + lanes
-        and course.pair_at(spot) is some(pair) {
-      after.lane(spot.at % lanes).have(pair)
-    }
-  } by {
-    k = spot.at - next.at
-    prove spot.at % lanes == k
-    unfold course.pair_at(spot)
-    fresh.pair_is_inside(layer, course.x + spot.at, spot.row)
-    grid_has_pair(grid, layer, course.x + spot.at, spot.row)
-    unfold grid.pair_at(index + k, layer.order)
-    unfold grid.pair_at(index + k, :directed)
-    prove beyond[k] == 0
-  }
 }
 
 proof fn rows_are_covered(course: Course, top: Int, bottom: Int, next: Spot, found: LaneExtremes) {
@@ -129,52 +105,6 @@ proof fn rows_are_covered(course: Course, top: Int, bottom: Int, next: Spot, fou
   )
 
   claim found.cover(course, top, bottom, Spot { block: next.block, at: next.at + lanes, row: top })
-
-  prove every spot: Spot {
-    if spot.block == next.block and spot.row < bottom and course.pair_at(spot) is not none {
-      spot.row < next.row
-    }
-  } by {
-    spot_is_inside(course, spot)
-  }
-}
-
-proof fn block_is_covered(course: Course, top: Int, bottom: Int, next: Spot, found: LaneExtremes) {
-  require 0 <= next.block < course.window.blocks.size, found.cover(course, top, bottom, next)
-  require next.at >= course.window.blocks[next.block].width + strip_width - 1
-
-  claim found.cover(course, top, bottom, Spot { block: next.block + 1, at: 0, row: top })
-
-  prove every spot: Spot {
-    if spot.block == next.block and course.pair_at(spot) is not none { spot.at < next.at }
-  } by {
-    spot_is_inside(course, spot)
-  }
-}
-
-proof fn lanes_are_joined(
-  course: Course,
-  top: Int,
-  bottom: Int,
-  found: LaneExtremes,
-  all: Extremes,
-) {
-  require found.cover(course, top, bottom, Spot {
-    block: course.window.blocks.size,
-    at: 0,
-    row: top,
-  })
-
-  require every k in 0..lanes { all.include(found.lane(k)) }
-
-  claim all.cover(course, top, bottom)
-
-  prove every spot: Spot {
-    if top <= spot.row < bottom and course.pair_at(spot) is some(pair) { all.have(pair) }
-  } by {
-    spot_is_inside(course, spot)
-    prove all.include(found.lane(spot.at % lanes))
-  }
 }
 
 // Above the row `bottom`, no pair's levels differ by more than `widest`. Nor do the first levels
@@ -217,8 +147,6 @@ proof fn all_is_surveyed(course: Course, spread: Int, widest: Int) {
 
   claim every spot: Spot {
     if course.pair_at(spot) is some(pair) { spread >= 0 and gap(pair) <= widest }
-  } by {
-    spot_is_inside(course, spot)
   }
 }
 
@@ -230,8 +158,6 @@ proof fn slot_is_a_remainder(hash: Hash, pair: Pair) {
 
   claim hash.slot_of(pair.0, pair.1) == whole % hash.slots
 
-  prove pair.0 *% (hash.spacing -% 1) +% pair.1 == whole % 65_536
-  prove hash.slot_of(pair.0, pair.1) == (whole % 65_536) % hash.slots
   prove 65_536 % hash.slots == 0
 }
 
@@ -247,7 +173,7 @@ proof fn slots_differ(hash: Hash, spread: Int, one: Pair, other: Pair) {
   slot_is_a_remainder(hash, one)
   slot_is_a_remainder(hash, other)
   difference = across * hash.spacing + down
-  prove difference != 0 by { cases across > 0, across < 0 }
+  prove difference != 0
   prove -hash.slots < difference < hash.slots
 }
 
@@ -267,7 +193,6 @@ proof fn hash_is_perfect(course: Course, spread: Int, widest: Int, hash: Hash) {
     }
   } by {
     spot_is_inside(course, a)
-    spot_is_inside(course, b)
     if course.pair_at(a) is some(one) and course.pair_at(b) is some(other) {
       slots_differ(hash, spread, one, other)
     }

@@ -197,9 +197,6 @@ pub proof fn just_needed_slots_are_taken(slots: Slots, ledger: Ledger, held: Hel
 
   claim (slots.free_list().count_of(slot) == 0) == ledger.needs(held, slot)
 
-  unfold slots.keep(ledger, held)
-  unfold slots.frees_at_zero()
-  unfold slots.waste_nothing(ledger, held)
   prove every cell: Cell {
     if ledger.sweep.holds(held, cell) and ledger.slot_of(cell) == slot { not slots.is_zero(slot) }
   } by {
@@ -214,21 +211,12 @@ pub proof fn sweep_begins(slots: Slots, sweep: Sweep, rows: Int, row_size: Int) 
   claim slots.keep(empty_ledger(sweep, rows, row_size), before_step(0))
 
   sweeps.lane_is_empty(sweep, 0, 0)
-  ledger = empty_ledger(sweep, rows, row_size)
-  prove ledger.tells_apart(before_step(0))
-  prove ledger.lists(before_step(0))
-  prove ledger.has_rows(slots.departures, slots.row_ends, slots.row_size)
-  prove slots.has_counts(ledger, before_step(0))
-  prove slots.waste_nothing(ledger, before_step(0))
 }
 
 pub proof fn later_cells_have_no_slot(slots: Slots, ledger: Ledger, held: Held) {
   require slots.keep(ledger, held)
 
   claim every cell: Cell { cell.step <= held.step or ledger.slot_of(cell) == 0 }
-
-  unfold slots.keep(ledger, held)
-  unfold ledger.lists(held)
 }
 
 pub proof fn sweep_ends(slots: Slots, ledger: Ledger) {
@@ -238,14 +226,10 @@ pub proof fn sweep_ends(slots: Slots, ledger: Ledger) {
 
   claim slots.is_idle(ledger.due.size, ledger.row_size)
 
-  unfold slots.keep(ledger, before_step(steps))
   sweeps.lane_is_empty(ledger.sweep, steps, 0)
-  unfold ledger.lists(before_step(steps))
   prove every row in 0..ledger.due.size { ledger.due[row].size == 0 } by {
     if ledger.due[row].first() is some(cell) { count_of_positive(ledger.due[row], cell) }
   }
-
-  unfold slots.waste_nothing(ledger, before_step(steps))
 }
 
 // Whether this has the same counts and departures as before, and perhaps more free slots.
@@ -271,7 +255,6 @@ proof fn slot_is_made(first: Slots, before: Slots, after: Slots) {
   if before.frees_at_zero() {
     prove after.free_list() == before.free_list() + [u16(after.free.size)]
     prove every slot in 0..after.free.size { after.is_zero(slot) == before.is_zero(slot) }
-    prove after.is_zero(after.free.size)
   }
 }
 
@@ -280,14 +263,11 @@ pub proof fn growing_keeps(before: Slots, after: Slots, ledger: Ledger, held: He
 
   claim after.keep(ledger, held)
 
-  unfold before.keep(ledger, held)
-  prove before.counts.size == (before.free.size + 1) * lanes
   prove every slot in 1..before.free.size + 1 {
     every k in 0..lanes { after.count_at(slot, k) == before.count_at(slot, k) }
   }
 
   prove after.has_counts(ledger, held)
-  nothing_is_wasted(before, after, ledger, ledger, held, held, 0)
 }
 
 pub proof fn keeping_goes_on(slots: Slots, ledger: Ledger, step: Int) {
@@ -297,12 +277,7 @@ pub proof fn keeping_goes_on(slots: Slots, ledger: Ledger, step: Int) {
 
   claim slots.keep(ledger, before_step(step + 1))
 
-  unfold slots.keep(ledger, done)
-  sweeps.step_is_over(ledger.sweep, step)
-  prove ledger.tells_apart(before_step(step + 1))
-  prove ledger.lists(before_step(step + 1))
   counts_agree(slots, ledger, done, before_step(step + 1))
-  nothing_is_wasted(slots, slots, ledger, ledger, done, before_step(step + 1), 0)
 }
 
 proof fn counts_agree(slots: Slots, ledger: Ledger, a: Held, b: Held) {
@@ -313,15 +288,7 @@ proof fn counts_agree(slots: Slots, ledger: Ledger, a: Held, b: Held) {
     sweeps.lanes_agree(ledger.sweep, a, b, k)
   }
 
-  prove every k: Int { ledger.sweep.lane(a, k) == ledger.sweep.lane(b, k) } by {
-    sweeps.lanes_agree(ledger.sweep, a, b, k)
-  }
-
-  prove every k: Int {
-    every pair: (u16, u16) {
-      ledger.sweep.count(a, k, pair) == ledger.sweep.count(b, k, pair)
-    }
-  }
+  prove every k: Int { ledger.sweep.lane(a, k) == ledger.sweep.lane(b, k) }
 }
 
 // A cell that's alone and has no slot comes or goes without a change to the slots.
@@ -343,12 +310,8 @@ proof fn lone_cell_needs_nothing(slots: Slots, ledger: Ledger, less: Held, more:
       }
     }
   } by {
-    unfold sweep.is_alone(less, cell)
     sweeps.lone_cell_changes_nothing(sweep, less, more, cell, k)
   }
-
-  prove if slots.has_counts(ledger, less) { slots.has_counts(ledger, more) }
-  prove if slots.has_counts(ledger, more) { slots.has_counts(ledger, less) }
 }
 
 // What's held in a step once the cells before a place have entered.
@@ -383,17 +346,7 @@ pub proof fn lone_cells_enter(
     lone_cells_enter(slots, ledger, matches, step, from, to - 1)
     (less, more, cell) =
       (entering(sweep, step, to - 1), entering(sweep, step, to), Cell { at: to - 1, step })
-    unfold slots.keep(ledger, less)
-    prove sweep.is_alone(less, cell) and sweep.differ_by(less, more, cell)
-    prove ledger.slot_of(cell) == 0 by { unfold ledger.lists(less) }
     lone_cell_needs_nothing(slots, ledger, less, more, cell)
-    nothing_is_wasted(slots, slots, ledger, ledger, less, more, 0)
-    prove ledger.tells_apart(more) by {
-      unfold sweep.is_alone(less, cell)
-      unfold ledger.tells_apart(less)
-    }
-
-    prove ledger.lists(more) by { unfold ledger.lists(less) }
   }
 }
 
@@ -480,18 +433,14 @@ proof fn row_has_room(ledger: Ledger, step: Int, entered: Int, row: Int) {
   claim ledger.due[row].size <= ledger.row_size
 
   cells = ledger.due[row]
-  unfold ledger.lists(held)
   prove every cell in cells {
     ledger.sweep.holds(held, cell) and ledger.row_of(ledger.leaving_step(cell)) == row
-  } by {
-    count_of_positive(cells, cell)
   }
 
   prove every j in 0..cells.size {
     every i in 0..j { cells[i].at != cells[j].at }
   } by {
     twice_counts_two(cells, i, j)
-    rows_are_apart(ledger, ledger.leaving_step(cells[i]), ledger.leaving_step(cells[j]))
   }
 
   pigeonhole_in_range(cells, cell => cell.at, 0, max(ledger.sweep.size, 0))
@@ -501,12 +450,6 @@ proof fn twice_counts_two(cells: [Cell], i: Int, j: Int) {
   require 0 <= i < j < cells.size
 
   claim cells[i] != cells[j] or cells.count_of(cells[i]) >= 2
-
-  prove cells == cells[..j] + cells[j..]
-
-  count_of_positive(cells[..j], cells[i])
-  count_of_positive(cells[j..], cells[j])
-  prove cells[..j][i] == cells[i] and cells[j..][0] == cells[j]
 }
 
 proof fn departure_is_listed(
@@ -540,13 +483,11 @@ proof fn departure_is_listed(
   claim listed.lists(next) and listed.has_rows(after.departures, after.row_ends, after.row_size)
 
   row = ledger.row_of(ledger.leaving_step(cell))
-  prove every each: Int { listed.row_of(each) == ledger.row_of(each) }
   prove ledger.sweep.holds(next, cell)
   prove listed.lists(next) by { unfold ledger.lists(held) }
   row_has_room(listed, step, to, row)
   unfold ledger.has_rows(before.departures, before.row_ends, before.row_size)
   departure = Departure { slot, increment: u16(ledger.sweep.increment(cell)) }
-  unfold after.has_added(before, departure, ledger.leaving_step(cell), increments, found)
   prove row == max(ledger.leaving_step(cell), 0) % before.row_ends.size
   end = row * ledger.row_size + ledger.due[row].size
   prove after.departures == before.departures.with_item_at(end, departure)
@@ -554,10 +495,6 @@ proof fn departure_is_listed(
     every i in 0..ledger.due[other].size {
       listed.is_departure(after.departures.get(other * ledger.row_size + i), ledger.due[other][i])
     }
-  } by {
-    prove other * ledger.row_size + i != end by { cases other < row, other > row }
-    count_of_positive(ledger.due[other], ledger.due[other][i])
-    prove ledger.due[other][i] != cell by { unfold ledger.lists(held) }
   }
 }
 
@@ -570,8 +507,6 @@ proof fn slot_is_in_use(slots: Slots, ledger: Ledger, held: Held, cell: Cell) {
   }
 
   if ledger.sweep.holds(held, cell) and ledger.sweep.pair(cell) is some(pair) {
-    unfold slots.has_counts(ledger, held)
-    sweeps.place_is_covered(ledger.sweep, cell.at)
     sweeps.lane_has_cell(ledger.sweep, held, cell, pair, ledger.sweep.lane_of(cell.at))
   }
 }
@@ -621,8 +556,6 @@ pub proof fn slot_is_opened(
 
   claim after.keep(listed, held) and slot != 0 and listed.slot_of(cell) == slot
 
-  unfold before.keep(ledger, held)
-  unfold before.frees_at_zero()
   prove before.free_list() == taken.free_list() + [slot]
   prove 1 <= slot <= before.free.size
     and before.is_zero(slot)
@@ -630,28 +563,19 @@ pub proof fn slot_is_opened(
   departure_is_listed(taken, after, ledger, step, entered, entered, cell, slot, increments, found)
   prove every other: Cell {
     not sweep.holds(held, other) or ledger.slot_of(other) != slot
-  } by {
-    slot_is_in_use(before, ledger, held, other)
   }
 
-  prove sweep.is_alone(held, cell) by { unfold ledger.tells_apart(held) }
-  prove listed.tells_apart(held) by { unfold ledger.tells_apart(held) }
-  departure = Departure { slot, increment: u16(sweep.increment(cell)) }
-  unfold after.has_added(taken, departure, ledger.leaving_step(cell), increments, found)
-  amounts_are_read(sweep, increments, cell)
+  prove sweep.is_alone(held, cell)
+  prove listed.tells_apart(held)
   other_slots_stay(before, after, slot)
   if sweep.pair(cell) is some(pair) {
     prove every k in 0..lanes { after.count_at(slot, k) == sweep.count(held, k, pair) } by {
       sweeps.lane_has_cell(sweep, held, cell, pair, k)
-      prove taken.count_at(slot, k) == 0
     }
   }
 
-  prove after.has_counts(listed, held) by { unfold before.has_counts(ledger, held) }
   slot_is_in_use(after, listed, held, cell)
-  prove after.free_list() == taken.free_list()
   prove after.frees_at_zero()
-  prove sweep.holds(held, cell) and listed.slot_of(cell) == slot
   nothing_is_wasted(before, after, ledger, listed, held, held, slot)
 }
 
@@ -677,7 +601,6 @@ proof fn counts_follow(
 
   claim after.has_counts(ledger, to)
 
-  other_slots_stay(before, after, slot)
   prove every other: Cell {
     every k in 0..lanes {
       if sweep.holds(to, other) and ledger.slot_of(other) != 0 and sweep.pair(other) is some(pair) {
@@ -686,11 +609,6 @@ proof fn counts_follow(
       }
     }
   } by {
-    unfold before.has_counts(ledger, from)
-    prove (sweep.pair(other) == sweep.pair(cell)) == (ledger.slot_of(other) == slot) by {
-      unfold ledger.tells_apart(more)
-    }
-
     sweeps.lane_gains_a_cell(sweep, less, more, cell, k)
   }
 }
@@ -723,9 +641,7 @@ pub proof fn slot_is_joined(
 
   claim after.keep(listed, more) and sweep.has_totals(more, matches)
 
-  unfold before.keep(ledger, less)
   prove sweep.differ_by(less, more, cell)
-  prove ledger.slot_of(cell) == 0 by { unfold ledger.lists(less) }
   departure_is_listed(
     before,
     after,
@@ -742,20 +658,14 @@ pub proof fn slot_is_joined(
     if sweep.holds(less, other) {
       (sweep.pair(other) == sweep.pair(cell)) == (ledger.slot_of(other) == slot)
     }
-  } by {
-    unfold ledger.tells_apart(less)
   }
 
-  prove listed.tells_apart(more) by { unfold ledger.tells_apart(less) }
+  prove listed.tells_apart(more)
   departure = Departure { slot, increment: u16(sweep.increment(cell)) }
   unfold after.has_added(before, departure, ledger.leaving_step(cell), increments, found)
   amounts_are_read(sweep, increments, cell)
   slot_is_in_use(before, ledger, less, earlier)
   if sweep.pair(cell) is some(pair) {
-    prove every k in 0..lanes { before.count_at(slot, k) == sweep.count(less, k, pair) } by {
-      unfold before.has_counts(ledger, less)
-    }
-
     prove every k in 0..lanes {
       after.count_at(slot, k) == sweep.count(more, k, pair) and matches[k] == sweep.matches(more, k)
     } by {
@@ -764,12 +674,10 @@ pub proof fn slot_is_joined(
     }
   }
 
-  prove before.has_counts(listed, less) by { unfold before.has_counts(ledger, less) }
   counts_follow(before, after, listed, less, more, less, more, cell)
   slot_is_in_use(after, listed, more, cell)
   other_slots_stay(before, after, slot)
-  prove after.frees_at_zero() by { unfold before.frees_at_zero() }
-  prove sweep.holds(more, cell) and listed.slot_of(cell) == slot
+  prove after.frees_at_zero()
   nothing_is_wasted(before, after, ledger, listed, less, more, slot)
 }
 
@@ -833,7 +741,6 @@ proof fn due_cells_leave(ledger: Ledger, step: Int, cell: Cell) {
     and ledger.due_at(step).has(cell) == is_due
 
   unfold ledger.lists(before_step(step))
-  count_of_positive(ledger.due_at(step), cell)
   if ledger.sweep.holds(before_step(step), cell) {
     rows_are_apart(ledger, ledger.leaving_step(cell), step)
   }
@@ -854,8 +761,6 @@ proof fn lone_cells_leave(slots: Slots, ledger: Ledger, matches: [u32], step: In
       == (sweep.pair(cell) is not none
         and ledger.slot_of(cell) != 0
         and ledger.leaving_step(cell) == step)
-  } by {
-    due_cells_leave(ledger, step, cell)
   }
 
   if left == 0 {
@@ -867,7 +772,6 @@ proof fn lone_cells_leave(slots: Slots, ledger: Ledger, matches: [u32], step: In
     if less.late.has(cell) {
       counts_agree(slots, ledger, more, less)
     } else {
-      prove sweep.is_alone(less, cell) by { unfold ledger.tells_apart(first) }
       lone_cell_needs_nothing(slots, ledger, less, more, cell)
     }
   }
@@ -884,16 +788,7 @@ proof fn leaving_begins(
 
   claim ledger.is_leaving(slots, increments, matches, step, 0)
 
-  unfold slots.keep(ledger, before_step(step))
-  prove ledger.sweep.size >= 0 by { unfold ledger.sweep.is_valid() }
   lone_cells_leave(slots, ledger, matches, step, ledger.sweep.size)
-  prove every cell: Cell {
-    if ledger.sweep.holds(before_step(step), cell) and ledger.slot_of(cell) != 0 {
-      ledger.sweep.holds(ledger.leaving(step, 0), cell)
-    }
-  } by {
-    due_cells_leave(ledger, step, cell)
-  }
 
   nothing_is_wasted(slots, slots, ledger, ledger, before_step(step), ledger.leaving(step, 0), 0)
 }
@@ -938,7 +833,6 @@ proof fn slot_is_freed_at_zero(
 
   claim after.frees_at_zero()
 
-  unfold before.frees_at_zero()
   other_slots_stay(before, after, slot)
   prove after.free_list() == before.free_list() + if after.is_zero(slot) { [slot] } else { [] }
 }
@@ -955,20 +849,10 @@ proof fn next_cell_is_due(ledger: Ledger, step: Int, done: Int) {
     and ledger.slot_of(due[done]) != 0
   claim ledger.tells_apart(more) and sweep.is_among(less, step - 1)
 
-  prove every cell: Cell { not due.has(cell) or ledger.leaving_step(cell) == step } by {
-    due_cells_leave(ledger, step, cell)
-  }
-
   due_cells_leave(ledger, step, due[done])
-  prove more.late == [due[done]] + less.late
-  prove due == due[..done] + more.late
-  count_of_positive(less.late, due[done])
-  prove not less.late.has(due[done])
   prove every cell: Cell {
     not sweep.holds(more, cell) or sweep.holds(before_step(step), cell)
   }
-
-  unfold ledger.tells_apart(before_step(step))
 }
 
 proof fn cell_leaves(
@@ -994,20 +878,13 @@ proof fn cell_leaves(
   claim ledger.is_leaving(after, increments, matches, step, done + 1)
 
   unfold ledger.is_leaving(before, increments, old_matches, step, done)
-  unfold ledger.has_rows(before.departures, before.row_ends, before.row_size)
-  prove row == ledger.row_of(step)
   next_cell_is_due(ledger, step, done)
   (sweep, cell, slot) = (ledger.sweep, ledger.due_at(step)[done], before.departures[at].slot)
   (less, more) = (ledger.leaving(step, done + 1), ledger.leaving(step, done))
   prove ledger.is_departure(before.departures[at], cell)
-  amounts_are_read(sweep, increments, cell)
   slot_is_in_use(before, ledger, more, cell)
   slot_is_freed_at_zero(before, after, before.departures[at], increments, lost)
   if sweep.pair(cell) is some(pair) {
-    prove every k in 0..lanes { before.count_at(slot, k) == sweep.count(more, k, pair) } by {
-      unfold before.has_counts(ledger, more)
-    }
-
     prove every k in 0..lanes {
       after.count_at(slot, k) == sweep.count(less, k, pair) and matches[k] == sweep.matches(less, k)
     } by {
@@ -1018,16 +895,11 @@ proof fn cell_leaves(
 
   counts_follow(before, after, ledger, more, less, less, more, cell)
   if not ledger.needs(less, slot) and sweep.pair(cell) is some(pair) {
-    prove every other: Cell { not sweep.holds(less, other) or sweep.pair(other) != pair } by {
-      unfold ledger.tells_apart(more)
-    }
-
     prove every k in 0..lanes { after.count_at(slot, k) == 0 } by {
       sweeps.lane_lacks(sweep, less, k, pair)
     }
   }
 
-  other_slots_stay(before, after, slot)
   nothing_is_wasted(before, after, ledger, ledger, more, less, slot)
 }
 
@@ -1052,23 +924,18 @@ proof fn leaving_ends(
   claim ledger.is_after(after, matches, step)
 
   (next, held) = (ledger.after(step), entering(ledger.sweep, step, 0))
-  unfold ledger.is_leaving(before, increments, matches, step, done)
-  unfold ledger.has_rows(before.departures, before.row_ends, before.row_size)
   prove row == ledger.row_of(step)
   prove ledger.leaving(step, done) == held
-  prove every each: Int { next.row_of(each) == ledger.row_of(each) }
-  prove next.tells_apart(held) by { unfold ledger.tells_apart(before_step(step)) }
+  prove next.tells_apart(held)
   prove every cell: Cell {
     if ledger.sweep.holds(before_step(step), cell) {
       (ledger.row_of(ledger.leaving_step(cell)) == row) == (ledger.leaving_step(cell) == step)
     }
-  } by {
-    rows_are_apart(ledger, ledger.leaving_step(cell), step)
   }
 
-  prove next.lists(held) by { unfold ledger.lists(before_step(step)) }
+  prove next.lists(held)
   prove next.has_rows(after.departures, after.row_ends, after.row_size)
-  prove after.frees_at_zero() by { unfold before.frees_at_zero() }
-  prove after.has_counts(next, held) by { unfold before.has_counts(ledger, held) }
+  prove after.frees_at_zero()
+  prove after.has_counts(next, held)
   nothing_is_wasted(before, after, ledger, next, held, held, 0)
 }

@@ -53,13 +53,6 @@ proof fn layout_covers_its_offset(
 
   prove every x: Int {
     every y: Int {
-      first_pairs(image, options, done + 1, x, y)
-        == first_pairs(image, options, done, x, y) + layout.pairs(image, options.order, x, y)
-    }
-  }
-
-  prove every x: Int {
-    every y: Int {
       (layout.across.size > 0 and layout.down.size > 0)
         or layout.pairs(image, options.order, x, y) == []
     }
@@ -188,7 +181,6 @@ proof fn track_has_its_layout(
   (left, right) = (x + track.across.first, x + track.across.last + 1)
   fresh.rectangle_is_cut_off(layer, left, right, y + track.down.first, y + track.down.last + 1)
   fresh.rectangle_is_cut_off(layer, left, right, track.rows.start, track.rows.end)
-  prove layouts[..at + 1][..at] == layouts[..at]
 }
 
 proof fn columns_gain_a_row(layer: Layer, top: Int, row: Int) {
@@ -231,7 +223,6 @@ proof fn edge_columns(track: Track, image: Image, x: Int) {
   fresh.columns_split(layer, left, right, right + 1, rows.start, rows.end)
   fresh.columns_split(layer, left, left + 1, right + 1, rows.start, rows.end)
   any_column(track, image, left)
-  any_column(track, image, right)
 }
 
 proof fn any_column(track: Track, image: Image, x: Int) {

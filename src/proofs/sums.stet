@@ -82,11 +82,6 @@ proof fn terms_are_read(grid: PairGrid, layer: Layer, terms: Terms, x: Int, y: I
       terms.value(term, column - x) == term_at(layer.pair_at(column, y), term)
     }
   } by {
-    at = y * layer.picture.width + column
-    grid_has_pair(grid, layer, column, y)
-    unfold grid.pair_at(at, layer.order)
-    unfold grid.pair_at(at, :directed)
-    prove terms.stand_for(column - x, layer.pair_at(column, y))
     terms_have_values(terms, column - x, layer.pair_at(column, y), term)
   }
 }
@@ -95,12 +90,6 @@ proof fn terms_have_values(terms: Terms, k: Int, pair: Pair?, term: Term) {
   require 0 <= k < vector_pixels, terms.stand_for(k, pair)
 
   claim terms.value(term, k) == term_at(pair, term)
-
-  if pair is some(valid) {
-    prove Int(terms.differences[k]) * terms.differences[k] == squared_difference(valid)
-  }
-
-  cases term
 }
 
 spec fn Columns.value(self, term: Term, x: Int) -> Int {
@@ -226,9 +215,7 @@ proof fn vector_is_added(
   } by {
     column_grows(layer, term, x, row, bottom)
     column_grows(layer, term, x, row - 1, bottom)
-    column_grows(layer, term, x, row - 1, bottom - 1 + Int(row == 0))
     prove first.value(term, x) >= 0
-    prove if row == 0 { lost.value(term, x - done) == 0 }
   }
 }
 
@@ -302,31 +289,6 @@ proof fn shared_total_changes(
 
   if count > 0 {
     shared_total_changes(window, picture, count - 1, width, term, x, row, done)
-    last = window.blocks[count - 1]
-    prove last.height <= last.width * last.height
-  }
-}
-
-proof fn shared_total_starts(
-  window: Window,
-  picture: Picture,
-  count: Int,
-  width: Int,
-  term: Term,
-  x: Int,
-  row: Int,
-) {
-  decreases count
-
-  claim shared_total(window, picture, count, width, term, x, row, 0)
-    == if row == 0 {
-      0
-    } else {
-      shared_total(window, picture, count, width, term, x, row - 1, window.blocks.size)
-    }
-
-  if count > 0 {
-    shared_total_starts(window, picture, count - 1, width, term, x, row)
   }
 }
 
@@ -338,15 +300,6 @@ proof fn columns_start_a_row(columns: Columns, patch: Patch, window: Window, wid
   }
 
   claim columns.have(patch, window, width, row, 0)
-
-  prove every x in 0..patch.columns + width - 1 {
-    every term: Term {
-      columns.value(term, x)
-        == shared_total(window, patch.picture(window), window.blocks.size, width, term, x, row, 0)
-    }
-  } by {
-    shared_total_starts(window, patch.picture(window), window.blocks.size, width, term, x, row)
-  }
 }
 
 proof fn columns_take_a_block(
@@ -441,47 +394,6 @@ spec fn change_at(columns: [Columns], widths: [Side], count: Int, part: Int, x: 
   window_sum(columns, widths, count, part, x) - window_sum(columns, widths, count, part, x - 1)
 }
 
-proof fn change_grows(
-  columns: [Columns],
-  widths: [Side],
-  at: Int,
-  part: Int,
-  x: Int,
-  before: u32,
-  after: u32,
-) {
-  require 0 <= at < columns.size, widths.size == columns.size
-  require wraps_to(change_at(columns, widths, at, part, x), before)
-  require wraps_to(
-    before + columns[at].part_at(part, x - 1 + widths[at]) - columns[at].part_at(part, x - 1),
-    after,
-  )
-
-  claim wraps_to(change_at(columns, widths, at + 1, part, x), after)
-
-  prove every right in x..x + widths[at] + 1 {
-    columns[at].part_between(part, x - 1, right)
-      == columns[at].part_at(part, x - 1) + columns[at].part_between(part, x, right)
-  }
-
-  unfold window_sum(columns, widths, at + 1, part, x)
-  unfold window_sum(columns, widths, at + 1, part, x - 1)
-}
-
-proof fn margin_adds_nothing(columns: [Columns], widths: [Side], count: Int, part: Int, x: Int) {
-  require every each in columns { each.have_margin() }
-  require every width in widths { x + width <= 0 }
-  decreases count
-
-  claim window_sum(columns, widths, count, part, x) == 0
-
-  if 0 < count <= min(columns.size, widths.size) {
-    margin_adds_nothing(columns, widths, count - 1, part, x)
-    prove every at in x..0 { columns[count - 1].part_at(part, at) == 0 }
-    prove every right in x..1 { columns[count - 1].part_between(part, x, right) == 0 }
-  }
-}
-
 proof fn changes_add_up(
   columns: [Columns],
   widths: [Side],
@@ -512,9 +424,6 @@ proof fn changes_add_up(
   }
 
   prove every k in 0..lanes { before[k] == before[0] }
-  prove every k in 0..lanes {
-    wraps_to(window_sum(columns, widths, count, part, x + k) - before[0], sums[k])
-  }
 }
 
 spec fn part_of(pairs: [Pair], part: Int) -> Int {
@@ -587,12 +496,6 @@ proof fn total_widens(layer: Layer, term: Term, left: Int, x: Int, top: Int, bot
   claim total(layer.rectangle(left, x + 1, top, bottom), term)
     == total(layer.rectangle(left, x, top, bottom), term)
       + column_total(layer, term, x, top, bottom)
-
-  fresh.columns_split(layer, left, x, x + 1, top, bottom)
-  prove is_permutation(
-    layer.rectangle(left, x + 1, top, bottom),
-    layer.rectangle(left, x, top, bottom) + layer.rectangle(x, x + 1, top, bottom),
-  )
 }
 
 // Adds up `shared_part` for window x, over the first few widths.
@@ -645,8 +548,6 @@ proof fn blocks_are_shared_out(
         == all_parts(window, picture, blocks - 1, widths, count, part, x, row)
           + if at < count { part_of(pairs, part) } else { 0 }
     }
-
-    prove window.blocks[..blocks][..blocks - 1] == window.blocks[..blocks - 1]
   }
 }
 
@@ -674,7 +575,6 @@ proof fn window_sum_is_shared(
   if count > 0 {
     window_sum_is_shared(sums, patch, window, count - 1, part, x, row)
     (columns, width) = (sums.columns[count - 1], sums.widths[count - 1])
-    prove columns.have(patch, window, width, row, blocks)
     prove every right in x..x + width + 1 {
       columns.part_between(part, x, right)
         == shared_part(window, picture, blocks, width, part, x, right, row)
@@ -688,10 +588,7 @@ proof fn totals_are_sums(pairs: [Pair]) {
   claim total(pairs, :low) + 65_536 * total(pairs, :high) == squared_differences(pairs)
   claim total(pairs, :valid) == pairs.size and total(pairs, :equal) == equal_level_count(pairs)
 
-  if pairs.size > 0 {
-    totals_are_sums(pairs[..pairs.size - 1])
-    prove pairs == pairs[..pairs.size - 1] + [pairs[pairs.size - 1]]
-  }
+  if pairs.size > 0 { totals_are_sums(pairs[..pairs.size - 1]) }
 }
 
 // No window has enough pairs for its sums to wrap around.
@@ -720,7 +617,6 @@ proof fn sums_are_exact(sums: RowSums, patch: Patch, window: Window, row: Int, x
       x,
       row,
     )
-    prove 0 <= part_of(pairs, part) < 4_294_967_296
   }
 
   totals_are_sums(pairs)
@@ -759,25 +655,7 @@ proof fn floats_are_measures(
       are_measures(differences / valid, squares / (orders * valid * valid), count, pairs, order)
     }
   } by {
-    unfold sums.has_sums(x, pairs)
     tally.matches_give_squares(pairs, order)
-    prove count == pairs.size and sums.windows[2][x] >> 16 == equal_level_count(pairs)
-    prove pairs.size * pairs.size <= 32_767 * 32_767
-    prove cells + 2 * matches < 1 << 31
-    prove identical(valid, tally.float(pairs.size))
-    if order is :symmetric {
-      prove identical(squares, tally.float(tally.squares(pairs) + tally.equal_level_squares(pairs)))
-      prove identical(squares / (2.0 * valid * valid), tally.uniformity_of(pairs, :symmetric))
-    } else {
-      prove order is :directed
-      prove identical(squares, tally.float(tally.squares(pairs)))
-      prove identical(squares / (valid * valid), tally.uniformity_of(pairs, :directed))
-      prove identical(orders, 1.0)
-      prove identical(1.0 * valid * valid, valid * valid)
-    }
-
-    prove if floats.float_of_is_exact() {
-      identical(differences, tally.float(squared_differences(pairs)))
-    }
+    if order is :symmetric {} else { prove identical(1.0 * valid * valid, valid * valid) }
   }
 }

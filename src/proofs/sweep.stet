@@ -25,11 +25,6 @@ pub proof fn place_has_a_run(sweep: Sweep, at: Int) {
   spec number = sweep.run_at(at)
 
   claim 0 <= number < sweep.runs.size and sweep.runs[number].start <= at < sweep.runs[number].end()
-
-  prove at < sweep.runs[sweep.runs.size - 1].end()
-  unfold sweep.run_at(at)
-  prove 0 <= number < sweep.runs.size
-  prove number == 0 or sweep.runs[number - 1].end() <= at
 }
 
 pub proof fn cell_is_in_run(sweep: Sweep, number: Int, cell: Cell) {
@@ -46,10 +41,6 @@ pub proof fn cell_is_in_run(sweep: Sweep, number: Int, cell: Cell) {
   claim every k: Int {
     sweep.covers(k, cell.at) == (k <= position < k + run.block.width)
   }
-
-  place_has_a_run(sweep, cell.at)
-  prove sweep.run_at(cell.at) == number
-  prove run.block.fits(sweep.window.width, sweep.window.height)
 }
 
 // A valid pair enters in one of the steps that `Strip.has_entering` allows.
@@ -61,15 +52,8 @@ pub proof fn cell_is_inside(sweep: Sweep, cell: Cell) {
   }
 
   if 0 <= cell.at < sweep.size {
-    place_has_a_run(sweep, cell.at)
-    cell_is_in_run(sweep, sweep.run_at(cell.at), cell)
     run = sweep.runs[sweep.run_at(cell.at)]
     prove run.block.fits(sweep.window.width, sweep.window.height)
-    fresh.pair_is_inside(
-      sweep.layer(run),
-      sweep.strip.x + cell.at - run.start,
-      sweep.row(run.block.height, cell.step),
-    )
   }
 }
 
@@ -124,9 +108,7 @@ pub proof fn lane_gains_a_cell(sweep: Sweep, less: Held, more: Held, cell: Cell,
 
   cell_is_inside(sweep, cell)
   columns_change(sweep, less, more, cell, k, sweep.size)
-  prove are_same_pairs(sweep.lane(more, k), sweep.lane(less, k) + added)
   tally.matches_ignore_order(sweep.lane(more, k), sweep.lane(less, k) + added, sweep.window.order)
-  unfold matches_of(sweep.lane(less, k) + added, sweep.window.order)
 }
 
 pub proof fn lanes_agree(sweep: Sweep, a: Held, b: Held, k: Int) {
@@ -144,12 +126,7 @@ proof fn columns_agree(sweep: Sweep, a: Held, b: Held, k: Int, end: Int) {
 
   claim sweep.columns(a, k, end) == sweep.columns(b, k, end)
 
-  if end > 0 {
-    columns_agree(sweep, a, b, k, end - 1)
-    prove every step in 0..sweep.picture.height + 1 {
-      sweep.column(a, end - 1, step) == sweep.column(b, end - 1, step)
-    }
-  }
+  if end > 0 { columns_agree(sweep, a, b, k, end - 1) }
 }
 
 // A lane has a pair only if a cell that's held has it.
@@ -219,14 +196,7 @@ proof fn column_is_the_blocks(sweep: Sweep, number: Int, at: Int, step: Int, end
     if step - run.block.height < end - 1 <= step {
       if sweep.strip.is_upward {
         fresh.top_row_splits(sweep.layer(run), x, x + 1, row, sweep.top(step) + run.block.height)
-        prove sweep.entered_column(run, x, step, end)
-          == listed(sweep.pair(cell)) + sweep.entered_column(run, x, step, end - 1)
-      } else {
-        prove sweep.entered_column(run, x, step, end)
-          == sweep.entered_column(run, x, step, end - 1) + listed(sweep.pair(cell))
       }
-    } else {
-      prove sweep.entered_column(run, x, step, end) == sweep.entered_column(run, x, step, end - 1)
     }
   }
 }
@@ -270,10 +240,6 @@ proof fn run_is_the_block(sweep: Sweep, number: Int, k: Int, step: Int, position
       end = max(step + 1, sweep.picture.height)
       column_is_the_blocks(sweep, number, at, step, end)
       column_is_whole(sweep, held, at, end)
-      prove are_same_pairs(
-        sweep.column(held, at, sweep.picture.height),
-        sweep.layer(run).rectangle(right - 1, right, top, bottom),
-      )
       fresh.columns_split(sweep.layer(run), left, right - 1, right, top, bottom)
     }
   }
@@ -294,7 +260,6 @@ proof fn runs_are_the_blocks(sweep: Sweep, count: Int, k: Int, step: Int) {
   if count > 0 {
     runs_are_the_blocks(sweep, count - 1, k, step)
     run_is_the_block(sweep, count - 1, k, step, sweep.runs[count - 1].size)
-    prove blocks[..count - 1] == sweep.window.blocks[..count - 1]
   }
 }
 
@@ -393,12 +358,6 @@ pub proof fn cell_is_read(sweep: Sweep, number: Int, grid: PairGrid, cell: Cell,
 
   cell_is_in_run(sweep, number, cell)
   prove run.block.fits(sweep.window.width, sweep.window.height)
-  grid_has_pair(
-    grid,
-    sweep.layer(run),
-    sweep.strip.x + position,
-    sweep.row(run.block.height, cell.step),
-  )
 }
 
 pub proof fn path_is_followed(sweep: Sweep, patch: Patch, block: Block, position: Int, path: Path) {
@@ -406,7 +365,7 @@ pub proof fn path_is_followed(sweep: Sweep, patch: Patch, block: Block, position
     sweep.picture.width == patch.stride,
     path == sweep.strip.path(patch, block, position)
 
-  claim sweep.follows(path, block.height, position) by { cases sweep.strip.is_upward }
+  claim sweep.follows(path, block.height, position)
 }
 
 pub proof fn records_add_up(sweep: Sweep, out: [u32], step: Int) {
@@ -446,8 +405,6 @@ pub proof fn step_is_recorded(
       }
     }
   } by {
-    unfold has_matches_at(after, window, picture, x, y)
-    unfold has_matches_at(before, window, picture, x, y)
     lane_is_the_window(sweep, x - left, step)
   }
 }
@@ -464,13 +421,6 @@ pub proof fn matches_are_kept(
   require has_matches(before, window, picture, left, right)
 
   claim has_matches(after, window, picture, left, right)
-
-  prove every y in 0..picture.height - window.height + 1 {
-    every x in left..right { has_matches_at(after, window, picture, x, y) }
-  } by {
-    prove has_matches_at(before, window, picture, x, y)
-    prove (y * max_columns + x) % max_columns == x
-  }
 }
 
 // A step that's been taken in full leaves what the next one starts with.
@@ -496,9 +446,6 @@ pub proof fn place_is_covered(sweep: Sweep, at: Int) {
   require sweep.is_valid(), 0 <= at < sweep.size
 
   claim 0 <= sweep.lane_of(at) < sweep.lanes and sweep.covers(sweep.lane_of(at), at)
-
-  place_has_a_run(sweep, at)
-  cell_is_in_run(sweep, sweep.run_at(at), Cell { at, step: 0 })
 }
 
 // Whether no other cell that's held has this one's pair.
@@ -543,10 +490,7 @@ pub proof fn lane_has_cell(sweep: Sweep, held: Held, cell: Cell, pair: Pair, k: 
   claim sweep.count(held, k, pair) >= sweep.amount(cell, k)
   claim if sweep.is_alone(held, cell) { sweep.count(held, k, pair) == sweep.amount(cell, k) }
 
-  cell_is_inside(sweep, cell)
   columns_have_cell(sweep, held, cell, pair, k, sweep.size)
-  unfold sweep.count(held, k, pair)
-  unfold sweep.lane(held, k)
 }
 
 // A cell that's masked or alone makes no matches, and changes no other pair's counts.

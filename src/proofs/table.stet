@@ -92,13 +92,6 @@ proof fn no_other_slot_has_it(slots: [Slot], shift: Shift, key: PairKey, at: Int
 
   claim every other in 0..slots.size { other == at or share_of(slots[other], key) == 0 }
   claim stored(slots, key) == slots[at].count
-
-  prove every other in 0..slots.size { other == at or share_of(slots[other], key) == 0 } by {
-    prove if passes(slots, shift, other, at) { slots[at].count != 0 }
-  }
-
-  sum_bounds(slots.without(at), slot => share_of(slot, key), 0, 0)
-  sum_without(slots, at, slot => share_of(slot, key))
 }
 
 proof fn slot_is_found(slots: [Slot], at: Int) {
@@ -107,9 +100,6 @@ proof fn slot_is_found(slots: [Slot], at: Int) {
   spec key = slots[at].key
 
   claim stored(slots, key) == slots[at].count
-
-  sum_bounds(slots.without(at), slot => share_of(slot, key), 0, 0)
-  sum_without(slots, at, slot => share_of(slot, key))
 }
 
 proof fn adding_keeps_the_table(slots: [Slot], shift: Shift, pairs: [Pair], at: Int, slot: Slot) {
@@ -123,7 +113,6 @@ proof fn adding_keeps_the_table(slots: [Slot], shift: Shift, pairs: [Pair], at: 
 
   no_other_slot_has_it(slots, shift, slot.key, at)
   prove has_no_gaps(after, shift)
-  prove has_no_twins(after)
   prove every key: PairKey {
     stored(after, key) == (pairs + [levels_of(slot.key)]).count_of(levels_of(key))
   } by {
@@ -145,14 +134,11 @@ proof fn removing_leaves_one_gap(slots: [Slot], shift: Shift, pairs: [Pair], at:
   claim if slot.count != 0 or after[next].count == 0 { has_no_gaps(after, shift) }
   claim stored_total(after) == rest.size
   claim every key: PairKey { stored(after, key) == rest.count_of(levels_of(key)) } by {
-    no_other_slot_has_it(slots, shift, slot.key, at)
     keys_differ(key, slot.key)
     sum_with(slots, at, slot, each => share_of(each, key))
   }
 
   no_other_slot_has_it(slots, shift, slot.key, at)
-  prove has_one_gap(after, shift, at, next)
-  if slot.count == 0 and after[next].count == 0 { gap_is_harmless(after, shift, at, next) }
 }
 
 // A search that passed the gap would have to pass the free slot after it too.

@@ -90,10 +90,6 @@ proof fn block_covers_its_offset(
       y - top + block.height,
     )
     fresh.rectangle_is_cut_off(layer, whole_x, end_x, whole_y, end_y)
-    prove cut(x - left, layer.columns()) == cut(whole_x, layer.columns())
-    prove cut(y - top, layer.rows()) == cut(whole_y, layer.rows())
-    prove cut(x - left + block.width, layer.columns()) == cut(end_x, layer.columns())
-    prove cut(y - top + block.height, layer.rows()) == cut(end_y, layer.rows())
   }
 }
 
