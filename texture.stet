@@ -6,14 +6,11 @@
 
 pub module
 
-import ./src/axis { Span }
 import ./src/counts as counts_module
-import ./src/fresh { fresh_pairs }
 import ./src/image as image_module
 import ./src/maps
 import ./src/options as options_module
-import ./src/snake { Plan, has_too_many_pairs }
-import ./src/tally { are_same_pairs }
+import ./src/snake { has_too_many_pairs }
 
 pub type Image = image_module.Image
 pub type ImageError = image_module.ImageError
@@ -46,25 +43,5 @@ pub fn scan<E>(image: Image, options: Options, visit: fn(Int, Int, PairCounts) f
   claim (fails OptionsError) == not options.is_valid()
   claim (fails TooManyPairs) == has_too_many_pairs(image, options)
 
-  plan = Plan.new(image, options)
-  plan.snake(image, Span { start: 0, end: image.height }, (x, y, counts) => {
-    proof snake.counts_are_fresh(plan, counts, image, options, x, y)
-    show(image, options, x, y, counts, visit)
-  })
-}
-
-// Every call of a scan's `visit` goes through here.
-inline fn show<E>(
-  image: Image,
-  options: Options,
-  x: Int,
-  y: Int,
-  counts: PairCounts,
-  visit: fn(Int, Int, PairCounts) fails E,
-) fails E {
-  // The counts at every position are those of a fresh count of that window.
-  proved require 0 <= x < image.width and 0 <= y < image.height and counts.order == options.order
-  proved require are_same_pairs(counts.pairs(), fresh_pairs(image, options, x, y))
-
-  visit(x, y, counts)
+  snake.scan(image, options, visit)
 }

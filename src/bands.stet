@@ -42,7 +42,7 @@ pub fn rows_for_strips(image: Image, window: Window) -> Int {
 }
 
 // The three slices are the maps' items for the given rows.
-pub fn measure_band(
+internal fn measure_band(
   image: Image,
   options: Options,
   window: Window,

@@ -135,7 +135,7 @@ fn ring_size(window: Window) -> Int { stride_of(window) * power_of_two_from(wind
 type Source { grid: PairGrid, path: Path, start: EdgeSize, height: Side, first_increment: u16 }
 
 // Slides a strip through a patch, and records its windows' matches.
-pub simd fn ChainedTable.slide(edit self, patch: Patch, strip: Strip, edit out: [u32]) {
+internal simd fn ChainedTable.slide(edit self, patch: Patch, strip: Strip, edit out: [u32]) {
   spec window = old @edge.window
 
   proved require @is_ready_for(window) and can_slide(patch, window, strip, lanes)

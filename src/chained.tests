@@ -2,7 +2,7 @@ import random
 import texture { Offset, Options }
 import ./patch { max_columns }
 import ../tests/model { Scene, random_scene }
-import ../tests/samples { Sample, sample_of }
+import ./samples { Sample, sample_of }
 
 fn expect_fresh_matches(edit table: ChainedTable, sample: Sample, is_upward: Bool) {
   var out = List.filled(max_columns * sample.patch.rows, u32(9999))

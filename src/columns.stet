@@ -55,7 +55,7 @@ pub fn Columns.squared_differences_at(self, x: Int) -> Int {
   @columns[x].squared_differences
 }
 
-pub fn Columns.add_bottom_row(edit self, row: PairRow) {
+internal fn Columns.add_bottom_row(edit self, row: PairRow) {
   proved require every x in 0..@size() { @pairs_at(x).size < @room() }
   claim @size() == (old self).size() and @room() == (old self).room()
   claim every x in 0..@size() {
@@ -86,7 +86,7 @@ pub fn Columns.add_bottom_row(edit self, row: PairRow) {
 }
 
 // `row` has to be the earliest of the rows that are still here.
-pub fn Columns.drop_top_row(edit self, row: PairRow) {
+internal fn Columns.drop_top_row(edit self, row: PairRow) {
   proved require every x in 0..@size() {
     if row.pair_at(x) is some(pair) { @pairs_at(x).first() == pair }
   }

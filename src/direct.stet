@@ -93,7 +93,7 @@ pub fn DirectTable.new(window: Window) -> DirectTable<C, n> {
 
 // Slides a strip through a patch, and records its windows' matches. Returns the highest count that
 // a pair found as it entered, or none if a lane overflowed and the matches are wrong.
-pub fn DirectTable.slide(
+internal fn DirectTable.slide(
   edit self,
   patch: Patch,
   strip: Strip,

@@ -2,7 +2,7 @@ import texture { Options }
 import ./patch { max_columns }
 import ./perfect { survey }
 import ../tests/model { Scene, grainy_scene }
-import ../tests/samples { Sample, sample_of, whole_sample }
+import ./samples { Sample, sample_of, whole_sample }
 
 // Returns false if a lane overflowed.
 fn slides_correctly<C: Count, n>(sample: Sample, is_upward: Bool) -> Bool {

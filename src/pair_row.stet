@@ -54,7 +54,7 @@ pub fn PairRow.new(size: Size, offset: Offset, order: Order) -> PairRow {
 }
 
 // Reads the pairs whose upper pixel is in row `y`.
-pub fn PairRow.read(edit self, image: Image, y: Int) {
+internal fn PairRow.read(edit self, image: Image, y: Int) {
   proved require @suits(image), 0 <= y < @layer(image).rows()
   claim @offset == old @offset and @order == old @order and @suits(image)
   claim @shows(@layer(image), y)

@@ -61,7 +61,7 @@ const rows_ahead = 6
 pub fn Patch.new() -> Patch { Patch {} }
 
 // Copies what's under the windows whose centers are in the given columns and rows of the image.
-pub fn Patch.load(edit self, image: Image, window: Window, columns: Span, rows: Span) {
+internal fn Patch.load(edit self, image: Image, window: Window, columns: Span, rows: Span) {
   proved require 0 <= columns.start < columns.end <= image.width
   claim @columns == columns.end - columns.start and @rows == rows.end - rows.start
   claim @has_room_for(window)

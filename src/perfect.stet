@@ -53,7 +53,7 @@ pub spec fn Hash.is_perfect(self, course: Course) -> Bool {
 }
 
 // Looks at the pairs of the strip that starts at column x. The answer holds for either direction.
-pub simd fn survey(patch: Patch, window: Window, x: Column) -> Grain {
+internal simd fn survey(patch: Patch, window: Window, x: Column) -> Grain {
   spec course = Course { window, picture: patch.picture(window), x }
 
   proved require patch.has_room_for(window) and x <= patch.columns

@@ -1,6 +1,6 @@
 import texture { Options }
 import ../tests/model { Scene, grainy_scene, terraced_scene }
-import ../tests/samples { Sample, sample_of, whole_sample }
+import ./samples { Sample, sample_of, whole_sample }
 
 fn expect_no_collisions(sample: Sample, hash: Hash, row: Int) {
   var owners = Map<u16, (u16, u16)>()

@@ -78,14 +78,44 @@ pub fn Plan.new(image: Image, options: Options) -> Plan {
   Plan { layouts, order: options.order, capacity }
 }
 
+// Calls visit with the x, the y and the counts of each of an image's windows.
+pub inline fn scan<E>(image: Image, options: Options, visit: fn(Int, Int, PairCounts) fails E)
+    fails E | OptionsError | TooManyPairs {
+  plan = Plan.new(image, options)
+  plan.snake(image, Span { start: 0, end: image.height }, (x, y, counts) => {
+    proof counts_are_fresh(plan, counts, image, options, x, y)
+    show(image, options, x, y, counts, visit)
+  })
+}
+
+// Every call of a scan's `visit` goes through here.
+inline fn show<E>(
+  image: Image,
+  options: Options,
+  x: Int,
+  y: Int,
+  counts: PairCounts,
+  visit: fn(Int, Int, PairCounts) fails E,
+) fails E {
+  // The counts at every position are those of a fresh count of that window.
+  proved require 0 <= x < image.width and 0 <= y < image.height and counts.order == options.order
+  proved require are_same_pairs(counts.pairs(), fresh.fresh_pairs(image, options, x, y))
+
+  visit(x, y, counts)
+}
+
 // Whether a snake through these rows visits (x, y) before (next_x, next_y).
 pub spec fn comes_before(rows: Span, x: Int, y: Int, next_x: Int, next_y: Int) -> Bool {
   y < next_y or (y == next_y and if (y - rows.start) % 2 == 0 { x < next_x } else { x > next_x })
 }
 
 // Calls visit with the x, the y and the counts of each window whose center is in the given rows.
-pub inline fn Plan.snake<E>(self, image: Image, rows: Span, visit: fn(Int, Int, PairCounts) fails E)
-    fails E {
+internal inline fn Plan.snake<E>(
+  self,
+  image: Image,
+  rows: Span,
+  visit: fn(Int, Int, PairCounts) fails E,
+) fails E {
   proved require @suits(image) and rows.start <= rows.end
 
   if image.width == 0 or rows.start == rows.end { return }

@@ -55,7 +55,7 @@ pub fn RowSums.new(window: Window) -> RowSums {
 }
 
 // Moves to a row of the patch.
-pub fn RowSums.move_to(edit self, patch: Patch, window: Window, row: Int) {
+internal fn RowSums.move_to(edit self, patch: Patch, window: Window, row: Int) {
   proved require @suits(window) and patch.has_room_for(window) and 0 <= row < patch.rows
   proved require row == 0 or @is_at(patch, window, row - 1)
   claim @suits(window) and @is_at(patch, window, row)

@@ -41,7 +41,7 @@ pub fn Tables.new() -> Tables {
 }
 
 // Records the matches of all of a patch's windows.
-pub fn Tables.slide_all(edit self, patch: Patch, window: Window, edit out: [u32]) {
+internal fn Tables.slide_all(edit self, patch: Patch, window: Window, edit out: [u32]) {
   proved require patch.has_room_for(window) and @are_ready_for(window)
   claim @are_ready_for(window) and has_matches(out, window, patch.picture(window), 0, patch.columns)
 

@@ -69,7 +69,7 @@ pub spec fn Window.is_for(self, image: Image, options: Options) -> Bool {
 }
 
 // Returns none if the window is too large, or can't have any pairs. The options have to be valid.
-pub fn Window.of(image: Image, options: Options) -> Window? {
+internal fn Window.of(image: Image, options: Options) -> Window? {
   proved require options.is_valid()
   claim if result is some(window) { window.is_for(image, options) }
 

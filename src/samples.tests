@@ -1,9 +1,9 @@
 // Patches of generated scenes, for the tests of the code that reads a patch.
 import random
-import ../src/axis { Span }
-import ../src/patch { Patch }
-import ../src/window { Window }
-import ./model { Scene }
+import ./axis { Span }
+import ./patch { Patch }
+import ./window { Window }
+import ../tests/model { Scene }
 
 // A patch of a generated scene, whose first window is centered on (x, y).
 pub data Sample { scene: Scene, window: Window, patch: Patch, x: Int, y: Int }
