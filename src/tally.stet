@@ -87,6 +87,27 @@ pub proof fn squares_after_adding(pairs: [Pair], pair: Pair) {
   claim squares(pairs + [pair]) == squares(pairs) + step
   claim equal_level_squares(pairs + [pair])
     == equal_level_squares(pairs) + if is_equal(pair) { step } else { 0 }
+
+  // Each of the pairs that have the same levels now has a count that's one higher.
+  counts_rise(pairs, pairs, pair)
+}
+
+proof fn counts_rise(some_pairs: [Pair], pairs: [Pair], pair: Pair) {
+  spec more = pairs + [pair]
+  spec rise = some_pairs.count_of(pair)
+
+  claim some_pairs.sum(each => more.count_of(each))
+    == some_pairs.sum(each => pairs.count_of(each)) + rise
+  claim some_pairs.sum(each => if is_equal(each) { more.count_of(each) } else { 0 })
+    == some_pairs.sum(each => if is_equal(each) { pairs.count_of(each) } else { 0 })
+      + if is_equal(pair) { rise } else { 0 }
+
+  // This is by induction on the pairs that are summed, while their counts stay those of the whole.
+  if some_pairs.last() is some(last) {
+    rest = some_pairs[..some_pairs.size - 1]
+    prove some_pairs == rest + [last]
+    counts_rise(rest, pairs, pair)
+  }
 }
 
 pub proof fn sums_ignore_order(a: [Pair], b: [Pair]) {
