@@ -13,6 +13,8 @@ import ./sweep { has_matches_at }
 import ./tables { Tables }
 import ./window { Window, window_is_fresh }
 
+part proofs/bands
+
 // What it takes to set up the tables, and to move a strip or a window by one row for one offset,
 // measured in updates of a table.
 const setup_cost = 6000
@@ -41,7 +43,7 @@ pub fn rows_for_strips(image: Image, window: Window) -> Int {
   max(min(image.height.ceil_div(min_bands), max_rows), min_band_windows * window.height)
 }
 
-// The three slices are the maps' items for the given rows.
+// The three slices are the maps' items for the given rows. Only the claims read the options.
 internal fn measure_band(
   image: Image,
   options: Options,
@@ -53,13 +55,8 @@ internal fn measure_band(
 ) {
   proved require window.is_for(image, options) and 0 <= band.start <= band.end <= image.height
   proved require contrast.size == pairs.size and uniformity.size == pairs.size
-  claim Items { top: band.start, contrast, uniformity, pairs }.are_fresh_in(
-    image,
-    options,
-    0,
-    image.width,
-    band.start,
-    band.end,
+  claim Items { top: band.start, contrast, uniformity, pairs }.are_fresh_above(
+    image, options, band.end,
   )
 
   claim terminates
@@ -71,31 +68,18 @@ internal fn measure_band(
 
     rows = Span { start: top, end: min(top + max_rows, band.end) }
     for left in 0..image.width by max_columns {
-      invariant are_done(
-        Items { top: band.start, contrast, uniformity, pairs },
-        image,
-        options,
-        rows,
-        min(left, image.width),
-        0,
-        0,
-      )
+      spec items = Items { top: band.start, contrast, uniformity, pairs }
+
+      invariant are_done(items, image, options, rows, min(left, image.width), 0, 0)
 
       columns = Span { start: left, end: min(left + max_columns, image.width) }
       patch.load(image, window, columns, rows)
       tables.slide_all(patch, window, edit matches)
       for row in 0..patch.rows {
-        invariant are_done(
-          Items { top: band.start, contrast, uniformity, pairs },
-          image,
-          options,
-          rows,
-          left,
-          patch.columns,
-          row,
-        )
-
         spec before = Items { top: band.start, contrast, uniformity, pairs }
+
+        invariant are_done(before, image, options, rows, left, patch.columns, row)
+
         start = (top + row - band.start) * image.width + left
         end = start + patch.columns
         if row + 1 < patch.rows {
@@ -122,50 +106,6 @@ internal fn measure_band(
       }
     }
   }
-}
-
-// Whether the rows above a patch are done, and its own rows up to its left side. So are the first
-// `done` rows of the patch itself, which is `width` wide.
-spec fn are_done(
-  items: Items,
-  image: Image,
-  options: Options,
-  rows: Span,
-  left: Int,
-  width: Int,
-  done: Int,
-) -> Bool {
-  items.are_fresh_in(image, options, 0, image.width, items.top, rows.start)
-    and items.are_fresh_in(image, options, 0, left, rows.start, rows.end)
-    and items.are_fresh_in(image, options, left, left + width, rows.start, rows.start + done)
-}
-
-proof fn window_is_measured(
-  sums: RowSums,
-  patch: Patch,
-  window: Window,
-  matches: [u32],
-  x: Int,
-  y: Int,
-  items: Items,
-  at: Int,
-) {
-  spec pairs = patch.pairs_at(window, x, y)
-
-  require sums.has_sums(x, pairs), has_matches_at(matches, window, patch.picture(window), x, y)
-  require 0 <= at < items.pairs.size,
-    items.has_size(items.pairs.size),
-    0 <= y * max_columns + x < matches.size
-  require sums.lead_to(
-    x,
-    window.order,
-    matches[y * max_columns + x],
-    items.contrast[at],
-    items.uniformity[at],
-    items.pairs[at],
-  )
-
-  claim are_measures(items.contrast[at], items.uniformity[at], items.pairs[at], pairs, window.order)
 }
 
 // Asks for each cache line of the maps' items from `start` up to `end`, which are written next.

@@ -284,12 +284,6 @@ simd fn ChainedTable.renumber(edit self, step: Step) {
   proved require @is_linked(step, min(step, @ring.steps())) and @next_id == id_count
   proved require 0 <= step < @ring.steps() + @ring.sweep.window.height
   claim @is_linked(step, min(step, @ring.steps())) and @next_id < id_count
-  claim identical(self, ChainedTable {
-    ..old self,
-    heads: @heads,
-    nodes: @nodes,
-    next_id: @next_id,
-  })
 
   claim @nodes == Nodes { ..old @nodes, older: @nodes.older }
 
@@ -322,7 +316,6 @@ inline fn ChainedTable.read_edge(edit self, sources: [Source], step: Step, first
   proved require ring.is_origin(first_id - step * @stride)
   proved require ring.has_nodes(@nodes, @ledger, ring.oldest(step - 1), step * @stride) or step == 0
   proved require every cell: Cell { cell.step < step or @ledger.slot_of(cell) == 0 }
-  claim identical(self, ChainedTable { ..old self, nodes: @nodes, hashes: @hashes })
   claim @nodes.older == old @nodes.older and ring.has_hashes(@hashes, step)
   claim ring.has_nodes(@nodes, @ledger, ring.oldest(step - 1), (step + 1) * @stride)
 
@@ -424,7 +417,6 @@ fn ChainedTable.link_edge(edit self, step: Step) {
     and @next_id < id_count
     and step >= 0
   claim @is_linked(step, step + 1)
-  claim identical(self, ChainedTable { ..old self, heads: @heads, nodes: @nodes, linked: @linked })
   claim @nodes == Nodes { ..old @nodes, older: @nodes.older }
 
   proof ring_is_valid(@ring)
@@ -481,7 +473,6 @@ inline fn ChainedTable.list_candidates(edit self, oldest: NodeId) -> Int {
   spec start = old @next_id % old @nodes.older.size
   spec search = Search { older: old @nodes.older, leaves: old @nodes.leaves, oldest, start }
 
-  claim identical(self, ChainedTable { ..old self, candidates: @candidates })
   claim search.is_listed(@candidates, result, start + (@edge.size + 63) / 64 * 64)
 
   first = @nodes.place_of(@next_id)
@@ -552,7 +543,6 @@ fn ChainedTable.find_repeats(edit self, candidates: Int, step: Step, oldest: Nod
     and step >= 0
   proved require ring.has_nodes(@nodes, @ledger, ring.oldest(step), (step + 1) * @stride)
   proved require search.is_listed(@candidates, candidates, start + (@edge.size + 63) / 64 * 64)
-  claim identical(self, ChainedTable { ..old self, repeats: @repeats })
   claim ring.are_repeats(@repeats, result, step, ring.sweep.size)
   claim terminates
 
@@ -634,7 +624,6 @@ inline fn ChainedTable.count_repeats(
 
   proved require @has_ring() and ring.are_repeats(@repeats, found, step, sweep.size) and step >= 0
   proved require ring.has_entered(@nodes, @slots, @ledger, matches, step, 0)
-  claim identical(self, ChainedTable { ..old self, nodes: @nodes, slots: @slots, ledger: @ledger })
   claim @nodes.older == old @nodes.older
   claim ring.has_entered(@nodes, @slots, @ledger, matches, step, sweep.size)
 

@@ -89,12 +89,9 @@ fn measure_in_bands(image: Image, options: Options, method: Method, band_rows: I
   band_size = band_rows * image.width
   bands = if size == 0 { 0 } else { size.ceil_div(band_size) }
   parallel.each_index(bands, band => {
-    invariant Items { top: 0, contrast, uniformity, pairs }.are_fresh_in(
+    invariant Items { top: 0, contrast, uniformity, pairs }.are_fresh_above(
       image,
       options,
-      0,
-      image.width,
-      0,
       min(band * band_rows, image.height),
     )
 
@@ -151,13 +148,8 @@ fn snake_band(
 ) {
   proved require plan.is_for(image, options) and rows.start <= rows.end
   proved require contrast.size == pairs.size and uniformity.size == pairs.size
-  claim Items { top: rows.start, contrast, uniformity, pairs }.are_fresh_in(
-    image,
-    options,
-    0,
-    image.width,
-    rows.start,
-    rows.end,
+  claim Items { top: rows.start, contrast, uniformity, pairs }.are_fresh_above(
+    image, options, rows.end,
   )
 
   claim terminates

@@ -55,6 +55,11 @@ pub spec fn Items.are_fresh_in(
   }
 }
 
+// The same, for all the rows that are above `bottom`.
+pub spec fn Items.are_fresh_above(self, image: Image, options: Options, bottom: Int) -> Bool {
+  @are_fresh_in(image, options, 0, image.width, @top, bottom)
+}
+
 pub spec fn Items.agree_at(self, other: Items, at: Int) -> Bool {
   if not (0 <= at < @pairs.size and @has_size(@pairs.size) and other.has_size(@pairs.size)) {
     return false
