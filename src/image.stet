@@ -32,6 +32,12 @@ pub fn Image.new(pixels: [u16], width: Int, height: Int, mask: [Bool]? = none) -
       and height >= 0
       and pixels.size == width * height
       and (mask is none or (mask is some(flags) and flags.size == pixels.size)))
+  claim if succeeds {
+    result.width == width
+      and result.height == height
+      and result.pixels == pixels
+      and result.mask == mask
+  }
 
   if width < 0 or height < 0 { fail ImageError.negative_size }
   if i128(width) * i128(height) != pixels.size { fail ImageError.wrong_pixel_count }
