@@ -82,31 +82,48 @@ The maps take 20 bytes for each pixel. With these windows, each core needs anoth
 single window needs its table, and about 4 × (window height + 24) bytes for each column and offset.
 
 ## What's proved and what's tested
+The proofs compare the code with a fresh count, which is defined in src/fresh.stet (a window's
+pairs), src/tally.stet (their sums) and src/measured.stet (what the maps hold). To review what's
+proved, read those, proved.stet, the claims in texture.stet and on `show` in src/snake.stet, and the
+spec functions that they name. The lemmas are in src/proofs/.
+
 Proved, for every call that returns:
-- An image is accepted just when its sizes agree, and the check of the options passes just when
-  there are offsets and each is nonzero and fits in the window.
-- For a single window, two different pairs of levels never get the same key, apart from the two
-  orders of a symmetric pair, and a key gives its levels back.
-- For a single window, the positions worked out along each axis are just those of the pairs with
-  both pixels in the window and the image. The edges worked out for a move are just what it loses
-  and gains. Reading the pixels at those positions is only tested.
-- For strips, trimming a window to the image's size along an axis changes none of the pixels that it
-  covers. Which pairs a strip then reads is only tested.
-- In the chained table, a pair's hash and its second level give its first level back. That the
-  direct table's hash has no collisions is only tested.
+- At every position, `measure` gives the number of pairs, the uniformity and the contrast of a fresh
+  count, to the bit. That holds for the single window and for both of the strips' tables, wherever
+  the bands begin. For contrast, it's on the condition that `float_of` converts a whole number
+  exactly, which is only tested.
+- So two different pairs are never counted as one, the strips' counts and sums never wrap around
+  unnoticed, and a strip whose bytes overflow is always counted again.
+- The counts that `scan` gives its closure are those of a fresh count at that position, and so is
+  what `count`, `total` and `texture` return. This is proved for closures with no effects, and for
+  those in this project's programs.
+- A fresh count doesn't depend on any pixel that's masked or outside the window. Its symmetric sums
+  are those of Haralick's table.
+- Just the windows with no valid pairs have 0 in `pairs`, NaN in the other maps, and none from
+  `maps.at`. For contrast, that has the same condition as above.
+- A slot is taken only while a window has its pair. In the direct table, that means that its counts
+  are zero otherwise.
+- Every search of a table ends, and so does the work on each of `measure`'s bands.
+- An image is accepted just when its sizes agree. `measure` and `scan` fail with an `OptionsError`
+  just when there's no offset, or one is (0, 0) or doesn't fit in the window. Otherwise they fail
+  with `TooManyPairs` just when the part of a window that fits in the image has room for more than
+  2^30 pairs.
 
 Only tested:
-- The counts, contrast and uniformity at every position equal a fresh count (tests/model.tests), on
-  generated images, masks and options, both for a single window and for each of the strips' tables.
-  They also match the example in Haralick's paper.
-- What's under the mask changes nothing, and just the windows with no valid pairs are marked.
-- A count of zero frees its slot at once, and the other pairs can still be found, in tables that are
-  made to collide. That a search of a table ends isn't proved.
-- The strips' counts and sums fit in their vector lanes, and a byte that overflows is noticed, so
-  that its strip is counted again in 16 bits. The lanes use wrapping arithmetic, with no check at
-  run time. test/strips.stet tries the highest counts and contrast in about the largest windows.
-- In the built program, the maps from all cores equal a single scan's on 120 varied scenes
-  (test/strips.stet) and on a 12-megapixel image, where they also equal a fresh count at about
-  28,000 positions (test/large.stet).
+- `float_of` is exact (src/floats.tests). The prover can't follow a float that's built from its
+  bits.
+- `scan` visits each pixel once, in the order that it says, and stops at its closure's first
+  failure. `each` lists every pair once.
+- A refusal gives the right reason.
+- Valid input never causes a panic. Indexes and sums that aren't proved safe are checked at run
+  time, and so are the limits on a table's size, so a bug there would panic and not give wrong
+  numbers. test/strips.stet tries the highest counts and contrast in about the largest windows.
+- Each strip gets the quickest table that can count it.
 
-Other indexes and sums that aren't proved safe are checked at run time, so a bug there would panic.
+The tests also check what's proved, against a model that was written separately (tests/model.tests)
+and the example in Haralick's paper. In the built program, with its vector code and all cores, the
+maps equal a single scan's on 140 varied scenes (test/strips.stet) and on a 12-megapixel image,
+where they also equal a fresh count at about 28,000 positions (test/large.stet).
+
+A first `stet prove` takes about two minutes. A program that imports the package only repeats the
+proofs that its own claims rely on, as long as no `pub` function here has a `proved require`.
