@@ -419,7 +419,6 @@ fn ChainedTable.link_edge(edit self, step: Step) {
   claim @is_linked(step, step + 1)
   claim @nodes == Nodes { ..old @nodes, older: @nodes.older }
 
-  proof ring_is_valid(@ring)
   proof id_has_a_place(@ring, @next_id - step * @stride, step * @stride)
   start = @nodes.place_of(@next_id)
   link_all(
@@ -450,8 +449,6 @@ inline fn link_all(edit heads: [NodeId], edit older: [NodeId], hashes: [u16], fi
     invariant at <= hashes.size and are_linked(old heads, heads, older, hashes, first_id, at)
 
     for i in 0..8 {
-      invariant are_linked(old heads, heads, older, hashes, first_id, at + i)
-
       hash = Int(hashes[at + i])
       older[at + i] = heads[hash]
       heads[hash] = u16.wrap(first_id + at + i)
@@ -546,7 +543,6 @@ fn ChainedTable.find_repeats(edit self, candidates: Int, step: Step, oldest: Nod
   claim ring.are_repeats(@repeats, result, step, ring.sweep.size)
   claim terminates
 
-  proof ring_is_valid(ring)
   proof id_has_a_place(ring, chains.origin, step * @stride)
   proof table_is_searchable(self, step)
   proof candidates_are_enough(chains, @nodes, step, search, @candidates, candidates)

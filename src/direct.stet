@@ -380,7 +380,6 @@ inline fn Edges.count<n, C: Count>(
       increments: @increments[start..start + part.size],
     }
 
-    prove entry >= 0
     proof part_is_in_ring(@ring(), phase, part, entry, row)
     spec (before, old_peaks) = (matches, peaks)
     change = pairs.count(
@@ -427,7 +426,6 @@ inline fn Updates.count<n, C: Count>(
 
   var total = [u32(0); n], at: Size = 0
   while at < @places.size {
-    invariant at <= @places.size and phase.has_counts<C, n>(counts, peaks, start + at)
     invariant has_overflowed<C>(peaks) or phase.adds_up<C>(total, start, start + at)
 
     spec (from, was_overflowed) = (at, has_overflowed<C>(peaks))
@@ -446,18 +444,7 @@ inline fn Updates.count<n, C: Count>(
           or (is_right and phase.adds_up<C>(few, start + at, start + at + i))
 
         matches = @count_one(at + i, is_entering, edit counts, vectors, edit peaks, phase, start)
-        spec before = few
         for k in 0..n { few[k] = few[k] +% matches[k] }
-        proof sums_join<C>(
-          phase,
-          span,
-          before,
-          matches,
-          few,
-          start + at,
-          start + at + i,
-          start + at + i + 1,
-        )
       }
 
       spec before = sum
@@ -475,9 +462,7 @@ inline fn Updates.count<n, C: Count>(
       at += 1
     }
 
-    spec before = total
     for k in 0..n { total[k] = total[k] +% u32(sum[k]) }
-    proof sum_is_widened<C>(phase, before, sum, total, start, start + from, start + at)
   }
 
   total

@@ -101,8 +101,6 @@ simd fn Columns.move_to(edit self, patch: Patch, window: Window, block: Block, r
   proof grid_shows_layer(patch, window, block, grid)
   if row == 0 {
     for y in 0..block.height {
-      invariant @have_moved(old self, layer, end, 0, block.height, end, y)
-
       for x in 0..size by vector_pixels {
         invariant @have_moved(old self, layer, end, 0, block.height, x, y + 1)
 
@@ -357,10 +355,6 @@ pub simd fn RowSums.measure(
   }
 
   for rest in x..matches.size {
-    invariant every i in 0..rest {
-      @lead_to(i, window.order, matches[i], contrast[i], uniformity[i], pairs[i])
-    }
-
     @measure_at<1>(rest, window.order, matches, edit contrast, edit uniformity, edit pairs)
   }
 }

@@ -80,8 +80,6 @@ pub fn PairTable.add(edit self, pairs: [PairKey]) {
   var squares = @squares, equal_level_squares = @equal_level_squares
   spec var held = old @held
   for key in pairs {
-    invariant stores(slots, shift, held)
-
     at = find_slot(slots, shift, key)
     count = slots[at].count
     proof adding_keeps_the_table(slots, shift, held, at, Slot { key, count: count + 1 })
@@ -217,7 +215,6 @@ fn close_gap(edit slots: [Slot], shift: Shift, freed: Int) {
   spec free = free_slot(slots.with_item_at(freed, Slot { key: 0, count: 1 }))
   var gap = freed, at = next_slot(slots, freed)
   while slots[at].count != 0 {
-    invariant 0 <= gap < slots.size and 0 <= at < slots.size and 0 <= free < slots.size
     invariant slots[gap].count == 0 and slots[free].count == 0
     invariant 0 < probes(slots.size, gap, at) <= probes(slots.size, gap, free)
     invariant has_one_gap(slots, shift, gap, at) and has_no_twins(slots)

@@ -117,16 +117,6 @@ proof fn node_is_in_edge(ring: Ring, step: Int, at: Int) {
   edge_has_room(ring.stride, first, ring.size)
 }
 
-proof fn number_has_a_cell(ring: Ring, number: Int) {
-  require ring.is_valid(), number >= 0
-
-  spec cell = ring.cell(number)
-
-  claim 0 <= cell.at < ring.stride
-    and cell.step >= 0
-    and number == cell.step * ring.stride + cell.at
-}
-
 spec fn Source.end(self, sweep: Sweep) -> Int {
   opaque
 
@@ -472,8 +462,6 @@ proof fn chains_are_renumbered(
     are_lowered(old_older, older, drop)
 
   claim lowered.hold(heads, older) and ring.is_origin(lowered.origin)
-
-  prove drop - chains.origin < min(chains.oldest, chains.hashes.size)
 }
 
 // The id at the head of a hash's chain, once some of an edge's nodes are linked.
@@ -759,7 +747,6 @@ proof fn search_begins(chains: Chains, nodes: Nodes, step: Int, at: Int) {
   claim nodes.older.size == ring.size and Int(nodes.older.size).is_power_of_two()
   claim (nodes.leaves.get(place) == 0) == (ring.sweep.pair(Cell { at, step }) is none)
 
-  unfold chains.are_searchable(nodes, step)
   node_is_in_edge(ring, step, at)
 }
 
@@ -787,9 +774,6 @@ proof fn link_is_followed(chains: Chains, nodes: Nodes, step: Int, own: Int, num
 // With the same hash and the same second level, two pairs are the same.
 proof fn hash_tells_apart(a: Pair, b: Pair) {
   claim a == b or a.1 != b.1 or hash_of(a.0, a.1) != hash_of(b.0, b.1)
-
-  prove first_level_of(hash_of(a.0, a.1), a.1) == a.0
-  prove first_level_of(hash_of(b.0, b.1), b.1) == b.0
 }
 
 // A search stops at just the nodes of the same pair that are still held.
@@ -808,8 +792,6 @@ proof fn same_is_held(chains: Chains, nodes: Nodes, step: Int, at: Int, number: 
 
   unfold chains.are_searchable(nodes, step)
   node_is_in_edge(ring, step, at)
-  number_has_a_cell(ring, number)
-  prove cell.step < step or (cell.step == step and cell.at < at)
 
   // A search doesn't compare the first levels, since the hash stands in for them.
   if sweep.pair(cell) is some(a) and sweep.pair(Cell { at, step }) is some(b) {

@@ -412,9 +412,7 @@ proof fn part_has_its_height(sweep: Sweep, part: Part) {
   claim sweep.strip.window_height == sweep.window.height
   claim sweep.picture.height == sweep.strip.rows + sweep.window.height - 1
 
-  prove every at in part.start..part.start + part.size { sweep.stay(at) == part.height } by {
-    sweeps.cell_is_in_run(sweep, sweep.run_at(at), Cell { at, step: 0 })
-  }
+  prove every at in part.start..part.start + part.size { sweep.stay(at) == part.height }
 }
 
 proof fn part_is_idle<C: Count, n>(
@@ -513,25 +511,6 @@ proof fn sums_join<C: Count>(
 ) {
   require span * count_limit<C>(phase.sweep.window) <= 65_535, from <= middle <= to <= from + span
   require a.size == sum.size, b.size == sum.size, every k in 0..sum.size { sum[k] == a[k] +% b[k] }
-
-  claim if phase.adds_up<C>(a, from, middle) and phase.adds_up<C>(b, middle, to) {
-    phase.adds_up<C>(sum, from, to)
-  }
-}
-
-proof fn sum_is_widened<C: Count>(
-  phase: Phase,
-  a: [u32],
-  b: [u16],
-  sum: [u32],
-  from: Int,
-  middle: Int,
-  to: Int,
-) {
-  require from <= middle <= to <= from + max_edge_size
-  require a.size == sum.size,
-    b.size == sum.size,
-    every k in 0..sum.size { sum[k] == a[k] +% u32(b[k]) }
 
   claim if phase.adds_up<C>(a, from, middle) and phase.adds_up<C>(b, middle, to) {
     phase.adds_up<C>(sum, from, to)
@@ -686,10 +665,7 @@ proof fn pair_is_counted<C: Count, n>(
   unfold phase.has_counts<C, n>(before, old_peaks, at)
   prove every k in 0..n { amount_of(vectors[vector + k]) == sweep.amount(cell, k) }
 
-  prove every i in hash.slots * n..after.size { after[i].widened() == 0 }
-
   if not has_overflowed<C>(peaks) {
-    prove every k in 0..n { peaks[k] <= C.most - 2 }
     prove not has_overflowed<C>(old_peaks)
     sign = if phase.is_entering { 1 } else { -1 }
     prove every k in 0..n {

@@ -266,8 +266,6 @@ pub proof fn growing_keeps(before: Slots, after: Slots, ledger: Ledger, held: He
   prove every slot in 1..before.free.size + 1 {
     every k in 0..lanes { after.count_at(slot, k) == before.count_at(slot, k) }
   }
-
-  prove after.has_counts(ledger, held)
 }
 
 pub proof fn keeping_goes_on(slots: Slots, ledger: Ledger, step: Int) {
@@ -284,9 +282,7 @@ proof fn counts_agree(slots: Slots, ledger: Ledger, a: Held, b: Held) {
   require slots.has_counts(ledger, a), ledger.sweep.agree(a, b)
 
   claim slots.has_counts(ledger, b)
-  claim every k: Int { ledger.sweep.matches(a, k) == ledger.sweep.matches(b, k) } by {
-    sweeps.lanes_agree(ledger.sweep, a, b, k)
-  }
+  claim every k: Int { ledger.sweep.matches(a, k) == ledger.sweep.matches(b, k) }
 
   prove every k: Int { ledger.sweep.lane(a, k) == ledger.sweep.lane(b, k) }
 }
@@ -566,7 +562,6 @@ pub proof fn slot_is_opened(
   }
 
   prove sweep.is_alone(held, cell)
-  prove listed.tells_apart(held)
   other_slots_stay(before, after, slot)
   if sweep.pair(cell) is some(pair) {
     prove every k in 0..lanes { after.count_at(slot, k) == sweep.count(held, k, pair) } by {
@@ -675,9 +670,7 @@ pub proof fn slot_is_joined(
   }
 
   counts_follow(before, after, listed, less, more, less, more, cell)
-  slot_is_in_use(after, listed, more, cell)
   other_slots_stay(before, after, slot)
-  prove after.frees_at_zero()
   nothing_is_wasted(before, after, ledger, listed, less, more, slot)
 }
 

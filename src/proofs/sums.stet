@@ -215,7 +215,6 @@ proof fn vector_is_added(
   } by {
     column_grows(layer, term, x, row, bottom)
     column_grows(layer, term, x, row - 1, bottom)
-    prove first.value(term, x) >= 0
   }
 }
 

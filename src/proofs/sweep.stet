@@ -190,7 +190,6 @@ proof fn column_is_the_blocks(sweep: Sweep, number: Int, at: Int, step: Int, end
   if end > min(step - run.block.height + 1, 0) {
     column_is_the_blocks(sweep, number, at, step, end - 1)
     cell_is_in_run(sweep, number, cell)
-    cell_is_inside(sweep, cell)
     row = sweep.row(run.block.height, end - 1)
     prove sweep.layer(run).row(x, x + 1, row) == listed(sweep.pair(cell))
     if step - run.block.height < end - 1 <= step {

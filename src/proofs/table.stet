@@ -117,7 +117,6 @@ proof fn adding_keeps_the_table(slots: [Slot], shift: Shift, pairs: [Pair], at: 
     stored(after, key) == (pairs + [levels_of(slot.key)]).count_of(levels_of(key))
   } by {
     keys_differ(key, slot.key)
-    sum_with(slots, at, slot, each => share_of(each, key))
   }
 }
 
@@ -147,8 +146,6 @@ proof fn gap_is_harmless(slots: [Slot], shift: Shift, gap: Int, next: Int) {
   require has_one_gap(slots, shift, gap, next), slots[next].count == 0
 
   claim has_no_gaps(slots, shift)
-
-  prove every at in 0..slots.size { not passes(slots, shift, at, next) }
 }
 
 // The pair at `at` moves back into the gap if its search passes that, and otherwise stays.
