@@ -1,14 +1,7 @@
 // Checks that a call isn't far slower than another way to get the same answer. Only ratios of times
 // are compared, and with room to spare, so a slow or busy machine passes too.
 import random
-import texture { Image, Offset, Options }
-
-const four_neighbors: List<Offset> = [
-  Offset { dx: 1, dy: 0 },
-  Offset { dx: 1, dy: 1 },
-  Offset { dx: 0, dy: 1 },
-  Offset { dx: -1, dy: 1 },
-]
+import texture { Image, Options }
 
 data TooSlow { call: Text, ms: Int, allowed_ms: Int }
 data AnswersDiffer { call: Text }
@@ -53,14 +46,29 @@ fn pairs_by_scan(image: Image, options: Options) -> Int {
   textures.sum(here => here?.pairs else 0)
 }
 
+// Sharing the work among the cores mustn't multiply it, whatever the window's shape. A window
+// that's much wider than the image moves almost for free, so any work that the cores repeat stands
+// out.
+fn measure_keeps_up_with_a_scan(width: Size, height: Size) {
+  pixels = noise(width * height, 4000)
+  image = Image.new(pixels, width, height)
+  var windows: List<(Int, Int)> = [(7, 7), (301, 3)]
+  for window_width in [2 * width - 4, 9 * width] {
+    for window_height in [7, height / 2, 9 * height] { windows.push((window_width, window_height)) }
+  }
+
+  for (window_width, window_height) in windows {
+    options = Options { window_width, window_height }
+    expect_to_keep_up(
+      "measure, {window_width} by {window_height} in {width} by {height}",
+      3,
+      () => pairs_by_measure(image, options),
+      () => pairs_by_scan(image, options),
+    )
+  }
+}
+
 fn main() {
-  pixels = noise(1500 * 1500, 4000)
-  image = Image.new(pixels, 1500, 1500)
-  options = Options { window_width: 9999, window_height: 9999, offsets: four_neighbors }
-  expect_to_keep_up(
-    "measure",
-    3,
-    () => pairs_by_measure(image, options),
-    () => pairs_by_scan(image, options),
-  )
+  measure_keeps_up_with_a_scan(1500, 1500)
+  measure_keeps_up_with_a_scan(300, 7000)
 }
