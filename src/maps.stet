@@ -16,6 +16,9 @@ import ./window { Window }
 const max_bands = 64
 const min_band_pixels = 1 << 15
 
+// A single window's band takes at least this many times as long to cover as to start.
+const min_cover_ratio = 4
+
 // Strips are far quicker, but they can't take every window, and don't pay on a tiny image.
 type Method = strips(Window) | one_window(Plan)
 
@@ -70,7 +73,8 @@ pub fn measure(image: Image, options: Options) -> Maps {
     )
   }
 
-  measure_in_bands(image, options, :one_window(plan), band_rows)
+  rows_for_one_window = min_cover_ratio * plan.rows_per_start()
+  measure_in_bands(image, options, :one_window(plan), max(band_rows, rows_for_one_window))
 }
 
 // The sums are exact integers, so the maps don't depend on where the bands begin.

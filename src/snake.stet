@@ -78,6 +78,20 @@ pub fn Plan.new(image: Image, options: Options) -> Plan {
   Plan { layouts, order: options.order, capacity }
 }
 
+// About how many rows a snake covers in the time that it takes to count its first window. That's
+// only many if the window is about twice as wide as the image, so that its sides seldom enter it.
+pub fn Plan.rows_per_start(self) -> Int {
+  var start_cost = 0, row_cost = 0
+  for layout in @layouts {
+    (columns, height) = (layout.across.size, layout.down.longest_span())
+    entering_columns = columns - layout.across.span(0).end
+    start_cost += columns * height
+    row_cost += 2 * (columns + entering_columns * height)
+  }
+
+  if row_cost == 0 { 0 } else { start_cost / row_cost }
+}
+
 // Calls visit with the x, the y and the counts of each of an image's windows.
 pub inline fn scan<E>(image: Image, options: Options, visit: fn(Int, Int, PairCounts) fails E)
     fails E | OptionsError | TooManyPairs {
