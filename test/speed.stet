@@ -1,38 +1,55 @@
 // Checks that a call isn't far slower than another way to get the same answer. Only ratios of times
 // are compared, and with room to spare, so a slow or busy machine passes too.
 import random
-import texture { Image, Options }
+import texture { Image, Offset, Options }
 
-data TooSlow { call: Text, ms: Int, allowed_ms: Int }
-data AnswersDiffer { call: Text }
+const four_neighbors: List<Offset> = [
+  Offset { dx: 1, dy: 0 },
+  Offset { dx: 1, dy: 1 },
+  Offset { dx: 0, dy: 1 },
+  Offset { dx: -1, dy: 1 },
+]
+
+// An image of even noise, and how to measure it.
+data Scene { width: Size, height: Size, levels: Int, options: Options }
+
+data TooSlow { scene: Scene, ms: Int, allowed_ms: Int }
+data AnswersDiffer { scene: Scene }
 
 // The other scripts run at the same time, and may hold up any one try.
 const tries = 5
 
 // Fails unless `work` gives the same answer as `baseline`, in at most `ratio` times as long.
 fn expect_to_keep_up<E>(
-  call: Str,
+  scene: Scene,
   ratio: Int,
-  work: fn() -> Int fails E,
-  baseline: fn() -> Int fails E,
+  work: fn(Image, Options) -> Int fails E,
+  baseline: fn(Image, Options) -> Int fails E,
 ) {
   for tried in 1..=tries {
-    start = Clock.monotonic()
-    expected = baseline()
-    middle = Clock.monotonic()
-    if work() != expected { fail AnswersDiffer { call } }
+    // Each try has new pixels, or the compiler would reuse the first one's answer.
+    var rng = random.new(tried)
+    pixels = List.filled_by(scene.width * scene.height, _ => u16(rng.below(scene.levels)))
+    image = Image.new(pixels, scene.width, scene.height)
 
-    (taken, allowed) = (Clock.monotonic() - middle, (middle - start) * ratio)
+    (expected, usual) = timed(() => baseline(image, scene.options))
+    (answer, taken) = timed(() => work(image, scene.options))
+    if answer != expected { fail AnswersDiffer { scene } }
+
+    allowed = usual * ratio
     if taken <= allowed { return }
     if tried == tries {
-      fail TooSlow { call, ms: taken.ms(), allowed_ms: allowed.ms() }
+      fail TooSlow { scene, ms: taken.ms(), allowed_ms: allowed.ms() }
     }
   }
 }
 
-fn noise(size: Size, levels: Int) -> List<u16> {
-  var rng = random.new(1)
-  List.filled_by(size, _ => u16(rng.below(levels)))
+// The answer is printed so that the compiler can't put the work off until the clock has been read.
+fn timed<E>(work: fn() -> Int fails E) -> (Int, Duration) {
+  start = Clock.monotonic()
+  answer = work()
+  Console.print("{answer}")
+  (answer, Clock.monotonic() - start)
 }
 
 fn pairs_by_measure(image: Image, options: Options) -> Int {
@@ -50,8 +67,6 @@ fn pairs_by_scan(image: Image, options: Options) -> Int {
 // that's much wider than the image moves almost for free, so any work that the cores repeat stands
 // out.
 fn measure_keeps_up_with_a_scan(width: Size, height: Size) {
-  pixels = noise(width * height, 4000)
-  image = Image.new(pixels, width, height)
   var windows: List<(Int, Int)> = [(7, 7), (301, 3)]
   for window_width in [2 * width - 4, 9 * width] {
     for window_height in [7, height / 2, 9 * height] { windows.push((window_width, window_height)) }
@@ -60,15 +75,64 @@ fn measure_keeps_up_with_a_scan(width: Size, height: Size) {
   for (window_width, window_height) in windows {
     options = Options { window_width, window_height }
     expect_to_keep_up(
-      "measure, {window_width} by {window_height} in {width} by {height}",
+      Scene { width, height, levels: 4000, options },
       3,
-      () => pairs_by_measure(image, options),
-      () => pairs_by_scan(image, options),
+      pairs_by_measure,
+      pairs_by_scan,
     )
   }
 }
 
+// Adds up each window's highest count, as a caller would for a measure of their own.
+fn peaks_by_each(image: Image, options: Options) -> Int {
+  var total = 0
+  texture.scan(image, options, (_, _, counts) => {
+    var peak = 0
+    counts.each((_, _, count) => { peak = max(peak, count) })
+    total += peak
+  })
+
+  total
+}
+
+const few_levels = 4
+
+// The same, by counting each window from nothing in a table of all the pairs of a few levels. No
+// offset may point up.
+fn peaks_by_recounting(image: Image, options: Options) -> Int {
+  var total = 0
+  for center in 0..image.pixels.size {
+    (left, right) = reach(center % image.width, options.window_width, image.width)
+    (top, bottom) = reach(center / image.width, options.window_height, image.height)
+    var counts = [0; few_levels * few_levels]
+    for offset in options.offsets {
+      for y in top..bottom - offset.dy {
+        for x in left + max(-offset.dx, 0)..right - max(offset.dx, 0) {
+          first = image.pixels[y * image.width + x]
+          second = image.pixels[(y + offset.dy) * image.width + x + offset.dx]
+          counts[min(first, second) * few_levels + max(first, second)] += 1
+        }
+      }
+    }
+
+    total += counts.max() else 0
+  }
+
+  total
+}
+
+fn reach(center: Int, window_length: Int, image_length: Int) -> (Int, Int) {
+  (max(center - (window_length - 1) / 2, 0), min(center + window_length / 2 + 1, image_length))
+}
+
+fn each_keeps_up_with_a_recount() {
+  options = Options { window_width: 31, window_height: 31, offsets: four_neighbors }
+  scene = Scene { width: 96, height: 96, levels: few_levels, options }
+  expect_to_keep_up(scene, 1, peaks_by_each, peaks_by_recounting)
+}
+
 fn main() {
+  each_keeps_up_with_a_recount()
   measure_keeps_up_with_a_scan(1500, 1500)
   measure_keeps_up_with_a_scan(300, 7000)
 }
