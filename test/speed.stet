@@ -125,10 +125,19 @@ fn reach(center: Int, window_length: Int, image_length: Int) -> (Int, Int) {
   (max(center - (window_length - 1) / 2, 0), min(center + window_length / 2 + 1, image_length))
 }
 
+// A window with few different pairs has to be quick to list, however many pairs it has in all.
 fn each_keeps_up_with_a_recount() {
-  options = Options { window_width: 31, window_height: 31, offsets: four_neighbors }
-  scene = Scene { width: 96, height: 96, levels: few_levels, options }
-  expect_to_keep_up(scene, 1, peaks_by_each, peaks_by_recounting)
+  var rng = random.new(1)
+  for _ in 0..12 {
+    options = Options {
+      window_width: rng.between(20, 90),
+      window_height: rng.between(20, 90),
+      offsets: copy four_neighbors[..rng.between(1, 4)],
+    }
+
+    scene = Scene { width: 96, height: 96, levels: rng.between(1, few_levels), options }
+    expect_to_keep_up(scene, 2, peaks_by_each, peaks_by_recounting)
+  }
 }
 
 fn main() {
