@@ -2,6 +2,8 @@
 //
 // A slot is free just when its count is zero. There are no tombstones: when a count reaches zero,
 // the pairs that had probed past its slot move back. So the table never needs to be rebuilt.
+import masks
+import ./bitmap { clear_bit_if, is_set, set_bit, word_bits }
 import ./keys { PairKey, has_equal_levels, keys_differ, levels_of, pairs_of }
 import ./tally { Pair, are_same_pairs, squares_after_adding, squares_after_removing, without_one }
 
@@ -26,6 +28,9 @@ pub type PairTable {
   shift: Shift,
   capacity: Capacity,
 
+  // A bit for each slot that's in use. Most are free, and this lets `each` skip them.
+  in_use: List<u64>,
+
   // The sum of the counts.
   pub readonly total: Int = 0,
 
@@ -36,7 +41,7 @@ pub type PairTable {
   // The pairs that have been added and not removed.
   pub readonly held: ProofOnly<List<Pair>> = proof_only([]),
 }
-  claim stores(@slots, @shift, @held)
+  claim stores(@slots, @shift, @held) and marks(@in_use, @slots)
   claim @total == @held.size and @total <= @capacity < @slots.size
   claim @squares == tally.squares(@held)
   claim @equal_level_squares == tally.equal_level_squares(@held)
@@ -49,7 +54,12 @@ pub fn PairTable.new(capacity: Capacity) -> PairTable {
   claim result.held == []
 
   bits = index_bits(capacity)
-  PairTable { slots: List.filled(1 << bits, Slot { key: 0, count: 0 }), shift: 32 - bits, capacity }
+  PairTable {
+    slots: List.filled(1 << bits, Slot { key: 0, count: 0 }),
+    shift: 32 - bits,
+    capacity,
+    in_use: List.filled((1 << bits).ceil_div(word_bits), 0),
+  }
 }
 
 fn index_bits(capacity: Capacity) -> Int {
@@ -76,6 +86,7 @@ pub fn PairTable.add(edit self, pairs: [PairKey]) {
   claim terminates
 
   edit slots = @slots[..]
+  edit in_use = @in_use[..]
   shift = @shift
   var squares = @squares, equal_level_squares = @equal_level_squares
   spec var held = old @held
@@ -84,6 +95,7 @@ pub fn PairTable.add(edit self, pairs: [PairKey]) {
     count = slots[at].count
     proof adding_keeps_the_table(slots, shift, held, at, Slot { key, count: count + 1 })
     slots[at] = Slot { key, count: count + 1 }
+    set_bit(edit in_use, at)
 
     step = square_step(count)
     squares += step
@@ -104,13 +116,14 @@ pub fn PairTable.remove(edit self, pairs: [PairKey]) {
   claim terminates
 
   edit slots = @slots[..]
+  edit in_use = @in_use[..]
   shift = @shift
   var squares = @squares, equal_level_squares = @equal_level_squares
   spec var held = old @held
   for done, key in pairs {
     invariant are_same_pairs(held + pairs_of(pairs[..done]), old @held)
     invariant held.size == old @total - done
-    invariant stores(slots, shift, held)
+    invariant stores(slots, shift, held) and marks(in_use, slots)
     invariant squares == tally.squares(held)
     invariant equal_level_squares == tally.equal_level_squares(held)
 
@@ -119,7 +132,9 @@ pub fn PairTable.remove(edit self, pairs: [PairKey]) {
     proof removing_leaves_one_gap(slots, shift, held, at, Slot { key, count })
     slots[at] = Slot { key, count }
 
-    if leaves_gap(count, slots[next_slot(slots, at)].count) { close_gap(edit slots, shift, at) }
+    is_gap = leaves_gap(count, slots[next_slot(slots, at)].count)
+    freed = if is_gap { close_gap(edit slots, shift, at) } else { at }
+    clear_bit_if(edit in_use, freed, count == 0)
 
     step = square_step(count)
     squares -= step
@@ -146,8 +161,15 @@ pub fn PairTable.count(self, key: PairKey) -> Int {
 
 // Calls visit with the key and the count in each slot that's in use.
 pub fn PairTable.each<E>(self, visit: fn(PairKey, Int) fails E) fails E {
-  for slot in @slots {
-    if slot.count != 0 { visit(slot.key, slot.count) }
+  for word, bits in @in_use {
+    var rest = bits
+    while rest != 0 {
+      decreases rest
+
+      slot = @slots[word * word_bits + masks.first_set_bit(rest)]
+      visit(slot.key, slot.count)
+      rest = masks.clear_first_set_bit(rest)
+    }
   }
 }
 
@@ -201,14 +223,15 @@ fn leaves_gap(count: u32, next_count: u32) -> Bool {
 }
 
 // Fills a slot that was just freed, if a later pair could otherwise no longer be found, and does
-// the same for the slot which that pair leaves.
-fn close_gap(edit slots: [Slot], shift: Shift, freed: Int) {
+// the same for the slot which that pair leaves. Returns the slot that ends up free.
+fn close_gap(edit slots: [Slot], shift: Shift, freed: Int) -> Int {
   proved require fits_shift(slots, shift), 0 <= freed < slots.size, slots[freed].count == 0
   proved require has_no_twins(slots), stored_total(slots) < slots.size - 1
   proved require has_one_gap(slots, shift, freed, next_slot(slots, freed))
   claim has_no_gaps(slots, shift) and has_no_twins(slots)
   claim stored_total(slots) == stored_total(old slots)
   claim every key: PairKey { stored(slots, key) == stored(old slots, key) }
+  claim is_gap_moved(old slots, slots, freed, result)
   claim terminates
 
   // The loop stops at the latest at this slot, which was already free.
@@ -219,6 +242,7 @@ fn close_gap(edit slots: [Slot], shift: Shift, freed: Int) {
     invariant 0 < probes(slots.size, gap, at) <= probes(slots.size, gap, free)
     invariant has_one_gap(slots, shift, gap, at) and has_no_twins(slots)
     invariant every key: PairKey { stored(slots, key) == stored(old slots, key) }
+    invariant is_gap_moved(old slots, slots, freed, gap)
     decreases probes(slots.size, at, free)
 
     proof gap_moves_on(slots, shift, gap, at)
@@ -233,6 +257,7 @@ fn close_gap(edit slots: [Slot], shift: Shift, freed: Int) {
 
   // No search can need the gap that's left.
   proof gap_is_harmless(slots, shift, gap, at)
+  gap
 }
 
 fn home_slot(shift: Shift, key: PairKey) -> Int {

@@ -2,7 +2,12 @@ import random
 
 // A real table is so sparse that its keys seldom collide. This one has 16 slots, for 15 pairs.
 fn crowded_table() -> PairTable {
-  PairTable { slots: List.filled(16, Slot { key: 0, count: 0 }), shift: 28, capacity: 15 }
+  PairTable {
+    slots: List.filled(16, Slot { key: 0, count: 0 }),
+    shift: 28,
+    capacity: 15,
+    in_use: [0],
+  }
 }
 
 // Returns a key with the given home in a crowded table. A tag of 0 stands for equal levels.

@@ -64,6 +64,23 @@ spec fn stores(slots: [Slot], shift: Shift, pairs: [Pair]) -> Bool {
     and every key: PairKey { stored(slots, key) == pairs.count_of(levels_of(key)) }
 }
 
+// The bits that are set are just those of the slots that are in use.
+spec fn marks(in_use: [u64], slots: [Slot]) -> Bool {
+  every at: Int {
+    is_set(in_use, at) == (0 <= at < slots.size and slots[at].count != 0)
+  }
+}
+
+// The same slots are in use as before, except that `to` is free in place of `from`.
+spec fn is_gap_moved(before: [Slot], after: [Slot], from: Int, to: Int) -> Bool {
+  after.size == before.size
+    and 0 <= to < after.size
+    and (to == from or before[to].count != 0)
+    and every at in 0..after.size {
+      (after[at].count != 0) == (at != to and (at == from or before[at].count != 0))
+    }
+}
+
 spec fn free_slot(slots: [Slot]) -> Int {
   opaque
 
