@@ -161,16 +161,41 @@ pub fn PairTable.count(self, key: PairKey) -> Int {
 
 // Calls visit with the key and the count in each slot that's in use.
 pub fn PairTable.each<E>(self, visit: fn(PairKey, Int) fails E) fails E {
+  // It shows no slot twice and no free one, and unless visit fails it shows all the others.
+  claim before show_slot(at, _, _) { show_slot(at) never called }
+  claim before show_slot(at, slot, _) { @slots.get(at) == slot and slot.count != 0 }
+  claim if succeeds {
+    every at in 0..@slots.size { @slots[at].count == 0 or show_slot(at) called }
+  }
+
   for word, bits in @in_use {
+    invariant every at: Int {
+      (show_slot(at) called) == (is_set(@in_use, at) and at < word * word_bits)
+    }
+
     var rest = bits
+    spec var from = 0
     while rest != 0 {
+      invariant 0 <= from <= word_bits
+      invariant every k in 0..64 { has_bit(rest, k) == (k >= from and has_bit(bits, k)) }
+      invariant every at: Int {
+        (show_slot(at) called) == (is_set(@in_use, at) and at < word * word_bits + from)
+      }
+
       decreases rest
 
-      slot = @slots[word * word_bits + masks.first_set_bit(rest)]
-      visit(slot.key, slot.count)
+      bit = masks.first_set_bit(rest)
+      at = word * word_bits + bit
+      show_slot(at, @slots[at], visit)
       rest = masks.clear_first_set_bit(rest)
+      spec from = bit + 1
     }
   }
+}
+
+// Every call of `each`'s closure goes through here. Only the claims read the slot's place.
+inline fn show_slot<E>(_at: Int, slot: Slot, visit: fn(PairKey, Int) fails E) fails E {
+  visit(slot.key, slot.count)
 }
 
 // A pair whose count is zero has no slot, and each other pair has one slot, with its count.
