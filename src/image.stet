@@ -39,6 +39,11 @@ pub fn Image.new(pixels: [u16], width: Int, height: Int, mask: [Bool]? = none) -
       and result.mask == mask
   }
 
+  // The reason that's given for a refusal is true.
+  claim if fails :negative_size { width < 0 or height < 0 }
+  claim if fails :wrong_pixel_count { pixels.size != width * height }
+  claim if fails :wrong_mask_size { mask is some(flags) and flags.size != pixels.size }
+
   if width < 0 or height < 0 { fail ImageError.negative_size }
   if i128(width) * i128(height) != pixels.size { fail ImageError.wrong_pixel_count }
   if mask is some(flags) and flags.size != pixels.size { fail ImageError.wrong_mask_size }

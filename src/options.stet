@@ -44,6 +44,15 @@ pub spec fn Options.is_valid(self) -> Bool {
 internal fn Options.check(self) {
   claim succeeds == @is_valid()
 
+  // The reason that's given for a refusal is true.
+  claim if fails :empty_window { @window_width < 1 or @window_height < 1 }
+  claim if fails :no_offsets { @offsets.is_empty() }
+  claim if fails :zero_offset { @offsets.has(Offset { dx: 0, dy: 0 }) }
+  claim if fails :offset_outside_window(long) {
+    @offsets.has(long)
+      and (max(long.dx, -long.dx) >= @window_width or max(long.dy, -long.dy) >= @window_height)
+  }
+
   if @window_width < 1 or @window_height < 1 { fail OptionsError.empty_window }
   if @offsets.is_empty() { fail OptionsError.no_offsets }
   for offset in @offsets {
