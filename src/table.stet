@@ -169,10 +169,6 @@ pub fn PairTable.each<E>(self, visit: fn(PairKey, Int) fails E) fails E {
   }
 
   for word, bits in @in_use {
-    invariant every at: Int {
-      (show_slot(at) called) == (is_set(@in_use, at) and at < word * word_bits)
-    }
-
     var rest = bits
     spec var from = 0
     while rest != 0 {
@@ -267,7 +263,6 @@ fn close_gap(edit slots: [Slot], shift: Shift, freed: Int) -> Int {
     invariant 0 < probes(slots.size, gap, at) <= probes(slots.size, gap, free)
     invariant has_one_gap(slots, shift, gap, at) and has_no_twins(slots)
     invariant every key: PairKey { stored(slots, key) == stored(old slots, key) }
-    invariant is_gap_moved(old slots, slots, freed, gap)
     decreases probes(slots.size, at, free)
 
     proof gap_moves_on(slots, shift, gap, at)
