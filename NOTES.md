@@ -11,10 +11,13 @@ SPEC.md is a short brief. These are the choices that change the numbers, for the
 - **Is a masked pixel's own window measured?** Yes, from the valid pairs around it. SPEC.md only
   marks windows that have no valid pairs.
 
-One more changes no number.
+Two more change no number.
 - **May several windows share the sliding table?** I took it that they may. For speed, `measure`
   snakes 32 neighboring windows at a time, and a slot is freed when its count is zero in all of
   them. `scan` still moves one.
+- **Do large windows have to be quick?** I took it that they don't. `measure` is 30 to 70 times as
+  slow once a window is too large for strips, which is past 127 pixels a side with one offset, or 63
+  with four. Closing that gap would take strips with wider counts, and new proofs for them.
 
 ## Rules that must always hold
 1. The counts at every position equal a fresh count of that window.

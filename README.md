@@ -66,7 +66,17 @@ all the windows that it's in. Each strip gets the table that suits its levels:
 
 `scan` moves one window on one core, at a cost of one edge for each move. `measure` does that too,
 on all cores, for a tiny or very narrow image and for a window that's too large for strips. They
-take square windows of up to 127 pixels a side with one offset, and up to 63 with four.
+take square windows of up to 127 pixels a side with one offset, and up to 63 with four. Just past
+those sizes, `measure` takes 30 to 70 times as long, and from there its time grows with the window's
+height.
+
+To measure the image as a whole, make the window at least twice as wide and as tall. Every window is
+then the same, and is counted once. A window of just the image's size still has to slide, which is
+over 100 times as slow on a megapixel, and worse on more.
+
+`each` takes time for every different pair that it lists, and a little for every pair that the
+window could hold. On a 4096 by 4096 scan of fine grain, with a 31 by 31 window and four offsets,
+calling it at every pixel takes about 30 s.
 
 These times are from bench/main.stet on four shared cores with AVX-512, for a 4096 by 4096 scan.
 With only AVX2 they're about a quarter longer. bench/unusual.stet times other shapes and windows.
@@ -79,13 +89,16 @@ With only AVX2 they're about a quarter longer. bench/unusual.stet times other sh
 | 300 levels | 4 | 40 ms | 45 ms | 64 ms |
 
 The maps take 20 bytes for each pixel. With these windows, each core needs another 1 to 3 MB. A
-single window needs its table, and about 4 × (window height + 24) bytes for each column and offset.
+single window needs about 4 × (window height + 24) bytes for each column and offset, and its table.
+That takes up to 4 MB, or 16 to 32 bytes for each pair that the window could hold if that's more.
+`measure` may have such a window on every core.
 
 ## What's proved and what's tested
 The proofs compare the code with a fresh count, which is defined in src/fresh.stet (a window's
 pairs), src/tally.stet (their sums) and src/measured.stet (what the maps hold). To review what's
-proved, read those, proved.stet, the claims in texture.stet and on `show` in src/snake.stet, and the
-spec functions that they name. The lemmas are in src/proofs/.
+proved, read those, proved.stet, the claims in texture.stet, src/image.stet and src/options.stet,
+those on `show` in src/snake.stet and `each` in src/table.stet, and the spec functions that they
+name. The lemmas are in src/proofs/.
 
 Proved, for every call that returns:
 - At every position, `measure` gives the number of pairs, the uniformity and the contrast of a fresh
@@ -95,8 +108,9 @@ Proved, for every call that returns:
 - So two different pairs are never counted as one, the strips' counts and sums never wrap around
   unnoticed, and a strip whose bytes overflow is always counted again.
 - The counts that `scan` gives its closure are those of a fresh count at that position, and so is
-  what `count`, `total` and `texture` return. This is proved for closures with no effects, and for
-  those in this project's programs.
+  what `count`, `total` and `texture` return. `each` finds every different pair in the window once,
+  and no other. This is proved for closures with no effects, and for those in this project's
+  programs.
 - A fresh count doesn't depend on any pixel that's masked or outside the window. Its symmetric sums
   are those of Haralick's table.
 - Just the windows with no valid pairs have 0 in `pairs`, NaN in the other maps, and none from
@@ -107,18 +121,20 @@ Proved, for every call that returns:
 - An image is accepted just when its sizes agree. `measure` and `scan` fail with an `OptionsError`
   just when there's no offset, or one is (0, 0) or doesn't fit in the window. Otherwise they fail
   with `TooManyPairs` just when the part of a window that fits in the image has room for more than
-  2^30 pairs.
+  2^30 pairs. The reason in an `ImageError` or an `OptionsError` is true. All this leaves out a
+  failure of your own closure, which `scan` passes on, whatever its type.
 
 Only tested:
 - `float_of` is exact (src/floats.tests). The prover can't follow a float that's built from its
   bits.
 - `scan` visits each pixel once, in the order that it says, and stops at its closure's first
-  failure. `each` lists every pair once.
-- A refusal gives the right reason.
+  failure. `each` gives its closure the levels and the count of each pair that it finds.
+- The wording of a refusal.
 - Valid input never causes a panic. Indexes and sums that aren't proved safe are checked at run
   time, and so are the limits on a table's size, so a bug there would panic and not give wrong
   numbers. test/strips.stet tries the highest counts and contrast in about the largest windows.
-- Each strip gets the quickest table that can count it.
+- Each strip gets the quickest table that can count it. `measure` keeps up with a scan, and `each`
+  with a fresh count, on the windows that test/speed.stet times.
 
 The tests also check what's proved, against a model that was written separately (tests/model.tests)
 and the example in Haralick's paper. In the built program, with its vector code and all cores, the

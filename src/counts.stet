@@ -66,7 +66,7 @@ pub fn PairCounts.count(self, first: u16, second: u16) -> Int {
 }
 
 // Calls visit with each pair of levels in the window and its count, in no particular order. A
-// symmetric pair is visited once, with its lower level first. This looks at the whole table.
+// symmetric pair is visited once, with its lower level first.
 pub fn PairCounts.each<E>(self, visit: fn(u16, u16, Int) fails E) fails E {
   @table.each((key, count) => {
     (first, second) = levels_of(key)

@@ -1,5 +1,5 @@
-// Turns one row of an image into the pairs that it has at one offset. This is the only module that
-// reads pixels or the mask.
+// Turns one row of an image into the pairs that it has at one offset. This is the only place
+// where the single window reads pixels or the mask.
 import ./fresh { Layer, picture_of, pixel_is_read }
 import ./image { Image }
 import ./keys { PairKey, key_of, levels_of, unordered_key_of }
