@@ -1,36 +1,36 @@
 # Notes
 
 ## Open questions
-SPEC.md is a short brief. These are the choices that change the numbers, for the owner to confirm.
-- **What is uniformity?** Haralick's angular second moment, the sum of the squared shares of the
-  pair table. It isn't the square root of that, which some tools call energy.
-- **Which pixels are neighbors, and does their order count?** The caller chooses. The default is
-  the pixel to the right, in either order (Haralick's symmetric table).
-- **What happens at the border?** The window is cut off there, and nothing is padded or mirrored,
-  so the maps have the image's size.
-- **Is a masked pixel's own window measured?** Yes, from the valid pairs around it. SPEC.md only
-  marks windows that have no valid pairs.
-
-Two more change no number.
-- **May several windows share the sliding table?** I took it that they may. For speed, `measure`
-  snakes 32 neighboring windows at a time, and a slot is freed when its count is zero in all of
-  them. `scan` still moves one.
-- **Do large windows have to be quick?** I took it that they don't. `measure` is 30 to 70 times as
-  slow once a window is too large for strips, which is past 127 pixels a side with one offset, or 63
-  with four. Closing that gap would take strips with wider counts, and new proofs for them.
+There are none.
 
 ## Rules that must always hold
-1. The counts at every position equal a fresh count of that window.
+1. The counts at every position equal a fresh count of that window. With bins, the counts and the
+   uniformity equal a fresh count of that window's pairs of bins.
 2. The contrast and uniformity in my maps are those of that fresh count, with no drift across the
    image, and whatever the number of cores.
-3. What lies under my mask never affects a result.
+3. What lies under my mask never affects a result, or the bins that are fitted to an image.
 4. A window with no valid pairs is marked, and can't be mistaken for a smooth one. No other is.
 5. A pair whose count reaches zero, in every window that shares the table, frees its slot at once.
    So a table's size is bounded whatever the image's, and however much of it has gone by.
-6. Two different pairs of gray levels are never counted as one, anywhere in the sixteen-bit range.
-7. An image or options that make no sense are refused with a reason, and never measured wrongly.
+6. Two different pairs of gray levels are never counted as one, anywhere in the sixteen-bit range,
+   unless my bins make them the same pair of bins.
+7. An image, options or bins that make no sense are refused with a reason, and never measured
+   wrongly.
+8. Bins never change contrast or the number of pairs, except through the pixels that I asked to
+   leave out.
+9. Every level in the bins' range is in exactly one bin, and a higher level is never in a lower bin.
 
 ## Other rules
+- Uniformity is Haralick's angular second moment, the sum of the squared shares of the pair table.
+  It isn't the square root of that, which some tools call energy.
+- The caller chooses which pixels are neighbors, and whether their order counts. The default is the
+  pixel to the right, in either order (Haralick's symmetric table).
+- The window is cut off at the border, and nothing is padded or mirrored, so the maps have the
+  image's size.
+- A masked pixel's own window is measured, from the valid pairs around it.
+- Several windows may share the sliding table.
+- Windows that are too large for strips needn't be quicker, or use less memory.
+- Tests are enough for what README.md listed as only tested before there were bins.
 - An image with no pixels gives empty maps, and a scan of it visits nothing.
 - A window may be larger than the image. An offset that's longer than the image has no pairs, and
   isn't an error.
@@ -40,3 +40,18 @@ Two more change no number.
 - A symmetric pair counts once in `pairs`, `total`, `count` and `each`, though the measures treat it
   as being in the table in both orders.
 - `maps.at` panics for a position outside the image, since none means that a window has no pairs.
+
+### Bins
+- Bins split the levels from low to high, inclusive, into unbroken runs that are numbered from 0.
+  They're made from a width, a count or a list of first levels, or fitted to an image's unmasked
+  pixels, evenly or in equal shares. README.md has the formulas.
+- These are refused: low above high, a width or count below 1, a list that's empty, doesn't strictly
+  rise or goes past high, and a fit to an image with no unmasked pixel. If several apply, any one of
+  them may be the reason. No width or count is too large.
+- Low, high and the first levels are sixteen-bit, as the pixels are.
+- A level outside the range goes into the nearer end bin, unless the caller asks to leave it out.
+  Then it's exactly as if its pixel were masked. Without bins, that choice does nothing.
+- Contrast comes from the true levels, even for one that went into an end bin.
+- A scan looks up and lists its counts by bin number, and the count is 0 for a number past the last
+  bin. Its measures equal the maps'.
+- Maps with bins take about as long as binning by hand and measuring twice, or less.
