@@ -6,12 +6,15 @@
 
 pub module
 
+import ./src/bins as bins_module
 import ./src/counts as counts_module
 import ./src/image as image_module
 import ./src/maps
 import ./src/options as options_module
 import ./src/snake { has_too_many_pairs }
 
+pub type Bins = bins_module.Bins
+pub type BinsError = bins_module.BinsError
 pub type Image = image_module.Image
 pub type ImageError = image_module.ImageError
 pub type Length = image_module.Length
