@@ -1,6 +1,6 @@
 // Groups a range of gray levels into unbroken runs, which are numbered from 0.
-
-pub const level_count = 65_536
+import ./histogram { Histogram, level_count }
+import ./image { Image }
 
 pub type Bins {
   // The range, which includes both of these.
@@ -23,6 +23,7 @@ pub type BinsError =
   | no_first_levels
   | first_levels_not_rising
   | first_level_past_high
+  | no_unmasked_pixels
 
 pub BinsError is Shown {
   fn text(self) -> Text {
@@ -33,6 +34,7 @@ pub BinsError is Shown {
       :no_first_levels => "the list of first levels is empty"
       :first_levels_not_rising => "each first level has to be above the one before it"
       :first_level_past_high => "a first level is above the range's high level"
+      :no_unmasked_pixels => "bins can't be fitted to an image that has no unmasked pixel"
     }
   }
 }
@@ -73,4 +75,30 @@ pub fn Bins.of_first_levels(first_levels: [u16], high: u16) -> Bins fails BinsEr
   for bin in 0..last { numbers.grow_to(first_levels[bin + 1], u16(bin)) }
   numbers.grow_to(level_count, u16(last))
   Bins { low, high, first_levels, numbers }
+}
+
+// The same as `of_count`, from the image's lowest unmasked level to its highest.
+pub fn Bins.fit_evenly(image: Image, count: Int) -> Bins fails BinsError {
+  histogram = Histogram.of(image) else fail BinsError.no_unmasked_pixels
+  Bins.of_count(histogram.lowest, histogram.highest, count)
+}
+
+// Each bin has about as many of the image's unmasked pixels, and starts at a level that's among
+// them. A level is never split, so there may be fewer than `count` bins.
+pub fn Bins.fit_equal_shares(image: Image, count: Int) -> Bins fails BinsError {
+  histogram = Histogram.of(image) else fail BinsError.no_unmasked_pixels
+  if count < 1 { fail BinsError.count_below_one }
+
+  var first_levels = List<u16>(), below = 0, last_share: i128 = -1
+  for level, pixels in histogram.counts {
+    if pixels == 0 { continue }
+
+    // A level goes to the share that its middle pixel is in.
+    share = i128(count) * (2 * below + pixels) / (2 * histogram.total)
+    if share != last_share { first_levels.push(u16(level)) }
+    last_share = share
+    below += pixels
+  }
+
+  Bins.of_first_levels(first_levels, histogram.highest)
 }
