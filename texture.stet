@@ -23,6 +23,7 @@ pub type Offset = options_module.Offset
 pub type Options = options_module.Options
 pub type OptionsError = options_module.OptionsError
 pub type Order = options_module.Order
+pub type Outside = options_module.Outside
 pub type PairCounts = counts_module.PairCounts
 pub type Texture = counts_module.Texture
 pub type TooManyPairs = snake.TooManyPairs

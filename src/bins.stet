@@ -42,6 +42,16 @@ pub BinsError is Shown {
 // Returns the number of a level's bin. For a level outside the range, that's the nearer end bin.
 pub fn Bins.bin_of(self, level: u16) -> u16 { @numbers[level] }
 
+// Masks each of the levels that's outside the range.
+internal simd fn Bins.mask_outside(self, levels: [u16], edit is_masked: [Bool]) {
+  require is_masked.size == levels.size
+
+  (low, high) = (@low, @high)
+  for at in 0..levels.size {
+    is_masked[at] = is_masked[at] | (levels[at] < low) | (levels[at] > high)
+  }
+}
+
 // Each bin has `width` levels, except that the last may be short.
 pub fn Bins.of_width(low: u16, high: u16, width: Int) -> Bins fails BinsError {
   if low > high { fail BinsError.low_above_high }

@@ -1,7 +1,7 @@
 import random
 import ./image { Image }
 import ./keys { key_of }
-import ./options { Offset }
+import ./options { Offset, Options }
 
 test "each column has the valid pairs of the last few rows" (seed: u32) {
   var rng = random.new(seed)
@@ -18,11 +18,11 @@ test "each column has the valid pairs of the last few rows" (seed: u32) {
   var row = PairRow.new(3, Offset { dx: 1, dy: 0 }, :directed), columns = Columns.new(3, kept_rows)
   for y in 0..rows {
     if y >= kept_rows {
-      row.read(image, y - kept_rows)
+      row.read(image, Options {}, y - kept_rows)
       columns.drop_top_row(row)
     }
 
-    row.read(image, y)
+    row.read(image, Options {}, y)
     columns.add_bottom_row(row)
     for x in 0..3 {
       var expected = List<PairKey>(), sum = 0

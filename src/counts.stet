@@ -1,4 +1,5 @@
-// The pairs in one window, and the measures that come from their running sums.
+// The pairs in one window, and the measures that come from their running sums. With bins, the table
+// has the pairs of bin numbers, and only the squared differences are those of the true levels.
 import ./keys { PairKey, key_of, levels_of, pairs_of, unordered_key_of }
 import ./options { Order }
 import ./table { Capacity, PairTable }
@@ -52,8 +53,8 @@ pub fn PairCounts.total(self) -> Int {
   @table.total
 }
 
-// Returns how many pairs have these levels. If the order is symmetric, they may be either way
-// round.
+// Returns how many pairs have these levels, or with bins, these bin numbers. If the order is
+// symmetric, they may be either way round.
 pub fn PairCounts.count(self, first: u16, second: u16) -> Int {
   spec is_swapped = @order is :symmetric and first > second
 
@@ -66,7 +67,7 @@ pub fn PairCounts.count(self, first: u16, second: u16) -> Int {
 }
 
 // Calls visit with each pair of levels in the window and its count, in no particular order. A
-// symmetric pair is visited once, with its lower level first.
+// symmetric pair is visited once, with its lower level first. With bins, these are bin numbers.
 pub fn PairCounts.each<E>(self, visit: fn(u16, u16, Int) fails E) fails E {
   @table.each((key, count) => {
     (first, second) = levels_of(key)

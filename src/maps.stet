@@ -64,7 +64,9 @@ pub fn measure(image: Image, options: Options) -> Maps {
 
   plan = Plan.new(image, options)
   band_rows = max(image.height.ceil_div(max_bands), min_band_pixels.ceil_div(max(image.width, 1)))
-  if Window.of(image, options) is some(window) and strips_suit(image, window) {
+  if options.bins is none
+      and Window.of(image, options) is some(window)
+      and strips_suit(image, window) {
     return measure_in_bands(
       image,
       options,
@@ -158,7 +160,7 @@ fn snake_band(
 
   claim terminates
 
-  plan.snake(image, rows, (x, y, counts) => {
+  plan.snake(image, options, rows, (x, y, counts) => {
     invariant every row in rows.start..rows.end {
       every column in 0..image.width {
         if comes_before(rows, column, row, x, y) {

@@ -12,6 +12,11 @@ test "the maps are those of a fresh count, wherever the bands begin" (seed: u32,
   expect_fresh_maps(scene, :one_window(Plan.new(scene.image(), scene.options)), 1 + Int(cut) % 7)
 }
 
+test "so are those with bins" (seed: u32, cut: u8) {
+  scene = random_scene(seed, 10, 14).with_random_bins(seed)
+  expect_fresh_maps(scene, :one_window(Plan.new(scene.image(), scene.options)), 1 + Int(cut) % 7)
+}
+
 test "so are the maps that strips make" (seed: u32, cut: u8, is_grainy: Bool) {
   scene = if is_grainy { grainy_scene(seed, 70, 10) } else { random_scene(seed, 70, 10) }
   window = Window.of(scene.image(), scene.options) else return

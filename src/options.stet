@@ -1,4 +1,5 @@
-// What the caller chooses: the window, and which pixels are neighbors.
+// What the caller chooses: the window, which pixels are neighbors, and which levels count as equal.
+import ./bins { Bins }
 
 // Leads from a pair's first pixel to its second, which is dx to the right and dy down.
 pub data Offset { dx: Int, dy: Int }
@@ -6,6 +7,10 @@ pub data Offset { dx: Int, dy: Int }
 // With `symmetric`, the levels (3, 5) and (5, 3) are one pair, and the measures are those of
 // Haralick's table, which has each pair in both orders. With `directed` they're different pairs.
 pub type Order = symmetric | directed
+
+// What happens to a level that's outside the bins' range. It goes into the nearer end bin, or it's
+// left out as if its pixel were masked.
+pub type Outside = nearer_bin | left_out
 
 pub data Options {
   // A window is centered on its pixel. An even size has the extra column or row after the center.
@@ -15,6 +20,11 @@ pub data Options {
   // The pairs of all these offsets are counted together.
   offsets: List<Offset> = [Offset { dx: 1, dy: 0 }],
   order: Order = :symmetric,
+
+  // With bins, the counts and the uniformity are those of the pairs of bins. Contrast still comes
+  // from the true levels.
+  bins: Bins? = none,
+  outside: Outside = :nearer_bin,
 }
 
 // Each of these would otherwise give maps that look like a measurement and aren't.

@@ -1,13 +1,15 @@
 // Turns one row of an image into the pairs that it has at one offset. This is the only place
 // where the single window reads pixels or the mask.
+import ./bins { Bins }
 import ./fresh { Layer, picture_of, pixel_is_read }
 import ./image { Image }
 import ./keys { PairKey, key_of, levels_of, unordered_key_of }
-import ./options { Offset, Order }
+import ./options { Offset, Options, Order }
 import ./tally { Pair, squared_difference }
 
 // Each list has an item for every position, so that the loops which fill them can be vectorized.
-// Where a pair is masked, its key and its difference mean nothing.
+// Where a pair is masked, its key and its difference mean nothing. With bins, the key is that of
+// the pair's bins, and the difference is still that of its levels.
 pub type PairRow {
   pub readonly offset: Offset,
   pub readonly order: Order,
@@ -54,7 +56,7 @@ pub fn PairRow.new(size: Size, offset: Offset, order: Order) -> PairRow {
 }
 
 // Reads the pairs whose upper pixel is in row `y`.
-internal fn PairRow.read(edit self, image: Image, y: Int) {
+internal fn PairRow.read(edit self, image: Image, options: Options, y: Int) {
   proved require @suits(image), 0 <= y < @layer(image).rows()
   claim @offset == old @offset and @order == old @order and @suits(image)
   claim @shows(@layer(image), y)
@@ -66,10 +68,20 @@ internal fn PairRow.read(edit self, image: Image, y: Int) {
   second = first + @offset.dy * image.width + @offset.dx
   firsts = image.pixels[first..first + size]
   seconds = image.pixels[second..second + size]
-  fill_keys(edit @keys, firsts, seconds, @order)
+  match options.bins {
+    some(bins) => fill_keys_of_bins(edit @keys, firsts, seconds, @order, bins)
+    none => fill_keys(edit @keys, firsts, seconds, @order)
+  }
+
   fill_squared_differences(edit @squared_differences, firsts, seconds)
   if image.mask is some(mask) {
     fill_is_masked(edit @is_masked, mask[first..first + size], mask[second..second + size])
+  }
+
+  if options.bins is some(bins) and options.outside is :left_out {
+    if image.mask is none { @is_masked.fill(false) }
+    bins.mask_outside(firsts, edit @is_masked)
+    bins.mask_outside(seconds, edit @is_masked)
   }
 
   spec (left, top) = (max(-@offset.dx, 0), y + max(-@offset.dy, 0))
@@ -96,6 +108,19 @@ simd fn fill_keys(edit out: [PairKey], firsts: [u16], seconds: [u16], order: Ord
   match order {
     :symmetric => for x in 0..out.size { out[x] = unordered_key_of(firsts[x], seconds[x]) }
     :directed => for x in 0..out.size { out[x] = key_of(firsts[x], seconds[x]) }
+  }
+}
+
+fn fill_keys_of_bins(edit out: [PairKey], firsts: [u16], seconds: [u16], order: Order, bins: Bins) {
+  require firsts.size == out.size, seconds.size == out.size
+
+  for x in 0..out.size {
+    (first, second) = (bins.bin_of(firsts[x]), bins.bin_of(seconds[x]))
+    out[x] = if order is :symmetric {
+      unordered_key_of(first, second)
+    } else {
+      key_of(first, second)
+    }
   }
 }
 

@@ -4,7 +4,7 @@ const levels: List<u16> = [10, 20, 65_535, 0, 21, 22]  // Two rows of three.
 
 fn first_row(offset: Offset, order: Order, mask: [Bool]? = none) -> PairRow {
   var row = PairRow.new(3 - offset.dx.abs(), offset, order)
-  row.read(Image.new(levels, 3, 2, mask), 0)
+  row.read(Image.new(levels, 3, 2, mask), Options {}, 0)
   row
 }
 

@@ -96,7 +96,7 @@ pub fn Plan.rows_per_start(self) -> Int {
 pub inline fn scan<E>(image: Image, options: Options, visit: fn(Int, Int, PairCounts) fails E)
     fails E | OptionsError | TooManyPairs {
   plan = Plan.new(image, options)
-  plan.snake(image, Span { start: 0, end: image.height }, (x, y, counts) => {
+  plan.snake(image, options, Span { start: 0, end: image.height }, (x, y, counts) => {
     proof counts_are_fresh(plan, counts, image, options, x, y)
     show(image, options, x, y, counts, visit)
   })
@@ -127,6 +127,7 @@ pub spec fn comes_before(rows: Span, x: Int, y: Int, next_x: Int, next_y: Int) -
 internal inline fn Plan.snake<E>(
   self,
   image: Image,
+  options: Options,
   rows: Span,
   visit: fn(Int, Int, PairCounts) fails E,
 ) fails E {
@@ -135,14 +136,14 @@ internal inline fn Plan.snake<E>(
   if image.width == 0 or rows.start == rows.end { return }
 
   var counts = PairCounts.new(@capacity, @order), x = 0, step = 1
-  var tracks = @start(edit counts, image, rows.start)
+  var tracks = @start(edit counts, image, options, rows.start)
   for y in rows.start..rows.end {
     invariant @is_followed_by(tracks, image, max(y - 1, rows.start))
     invariant @is_counted_by(counts, image, x, max(y - 1, rows.start))
     invariant step == if (y - rows.start) % 2 == 0 { 1 } else { -1 }
     invariant x == if step == 1 { 0 } else { image.width - 1 }
 
-    if y > rows.start { @move_down(edit tracks, edit counts, image, x, y) }
+    if y > rows.start { @move_down(edit tracks, edit counts, image, options, x, y) }
     visit(x, y, counts)
     for visits in 1..image.width {
       invariant x == if step == 1 { visits - 1 } else { image.width - visits }
@@ -157,7 +158,13 @@ internal inline fn Plan.snake<E>(
 }
 
 // Counts the window at the left end of row `y`, and returns a track for each layout.
-fn Plan.start(self, edit counts: PairCounts, image: Image, y: Int) -> List<Track> {
+fn Plan.start(
+  self,
+  edit counts: PairCounts,
+  image: Image,
+  options: Options,
+  y: Int,
+) -> List<Track> {
   proved require @suits(image) and counts.pairs() == [] and counts.order == @order
   claim @is_followed_by(result, image, y) and @is_counted_by(counts, image, 0, y)
 
@@ -167,7 +174,7 @@ fn Plan.start(self, edit counts: PairCounts, image: Image, y: Int) -> List<Track
     invariant every i in 0..done { tracks[i].follows(@layouts[i], image, @order, y) }
 
     var track = Track.new(layout, @order)
-    track.start(edit counts, image, y)
+    track.start(edit counts, image, options, y)
     proof track_has_its_layout(@layouts, done, track, image, @order, 0, y)
     tracks.push(track)
   }
@@ -181,6 +188,7 @@ fn Plan.move_down(
   edit tracks: [Track],
   edit counts: PairCounts,
   image: Image,
+  options: Options,
   x: Int,
   y: Int,
 ) {
@@ -195,7 +203,7 @@ fn Plan.move_down(
     )
 
     proof track_has_its_layout(@layouts, done, track, image, @order, x, y - 1)
-    track.move_down(edit counts, image, x, y)
+    track.move_down(edit counts, image, options, x, y)
     proof track_has_its_layout(@layouts, done, track, image, @order, x, y)
   }
 }
@@ -247,7 +255,7 @@ fn Track.new(layout: Layout, order: Order) -> Track {
 }
 
 // Counts the window at the left end of row `y`.
-fn Track.start(edit self, edit counts: PairCounts, image: Image, y: Int) {
+fn Track.start(edit self, edit counts: PairCounts, image: Image, options: Options, y: Int) {
   proved require @is_sound(image) and @rows.start == @rows.end
   claim @is_like(old self) and counts.order == old counts.order and @is_at(image, y)
   claim counts.pairs() == (old counts).pairs() + @pairs(image, 0)
@@ -259,7 +267,7 @@ fn Track.start(edit self, edit counts: PairCounts, image: Image, y: Int) {
     invariant @rows.start == rows.start and @rows.end == row
     invariant counts.pairs() == (old counts).pairs() + @pairs(image, 0)
 
-    @add_row(edit counts, image, 0, row)
+    @add_row(edit counts, image, options, 0, row)
   }
 }
 
@@ -288,7 +296,14 @@ inline fn Track.move_sideways(
 }
 
 // Moves the window to (x, y) from the row above.
-fn Track.move_down(edit self, edit counts: PairCounts, image: Image, x: Int, y: Int) {
+fn Track.move_down(
+  edit self,
+  edit counts: PairCounts,
+  image: Image,
+  options: Options,
+  x: Int,
+  y: Int,
+) {
   proved require @is_at(image, y - 1)
   claim @is_like(old self) and counts.order == old counts.order and @is_at(image, y)
   claim are_same_pairs(
@@ -296,11 +311,18 @@ fn Track.move_down(edit self, edit counts: PairCounts, image: Image, x: Int, y: 
     (old counts).pairs() + @pairs(image, x),
   )
 
-  if @down.leaving(y - 1, y) is some(row) { @remove_row(edit counts, image, x, row) }
-  if @down.entering(y - 1, y) is some(row) { @add_row(edit counts, image, x, row) }
+  if @down.leaving(y - 1, y) is some(row) { @remove_row(edit counts, image, options, x, row) }
+  if @down.entering(y - 1, y) is some(row) { @add_row(edit counts, image, options, x, row) }
 }
 
-fn Track.add_row(edit self, edit counts: PairCounts, image: Image, x: Int, row: Int) {
+fn Track.add_row(
+  edit self,
+  edit counts: PairCounts,
+  image: Image,
+  options: Options,
+  x: Int,
+  row: Int,
+) {
   proved require @is_sound(image) and row == @rows.end and row < @down.size
   proved require row - @rows.start < @down.longest_span()
   claim @is_like(old self) and counts.order == old counts.order and @is_sound(image)
@@ -308,7 +330,7 @@ fn Track.add_row(edit self, edit counts: PairCounts, image: Image, x: Int, row: 
   claim counts.pairs() == (old counts).pairs() + @row_of(image, x, row)
   claim @pairs(image, x) == (old self).pairs(image, x) + @row_of(image, x, row)
 
-  @row.read(image, row)
+  @row.read(image, options, row)
   proof columns_gain_a_row(@row.layer(image), @rows.start, row)
   @columns.add_bottom_row(@row)
   @rows = proof_only(Span { ..@rows, end: row + 1 })
@@ -317,14 +339,21 @@ fn Track.add_row(edit self, edit counts: PairCounts, image: Image, x: Int, row: 
   counts.add_edge(edge, squared_differences)
 }
 
-fn Track.remove_row(edit self, edit counts: PairCounts, image: Image, x: Int, row: Int) {
+fn Track.remove_row(
+  edit self,
+  edit counts: PairCounts,
+  image: Image,
+  options: Options,
+  x: Int,
+  row: Int,
+) {
   proved require @is_sound(image) and row == @rows.start and row < @rows.end
   claim @is_like(old self) and counts.order == old counts.order and @is_sound(image)
   claim @rows.start == row + 1 and @rows.end == old @rows.end
   claim are_same_pairs(counts.pairs() + @row_of(image, x, row), (old counts).pairs())
   claim (old self).pairs(image, x) == @row_of(image, x, row) + @pairs(image, x)
 
-  @row.read(image, row)
+  @row.read(image, options, row)
   proof columns_lose_a_row(@row.layer(image), row, @rows.end)
   proof fresh.top_row_splits(
     @row.layer(image),

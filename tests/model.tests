@@ -1,6 +1,6 @@
 // A slow, plain count of one window, written from the spec. It uses only the package's data types.
 import random
-import texture { Image, Offset, Options, Texture }
+import texture { Bins, Image, Offset, Options, Texture }
 
 pub data Scene { width: Int, height: Int, pixels: List<u16>, mask: List<Bool>?, options: Options }
 
@@ -27,6 +27,7 @@ pub fn Scene.pairs_at(self, center_x: Int, center_y: Int) -> List<(u16, u16)> {
 
         (first, second) = (y * @width + x, other_y * @width + other_x)
         if @mask is some(mask) and (mask[first] or mask[second]) { continue }
+        if @leaves_out(@pixels[first]) or @leaves_out(@pixels[second]) { continue }
         pairs.push((@pixels[first], @pixels[second]))
       }
     }
@@ -35,29 +36,68 @@ pub fn Scene.pairs_at(self, center_x: Int, center_y: Int) -> List<(u16, u16)> {
   pairs
 }
 
+fn Scene.leaves_out(self, level: u16) -> Bool {
+  bins = @options.bins else return false
+  @options.outside is :left_out and (level < bins.low or level > bins.high)
+}
+
+// The same pairs, by their bins if there are any.
+pub fn Scene.counted_pairs_at(self, x: Int, y: Int) -> List<(u16, u16)> {
+  bins = @options.bins else return @pairs_at(x, y)
+  @pairs_at(x, y).map(((first, second)) => (bin_number(bins, first), bin_number(bins, second)))
+}
+
+fn bin_number(bins: Bins, level: u16) -> u16 {
+  u16(max(bins.first_levels.partition_point(first => first <= level) - 1, 0))
+}
+
 // Builds the textbook's table, and measures that.
 pub fn Scene.texture_at(self, x: Int, y: Int) -> Texture? {
   pairs = @pairs_at(x, y)
   if pairs.is_empty() { return none }
 
+  var total = 0, differences = 0
+  for (first, second), count in @table_of(pairs) {
+    total += count
+    differences += count * (Int(first) - second).pow(2)
+  }
+
+  squares = @table_of(@counted_pairs_at(x, y)).values().sum(count => count * count)
+  Texture {
+    contrast: F64(differences) / F64(total),
+    uniformity: F64(squares) / F64(total * total),
+    pairs: pairs.size,
+  }
+}
+
+fn Scene.table_of(self, pairs: [(u16, u16)]) -> Map<(u16, u16), Int> {
   var cells = Map<(u16, u16), Int>()
   for (first, second) in pairs {
     cells.increment((first, second))
     if @options.order is :symmetric { cells.increment((second, first)) }
   }
 
-  var total = 0, differences = 0, squares = 0
-  for (first, second), count in cells {
-    total += count
-    differences += count * (Int(first) - second).pow(2)
-    squares += count * count
+  cells
+}
+
+// Gives a scene bins, whose range may end at or beside a level that it has.
+pub fn Scene.with_random_bins(self, seed: u32) -> Scene {
+  var rng = random.new(i128(seed) + 2)
+  ends = List.filled_by(2, _ => u16.wrap(@pixels[rng.below(@pixels.size)] + rng.between(-1, 1)))
+  (low, high) = if rng.chance(0.25) {
+    (u16(0), u16(65_535))
+  } else {
+    (min(ends[0], ends[1]), max(ends[0], ends[1]))
   }
 
-  Texture {
-    contrast: F64(differences) / F64(total),
-    uniformity: F64(squares) / F64(total * total),
-    pairs: pairs.size,
+  bins = match rng.below(3) {
+    0 => Bins.of_width(low, high, [3, 16, 256][rng.below(3)])
+    1 => Bins.of_count(low, high, rng.between(1, 9))
+    else => Bins.fit_equal_shares(Image.new(@pixels, @width, @height), rng.between(1, 40))
   }
+
+  outside: texture.Outside = if rng.chance(0.5) { :nearer_bin } else { :left_out }
+  Scene { ..self, options: Options { ..@options, bins, outside } }
 }
 
 // Makes a scene of up to the given size. Its window may be larger than its image.

@@ -5,7 +5,7 @@ fn expect_fresh_counts(scene: Scene) {
   var visits = 0
   texture.scan(scene.image(), scene.options, (x, y, counts) => {
     var fresh = Map<(u16, u16), Int>(), listed = List<((u16, u16), Int)>()
-    for (first, second) in scene.pairs_at(x, y) {
+    for (first, second) in scene.counted_pairs_at(x, y) {
       is_swapped = scene.options.order is :symmetric and first > second
       fresh.increment(if is_swapped { (second, first) } else { (first, second) })
     }
@@ -23,6 +23,11 @@ fn expect_fresh_counts(scene: Scene) {
 
 test "the counts at every position equal a fresh count" (seed: u32) {
   expect_fresh_counts(random_scene(seed, 12, 12))
+}
+
+test "with bins, they equal a fresh count of the pairs of bins" (seed: u32, is_tall: Bool) {
+  scene = if is_tall { random_scene(seed, 4, 40) } else { random_scene(seed, 12, 12) }
+  expect_fresh_counts(scene.with_random_bins(seed))
 }
 
 test "the counts stay right down a tall image" (seed: u32) {
