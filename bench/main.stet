@@ -1,13 +1,16 @@
 // Times the maps of a batch of made-up 4096 by 4096 scans, each with three windows and two sets of
-// neighbors. Each line ends with a digest of its maps, so that two builds can be compared.
+// neighbors. Each line ends with a digest of its maps, so that two builds can be compared. An
+// argument gives a width of bins to measure with.
 import random
-import texture { Image, Maps, Offset, Options }
+import texture { Bins, Image, Maps, Offset, Options }
 
 const side = 4096
 
 // `grain` is the noise's standard deviation, and `shading` is how far the brightness drifts either
 // way across the object. Both are in gray levels.
 data Specimen { grain: F64, shading: F64 }
+
+data NotAWidth {}
 
 const batch: List<Specimen> = [
   Specimen { grain: 2.0, shading: 300.0 },
@@ -62,16 +65,16 @@ fn digest(maps: Maps) -> u64 {
 }
 
 // Returns the time that the scan's six sets of maps took.
-fn time_scan(specimen: Specimen) -> Duration {
+fn time_scan(specimen: Specimen, bins: Bins?) -> Duration {
   var rng = random.new(1), total = 0s
   pixels = scan_pixels(specimen, edit rng)
   mask = scan_mask(edit rng)
   image = Image.new(pixels, side, side, mask)
   for offsets in [right, four_neighbors] {
     for window in [7, 15, 31] {
+      options = Options { window_width: window, window_height: window, offsets, bins }
       start = Clock.monotonic()
-      maps =
-        texture.measure(image, Options { window_width: window, window_height: window, offsets })
+      maps = texture.measure(image, options)
       elapsed = Clock.monotonic() - start
 
       total += elapsed
@@ -84,7 +87,11 @@ fn time_scan(specimen: Specimen) -> Duration {
 }
 
 fn main() {
-  var total = 0s
-  for specimen in batch { total += time_scan(specimen) }
+  var total = 0s, bins: Bins? = none
+  if Env.args() is [width] {
+    bins = Bins.of_width(0, 65_535, width.to_int() else fail NotAWidth {})
+  }
+
+  for specimen in batch { total += time_scan(specimen, bins) }
   Console.print("the batch: {total.ms()} ms")
 }

@@ -43,7 +43,7 @@ pub fn rows_for_strips(image: Image, window: Window) -> Int {
   max(min(image.height.ceil_div(min_bands), max_rows), min_band_windows * window.height)
 }
 
-// The three slices are the maps' items for the given rows. Only the claims read the options.
+// The three slices are the maps' items for the given rows.
 internal fn measure_band(
   image: Image,
   options: Options,
@@ -62,6 +62,9 @@ internal fn measure_band(
   claim terminates
 
   var patch = Patch.new(), sums = RowSums.new(window), tables = Tables.new()
+
+  // With bins, those measure the bins' numbers, and contrast comes from these.
+  var true_patch = Patch.new(), true_sums = RowSums.new(window)
   var matches = List.filled(max_columns * min(band.end - band.start, max_rows), u32(0))
   for top in band.start..band.end by max_rows {
     invariant tables.are_ready_for(window) and sums.suits(window)
@@ -73,7 +76,15 @@ internal fn measure_band(
       invariant are_done(items, image, options, rows, min(left, image.width), 0, 0)
 
       columns = Span { start: left, end: min(left + max_columns, image.width) }
-      patch.load(image, window, columns, rows)
+      match options.bins {
+        some(bins) => {
+          true_patch.load(image, window, columns, rows)
+          if options.outside is :left_out { true_patch.leave_out(bins) }
+          patch.load_bins(true_patch, bins)
+        }
+        none => patch.load(image, window, columns, rows)
+      }
+
       tables.slide_all(patch, window, edit matches)
       for row in 0..patch.rows {
         spec before = Items { top: band.start, contrast, uniformity, pairs }
@@ -94,6 +105,11 @@ internal fn measure_band(
           edit uniformity[start..end],
           edit pairs[start..end],
         )
+
+        if options.bins is not none {
+          true_sums.move_to(true_patch, window, row)
+          true_sums.measure_contrast(edit contrast[start..end])
+        }
 
         spec after = Items { top: band.start, contrast, uniformity, pairs }
         prove every x in left..columns.end { after.are_fresh(image, options, x, top + row) } by {

@@ -64,9 +64,7 @@ pub fn measure(image: Image, options: Options) -> Maps {
 
   plan = Plan.new(image, options)
   band_rows = max(image.height.ceil_div(max_bands), min_band_pixels.ceil_div(max(image.width, 1)))
-  if options.bins is none
-      and Window.of(image, options) is some(window)
-      and strips_suit(image, window) {
+  if Window.of(image, options) is some(window) and strips_suit(image, window) {
     return measure_in_bands(
       image,
       options,

@@ -22,3 +22,10 @@ test "so are the maps that strips make" (seed: u32, cut: u8, is_grainy: Bool) {
   window = Window.of(scene.image(), scene.options) else return
   expect_fresh_maps(scene, :strips(window), 1 + Int(cut) % 11)
 }
+
+test "and those that strips make with bins" (seed: u32, cut: u8, is_grainy: Bool) {
+  plain = if is_grainy { grainy_scene(seed, 70, 10) } else { random_scene(seed, 70, 10) }
+  scene = plain.with_random_bins(seed)
+  window = Window.of(scene.image(), scene.options) else return
+  expect_fresh_maps(scene, :strips(window), 1 + Int(cut) % 11)
+}

@@ -1,6 +1,7 @@
 // A copy of the pixels under a rectangle of windows, which stays in the cache while they're
 // measured. Whatever is outside the image is masked, so the loops that read it have no borders.
 import ./axis { Span }
+import ./bins { Bins }
 import ./fresh { Layer, Picture, picture_of }
 import ./image { Image }
 import ./options { Offset, Order }
@@ -128,6 +129,19 @@ internal fn Patch.load(edit self, image: Image, window: Window, columns: Span, r
       y,
     )
   }
+}
+
+// Masks the pixels whose levels are outside the bins' range.
+internal fn Patch.leave_out(edit self, bins: Bins) { bins.mask_outside(@levels, edit @is_masked) }
+
+// Becomes a copy of another patch, with the number of each pixel's bin in place of its level.
+internal fn Patch.load_bins(edit self, source: Patch, bins: Bins) {
+  (@columns, @rows, @stride) = (source.columns, source.rows, source.stride)
+  @levels.clear()
+  @levels.extend(source.levels)
+  @is_masked.clear()
+  @is_masked.extend(source.is_masked)
+  for edit level in @levels { level = bins.bin_of(level) }
 }
 
 // All of a patch's pairs at one offset. The one at (x, y) has the index y * stride + x.

@@ -415,3 +415,13 @@ inline fn RowSums.measure_at<n>(
     )
   }
 }
+
+// Fills in only the row's contrast, which needs no table.
+pub simd fn RowSums.measure_contrast(self, edit contrast: [F64]) {
+  require contrast.size <= max_columns
+
+  for x in 0..contrast.size {
+    differences = float_of(u64(@windows[0][x]) + (u64(@windows[1][x]) << 16))
+    contrast[x] = differences / F64(i32(@windows[2][x] & 0xffff))
+  }
+}
