@@ -72,7 +72,7 @@ fn time_scan(specimen: Specimen, bins: Bins?) -> Duration {
   image = Image.new(pixels, side, side, mask)
   for offsets in [right, four_neighbors] {
     for window in [7, 15, 31] {
-      options = Options { window_width: window, window_height: window, offsets, bins }
+      options = Options { window_width: window, window_height: window, offsets, bins: copy bins }
       start = Clock.monotonic()
       maps = texture.measure(image, options)
       elapsed = Clock.monotonic() - start

@@ -1,7 +1,7 @@
 // Checks that a call isn't far slower than another way to get the same answer. Only ratios of times
 // are compared, and with room to spare, so a slow or busy machine passes too.
 import random
-import texture { Image, Offset, Options }
+import texture { Bins, Image, Offset, Options }
 
 const four_neighbors: List<Offset> = [
   Offset { dx: 1, dy: 0 },
@@ -140,7 +140,36 @@ fn each_keeps_up_with_a_recount() {
   }
 }
 
+const bin_width = 256
+
+fn digest(contrast: [F64], uniformity: [F64]) -> Int {
+  var sum: u64 = 0
+  for at in 0..contrast.size { sum +%= contrast[at].bits() +% 3 *% uniformity[at].bits() }
+  Int(sum >> 1)
+}
+
+fn digest_by_bins(image: Image, options: Options) -> Int {
+  maps = texture.measure(image, Options { ..options, bins: Bins.of_width(0, 65_535, bin_width) })
+  digest(maps.contrast, maps.uniformity)
+}
+
+fn digest_by_measuring_twice(image: Image, options: Options) -> Int {
+  numbers = image.pixels.map(level => level / bin_width)
+  binned = texture.measure(Image.new(numbers, image.width, image.height), options)
+  digest(texture.measure(image, options).contrast, binned.uniformity)
+}
+
+// The last window is too large for strips.
+fn bins_keep_up_with_measuring_twice() {
+  for (side, window) in [(2000, 7), (2000, 31), (400, 151)] {
+    options = Options { window_width: window, window_height: window }
+    scene = Scene { width: side, height: side, levels: 4000, options }
+    expect_to_keep_up(scene, 2, digest_by_bins, digest_by_measuring_twice)
+  }
+}
+
 fn main() {
+  bins_keep_up_with_measuring_twice()
   each_keeps_up_with_a_recount()
   measure_keeps_up_with_a_scan(1500, 1500)
   measure_keeps_up_with_a_scan(300, 7000)

@@ -1,7 +1,7 @@
 // Compares the maps, which strips of windows make on all cores, with a scan's one window. It runs
 // in the built program, so that it has the vector code, and images that span several patches.
 import random
-import texture { Image, Offset, Options }
+import texture { Bins, Image, Offset, Options }
 
 data Scene { width: Int, height: Int, pixels: List<u16>, mask: List<Bool>, options: Options }
 data Mismatch { scene: Int, x: Int, y: Int }
@@ -42,6 +42,14 @@ fn random_options(edit rng: random.Rng) -> Options {
 
   order: texture.Order = if rng.chance(0.5) { :symmetric } else { :directed }
   Options { window_width, window_height, offsets, order }
+}
+
+// The range is between two of the scene's levels, so that some are outside it.
+fn with_random_bins(scene: Scene, edit rng: random.Rng) -> Scene {
+  ends = List.filled_by(2, _ => scene.pixels[rng.below(scene.pixels.size)]).sorted()
+  bins = Bins.of_count(ends[0], ends[1], [1, 2, 8, 64, 5000][rng.below(5)])
+  outside: texture.Outside = if rng.chance(0.5) { :nearer_bin } else { :left_out }
+  Scene { ..scene, options: Options { ..scene.options, bins, outside } }
 }
 
 // These have the highest counts and sums, in about the largest windows that strips take.
@@ -101,4 +109,13 @@ fn main() {
   var rng = random.new(1)
   for number in 0..120 { compare(random_scene(edit rng), number) }
   for number, scene in extreme_scenes() + terraced_scenes() { compare(scene, -1 - number) }
+  for number in 120..180 {
+    compare(with_random_bins(random_scene(edit rng), edit rng), number)
+  }
+
+  // One bin has the highest counts together with the highest contrast.
+  for number, scene in extreme_scenes() {
+    bins = Bins.of_count(0, 65_535, 1)
+    compare(Scene { ..scene, options: Options { ..scene.options, bins } }, 180 + number)
+  }
 }
