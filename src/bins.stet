@@ -16,6 +16,23 @@ pub type Bins {
 
 Bins is Equal
 
+pub Bins is Shown {
+  fn text(self) -> LogLine { "{@first_levels.size} bins from {@low} to {@high}" }
+}
+
+// What's written when a caller saves options that have bins, in any format.
+pub data SavedBins { first_levels: List<u16>, high: u16 }
+
+pub Bins is StandIn {
+  rejection = "must have first levels that rise, and don't go past high"
+
+  fn stand_in(self) -> SavedBins { SavedBins { first_levels: @first_levels, high: @high } }
+
+  fn from_stand_in(take saved: SavedBins) -> Bins? {
+    Bins.of_first_levels(saved.first_levels, saved.high) catch _ { return none }
+  }
+}
+
 pub type BinsError =
   | low_above_high
   | width_below_one

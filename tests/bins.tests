@@ -1,3 +1,4 @@
+import json { Json }
 import texture { Bins, BinsError, Image }
 import ./model { Scene, random_scene }
 
@@ -9,6 +10,19 @@ test "a width, a count and a list give the first levels that they should" {
   expect Bins.of_first_levels([100, 103, 105, 108], 109) == Bins.of_count(100, 109, 4)
   expect Bins.of_count(100, 102, 8).first_levels == [100, 101, 102]
   expect Bins.of_count(0, 65_535, 3).first_levels == [0, 21_846, 43_691]
+}
+
+expect "{texture.Options { bins: Bins.of_width(100, 109, 4) }}".contains("3 bins from 100 to 109")
+
+data Job is Json { options: texture.Options }
+
+test "options can be saved with their bins, and those from before bins still open" {
+  job = Job { options: texture.Options { bins: Bins.of_width(100, 109, 4), outside: :left_out } }
+  expect json.decode<Job>(json.encode(job)) == job
+
+  before = `{"options":{"window_width":7,"window_height":7,"order":"symmetric"}}`
+  expect json.decode<Job>(before) == Job { options: texture.Options {} }
+  expect json.decode<Job>(`{"options":{"bins":{"first_levels":[5,5],"high":9}}}`) fails _
 }
 
 test "no width or count is too large" {
