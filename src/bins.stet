@@ -2,6 +2,8 @@
 import ./histogram { Histogram, level_count }
 import ./image { Image }
 
+part proofs/bins
+
 pub type Bins {
   // The range, which includes both of these.
   pub readonly low: u16,
@@ -13,6 +15,8 @@ pub type Bins {
   // What `bin_of` returns for each sixteen-bit level.
   numbers: List<u16>,
 } where numbers.size == level_count
+  claim are_first_levels(@first_levels, @high) and @first_levels.first() == @low
+  claim are_numbers(@numbers, @first_levels)
 
 Bins is Equal
 
@@ -56,12 +60,50 @@ pub BinsError is Shown {
   }
 }
 
+pub spec fn rises(levels: [u16]) -> Bool {
+  opaque
+
+  every later in 0..levels.size {
+    every earlier in 0..later { levels[earlier] < levels[later] }
+  }
+}
+
+pub spec fn are_first_levels(levels: [u16], high: u16) -> Bool {
+  rises(levels) and levels.last() is some(last) and last <= high
+}
+
+// Whether a level is in a bin's run.
+pub spec fn Bins.has(self, bin: Int, level: u16) -> Bool {
+  0 <= bin < @first_levels.size
+    and @first_levels[bin] <= level
+    and if @first_levels.get(bin + 1) is some(next) { level < next } else { level <= @high }
+}
+
+// Every level in the range is in exactly one bin, and any other goes into the nearer end bin.
+pub proof fn level_is_in_one_bin(bins: Bins, level: u16) {
+  claim if bins.low <= level <= bins.high {
+    every bin: Int { bins.has(bin, level) == (bin == bins.bin_of(level)) }
+  }
+
+  claim if level < bins.low { bins.bin_of(level) == 0 }
+  claim if level > bins.high { bins.bin_of(level) == bins.first_levels.size - 1 }
+}
+
+// A higher level is never in a lower bin.
+pub proof fn bins_keep_order(bins: Bins, lower: u16, higher: u16) {
+  claim if lower <= higher { bins.bin_of(lower) <= bins.bin_of(higher) }
+}
+
 // Returns the number of a level's bin. For a level outside the range, that's the nearer end bin.
 pub fn Bins.bin_of(self, level: u16) -> u16 { @numbers[level] }
 
 // Masks each of the levels that's outside the range.
 internal simd fn Bins.mask_outside(self, levels: [u16], edit is_masked: [Bool]) {
   require is_masked.size == levels.size
+
+  claim every at in 0..levels.size {
+    is_masked[at] == ((old is_masked)[at] or not @low <= levels[at] <= @high)
+  }
 
   (low, high) = (@low, @high)
   for at in 0..levels.size {
@@ -71,27 +113,73 @@ internal simd fn Bins.mask_outside(self, levels: [u16], edit is_masked: [Bool]) 
 
 // Each bin has `width` levels, except that the last may be short.
 pub fn Bins.of_width(low: u16, high: u16, width: Int) -> Bins fails BinsError {
+  claim succeeds == (low <= high and width >= 1)
+  claim if fails {
+    (fails :low_above_high and low > high) or (fails :width_below_one and width < 1)
+  }
+
+  claim if succeeds { result.low == low and result.high == high }
+  claim if succeeds {
+    every level: u16 {
+      if low <= level <= high { result.bin_of(level) == (level - low) / width }
+    }
+  }
+
   if low > high { fail BinsError.low_above_high }
   if width < 1 { fail BinsError.width_below_one }
 
   count = Int(high - low) / width + 1
-  Bins.of_first_levels(List.filled_by(count, bin => u16(low + bin * width)), high)
+  first_levels = List.filled_by(count, bin => u16(low + bin * width))
+  proof widths_are_even(first_levels, low, high, width)
+  Bins.of_first_levels(first_levels, high)
+}
+
+// Whether these are the bins that a count gives for a range.
+pub spec fn Bins.split_evenly(self, low: u16, high: u16, count: Int) -> Bool {
+  levels = high - low + 1
+  @low == low and @high == high and every level: u16 {
+    if low <= level <= high {
+      @bin_of(level) == if count > levels { level - low } else { (level - low) * count / levels }
+    }
+  }
 }
 
 // The bins' widths differ by at most one. If `count` exceeds the levels, each level is one bin.
 pub fn Bins.of_count(low: u16, high: u16, count: Int) -> Bins fails BinsError {
+  claim succeeds == (low <= high and count >= 1)
+  claim if fails {
+    (fails :low_above_high and low > high) or (fails :count_below_one and count < 1)
+  }
+
+  claim if succeeds { result.split_evenly(low, high, count) }
+
   if low > high { fail BinsError.low_above_high }
   if count < 1 { fail BinsError.count_below_one }
 
   levels = Int(high - low) + 1
   used = min(count, levels)
-  Bins.of_first_levels(List.filled_by(used, bin => u16(low + (bin * levels).ceil_div(used))), high)
+  first_levels = List.filled_by(used, bin => u16(low + (bin * levels).ceil_div(used)))
+  proof counts_are_even(first_levels, low, high)
+  Bins.of_first_levels(first_levels, high)
 }
 
 // The range is from the first of these levels to `high`.
 pub fn Bins.of_first_levels(first_levels: [u16], high: u16) -> Bins fails BinsError {
+  claim succeeds == are_first_levels(first_levels, high)
+  claim if fails {
+    (fails :no_first_levels and first_levels.is_empty())
+      or (fails :first_levels_not_rising and not rises(first_levels))
+      or (fails :first_level_past_high and first_levels.last() is some(top) and top > high)
+  }
+
+  claim if succeeds { result.first_levels == first_levels and result.high == high }
+
   low = first_levels.first() else fail BinsError.no_first_levels
   for bin in 1..first_levels.size {
+    invariant every later in 0..bin {
+      every earlier in 0..later { first_levels[earlier] < first_levels[later] }
+    }
+
     if first_levels[bin] <= first_levels[bin - 1] { fail BinsError.first_levels_not_rising }
   }
 
@@ -99,7 +187,13 @@ pub fn Bins.of_first_levels(first_levels: [u16], high: u16) -> Bins fails BinsEr
   if first_levels[last] > high { fail BinsError.first_level_past_high }
 
   var numbers = List<u16>()
-  for bin in 0..last { numbers.grow_to(first_levels[bin + 1], u16(bin)) }
+  for bin in 0..last {
+    invariant numbers.size == if bin == 0 { 0 } else { first_levels[bin] }
+    invariant every level in 0..numbers.size { goes_into(first_levels, level, numbers[level]) }
+
+    numbers.grow_to(first_levels[bin + 1], u16(bin))
+  }
+
   numbers.grow_to(level_count, u16(last))
   Bins { low, high, first_levels, numbers }
 }
