@@ -1,5 +1,5 @@
 // Groups a range of gray levels into unbroken runs, which are numbered from 0.
-import ./histogram { Histogram, level_count }
+import ./histogram { Histogram, are_extremes, level_count, unmasked_levels }
 import ./image { Image }
 
 part proofs/bins
@@ -200,22 +200,72 @@ pub fn Bins.of_first_levels(first_levels: [u16], high: u16) -> Bins fails BinsEr
 
 // The same as `of_count`, from the image's lowest unmasked level to its highest.
 pub fn Bins.fit_evenly(image: Image, count: Int) -> Bins fails BinsError {
+  spec levels = unmasked_levels(image)
+
+  claim succeeds == (levels.size > 0 and count >= 1)
+  claim if fails {
+    (fails :no_unmasked_pixels and levels.size == 0) or (fails :count_below_one and count < 1)
+  }
+
+  claim if succeeds {
+    are_extremes(result.low, result.high, levels)
+      and result.split_evenly(result.low, result.high, count)
+  }
+
   histogram = Histogram.of(image) else fail BinsError.no_unmasked_pixels
   Bins.of_count(histogram.lowest, histogram.highest, count)
+}
+
+// Which of `count` equal shares of these levels has the middle one of those that equal `level`.
+pub spec fn share_of(levels: [u16], count: Int, level: u16) -> Int {
+  opaque
+
+  if levels.size == 0 { return 0 }
+  count * (2 * levels.count(each => each < level) + levels.count_of(level)) / (2 * levels.size)
 }
 
 // Each bin has about as many of the image's unmasked pixels, and starts at a level that's among
 // them. A level is never split, so there may be fewer than `count` bins.
 pub fn Bins.fit_equal_shares(image: Image, count: Int) -> Bins fails BinsError {
+  spec levels = unmasked_levels(image)
+
+  claim succeeds == (levels.size > 0 and count >= 1)
+  claim if fails {
+    (fails :no_unmasked_pixels and levels.size == 0) or (fails :count_below_one and count < 1)
+  }
+
+  claim if succeeds { are_extremes(result.low, result.high, levels) }
+  claim if succeeds {
+    every first in result.first_levels { levels.count_of(first) > 0 }
+  }
+
+  claim if succeeds {
+    every a: u16 {
+      every b: u16 {
+        if levels.count_of(a) > 0 and levels.count_of(b) > 0 {
+          (result.bin_of(a) == result.bin_of(b))
+            == (share_of(levels, count, a) == share_of(levels, count, b))
+        }
+      }
+    }
+  }
+
   histogram = Histogram.of(image) else fail BinsError.no_unmasked_pixels
   if count < 1 { fail BinsError.count_below_one }
 
   var first_levels = List<u16>(), below = 0, last_share: i128 = -1
   for level, pixels in histogram.counts {
+    invariant below == levels.count(each => each < level)
+    invariant start_shares(first_levels, levels, count, level)
+    invariant last_share
+      == if first_levels.last() is some(last) { share_of(levels, count, last) } else { -1 }
+
+    proof level_is_passed(first_levels, levels, count, u16(level))
     if pixels == 0 { continue }
 
     // A level goes to the share that its middle pixel is in.
     share = i128(count) * (2 * below + pixels) / (2 * histogram.total)
+    prove share == share_of(levels, count, u16(level))
     if share != last_share { first_levels.push(u16(level)) }
     last_share = share
     below += pixels

@@ -40,3 +40,64 @@ proof fn counts_are_even(first_levels: [u16], low: u16, high: u16) {
     }
   }
 }
+
+// Whether these are the lowest level of each share, among the levels that are below `end`.
+spec fn start_shares(first_levels: [u16], levels: [u16], count: Int, end: Int) -> Bool {
+  rises(first_levels)
+    and (every first in first_levels { first < end and levels.count_of(first) > 0 })
+    and (every later in 0..first_levels.size {
+      every earlier in 0..later {
+        share_of(levels, count, first_levels[earlier])
+          < share_of(levels, count, first_levels[later])
+      }
+    })
+    and every level: u16 {
+      if level < end and levels.count_of(level) > 0 {
+        first_levels.size > 0 and first_levels[0] <= level and every bin in 0..first_levels.size {
+          if goes_into(first_levels, level, bin) {
+            share_of(levels, count, level) == share_of(levels, count, first_levels[bin])
+          }
+        }
+      }
+    }
+}
+
+proof fn level_is_passed(first_levels: [u16], levels: [u16], count: Int, level: u16) {
+  require count >= 1, start_shares(first_levels, levels, count, level)
+
+  spec is_new = levels.count_of(level) > 0
+    and not (first_levels.last() is some(last)
+      and share_of(levels, count, last) == share_of(levels, count, level))
+
+  claim share_of(levels, count, level) >= 0
+  claim levels.count(each => each < level + 1)
+    == levels.count(each => each < level) + levels.count_of(level)
+  claim if is_new {
+    start_shares(first_levels + [level], levels, count, level + 1)
+  }
+
+  claim if not is_new { start_shares(first_levels, levels, count, level + 1) }
+
+  ranks_rise(levels, level, level)
+  if first_levels.last() is some(last) { shares_rise(levels, count, last, level) }
+}
+
+proof fn shares_rise(levels: [u16], count: Int, lower: u16, higher: u16) {
+  require count >= 1, lower < higher
+
+  claim share_of(levels, count, lower) <= share_of(levels, count, higher)
+
+  ranks_rise(levels, lower, higher)
+}
+
+proof fn ranks_rise(levels: [u16], lower: u16, higher: u16) {
+  spec up_to_lower = levels.count(each => each < lower) + levels.count_of(lower)
+
+  claim up_to_lower == levels.count(each => each < lower + 1)
+  claim if lower < higher { up_to_lower <= levels.count(each => each < higher) }
+
+  if levels.last() is some(last) {
+    prove levels == levels[..levels.size - 1] + [last]
+    ranks_rise(levels[..levels.size - 1], lower, higher)
+  }
+}
