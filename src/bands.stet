@@ -1,8 +1,9 @@
 // Measures a band of the image a patch at a time. The windows snake through each patch in strips,
 // down one and up the next.
 import ./axis { Span }
+import ./binning { binned, has_numbers, is_kept_part, no_bins_change_nothing }
 import ./chained
-import ./fresh { fresh_pairs }
+import ./fresh { fresh_pairs, picture_of }
 import ./image { Image }
 import ./measured { Items, are_measures, writing_spoils_nothing }
 import ./options { Options }
@@ -11,7 +12,8 @@ import ./strip { strip_width }
 import ./sums { RowSums }
 import ./sweep { has_matches_at }
 import ./tables { Tables }
-import ./window { Window, window_is_fresh }
+import ./tally { Pair }
+import ./window { Window, blocks_are_changed, window_is_fresh }
 
 part proofs/bands
 
@@ -67,7 +69,7 @@ internal fn measure_band(
   var true_patch = Patch.new(), true_sums = RowSums.new(window)
   var matches = List.filled(max_columns * min(band.end - band.start, max_rows), u32(0))
   for top in band.start..band.end by max_rows {
-    invariant tables.are_ready_for(window) and sums.suits(window)
+    invariant tables.are_ready_for(window) and sums.suits(window) and true_sums.suits(window)
 
     rows = Span { start: top, end: min(top + max_rows, band.end) }
     for left in 0..image.width by max_columns {
@@ -76,20 +78,14 @@ internal fn measure_band(
       invariant are_done(items, image, options, rows, min(left, image.width), 0, 0)
 
       columns = Span { start: left, end: min(left + max_columns, image.width) }
-      match options.bins {
-        some(bins) => {
-          true_patch.load(image, window, columns, rows)
-          if options.outside is :left_out { true_patch.leave_out(bins) }
-          patch.load_bins(true_patch, bins)
-        }
-        none => patch.load(image, window, columns, rows)
-      }
-
+      load_patches(edit patch, edit true_patch, image, options, window, columns, rows)
       tables.slide_all(patch, window, edit matches)
       for row in 0..patch.rows {
         spec before = Items { top: band.start, contrast, uniformity, pairs }
 
         invariant are_done(before, image, options, rows, left, patch.columns, row)
+        invariant true_sums.suits(window)
+        invariant options.bins is none or row == 0 or true_sums.is_at(true_patch, window, row - 1)
 
         start = (top + row - band.start) * image.width + left
         end = start + patch.columns
@@ -106,6 +102,7 @@ internal fn measure_band(
           edit pairs[start..end],
         )
 
+        spec by_bins = Items { top: band.start, contrast, uniformity, pairs }
         if options.bins is not none {
           true_sums.move_to(true_patch, window, row)
           true_sums.measure_contrast(edit contrast[start..end])
@@ -114,14 +111,59 @@ internal fn measure_band(
         spec after = Items { top: band.start, contrast, uniformity, pairs }
         prove every x in left..columns.end { after.are_fresh(image, options, x, top + row) } by {
           (column, at) = (x - left, start + (x - left))
-          window_is_fresh(window, image, options, x, top + row)
-          window_is_measured(sums, patch, window, matches, column, row, after, at)
+          window_is_measured(sums, patch, window, matches, column, row, by_bins, at)
+          prove are_loaded_at(patch, true_patch, image, options, window, columns, rows, column, row)
+          contrast_is_true(
+            true_sums,
+            column,
+            by_bins,
+            after,
+            at,
+            fresh_pairs(image, options, x, top + row),
+            options,
+          )
         }
 
         proof writing_spoils_nothing(before, after, image, options, left, columns.end, top + row)
       }
     }
   }
+}
+
+// Loads `patch` with what the tables count. With bins, `true_patch` has the pixels' own levels.
+fn load_patches(
+  edit patch: Patch,
+  edit true_patch: Patch,
+  image: Image,
+  options: Options,
+  window: Window,
+  columns: Span,
+  rows: Span,
+) {
+  proved require window.is_for(image, options)
+  proved require 0 <= columns.start < columns.end <= image.width
+  proved require 0 <= rows.start and rows.end <= image.height
+  claim patch.columns == columns.end - columns.start and patch.rows == rows.end - rows.start
+  claim patch.has_room_for(window) and (options.bins is none or true_patch.is_like(patch))
+  claim every y in 0..patch.rows {
+    every x in 0..patch.columns {
+      are_loaded_at(patch, true_patch, image, options, window, columns, rows, x, y)
+    }
+  }
+
+  bins = options.bins else {
+    patch.load(image, window, columns, rows)
+    proof patches_are_loaded(patch, patch, true_patch, image, options, window, columns, rows)
+    return
+  }
+
+  true_patch.load(image, window, columns, rows)
+  spec loaded = true_patch
+  if options.outside is :left_out { true_patch.leave_out(bins) }
+  patch.load_bins(true_patch, bins)
+  prove is_kept_part(true_patch.picture(window), loaded.picture(window), options)
+  prove has_numbers(patch.picture(window), true_patch.picture(window), options)
+  proof patches_are_loaded(loaded, patch, true_patch, image, options, window, columns, rows)
 }
 
 // Asks for each cache line of the maps' items from `start` up to `end`, which are written next.

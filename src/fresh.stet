@@ -1,5 +1,6 @@
 // Says which pairs a fresh count of a window finds, as plainly as it can. The claims on the sliding
 // code refer to this. It's never built, and it shares no code with what it judges.
+import ./binning { kept }
 import ./image { Image }
 import ./options { Offset, Options, Order }
 import ./tally { Pair, are_same_pairs }
@@ -83,7 +84,7 @@ pub spec fn first_pairs(image: Image, options: Options, count: Int, x: Int, y: I
     + layer.window(options.window_width, options.window_height, x, y)
 }
 
-// All the valid pairs in the window around (x, y).
+// All the valid pairs in the window around (x, y), by their true levels.
 pub spec fn fresh_pairs(image: Image, options: Options, x: Int, y: Int) -> [Pair] {
-  first_pairs(image, options, options.offsets.size, x, y)
+  kept(first_pairs(image, options, options.offsets.size, x, y), options)
 }

@@ -1,11 +1,16 @@
 // Says what the maps should hold. This is only for claims, and is never built.
+import ./binning { binned }
 import ./floats { float_of_is_exact }
 import ./fresh { fresh_pairs }
 import ./image { Image }
 import ./options { Options, Order }
 import ./tally { Pair, contrast_of, uniformity_of }
 
-// Whether these are the measures of a window that has these pairs.
+pub spec fn is_contrast(contrast: F64, pairs: [Pair]) -> Bool {
+  identical(contrast, contrast_of(pairs)) or not float_of_is_exact()
+}
+
+// Whether these are the measures of a window that has these pairs, without bins.
 pub spec fn are_measures(
   contrast: F64,
   uniformity: F64,
@@ -15,7 +20,7 @@ pub spec fn are_measures(
 ) -> Bool {
   count == pairs.size
     and identical(uniformity, uniformity_of(pairs, order))
-    and (identical(contrast, contrast_of(pairs)) or not float_of_is_exact())
+    and is_contrast(contrast, pairs)
 }
 
 // The items of the three maps, for some whole rows of the image from `top` down.
@@ -25,11 +30,13 @@ pub spec fn Items.has_size(self, size: Int) -> Bool {
   @contrast.size == size and @uniformity.size == size and @pairs.size == size
 }
 
-// Whether the items at an index are the measures of these pairs.
+// Whether the items at an index are the measures of these pairs. Bins only change uniformity.
 pub spec fn Items.measure(self, at: Int, pairs: [Pair], options: Options) -> Bool {
   0 <= at < @pairs.size
     and @has_size(@pairs.size)
-    and are_measures(@contrast[at], @uniformity[at], @pairs[at], pairs, options.order)
+    and @pairs[at] == pairs.size
+    and identical(@uniformity[at], uniformity_of(binned(pairs, options), options.order))
+    and is_contrast(@contrast[at], pairs)
 }
 
 // Whether the items for (x, y) are those of a fresh count of the window around it.

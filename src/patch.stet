@@ -48,6 +48,13 @@ pub spec fn Patch.has_room_for(self, window: Window) -> Bool {
     and @levels.size >= (@rows + window.height - 1) * @stride
 }
 
+pub spec fn Patch.is_like(self, other: Patch) -> Bool {
+  @columns == other.columns
+    and @rows == other.rows
+    and @stride == other.stride
+    and @levels.size == other.levels.size
+}
+
 // The valid pairs of the patch's window (x, y).
 pub spec fn Patch.pairs_at(self, window: Window, x: Int, y: Int) -> [Pair] {
   window.pairs_at(@picture(window), x, y)
@@ -132,10 +139,20 @@ internal fn Patch.load(edit self, image: Image, window: Window, columns: Span, r
 }
 
 // Masks the pixels whose levels are outside the bins' range.
-internal fn Patch.leave_out(edit self, bins: Bins) { bins.mask_outside(@levels, edit @is_masked) }
+internal fn Patch.leave_out(edit self, bins: Bins) {
+  claim @is_like(old self) and @levels == old @levels
+  claim every at in 0..@levels.size {
+    @is_masked[at] == ((old @is_masked)[at] or not bins.low <= @levels[at] <= bins.high)
+  }
+
+  bins.mask_outside(@levels, edit @is_masked)
+}
 
 // Becomes a copy of another patch, with the number of each pixel's bin in place of its level.
 internal fn Patch.load_bins(edit self, source: Patch, bins: Bins) {
+  claim @is_like(source) and @is_masked == source.is_masked
+  claim every at in 0..@levels.size { @levels[at] == bins.bin_of(source.levels[at]) }
+
   (@columns, @rows, @stride) = (source.columns, source.rows, source.stride)
   @levels.clear()
   @levels.extend(source.levels)

@@ -5,7 +5,7 @@
 // window's sums are then those of the one on its left, with one column more and one less.
 import ./floats { float_of }
 import ./fresh { Layer, Picture }
-import ./measured { are_measures }
+import ./measured { are_measures, is_contrast }
 import ./options { Order }
 import ./patch { PairGrid, Patch, grid_has_pair, grid_shows_layer, max_columns, vector_pixels }
 import ./tally { Pair, equal_level_count, matches_of, squared_difference, squared_differences }
@@ -416,12 +416,26 @@ inline fn RowSums.measure_at<n>(
   }
 }
 
+// Whether this is the contrast of window x.
+pub spec fn RowSums.lead_to_contrast(self, x: Int, contrast: F64) -> Bool {
+  opaque
+
+  every pairs: List<Pair> {
+    if @has_sums(x, pairs) { is_contrast(contrast, pairs) }
+  }
+}
+
 // Fills in only the row's contrast, which needs no table.
 pub simd fn RowSums.measure_contrast(self, edit contrast: [F64]) {
   require contrast.size <= max_columns
 
+  claim every x in 0..contrast.size { @lead_to_contrast(x, contrast[x]) }
+
   for x in 0..contrast.size {
+    invariant every done in 0..x { @lead_to_contrast(done, contrast[done]) }
+
     differences = float_of(u64(@windows[0][x]) + (u64(@windows[1][x]) << 16))
     contrast[x] = differences / F64(i32(@windows[2][x] & 0xffff))
+    proof floats_are_contrast(self, x, differences, F64(i32(@windows[2][x] & 0xffff)))
   }
 }

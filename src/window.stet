@@ -1,5 +1,6 @@
 // A window that's small enough to be counted in the 16-bit lanes of a vector.
 import ./axis { shows }
+import ./binning { binned, has_numbers, is_kept_part, kept, rectangle_is_changed }
 import ./fresh { Layer, Picture, cut, first_pairs, fresh_pairs, picture_of }
 import ./image { Image, Length }
 import ./options { Offset, Options, Order }

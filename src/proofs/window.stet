@@ -96,7 +96,7 @@ proof fn block_covers_its_offset(
 pub proof fn window_is_fresh(window: Window, image: Image, options: Options, x: Int, y: Int) {
   require window.is_for(image, options), 0 <= x < image.width, 0 <= y < image.height
 
-  claim window.pairs_at(picture_of(image), x - window.left, y - window.top)
+  claim kept(window.pairs_at(picture_of(image), x - window.left, y - window.top), options)
     == fresh_pairs(image, options, x, y)
 }
 
@@ -108,5 +108,27 @@ pub proof fn blocks_fit(blocks: [Block], order: Order, picture: Picture, x: Int,
     blocks_fit(blocks[..blocks.size - 1], order, picture, x, y)
     layer = Layer { picture, offset: last.offset, order }
     fresh.rectangle_fits(layer, x, x + last.width, y, y + last.height)
+  }
+}
+
+pub proof fn blocks_are_changed(
+  blocks: [Block],
+  order: Order,
+  original: Picture,
+  picture: Picture,
+  options: Options,
+  x: Int,
+  y: Int,
+) {
+  spec before = pairs_of_blocks(blocks, order, original, x, y)
+  spec after = pairs_of_blocks(blocks, order, picture, x, y)
+
+  claim if is_kept_part(picture, original, options) { after == kept(before, options) }
+  claim if has_numbers(picture, original, options) { after == binned(before, options) }
+
+  if blocks.last() is some(last) {
+    blocks_are_changed(blocks[..blocks.size - 1], order, original, picture, options, x, y)
+    layer = Layer { picture: original, offset: last.offset, order }
+    rectangle_is_changed(layer, picture, options, x, x + last.width, y, y + last.height)
   }
 }

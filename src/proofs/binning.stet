@@ -1,0 +1,126 @@
+// Why leaving out or binning a picture's pixels does the same to its pairs.
+part of binning
+
+// What some pairs add to a window's table, and to its sum for contrast.
+pub spec fn counted(pairs: [Pair], options: Options) -> [Pair] {
+  binned(kept(pairs, options), options)
+}
+
+pub spec fn kept_differences(pairs: [Pair], options: Options) -> Int {
+  squared_differences(kept(pairs, options))
+}
+
+pub proof fn counting_ignores_order(a: [Pair], b: [Pair], options: Options) {
+  require are_same_pairs(a, b)
+
+  claim are_same_pairs(counted(a, options), counted(b, options))
+  claim kept_differences(a, options) == kept_differences(b, options)
+
+  prove is_permutation(a, b)
+  prove is_permutation(kept(a, options), kept(b, options))
+  prove is_permutation(counted(a, options), counted(b, options))
+}
+
+pub proof fn no_bins_change_nothing(pairs: [Pair], options: Options) {
+  claim if options.bins is none or options.outside is :nearer_bin { kept(pairs, options) == pairs }
+  claim if options.bins is none { binned(pairs, options) == pairs }
+}
+
+// Whether a picture is the original, with the pixels that are left out masked.
+pub spec fn is_kept_part(picture: Picture, original: Picture, options: Options) -> Bool {
+  opaque
+
+  picture.width == original.width
+    and picture.height == original.height
+    and every y in 0..picture.height {
+      every x in 0..picture.width {
+        picture.level_at(x, y)
+          == if original.level_at(x, y) is some(level) and not is_left_out(level, options) {
+            some(level)
+          } else {
+            none
+          }
+      }
+    }
+}
+
+// Whether a picture is the original, with numbers in place of its levels.
+pub spec fn has_numbers(picture: Picture, original: Picture, options: Options) -> Bool {
+  opaque
+
+  picture.width == original.width
+    and picture.height == original.height
+    and every y in 0..picture.height {
+      every x in 0..picture.width {
+        picture.level_at(x, y) == original.level_at(x, y).map(level => number_of(level, options))
+      }
+    }
+}
+
+proof fn pair_is_changed(layer: Layer, picture: Picture, options: Options, x: Int, y: Int) {
+  spec before = listed(layer.pair_at(x, y))
+  spec after = listed(Layer { ..layer, picture }.pair_at(x, y))
+
+  claim if is_kept_part(picture, layer.picture, options) { after == kept(before, options) }
+  claim if has_numbers(picture, layer.picture, options) { after == binned(before, options) }
+
+  (first_x, first_y) = (x + max(-layer.offset.dx, 0), y + max(-layer.offset.dy, 0))
+  first = layer.picture.level_at(first_x, first_y) else return
+  second = layer.picture.level_at(first_x + layer.offset.dx, first_y + layer.offset.dy) else return
+  numbers_keep_order(first, second, options)
+}
+
+pub proof fn numbers_keep_order(a: u16, b: u16, options: Options) {
+  claim if a <= b { number_of(a, options) <= number_of(b, options) }
+  claim if b <= a { number_of(b, options) <= number_of(a, options) }
+
+  if options.bins is some(bins) {
+    bins_module.bins_keep_order(bins, a, b)
+    bins_module.bins_keep_order(bins, b, a)
+  }
+}
+
+proof fn row_is_changed(
+  layer: Layer,
+  picture: Picture,
+  options: Options,
+  left: Int,
+  right: Int,
+  y: Int,
+) {
+  decreases right - left
+
+  spec before = layer.row(left, right, y)
+  spec after = Layer { ..layer, picture }.row(left, right, y)
+
+  claim if is_kept_part(picture, layer.picture, options) { after == kept(before, options) }
+  claim if has_numbers(picture, layer.picture, options) { after == binned(before, options) }
+
+  if left < right {
+    row_is_changed(layer, picture, options, left, right - 1, y)
+    pair_is_changed(layer, picture, options, right - 1, y)
+  }
+}
+
+pub proof fn rectangle_is_changed(
+  layer: Layer,
+  picture: Picture,
+  options: Options,
+  left: Int,
+  right: Int,
+  top: Int,
+  bottom: Int,
+) {
+  decreases bottom - top
+
+  spec before = layer.rectangle(left, right, top, bottom)
+  spec after = Layer { ..layer, picture }.rectangle(left, right, top, bottom)
+
+  claim if is_kept_part(picture, layer.picture, options) { after == kept(before, options) }
+  claim if has_numbers(picture, layer.picture, options) { after == binned(before, options) }
+
+  if top < bottom {
+    rectangle_is_changed(layer, picture, options, left, right, top, bottom - 1)
+    row_is_changed(layer, picture, options, left, right, bottom - 1)
+  }
+}
