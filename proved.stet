@@ -2,6 +2,7 @@
 // src/fresh.stet and the sums of src/tally.stet. These laws check those two definitions against the
 // spec's own words.
 import ./src/axis { shows }
+import ./src/binning { binned }
 import ./src/floats { float_of_is_exact }
 import ./src/fresh { Layer, Picture, first_pairs, fresh_pairs, picture_of }
 import ./src/image { Image }
@@ -30,6 +31,10 @@ pub proof fn just_empty_windows_are_marked(
   items = Items { top: 0, contrast: maps.contrast, uniformity: maps.uniformity, pairs: maps.pairs }
   prove items.are_fresh(image, options, x, y)
   tally.just_empty_windows_are_marked(fresh_pairs(image, options, x, y), options.order)
+  tally.just_empty_windows_are_marked(
+    binned(fresh_pairs(image, options, x, y), options),
+    options.order,
+  )
 }
 
 // What lies under the mask is in no window's pairs, so it never affects a result.

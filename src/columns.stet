@@ -5,7 +5,7 @@
 import ./fresh { listed }
 import ./keys { PairKey, levels_of, pairs_of }
 import ./pair_row { PairRow }
-import ./tally { Pair, squared_difference, squared_differences }
+import ./tally { Pair }
 
 part proofs/columns
 
@@ -28,10 +28,14 @@ pub spec fn Columns.pairs_at(self, x: Int) -> [Pair] {
   if 0 <= x < @columns.size { @columns[x].pairs(@keys) } else { [] }
 }
 
+pub spec fn Columns.differences_at(self, x: Int) -> Int {
+  if 0 <= x < @columns.size { @columns[x].squared_differences } else { 0 }
+}
+
 // Returns `size` empty columns, which can hold up to `height` rows at a time.
 pub fn Columns.new(size: Size, height: Size) -> Columns {
   claim result.size() == size and result.room() >= height
-  claim every x in 0..size { result.pairs_at(x) == [] }
+  claim every x in 0..size { result.pairs_at(x) == [] and result.differences_at(x) == 0 }
 
   space_per_column = height + spare_slots
   Columns {
@@ -50,7 +54,7 @@ pub fn Columns.keys_at(self, x: Int) -> [PairKey] {
 }
 
 pub fn Columns.squared_differences_at(self, x: Int) -> Int {
-  claim result == squared_differences(@pairs_at(x))
+  claim result == @differences_at(x)
 
   @columns[x].squared_differences
 }
@@ -60,12 +64,18 @@ internal fn Columns.add_bottom_row(edit self, row: PairRow) {
   claim @size() == (old self).size() and @room() == (old self).room()
   claim every x in 0..@size() {
     @pairs_at(x) == (old self).pairs_at(x) + listed(row.pair_at(x))
+      and @differences_at(x) == (old self).differences_at(x) + row.difference_at(x)
   }
 
   for x, edit column in @columns {
     invariant every i in 0..@columns.size {
       @columns[i].pairs(@keys)
         == (old self).pairs_at(i) + if i < x { listed(row.pair_at(i)) } else { [] }
+    }
+
+    invariant every i in 0..@columns.size {
+      @columns[i].squared_differences
+        == (old self).differences_at(i) + if i < x { row.difference_at(i) } else { 0 }
     }
 
     if row.is_masked[x] { continue }
@@ -94,6 +104,7 @@ internal fn Columns.drop_top_row(edit self, row: PairRow) {
   claim @size() == (old self).size() and @room() == (old self).room()
   claim every x in 0..@size() {
     @pairs_at(x) == (old self).pairs_at(x)[listed(row.pair_at(x)).size..]
+      and @differences_at(x) == (old self).differences_at(x) - row.difference_at(x)
   }
 
   for x, edit column in @columns {
@@ -102,6 +113,7 @@ internal fn Columns.drop_top_row(edit self, row: PairRow) {
     invariant every i in 0..x {
       @columns[i].is_sound(@keys, i, @space_per_column)
         and @columns[i].pairs(@keys) == (old self).pairs_at(i)[listed(row.pair_at(i)).size..]
+        and @columns[i].squared_differences == (old self).differences_at(i) - row.difference_at(i)
     }
 
     if row.is_masked[x] { continue }

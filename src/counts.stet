@@ -1,15 +1,38 @@
 // The pairs in one window, and the measures that come from their running sums. With bins, the table
 // has the pairs of bin numbers, and only the squared differences are those of the true levels.
+import ./binning { binned }
 import ./keys { PairKey, key_of, levels_of, pairs_of, unordered_key_of }
-import ./options { Order }
+import ./options { Options, Order }
 import ./table { Capacity, PairTable }
-import ./tally { Pair, are_same_pairs, contrast_of, sums_ignore_order, uniformity_of }
+import ./tally { Pair, are_same_pairs, contrast_of, float, measures_ignore_order, uniformity_of }
 
 pub type PairCounts { table: PairTable, pub readonly order: Order, squared_differences: Int = 0 }
-  claim @squared_differences == tally.squared_differences(@table.held)
 
 // The pairs that have been counted. A symmetric one has its lower level first.
 pub spec fn PairCounts.pairs(self) -> [Pair] { @table.held }
+
+pub spec fn PairCounts.differences(self) -> Int { @squared_differences }
+
+// Whether these are the counts of a window that has these pairs of true levels.
+pub spec fn PairCounts.are_of(self, pairs: [Pair], options: Options) -> Bool {
+  @order == options.order
+    and are_same_pairs(@pairs(), binned(pairs, options))
+    and @differences() == tally.squared_differences(pairs)
+}
+
+// `texture` then returns that window's measures.
+pub proof fn texture_is_right(counts: PairCounts, pairs: [Pair], options: Options) {
+  require counts.are_of(pairs, options)
+
+  claim (counts.texture() is none) == (pairs.size == 0)
+  claim if counts.texture() is some(texture) {
+    texture.pairs == pairs.size
+      and identical(texture.contrast, contrast_of(pairs))
+      and identical(texture.uniformity, uniformity_of(binned(pairs, options), options.order))
+  }
+
+  measures_ignore_order(counts.pairs(), binned(pairs, options), options.order)
+}
 
 // The measures of a window that has at least one valid pair.
 pub data Texture {
@@ -29,7 +52,7 @@ pub fn PairCounts.texture(self) -> Texture? {
   claim (result is none) == (@total() == 0)
   claim if result is some(texture) {
     texture.pairs == @pairs().size
-      and identical(texture.contrast, contrast_of(@pairs()))
+      and identical(texture.contrast, float(@differences()) / float(@pairs().size))
       and identical(texture.uniformity, uniformity_of(@pairs(), @order))
   }
 
@@ -76,25 +99,24 @@ pub fn PairCounts.each<E>(self, visit: fn(u16, u16, Int) fails E) fails E {
 }
 
 internal fn PairCounts.new(capacity: Capacity, order: Order) -> PairCounts {
-  claim result.pairs() == [] and result.order == order
+  claim result.pairs() == [] and result.differences() == 0 and result.order == order
 
   PairCounts { table: PairTable.new(capacity), order }
 }
 
 // `squared_differences` is the sum for all of the edge's pairs.
 internal fn PairCounts.add_edge(edit self, edge: [PairKey], squared_differences: Int) {
-  proved require squared_differences == tally.squared_differences(pairs_of(edge))
   claim @pairs() == (old self).pairs() + pairs_of(edge) and @order == old @order
+  claim @differences() == (old self).differences() + squared_differences
 
   @table.add(edge)
   @squared_differences += squared_differences
 }
 
 internal fn PairCounts.remove_edge(edit self, edge: [PairKey], squared_differences: Int) {
-  proved require squared_differences == tally.squared_differences(pairs_of(edge))
   claim are_same_pairs(@pairs() + pairs_of(edge), (old self).pairs()) and @order == old @order
+  claim @differences() == (old self).differences() - squared_differences
 
   @table.remove(edge)
-  proof sums_ignore_order(@table.held + pairs_of(edge), old @table.held)
   @squared_differences -= squared_differences
 }

@@ -2,13 +2,14 @@
 import parallel
 import ./axis { Span }
 import ./bands { measure_band, rows_for_strips, strips_suit }
-import ./counts { Texture }
+import ./binning { binned }
+import ./counts { Texture, texture_is_right }
 import ./fresh { fresh_pairs }
 import ./image { Image, Length }
 import ./measured { Items, band_is_added, writing_spoils_nothing }
 import ./options { Options }
 import ./snake { Plan, comes_before }
-import ./tally { measures_ignore_order }
+import ./tally
 import ./window { Window }
 
 // Each band has its own table, and starts by counting a whole window. These keep that cost small,
@@ -179,8 +180,10 @@ fn snake_band(
     spec after = Items { top: rows.start, contrast, uniformity, pairs }
     prove after.are_fresh(image, options, x, y) by {
       snake.counts_are_fresh(plan, counts, image, options, x, y)
-      measures_ignore_order(counts.pairs(), fresh_pairs(image, options, x, y), options.order)
-      tally.just_empty_windows_are_marked(counts.pairs(), options.order)
+      found = fresh_pairs(image, options, x, y)
+      texture_is_right(counts, found, options)
+      tally.just_empty_windows_are_marked(found, options.order)
+      tally.just_empty_windows_are_marked(binned(found, options), options.order)
     }
 
     proof writing_spoils_nothing(before, after, image, options, x, x + 1, y)

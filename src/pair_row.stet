@@ -1,7 +1,8 @@
 // Turns one row of an image into the pairs that it has at one offset. This is the only place
 // where the single window reads pixels or the mask.
+import ./binning { counted, is_left_out, kept_differences, number_of, numbers_keep_order }
 import ./bins { Bins }
-import ./fresh { Layer, picture_of, pixel_is_read }
+import ./fresh { Layer, listed, picture_of, pixel_is_read }
 import ./image { Image }
 import ./keys { PairKey, key_of, levels_of, unordered_key_of }
 import ./options { Offset, Options, Order }
@@ -17,13 +18,14 @@ pub type PairRow {
   pub readonly squared_differences: List<u32>,
   pub readonly is_masked: List<Bool>,
 }
-  claim @is_masked.size == @keys.size
-  claim @squared_differences.size == @keys.size and every x in 0..@keys.size {
-    @squared_differences[x] == squared_difference(levels_of(@keys[x]))
-  }
+  claim @is_masked.size == @keys.size and @squared_differences.size == @keys.size
 
 pub spec fn PairRow.pair_at(self, x: Int) -> Pair? {
   if 0 <= x < @keys.size and not @is_masked[x] { levels_of(@keys[x]) } else { none }
+}
+
+pub spec fn PairRow.difference_at(self, x: Int) -> Int {
+  if 0 <= x < @keys.size and not @is_masked[x] { @squared_differences[x] } else { 0 }
 }
 
 pub spec fn PairRow.layer(self, image: Image) -> Layer {
@@ -31,14 +33,20 @@ pub spec fn PairRow.layer(self, image: Image) -> Layer {
 }
 
 // Whether this is a buffer for the image's rows.
-pub spec fn PairRow.suits(self, image: Image) -> Bool {
+pub spec fn PairRow.suits(self, image: Image, options: Options) -> Bool {
+  can_leave_out = options.bins is not none and options.outside is :left_out
   @keys.size == @layer(image).columns()
-    and (image.mask is not none or every x in 0..@is_masked.size { not @is_masked[x] })
+    and (image.mask is not none
+      or can_leave_out
+      or every x in 0..@is_masked.size { not @is_masked[x] })
 }
 
 // Whether this has just the valid pairs of the layer's row y.
-pub spec fn PairRow.shows(self, layer: Layer, y: Int) -> Bool {
-  every x in 0..@keys.size { @pair_at(x) == layer.pair_at(x, y) }
+pub spec fn PairRow.shows(self, layer: Layer, options: Options, y: Int) -> Bool {
+  every x in 0..@keys.size {
+    listed(@pair_at(x)) == counted(listed(layer.pair_at(x, y)), options)
+      and @difference_at(x) == kept_differences(listed(layer.pair_at(x, y)), options)
+  }
 }
 
 // Returns a buffer for rows of `size` pairs from one image, which `read` then fills.
@@ -57,9 +65,9 @@ pub fn PairRow.new(size: Size, offset: Offset, order: Order) -> PairRow {
 
 // Reads the pairs whose upper pixel is in row `y`.
 internal fn PairRow.read(edit self, image: Image, options: Options, y: Int) {
-  proved require @suits(image), 0 <= y < @layer(image).rows()
-  claim @offset == old @offset and @order == old @order and @suits(image)
-  claim @shows(@layer(image), y)
+  proved require @suits(image, options), 0 <= y < @layer(image).rows()
+  claim @offset == old @offset and @order == old @order and @suits(image, options)
+  claim @shows(@layer(image), options, y)
 
   size = @keys.size
   if size == 0 { return }
@@ -86,8 +94,11 @@ internal fn PairRow.read(edit self, image: Image, options: Options, y: Int) {
 
   spec (left, top) = (max(-@offset.dx, 0), y + max(-@offset.dy, 0))
   prove every x in 0..size {
-    @layer(image).pair_at(x, y) == if @is_masked[x] { none } else { some(levels_of(@keys[x])) }
+    pairs = listed(@layer(image).pair_at(x, y))
+    listed(@pair_at(x)) == counted(pairs, options)
+      and @difference_at(x) == kept_differences(pairs, options)
   } by {
+    numbers_keep_order(firsts[x], seconds[x], options)
     pixel_is_read(image, left + x, top, first + x)
     pixel_is_read(image, left + x + @offset.dx, top + @offset.dy, second + x)
   }
@@ -113,6 +124,12 @@ simd fn fill_keys(edit out: [PairKey], firsts: [u16], seconds: [u16], order: Ord
 
 fn fill_keys_of_bins(edit out: [PairKey], firsts: [u16], seconds: [u16], order: Order, bins: Bins) {
   require firsts.size == out.size, seconds.size == out.size
+
+  claim every x in 0..out.size {
+    (first, second) = (bins.bin_of(firsts[x]), bins.bin_of(seconds[x]))
+    levels_of(out[x])
+      == if order is :symmetric and first > second { (second, first) } else { (first, second) }
+  }
 
   for x in 0..out.size {
     (first, second) = (bins.bin_of(firsts[x]), bins.bin_of(seconds[x]))

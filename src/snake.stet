@@ -1,6 +1,7 @@
 // Moves a window over an image: right along a row, down one, left along the next, and so on. Each
 // move deletes the pairs on one edge and adds those on the opposite edge.
 import ./axis { Axis, Span }
+import ./binning { add_up_to, counted, counting_ignores_order, counting_splits, kept_differences }
 import ./columns { Columns }
 import ./counts { PairCounts }
 import ./fresh { Layer, cut, first_pairs, picture_of }
@@ -112,8 +113,8 @@ inline fn show<E>(
   visit: fn(Int, Int, PairCounts) fails E,
 ) fails E {
   // The counts at every position are those of a fresh count of that window.
-  proved require 0 <= x < image.width and 0 <= y < image.height and counts.order == options.order
-  proved require are_same_pairs(counts.pairs(), fresh.fresh_pairs(image, options, x, y))
+  proved require 0 <= x < image.width and 0 <= y < image.height
+  proved require counts.are_of(fresh.fresh_pairs(image, options, x, y), options)
 
   visit(x, y, counts)
 }
@@ -138,8 +139,8 @@ internal inline fn Plan.snake<E>(
   var counts = PairCounts.new(@capacity, @order), x = 0, step = 1
   var tracks = @start(edit counts, image, options, rows.start)
   for y in rows.start..rows.end {
-    invariant @is_followed_by(tracks, image, max(y - 1, rows.start))
-    invariant @is_counted_by(counts, image, x, max(y - 1, rows.start))
+    invariant @is_followed_by(tracks, image, options, max(y - 1, rows.start))
+    invariant @is_counted_by(counts, image, options, x, max(y - 1, rows.start))
     invariant step == if (y - rows.start) % 2 == 0 { 1 } else { -1 }
     invariant x == if step == 1 { 0 } else { image.width - 1 }
 
@@ -148,7 +149,7 @@ internal inline fn Plan.snake<E>(
     for visits in 1..image.width {
       invariant x == if step == 1 { visits - 1 } else { image.width - visits }
 
-      @move_sideways(tracks, edit counts, image, x, x + step, y)
+      @move_sideways(tracks, edit counts, image, options, x, x + step, y)
       x += step
       visit(x, y, counts)
     }
@@ -165,17 +166,27 @@ fn Plan.start(
   options: Options,
   y: Int,
 ) -> List<Track> {
-  proved require @suits(image) and counts.pairs() == [] and counts.order == @order
-  claim @is_followed_by(result, image, y) and @is_counted_by(counts, image, 0, y)
+  proved require @suits(image)
+    and counts.pairs() == []
+    and counts.differences() == 0
+    and counts.order == @order
+  claim @is_followed_by(result, image, options, y) and @is_counted_by(counts, image, options, 0, y)
 
   var tracks = List<Track>()
   for done, layout in @layouts {
     invariant tracks.size == done and counts.order == @order
-    invariant every i in 0..done { tracks[i].follows(@layouts[i], image, @order, y) }
+    invariant every i in 0..done { tracks[i].follows(@layouts[i], image, options, @order, y) }
+    invariant has_traded(
+      old counts,
+      counts,
+      [],
+      pairs_in(@layouts[..done], image, @order, 0, y),
+      options,
+    )
 
     var track = Track.new(layout, @order)
     track.start(edit counts, image, options, y)
-    proof track_has_its_layout(@layouts, done, track, image, @order, 0, y)
+    proof track_has_its_layout(@layouts, done, track, image, options, @order, 0, y)
     tracks.push(track)
   }
 
@@ -192,19 +203,23 @@ fn Plan.move_down(
   x: Int,
   y: Int,
 ) {
-  proved require @is_followed_by(tracks, image, y - 1) and @is_counted_by(counts, image, x, y - 1)
-  claim @is_followed_by(tracks, image, y) and @is_counted_by(counts, image, x, y)
+  proved require @is_followed_by(tracks, image, options, y - 1)
+    and @is_counted_by(counts, image, options, x, y - 1)
+  claim @is_followed_by(tracks, image, options, y) and @is_counted_by(counts, image, options, x, y)
 
   for done, edit track in tracks {
-    invariant every i in 0..done { tracks[i].follows(@layouts[i], image, @order, y) }
-    invariant are_same_pairs(
-      counts.pairs() + pairs_in(@layouts[..done], image, @order, x, y - 1),
-      (old counts).pairs() + pairs_in(@layouts[..done], image, @order, x, y),
+    invariant every i in 0..done { tracks[i].follows(@layouts[i], image, options, @order, y) }
+    invariant has_traded(
+      old counts,
+      counts,
+      pairs_in(@layouts[..done], image, @order, x, y - 1),
+      pairs_in(@layouts[..done], image, @order, x, y),
+      options,
     )
 
-    proof track_has_its_layout(@layouts, done, track, image, @order, x, y - 1)
+    proof track_has_its_layout(@layouts, done, track, image, options, @order, x, y - 1)
     track.move_down(edit counts, image, options, x, y)
-    proof track_has_its_layout(@layouts, done, track, image, @order, x, y)
+    proof track_has_its_layout(@layouts, done, track, image, options, @order, x, y)
   }
 }
 
@@ -214,22 +229,27 @@ inline fn Plan.move_sideways(
   tracks: [Track],
   edit counts: PairCounts,
   image: Image,
+  options: Options,
   from: Int,
   to: Int,
   y: Int,
 ) {
-  proved require @is_followed_by(tracks, image, y) and @is_counted_by(counts, image, from, y)
-  claim @is_counted_by(counts, image, to, y)
+  proved require @is_followed_by(tracks, image, options, y)
+    and @is_counted_by(counts, image, options, from, y)
+  claim @is_counted_by(counts, image, options, to, y)
 
   for done, track in tracks {
-    invariant are_same_pairs(
-      counts.pairs() + pairs_in(@layouts[..done], image, @order, from, y),
-      (old counts).pairs() + pairs_in(@layouts[..done], image, @order, to, y),
+    invariant has_traded(
+      old counts,
+      counts,
+      pairs_in(@layouts[..done], image, @order, from, y),
+      pairs_in(@layouts[..done], image, @order, to, y),
+      options,
     )
 
-    proof track_has_its_layout(@layouts, done, track, image, @order, from, y)
-    proof track_has_its_layout(@layouts, done, track, image, @order, to, y)
-    track.move_sideways(edit counts, from, to, proof_only(image))
+    proof track_has_its_layout(@layouts, done, track, image, options, @order, from, y)
+    proof track_has_its_layout(@layouts, done, track, image, options, @order, to, y)
+    track.move_sideways(edit counts, from, to, proof_only(image), proof_only(options))
   }
 }
 
@@ -256,16 +276,16 @@ fn Track.new(layout: Layout, order: Order) -> Track {
 
 // Counts the window at the left end of row `y`.
 fn Track.start(edit self, edit counts: PairCounts, image: Image, options: Options, y: Int) {
-  proved require @is_sound(image) and @rows.start == @rows.end
-  claim @is_like(old self) and counts.order == old counts.order and @is_at(image, y)
-  claim counts.pairs() == (old counts).pairs() + @pairs(image, 0)
+  proved require @is_sound(image, options) and @rows.start == @rows.end
+  claim @is_like(old self) and counts.order == old counts.order and @is_at(image, options, y)
+  claim has_traded(old counts, counts, [], @pairs(image, 0), options)
 
   rows = @down.span(y)
   @rows = proof_only(Span { start: rows.start, end: rows.start })
   for row in rows.start..rows.end {
-    invariant @is_like(old self) and counts.order == old counts.order and @is_sound(image)
+    invariant @is_like(old self) and counts.order == old counts.order and @is_sound(image, options)
     invariant @rows.start == rows.start and @rows.end == row
-    invariant counts.pairs() == (old counts).pairs() + @pairs(image, 0)
+    invariant has_traded(old counts, counts, [], @pairs(image, 0), options)
 
     @add_row(edit counts, image, options, 0, row)
   }
@@ -277,15 +297,13 @@ inline fn Track.move_sideways(
   from: Int,
   to: Int,
   image: ProofOnly<Image>,
+  options: ProofOnly<Options>,
 ) {
-  proved require @is_sound(image)
+  proved require @is_sound(image, options)
   claim counts.order == old counts.order
-  claim are_same_pairs(
-    counts.pairs() + @pairs(image, from),
-    (old counts).pairs() + @pairs(image, to),
-  )
+  claim has_traded(old counts, counts, @pairs(image, from), @pairs(image, to), options)
 
-  proof edge_columns(self, image, min(from, to))
+  proof edge_columns(self, image, options, min(from, to))
   if @across.leaving(from, to) is some(x) {
     counts.remove_edge(@columns.keys_at(x), @columns.squared_differences_at(x))
   }
@@ -304,12 +322,9 @@ fn Track.move_down(
   x: Int,
   y: Int,
 ) {
-  proved require @is_at(image, y - 1)
-  claim @is_like(old self) and counts.order == old counts.order and @is_at(image, y)
-  claim are_same_pairs(
-    counts.pairs() + (old self).pairs(image, x),
-    (old counts).pairs() + @pairs(image, x),
-  )
+  proved require @is_at(image, options, y - 1)
+  claim @is_like(old self) and counts.order == old counts.order and @is_at(image, options, y)
+  claim has_traded(old counts, counts, (old self).pairs(image, x), @pairs(image, x), options)
 
   if @down.leaving(y - 1, y) is some(row) { @remove_row(edit counts, image, options, x, row) }
   if @down.entering(y - 1, y) is some(row) { @add_row(edit counts, image, options, x, row) }
@@ -323,19 +338,20 @@ fn Track.add_row(
   x: Int,
   row: Int,
 ) {
-  proved require @is_sound(image) and row == @rows.end and row < @down.size
+  proved require @is_sound(image, options) and row == @rows.end and row < @down.size
   proved require row - @rows.start < @down.longest_span()
-  claim @is_like(old self) and counts.order == old counts.order and @is_sound(image)
+  claim @is_like(old self) and counts.order == old counts.order and @is_sound(image, options)
   claim @rows.start == old @rows.start and @rows.end == row + 1
-  claim counts.pairs() == (old counts).pairs() + @row_of(image, x, row)
-  claim @pairs(image, x) == (old self).pairs(image, x) + @row_of(image, x, row)
+  claim has_traded(old counts, counts, [], @row_of(image, x, row), options)
+  claim add_up_to(@pairs(image, x), (old self).pairs(image, x), @row_of(image, x, row), options)
 
   @row.read(image, options, row)
-  proof columns_gain_a_row(@row.layer(image), @rows.start, row)
+  proof columns_gain_a_row(@row.layer(image), options, @rows.start, row)
   @columns.add_bottom_row(@row)
   @rows = proof_only(Span { ..@rows, end: row + 1 })
   (edge, squared_differences) = valid_pairs(@row, @across.span(x))
-  proof row_is_read(self, image, x, row, @across.span(x))
+  proof row_is_read(self, image, options, x, row, @across.span(x))
+  proof counting_splits((old self).pairs(image, x), @row_of(image, x, row), options)
   counts.add_edge(edge, squared_differences)
 }
 
@@ -347,14 +363,14 @@ fn Track.remove_row(
   x: Int,
   row: Int,
 ) {
-  proved require @is_sound(image) and row == @rows.start and row < @rows.end
-  claim @is_like(old self) and counts.order == old counts.order and @is_sound(image)
+  proved require @is_sound(image, options) and row == @rows.start and row < @rows.end
+  claim @is_like(old self) and counts.order == old counts.order and @is_sound(image, options)
   claim @rows.start == row + 1 and @rows.end == old @rows.end
-  claim are_same_pairs(counts.pairs() + @row_of(image, x, row), (old counts).pairs())
-  claim (old self).pairs(image, x) == @row_of(image, x, row) + @pairs(image, x)
+  claim has_traded(old counts, counts, @row_of(image, x, row), [], options)
+  claim add_up_to((old self).pairs(image, x), @row_of(image, x, row), @pairs(image, x), options)
 
   @row.read(image, options, row)
-  proof columns_lose_a_row(@row.layer(image), row, @rows.end)
+  proof columns_lose_a_row(@row.layer(image), options, row, @rows.end)
   proof fresh.top_row_splits(
     @row.layer(image),
     x + @across.first,
@@ -365,14 +381,15 @@ fn Track.remove_row(
   @columns.drop_top_row(@row)
   @rows = proof_only(Span { ..@rows, start: row + 1 })
   (edge, squared_differences) = valid_pairs(@row, @across.span(x))
-  proof row_is_read(self, image, x, row, @across.span(x))
+  proof row_is_read(self, image, options, x, row, @across.span(x))
+  proof counting_splits(@row_of(image, x, row), @pairs(image, x), options)
   counts.remove_edge(edge, squared_differences)
 }
 
 // Returns the keys of the valid pairs in part of a row, and the sum of their squared differences.
 fn valid_pairs(row: PairRow, span: Span) -> (List<PairKey>, Int) {
   claim pairs_of(result.0) == pairs_between(row, span.start, span.end)
-  claim result.1 == tally.squared_differences(pairs_of(result.0))
+  claim result.1 == differences_between(row, span.start, span.end)
 
   var edge = List<PairKey>(), squared_differences = 0
   for x in span.start..span.end {

@@ -3,11 +3,30 @@ part of binning
 
 // What some pairs add to a window's table, and to its sum for contrast.
 pub spec fn counted(pairs: [Pair], options: Options) -> [Pair] {
+  opaque
+
+  claim result.size <= pairs.size
+
   binned(kept(pairs, options), options)
 }
 
 pub spec fn kept_differences(pairs: [Pair], options: Options) -> Int {
+  opaque
+
+  claim pairs.size > 0 or result == 0
+
   squared_differences(kept(pairs, options))
+}
+
+pub proof fn counting_splits(a: [Pair], b: [Pair], options: Options) {
+  claim add_up_to(a + b, a, b, options)
+}
+
+// Whether some pairs count for as much as two parts of them do.
+pub spec fn add_up_to(whole: [Pair], a: [Pair], b: [Pair], options: Options) -> Bool {
+  counted(whole, options) == counted(a, options) + counted(b, options)
+    and kept_differences(whole, options)
+      == kept_differences(a, options) + kept_differences(b, options)
 }
 
 pub proof fn counting_ignores_order(a: [Pair], b: [Pair], options: Options) {

@@ -1,4 +1,4 @@
-// Why a column's queue keeps to its own space, and its sum stays right.
+// Why a column's queue keeps to its own space.
 part of columns
 
 spec fn Column.pairs(self, keys: [PairKey]) -> [Pair] {
@@ -10,7 +10,6 @@ spec fn Column.pairs(self, keys: [PairKey]) -> [Pair] {
 spec fn Column.is_sound(self, keys: [PairKey], x: Int, space: Int) -> Bool {
   0 <= x * space <= @start <= @end <= x * space + space <= keys.size
     and @pairs(keys).size == @end - @start
-    and @squared_differences == squared_differences(@pairs(keys))
 }
 
 proof fn column_grows(
@@ -25,8 +24,6 @@ proof fn column_grows(
   require space > 0, column.is_sound(keys, x, space), new_keys.size == keys.size
   require x * space <= grown.start <= grown.end <= x * space + space
   require new_keys[grown.start..grown.end] == keys[column.start..column.end] + [key]
-  require grown.squared_differences
-    == column.squared_differences + squared_difference(levels_of(key))
   require every at in 0..keys.size {
     x * space <= at < x * space + space or new_keys[at] == keys[at]
   }
@@ -67,7 +64,6 @@ proof fn column_shrinks(keys: [PairKey], column: Column, x: Int, space: Int) {
 
   spec pairs = column.pairs(keys)
 
-  claim squared_differences(pairs[1..]) == squared_differences(pairs) - squared_difference(pairs[0])
   claim every rest: Column {
     if rest.start == column.start + 1 and rest.end == column.end { rest.pairs(keys) == pairs[1..] }
   }

@@ -84,17 +84,40 @@ pub spec fn Plan.suits(self, image: Image) -> Bool {
   every layout in @layouts { layout.suits(image, @order) }
 }
 
-spec fn Plan.is_followed_by(self, tracks: [Track], image: Image, y: Int) -> Bool {
+spec fn Plan.is_followed_by(self, tracks: [Track], image: Image, options: Options, y: Int) -> Bool {
   opaque
 
   tracks.size == @layouts.size
-    and every i in 0..tracks.size { tracks[i].follows(@layouts[i], image, @order, y) }
+    and every i in 0..tracks.size { tracks[i].follows(@layouts[i], image, options, @order, y) }
 }
 
-pub spec fn Plan.is_counted_by(self, counts: PairCounts, image: Image, x: Int, y: Int) -> Bool {
+pub spec fn Plan.is_counted_by(
+  self,
+  counts: PairCounts,
+  image: Image,
+  options: Options,
+  x: Int,
+  y: Int,
+) -> Bool {
   opaque
 
-  counts.order == @order and are_same_pairs(counts.pairs(), pairs_in(@layouts, image, @order, x, y))
+  pairs = pairs_in(@layouts, image, @order, x, y)
+  counts.order == @order
+    and are_same_pairs(counts.pairs(), counted(pairs, options))
+    and counts.differences() == kept_differences(pairs, options)
+}
+
+// Whether the counts have lost some of the image's pairs, and gained others.
+spec fn has_traded(
+  before: PairCounts,
+  after: PairCounts,
+  lost: [Pair],
+  gained: [Pair],
+  options: Options,
+) -> Bool {
+  are_same_pairs(after.pairs() + counted(lost, options), before.pairs() + counted(gained, options))
+    and after.differences() + kept_differences(lost, options)
+      == before.differences() + kept_differences(gained, options)
 }
 
 pub proof fn counts_are_fresh(
@@ -105,25 +128,29 @@ pub proof fn counts_are_fresh(
   x: Int,
   y: Int,
 ) {
-  require plan.is_for(image, options), plan.is_counted_by(counts, image, x, y)
+  require plan.is_for(image, options), plan.is_counted_by(counts, image, options, x, y)
   require Int.min_value() <= x <= Int.max_value(), Int.min_value() <= y <= Int.max_value()
 
-  claim counts.order == options.order
-  claim are_same_pairs(counts.pairs(), fresh.fresh_pairs(image, options, x, y))
+  claim counts.are_of(fresh.fresh_pairs(image, options, x, y), options)
 }
 
 // The columns have just the valid pairs of the track's rows.
-spec fn Track.is_sound(self, image: Image) -> Bool {
+spec fn Track.is_sound(self, image: Image, options: Options) -> Bool {
   layer = @row.layer(image)
-  @row.suits(image)
+  @row.suits(image, options)
     and @across.size == layer.columns()
     and @down.size == layer.rows()
     and @columns.size() == @across.size
     and @columns.room() >= @down.longest_span()
     and 0 <= @rows.start <= @rows.end <= @down.size
     and every x in 0..@across.size {
-      @columns.pairs_at(x) == column_of(layer, x, @rows.start, @rows.end)
+      @has_column(x, column_of(layer, x, @rows.start, @rows.end), options)
     }
+}
+
+spec fn Track.has_column(self, x: Int, pairs: [Pair], options: Options) -> Bool {
+  @columns.pairs_at(x) == counted(pairs, options)
+    and @columns.differences_at(x) == kept_differences(pairs, options)
 }
 
 spec fn column_of(layer: Layer, x: Int, top: Int, bottom: Int) -> [Pair] {
@@ -133,8 +160,8 @@ spec fn column_of(layer: Layer, x: Int, top: Int, bottom: Int) -> [Pair] {
 }
 
 // Its rows are those of the windows around row y.
-spec fn Track.is_at(self, image: Image, y: Int) -> Bool {
-  @is_sound(image)
+spec fn Track.is_at(self, image: Image, options: Options, y: Int) -> Bool {
+  @is_sound(image, options)
     and @rows.start == cut(y + @down.first, @down.size)
     and @rows.end == cut(y + @down.last + 1, @down.size)
 }
@@ -146,12 +173,19 @@ spec fn Track.is_like(self, other: Track) -> Bool {
     and @row.order == other.row.order
 }
 
-spec fn Track.follows(self, layout: Layout, image: Image, order: Order, y: Int) -> Bool {
+spec fn Track.follows(
+  self,
+  layout: Layout,
+  image: Image,
+  options: Options,
+  order: Order,
+  y: Int,
+) -> Bool {
   @across == layout.across
     and @down == layout.down
     and @row.offset == layout.offset
     and @row.order == order
-    and @is_at(image, y)
+    and @is_at(image, options, y)
 }
 
 // The pairs that the track has for the window around column x.
@@ -168,70 +202,102 @@ proof fn track_has_its_layout(
   at: Int,
   track: Track,
   image: Image,
+  options: Options,
   order: Order,
   x: Int,
   y: Int,
 ) {
-  require 0 <= at < layouts.size, track.follows(layouts[at], image, order, y)
+  require 0 <= at < layouts.size, track.follows(layouts[at], image, options, order, y)
 
-  claim pairs_in(layouts[..at + 1], image, order, x, y)
-    == pairs_in(layouts[..at], image, order, x, y) + track.pairs(image, x)
+  claim add_up_to(
+    pairs_in(layouts[..at + 1], image, order, x, y),
+    pairs_in(layouts[..at], image, order, x, y),
+    track.pairs(image, x),
+    options,
+  )
 
   layer = track.row.layer(image)
   (left, right) = (x + track.across.first, x + track.across.last + 1)
   fresh.rectangle_is_cut_off(layer, left, right, y + track.down.first, y + track.down.last + 1)
   fresh.rectangle_is_cut_off(layer, left, right, track.rows.start, track.rows.end)
+  counting_splits(pairs_in(layouts[..at], image, order, x, y), track.pairs(image, x), options)
 }
 
-proof fn columns_gain_a_row(layer: Layer, top: Int, row: Int) {
+proof fn columns_gain_a_row(layer: Layer, options: Options, top: Int, row: Int) {
   require top <= row
 
-  claim every x: Int { column_of(layer, x, top, row).size <= row - top } by {
+  claim every x: Int {
+    counted(column_of(layer, x, top, row), options).size <= row - top
+  } by {
     fresh.rectangle_fits(layer, x, x + 1, top, row)
   }
 
   claim every x: Int {
-    column_of(layer, x, top, row + 1)
-      == column_of(layer, x, top, row) + fresh.listed(layer.pair_at(x, row))
+    add_up_to(
+      column_of(layer, x, top, row + 1),
+      column_of(layer, x, top, row),
+      fresh.listed(layer.pair_at(x, row)),
+      options,
+    )
+  } by {
+    counting_splits(column_of(layer, x, top, row), fresh.listed(layer.pair_at(x, row)), options)
   }
 }
 
-proof fn columns_lose_a_row(layer: Layer, row: Int, bottom: Int) {
+proof fn columns_lose_a_row(layer: Layer, options: Options, row: Int, bottom: Int) {
   require row < bottom
 
   claim every x: Int {
-    column_of(layer, x, row, bottom)
-      == fresh.listed(layer.pair_at(x, row)) + column_of(layer, x, row + 1, bottom)
+    add_up_to(
+      column_of(layer, x, row, bottom),
+      fresh.listed(layer.pair_at(x, row)),
+      column_of(layer, x, row + 1, bottom),
+      options,
+    )
   } by {
+    counting_splits(
+      fresh.listed(layer.pair_at(x, row)),
+      column_of(layer, x, row + 1, bottom),
+      options,
+    )
     fresh.top_row_splits(layer, x, x + 1, row, bottom)
   }
 }
 
 // The windows around x and x + 1 differ by a column at each end.
-proof fn edge_columns(track: Track, image: Image, x: Int) {
-  require track.is_sound(image)
+proof fn edge_columns(track: Track, image: Image, options: Options, x: Int) {
+  require track.is_sound(image, options)
 
   spec left = x + track.across.first
   spec right = x + track.across.last + 1
 
   claim are_same_pairs(
-    track.pairs(image, x) + track.columns.pairs_at(right),
-    track.columns.pairs_at(left) + track.pairs(image, x + 1),
+    counted(track.pairs(image, x), options) + track.columns.pairs_at(right),
+    track.columns.pairs_at(left) + counted(track.pairs(image, x + 1), options),
   )
+
+  claim kept_differences(track.pairs(image, x), options) + track.columns.differences_at(right)
+    == track.columns.differences_at(left) + kept_differences(track.pairs(image, x + 1), options)
 
   (layer, rows) = (track.row.layer(image), track.rows)
   fresh.columns_split(layer, left, right, right + 1, rows.start, rows.end)
   fresh.columns_split(layer, left, left + 1, right + 1, rows.start, rows.end)
-  any_column(track, image, left)
+  any_column(track, image, options, left)
+  any_column(track, image, options, right)
+  first = layer.rectangle(left, left + 1, rows.start, rows.end)
+  last = layer.rectangle(right, right + 1, rows.start, rows.end)
+  counting_ignores_order(track.pairs(image, x) + last, first + track.pairs(image, x + 1), options)
+  counting_splits(track.pairs(image, x), last, options)
+  counting_splits(first, track.pairs(image, x + 1), options)
 }
 
-proof fn any_column(track: Track, image: Image, x: Int) {
-  require track.is_sound(image)
+proof fn any_column(track: Track, image: Image, options: Options, x: Int) {
+  require track.is_sound(image, options)
 
   spec layer = track.row.layer(image)
   spec rows = track.rows
 
-  claim track.columns.pairs_at(x) == layer.rectangle(x, x + 1, rows.start, rows.end)
+  claim track.has_column(x, layer.rectangle(x, x + 1, rows.start, rows.end), options)
 
   fresh.rectangle_is_cut_off(layer, x, x + 1, rows.start, rows.end)
   fresh.rectangle_fits(
@@ -250,17 +316,35 @@ spec fn pairs_between(row: PairRow, start: Int, end: Int) -> [Pair] {
   pairs_between(row, start, end - 1) + fresh.listed(row.pair_at(end - 1))
 }
 
-proof fn row_is_read(track: Track, image: Image, x: Int, y: Int, span: Span) {
-  require track.row.shows(track.row.layer(image), y), track.row.suits(image)
+spec fn differences_between(row: PairRow, start: Int, end: Int) -> Int {
+  decreases end - start
+
+  if end <= start { return 0 }
+  differences_between(row, start, end - 1) + row.difference_at(end - 1)
+}
+
+proof fn row_is_read(track: Track, image: Image, options: Options, x: Int, y: Int, span: Span) {
+  require track.row.shows(track.row.layer(image), options, y), track.row.suits(image, options)
   require track.across.size == track.row.keys.size
   require span.start == cut(x + track.across.first, track.across.size)
   require span.end == cut(x + track.across.last + 1, track.across.size)
 
-  claim pairs_between(track.row, span.start, span.end) == track.row_of(image, x, y)
+  claim pairs_between(track.row, span.start, span.end)
+    == counted(track.row_of(image, x, y), options)
+  claim differences_between(track.row, span.start, span.end)
+    == kept_differences(track.row_of(image, x, y), options)
 
   layer = track.row.layer(image)
   fresh.row_is_cut_off(layer, x + track.across.first, x + track.across.last + 1, y)
   prove every end in span.start..span.end + 1 {
-    pairs_between(track.row, span.start, end) == layer.row(span.start, end, y)
+    pairs_between(track.row, span.start, end) == counted(layer.row(span.start, end, y), options)
+      and differences_between(track.row, span.start, end)
+        == kept_differences(layer.row(span.start, end, y), options)
+  } by {
+    counting_splits(
+      layer.row(span.start, end - 1, y),
+      fresh.listed(layer.pair_at(end - 1, y)),
+      options,
+    )
   }
 }
