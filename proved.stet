@@ -2,7 +2,10 @@
 // src/fresh.stet and the sums of src/tally.stet. These laws check those two definitions against the
 // spec's own words.
 import ./src/axis { shows }
-import ./src/binning { binned }
+import ./src/binning {
+  binned, is_kept_part, is_left_out, kept, no_bins_change_nothing, rectangle_is_changed,
+}
+import ./src/counts { PairCounts }
 import ./src/floats { float_of_is_exact }
 import ./src/fresh { Layer, Picture, first_pairs, fresh_pairs, picture_of }
 import ./src/image { Image }
@@ -97,6 +100,102 @@ proof fn layers_agree(layer: Layer, picture: Picture, width: Int, height: Int, x
   bottom = top + height - max(layer.offset.dy, -layer.offset.dy)
 
   fresh.rectangle_is_moved(layer, other, 0, 0, left, right, top, bottom)
+}
+
+// Whether `masked` is the image, with the pixels that the options leave out masked by hand.
+spec fn is_masked_by_hand(masked: Image, image: Image, options: Options) -> Bool {
+  masked.width == image.width
+    and masked.height == image.height
+    and masked.pixels == image.pixels
+    and every at in 0..image.pixels.size {
+      (masked.mask is some(after) and after[at])
+        == ((image.mask is some(before) and before[at]) or is_left_out(image.pixels[at], options))
+    }
+}
+
+// Leaving a pixel out is the same as masking it, and bins do nothing else to contrast or the number
+// of pairs. `other` leaves nothing out, and has any bins or none.
+pub proof fn bins_only_change_uniformity(
+  maps: Maps,
+  image: Image,
+  options: Options,
+  by_hand: Maps,
+  masked: Image,
+  other: Options,
+  x: Int,
+  y: Int,
+) {
+  require maps.are_fresh(image, options), by_hand.are_fresh(masked, other)
+  require is_masked_by_hand(masked, image, options), 0 <= x < image.width, 0 <= y < image.height
+  require other == Options { ..options, bins: other.bins, outside: :nearer_bin }
+
+  spec at = y * image.width + x
+
+  claim maps.pairs[at] == by_hand.pairs[at]
+  claim if float_of_is_exact() { identical(maps.contrast[at], by_hand.contrast[at]) }
+  claim if other.bins == options.bins { identical(maps.uniformity[at], by_hand.uniformity[at]) }
+
+  prove is_kept_part(picture_of(masked), picture_of(image), options)
+  masking_leaves_out(image, options, masked, other, options.offsets.size, x, y)
+  no_bins_change_nothing(first_pairs(masked, other, options.offsets.size, x, y), other)
+  prove Items {
+    top: 0,
+    contrast: maps.contrast,
+    uniformity: maps.uniformity,
+    pairs: maps.pairs,
+  }.are_fresh(image, options, x, y)
+
+  prove Items {
+    top: 0,
+    contrast: by_hand.contrast,
+    uniformity: by_hand.uniformity,
+    pairs: by_hand.pairs,
+  }.are_fresh(masked, other, x, y)
+}
+
+proof fn masking_leaves_out(
+  image: Image,
+  options: Options,
+  masked: Image,
+  other: Options,
+  count: Int,
+  x: Int,
+  y: Int,
+) {
+  require is_kept_part(picture_of(masked), picture_of(image), options)
+  require other == Options { ..options, bins: other.bins, outside: :nearer_bin }
+  decreases count
+
+  claim first_pairs(masked, other, count, x, y)
+    == kept(first_pairs(image, options, count, x, y), options)
+
+  if 0 < count <= options.offsets.size {
+    masking_leaves_out(image, options, masked, other, count - 1, x, y)
+    offset = options.offsets[count - 1]
+    (left, top) = (x - (options.window_width - 1) / 2, y - (options.window_height - 1) / 2)
+    right = left + options.window_width - max(offset.dx, -offset.dx)
+    bottom = top + options.window_height - max(offset.dy, -offset.dy)
+    layer = Layer { picture: picture_of(image), offset, order: options.order }
+    rectangle_is_changed(layer, picture_of(masked), options, left, right, top, bottom)
+  }
+}
+
+// In a scan, a number that's past the last bin has a count of 0.
+pub proof fn only_bins_are_counted(
+  counts: PairCounts,
+  pairs: [Pair],
+  options: Options,
+  first: u16,
+  second: u16,
+) {
+  require counts.are_of(pairs, options)
+  require options.bins is some(bins) and max(first, second) >= bins.first_levels.size
+
+  claim counts.count(first, second) == 0
+
+  numbers = binned(pairs, options)
+  prove every pair in numbers { max(pair.0, pair.1) < max(first, second) }
+  prove numbers.count_of((first, second)) == 0 and numbers.count_of((second, first)) == 0
 }
 
 // Haralick's table has each pair in both orders.
