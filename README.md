@@ -49,10 +49,57 @@ windows that have about as many.
 | `window_width`, `window_height` | 7 | Centered on the pixel. An even size has its extra column on the right, or its extra row below. |
 | `offsets` | `[Offset { dx: 1, dy: 0 }]` | Where a pixel's neighbors are, to the right and down. Several offsets are counted together. |
 | `order` | `:symmetric` | p has each pair in both orders, as Haralick's table does. With `:directed` it has only the order that the offset gives. |
+| `bins` | none | Groups the levels for uniformity and for a scan's counts. See below. |
+| `outside` | `:nearer_bin` | A level that's outside the bins' range goes into the nearer end bin. With `:left_out`, it's as if its pixel were masked. |
 
 `Image.new` fails with an `ImageError` if the sizes disagree. `measure` and `scan` fail with an
 `OptionsError` if there's no offset, or one is (0, 0) or doesn't fit in the window, and with
 `TooManyPairs` if a window would hold more than 2^30 pairs.
+
+## Comparing scans with bins
+On a real scan nearly every pair is different, so uniformity only echoes the number of pairs. Bins
+group nearby levels, so that pairs repeat. Make them once, and use them for every scan that you
+compare:
+
+```stet
+import imaging/texture { Bins, Image, Options }
+
+// Says whether the first scan's grain is finer than the second's, around one pixel.
+fn is_finer(first: Image, second: Image, x: Int, y: Int) -> Bool? {
+  bins = Bins.of_width(0, 65_535, 256)
+  options = Options { window_width: 15, window_height: 15, bins }
+  one = try texture.measure(first, options).at(x, y)
+  other = try texture.measure(second, options).at(x, y)
+  one.uniformity > other.uniformity
+}
+```
+
+`stet run demo/compare.stet` measures two made-up scans, with grain of 300 and 450 levels. Without
+bins, both have a uniformity of 0.0024. With these bins, they have 0.0518 and 0.0314.
+
+Bins split a range of levels, from low to high inclusive, into unbroken runs that are numbered
+from 0. Divisions here round down.
+
+| Way | Choose it when | Level v is in |
+|-|-|-|
+| `Bins.of_width(low, high, width)` | The scans are from one scanner, at the same settings. Start here, with a width near the grain's standard deviation. | Bin (v - low) / width, so the last may be short. |
+| `Bins.of_count(low, high, n)` | You know the range, and a method calls for so many bins. | Bin (v - low) × n / (high - low + 1), or a bin of its own if n exceeds the levels. |
+| `Bins.of_first_levels(levels, high)` | You're rebuilding published bins. To publish yours, give `bins.first_levels` and `bins.high`. | The last bin that starts at or below it. |
+| `Bins.fit_evenly(image, n)` | You don't know the range. Fit to one reference scan and use those bins for all, since a fit to each would give each its own width. Mask dust first, as one speck can stretch the range. | As for `of_count`, from the lowest unmasked level to the highest. |
+| `Bins.fit_equal_shares(image, n)` | The scanners' tone curves differ. Here, fit each scan its own bins with the same n. Then compare only uniformity, since contrast still depends on the curve. | See below. |
+
+Equal shares have the same range as an even fit. If b of the N unmasked pixels are below a level and
+e are at it, the levels that occur share a bin when they have the same n × (2b + e) / (2N). Each bin
+starts at the lowest such level, and ties may leave fewer than n bins.
+
+- Uniformity is that of the pairs of bins. Contrast still comes from the true levels, even for one
+  that went into an end bin.
+- To drop dust and clipped highlights without a mask, end the range short of them, and set
+  `outside: :left_out`.
+- In a scan, `count` and `each` go by bin number, and a number past the last bin has a count of 0.
+  `bins.bin_of(level)` gives a level's number, and `bins.low` and `bins.high` give the range.
+- Making bins fails with a `BinsError` if low is above high, a width or count is below 1, a list is
+  empty, doesn't strictly rise or goes past high, or an image has no unmasked pixel to fit to.
 
 ## Speed
 `measure` uses all cores. It slides 32 windows side by side, down one strip of the image and up the
@@ -88,29 +135,42 @@ With only AVX2 they're about a quarter longer. bench/unusual.stet times other sh
 | 300 levels | 1 | 21 ms | 22 ms | 26 ms |
 | 300 levels | 4 | 40 ms | 45 ms | 64 ms |
 
+With bins, `measure` takes 5 to 10 ms more than it would on pixels that were binned by hand, and so
+less than measuring twice. Bins that are much wider than the grain make the image flat, which takes
+up to five times as long as the table says, whoever does the binning.
+
 The maps take 20 bytes for each pixel. With these windows, each core needs another 1 to 3 MB. A
 single window needs about 4 × (window height + 24) bytes for each column and offset, and its table.
 That takes up to 4 MB, or 16 to 32 bytes for each pair that the window could hold if that's more.
-`measure` may have such a window on every core.
+`measure` may have such a window on every core. A set of bins takes 128 to 256 KB, and measuring
+with it doesn't copy the image.
 
 ## What's proved and what's tested
 The proofs compare the code with a fresh count, which is defined in src/fresh.stet (a window's
-pairs), src/tally.stet (their sums) and src/measured.stet (what the maps hold). To review what's
-proved, read those, proved.stet, the claims in texture.stet, src/image.stet and src/options.stet,
-those on `show` in src/snake.stet and `each` in src/table.stet, and the spec functions that they
-name. The lemmas are in src/proofs/.
+pairs), src/binning.stet (what bins do to them), src/tally.stet (their sums) and src/measured.stet
+(what the maps hold). To review what's proved, read those, proved.stet, the claims in texture.stet,
+src/image.stet, src/options.stet, src/bins.stet and src/counts.stet, those on `show` in
+src/snake.stet and `each` in src/table.stet, and the spec functions that they name. The lemmas are
+in src/proofs/.
 
 Proved, for every call that returns:
 - At every position, `measure` gives the number of pairs, the uniformity and the contrast of a fresh
   count, to the bit. That holds for the single window and for both of the strips' tables, wherever
   the bands begin. For contrast, it's on the condition that `float_of` converts a whole number
   exactly, which is only tested.
-- So two different pairs are never counted as one, the strips' counts and sums never wrap around
-  unnoticed, and a strip whose bytes overflow is always counted again.
+- So two different pairs are never counted as one unless bins group them, the strips' counts and
+  sums never wrap around unnoticed, and a strip whose bytes overflow is always counted again.
 - The counts that `scan` gives its closure are those of a fresh count at that position, and so is
   what `count`, `total` and `texture` return. `each` finds every different pair in the window once,
   and no other. This is proved for closures with no effects, and for those in this project's
   programs.
+- With bins, those counts and the uniformity are of the pairs of bins, and a number past the last
+  bin has a count of 0. Contrast and the number of pairs are the same as without bins, except that a
+  pixel that's left out is as if it were masked. For contrast, that has the same condition as above.
+- Every level in the range is in exactly one bin, any other goes into the nearer end bin, and a
+  higher level is never in a lower bin.
+- Each of the five ways gives the range and the bins of its formula, and a fit's formula only has
+  the unmasked pixels in it. Bins are refused just in the cases that are listed, with a true reason.
 - A fresh count doesn't depend on any pixel that's masked or outside the window. Its symmetric sums
   are those of Haralick's table.
 - Just the windows with no valid pairs have 0 in `pairs`, NaN in the other maps, and none from
@@ -130,16 +190,18 @@ Only tested:
 - `scan` visits each pixel once, in the order that it says, and stops at its closure's first
   failure. `each` gives its closure the levels and the count of each pair that it finds.
 - The wording of a refusal.
+- Options that have bins can be saved as JSON, and read back.
 - Valid input never causes a panic. Indexes and sums that aren't proved safe are checked at run
   time, and so are the limits on a table's size, so a bug there would panic and not give wrong
   numbers. test/strips.stet tries the highest counts and contrast in about the largest windows.
-- Each strip gets the quickest table that can count it. `measure` keeps up with a scan, and `each`
-  with a fresh count, on the windows that test/speed.stet times.
+- Each strip gets the quickest table that can count it. `measure` keeps up with a scan, `each` with
+  a fresh count, and bins with measuring twice, on the windows that test/speed.stet times.
 
 The tests also check what's proved, against a model that was written separately (tests/model.tests)
 and the example in Haralick's paper. In the built program, with its vector code and all cores, the
-maps equal a single scan's on 140 varied scenes (test/strips.stet) and on a 12-megapixel image,
-where they also equal a fresh count at about 28,000 positions (test/large.stet).
+maps equal a single scan's on 212 varied scenes, 72 of them with bins (test/strips.stet). They do
+on a 12-megapixel image too, with bins and without, where they also equal a fresh count at about
+28,000 positions (test/large.stet).
 
 A first `stet prove` takes about two minutes. A program that imports the package only repeats the
 proofs that its own claims rely on, as long as no `pub` function here has a `proved require`.
