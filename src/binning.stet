@@ -2,7 +2,7 @@
 import ./bins as bins_module
 import ./fresh { Layer, Picture, listed }
 import ./options { Options }
-import ./tally { Pair, are_same_pairs, squared_differences }
+import ./tally { Pair, are_same_pairs, squared_difference, squared_differences }
 
 part proofs/binning
 

@@ -1,6 +1,6 @@
 // Turns one row of an image into the pairs that it has at one offset. This is the only place
 // where the single window reads pixels or the mask.
-import ./binning { counted, is_left_out, kept_differences, number_of, numbers_keep_order }
+import ./binning { counted, kept_differences, numbers_keep_order, one_pair_is_counted }
 import ./bins { Bins }
 import ./fresh { Layer, listed, picture_of, pixel_is_read }
 import ./image { Image }
@@ -99,6 +99,7 @@ internal fn PairRow.read(edit self, image: Image, options: Options, y: Int) {
       and @difference_at(x) == kept_differences(pairs, options)
   } by {
     numbers_keep_order(firsts[x], seconds[x], options)
+    one_pair_is_counted(@layer(image).pair_at(x, y), options)
     pixel_is_read(image, left + x, top, first + x)
     pixel_is_read(image, left + x + @offset.dx, top + @offset.dy, second + x)
   }
@@ -157,6 +158,8 @@ simd fn fill_squared_differences(edit out: [u32], firsts: [u16], seconds: [u16])
 
 simd fn fill_is_masked(edit out: [Bool], firsts: [Bool], seconds: [Bool]) {
   require firsts.size == out.size, seconds.size == out.size
+
+  claim every x in 0..out.size { out[x] == (firsts[x] or seconds[x]) }
 
   for x in 0..out.size { out[x] = firsts[x] | seconds[x] }
 }

@@ -18,6 +18,20 @@ pub spec fn kept_differences(pairs: [Pair], options: Options) -> Int {
   squared_differences(kept(pairs, options))
 }
 
+pub proof fn one_pair_is_counted(pair: Pair?, options: Options) {
+  spec (found, difference) =
+    (counted(listed(pair), options), kept_differences(listed(pair), options))
+
+  claim if pair is some((first, second))
+      and not is_left_out(first, options)
+      and not is_left_out(second, options) {
+    found == [(number_of(first, options), number_of(second, options))]
+      and difference == squared_difference((first, second))
+  } else {
+    found == [] and difference == 0
+  }
+}
+
 pub proof fn counting_splits(a: [Pair], b: [Pair], options: Options) {
   claim add_up_to(a + b, a, b, options)
 }
