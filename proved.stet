@@ -135,7 +135,6 @@ pub proof fn bins_only_change_uniformity(
   claim if float_of_is_exact() { identical(maps.contrast[at], by_hand.contrast[at]) }
   claim if other.bins == options.bins { identical(maps.uniformity[at], by_hand.uniformity[at]) }
 
-  prove is_kept_part(picture_of(masked), picture_of(image), options)
   masking_leaves_out(image, options, masked, other, options.offsets.size, x, y)
   no_bins_change_nothing(first_pairs(masked, other, options.offsets.size, x, y), other)
   prove Items {
@@ -195,7 +194,6 @@ pub proof fn only_bins_are_counted(
 
   numbers = binned(pairs, options)
   prove every pair in numbers { max(pair.0, pair.1) < max(first, second) }
-  prove numbers.count_of((first, second)) == 0 and numbers.count_of((second, first)) == 0
 }
 
 // Haralick's table has each pair in both orders.

@@ -84,8 +84,6 @@ internal fn measure_band(
         spec before = Items { top: band.start, contrast, uniformity, pairs }
 
         invariant are_done(before, image, options, rows, left, patch.columns, row)
-        invariant true_sums.suits(window)
-        invariant options.bins is none or row == 0 or true_sums.is_at(true_patch, window, row - 1)
 
         start = (top + row - band.start) * image.width + left
         end = start + patch.columns
@@ -161,6 +159,8 @@ fn load_patches(
   spec loaded = true_patch
   if options.outside is :left_out { true_patch.leave_out(bins) }
   patch.load_bins(true_patch, bins)
+
+  // What these two did to each pixel, they did to each window's pairs.
   prove is_kept_part(true_patch.picture(window), loaded.picture(window), options)
   prove has_numbers(patch.picture(window), true_patch.picture(window), options)
   proof patches_are_loaded(loaded, patch, true_patch, image, options, window, columns, rows)

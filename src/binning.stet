@@ -1,5 +1,4 @@
 // Says what bins do to a window's pairs. This is only for claims, and is never built.
-import ./bins as bins_module
 import ./fresh { Layer, Picture, listed }
 import ./options { Options }
 import ./tally { Pair, are_same_pairs, squared_difference, squared_differences }

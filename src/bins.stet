@@ -130,7 +130,6 @@ pub fn Bins.of_width(low: u16, high: u16, width: Int) -> Bins fails BinsError {
 
   count = Int(high - low) / width + 1
   first_levels = List.filled_by(count, bin => u16(low + bin * width))
-  proof widths_are_even(first_levels, low, high, width)
   Bins.of_first_levels(first_levels, high)
 }
 
@@ -189,7 +188,6 @@ pub fn Bins.of_first_levels(first_levels: [u16], high: u16) -> Bins fails BinsEr
   var numbers = List<u16>()
   for bin in 0..last {
     invariant numbers.size == if bin == 0 { 0 } else { first_levels[bin] }
-    invariant every level in 0..numbers.size { goes_into(first_levels, level, numbers[level]) }
 
     numbers.grow_to(first_levels[bin + 1], u16(bin))
   }
@@ -265,7 +263,6 @@ pub fn Bins.fit_equal_shares(image: Image, count: Int) -> Bins fails BinsError {
 
     // A level goes to the share that its middle pixel is in.
     share = i128(count) * (2 * below + pixels) / (2 * histogram.total)
-    prove share == share_of(levels, count, u16(level))
     if share != last_share { first_levels.push(u16(level)) }
     last_share = share
     below += pixels

@@ -73,11 +73,6 @@ internal fn Columns.add_bottom_row(edit self, row: PairRow) {
         == (old self).pairs_at(i) + if i < x { listed(row.pair_at(i)) } else { [] }
     }
 
-    invariant every i in 0..@columns.size {
-      @columns[i].squared_differences
-        == (old self).differences_at(i) + if i < x { row.difference_at(i) } else { 0 }
-    }
-
     if row.is_masked[x] { continue }
 
     spec (keys, before) = (@keys, column)
@@ -108,8 +103,6 @@ internal fn Columns.drop_top_row(edit self, row: PairRow) {
   }
 
   for x, edit column in @columns {
-    invariant @columns.size == old @columns.size
-    invariant every i in x..@columns.size { @columns[i] == (old @columns)[i] }
     invariant every i in 0..x {
       @columns[i].is_sound(@keys, i, @space_per_column)
         and @columns[i].pairs(@keys) == (old self).pairs_at(i)[listed(row.pair_at(i)).size..]
@@ -118,8 +111,6 @@ internal fn Columns.drop_top_row(edit self, row: PairRow) {
 
     if row.is_masked[x] { continue }
 
-    prove (old self).pairs_at(x).first() == levels_of(row.keys[x])
-    proof column_shrinks(@keys, column, x, @space_per_column)
     column.start += 1
     column.squared_differences -= row.squared_differences[x]
   }

@@ -183,7 +183,6 @@ fn snake_band(
       found = fresh_pairs(image, options, x, y)
       texture_is_right(counts, found, options)
       tally.just_empty_windows_are_marked(found, options.order)
-      tally.just_empty_windows_are_marked(binned(found, options), options.order)
     }
 
     proof writing_spoils_nothing(before, after, image, options, x, x + 1, y)

@@ -283,8 +283,6 @@ fn Track.start(edit self, edit counts: PairCounts, image: Image, options: Option
   rows = @down.span(y)
   @rows = proof_only(Span { start: rows.start, end: rows.start })
   for row in rows.start..rows.end {
-    invariant @is_like(old self) and counts.order == old counts.order and @is_sound(image, options)
-    invariant @rows.start == rows.start and @rows.end == row
     invariant has_traded(old counts, counts, [], @pairs(image, 0), options)
 
     @add_row(edit counts, image, options, 0, row)

@@ -432,10 +432,7 @@ pub simd fn RowSums.measure_contrast(self, edit contrast: [F64]) {
   claim every x in 0..contrast.size { @lead_to_contrast(x, contrast[x]) }
 
   for x in 0..contrast.size {
-    invariant every done in 0..x { @lead_to_contrast(done, contrast[done]) }
-
     differences = float_of(u64(@windows[0][x]) + (u64(@windows[1][x]) << 16))
     contrast[x] = differences / F64(i32(@windows[2][x] & 0xffff))
-    proof floats_are_contrast(self, x, differences, F64(i32(@windows[2][x] & 0xffff)))
   }
 }

@@ -96,6 +96,7 @@ proof fn patches_are_loaded(
       are_loaded_at(patch, true_patch, image, options, window, columns, rows, x, y)
     }
   } by {
+    // The loaded window has a fresh count's pairs, but for those that are still to be left out.
     window_is_fresh(window, image, options, columns.start + x, rows.start + y)
     no_bins_change_nothing(loaded.pairs_at(window, x, y), options)
     blocks_are_changed(window.blocks, window.order, loaded.picture(window), picture, options, x, y)
@@ -130,6 +131,4 @@ proof fn contrast_is_true(
   }
 
   claim after.measure(at, pairs, options)
-
-  no_bins_change_nothing(pairs, options)
 }

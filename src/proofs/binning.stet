@@ -50,8 +50,6 @@ pub proof fn counting_ignores_order(a: [Pair], b: [Pair], options: Options) {
   claim kept_differences(a, options) == kept_differences(b, options)
 
   prove is_permutation(a, b)
-  prove is_permutation(kept(a, options), kept(b, options))
-  prove is_permutation(counted(a, options), counted(b, options))
 }
 
 pub proof fn no_bins_change_nothing(pairs: [Pair], options: Options) {
@@ -96,21 +94,11 @@ proof fn pair_is_changed(layer: Layer, picture: Picture, options: Options, x: In
 
   claim if is_kept_part(picture, layer.picture, options) { after == kept(before, options) }
   claim if has_numbers(picture, layer.picture, options) { after == binned(before, options) }
-
-  (first_x, first_y) = (x + max(-layer.offset.dx, 0), y + max(-layer.offset.dy, 0))
-  first = layer.picture.level_at(first_x, first_y) else return
-  second = layer.picture.level_at(first_x + layer.offset.dx, first_y + layer.offset.dy) else return
-  numbers_keep_order(first, second, options)
 }
 
 pub proof fn numbers_keep_order(a: u16, b: u16, options: Options) {
   claim if a <= b { number_of(a, options) <= number_of(b, options) }
   claim if b <= a { number_of(b, options) <= number_of(a, options) }
-
-  if options.bins is some(bins) {
-    bins_module.bins_keep_order(bins, a, b)
-    bins_module.bins_keep_order(bins, b, a)
-  }
 }
 
 proof fn row_is_changed(

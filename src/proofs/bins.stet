@@ -14,18 +14,6 @@ spec fn are_numbers(numbers: [u16], first_levels: [u16]) -> Bool {
   every level in 0..numbers.size { goes_into(first_levels, level, numbers[level]) }
 }
 
-proof fn widths_are_even(first_levels: [u16], low: u16, high: u16, width: Int) {
-  require low <= high, width >= 1, first_levels.size == (high - low) / width + 1
-  require every bin in 0..first_levels.size { first_levels[bin] == low + bin * width }
-
-  claim are_first_levels(first_levels, high)
-  claim every level in Int(low)..high + 1 {
-    every bin in 0..first_levels.size {
-      if goes_into(first_levels, level, bin) { bin == (level - low) / width }
-    }
-  }
-}
-
 proof fn counts_are_even(first_levels: [u16], low: u16, high: u16) {
   spec levels = high - low + 1
   spec count = first_levels.size
@@ -78,7 +66,6 @@ proof fn level_is_passed(first_levels: [u16], levels: [u16], count: Int, level: 
 
   claim if not is_new { start_shares(first_levels, levels, count, level + 1) }
 
-  ranks_rise(levels, level, level)
   if first_levels.last() is some(last) { shares_rise(levels, count, last, level) }
 }
 
@@ -86,18 +73,4 @@ proof fn shares_rise(levels: [u16], count: Int, lower: u16, higher: u16) {
   require count >= 1, lower < higher
 
   claim share_of(levels, count, lower) <= share_of(levels, count, higher)
-
-  ranks_rise(levels, lower, higher)
-}
-
-proof fn ranks_rise(levels: [u16], lower: u16, higher: u16) {
-  spec up_to_lower = levels.count(each => each < lower) + levels.count_of(lower)
-
-  claim up_to_lower == levels.count(each => each < lower + 1)
-  claim if lower < higher { up_to_lower <= levels.count(each => each < higher) }
-
-  if levels.last() is some(last) {
-    prove levels == levels[..levels.size - 1] + [last]
-    ranks_rise(levels[..levels.size - 1], lower, higher)
-  }
 }

@@ -36,35 +36,5 @@ proof fn column_grows(
         other.pairs(new_keys) == other.pairs(keys) and other.is_sound(new_keys, i, space)
       }
     }
-  } by {
-    if i != x and other.is_sound(keys, i, space) {
-      column_is_left_alone(keys, new_keys, other, i, x, space)
-    }
-  }
-}
-
-proof fn column_is_left_alone(
-  keys: [PairKey],
-  new_keys: [PairKey],
-  column: Column,
-  i: Int,
-  x: Int,
-  space: Int,
-) {
-  require space > 0, i != x, column.is_sound(keys, i, space), new_keys.size == keys.size
-  require every at in 0..keys.size {
-    x * space <= at < x * space + space or new_keys[at] == keys[at]
-  }
-
-  claim column.pairs(new_keys) == column.pairs(keys)
-}
-
-proof fn column_shrinks(keys: [PairKey], column: Column, x: Int, space: Int) {
-  require column.is_sound(keys, x, space), column.pairs(keys).size > 0
-
-  spec pairs = column.pairs(keys)
-
-  claim every rest: Column {
-    if rest.start == column.start + 1 and rest.end == column.end { rest.pairs(keys) == pairs[1..] }
   }
 }

@@ -239,8 +239,6 @@ proof fn columns_gain_a_row(layer: Layer, options: Options, top: Int, row: Int) 
       fresh.listed(layer.pair_at(x, row)),
       options,
     )
-  } by {
-    counting_splits(column_of(layer, x, top, row), fresh.listed(layer.pair_at(x, row)), options)
   }
 }
 

@@ -658,17 +658,3 @@ proof fn floats_are_measures(
     if order is :symmetric {} else { prove identical(1.0 * valid * valid, valid * valid) }
   }
 }
-
-proof fn floats_are_contrast(sums: RowSums, x: Int, differences: F64, valid: F64) {
-  require 0 <= x < max_columns
-  require identical(differences, float_of(u64(sums.windows[0][x] + 65_536 * sums.windows[1][x])))
-  require identical(valid, F64(sums.windows[2][x] & 0xffff))
-
-  claim sums.lead_to_contrast(x, differences / valid)
-
-  prove every pairs: List<Pair> {
-    if sums.has_sums(x, pairs) { is_contrast(differences / valid, pairs) }
-  } by {
-    tally.matches_give_squares(pairs, :directed)
-  }
-}
