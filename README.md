@@ -199,7 +199,7 @@ Only tested:
 
 The tests also check what's proved, against a model that was written separately (tests/model.tests)
 and the example in Haralick's paper. In the built program, with its vector code and all cores, the
-maps equal a single scan's on 212 varied scenes, 72 of them with bins (test/strips.stet). They do
+maps equal a single scan's on 174 varied scenes, 34 of them with bins (test/strips.stet). They do
 on a 12-megapixel image too, with bins and without, where they also equal a fresh count at about
 28,000 positions (test/large.stet).
 

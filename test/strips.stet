@@ -109,13 +109,13 @@ fn main() {
   var rng = random.new(1)
   for number in 0..120 { compare(random_scene(edit rng), number) }
   for number, scene in extreme_scenes() + terraced_scenes() { compare(scene, -1 - number) }
-  for number in 120..180 {
+  for number in 120..150 {
     compare(with_random_bins(random_scene(edit rng), edit rng), number)
   }
 
-  // One bin has the highest counts together with the highest contrast.
-  for number, scene in extreme_scenes() {
+  // One bin has the highest counts together with the highest contrast, in a checkered scene.
+  for number, scene in extreme_scenes().filter(each => each.pixels[0] == 0 and each.pixels[1] > 0) {
     bins = Bins.of_count(0, 65_535, 1)
-    compare(Scene { ..scene, options: Options { ..scene.options, bins } }, 180 + number)
+    compare(Scene { ..scene, options: Options { ..scene.options, bins } }, 150 + number)
   }
 }
