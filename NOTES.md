@@ -1,7 +1,13 @@
 # Notes
 
 ## Open questions
-There are none.
+1. How should a picture show a window with no valid pairs? The ticket doesn't say, and its scale
+   uses all 256 shades, but rule 4 says that such a window can't be mistaken for a smooth one. For
+   now, a picture marks it in a list beside the shades, and draws it as unlike a smooth window as it
+   can. From the shades alone, it then looks like a very rough one.
+2. Is a half judged by the true measure, or by the float that stands for it? A uniformity of 1/6 is
+   42.5 on the scale 0 to 1, but its float is a little less. For now it's the true measure, which
+   gives 43. The price is that anything within 10^-10 of a shade below a half goes up too.
 
 ## Rules that must always hold
 1. The counts at every position equal a fresh count of that window. With bins, the counts and the
@@ -9,7 +15,8 @@ There are none.
 2. The contrast and uniformity in my maps are those of that fresh count, with no drift across the
    image, and whatever the number of cores.
 3. What lies under my mask never affects a result, or the bins that are fitted to an image.
-4. A window with no valid pairs is marked, and can't be mistaken for a smooth one. No other is.
+4. A window with no valid pairs is marked, in the maps and in a picture, and can't be mistaken for a
+   smooth one. No other is.
 5. A pair whose count reaches zero, in every window that shares the table, frees its slot at once.
    So a table's size is bounded whatever the image's, and however much of it has gone by.
 6. Two different pairs of gray levels are never counted as one, anywhere in the sixteen-bit range,
@@ -19,6 +26,9 @@ There are none.
 8. Bins never change contrast or the number of pairs, except through the pixels that I asked to
    leave out.
 9. Every level in the bins' range is in exactly one bin, and a higher level is never in a lower bin.
+10. On one scale, a higher value never gets a darker shade, and equal values get equal shades,
+    whichever scan they come from.
+11. A picture's own scale is always accepted, and gives that same picture again.
 
 ## Other rules
 - Uniformity is Haralick's angular second moment, the sum of the squared shares of the pair table.
@@ -55,3 +65,17 @@ There are none.
 - A scan looks up and lists its counts by bin number, and the count is 0 for a number past the last
   bin. Its measures equal the maps'.
 - Maps with bins take about as long as binning by hand and measuring twice, or less.
+
+### Pictures
+- A picture is of the contrast map or the uniformity map, and has its size. A value at or below the
+  scale's low is 0, any other at or above its high is 255, and the rest are in proportion, rounded
+  to the nearest shade with halves going up.
+- Unless the caller gives the scale, it's from the map's lowest value to its highest. Marked windows
+  have no value, and if no window has one, the scale is 0 to 0.
+- A marked window is white if a perfectly smooth one would be darker than 128 on that scale, and
+  otherwise black.
+- A scale is refused if low is above high, or either end is negative, infinite or not a number, even
+  for maps with no pixels. If several apply, any one of them may be the reason. -0.0 isn't negative.
+- A caller can build or edit maps. A window is then marked if it has 0 pairs or its value is NaN, a
+  fitted scale is refused just as a given one is, and lists of the wrong size cause a panic.
+- A picture of a 4096 by 4096 map takes well under a second.
