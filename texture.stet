@@ -11,20 +11,26 @@ import ./src/counts as counts_module
 import ./src/image as image_module
 import ./src/maps
 import ./src/options as options_module
+import ./src/picture
+import ./src/scale as scale_module
 import ./src/snake { has_too_many_pairs }
 
 pub type Bins = bins_module.Bins
 pub type BinsError = bins_module.BinsError
+pub type GrayPicture = picture.GrayPicture
 pub type Image = image_module.Image
 pub type ImageError = image_module.ImageError
 pub type Length = image_module.Length
 pub type Maps = maps.Maps
+pub type Measure = picture.Measure
 pub type Offset = options_module.Offset
 pub type Options = options_module.Options
 pub type OptionsError = options_module.OptionsError
 pub type Order = options_module.Order
 pub type Outside = options_module.Outside
 pub type PairCounts = counts_module.PairCounts
+pub type Scale = scale_module.Scale
+pub type ScaleError = scale_module.ScaleError
 pub type Texture = counts_module.Texture
 pub type TooManyPairs = snake.TooManyPairs
 
@@ -48,4 +54,10 @@ pub fn scan<E>(image: Image, options: Options, visit: fn(Int, Int, PairCounts) f
   claim (fails TooManyPairs) == has_too_many_pairs(image, options)
 
   snake.scan(image, options, visit)
+}
+
+// Returns one of the maps as an eight-bit gray picture, from black at the scale's low to white at
+// its high.
+pub fn draw(maps: Maps, which: Measure, scale: Scale) -> GrayPicture fails ScaleError {
+  picture.draw(maps, which, scale)
 }
