@@ -57,7 +57,7 @@ pub fn scan<E>(image: Image, options: Options, visit: fn(Int, Int, PairCounts) f
 }
 
 // Returns one of the maps as an eight-bit gray picture, from black at the scale's low to white at
-// its high.
-pub fn draw(maps: Maps, which: Measure, scale: Scale) -> GrayPicture fails ScaleError {
+// its high. Without a scale, those are the map's lowest value and its highest.
+pub fn draw(maps: Maps, which: Measure, scale: Scale? = none) -> GrayPicture fails ScaleError {
   picture.draw(maps, which, scale)
 }

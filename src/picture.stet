@@ -31,13 +31,31 @@ fn values_of(maps: Maps, measure: Measure) -> [F64] {
 // A measured window has both of these marks or neither, but a caller may have edited the maps.
 fn is_empty_window(value: F64, pairs: u32) -> Bool { pairs == 0 or value.is_nan() }
 
-pub fn draw(maps: Maps, measure: Measure, scale: Scale) -> GrayPicture {
+// The scale is from the lowest value to the highest, or 0 to 0 if every window is empty.
+fn fitted_scale(values: [F64], pairs: [u32]) -> Scale {
+  require values.size == pairs.size
+
+  var fitted: Scale? = none
+  for at, value in values {
+    if is_empty_window(value, pairs[at]) { continue }
+    fitted = match fitted {
+      some(so_far) => Scale { low: min(so_far.low, value), high: max(so_far.high, value) }
+      none => Scale { low: value, high: value }
+    }
+  }
+
+  fitted else Scale { low: 0.0, high: 0.0 }
+}
+
+pub fn draw(maps: Maps, measure: Measure, given: Scale?) -> GrayPicture {
   require maps.pairs.size == maps.width * maps.height
   require values_of(maps, measure).size == maps.pairs.size
 
+  // A fitted scale is checked too, since maps that were edited may have any values.
+  values = values_of(maps, measure)
+  scale = given else fitted_scale(values, maps.pairs)
   scale.check()
 
-  values = values_of(maps, measure)
   marked_shade = if scale.shade_of(measure.smooth) < 128 { white } else { black }
   is_marked = List.filled_by(values.size, at => is_empty_window(values[at], maps.pairs[at]))
   shades = List.filled_by(values.size, at => {

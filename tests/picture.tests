@@ -70,3 +70,69 @@ test "in maps that were edited, either mark is enough" {
   maps.contrast[1] = F64.nan()
   expect texture.draw(maps, :contrast, zero_to_one).is_marked == [true, true, false, false, false]
 }
+
+fn expect_fit(maps: Maps, which: texture.Measure, low: F64, high: F64, shades: [u8]) {
+  picture = texture.draw(maps, which)
+  expect picture.scale == Scale { low, high } and picture.shades == shades
+  expect picture.width == maps.width and picture.height == maps.height
+  expect texture.draw(maps, which, picture.scale) == picture
+}
+
+test "a fitted scale is from the lowest value to the highest" {
+  expect_fit(maps_of(steps), :contrast, 0.0, 250.0, [0, 51, 255, 204, 0])
+  expect_fit(maps_of(steps), :uniformity, 0.25, 1.0, [255, 43, 0, 43, 255])
+}
+
+test "a second scan is drawn on the first one's scale, or on its own" {
+  first = texture.draw(maps_of(steps), :contrast)
+  maps = maps_of([0, 0, 5, 15, 15])
+  expect maps.contrast == [0.0, 12.5, 62.5, 50.0, 0.0]
+  expect texture.draw(maps, :contrast, first.scale).shades == [0, 13, 64, 51, 0]
+  expect_fit(maps, :contrast, 0.0, 62.5, first.shades)
+}
+
+test "the shades go row by row" {
+  pixels: List<u16> = [0, 0, 10, 0, 20, 20]
+  maps = texture.measure(Image.new(pixels, 3, 2), three_wide)
+  expect maps.width == 3 and maps.height == 2
+  expect_fit(maps, :contrast, 0.0, 400.0, [0, 32, 64, 255, 128, 0])
+}
+
+test "a map that has one value is black on its fitted scale" {
+  expect_fit(maps_of([7, 7, 7]), :contrast, 0.0, 0.0, [0, 0, 0])
+  expect_fit(maps_of([7, 7, 7]), :uniformity, 1.0, 1.0, [0, 0, 0])
+}
+
+test "bins only change the picture of uniformity" {
+  options = Options { ..three_wide, bins: Bins.of_width(0, 65_535, 256) }
+  maps = texture.measure(Image.new(steps, 5, 1), options)
+  expect texture.draw(maps, :contrast) == texture.draw(maps_of(steps), :contrast)
+  expect texture.draw(maps, :uniformity, zero_to_one).shades == [255, 255, 255, 255, 255]
+}
+
+test "maps with no pixels give an empty picture" {
+  (width, height) = each((0, 3), (3, 0), (0, 0))
+  maps = texture.measure(Image.new(steps[..0], width, height), three_wide)
+  expect maps.width == width and maps.height == height
+  expect_fit(maps, each(texture.Measure.all), 0.0, 0.0, [])
+}
+
+test "a fit leaves out the windows that have no valid pairs" {
+  maps = maps_of([each(0, 65_535), 0, 10, 30], [true, false, false, false])
+  expect_fit(maps, :contrast, 100.0, 400.0, [255, 0, 128, 255])
+  expect_fit(maps, :uniformity, 0.25, 0.5, [0, 255, 0, 255])
+  expect texture.draw(maps, :contrast).is_marked == [true, false, false, false]
+
+  all_masked = maps_of([1, 2], [true, true])
+  expect_fit(all_masked, :contrast, 0.0, 0.0, [255, 255])
+  expect_fit(all_masked, :uniformity, 0.0, 0.0, [0, 0])
+}
+
+test "edited maps can't give a picture whose scale would be refused" {
+  var maps = maps_of(steps)
+  maps.contrast[0] = F64.infinity()
+  expect texture.draw(maps, :contrast) fails :infinite_end
+  maps.contrast[0] = -1.0
+  expect texture.draw(maps, :contrast) fails :negative_end
+  expect texture.draw(maps, :contrast, zero_to_one).shades == [0, 255, 255, 255, 0]
+}
