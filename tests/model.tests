@@ -70,6 +70,41 @@ pub fn Scene.texture_at(self, x: Int, y: Int) -> Texture? {
   }
 }
 
+pub data Fraction { above: i128, below: i128 }
+
+// One of a window's measures, with no rounding.
+pub fn Scene.fraction_at(self, x: Int, y: Int, which: texture.Measure) -> Fraction? {
+  pairs = @pairs_at(x, y)
+  if pairs.is_empty() { return none }
+
+  match which {
+    :contrast => Fraction {
+      above: pairs.sum(((first, second)) => (Int(first) - second).pow(2)),
+      below: pairs.size,
+    }
+    :uniformity => {
+      cells = @table_of(@counted_pairs_at(x, y)).values()
+      Fraction { above: cells.sum(count => count * count), below: cells.sum().pow(2) }
+    }
+  }
+}
+
+pub fn Fraction.minus(self, other: Fraction) -> Fraction {
+  Fraction { above: @above * other.below - other.above * @below, below: @below * other.below }
+}
+
+pub fn Fraction.float(self) -> F64 { F64(Int(@above)) / F64(Int(@below)) }
+
+// The shade of a value on a scale, with no rounding until the end.
+pub fn exact_shade(value: Fraction, low: Fraction, high: Fraction) -> u8 {
+  if value.minus(low).above <= 0 { return 0 }
+  if value.minus(high).above >= 0 { return 255 }
+
+  (rise, span) = (value.minus(low), high.minus(low))
+  (above, below) = (255 * rise.above * span.below, rise.below * span.above)
+  u8(above / below + if 2 * (above % below) >= below { 1 } else { 0 })
+}
+
 fn Scene.table_of(self, pairs: [(u16, u16)]) -> Map<(u16, u16), Int> {
   var cells = Map<(u16, u16), Int>()
   for (first, second) in pairs {

@@ -1,5 +1,6 @@
 // Drawing maps as pictures. How one value is rounded is tested in src/scale.tests.
 import texture { Bins, Image, Maps, Options, Scale }
+import ./model { Fraction, exact_shade, grainy_scene, random_scene }
 
 const three_wide = Options { window_width: 3, window_height: 1 }
 const zero_to_one = Scale { low: 0.0, high: 1.0 }
@@ -135,4 +136,31 @@ test "edited maps can't give a picture whose scale would be refused" {
   maps.contrast[0] = -1.0
   expect texture.draw(maps, :contrast) fails :negative_end
   expect texture.draw(maps, :contrast, zero_to_one).shades == [0, 255, 255, 255, 0]
+}
+
+test "the shades are those of the exact measures" (seed: u32, is_grainy: Bool, has_bins: Bool) {
+  plain = if is_grainy { grainy_scene(seed, 12, 8) } else { random_scene(seed, 12, 8) }
+  scene = if has_bins { plain.with_random_bins(seed) } else { plain }
+  maps = texture.measure(scene.image(), scene.options)
+  (zero, one) = (Fraction { above: 0, below: 1 }, Fraction { above: 1, below: 1 })
+  for which in texture.Measure.all {
+    exact = List.filled_by(scene.pixels.size, at => {
+      scene.fraction_at(at % scene.width, at / scene.width, which)
+    })
+
+    var values = exact.filter_map(value => value)
+    values.sort_with((a, b) => a.minus(b).above < 0)
+    (low, high) = (values.first() else zero, values.last() else zero)
+
+    fitted = texture.draw(maps, which)
+    given = texture.draw(maps, which, zero_to_one)
+    expect fitted.scale == Scale { low: low.float(), high: high.float() }
+    expect texture.draw(maps, which, fitted.scale) == fitted
+    expect fitted.is_marked == exact.map(value => value is none)
+    for at, found in exact {
+      value = found else continue
+      expect fitted.shades[at] == exact_shade(value, low, high)
+      expect given.shades[at] == exact_shade(value, zero, one)
+    }
+  }
 }

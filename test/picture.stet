@@ -1,0 +1,60 @@
+// Draws the maps of a 4096 by 4096 scan in the built program, and checks the shades and the time.
+import random
+import texture { GrayPicture, Image, Maps, Measure }
+
+const side = 4096
+
+// The other scripts run at the same time, and may hold up any one try.
+const tries = 5
+
+data WrongPixel { which: Measure, at: Int }
+data WrongScale { which: Measure }
+data TooSlow { which: Measure, ms: Int }
+
+// The noise grows from left to right, and the mask has squares that are larger than the window.
+fn made_up_maps(seed: Int) -> Maps {
+  var rng = random.new(seed)
+  pixels = List.filled_by(side * side, at => u16(rng.below(2 + at % side / 64)))
+  mask = List.filled_by(side * side, at => at % side % 200 < 30 and at / side % 200 < 30)
+  texture.measure(Image.new(pixels, side, side, mask))
+}
+
+fn check(picture: GrayPicture, maps: Maps, which: Measure) {
+  values = if which is :contrast { maps.contrast[..] } else { maps.uniformity[..] }
+  (low, high) = (picture.scale.low, picture.scale.high)
+  for at, value in values {
+    shade = picture.shades[at]
+    is_right = if maps.pairs[at] == 0 {
+      picture.is_marked[at] and shade == if which is :contrast { 255 } else { 0 }
+    } else {
+      error = F64(shade) - 255.0 * (value - low) / (high - low)
+      not picture.is_marked[at] and low <= value <= high and -0.5 < error <= 0.500_000_001
+    }
+
+    if not is_right { fail WrongPixel { which, at } }
+  }
+
+  is_repeated = texture.draw(maps, which, picture.scale) == picture
+  if not (values.has(low) and values.has(high) and is_repeated) { fail WrongScale { which } }
+}
+
+fn draw_in_time(which: Measure) {
+  for tried in 1..=tries {
+    // Each try has new maps, or the compiler would reuse the first one's answer.
+    maps = made_up_maps(tried)
+    start = Clock.monotonic()
+    picture = texture.draw(maps, which)
+
+    // This is printed so that the compiler can't put the work off until the clock has been read.
+    Console.print("{which}: {picture.scale}, {picture.shades.last() else 0}")
+    taken = Clock.monotonic() - start
+    Console.print("{taken.ms()} ms")
+    check(picture, maps, which)
+    if taken < 1s { return }
+    if tried == tries { fail TooSlow { which, ms: taken.ms() } }
+  }
+}
+
+fn main() {
+  for which in Measure.all { draw_in_time(which) }
+}
