@@ -59,5 +59,15 @@ pub fn scan<E>(image: Image, options: Options, visit: fn(Int, Int, PairCounts) f
 // Returns one of the maps as an eight-bit gray picture, from black at the scale's low to white at
 // its high. Without a scale, those are the map's lowest value and its highest.
 pub fn draw(maps: Maps, which: Measure, scale: Scale? = none) -> GrayPicture fails ScaleError {
+  claim if succeeds { result.shows(maps, which) }
+  claim if scale is some(given) { succeeds == given.is_valid() }
+  claim if succeeds {
+    if scale is some(given) {
+      identical(result.scale, given)
+    } else {
+      picture.is_fitted(result.scale, maps, which)
+    }
+  }
+
   picture.draw(maps, which, scale)
 }

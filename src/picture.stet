@@ -21,7 +21,10 @@ pub data GrayPicture {
   scale: Scale,
 }
 
-fn values_of(maps: Maps, measure: Measure) -> [F64] {
+pub fn values_of(maps: Maps, measure: Measure) -> [F64] {
+  claim if measure is :contrast { identical(result, maps.contrast) }
+  claim if measure is :uniformity { identical(result, maps.uniformity) }
+
   match measure {
     :contrast => maps.contrast
     :uniformity => maps.uniformity
@@ -31,12 +34,55 @@ fn values_of(maps: Maps, measure: Measure) -> [F64] {
 // A measured window has both of these marks or neither, but a caller may have edited the maps.
 fn is_empty_window(value: F64, pairs: u32) -> Bool { pairs == 0 or value.is_nan() }
 
-// The scale is from the lowest value to the highest, or 0 to 0 if every window is empty.
+// Whether a scale is from the lowest to the highest of the first `count` values, or 0 to 0 if all
+// of their windows are empty.
+spec fn spans(scale: Scale, values: [F64], pairs: [u32], count: Int) -> Bool {
+  if not 0 <= count <= min(values.size, pairs.size) { return false }
+  if every at in 0..count { pairs[at] == 0 or values[at].is_nan() } {
+    return scale.low == 0.0 and scale.high == 0.0
+  }
+
+  (any at in 0..count { pairs[at] > 0 and values[at] == scale.low })
+    and (any at in 0..count { pairs[at] > 0 and values[at] == scale.high })
+    and every at in 0..count {
+      pairs[at] == 0 or values[at].is_nan() or scale.low <= values[at] <= scale.high
+    }
+}
+
+// Whether a scale is the one that's fitted to a map.
+pub spec fn is_fitted(scale: Scale, maps: Maps, measure: Measure) -> Bool {
+  spans(scale, values_of(maps, measure), maps.pairs, maps.pairs.size)
+}
+
+// Whether a picture is that of a map, on the picture's own scale.
+pub spec fn GrayPicture.shows(self, maps: Maps, measure: Measure) -> Bool {
+  values = values_of(maps, measure)
+  @scale.is_valid()
+    and (@width, @height) == (maps.width, maps.height)
+    and values.size == @width * @height
+    and maps.pairs.size == values.size
+    and @shades.size == values.size
+    and @is_marked.size == values.size
+    and every at in 0..values.size {
+      if maps.pairs[at] == 0 or values[at].is_nan() {
+        @is_marked[at]
+          and @shades[at] == if @scale.shade_of(measure.smooth) < 128 { 255 } else { 0 }
+      } else {
+        not @is_marked[at] and @shades[at] == @scale.shade_of(values[at])
+      }
+    }
+}
+
 fn fitted_scale(values: [F64], pairs: [u32]) -> Scale {
   require values.size == pairs.size
 
+  claim spans(result, values, pairs, values.size)
+
   var fitted: Scale? = none
   for at, value in values {
+    invariant (fitted is none) == every past in 0..at { is_empty_window(values[past], pairs[past]) }
+    invariant if fitted is some(so_far) { spans(so_far, values, pairs, at) }
+
     if is_empty_window(value, pairs[at]) { continue }
     fitted = match fitted {
       some(so_far) => Scale { low: min(so_far.low, value), high: max(so_far.high, value) }
