@@ -1,6 +1,6 @@
 // What follows from the claims on `measure` and `scan`, which say that they find the pairs of
 // src/fresh.stet and the sums of src/tally.stet. These laws check those two definitions against the
-// spec's own words.
+// spec's own words. The laws at the end are about the pictures that `draw` makes.
 import ./src/axis { shows }
 import ./src/binning {
   binned, is_kept_part, is_left_out, kept, no_bins_change_nothing, rectangle_is_changed,
@@ -11,7 +11,9 @@ import ./src/fresh { Layer, Picture, first_pairs, fresh_pairs, picture_of }
 import ./src/image { Image }
 import ./src/maps { Maps }
 import ./src/measured { Items }
-import ./src/options { Options }
+import ./src/options { Options, Order }
+import ./src/picture { GrayPicture, Measure, is_measurable, values_of }
+import ./src/scale { shades_keep_order }
 import ./src/tally { Pair, equal_level_squares, squared_differences, squares }
 
 // A window with no valid pairs is marked in all three maps, and no other is marked in any.
@@ -225,5 +227,95 @@ pub proof fn symmetric_sums_are_haralicks(pairs: [Pair]) {
     tally.squares_after_adding(rest, last)
     tally.squares_after_adding(in_both_orders(rest), last)
     tally.squares_after_adding(in_both_orders(rest) + [last], swapped)
+  }
+}
+
+// On one scale, a higher value is never darker and equal values have equal shades, whichever maps
+// they're from.
+pub proof fn pictures_keep_order(
+  a: GrayPicture,
+  a_maps: Maps,
+  a_at: Int,
+  b: GrayPicture,
+  b_maps: Maps,
+  b_at: Int,
+  which: Measure,
+) {
+  require a.shows(a_maps, which), b.shows(b_maps, which), a.scale == b.scale
+  require 0 <= a_at < a.shades.size, 0 <= b_at < b.shades.size
+  require not a.is_marked[a_at], not b.is_marked[b_at]
+
+  spec a_value = values_of(a_maps, which)[a_at]
+  spec b_value = values_of(b_maps, which)[b_at]
+
+  claim if a_value <= b_value { a.shades[a_at] <= b.shades[b_at] }
+  claim if a_value == b_value { a.shades[a_at] == b.shades[b_at] }
+
+  if a_value <= b_value { shades_keep_order(a.scale, a_value, b_value) }
+}
+
+// A picture's own scale is accepted, and gives the same picture again.
+pub fn own_scale_repeats(first: GrayPicture, maps: Maps, which: Measure) -> Bool {
+  proved require first.shows(maps, which)
+
+  claim succeeds and result
+
+  picture.draw(maps, which, first.scale) == first
+}
+
+// A picture of measured maps marks just the windows with no valid pairs.
+pub proof fn pictures_mark_just_empty_windows(
+  drawn: GrayPicture,
+  maps: Maps,
+  which: Measure,
+  image: Image,
+  options: Options,
+  x: Int,
+  y: Int,
+) {
+  require drawn.shows(maps, which), maps.are_fresh(image, options)
+  require 0 <= x < image.width, 0 <= y < image.height
+  require which is :uniformity or float_of_is_exact()
+
+  spec at = y * image.width + x
+
+  claim drawn.is_marked[at] == (fresh_pairs(image, options, x, y).size == 0)
+
+  just_empty_windows_are_marked(maps, image, options, x, y)
+}
+
+// So `draw` never refuses the scale that it fits to measured maps.
+pub proof fn measured_maps_can_be_fitted(
+  maps: Maps,
+  which: Measure,
+  image: Image,
+  options: Options,
+) {
+  require maps.are_fresh(image, options), which is :uniformity or float_of_is_exact()
+
+  claim values_of(maps, which).all(is_measurable)
+
+  items = Items { top: 0, contrast: maps.contrast, uniformity: maps.uniformity, pairs: maps.pairs }
+  prove every at in 0..image.pixels.size { is_measurable(values_of(maps, which)[at]) } by {
+    (x, y) = (at % image.width, at / image.width)
+    prove 0 <= x < image.width and 0 <= y < image.height and at == y * image.width + x
+    prove items.are_fresh(image, options, x, y)
+    measures_are_in_range(fresh_pairs(image, options, x, y), options.order)
+    measures_are_in_range(binned(fresh_pairs(image, options, x, y), options), options.order)
+  }
+}
+
+proof fn measures_are_in_range(pairs: [Pair], order: Order) {
+  claim is_measurable(tally.contrast_of(pairs)) and is_measurable(tally.uniformity_of(pairs, order))
+
+  tally.just_empty_windows_are_marked(pairs, order)
+  size = tally.float(pairs.size)
+  if pairs.size > 0 {
+    prove squared_differences(pairs) >= 0
+      and squares(pairs) >= 0
+      and equal_level_squares(pairs) >= 0
+    prove 1.0 <= size <= 1e19
+    prove 0.5 <= size * size <= 1e39 and 0.5 <= 2.0 * size * size <= 1e39
+    cases order
   }
 }

@@ -61,6 +61,7 @@ pub fn scan<E>(image: Image, options: Options, visit: fn(Int, Int, PairCounts) f
 pub fn draw(maps: Maps, which: Measure, scale: Scale? = none) -> GrayPicture fails ScaleError {
   claim if succeeds { result.shows(maps, which) }
   claim if scale is some(given) { succeeds == given.is_valid() }
+  claim if scale is none and picture.values_of(maps, which).all(picture.is_measurable) { succeeds }
   claim if succeeds {
     if scale is some(given) {
       identical(result.scale, given)

@@ -54,6 +54,9 @@ pub spec fn is_fitted(scale: Scale, maps: Maps, measure: Measure) -> Bool {
   spans(scale, values_of(maps, measure), maps.pairs, maps.pairs.size)
 }
 
+// Whether a value is one that a window could be measured to have. NaN is that of an empty one.
+pub spec fn is_measurable(value: F64) -> Bool { value.is_nan() or 0.0 <= value < F64.infinity() }
+
 // Whether a picture is that of a map, on the picture's own scale.
 pub spec fn GrayPicture.shows(self, maps: Maps, measure: Measure) -> Bool {
   values = values_of(maps, measure)
@@ -71,6 +74,15 @@ pub spec fn GrayPicture.shows(self, maps: Maps, measure: Measure) -> Bool {
         not @is_marked[at] and @shades[at] == @scale.shade_of(values[at])
       }
     }
+}
+
+// Even in the shades alone, a marked window is far from a smooth one.
+pub proof fn marks_are_unlike_smooth(picture: GrayPicture, maps: Maps, measure: Measure, at: Int) {
+  require picture.shows(maps, measure), 0 <= at < picture.shades.size, picture.is_marked[at]
+
+  spec smooth = picture.scale.shade_of(if measure is :contrast { 0.0 } else { 1.0 })
+
+  claim picture.shades[at] >= smooth + 128 or picture.shades[at] <= smooth - 128
 }
 
 fn fitted_scale(values: [F64], pairs: [u32]) -> Scale {
