@@ -101,6 +101,45 @@ starts at the lowest such level, and ties may leave fewer than n bins.
 - Making bins fails with a `BinsError` if low is above high, a width or count is below 1, a list is
   empty, doesn't strictly rise or goes past high, or an image has no unmasked pixel to fit to.
 
+## Drawing two scans on one scale
+`draw` turns the contrast map or the uniformity map into an eight-bit gray picture of the same size.
+Its scale is fitted, from the map's lowest value to its highest, unless you give one. Two pictures
+can only be compared if they have the same scale, so pass the first one's to the second:
+
+```stet
+import imaging/texture { GrayPicture, Image }
+
+fn draw_both(reference: Image, sample: Image) -> (GrayPicture, GrayPicture) {
+  first = texture.draw(texture.measure(reference), :contrast)  // Or :uniformity.
+  second = texture.draw(texture.measure(sample), :contrast, first.scale)
+  Console.print("Black is {first.scale.low} or less, and white is {first.scale.high} or more.")
+  (first, second)
+}
+```
+
+Whatever is rougher than all of the reference is then white. To choose the scale yourself, pass one
+such as `Scale { low: 0.0, high: 100.0 }`, in the measure's own units. `stet run demo/pictures.stet`
+draws two made-up scans on a scale that covers both.
+
+A picture has its `width`, `height` and `scale`, and its `shades` row by row from the top left.
+Writing them to a file is up to you.
+
+| A value v that's | Has the shade |
+|-|-|
+| At or below low | 0, which is black |
+| Otherwise at or above high | 255, which is white |
+| Between them | 255 × (v - low) / (high - low), rounded to the nearest, with halves going up |
+
+- A window with no valid pairs has no value, so a fit leaves it out, and it's true in the picture's
+  `is_marked`. Its shade is black or white, whichever is farther from a smooth window's. That's
+  white for contrast, and usually black for uniformity. In the shades alone it looks very rough, so
+  use `is_marked` to color those pixels or make them transparent.
+- If no window has a value, the fitted scale is 0 to 0. Maps with no pixels give an empty picture.
+- A float can fall just short of a true half, as 1/6 does on the scale 0 to 1. So anything within
+  10^-10 of a shade below a half goes up too.
+- Low may equal high. `draw` fails with a `ScaleError` if low is above high, or an end is negative,
+  infinite or not a number.
+
 ## Speed
 `measure` uses all cores. It slides 32 windows side by side, down one strip of the image and up the
 next, through one table whose slots have a count for each window. So a pair is looked up once for
@@ -145,13 +184,15 @@ That takes up to 4 MB, or 16 to 32 bytes for each pair that the window could hol
 `measure` may have such a window on every core. A set of bins takes 128 to 256 KB, and measuring
 with it doesn't copy the image.
 
+`draw` takes about 50 ms for a 4096 by 4096 map, on one core. A picture takes 2 bytes a pixel.
+
 ## What's proved and what's tested
 The proofs compare the code with a fresh count, which is defined in src/fresh.stet (a window's
 pairs), src/binning.stet (what bins do to them), src/tally.stet (their sums) and src/measured.stet
 (what the maps hold). To review what's proved, read those, proved.stet, the claims in texture.stet,
-src/image.stet, src/options.stet, src/bins.stet and src/counts.stet, those on `show` in
-src/snake.stet and `each` in src/table.stet, and the spec functions that they name. The lemmas are
-in src/proofs/.
+src/image.stet, src/options.stet, src/bins.stet, src/counts.stet, src/scale.stet and
+src/picture.stet, those on `show` in src/snake.stet and `each` in src/table.stet, and the spec
+functions that they name. The lemmas are in src/proofs/.
 
 Proved, for every call that returns:
 - At every position, `measure` gives the number of pairs, the uniformity and the contrast of a fresh
@@ -183,12 +224,24 @@ Proved, for every call that returns:
   with `TooManyPairs` just when the part of a window that fits in the image has room for more than
   2^30 pairs. The reason in an `ImageError` or an `OptionsError` is true. All this leaves out a
   failure of your own closure, which `scan` passes on, whatever its type.
+- A picture has its map's size, and the scale that you gave, or else that of the map's lowest and
+  highest values. A value at or past an end is black or white as listed. One between them is within
+  0.5000000002 of its formula, worked out in floats, and a half there never goes down.
+- On one scale, a higher value never gets a darker shade, and equal values get equal shades,
+  whichever maps they're from. A picture's own scale is accepted, and gives the same picture again.
+- A picture of measured maps marks just the windows with no valid pairs, and draws them at least 128
+  shades from a smooth window. The scale that's fitted to such maps is never refused. For contrast,
+  these have the same condition as above.
+- A scale that you give is refused just in the cases that are listed, with a true reason.
 
 Only tested:
 - `float_of` is exact (src/floats.tests). The prover can't follow a float that's built from its
   bits.
 - `scan` visits each pixel once, in the order that it says, and stops at its closure's first
   failure. `each` gives its closure the levels and the count of each pair that it finds.
+- A shade is that of the window's exact fraction, so that a true half goes up though its float falls
+  short. That can fail on a scale whose high is over 1,000 times its span.
+- A picture of a 4096 by 4096 map takes under a second (test/picture.stet).
 - The wording of a refusal.
 - Options that have bins can be saved as JSON, and read back.
 - Valid input never causes a panic. Indexes and sums that aren't proved safe are checked at run
