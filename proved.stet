@@ -298,7 +298,6 @@ pub proof fn measured_maps_can_be_fitted(
   items = Items { top: 0, contrast: maps.contrast, uniformity: maps.uniformity, pairs: maps.pairs }
   prove every at in 0..image.pixels.size { is_measurable(values_of(maps, which)[at]) } by {
     (x, y) = (at % image.width, at / image.width)
-    prove 0 <= x < image.width and 0 <= y < image.height and at == y * image.width + x
     prove items.are_fresh(image, options, x, y)
     measures_are_in_range(fresh_pairs(image, options, x, y), options.order)
     measures_are_in_range(binned(fresh_pairs(image, options, x, y), options), options.order)
@@ -309,13 +308,9 @@ proof fn measures_are_in_range(pairs: [Pair], order: Order) {
   claim is_measurable(tally.contrast_of(pairs)) and is_measurable(tally.uniformity_of(pairs, order))
 
   tally.just_empty_windows_are_marked(pairs, order)
-  size = tally.float(pairs.size)
   if pairs.size > 0 {
     prove squared_differences(pairs) >= 0
       and squares(pairs) >= 0
       and equal_level_squares(pairs) >= 0
-    prove 1.0 <= size <= 1e19
-    prove 0.5 <= size * size <= 1e39 and 0.5 <= 2.0 * size * size <= 1e39
-    cases order
   }
 }

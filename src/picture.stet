@@ -93,6 +93,8 @@ fn fitted_scale(values: [F64], pairs: [u32]) -> Scale {
   var fitted: Scale? = none
   for at, value in values {
     invariant (fitted is none) == every past in 0..at { is_empty_window(values[past], pairs[past]) }
+
+    // The scale so far is that of the values that have gone by.
     invariant if fitted is some(so_far) { spans(so_far, values, pairs, at) }
 
     if is_empty_window(value, pairs[at]) { continue }

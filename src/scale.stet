@@ -74,13 +74,13 @@ pub proof fn shades_keep_order(scale: Scale, lower: F64, higher: F64) {
   claim scale.shade_of(lower) <= scale.shade_of(higher)
   claim if lower == higher { scale.shade_of(lower) == scale.shade_of(higher) }
 
+  // Each step of the formula rounds, but rounding never swaps two numbers.
   if scale.low < lower and higher < scale.high {
     span = scale.high - scale.low
     prove 0.0 < lower - scale.low <= higher - scale.low <= span
     prove span.is_finite()
     (a, b) = ((lower - scale.low) / span, (higher - scale.low) / span)
     prove 0.0 <= a <= b <= 1.0
-    prove 0.0 <= 255.0 * a <= 255.0 * b <= 255.0
     (x, y) = (255.0 * a + (0.5 + half_slack), 255.0 * b + (0.5 + half_slack))
     prove 0.0 <= x <= y < 256.0
     prove x.to_int() is some(i) and y.to_int() is some(j) and i <= j
