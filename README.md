@@ -117,9 +117,9 @@ fn draw_both(reference: Image, sample: Image) -> (GrayPicture, GrayPicture) {
 }
 ```
 
-Whatever is rougher than all of the reference is then white. To choose the scale yourself, pass one
-such as `Scale { low: 0.0, high: 100.0 }`, in the measure's own units. `stet run demo/pictures.stet`
-draws two made-up scans on a scale that covers both.
+Any of the sample's values that are outside the reference's range are then plain black or white. To
+choose the scale yourself, pass one such as `Scale { low: 0.0, high: 100.0 }`, in the measure's own
+units. `stet run demo/pictures.stet` draws two made-up scans on a scale that covers both.
 
 A picture has its `width`, `height` and `scale`, and its `shades` row by row from the top left.
 Writing them to a file is up to you.
