@@ -187,66 +187,70 @@ with it doesn't copy the image.
 `draw` takes about 50 ms for a 4096 by 4096 map, on one core. A picture takes 2 bytes a pixel.
 
 ## What's proved and what's tested
-The proofs compare the code with a fresh count, which is defined in src/fresh.stet (a window's
-pairs), src/binning.stet (what bins do to them), src/tally.stet (their sums) and src/measured.stet
-(what the maps hold). To review what's proved, read those, proved.stet, the claims in texture.stet,
-src/image.stet, src/options.stet, src/bins.stet, src/counts.stet, src/scale.stet and
-src/picture.stet, those on `show` in src/snake.stet and `each` in src/table.stet, and the spec
-functions that they name. The lemmas are in src/proofs/.
+The proofs compare the code with a fresh count, which lists one window's valid pairs from scratch
+and works out their measures. Two limits apply throughout:
+- They're about calls that don't panic. That valid input never causes a panic is only tested.
+- What they say about the contrast map and its pictures assumes that one helper, `float_of`, turns a
+  whole number into a float exactly. That's only tested (src/floats.tests).
 
-Proved, for every call that returns:
+Proved about measuring:
 - At every position, `measure` gives the number of pairs, the uniformity and the contrast of a fresh
-  count, to the bit. That holds for the single window and for both of the strips' tables, wherever
-  the bands begin. For contrast, it's on the condition that `float_of` converts a whole number
-  exactly, which is only tested.
-- So two different pairs are never counted as one unless bins group them, the strips' counts and
-  sums never wrap around unnoticed, and a strip whose bytes overflow is always counted again.
-- The counts that `scan` gives its closure are those of a fresh count at that position, and so is
-  what `count`, `total` and `texture` return. `each` finds every different pair in the window once,
-  and no other. This is proved for closures with no effects, and for those in this project's
-  programs.
-- With bins, those counts and the uniformity are of the pairs of bins, and a number past the last
-  bin has a count of 0. Contrast and the number of pairs are the same as without bins, except that a
-  pixel that's left out is as if it were masked. For contrast, that has the same condition as above.
+  count, to the bit, on any number of cores. So two different pairs are never counted as one, unless
+  your bins group them.
+- A pixel that's masked or outside a window never affects that window. The symmetric order gives the
+  sums of Haralick's table.
+- A window has 0 in `pairs`, NaN in the other maps and none from `maps.at` exactly when it has no
+  valid pairs.
+- In a scan, `count`, `total` and `texture` agree with a fresh count at that position, and `each`
+  finds every different pair once, and no other. This is proved for closures with no effects and for
+  this project's own, but not for one of yours that has an effect, such as printing.
+- A pair keeps its slot in a table only while a window that uses the table has that pair.
+- A search of a table never loops forever, and nor does the work that `measure` gives to each core.
+
+Proved about bins:
+- Each of the five ways gives the range and the bins of its formula. A fit ignores masked pixels.
 - Every level in the range is in exactly one bin, any other goes into the nearer end bin, and a
   higher level is never in a lower bin.
-- Each of the five ways gives the range and the bins of its formula, and a fit's formula only has
-  the unmasked pixels in it. Bins are refused just in the cases that are listed, with a true reason.
-- A fresh count doesn't depend on any pixel that's masked or outside the window. Its symmetric sums
-  are those of Haralick's table.
-- Just the windows with no valid pairs have 0 in `pairs`, NaN in the other maps, and none from
-  `maps.at`. For contrast, that has the same condition as above.
-- A slot is taken only while a window has its pair. In the direct table, that means that its counts
-  are zero otherwise.
-- Every search of a table ends, and so does the work on each of `measure`'s bands.
-- An image is accepted just when its sizes agree. `measure` and `scan` fail with an `OptionsError`
-  just when there's no offset, or one is (0, 0) or doesn't fit in the window. Otherwise they fail
-  with `TooManyPairs` just when the part of a window that fits in the image has room for more than
-  2^30 pairs. The reason in an `ImageError` or an `OptionsError` is true. All this leaves out a
-  failure of your own closure, which `scan` passes on, whatever its type.
-- A picture has its map's size, and the scale that you gave, or else that of the map's lowest and
-  highest values. A value at or past an end is black or white as listed. One between them is within
-  0.5000000002 of its formula, worked out in floats, and a half there never goes down.
+- The uniformity and a scan's counts are those of the pairs of bins. A number past the last bin has
+  a count of 0.
+- Bins don't change contrast or the number of pairs, except that a pixel that's left out is as if it
+  were masked.
+
+Proved about pictures, where a value is the float that's in the map:
+- A picture has its map's size. Its scale is the one that you gave, or else it's from the map's
+  lowest value to its highest.
+- Each value gets the shade in the table under "Drawing two scans on one scale". The formula is
+  worked out in floats, and anything within 2 × 10^-10 of a shade below a half may go up.
 - On one scale, a higher value never gets a darker shade, and equal values get equal shades,
-  whichever maps they're from. A picture's own scale is accepted, and gives the same picture again.
-- A picture of measured maps marks just the windows with no valid pairs, and draws them at least 128
-  shades from a smooth window. The scale that's fitted to such maps is never refused. For contrast,
-  these have the same condition as above.
-- A scale that you give is refused just in the cases that are listed, with a true reason.
+  whichever maps they're from.
+- A picture's own scale is accepted, and gives the same picture again.
+- For maps that you haven't edited, a fitted scale is never refused, and just the windows with no
+  valid pairs are marked. Those are drawn at least 128 shades from a smooth window.
+
+Proved about refusals:
+- An image, options, bins or a scale that you give are refused in just the cases that are listed
+  above, and the reason is true. Invalid options are reported before `TooManyPairs`, which counts
+  only the part of a window that fits in the image. Apart from these, `scan` passes on any failure
+  of your own closure.
+
+The maps hold floats, and it isn't proved that a shade is that of the window's exact fraction. Tests
+check that on small images, but it can fail on a narrow scale, whose ends differ by less than a
+thousandth of its high. A fitted scale can be that narrow.
+- A true half may then go down a shade.
+- In windows of over 2 million pairs, measures that are truly equal can differ in their last digits.
+  If the whole map has one true value, a fitted scale stretches that difference from black to white.
+  REVIEWS.md has an example.
 
 Only tested:
-- `float_of` is exact (src/floats.tests). The prover can't follow a float that's built from its
-  bits.
-- `scan` visits each pixel once, in the order that it says, and stops at its closure's first
-  failure. `each` gives its closure the levels and the count of each pair that it finds.
-- A shade is that of the window's exact fraction, so that a true half goes up though its float falls
-  short. That can fail on a scale whose high is over 1,000 times its span.
+- `scan` visits each pixel once, going right along the top row, left along the next, and so on, and
+  stops at its closure's first failure. `each` gives its closure the levels and the count of each
+  pair that it finds.
 - A picture of a 4096 by 4096 map takes under a second (test/picture.stet).
 - The wording of a refusal.
 - Options that have bins can be saved as JSON, and read back.
-- Valid input never causes a panic. Indexes and sums that aren't proved safe are checked at run
-  time, and so are the limits on a table's size, so a bug there would panic and not give wrong
-  numbers. test/strips.stet tries the highest counts and contrast in about the largest windows.
+- Valid input never causes a panic. Indexes and sums that aren't proved safe, and the limits on a
+  table's size, are checked at run time, so a bug there would panic and not give wrong numbers.
+  test/strips.stet tries the highest counts and contrast in about the largest windows for strips.
 - Each strip gets the quickest table that can count it. `measure` keeps up with a scan, `each` with
   a fresh count, and bins with measuring twice, on the windows that test/speed.stet times.
 
@@ -255,6 +259,13 @@ and the example in Haralick's paper. In the built program, with its vector code 
 maps equal a single scan's on 174 varied scenes, 34 of them with bins (test/strips.stet). They do
 on a 12-megapixel image too, with bins and without, where they also equal a fresh count at about
 28,000 positions (test/large.stet).
+
+To review the proofs, start with the fresh count, which is defined in src/fresh.stet (a window's
+pairs), src/binning.stet (what bins do to them), src/tally.stet (their sums) and src/measured.stet
+(what the maps hold). Then read proved.stet, the claims in texture.stet, src/image.stet,
+src/options.stet, src/bins.stet, src/counts.stet, src/scale.stet and src/picture.stet, those on
+`show` in src/snake.stet and `each` in src/table.stet, and the spec functions that they name. The
+lemmas are in src/proofs/.
 
 A first `stet prove` takes about two minutes. A program that imports the package only repeats the
 proofs that its own claims rely on, as long as no `pub` function here has a `proved require`.
