@@ -43,3 +43,45 @@ README.md or NOTES.md names each of these, and they could hurt a user.
 - Ten patterns at 4096 by 4096, with large windows that strips take and with the whole image as the
   window. Each took under a second, and `draw` took 30 to 125 ms.
 - Options with bins through JSON, including damaged bins, README.md's three examples, and the demos.
+
+## 2027-01-09, at 7c81cdc
+No new bug. The code hasn't changed since the review above, so its bug and its three gaps are still
+open. Everything was tried from a separate project that added the package with `stet add`.
+
+### More gaps, for the owner to decide
+The numbers in each follow the rules, and README.md names part of each, but they could hurt a user.
+1. **One masked speck turns a fitted uniformity picture almost black.** Take a 256 by 256 scan with
+   normal grain of 300 levels on its left half and 450 on its right, a 15 by 15 window, and bins of
+   width 256 on 0 to 65535. The halves' shades average 126 and 30. Now mask a disc of radius 12 at
+   (40, 40). Far from the disc they average 10 and 2, since a window with very few pairs has a
+   uniformity of 1, which takes the scale's high from 0.097 to 1. A second scan that borrows the
+   scale is as dark. README.md says that few pairs raise uniformity, but not what that does to a
+   fit. Should a fit leave such windows out?
+2. **README.md's `is_finer` can be wrong, since with wide bins uniformity depends on brightness.**
+   Give it a 64 by 64 image whose columns alternate 32767 and 32768, and then one whose columns
+   alternate 32768 and 33023. At (32, 32) it says false, from uniformities of 0.5 and 1, though the
+   first has 1/255 of the grain. With its bins, normal grain of 4 levels averages 0.26 around 32768
+   and 1 around 32896. The effect is gone when the width is near the grain's standard deviation, as
+   README.md advises. But the example fixes it at 256, and nothing warns of a wrong answer.
+3. **A small window with many offsets is about 50 times as slow.** On 4096 by 4096 noise, take the
+   four directions at distances from 1 up. A 15 by 15 window took 0.4 s with 20 offsets, and 20 s
+   with 24. A 31 by 31 one took 0.8 s with 16, and 47 s with 20. README.md gives the strips' limits
+   only for one offset and for four. Are these "large windows", which needn't be quicker?
+
+### Tried, and found right
+- Other builds. 4,000 seeds of made-up scenes gave the same maps and pictures, by a checksum of
+  their bits, in a plain build on one core and on four, a release on three, and a build without
+  AVX-512. The first 300 also did in JavaScript, Wasm and a development build. The maps equal a scan
+  everywhere, and the maps and `each` equal a separately written count at three positions of each.
+- `stet release` of the package and of a caller, `stet prove deps`, and a caller's own claim that
+  relies on those of `measure` and `draw`.
+- `measure` inside a parallel loop, in 16 tasks at once, past a deadline, after a call that a CPU
+  limit stopped, and inside a scan's closure, where it also failed with an `OptionsError`.
+- Counts that are kept after their scan, bins in a constant, and maps with marked windows, pictures
+  and options through JSON and Stet's binary format. This toolchain has no TOML or YAML to try.
+- A window of exactly 2^30 pairs, by listing one offset 1,024 times (12 s, 4 GB). One more offset is
+  refused. Also 16384 by 16384 (2 s), and 20 million by 1 both ways, where memory was as README.md
+  says.
+- Fifteen patterns, such as ramps, zone plates and levels that are multiples of 16, 256 or 257, to
+  crowd the hash tables. None slowed the single window or the strips by more than three times,
+  compared with noise.
