@@ -1,4 +1,5 @@
 // Drawing maps as pictures. How one value is rounded is tested in src/scale.tests.
+import random
 import texture { Bins, Image, Maps, Options, Scale }
 import ./model { Fraction, exact_shade, grainy_scene, random_scene }
 
@@ -163,4 +164,69 @@ test "the shades are those of the exact measures" (seed: u32, is_grainy: Bool, h
       expect given.shades[at] == exact_shade(value, zero, one)
     }
   }
+}
+
+// The last two pixels are cut off from the rest by five masked ones.
+fn maps_with_an_island(first: u16, second: u16) -> Maps {
+  row: List<u16> = [0, 10, 0, 20, 0, 0, 0, 0, 0, 0, first, second]
+  mask = List.filled_by(row.size, at => 5 <= at < 10)
+  texture.measure(Image.new(row, row.size, 1, mask), Options { window_width: 5, window_height: 1 })
+}
+
+test "a fit leaves out the windows with under half the most pairs, which are still drawn" {
+  maps = maps_with_an_island(0, 100)
+  expect maps.pairs == [2, 3, 4, 3, 2, 1, 0, 0, 0, 1, 1, 1]
+  expect_fit(maps, :contrast, 100.0, 400.0, [
+    0, 85, 128, 170, 255, 255, 255, 255, 255, 255, 255, 255,
+  ])
+  expect texture.draw(maps, :contrast).is_marked == maps.pairs.map(pairs => pairs == 0)
+  expect texture.draw(maps, :contrast, Scale { low: 100.0, high: 10_000.0 }).shades
+    == [0, 3, 4, 5, 8, 8, 255, 255, 255, 255, 255, 255]
+}
+
+test "such windows set neither end, for either measure" {
+  maps = maps_with_an_island(7, 7)
+  expect_fit(maps, :uniformity, 0.25, 0.5, [255, 28, 0, 28, 255, 255, 0, 0, 0, 255, 255, 255])
+  expect_fit(maps, :contrast, 100.0, 400.0, [0, 85, 128, 170, 255, 255, 255, 255, 255, 0, 0, 0])
+}
+
+test "a border can leave a window too few pairs, and half of three is more than one" {
+  row: List<u16> = [0, 10, 0, 20, 80]
+  maps = texture.measure(Image.new(row, 5, 1), Options { window_width: 4, window_height: 1 })
+  expect maps.pairs == [2, 3, 3, 2, 1]
+  expect_fit(maps, :contrast, 100.0, 2000.0, [0, 13, 170, 255, 255])
+}
+
+// The mean shades of the lower left and lower right of a 256 by 256 scan, whose halves have grain
+// of 300 and 450 levels.
+fn shades_of_halves(is_masked: fn(Int, Int) -> Bool, which: texture.Measure) -> List<Int> {
+  var rng = random.new(1)
+  pixels = List.filled_by(256 * 256, at => {
+    grain = if at % 256 < 128 { 300.0 } else { 450.0 }
+    u16((30_000.0 + grain * rng.normal()).to_int() else panic("it's a level"))
+  })
+
+  mask = List.filled_by(pixels.size, at => is_masked(at % 256, at / 256))
+  options = Options { window_width: 15, window_height: 15, bins: Bins.of_width(0, 65_535, 256) }
+  shades = texture.draw(texture.measure(Image.new(pixels, 256, 256, mask), options), which).shades
+  [50, 140].map(left => {
+    var total = 0
+    for y in 128..192 {
+      for x in left..left + 64 { total += shades[y * 256 + x] }
+    }
+
+    total / (64 * 64)
+  })
+}
+
+test "a masked speck or surround doesn't darken the rest of a picture" {
+  which = each(texture.Measure.all)
+  (x0, y0, radius, is_speck) = each((40, 40, 12, true), (128, 128, 120, false))
+  plain = shades_of_halves((_, _) => false, which)
+  masked = shades_of_halves(
+    (x, y) => ((x - x0).pow(2) + (y - y0).pow(2) <= radius * radius) == is_speck,
+    which,
+  )
+
+  for half in 0..2 { expect 4 * masked[half] >= 3 * plain[half] }
 }
