@@ -12,8 +12,8 @@ import ./src/image { Image }
 import ./src/maps { Maps }
 import ./src/measured { Items }
 import ./src/options { Options, Order }
-import ./src/picture { GrayPicture, Measure, is_measurable, values_of }
-import ./src/scale { shades_keep_order }
+import ./src/picture { GrayPicture, Measure, is_fitted, is_measurable, values_of }
+import ./src/scale { Scale, shades_keep_order }
 import ./src/tally { Pair, equal_level_squares, squared_differences, squares }
 
 // A window with no valid pairs is marked in all three maps, and no other is marked in any.
@@ -252,6 +252,30 @@ pub proof fn pictures_keep_order(
   claim if a_value == b_value { a.shades[a_at] == b.shades[b_at] }
 
   if a_value <= b_value { shades_keep_order(a.scale, a_value, b_value) }
+}
+
+// A window with under half the pairs of an unmarked one never affects a fitted scale. The two maps
+// may differ in any way in the windows that have under half as many as the one at `full`.
+pub proof fn sparse_windows_never_affect_a_fit(
+  a: Maps,
+  a_scale: Scale,
+  b: Maps,
+  b_scale: Scale,
+  which: Measure,
+  full: Int,
+) {
+  spec (a_values, b_values) = (values_of(a, which), values_of(b, which))
+  spec size = a.pairs.size
+
+  require is_fitted(a_scale, a, which), is_fitted(b_scale, b, which)
+  require b.pairs.size == size, a_values.size == size, b_values.size == size
+  require 0 <= full < size, not a_values[full].is_nan()
+  require every at in 0..size {
+    (a.pairs[at] == b.pairs[at] and identical(a_values[at], b_values[at]))
+      or 2 * max(a.pairs[at], b.pairs[at]) < a.pairs[full]
+  }
+
+  claim a_scale == b_scale
 }
 
 // A picture's own scale is accepted, and gives the same picture again.

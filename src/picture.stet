@@ -34,18 +34,32 @@ pub fn values_of(maps: Maps, measure: Measure) -> [F64] {
 // A measured window has both of these marks or neither, but a caller may have edited the maps.
 fn is_empty_window(value: F64, pairs: u32) -> Bool { pairs == 0 or value.is_nan() }
 
-// Whether a scale is from the lowest to the highest of the first `count` values, or 0 to 0 if all
-// of their windows are empty.
+spec fn has_value(values: [F64], pairs: [u32], at: Int) -> Bool {
+  0 <= at < min(values.size, pairs.size) and pairs[at] > 0 and not values[at].is_nan()
+}
+
+// Whether a window is unmarked, and has at least half as many pairs as any other that is.
+spec fn counts_in_a_fit(values: [F64], pairs: [u32], at: Int) -> Bool {
+  has_value(values, pairs, at) and every other in 0..pairs.size {
+    if has_value(values, pairs, other) { 2 * pairs[at] >= pairs[other] }
+  }
+}
+
+// Whether a scale is from the lowest to the highest value of the windows that count, among the
+// first `count`. It's 0 to 0 if none does.
 spec fn spans(scale: Scale, values: [F64], pairs: [u32], count: Int) -> Bool {
-  if not 0 <= count <= min(values.size, pairs.size) { return false }
-  if every at in 0..count { pairs[at] == 0 or values[at].is_nan() } {
+  if every at in 0..count { not counts_in_a_fit(values, pairs, at) } {
     return scale.low == 0.0 and scale.high == 0.0
   }
 
-  (any at in 0..count { pairs[at] > 0 and values[at] == scale.low })
-    and (any at in 0..count { pairs[at] > 0 and values[at] == scale.high })
+  (any at in 0..count {
+    counts_in_a_fit(values, pairs, at) and values[at] == scale.low
+  })
+    and (any at in 0..count {
+      counts_in_a_fit(values, pairs, at) and values[at] == scale.high
+    })
     and every at in 0..count {
-      pairs[at] == 0 or values[at].is_nan() or scale.low <= values[at] <= scale.high
+      if counts_in_a_fit(values, pairs, at) { scale.low <= values[at] <= scale.high }
     }
 }
 

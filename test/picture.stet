@@ -22,20 +22,26 @@ fn made_up_maps(seed: Int) -> Maps {
 fn check(picture: GrayPicture, maps: Maps, which: Measure) {
   values = if which is :contrast { maps.contrast[..] } else { maps.uniformity[..] }
   (low, high) = (picture.scale.low, picture.scale.high)
+  fullest = maps.pairs.max() else 0
+  var lowest = F64.infinity(), highest = 0.0
   for at, value in values {
+    if 2 * maps.pairs[at] >= fullest {
+      (lowest, highest) = (min(lowest, value), max(highest, value))
+    }
+
     shade = picture.shades[at]
     is_right = if maps.pairs[at] == 0 {
       picture.is_marked[at] and shade == if which is :contrast { 255 } else { 0 }
     } else {
-      error = F64(shade) - 255.0 * (value - low) / (high - low)
-      not picture.is_marked[at] and low <= value <= high and -0.5 < error <= 0.500_000_001
+      error = F64(shade) - 255.0 * (value.clamp(low, high) - low) / (high - low)
+      not picture.is_marked[at] and -0.5 < error <= 0.500_000_001
     }
 
     if not is_right { fail WrongPixel { which, at } }
   }
 
   is_repeated = texture.draw(maps, which, picture.scale) == picture
-  if not (values.has(low) and values.has(high) and is_repeated) { fail WrongScale { which } }
+  if not (low == lowest and high == highest and is_repeated) { fail WrongScale { which } }
 }
 
 fn draw_in_time(which: Measure) {

@@ -144,12 +144,19 @@ test "the shades are those of the exact measures" (seed: u32, is_grainy: Bool, h
   scene = if has_bins { plain.with_random_bins(seed) } else { plain }
   maps = texture.measure(scene.image(), scene.options)
   (zero, one) = (Fraction { above: 0, below: 1 }, Fraction { above: 1, below: 1 })
+  pairs =
+    List.filled_by(scene.pixels.size, at => scene.pairs_at(at % scene.width, at / scene.width).size)
+  fullest = pairs.max() else 0
   for which in texture.Measure.all {
     exact = List.filled_by(scene.pixels.size, at => {
       scene.fraction_at(at % scene.width, at / scene.width, which)
     })
 
-    var values = exact.filter_map(value => value)
+    var values = List<Fraction>()
+    for at, found in exact {
+      if found is some(value) and 2 * pairs[at] >= fullest { values.push(value) }
+    }
+
     values.sort_with((a, b) => a.minus(b).above < 0)
     (low, high) = (values.first() else zero, values.last() else zero)
 
@@ -195,6 +202,14 @@ test "a border can leave a window too few pairs, and half of three is more than 
   maps = texture.measure(Image.new(row, 5, 1), Options { window_width: 4, window_height: 1 })
   expect maps.pairs == [2, 3, 3, 2, 1]
   expect_fit(maps, :contrast, 100.0, 2000.0, [0, 13, 170, 255, 255])
+}
+
+test "in maps that were edited, a marked window isn't the fullest, and a sparse one isn't refused" {
+  var maps = maps_of(steps)
+  maps.pairs = [1, 0xffff_ffff, 0x8000_0000, 0x7fff_ffff, 0x3fff_ffff]
+  maps.contrast = [F64.infinity(), F64.nan(), 20.0, 10.0, -1.0]
+  expect_fit(maps, :contrast, 10.0, 20.0, [255, 255, 255, 0, 0])
+  expect_fit(maps, :uniformity, 0.25, 0.375, [255, 255, 0, 255, 255])
 }
 
 // The mean shades of the lower left and lower right of a 256 by 256 scan, whose halves have grain
