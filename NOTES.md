@@ -1,13 +1,7 @@
 # Notes
 
 ## Open questions
-1. How should a picture show a window with no valid pairs? The ticket doesn't say, and its scale
-   uses all 256 shades, but rule 4 says that such a window can't be mistaken for a smooth one. For
-   now, a picture marks it in a list beside the shades, and draws it as unlike a smooth window as it
-   can. From the shades alone, it then looks like a very rough one.
-2. Is a half judged by the true measure, or by the float that stands for it? A uniformity of 1/6 is
-   42.5 on the scale 0 to 1, but its float is a little less. For now it's the true measure, which
-   gives 43. The price is that anything within 10^-10 of a shade below a half goes up too.
+None.
 
 ## Rules that must always hold
 1. The counts at every position equal a fresh count of that window. With bins, the counts and the
@@ -29,6 +23,7 @@
 10. On one scale, a higher value never gets a darker shade, and equal values get equal shades,
     whichever scan they come from.
 11. A picture's own scale is always accepted, and gives that same picture again.
+12. A window with under half the fullest window's pairs never affects a fitted scale.
 
 ## Other rules
 - Uniformity is Haralick's angular second moment, the sum of the squared shares of the pair table.
@@ -69,11 +64,13 @@
 ### Pictures
 - A picture is of the contrast map or the uniformity map, and has its size. A value at or below the
   scale's low is 0, any other at or above its high is 255, and the rest are in proportion, rounded
-  to the nearest shade with halves going up.
-- Unless the caller gives the scale, it's from the map's lowest value to its highest. Marked windows
-  have no value, and if no window has one, the scale is 0 to 0.
-- A marked window is white if a perfectly smooth one would be darker than 128 on that scale, and
-  otherwise black.
+  to the nearest shade with halves going up. A value within 10^-10 of a shade below a half goes up
+  too, and a true half may go down on a very narrow scale.
+- Unless the caller gives the scale, it's from the lowest value to the highest among the windows
+  that have at least half as many valid pairs as that map's fullest unmarked window. The others are
+  drawn on that scale as usual, and aren't marked. With no unmarked window, the scale is 0 to 0.
+- A marked window is flagged in a list beside the shades. It's white if a perfectly smooth one would
+  be darker than 128 on that scale, and otherwise black.
 - A scale is refused if low is above high, or either end is negative, infinite or not a number, even
   for maps with no pixels. If several apply, any one of them may be the reason. -0.0 isn't negative.
 - A caller can build or edit maps. A window is then marked if it has 0 pairs or its value is NaN, a

@@ -103,8 +103,8 @@ starts at the lowest such level, and ties may leave fewer than n bins.
 
 ## Drawing two scans on one scale
 `draw` turns the contrast map or the uniformity map into an eight-bit gray picture of the same size.
-Its scale is fitted, from the map's lowest value to its highest, unless you give one. Two pictures
-can only be compared if they have the same scale, so pass the first one's to the second:
+Its scale is fitted to the map, unless you give one. Two pictures can only be compared if they have
+the same scale, so pass the first one's to the second:
 
 ```stet
 import imaging/texture { GrayPicture, Image }
@@ -117,9 +117,15 @@ fn draw_both(reference: Image, sample: Image) -> (GrayPicture, GrayPicture) {
 }
 ```
 
-Any of the sample's values that are outside the reference's range are then plain black or white. To
+Any of the sample's values that are outside the reference's scale are then plain black or white. To
 choose the scale yourself, pass one such as `Scale { low: 0.0, high: 100.0 }`, in the measure's own
 units. `stet run demo/pictures.stet` draws two made-up scans on a scale that covers both.
+
+A fitted scale goes from the lowest to the highest value among the windows that have at least half
+as many valid pairs as the map's fullest unmarked window. So the windows that a mask or a border
+leaves with few pairs, whose values can be extreme, don't darken the rest. They're drawn on that
+scale as usual, and aren't marked. But one unmasked hot pixel, or the object's edge, still sets the
+high end, so mask those or give a scale.
 
 A picture has its `width`, `height` and `scale`, and its `shades` row by row from the top left.
 Writing them to a file is up to you.
@@ -217,8 +223,9 @@ Proved about bins:
   were masked.
 
 Proved about pictures, where a value is the float that's in the map:
-- A picture has its map's size. Its scale is the one that you gave, or else it's from the map's
-  lowest value to its highest.
+- A picture has its map's size. Its scale is the one that you gave, or else it's from the lowest
+  to the highest value among the windows with at least half the pairs of the fullest unmarked one.
+  A window with fewer never affects it.
 - Each value gets the shade in the table under "Drawing two scans on one scale". The formula is
   worked out in floats, and anything within 2 × 10^-10 of a shade below a half may go up.
 - On one scale, a higher value never gets a darker shade, and equal values get equal shades,

@@ -57,7 +57,8 @@ pub fn scan<E>(image: Image, options: Options, visit: fn(Int, Int, PairCounts) f
 }
 
 // Returns one of the maps as an eight-bit gray picture, from black at the scale's low to white at
-// its high. Without a scale, those are the map's lowest value and its highest.
+// its high. Without a scale, those are the lowest value and the highest among the windows that have
+// at least half as many valid pairs as the fullest.
 pub fn draw(maps: Maps, which: Measure, scale: Scale? = none) -> GrayPicture fails ScaleError {
   claim if succeeds { result.shows(maps, which) }
   claim if scale is some(given) { succeeds == given.is_valid() }

@@ -99,19 +99,38 @@ pub proof fn marks_are_unlike_smooth(picture: GrayPicture, maps: Maps, measure: 
   claim picture.shades[at] >= smooth + 128 or picture.shades[at] <= smooth - 128
 }
 
+// Returns the most pairs that an unmarked window has, or 0 if all are marked.
+fn most_pairs(values: [F64], pairs: [u32]) -> u32 {
+  require values.size == pairs.size
+
+  claim every at in 0..pairs.size { not has_value(values, pairs, at) or pairs[at] <= result }
+  claim result == 0
+    or any at in 0..pairs.size { has_value(values, pairs, at) and pairs[at] == result }
+
+  var most: u32 = 0
+  for at, count in pairs {
+    if count > most and not is_empty_window(values[at], count) { most = count }
+  }
+
+  most
+}
+
+// A window with few pairs, as beside a mask, can have an extreme value by chance. It would squeeze
+// all the others into a few shades, so it's left out.
 fn fitted_scale(values: [F64], pairs: [u32]) -> Scale {
   require values.size == pairs.size
 
   claim spans(result, values, pairs, values.size)
 
+  most = most_pairs(values, pairs)
   var fitted: Scale? = none
   for at, value in values {
-    invariant (fitted is none) == every past in 0..at { is_empty_window(values[past], pairs[past]) }
+    invariant (fitted is none) == every past in 0..at { not counts_in_a_fit(values, pairs, past) }
 
     // The scale so far is that of the values that have gone by.
     invariant if fitted is some(so_far) { spans(so_far, values, pairs, at) }
 
-    if is_empty_window(value, pairs[at]) { continue }
+    if is_empty_window(value, pairs[at]) or 2 * Int(pairs[at]) < most { continue }
     fitted = match fitted {
       some(so_far) => Scale { low: min(so_far.low, value), high: max(so_far.high, value) }
       none => Scale { low: value, high: value }
