@@ -24,10 +24,16 @@ None.
     whichever scan they come from.
 11. A picture's own scale is always accepted, and gives that same picture again.
 12. A window with under half the fullest window's pairs never affects a fitted scale.
+13. Windows whose measures are truly equal get the same number, and a truly higher measure never
+    gets a lower one.
+14. Windows of up to 2 million pairs keep their measures to the bit, and ordinary windows keep their
+    speed.
 
 ## Other rules
 - Uniformity is Haralick's angular second moment, the sum of the squared shares of the pair table.
   It isn't the square root of that, which some tools call energy.
+- At every window size, in the maps and in a scan, each measure is the float nearest its exact
+  fraction, with ties going to the even one.
 - The caller chooses which pixels are neighbors, and whether their order counts. The default is the
   pixel to the right, in either order (Haralick's symmetric table).
 - The window is cut off at the border, and nothing is padded or mirrored, so the maps have the

@@ -40,6 +40,10 @@ where the image ends. If p(i, j) is the share of the valid pairs that have the l
 | `uniformity` | The sum of p(i, j)², or angular second moment |
 | `pairs` | The number of valid pairs |
 
+Each measure is the float that's nearest its exact fraction, with ties going to the even one. So
+windows whose measures are truly equal get the same number, and a truly higher one never gets a
+lower number.
+
 A window with no valid pairs has 0 in `pairs` and NaN in the other maps, and `maps.at` returns none
 for it. Uniformity is higher where there are few pairs, as beside a mask or a border, so compare
 windows that have about as many.
@@ -194,10 +198,14 @@ with it doesn't copy the image.
 
 ## What's proved and what's tested
 The proofs compare the code with a fresh count, which lists one window's valid pairs from scratch
-and works out their measures. Two limits apply throughout:
+and works out their measures. Three limits apply throughout:
 - They're about calls that don't panic. That valid input never causes a panic is only tested.
 - What they say about the contrast map and its pictures assumes that one helper, `float_of`, turns a
   whole number into a float exactly. That's only tested (src/floats.tests).
+- The code and the fresh count share one helper, `nearest_float`, which rounds a measure's exact
+  fraction. In windows of up to 2 million pairs, it's proved to be one division of two exact floats,
+  which gives the nearest. That it gives the nearest in larger windows is only tested
+  (src/floats.tests and test/rounding.stet).
 
 Proved about measuring:
 - At every position, `measure` gives the number of pairs, the uniformity and the contrast of a fresh
@@ -242,11 +250,7 @@ Proved about refusals:
 
 The maps hold floats, and it isn't proved that a shade is that of the window's exact fraction. Tests
 check that on small images, but it can fail on a narrow scale, whose ends differ by less than a
-thousandth of its high. A fitted scale can be that narrow.
-- A true half may then go down a shade.
-- In windows of over 2 million pairs, measures that are truly equal can differ in their last digits.
-  If the whole map has one true value, a fitted scale stretches that difference from black to white.
-  REVIEWS.md has an example.
+thousandth of its high. A true half may then go down a shade. A fitted scale can be that narrow.
 
 Only tested:
 - `scan` visits each pixel once, going right along the top row, left along the next, and so on, and

@@ -42,6 +42,24 @@ pub proof fn just_empty_windows_are_marked(
   )
 }
 
+// With up to 2 million pairs, each measure is one division of two whole numbers that floats hold
+// exactly. That's the nearest float by the definition of division, whatever `nearest_float` does
+// with larger numbers.
+pub proof fn ordinary_measures_are_one_division(pairs: [Pair], order: Order) {
+  spec size = pairs.size
+  spec differences = squared_differences(pairs)
+  spec cells = squares(pairs) + if order is :symmetric { equal_level_squares(pairs) } else { 0 }
+  spec whole = if order is :symmetric { 2 * size * size } else { size * size }
+
+  require 0 < size <= 1 << 21
+
+  claim 0 <= differences <= 1 << 53 and 0 <= cells <= 1 << 53 and whole <= 1 << 53
+  claim identical(tally.contrast_of(pairs), F64(differences) / F64(size))
+  claim identical(tally.uniformity_of(pairs, order), F64(cells) / F64(whole))
+
+  tally.matches_give_squares(pairs, order)
+}
+
 // What lies under the mask is in no window's pairs, so it never affects a result.
 pub proof fn masked_pixels_are_ignored(a: Image, b: Image, options: Options, x: Int, y: Int) {
   require a.width == b.width, a.height == b.height, a.mask == b.mask

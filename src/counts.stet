@@ -1,10 +1,11 @@
 // The pairs in one window, and the measures that come from their running sums. With bins, the table
 // has the pairs of bin numbers, and only the squared differences are those of the true levels.
 import ./binning { binned }
+import ./floats { nearest_float }
 import ./keys { PairKey, key_of, levels_of, pairs_of, unordered_key_of }
 import ./options { Options, Order }
 import ./table { Capacity, PairTable }
-import ./tally { Pair, are_same_pairs, contrast_of, float, measures_ignore_order, uniformity_of }
+import ./tally { Pair, are_same_pairs, contrast_of, fraction, measures_ignore_order, uniformity_of }
 
 pub type PairCounts { table: PairTable, pub readonly order: Order, squared_differences: Int = 0 }
 
@@ -34,7 +35,8 @@ pub proof fn texture_is_right(counts: PairCounts, pairs: [Pair], options: Option
   measures_ignore_order(counts.pairs(), binned(pairs, options), options.order)
 }
 
-// The measures of a window that has at least one valid pair.
+// The measures of a window that has at least one valid pair. Each is the float that's nearest to
+// its exact fraction.
 pub data Texture {
   // The mean squared difference between a pair's levels. It's 0 where the image is flat.
   contrast: F64,
@@ -52,7 +54,7 @@ pub fn PairCounts.texture(self) -> Texture? {
   claim (result is none) == (@total() == 0)
   claim if result is some(texture) {
     texture.pairs == @pairs().size
-      and identical(texture.contrast, float(@differences()) / float(@pairs().size))
+      and identical(texture.contrast, fraction(@differences(), @pairs().size))
       and identical(texture.uniformity, uniformity_of(@pairs(), @order))
   }
 
@@ -60,13 +62,13 @@ pub fn PairCounts.texture(self) -> Texture? {
 
   // A symmetric table adds up to twice the pairs. A count of n is either two cells of n, or one of
   // 2n if the levels are equal.
-  pairs = F64(@table.total)
+  pairs = @table.total
   uniformity = match @order {
-    :directed => F64(@table.squares) / (pairs * pairs)
-    :symmetric => F64(@table.squares + @table.equal_level_squares) / (2.0 * pairs * pairs)
+    :directed => nearest_float(@table.squares, pairs * pairs)
+    :symmetric => nearest_float(@table.squares + @table.equal_level_squares, 2 * pairs * pairs)
   }
 
-  Texture { contrast: F64(@squared_differences) / pairs, uniformity, pairs: @table.total }
+  Texture { contrast: nearest_float(@squared_differences, pairs), uniformity, pairs }
 }
 
 // Returns the number of valid pairs in the window.

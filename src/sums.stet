@@ -381,8 +381,8 @@ inline fn RowSums.measure_at<n>(
     @lead_to(i, order, matches[i], contrast[i], uniformity[i], pairs[i])
   }
 
-  (orders, doubled) = if order is :symmetric { (2.0, u32(0xffff)) } else { (1.0, u32(0)) }
-  var differences = [0.0; n], squares = [0.0; n], valid = [0.0; n]
+  (orders, doubled) = if order is :symmetric { (u32(2), u32(0xffff)) } else { (u32(1), u32(0)) }
+  var differences = [0.0; n], squares = [0.0; n], valid = [0.0; n], totals = [0.0; n]
   for k in 0..n {
     differences[k] = float_of(u64(@windows[0][x + k]) + (u64(@windows[1][x + k]) << 16))
   }
@@ -394,12 +394,14 @@ inline fn RowSums.measure_at<n>(
     squares[k] = F64(i32.wrap(cells +% 2 *% matches[x + k]))
   }
 
-  // With no valid pairs, 0 / 0 gives NaN.
-  for k in 0..n { contrast[x + k] = differences[k] / valid[k] }
   for k in 0..n {
-    uniformity[x + k] = squares[k] / (orders * valid[k] * valid[k])
+    count = @windows[2][x + k] & 0xffff
+    totals[k] = F64(i32.wrap(orders *% count *% count))
   }
 
+  // These are all exact, so dividing gives the nearest float. With no valid pairs, 0 / 0 gives NaN.
+  for k in 0..n { contrast[x + k] = differences[k] / valid[k] }
+  for k in 0..n { uniformity[x + k] = squares[k] / totals[k] }
   for k in 0..n { pairs[x + k] = @windows[2][x + k] & 0xffff }
   prove every i in x..x + n {
     @lead_to(i, order, matches[i], contrast[i], uniformity[i], pairs[i])
@@ -412,6 +414,7 @@ inline fn RowSums.measure_at<n>(
       differences[i - x],
       squares[i - x],
       valid[i - x],
+      totals[i - x],
     )
   }
 }

@@ -1,6 +1,7 @@
 // The sums that a fresh count makes of a list of pairs. This is only for claims, and is never
 // built.
 
+import ./floats { nearest_float }
 import ./options { Order }
 
 // A pair's first and second gray levels.
@@ -49,25 +50,28 @@ pub spec fn matches_of(pairs: [Pair], order: Order) -> Int {
   matches_of(rest, order) + weight_of(last, order) * rest.count_of(last)
 }
 
-// The measures of a window that has these pairs. With none, each is 0 / 0, which is NaN.
+// The measures of a window that has these pairs. With none, each is NaN.
 pub spec fn contrast_of(pairs: [Pair]) -> F64 {
   opaque
 
-  float(squared_differences(pairs)) / float(pairs.size)
+  fraction(squared_differences(pairs), pairs.size)
 }
 
 pub spec fn uniformity_of(pairs: [Pair], order: Order) -> F64 {
   opaque
 
-  size = float(pairs.size)
+  size = pairs.size
   match order {
-    :directed => float(squares(pairs)) / (size * size)
-    :symmetric => float(squares(pairs) + equal_level_squares(pairs)) / (2.0 * size * size)
+    :directed => fraction(squares(pairs), size * size)
+    :symmetric => fraction(squares(pairs) + equal_level_squares(pairs), 2 * size * size)
   }
 }
 
-// No window's sums are outside an Int's range.
-pub spec fn float(whole: Int) -> F64 { F64(min(max(whole, Int.min_value()), Int.max_value())) }
+// No window's sums are negative, or too large for an Int.
+pub spec fn fraction(above: Int, below: Int) -> F64 {
+  if below <= 0 { return F64.nan() }
+  nearest_float(min(max(above, 0), Int.max_value()), min(below, Int.max_value()))
+}
 
 // Returns the list without one of the pair, if it has one.
 pub spec fn without_one(pairs: [Pair], pair: Pair) -> [Pair] {
@@ -147,13 +151,6 @@ pub proof fn measures_ignore_order(a: [Pair], b: [Pair], order: Order) {
 pub proof fn just_empty_windows_are_marked(pairs: [Pair], order: Order) {
   claim contrast_of(pairs).is_nan() == (pairs.size == 0)
   claim uniformity_of(pairs, order).is_nan() == (pairs.size == 0)
-
-  size = float(pairs.size)
-  if pairs.size > 0 {
-    prove 1.0 <= size <= 1e19
-    prove 0.5 <= size * size <= 1e39 and 0.5 <= 2.0 * size * size <= 1e39
-    cases order
-  }
 }
 
 pub proof fn matches_give_squares(pairs: [Pair], order: Order) {

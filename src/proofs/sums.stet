@@ -629,32 +629,26 @@ proof fn floats_are_measures(
   differences: F64,
   squares: F64,
   valid: F64,
+  total: F64,
 ) {
   require 0 <= x < max_columns
 
   spec count = sums.windows[2][x] & 0xffff
   spec cells = count + if order is :symmetric { sums.windows[2][x] >> 16 } else { 0 }
-  spec orders = if order is :symmetric { 2.0 } else { 1.0 }
+  spec whole = if order is :symmetric { 2 * count * count } else { count * count }
 
   require identical(differences, float_of(u64(sums.windows[0][x] + 65_536 * sums.windows[1][x])))
   require identical(valid, F64(count))
   require cells + 2 * matches >= 1 << 31 or identical(squares, F64(Int(cells) + 2 * matches))
+  require count > max_window_pairs or identical(total, F64(Int(whole)))
 
-  claim sums.lead_to(
-    x,
-    order,
-    matches,
-    differences / valid,
-    squares / (orders * valid * valid),
-    count,
-  )
+  claim sums.lead_to(x, order, matches, differences / valid, squares / total, count)
 
   prove every pairs: List<Pair> {
     if sums.has_sums(x, pairs) and matches == matches_of(pairs, order) {
-      are_measures(differences / valid, squares / (orders * valid * valid), count, pairs, order)
+      are_measures(differences / valid, squares / total, count, pairs, order)
     }
   } by {
     tally.matches_give_squares(pairs, order)
-    if order is :symmetric {} else { prove identical(1.0 * valid * valid, valid * valid) }
   }
 }
