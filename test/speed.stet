@@ -168,7 +168,58 @@ fn bins_keep_up_with_measuring_twice() {
   }
 }
 
+fn digest_by_measure(image: Image, options: Options) -> Int {
+  maps = texture.measure(image, options)
+  digest_of_maps(maps.contrast, maps.uniformity, maps.pairs)
+}
+
+// Unlike `digest`, this depends on where each item is.
+fn digest_of_maps(contrast: [F64], uniformity: [F64], pairs: [u32]) -> Int {
+  var sum: u64 = 0
+  for at, count in pairs {
+    sum = sum *% 31 +% contrast[at].bits() +% 3 *% uniformity[at].bits() +% u64(count)
+  }
+
+  Int(sum >> 1)
+}
+
+fn by_columns<T: Plain>(items: [T], width: Int, height: Int) -> List<T> {
+  List.filled_by(items.size, at => items[at % height * width + at / height])
+}
+
+fn digest_by_turning(image: Image, options: Options) -> Int {
+  (width, height) = (image.width, image.height)
+  pixels = by_columns(image.pixels, width, height)
+  maps = texture.measure(Image.new(pixels, height, width), Options {
+    window_width: options.window_height,
+    window_height: options.window_width,
+    offsets: options.offsets.map(offset => Offset { dx: offset.dy, dy: offset.dx }),
+  })
+
+  digest_of_maps(
+    by_columns(maps.contrast, height, width),
+    by_columns(maps.uniformity, height, width),
+    by_columns(maps.pairs, height, width),
+  )
+}
+
+// A caller never gains much by turning a scan on its side. Some of these windows suit strips one
+// way round, and some are longer than the image.
+fn measure_keeps_up_with_turning_by_hand() {
+  var rng = random.new(1)
+  for _ in 0..40 {
+    width = [12, 100, 700, 1024, 5000][rng.below(5)]
+    (short, long) = (rng.between(2, 16), rng.between(17, [100, 400, 3000, 20_000][rng.below(4)]))
+    (window_width, window_height) = if rng.chance(0.75) { (short, long) } else { (long, short) }
+    offsets = copy four_neighbors[..rng.between(1, 4)]
+    options = Options { window_width, window_height, offsets }
+    scene = Scene { width, height: (1 << 20) / width, levels: [12, 4000][rng.below(2)], options }
+    expect_to_keep_up(scene, 2, digest_by_measure, digest_by_turning)
+  }
+}
+
 fn main() {
+  measure_keeps_up_with_turning_by_hand()
   bins_keep_up_with_measuring_twice()
   each_keeps_up_with_a_recount()
   measure_keeps_up_with_a_scan(1500, 1500)
