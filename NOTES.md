@@ -40,7 +40,10 @@ None.
   image's size.
 - A masked pixel's own window is measured, from the valid pairs around it.
 - Several windows may share the sliding table.
-- Windows that are too large for strips needn't be quicker, or use less memory.
+- Maps with a tall window take at most about twice as long as turning the image and its offsets on
+  their side by hand, measuring, and turning the maps back. A scan keeps its order, and needn't be
+  quicker.
+- Otherwise, windows that are too large for strips needn't be quicker, or use less memory.
 - Tests are enough for what README.md listed as only tested before there were bins.
 - An image with no pixels gives empty maps, and a scan of it visits nothing.
 - A window may be larger than the image. An offset that's longer than the image has no pairs, and

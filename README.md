@@ -164,6 +164,11 @@ all the windows that it's in. Each strip gets the table that suits its levels:
 on all cores, for a tiny or very narrow image and for a window that's too large for strips. They
 take square windows of up to 127 pixels a side with one offset, and up to 63 with four. Just past
 those sizes, `measure` takes 30 to 70 times as long, and from there its time grows with the window's
+shorter side.
+
+A tall window is about as quick as a wide one. If strips don't take a window, `measure` turns the
+image on its side whenever that should be quicker, and turns the maps back. So 7 by 8191 takes about
+half a second on a 4096 by 4096 scan. `scan` keeps its order, so its time grows with the window's
 height.
 
 To measure the image as a whole, make the window at least twice as wide and as tall. Every window is
@@ -191,8 +196,8 @@ up to five times as long as the table says, whoever does the binning.
 The maps take 20 bytes for each pixel. With these windows, each core needs another 1 to 3 MB. A
 single window needs about 4 × (window height + 24) bytes for each column and offset, and its table.
 That takes up to 4 MB, or 16 to 32 bytes for each pair that the window could hold if that's more.
-`measure` may have such a window on every core. A set of bins takes 128 to 256 KB, and measuring
-with it doesn't copy the image.
+`measure` may have such a window on every core. Turning takes up to 23 more bytes for each pixel,
+until the call returns. A set of bins takes 128 to 256 KB, and needs no binned copy of the image.
 
 `draw` takes about 50 ms for a 4096 by 4096 map, on one core. A picture takes 2 bytes a pixel.
 
@@ -209,8 +214,8 @@ and works out their measures. Three limits apply throughout:
 
 Proved about measuring:
 - At every position, `measure` gives the number of pairs, the uniformity and the contrast of a fresh
-  count, to the bit, on any number of cores. So two different pairs are never counted as one, unless
-  your bins group them.
+  count, to the bit, on any number of cores, and whether or not it turns the image. So two different
+  pairs are never counted as one, unless your bins group them.
 - A pixel that's masked or outside a window never affects that window. The symmetric order gives the
   sums of Haralick's table.
 - A window has 0 in `pairs`, NaN in the other maps and none from `maps.at` exactly when it has no
@@ -262,8 +267,9 @@ Only tested:
 - Valid input never causes a panic. Indexes and sums that aren't proved safe, and the limits on a
   table's size, are checked at run time, so a bug there would panic and not give wrong numbers.
   test/strips.stet tries the highest counts and contrast in about the largest windows for strips.
-- Each strip gets the quickest table that can count it. `measure` keeps up with a scan, `each` with
-  a fresh count, and bins with measuring twice, on the windows that test/speed.stet times.
+- Each strip gets the quickest table that can count it. `measure` keeps up with a scan and with
+  turning the image by hand, `each` with a fresh count, and bins with measuring twice, on the
+  windows that test/speed.stet times. A window of 7 by 8191 takes seconds at most (test/tall.stet).
 
 The tests also check what's proved, against a model that was written separately (tests/model.tests)
 and the example in Haralick's paper. In the built program, with its vector code and all cores, the

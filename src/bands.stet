@@ -31,9 +31,14 @@ pub fn strips_suit(image: Image, window: Window) -> Bool {
   // Near the end of a row, a single window's edge is outside the image and costs nothing.
   edges = max(image.width - window.width / 2, 0)
   row_cost = window.blocks.sum(block => 2 * block.height * edges + window_move_cost * image.width)
+  strips_cost(image, window) < image.height * row_cost
+}
+
+// About how long strips take over the whole image, in updates of a table.
+pub fn strips_cost(image: Image, window: Window) -> Int {
   step_cost = window.blocks.sum(block => 2 * (block.width + strip_width) + strip_move_cost)
   steps = image.width.ceil_div(strip_width) * (image.height + window.height)
-  setup_cost + steps * step_cost < image.height * row_cost
+  setup_cost + steps * step_cost
 }
 
 // A strip takes a window's height to get going, so a band is as tall as a patch if that leaves

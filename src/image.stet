@@ -49,3 +49,11 @@ pub fn Image.new(pixels: [u16], width: Int, height: Int, mask: [Bool]? = none) -
   if mask is some(flags) and flags.size != pixels.size { fail ImageError.wrong_mask_size }
   Image { width, height, pixels, mask }
 }
+
+// Returns an image of these pixels, which is as wide as this one is high.
+internal fn Image.on_its_side(self, pixels: [u16], mask: [Bool]?) -> Image {
+  proved require pixels.size == @pixels.size
+  proved require if mask is some(flags) { flags.size == pixels.size }
+
+  Image { width: @height, height: @width, pixels, mask }
+}

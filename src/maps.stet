@@ -1,7 +1,7 @@
 // Measures every window of an image, in bands of rows that run on separate cores.
 import parallel
 import ./axis { Span }
-import ./bands { measure_band, rows_for_strips, strips_suit }
+import ./bands { measure_band, rows_for_strips, strips_cost, strips_suit }
 import ./binning { binned }
 import ./counts { Texture, texture_is_right }
 import ./fresh { fresh_pairs }
@@ -10,6 +10,7 @@ import ./measured { Items, band_is_added, writing_spoils_nothing }
 import ./options { Options }
 import ./snake { Plan, comes_before }
 import ./tally
+import ./turning { turned, turned_options }
 import ./window { Window }
 
 // Each band has its own table, and starts by counting a whole window. These keep that cost small,
@@ -19,6 +20,10 @@ const min_band_pixels = 1 << 15
 
 // A single window's band takes at least this many times as long to cover as to start.
 const min_cover_ratio = 4
+
+// What it takes to turn an image and its maps, in updates of a table.
+const turning_setup_cost = 6000
+const turning_pixel_cost = 4
 
 // Strips are far quicker, but they can't take every window, and don't pay on a tiny image.
 type Method = strips(Window) | one_window(Plan)
@@ -63,29 +68,90 @@ pub fn Maps.at(self, x: Int, y: Int) -> Texture? {
 pub fn measure(image: Image, options: Options) -> Maps {
   claim if succeeds { result.are_fresh(image, options) }
 
+  method = Method.of(image, options)
+  if is_quicker_turned(image, options, method) { return measure_turned(image, options) }
+  measure_in_bands(image, options, method, method.band_rows(image))
+}
+
+spec fn Method.is_for(self, image: Image, options: Options) -> Bool {
+  match self {
+    :strips(window) => window.is_for(image, options)
+    :one_window(plan) => plan.is_for(image, options)
+  }
+}
+
+fn Method.of(image: Image, options: Options) -> Method {
+  claim if succeeds { result.is_for(image, options) }
+
   plan = Plan.new(image, options)
-  band_rows = max(image.height.ceil_div(max_bands), min_band_pixels.ceil_div(max(image.width, 1)))
   if Window.of(image, options) is some(window) and strips_suit(image, window) {
-    return measure_in_bands(
-      image,
-      options,
-      :strips(window),
-      max(band_rows, rows_for_strips(image, window)),
-    )
+    return :strips(window)
   }
 
-  rows_for_one_window = min_cover_ratio * plan.rows_per_start()
-  measure_in_bands(image, options, :one_window(plan), max(band_rows, rows_for_one_window))
+  :one_window(plan)
+}
+
+fn Method.band_rows(self, image: Image) -> Int {
+  least = max(image.height.ceil_div(max_bands), min_band_pixels.ceil_div(max(image.width, 1)))
+  match self {
+    :strips(window) => max(least, rows_for_strips(image, window))
+    :one_window(plan) => max(least, min_cover_ratio * plan.rows_per_start())
+  }
+}
+
+// About how long the whole image takes, in updates of a table.
+fn Method.cost(self, image: Image) -> i128 {
+  match self {
+    :strips(window) => strips_cost(image, window)
+    :one_window(plan) => {
+      (start_cost, row_cost) = plan.costs()
+      start_cost + i128(row_cost) * image.height
+    }
+  }
+}
+
+// A single window trades a whole column of pairs at each pixel, so a tall one is far quicker on its
+// side, where it may also suit strips. Strips are about as quick as turning is.
+fn is_quicker_turned(image: Image, options: Options, method: Method) -> Bool {
+  if method is :strips(_) { return false }
+
+  time_left = method.cost(image) - turning_setup_cost - turning_pixel_cost * image.pixels.size
+  if time_left <= 0 { return false }
+
+  // Only an image's shape matters to the cost, so the pixels needn't be turned yet.
+  shape = image.on_its_side(image.pixels, none)
+  Method.of(shape, turned_options(options)).cost(shape) < time_left
+}
+
+// Turns the image on its side, measures that, and turns the maps back.
+fn measure_turned(image: Image, options: Options) -> Maps {
+  claim if succeeds { result.are_fresh(image, options) }
+
+  (width, height) = (image.width, image.height)
+  pixels = turned(image.pixels, width, height, 0)
+  mask = image.mask.map(flags => turned(flags, width, height, false))
+  (side_image, side_options) = (image.on_its_side(pixels, mask), turned_options(options))
+  method = Method.of(side_image, side_options)
+  side = measure_in_bands(side_image, side_options, method, method.band_rows(side_image))
+  contrast = turned(side.contrast, height, width, 0.0)
+  uniformity = turned(side.uniformity, height, width, 0.0)
+  pairs = turned(side.pairs, height, width, 0)
+  proof turning.maps_are_turned_back(
+    Items { top: 0, contrast: side.contrast, uniformity: side.uniformity, pairs: side.pairs },
+    side_image,
+    side_options,
+    Items { top: 0, contrast, uniformity, pairs },
+    image,
+    options,
+  )
+
+  Maps { width, height, contrast, uniformity, pairs }
 }
 
 // The sums are exact integers, so the maps don't depend on where the bands begin.
 fn measure_in_bands(image: Image, options: Options, method: Method, band_rows: Int) -> Maps {
   require band_rows > 0
-  proved require match method {
-    :strips(window) => window.is_for(image, options)
-    :one_window(plan) => plan.is_for(image, options)
-  }
-
+  proved require method.is_for(image, options)
   claim result.are_fresh(image, options)
 
   size = image.pixels.size

@@ -1,7 +1,11 @@
 import ../tests/model { Scene, grainy_scene, random_scene }
 
 fn expect_fresh_maps(scene: Scene, method: Method, band_rows: Int) {
-  maps = measure_in_bands(scene.image(), scene.options, method, band_rows)
+  expect_fresh(scene, measure_in_bands(scene.image(), scene.options, method, band_rows))
+}
+
+fn expect_fresh(scene: Scene, maps: Maps) {
+  expect maps.width == scene.width and maps.height == scene.height
   for y in 0..scene.height {
     for x in 0..scene.width { expect maps.at(x, y) == scene.texture_at(x, y) }
   }
@@ -28,4 +32,31 @@ test "and those that strips make with bins" (seed: u32, cut: u8, is_grainy: Bool
   scene = plain.with_random_bins(seed)
   window = Window.of(scene.image(), scene.options) else return
   expect_fresh_maps(scene, :strips(window), 1 + Int(cut) % 11)
+}
+
+test "and those of an image that's turned on its side" (seed: u32, is_tall: Bool, has_bins: Bool) {
+  plain = if is_tall { random_scene(seed, 8, 70) } else { random_scene(seed, 70, 8) }
+  scene = if has_bins { plain.with_random_bins(seed) } else { plain }
+  expect_fresh(scene, measure_turned(scene.image(), scene.options))
+}
+
+fn is_turned(width: Int, height: Int, window_width: Int, window_height: Int) -> Bool {
+  pixels = List.filled(width * height, u16(0))
+  (image, options) = (Image.new(pixels, width, height), Options { window_width, window_height })
+  is_quicker_turned(image, options, Method.of(image, options))
+}
+
+test is_turned {
+  500, 500, 7, 301    => true
+  500, 500, 7, 9999   => true
+  500, 500, 600, 999  => true
+  500, 500, 250, 64   => true
+  500, 500, 301, 7    => false
+  500, 500, 7, 7      => false
+  500, 500, 7, 255    => false
+  500, 500, 301, 301  => false
+  500, 500, 999, 9999 => false
+  100, 5000, 199, 401 => false
+  4, 4, 3, 7          => false
+  0, 500, 7, 301      => false
 }

@@ -82,6 +82,12 @@ pub fn Plan.new(image: Image, options: Options) -> Plan {
 // About how many rows a snake covers in the time that it takes to count its first window. That's
 // only many if the window is about twice as wide as the image, so that its sides seldom enter it.
 pub fn Plan.rows_per_start(self) -> Int {
+  (start_cost, row_cost) = @costs()
+  if row_cost == 0 { 0 } else { start_cost / row_cost }
+}
+
+// What it takes to count the first window, and then to cover a row, in updates of a table.
+pub fn Plan.costs(self) -> (Int, Int) {
   var start_cost = 0, row_cost = 0
   for layout in @layouts {
     (columns, height) = (layout.across.size, layout.down.longest_span())
@@ -90,7 +96,7 @@ pub fn Plan.rows_per_start(self) -> Int {
     row_cost += 2 * (columns + entering_columns * height)
   }
 
-  if row_cost == 0 { 0 } else { start_cost / row_cost }
+  (start_cost, row_cost)
 }
 
 // Calls visit with the x, the y and the counts of each of an image's windows.

@@ -1,0 +1,293 @@
+// Why a turned image's windows have the same measures.
+part of turning
+
+pub spec fn is_turned<T: Exact>(turned: [T], items: [T], width: Int, height: Int) -> Bool {
+  items.size == width * height and turned.size == items.size and every x in 0..width {
+    every y in 0..height { identical(turned[x * height + y], items[y * width + x]) }
+  }
+}
+
+// Whether `out` starts with `count` columns from `left` on, as far down as `bottom`.
+spec fn has_columns<T: Exact>(
+  out: [T],
+  items: [T],
+  width: Int,
+  height: Int,
+  left: Int,
+  count: Int,
+  bottom: Int,
+) -> Bool {
+  every x in 0..count {
+    every y in 0..bottom {
+      identical(out.get(x * height + y), items.get(y * width + left + x))
+    }
+  }
+}
+
+proof fn column_grows<T: Exact>(
+  before: [T],
+  after: [T],
+  items: [T],
+  width: Int,
+  height: Int,
+  left: Int,
+  count: Int,
+  x: Int,
+  top: Int,
+  bottom: Int,
+) {
+  require 0 <= x < count, 0 <= top <= bottom <= height
+  require before.size == count * height, after.size == before.size
+  require has_columns(before, items, width, height, left, count, top)
+  require has_columns(before, items, width, height, left, x, bottom)
+  require every at in 0..after.size {
+    x * height + top <= at < x * height + bottom or identical(after[at], before[at])
+  }
+
+  require every y in top..bottom {
+    identical(after.get(x * height + y), items.get(y * width + left + x))
+  }
+
+  claim has_columns(after, items, width, height, left, count, top)
+  claim has_columns(after, items, width, height, left, x + 1, bottom)
+}
+
+proof fn columns_are_added<T: Exact>(
+  before: [T],
+  part: [T],
+  after: [T],
+  items: [T],
+  width: Int,
+  height: Int,
+  left: Int,
+  count: Int,
+) {
+  require left >= 0,
+    count >= 0,
+    height >= 0,
+    (left + count) * height <= after.size,
+    before.size == after.size
+  require has_columns(before, items, width, height, 0, left, height)
+  require has_columns(part, items, width, height, left, count, height)
+  require every at in 0..left * height { identical(after[at], before[at]) }
+  require identical(after[left * height..(left + count) * height], part)
+
+  claim has_columns(after, items, width, height, 0, left + count, height)
+
+  prove every x in left..left + count {
+    every y in 0..height {
+      identical(after.get(x * height + y), items.get(y * width + x))
+    }
+  } by {
+    item_is_in_its_column(part, items, width, height, left, count, x - left, y)
+    prove identical(after.get(x * height + y), part.get((x - left) * height + y))
+  }
+}
+
+proof fn item_is_in_its_column<T: Exact>(
+  out: [T],
+  items: [T],
+  width: Int,
+  height: Int,
+  left: Int,
+  count: Int,
+  x: Int,
+  y: Int,
+) {
+  require has_columns(out, items, width, height, left, count, height),
+    0 <= x < count,
+    0 <= y < height
+
+  claim identical(out.get(x * height + y), items.get(y * width + left + x))
+  claim 0 <= x * height + y < count * height
+}
+
+pub spec fn are_turned(turned: Options, options: Options) -> Bool {
+  (turned.window_width, turned.window_height) == (options.window_height, options.window_width)
+    and turned.order == options.order
+    and identical(turned.bins, options.bins)
+    and turned.outside == options.outside
+    and turned.offsets.size == options.offsets.size
+    and every i, offset in options.offsets {
+      turned.offsets[i] == Offset { dx: offset.dy, dy: offset.dx }
+    }
+}
+
+// Whether `side` is the image on its side.
+pub spec fn is_on_its_side(side: Image, image: Image) -> Bool {
+  (side.width, side.height) == (image.height, image.width)
+    and is_turned(side.pixels, image.pixels, image.width, image.height)
+    and match image.mask {
+      some(mask) => side.mask is some(flags) and is_turned(flags, mask, image.width, image.height)
+      none => side.mask is none
+    }
+}
+
+// Whether each pair of one layer is in the other, with its x and y swapped.
+spec fn has_turned_pairs(
+  side: Layer,
+  layer: Layer,
+  left: Int,
+  right: Int,
+  top: Int,
+  bottom: Int,
+) -> Bool {
+  every y in top..bottom {
+    every x in left..right { side.pair_at(y, x) == layer.pair_at(x, y) }
+  }
+}
+
+proof fn pixel_is_turned(side: Image, image: Image, x: Int, y: Int) {
+  require is_on_its_side(side, image)
+
+  claim picture_of(side).level_at(y, x) == picture_of(image).level_at(x, y)
+
+  if 0 <= x < image.width and 0 <= y < image.height {
+    fresh.pixel_is_read(image, x, y, y * image.width + x)
+    fresh.pixel_is_read(side, y, x, x * image.height + y)
+  }
+}
+
+proof fn pair_is_turned(side: Image, image: Image, offset: Offset, order: Order, x: Int, y: Int) {
+  require is_on_its_side(side, image)
+
+  spec other = Layer {
+    picture: picture_of(side),
+    offset: Offset { dx: offset.dy, dy: offset.dx },
+    order,
+  }
+
+  claim other.pair_at(y, x) == Layer { picture: picture_of(image), offset, order }.pair_at(x, y)
+
+  (first_x, first_y) = (x + max(-offset.dx, 0), y + max(-offset.dy, 0))
+  pixel_is_turned(side, image, first_x, first_y)
+  pixel_is_turned(side, image, first_x + offset.dx, first_y + offset.dy)
+}
+
+proof fn row_is_a_column(side: Layer, layer: Layer, left: Int, right: Int, y: Int) {
+  require every x in left..right { side.pair_at(y, x) == layer.pair_at(x, y) }
+  decreases right - left
+
+  claim side.rectangle(y, y + 1, left, right) == layer.row(left, right, y)
+
+  if left < right {
+    row_is_a_column(side, layer, left, right - 1, y)
+    prove side.row(y, y + 1, right - 1) == fresh.listed(side.pair_at(y, right - 1))
+  }
+}
+
+proof fn rectangle_is_turned(
+  side: Layer,
+  layer: Layer,
+  left: Int,
+  right: Int,
+  top: Int,
+  bottom: Int,
+) {
+  require has_turned_pairs(side, layer, left, right, top, bottom)
+  decreases bottom - top
+
+  claim are_same_pairs(
+    side.rectangle(top, bottom, left, right),
+    layer.rectangle(left, right, top, bottom),
+  )
+
+  if top < bottom {
+    rectangle_is_turned(side, layer, left, right, top, bottom - 1)
+    row_is_a_column(side, layer, left, right, bottom - 1)
+    fresh.columns_split(side, top, bottom - 1, bottom, left, right)
+  } else {
+    fresh.rectangle_fits(side, top, bottom, left, right)
+  }
+}
+
+proof fn window_is_turned(
+  side: Image,
+  side_options: Options,
+  image: Image,
+  options: Options,
+  count: Int,
+  x: Int,
+  y: Int,
+) {
+  require is_on_its_side(side, image), are_turned(side_options, options)
+  decreases count
+
+  claim are_same_pairs(
+    first_pairs(side, side_options, count, y, x),
+    first_pairs(image, options, count, x, y),
+  )
+
+  if 0 < count <= options.offsets.size {
+    window_is_turned(side, side_options, image, options, count - 1, x, y)
+    (offset, order) = (options.offsets[count - 1], options.order)
+    layer = Layer { picture: picture_of(image), offset, order }
+    other = Layer { picture: picture_of(side), offset: side_options.offsets[count - 1], order }
+    (left, top) = (x - (options.window_width - 1) / 2, y - (options.window_height - 1) / 2)
+    right = left + options.window_width - max(offset.dx, -offset.dx)
+    bottom = top + options.window_height - max(offset.dy, -offset.dy)
+    prove every row in top..bottom {
+      every column in left..right { other.pair_at(row, column) == layer.pair_at(column, row) }
+    } by {
+      pair_is_turned(side, image, offset, order, column, row)
+    }
+
+    rectangle_is_turned(other, layer, left, right, top, bottom)
+  }
+}
+
+proof fn measures_are_turned(
+  side: Image,
+  side_options: Options,
+  image: Image,
+  options: Options,
+  x: Int,
+  y: Int,
+) {
+  require is_on_its_side(side, image), are_turned(side_options, options)
+
+  spec (a, b) = (fresh_pairs(side, side_options, y, x), fresh_pairs(image, options, x, y))
+
+  claim a.size == b.size and identical(contrast_of(a), contrast_of(b))
+  claim identical(
+    uniformity_of(binned(a, side_options), options.order),
+    uniformity_of(binned(b, options), options.order),
+  )
+
+  count = options.offsets.size
+  (all_a, all_b) =
+    (first_pairs(side, side_options, count, y, x), first_pairs(image, options, count, x, y))
+  window_is_turned(side, side_options, image, options, count, x, y)
+  prove a == kept(all_a, options)
+  prove binned(a, side_options) == binned(a, options)
+  prove is_permutation(all_a, all_b)
+  prove is_permutation(a, b)
+  measures_ignore_order(a, b, options.order)
+  measures_ignore_order(binned(a, options), binned(b, options), options.order)
+}
+
+// The maps of an image on its side are the image's own, once they're turned back.
+pub proof fn maps_are_turned_back(
+  side_items: Items,
+  side: Image,
+  side_options: Options,
+  items: Items,
+  image: Image,
+  options: Options,
+) {
+  require is_on_its_side(side, image), are_turned(side_options, options)
+  require side_items.top == 0, items.top == 0
+  require side_items.are_fresh_in(side, side_options, 0, side.width, 0, side.height)
+  require is_turned(items.contrast, side_items.contrast, side.width, side.height)
+  require is_turned(items.uniformity, side_items.uniformity, side.width, side.height)
+  require is_turned(items.pairs, side_items.pairs, side.width, side.height)
+
+  claim items.are_fresh_in(image, options, 0, image.width, 0, image.height)
+
+  prove every y in 0..image.height {
+    every x in 0..image.width { items.are_fresh(image, options, x, y) }
+  } by {
+    prove side_items.are_fresh(side, side_options, y, x)
+    measures_are_turned(side, side_options, image, options, x, y)
+  }
+}

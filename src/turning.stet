@@ -1,0 +1,76 @@
+// Turns an image and its options on their side, so that rows become columns. Each window then has
+// the pairs that it had before.
+import parallel
+import ./binning { binned, kept }
+import ./fresh { Layer, first_pairs, fresh_pairs, picture_of }
+import ./image { Image, Length }
+import ./measured { Items }
+import ./options { Offset, Options, Order }
+import ./tally { are_same_pairs, contrast_of, measures_ignore_order, uniformity_of }
+
+part proofs/turning
+
+// Items are copied in squares of this side, so that reading and writing both stay in the cache.
+const tile = 32
+
+pub fn turned_options(options: Options) -> Options {
+  claim are_turned(result, options)
+
+  Options {
+    ..options,
+    window_width: options.window_height,
+    window_height: options.window_width,
+    offsets: options.offsets.map(offset => Offset { dx: offset.dy, dy: offset.dx }),
+  }
+}
+
+// Takes items that go row by row, and returns them column by column. `zero` is only a filler.
+pub fn turned<T: Plain>(items: [T], width: Length, height: Length, zero: T) -> List<T> {
+  require items.size == width * height
+
+  claim is_turned(result, items, width, height)
+
+  if items.is_empty() { return [] }
+
+  var out = List.filled(items.size, zero)
+  parallel.each_index(width.ceil_div(tile), band => {
+    invariant has_columns(out, items, width, height, 0, min(band * tile, width), height)
+
+    spec before = out
+    (left, count) = (band * tile, min(tile, width - band * tile))
+    edit part = out.chunk_up_to(band, tile * height)
+    turn_columns(items, width, height, left, count, edit part)
+    proof columns_are_added(before, part, out, items, width, height, left, count)
+  })
+
+  out
+}
+
+// Writes `count` columns, from `left` on, one after another.
+fn turn_columns<T: Plain>(
+  items: [T],
+  width: Length,
+  height: Length,
+  left: Int,
+  count: Int,
+  edit out: [T],
+) {
+  proved require items.size == width * height and out.size == count * height
+  proved require 0 <= left <= left + count <= width
+  claim has_columns(out, items, width, height, left, count, height)
+
+  for top in 0..height by tile {
+    invariant has_columns(out, items, width, height, left, count, min(top, height))
+
+    bottom = min(top + tile, height)
+    for x in 0..count {
+      invariant has_columns(out, items, width, height, left, count, top)
+      invariant has_columns(out, items, width, height, left, x, bottom)
+
+      spec before = out
+      edit column = out[x * height..(x + 1) * height]
+      for y in top..bottom { column[y] = items[y * width + left + x] }
+      proof column_grows(before, out, items, width, height, left, count, x, top, bottom)
+    }
+  }
+}
