@@ -56,8 +56,6 @@ pub proof fn ordinary_measures_are_one_division(pairs: [Pair], order: Order) {
   claim 0 <= differences <= 1 << 53 and 0 <= cells <= 1 << 53 and whole <= 1 << 53
   claim identical(tally.contrast_of(pairs), F64(differences) / F64(size))
   claim identical(tally.uniformity_of(pairs, order), F64(cells) / F64(whole))
-
-  tally.matches_give_squares(pairs, order)
 }
 
 // What lies under the mask is in no window's pairs, so it never affects a result.
@@ -348,11 +346,4 @@ pub proof fn measured_maps_can_be_fitted(
 
 proof fn measures_are_in_range(pairs: [Pair], order: Order) {
   claim is_measurable(tally.contrast_of(pairs)) and is_measurable(tally.uniformity_of(pairs, order))
-
-  tally.just_empty_windows_are_marked(pairs, order)
-  if pairs.size > 0 {
-    prove squared_differences(pairs) >= 0
-      and squares(pairs) >= 0
-      and equal_level_squares(pairs) >= 0
-  }
 }

@@ -60,17 +60,13 @@ fn turn_columns<T: Plain>(
   claim has_columns(out, items, width, height, left, count, height)
 
   for top in 0..height by tile {
-    invariant has_columns(out, items, width, height, left, count, min(top, height))
-
     bottom = min(top + tile, height)
     for x in 0..count {
       invariant has_columns(out, items, width, height, left, count, top)
       invariant has_columns(out, items, width, height, left, x, bottom)
 
-      spec before = out
       edit column = out[x * height..(x + 1) * height]
       for y in top..bottom { column[y] = items[y * width + left + x] }
-      proof column_grows(before, out, items, width, height, left, count, x, top, bottom)
     }
   }
 }

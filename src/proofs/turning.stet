@@ -24,34 +24,6 @@ spec fn has_columns<T: Exact>(
   }
 }
 
-proof fn column_grows<T: Exact>(
-  before: [T],
-  after: [T],
-  items: [T],
-  width: Int,
-  height: Int,
-  left: Int,
-  count: Int,
-  x: Int,
-  top: Int,
-  bottom: Int,
-) {
-  require 0 <= x < count, 0 <= top <= bottom <= height
-  require before.size == count * height, after.size == before.size
-  require has_columns(before, items, width, height, left, count, top)
-  require has_columns(before, items, width, height, left, x, bottom)
-  require every at in 0..after.size {
-    x * height + top <= at < x * height + bottom or identical(after[at], before[at])
-  }
-
-  require every y in top..bottom {
-    identical(after.get(x * height + y), items.get(y * width + left + x))
-  }
-
-  claim has_columns(after, items, width, height, left, count, top)
-  claim has_columns(after, items, width, height, left, x + 1, bottom)
-}
-
 proof fn columns_are_added<T: Exact>(
   before: [T],
   part: [T],
@@ -80,7 +52,6 @@ proof fn columns_are_added<T: Exact>(
     }
   } by {
     item_is_in_its_column(part, items, width, height, left, count, x - left, y)
-    prove identical(after.get(x * height + y), part.get((x - left) * height + y))
   }
 }
 
@@ -142,6 +113,7 @@ proof fn pixel_is_turned(side: Image, image: Image, x: Int, y: Int) {
 
   claim picture_of(side).level_at(y, x) == picture_of(image).level_at(x, y)
 
+  // These are the two indexes that `is_turned` says have the same item.
   if 0 <= x < image.width and 0 <= y < image.height {
     fresh.pixel_is_read(image, x, y, y * image.width + x)
     fresh.pixel_is_read(side, y, x, x * image.height + y)
@@ -161,6 +133,8 @@ proof fn pair_is_turned(side: Image, image: Image, offset: Offset, order: Order,
 
   (first_x, first_y) = (x + max(-offset.dx, 0), y + max(-offset.dy, 0))
   pixel_is_turned(side, image, first_x, first_y)
+
+  // The same goes for the pair's second pixel.
   pixel_is_turned(side, image, first_x + offset.dx, first_y + offset.dy)
 }
 
@@ -170,10 +144,7 @@ proof fn row_is_a_column(side: Layer, layer: Layer, left: Int, right: Int, y: In
 
   claim side.rectangle(y, y + 1, left, right) == layer.row(left, right, y)
 
-  if left < right {
-    row_is_a_column(side, layer, left, right - 1, y)
-    prove side.row(y, y + 1, right - 1) == fresh.listed(side.pair_at(y, right - 1))
-  }
+  if left < right { row_is_a_column(side, layer, left, right - 1, y) }
 }
 
 proof fn rectangle_is_turned(
@@ -259,10 +230,7 @@ proof fn measures_are_turned(
     (first_pairs(side, side_options, count, y, x), first_pairs(image, options, count, x, y))
   window_is_turned(side, side_options, image, options, count, x, y)
   prove a == kept(all_a, options)
-  prove binned(a, side_options) == binned(a, options)
-  prove is_permutation(all_a, all_b)
   prove is_permutation(a, b)
-  measures_ignore_order(a, b, options.order)
   measures_ignore_order(binned(a, options), binned(b, options), options.order)
 }
 
