@@ -68,8 +68,9 @@ compare:
 ```stet
 import imaging/texture { Bins, Image, Options }
 
-// Says whether the first scan's grain is finer than the second's, around one pixel.
-fn is_finer(first: Image, second: Image, x: Int, y: Int) -> Bool? {
+// Says whether the first scan's pairs of bins are more uniform than the second's, around one pixel.
+// That doesn't say which grain is finer: bins much wider than the grain measure brightness.
+fn is_more_uniform(first: Image, second: Image, x: Int, y: Int) -> Bool? {
   bins = Bins.of_width(0, 65_535, 256)
   options = Options { window_width: 15, window_height: 15, bins }
   one = try texture.measure(first, options).at(x, y)
@@ -77,6 +78,16 @@ fn is_finer(first: Image, second: Image, x: Int, y: Int) -> Bool? {
   one.uniformity > other.uniformity
 }
 ```
+
+**Bins that are much wider than the grain measure brightness,** since uniformity then depends on
+whether the levels straddle two bins. With these bins, grain of 4 levels has a uniformity of about
+0.25 around level 32,768, and 1 around 32,896. Columns that alternate 32,767 and 32,768 have 0.5,
+and far stronger ones of 32,768 and 33,023 have 1. So choose a width near the grain's standard
+deviation. To compare the grain's strength, use contrast, which comes from the true levels.
+
+**Equal shares that are fitted to each scan hide the grain's strength.** Each scan then fills its
+bins evenly, so the same grain at ten times the strength has the same uniformity. What's left to
+compare is its pattern.
 
 `stet run demo/compare.stet` measures two made-up scans, with grain of 300 and 450 levels. Without
 bins, both have a uniformity of 0.0024. With these bins, they have 0.0518 and 0.0314.
@@ -90,7 +101,7 @@ from 0. Divisions here round down.
 | `Bins.of_count(low, high, n)` | You know the range, and a method calls for so many bins. | Bin (v - low) × n / (high - low + 1), or a bin of its own if n exceeds the levels. |
 | `Bins.of_first_levels(levels, high)` | You're rebuilding published bins. To publish yours, give `bins.first_levels` and `bins.high`. | The last bin that starts at or below it. |
 | `Bins.fit_evenly(image, n)` | You don't know the range. Fit to one reference scan and use those bins for all, since a fit to each would give each its own width. Mask dust first, as one speck can stretch the range. | As for `of_count`, from the lowest unmasked level to the highest. |
-| `Bins.fit_equal_shares(image, n)` | The scanners' tone curves differ. Here, fit each scan its own bins with the same n. Then compare only uniformity, since contrast still depends on the curve. | See below. |
+| `Bins.fit_equal_shares(image, n)` | The scanners' tone curves differ. Here, fit each scan its own bins with the same n. Then uniformity compares the grain's pattern and not its strength, and contrast still depends on the curve. | See below. |
 
 Equal shares have the same range as an even fit. If b of the N unmasked pixels are below a level and
 e are at it, the levels that occur share a bin when they have the same n × (2b + e) / (2N). Each bin
@@ -262,6 +273,7 @@ Only tested:
   stops at its closure's first failure. `each` gives its closure the levels and the count of each
   pair that it finds.
 - A picture of a 4096 by 4096 map takes under a second (test/picture.stet).
+- What "Comparing scans with bins" says about brightness and strength (tests/comparing.tests).
 - The wording of a refusal.
 - Options that have bins can be saved as JSON, and read back.
 - Valid input never causes a panic. Indexes and sums that aren't proved safe, and the limits on a

@@ -1,5 +1,6 @@
 // Compares the grain of two scans, with one set of bins for both. The scans are made up, so start
-// by replacing `made_up_scan` with your own pixels.
+// by replacing `made_up_scan` with your own pixels. Keep the bins' width near your grain's standard
+// deviation, since much wider bins measure brightness.
 import random
 import texture { Bins, Image, Options }
 
