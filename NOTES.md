@@ -43,7 +43,8 @@ None.
 - Maps with a tall window take at most about twice as long as turning the image and its offsets on
   their side by hand, measuring, and turning the maps back. A scan keeps its order, and needn't be
   quicker.
-- Otherwise, windows that are too large for strips needn't be quicker, or use less memory.
+- Otherwise, windows that are too large for strips, or have too many offsets, needn't be quicker or
+  use less memory. README.md has to let a user work out beforehand which those are.
 - Tests are enough for what README.md listed as only tested before there were bins.
 - An image with no pixels gives empty maps, and a scan of it visits nothing.
 - A window may be larger than the image. An offset that's longer than the image has no pairs, and

@@ -172,10 +172,9 @@ all the windows that it's in. Each strip gets the table that suits its levels:
 | Anything else | src/chained.stet, where only the pairs that repeat need a slot of counts |
 
 `scan` moves one window on one core, at a cost of one edge for each move. `measure` does that too,
-on all cores, for a tiny or very narrow image and for a window that's too large for strips. They
-take square windows of up to 127 pixels a side with one offset, and up to 63 with four. Just past
-those sizes, `measure` takes 30 to 70 times as long, and from there its time grows with the window's
-shorter side.
+on all cores, for a tiny or very narrow image, for a very flat window such as 200 by 3, and for a
+window that's too large for strips. Just past their limits, `measure` takes 30 to 100 times as long,
+so check your window as the next section says.
 
 A tall window is about as quick as a wide one. If strips don't take a window, `measure` turns the
 image on its side whenever that should be quicker, and turns the maps back. So 7 by 8191 takes about
@@ -211,6 +210,34 @@ That takes up to 4 MB, or 16 to 32 bytes for each pair that the window could hol
 until the call returns. A set of bins takes 128 to 256 KB, and needs no binned copy of the image.
 
 `draw` takes about 50 ms for a 4096 by 4096 map, on one core. A picture takes 2 bytes a pixel.
+
+## Is my window on the quick side?
+That depends on its offsets as much as on its size. For each offset, work out width - |dx| + 31.
+Strips can take the window if all of these hold:
+1. Its width and its height are at most 256.
+2. The offsets' numbers add up to at most 1023.
+3. With the last offset's number rounded up to a multiple of 32, they add up to at most this:
+
+| Window's height | Up to 15 | Up to 31 | Up to 63 | Up to 127 | Up to 255 | 256 |
+|-|-:|-:|-:|-:|-:|-:|
+| Limit | None | 1024 | 512 | 256 | 128 | 64 |
+
+If it fails, try it on its side, with the width and the height swapped and dy in place of dx. It's
+on the quick side if it passes either way, and then a 4096 by 4096 scan takes about a second at
+most. A very thin one with several offsets, such as 256 by 7 with three, can take a few seconds. An
+image that's smaller than the window only helps.
+
+For example, take 15 by 15 with the four directions (d, 0), (d, d), (0, d) and (-d, d). For d from 1
+to 5, the 20 numbers add up to 875, and it takes under a second. For d up to 6, the 24 add up to
+1041 either way round, and it takes 20 to 40 s. With those directions, the limits are:
+
+| Offsets | 1 | 4 | 8 | 12 | 16 | 20 | 24 |
+|-|-:|-:|-:|-:|-:|-:|-:|
+| Longest side of a quick square | 127 | 63 | 34 | 31 | 31 | 21 | 14 |
+
+For a window that fails both ways, multiply its shorter side by the number of offsets. Allow about a
+second for every 10 of that on a 4096 by 4096 scan, and in proportion for other sizes. So 7 by 301
+with one offset is still quick, and 128 by 128 takes over 10 s.
 
 ## What's proved and what's tested
 The proofs compare the code with a fresh count, which lists one window's valid pairs from scratch
@@ -274,6 +301,7 @@ Only tested:
   pair that it finds.
 - A picture of a 4096 by 4096 map takes under a second (test/picture.stet).
 - What "Comparing scans with bins" says about brightness and strength (tests/comparing.tests).
+- The check under "Is my window on the quick side?" is the one that strips make (src/bands.tests).
 - The wording of a refusal.
 - Options that have bins can be saved as JSON, and read back.
 - Valid input never causes a panic. Indexes and sums that aren't proved safe, and the limits on a

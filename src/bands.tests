@@ -1,3 +1,4 @@
+import random
 import ./options { Offset }
 
 fn suits(width: Int, height: Int, window_width: Int, window_height: Int) -> Bool {
@@ -17,13 +18,65 @@ test suits {
   4, 10_000, 7, 7    => false
 }
 
+// The four directions, at distances from 1 up.
+fn directions(count: Int) -> List<Offset> {
+  List.filled_by(count, at => {
+    (dx, dy) = [(1, 0), (1, 1), (0, 1), (-1, 1)][at % 4]
+    Offset { dx: dx * (1 + at / 4), dy: dy * (1 + at / 4) }
+  })
+}
+
 test "strips take the square windows that the README says" {
-  four = [(1, 0), (1, 1), (0, 1), (-1, 1)].map(((dx, dy)) => Offset { dx, dy })
-  (offsets, longest) = each((copy four[..1], 127), (copy four, 63))
+  (count, longest) = each((1, 127), (4, 63), (8, 34), (12, 31), (16, 31), (20, 21), (24, 14))
+  offsets = directions(count)
   pixels = List.filled(300 * 300, u16(0))
   image = Image.new(pixels, 300, 300)
-  for side in 2..=longest + 1 {
+  for side in 1 + count.ceil_div(4)..=longest + 1 {
     window = Window.of(image, Options { window_width: side, window_height: side, offsets })
     expect (window is some(fitted) and strips_suit(image, fitted)) == (side <= longest)
+  }
+}
+
+// This is written from the words under "Is my window on the quick side?".
+fn passes_the_readmes_check(options: Options) -> Bool {
+  numbers = options.offsets.map(offset => options.window_width - offset.dx.abs() + 31)
+  last = numbers[numbers.size - 1]
+  rounded = numbers.sum() - last + last.round_up(32)
+  max(options.window_width, options.window_height) <= 256
+    and numbers.sum() <= 1023
+    and match options.window_height {
+      1..=15 => true
+      16..=31 => rounded <= 1024
+      32..=63 => rounded <= 512
+      64..=127 => rounded <= 256
+      128..=255 => rounded <= 128
+      else => rounded <= 64
+    }
+}
+
+test "strips can take just the windows that pass the README's check" (seed: u32) {
+  var rng = random.new(seed)
+  pixels = List.filled(300 * 300, u16(0))
+  image = Image.new(pixels, 300, 300)
+  for _ in 0..20 {
+    // Half of the heights are at or beside a step in the table.
+    power = 16 << rng.below(5)
+    window_height = if rng.chance(0.5) { power + rng.between(-1, 1) } else { rng.between(2, power) }
+    var options = Options {
+      window_width: rng.between(2, [20, 70, 260][rng.below(3)]),
+      window_height,
+      offsets: [],
+    }
+
+    for _ in 0..33 {
+      reach = rng.below(options.window_width)
+      options.offsets.push(Offset {
+        dx: rng.between(-reach, reach),
+        dy: rng.between(1, window_height - 1),
+      })
+
+      can_take = Window.of(image, options) is some(window) and chained.fits(window)
+      expect can_take == passes_the_readmes_check(options)
+    }
   }
 }
