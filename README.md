@@ -176,10 +176,10 @@ on all cores, for a tiny or very narrow image, for a very flat window such as 20
 window that's too large for strips. Just past their limits, `measure` takes 30 to 100 times as long,
 so check your window as the next section says.
 
-A tall window is about as quick as a wide one. If strips don't take a window, `measure` turns the
-image on its side whenever that should be quicker, and turns the maps back. So 7 by 8191 takes about
-half a second on a 4096 by 4096 scan. `scan` keeps its order, so its time grows with the window's
-height.
+A tall window is about as quick as a wide one. For a tall one, or any that strips don't take,
+`measure` turns the image on its side if that should be quicker, and turns the maps back. So 7 by
+8191 takes about half a second on a 4096 by 4096 scan. `scan` keeps its order, so its time grows
+with the window's height.
 
 To measure the image as a whole, make the window at least twice as wide and as tall. Every window is
 then the same, and is counted once. A window of just the image's size still has to slide, which is

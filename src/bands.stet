@@ -34,7 +34,7 @@ pub fn strips_suit(image: Image, window: Window) -> Bool {
   strips_cost(image, window) < image.height * row_cost
 }
 
-// About how long strips take over the whole image, in updates of a table.
+// The work that strips do on the whole image, in updates of a table.
 pub fn strips_cost(image: Image, window: Window) -> Int {
   step_cost = window.blocks.sum(block => 2 * (block.width + strip_width) + strip_move_cost)
   steps = image.width.ceil_div(strip_width) * (image.height + window.height)

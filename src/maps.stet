@@ -7,8 +7,8 @@ import ./counts { Texture, texture_is_right }
 import ./fresh { fresh_pairs }
 import ./image { Image, Length }
 import ./measured { Items, band_is_added, writing_spoils_nothing }
-import ./options { Options }
-import ./snake { Plan, comes_before }
+import ./options { Options, OptionsError }
+import ./snake { Plan, TooManyPairs, comes_before, has_too_many_pairs }
 import ./tally
 import ./turning { turned, turned_options }
 import ./window { Window }
@@ -21,9 +21,17 @@ const min_band_pixels = 1 << 15
 // A single window's band takes at least this many times as long to cover as to start.
 const min_cover_ratio = 4
 
-// What it takes to turn an image and its maps, in updates of a table.
+// What it takes to turn an image and its maps, and to write one window's measures, in updates of a
+// single window's table.
 const turning_setup_cost = 6000
-const turning_pixel_cost = 4
+const turning_pixel_cost = 8
+const visit_cost = 4
+
+// Strips make about this many updates in the time of one of those.
+const strip_speedup = 4
+
+// With fewer bands than this, a usual machine has cores that stay idle.
+const usual_cores = 4
 
 // Strips are far quicker, but they can't take every window, and don't pay on a tiny image.
 type Method = strips(Window) | one_window(Plan)
@@ -82,6 +90,8 @@ spec fn Method.is_for(self, image: Image, options: Options) -> Bool {
 
 fn Method.of(image: Image, options: Options) -> Method {
   claim if succeeds { result.is_for(image, options) }
+  claim (fails OptionsError) == not options.is_valid()
+  claim (fails TooManyPairs) == has_too_many_pairs(image, options)
 
   plan = Plan.new(image, options)
   if Window.of(image, options) is some(window) and strips_suit(image, window) {
@@ -99,38 +109,49 @@ fn Method.band_rows(self, image: Image) -> Int {
   }
 }
 
-// About how long the whole image takes, in updates of a table.
+// About how long the whole image takes, in updates of a single window's table.
 fn Method.cost(self, image: Image) -> i128 {
-  match self {
-    :strips(window) => strips_cost(image, window)
+  work: i128 = match self {
+    :strips(window) => strips_cost(image, window) / strip_speedup
     :one_window(plan) => {
       (start_cost, row_cost) = plan.costs()
-      start_cost + i128(row_cost) * image.height
+      start_cost + i128(row_cost + visit_cost * image.width) * image.height
     }
   }
+
+  // A small image has no work for more cores, whichever way round it is.
+  cores = min(image.pixels.size.ceil_div(min_band_pixels), usual_cores)
+  work * cores / min(image.height.ceil_div(@band_rows(image)), cores)
 }
 
 // A single window trades a whole column of pairs at each pixel, so a tall one is far quicker on its
-// side, where it may also suit strips. Strips are about as quick as turning is.
+// side, where it may also suit strips. A tall window that suits them already can still leave a
+// short image too few bands for the cores.
 fn is_quicker_turned(image: Image, options: Options, method: Method) -> Bool {
-  if method is :strips(_) { return false }
+  claim if options.is_valid() and not has_too_many_pairs(image, options) { succeeds }
+
+  is_tall = options.window_height > options.window_width
+  if image.pixels.is_empty() or (method is :strips(_) and not is_tall) { return false }
 
   time_left = method.cost(image) - turning_setup_cost - turning_pixel_cost * image.pixels.size
   if time_left <= 0 { return false }
 
   // Only an image's shape matters to the cost, so the pixels needn't be turned yet.
-  shape = image.on_its_side(image.pixels, none)
-  Method.of(shape, turned_options(options)).cost(shape) < time_left
+  (shape, side_options) = (image.on_its_side(image.pixels, none), turned_options(options))
+  proof turning.refusals_are_the_same(shape, side_options, image, options)
+  Method.of(shape, side_options).cost(shape) < time_left
 }
 
 // Turns the image on its side, measures that, and turns the maps back.
 fn measure_turned(image: Image, options: Options) -> Maps {
   claim if succeeds { result.are_fresh(image, options) }
+  claim if options.is_valid() and not has_too_many_pairs(image, options) { succeeds }
 
   (width, height) = (image.width, image.height)
   pixels = turned(image.pixels, width, height, 0)
   mask = image.mask.map(flags => turned(flags, width, height, false))
   (side_image, side_options) = (image.on_its_side(pixels, mask), turned_options(options))
+  proof turning.refusals_are_the_same(side_image, side_options, image, options)
   method = Method.of(side_image, side_options)
   side = measure_in_bands(side_image, side_options, method, method.band_rows(side_image))
   contrast = turned(side.contrast, height, width, 0.0)

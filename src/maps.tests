@@ -51,6 +51,9 @@ test is_turned {
   500, 500, 7, 9999   => true
   500, 500, 600, 999  => true
   500, 500, 250, 64   => true
+  5000, 150, 63, 255  => true
+  500, 500, 200, 3    => false
+  3, 5000, 7, 7       => false
   500, 500, 301, 7    => false
   500, 500, 7, 7      => false
   500, 500, 7, 255    => false

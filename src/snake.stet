@@ -37,7 +37,7 @@ pub spec fn has_too_many_pairs(image: Image, options: Options) -> Bool {
     and options.offsets.sum(offset => most_pairs_at(image, options, offset)) > 1 << 30
 }
 
-spec fn most_pairs_at(image: Image, options: Options, offset: Offset) -> Int {
+pub spec fn most_pairs_at(image: Image, options: Options, offset: Offset) -> Int {
   claim result >= 0
 
   columns = min(options.window_width, image.width) - max(offset.dx, -offset.dx)
