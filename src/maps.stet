@@ -138,6 +138,8 @@ fn is_quicker_turned(image: Image, options: Options, method: Method) -> Bool {
 
   // Only an image's shape matters to the cost, so the pixels needn't be turned yet.
   (shape, side_options) = (image.on_its_side(image.pixels, none), turned_options(options))
+
+  // The options were accepted, so the turned ones are too.
   proof turning.refusals_are_the_same(shape, side_options, image, options)
   Method.of(shape, side_options).cost(shape) < time_left
 }
@@ -151,6 +153,8 @@ fn measure_turned(image: Image, options: Options) -> Maps {
   pixels = turned(image.pixels, width, height, 0)
   mask = image.mask.map(flags => turned(flags, width, height, false))
   (side_image, side_options) = (image.on_its_side(pixels, mask), turned_options(options))
+
+  // The options were accepted, so the turned ones are too.
   proof turning.refusals_are_the_same(side_image, side_options, image, options)
   method = Method.of(side_image, side_options)
   side = measure_in_bands(side_image, side_options, method, method.band_rows(side_image))
