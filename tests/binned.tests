@@ -103,3 +103,24 @@ test "contrast and pairs are those without bins, with what's left out masked by 
 
   expect maps.pairs == plain.pairs
 }
+
+test "directed pairs of bins go the way of their offset, with or without the outside levels" {
+  row: List<u16> = [90, 160, 120, 250]
+  (outside, expected, falling) = each(
+    (texture.Outside.nearer_bin, Texture { contrast: 7800.0, uniformity: 5.0 / 9.0, pairs: 3 }, 2),
+    (texture.Outside.left_out, Texture { contrast: 1600.0, uniformity: 1.0, pairs: 1 }, 0),
+  )
+
+  offsets: List<texture.Offset> = [texture.Offset { dx: -1, dy: 0 }]
+  options = Options { offsets, order: :directed, bins: Bins.of_count(100, 199, 2), outside }
+  image = Image.new(row, 4, 1)
+  maps = texture.measure(image, options)
+  for x in 0..4 { expect maps.at(x, 0) == expected }
+
+  var found = List<(Int, Int)>()
+  texture.scan(image, options, (_, _, counts) => {
+    found.push((counts.count(1, 0), counts.count(0, 1)))
+  })
+
+  expect found == List.filled(4, (falling, 1))
+}

@@ -75,3 +75,83 @@ test "a refusal says what's wrong" {
   too_long = texture.OptionsError.offset_outside_window(Offset { dx: -7, dy: 2 })
   expect "{too_long}" == "no pair with the offset (-7, 2) fits in the window"
 }
+
+test "offsets are counted together, and one that's listed twice is counted twice" {
+  pixels: List<u16> = [0, 10, 30, 30]
+  image = Image.new(pixels, 2, 2)
+  (right, down) = (Offset { dx: 1, dy: 0 }, Offset { dx: 0, dy: 1 })
+  (x, y) = (each(0, 1), each(0, 1))
+  expect texture.measure(image, Options { offsets: [right, down] }).at(x, y)
+    == Texture { contrast: 350.0, uniformity: 5.0 / 32.0, pairs: 4 }
+
+  repeated = Options { offsets: [right, right, down] }
+  expect texture.measure(image, repeated).at(x, y)
+    == Texture { contrast: 250.0, uniformity: 7.0 / 36.0, pairs: 6 }
+
+  var found = List<Int>()
+  texture.scan(image, repeated, (_, _, counts) => found.push(counts.count(0, 10)))
+  expect found == [2, 2, 2, 2]
+}
+
+test "a masked pixel's own window is measured, from the pairs around it" {
+  pixels: List<u16> = [0, 10, 999, 20, 40]
+  mask: List<Bool> = [false, false, true, false, false]
+  options = Options { window_width: 5, window_height: 1 }
+  maps = texture.measure(Image.new(pixels, 5, 1, mask), options)
+  expect maps.pairs == [1, 1, 2, 1, 1]
+  expect maps.contrast == [100.0, 100.0, 250.0, 400.0, 400.0]
+  expect maps.at(2, 0) == Texture { contrast: 250.0, uniformity: 1.0 / 4.0, pairs: 2 }
+}
+
+test "an offset that's longer than the image has no pairs, and isn't refused" {
+  pixels: List<u16> = [1, 2, 3, 4]
+  image = Image.new(pixels, 4, 1)
+  (right, down) = (Offset { dx: 1, dy: 0 }, Offset { dx: 0, dy: 1 })
+  empty = texture.measure(image, Options { offsets: [down] })
+  picture = texture.draw(empty, :contrast)
+  expect picture.scale == texture.Scale { low: 0.0, high: 0.0 }
+  expect picture.shades == [255, 255, 255, 255]
+
+  maps = texture.measure(image, Options { offsets: [down, right] })
+  for x in 0..4 {
+    expect empty.at(x, 0) is none and picture.is_marked[x]
+    expect maps.at(x, 0) == Texture { contrast: 1.0, uniformity: 1.0 / 6.0, pairs: 3 }
+  }
+}
+
+// Each pixel's level is its y.
+fn ramp() -> List<u16> { List.filled_by(500 * 500, at => u16(at / 500)) }
+
+test "a tall window of even size is cut off at the borders, and keeps its offset's direction" {
+  pixels = ramp()
+  maps = texture.measure(Image.new(pixels, 500, 500), Options {
+    window_width: 4,
+    window_height: 400,
+    offsets: [Offset { dx: 0, dy: 1 }],
+    order: :directed,
+  })
+
+  expect maps.contrast.all(value => value == 1.0)
+  expect maps.at(0, 0) == Texture { contrast: 1.0, uniformity: 1.0 / 200.0, pairs: 600 }
+  expect maps.at(250, 250) == Texture { contrast: 1.0, uniformity: 1.0 / 399.0, pairs: 1596 }
+  expect maps.at(499, 499) == Texture { contrast: 1.0, uniformity: 1.0 / 199.0, pairs: 398 }
+}
+
+test "a tall window's refusal names the offset as the caller gave it" {
+  pixels = ramp()
+  options = Options { window_width: 7, window_height: 301, offsets: [Offset { dx: 7, dy: 0 }] }
+  var reason = ""
+  _ = texture.measure(Image.new(pixels, 500, 500), options) catch e { reason = "{e}" }
+  expect reason == "no pair with the offset (7, 0) fits in the window"
+}
+
+test "too many pairs are refused even under a mask, but a bad offset is reported first" {
+  (pixels, mask) = (List.filled(256 * 256, u16(0)), List.filled(256 * 256, true))
+  image = Image.new(pixels, 256, 256, mask)
+  offsets = List.filled(16_449, Offset { dx: 1, dy: 0 })
+  var options = Options { window_width: 256, window_height: 256, offsets }
+  expect texture.measure(image, options) fails texture.TooManyPairs {}
+
+  options.offsets.push(Offset { dx: 0, dy: 0 })
+  expect texture.measure(image, options) fails :zero_offset
+}

@@ -88,3 +88,17 @@ test "bad options and oversized windows are refused" {
   options = Options { window_width: 256, window_height: 256, offsets }
   expect texture.scan(image, options, (_, _, _) => {}) fails TooManyPairs {}
 }
+
+test "a failure while a window's counts are listed stops both the listing and the scan" {
+  pixels: List<u16> = [0, 10, 30, 60]
+  var visits = 0, calls = 0
+  expect texture.scan(Image.new(pixels, 4, 1), Options {}, (x, y, counts) => {
+    visits += 1
+    counts.each((_, _, _) => {
+      calls += 1
+      if calls == 2 { fail Found { x, y } }
+    })
+  }) fails Found { x: 0, y: 0 }
+
+  expect visits == 1 and calls == 2
+}
