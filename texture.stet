@@ -13,6 +13,7 @@ import ./src/maps
 import ./src/options as options_module
 import ./src/picture
 import ./src/scale as scale_module
+import ./src/shape { Shape }
 import ./src/snake { has_too_many_pairs }
 
 pub type Bins = bins_module.Bins
@@ -38,7 +39,7 @@ pub type TooManyPairs = snake.TooManyPairs
 pub fn measure(image: Image, options: Options = Options {}) -> Maps
     fails OptionsError | TooManyPairs {
   claim (fails OptionsError) == not options.is_valid()
-  claim (fails TooManyPairs) == has_too_many_pairs(image, options)
+  claim (fails TooManyPairs) == has_too_many_pairs(Shape.of(image), options)
 
   // At every position, the maps have the measures of a fresh count of that window.
   claim if succeeds { result.are_fresh(image, options) }
@@ -51,7 +52,7 @@ pub fn measure(image: Image, options: Options = Options {}) -> Maps
 pub fn scan<E>(image: Image, options: Options, visit: fn(Int, Int, PairCounts) fails E)
     fails E | OptionsError | TooManyPairs {
   claim (fails OptionsError) == not options.is_valid()
-  claim (fails TooManyPairs) == has_too_many_pairs(image, options)
+  claim (fails TooManyPairs) == has_too_many_pairs(Shape.of(image), options)
 
   snake.scan(image, options, visit)
 }

@@ -8,6 +8,7 @@ import ./image { Image }
 import ./measured { Items, are_measures, writing_spoils_nothing }
 import ./options { Options }
 import ./patch { Patch, max_columns, max_rows }
+import ./shape { Shape }
 import ./strip { strip_width }
 import ./sums { RowSums }
 import ./sweep { has_matches_at }
@@ -25,19 +26,19 @@ const window_move_cost = 4
 
 // Whether strips can measure an image, and should be quicker than one window at a time. They aren't
 // if it's tiny or very narrow, or if the window is much wider than it's tall.
-pub fn strips_suit(image: Image, window: Window) -> Bool {
+pub fn strips_suit(shape: Shape, window: Window) -> Bool {
   if not chained.fits(window) { return false }
 
   // Near the end of a row, a single window's edge is outside the image and costs nothing.
-  edges = max(image.width - window.width / 2, 0)
-  row_cost = window.blocks.sum(block => 2 * block.height * edges + window_move_cost * image.width)
-  strips_cost(image, window) < image.height * row_cost
+  edges = max(shape.width - window.width / 2, 0)
+  row_cost = window.blocks.sum(block => 2 * block.height * edges + window_move_cost * shape.width)
+  strips_cost(shape, window) < shape.height * row_cost
 }
 
 // The work that strips do on the whole image, in updates of a table.
-pub fn strips_cost(image: Image, window: Window) -> Int {
+pub fn strips_cost(shape: Shape, window: Window) -> Int {
   step_cost = window.blocks.sum(block => 2 * (block.width + strip_width) + strip_move_cost)
-  steps = image.width.ceil_div(strip_width) * (image.height + window.height)
+  steps = shape.width.ceil_div(strip_width) * (shape.height + window.height)
   setup_cost + steps * step_cost
 }
 
@@ -46,8 +47,8 @@ pub fn strips_cost(image: Image, window: Window) -> Int {
 const min_bands = 16
 const min_band_windows = 4
 
-pub fn rows_for_strips(image: Image, window: Window) -> Int {
-  max(min(image.height.ceil_div(min_bands), max_rows), min_band_windows * window.height)
+pub fn rows_for_strips(shape: Shape, window: Window) -> Int {
+  max(min(shape.height.ceil_div(min_bands), max_rows), min_band_windows * window.height)
 }
 
 // The three slices are the maps' items for the given rows.
@@ -60,7 +61,8 @@ internal fn measure_band(
   edit uniformity: [F64],
   edit pairs: [u32],
 ) {
-  proved require window.is_for(image, options) and 0 <= band.start <= band.end <= image.height
+  proved require window.is_for(Shape.of(image), options)
+    and 0 <= band.start <= band.end <= image.height
   proved require contrast.size == pairs.size and uniformity.size == pairs.size
   claim Items { top: band.start, contrast, uniformity, pairs }.are_fresh_above(
     image, options, band.end,
@@ -143,7 +145,7 @@ fn load_patches(
   columns: Span,
   rows: Span,
 ) {
-  proved require window.is_for(image, options)
+  proved require window.is_for(Shape.of(image), options)
   proved require 0 <= columns.start < columns.end <= image.width
   proved require 0 <= rows.start and rows.end <= image.height
   claim patch.columns == columns.end - columns.start and patch.rows == rows.end - rows.start

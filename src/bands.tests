@@ -2,10 +2,9 @@ import random
 import ./options { Offset }
 
 fn suits(width: Int, height: Int, window_width: Int, window_height: Int) -> Bool {
-  pixels = List.filled(width * height, u16(0))
-  image = Image.new(pixels, width, height)
-  Window.of(image, Options { window_width, window_height }) is some(window)
-    and strips_suit(image, window)
+  shape = Shape { width, height }
+  Window.of(shape, Options { window_width, window_height }) is some(window)
+    and strips_suit(shape, window)
 }
 
 test suits {
@@ -29,11 +28,10 @@ fn directions(count: Int) -> List<Offset> {
 test "strips take the square windows that the README says" {
   (count, longest) = each((1, 127), (4, 63), (8, 34), (12, 31), (16, 31), (20, 21), (24, 14))
   offsets = directions(count)
-  pixels = List.filled(300 * 300, u16(0))
-  image = Image.new(pixels, 300, 300)
+  shape = Shape { width: 300, height: 300 }
   for side in 1 + count.ceil_div(4)..=longest + 1 {
-    window = Window.of(image, Options { window_width: side, window_height: side, offsets })
-    expect (window is some(fitted) and strips_suit(image, fitted)) == (side <= longest)
+    window = Window.of(shape, Options { window_width: side, window_height: side, offsets })
+    expect (window is some(fitted) and strips_suit(shape, fitted)) == (side <= longest)
   }
 }
 
@@ -56,8 +54,7 @@ fn passes_the_readmes_check(options: Options) -> Bool {
 
 test "strips can take just the windows that pass the README's check" (seed: u32) {
   var rng = random.new(seed)
-  pixels = List.filled(300 * 300, u16(0))
-  image = Image.new(pixels, 300, 300)
+  shape = Shape { width: 300, height: 300 }
   for _ in 0..20 {
     // Half of the heights are at or beside a step in the table.
     power = 16 << rng.below(5)
@@ -75,7 +72,7 @@ test "strips can take just the windows that pass the README's check" (seed: u32)
         dy: rng.between(1, window_height - 1),
       })
 
-      can_take = Window.of(image, options) is some(window) and chained.fits(window)
+      can_take = Window.of(shape, options) is some(window) and chained.fits(window)
       expect can_take == passes_the_readmes_check(options)
     }
   }

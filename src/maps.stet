@@ -8,6 +8,7 @@ import ./fresh { fresh_pairs }
 import ./image { Image, Length }
 import ./measured { Items, band_is_added, writing_spoils_nothing }
 import ./options { Options, OptionsError }
+import ./shape { Shape }
 import ./snake { Plan, TooManyPairs, comes_before, has_too_many_pairs }
 import ./tally
 import ./turning { turned, turned_options }
@@ -76,78 +77,78 @@ pub fn Maps.at(self, x: Int, y: Int) -> Texture? {
 pub fn measure(image: Image, options: Options) -> Maps {
   claim if succeeds { result.are_fresh(image, options) }
 
-  method = Method.of(image, options)
-  if is_quicker_turned(image, options, method) { return measure_turned(image, options) }
-  measure_in_bands(image, options, method, method.band_rows(image))
+  shape = Shape.of(image)
+  method = Method.of(shape, options)
+  if is_quicker_turned(shape, options, method) { return measure_turned(image, options) }
+  measure_in_bands(image, options, method, method.band_rows(shape))
 }
 
-spec fn Method.is_for(self, image: Image, options: Options) -> Bool {
+spec fn Method.is_for(self, shape: Shape, options: Options) -> Bool {
   match self {
-    :strips(window) => window.is_for(image, options)
-    :one_window(plan) => plan.is_for(image, options)
+    :strips(window) => window.is_for(shape, options)
+    :one_window(plan) => plan.is_for(shape, options)
   }
 }
 
-fn Method.of(image: Image, options: Options) -> Method {
-  claim if succeeds { result.is_for(image, options) }
+fn Method.of(shape: Shape, options: Options) -> Method {
+  claim if succeeds { result.is_for(shape, options) }
   claim (fails OptionsError) == not options.is_valid()
-  claim (fails TooManyPairs) == has_too_many_pairs(image, options)
+  claim (fails TooManyPairs) == has_too_many_pairs(shape, options)
 
-  plan = Plan.new(image, options)
-  if Window.of(image, options) is some(window) and strips_suit(image, window) {
+  plan = Plan.new(shape, options)
+  if Window.of(shape, options) is some(window) and strips_suit(shape, window) {
     return :strips(window)
   }
 
   :one_window(plan)
 }
 
-fn Method.band_rows(self, image: Image) -> Int {
-  least = max(image.height.ceil_div(max_bands), min_band_pixels.ceil_div(max(image.width, 1)))
+fn Method.band_rows(self, shape: Shape) -> Int {
+  least = max(shape.height.ceil_div(max_bands), min_band_pixels.ceil_div(max(shape.width, 1)))
   match self {
-    :strips(window) => max(least, rows_for_strips(image, window))
+    :strips(window) => max(least, rows_for_strips(shape, window))
     :one_window(plan) => max(least, min_cover_ratio * plan.rows_per_start())
   }
 }
 
 // About how long the whole image takes, in updates of a single window's table.
-fn Method.cost(self, image: Image) -> i128 {
+fn Method.cost(self, shape: Shape) -> i128 {
   work: i128 = match self {
-    :strips(window) => strips_cost(image, window) / strip_speedup
+    :strips(window) => strips_cost(shape, window) / strip_speedup
     :one_window(plan) => {
       (start_cost, row_cost) = plan.costs()
-      start_cost + i128(row_cost + visit_cost * image.width) * image.height
+      start_cost + i128(row_cost + visit_cost * shape.width) * shape.height
     }
   }
 
   // A small image has no work for more cores, whichever way round it is.
-  cores = min(image.pixels.size.ceil_div(min_band_pixels), usual_cores)
-  work * cores / min(image.height.ceil_div(@band_rows(image)), cores)
+  cores = min(shape.pixel_count().ceil_div(min_band_pixels), usual_cores)
+  work * cores / min(shape.height.ceil_div(@band_rows(shape)), cores)
 }
 
 // A single window trades a whole column of pairs at each pixel, so a tall one is far quicker on its
 // side, where it may also suit strips. A tall window that suits them already can still leave a
 // short image too few bands for the cores.
-fn is_quicker_turned(image: Image, options: Options, method: Method) -> Bool {
-  claim if options.is_valid() and not has_too_many_pairs(image, options) { succeeds }
+fn is_quicker_turned(shape: Shape, options: Options, method: Method) -> Bool {
+  claim if options.is_valid() and not has_too_many_pairs(shape, options) { succeeds }
 
   is_tall = options.window_height > options.window_width
-  if image.pixels.is_empty() or (method is :strips(_) and not is_tall) { return false }
+  if shape.pixel_count() == 0 or (method is :strips(_) and not is_tall) { return false }
 
-  time_left = method.cost(image) - turning_setup_cost - turning_pixel_cost * image.pixels.size
+  time_left = method.cost(shape) - turning_setup_cost - turning_pixel_cost * shape.pixel_count()
   if time_left <= 0 { return false }
 
-  // Only an image's shape matters to the cost, so the pixels needn't be turned yet.
-  (shape, side_options) = (image.on_its_side(image.pixels, none), turned_options(options))
+  (side, side_options) = (shape.turned(), turned_options(options))
 
   // The options were accepted, so the turned ones are too.
-  proof turning.refusals_are_the_same(shape, side_options, image, options)
-  Method.of(shape, side_options).cost(shape) < time_left
+  proof turning.refusals_are_the_same(shape, side_options, options)
+  Method.of(side, side_options).cost(side) < time_left
 }
 
 // Turns the image on its side, measures that, and turns the maps back.
 fn measure_turned(image: Image, options: Options) -> Maps {
   claim if succeeds { result.are_fresh(image, options) }
-  claim if options.is_valid() and not has_too_many_pairs(image, options) { succeeds }
+  claim if options.is_valid() and not has_too_many_pairs(Shape.of(image), options) { succeeds }
 
   (width, height) = (image.width, image.height)
   pixels = turned(image.pixels, width, height, 0)
@@ -155,9 +156,9 @@ fn measure_turned(image: Image, options: Options) -> Maps {
   (side_image, side_options) = (image.on_its_side(pixels, mask), turned_options(options))
 
   // The options were accepted, so the turned ones are too.
-  proof turning.refusals_are_the_same(side_image, side_options, image, options)
-  method = Method.of(side_image, side_options)
-  side = measure_in_bands(side_image, side_options, method, method.band_rows(side_image))
+  proof turning.refusals_are_the_same(Shape.of(image), side_options, options)
+  method = Method.of(Shape.of(side_image), side_options)
+  side = measure_in_bands(side_image, side_options, method, method.band_rows(Shape.of(side_image)))
   contrast = turned(side.contrast, height, width, 0.0)
   uniformity = turned(side.uniformity, height, width, 0.0)
   pairs = turned(side.pairs, height, width, 0)
@@ -176,7 +177,7 @@ fn measure_turned(image: Image, options: Options) -> Maps {
 // The sums are exact integers, so the maps don't depend on where the bands begin.
 fn measure_in_bands(image: Image, options: Options, method: Method, band_rows: Int) -> Maps {
   require band_rows > 0
-  proved require method.is_for(image, options)
+  proved require method.is_for(Shape.of(image), options)
   claim result.are_fresh(image, options)
 
   size = image.pixels.size
@@ -242,7 +243,7 @@ fn snake_band(
   edit uniformity: [F64],
   edit pairs: [u32],
 ) {
-  proved require plan.is_for(image, options) and rows.start <= rows.end
+  proved require plan.is_for(Shape.of(image), options) and rows.start <= rows.end
   proved require contrast.size == pairs.size and uniformity.size == pairs.size
   claim Items { top: rows.start, contrast, uniformity, pairs }.are_fresh_above(
     image, options, rows.end,

@@ -13,24 +13,32 @@ fn expect_fresh(scene: Scene, maps: Maps) {
 
 test "the maps are those of a fresh count, wherever the bands begin" (seed: u32, cut: u8) {
   scene = random_scene(seed, 10, 14)
-  expect_fresh_maps(scene, :one_window(Plan.new(scene.image(), scene.options)), 1 + Int(cut) % 7)
+  expect_fresh_maps(
+    scene,
+    :one_window(Plan.new(Shape.of(scene.image()), scene.options)),
+    1 + Int(cut) % 7,
+  )
 }
 
 test "so are those with bins" (seed: u32, cut: u8) {
   scene = random_scene(seed, 10, 14).with_random_bins(seed)
-  expect_fresh_maps(scene, :one_window(Plan.new(scene.image(), scene.options)), 1 + Int(cut) % 7)
+  expect_fresh_maps(
+    scene,
+    :one_window(Plan.new(Shape.of(scene.image()), scene.options)),
+    1 + Int(cut) % 7,
+  )
 }
 
 test "so are the maps that strips make" (seed: u32, cut: u8, is_grainy: Bool) {
   scene = if is_grainy { grainy_scene(seed, 70, 10) } else { random_scene(seed, 70, 10) }
-  window = Window.of(scene.image(), scene.options) else return
+  window = Window.of(Shape.of(scene.image()), scene.options) else return
   expect_fresh_maps(scene, :strips(window), 1 + Int(cut) % 11)
 }
 
 test "and those that strips make with bins" (seed: u32, cut: u8, is_grainy: Bool) {
   plain = if is_grainy { grainy_scene(seed, 70, 10) } else { random_scene(seed, 70, 10) }
   scene = plain.with_random_bins(seed)
-  window = Window.of(scene.image(), scene.options) else return
+  window = Window.of(Shape.of(scene.image()), scene.options) else return
   expect_fresh_maps(scene, :strips(window), 1 + Int(cut) % 11)
 }
 
@@ -41,9 +49,8 @@ test "and those of an image that's turned on its side" (seed: u32, is_tall: Bool
 }
 
 fn is_turned(width: Int, height: Int, window_width: Int, window_height: Int) -> Bool {
-  pixels = List.filled(width * height, u16(0))
-  (image, options) = (Image.new(pixels, width, height), Options { window_width, window_height })
-  is_quicker_turned(image, options, Method.of(image, options))
+  (shape, options) = (Shape { width, height }, Options { window_width, window_height })
+  is_quicker_turned(shape, options, Method.of(shape, options))
 }
 
 test is_turned {

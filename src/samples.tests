@@ -2,6 +2,7 @@
 import random
 import ./axis { Span }
 import ./patch { Patch }
+import ./shape { Shape }
 import ./window { Window }
 import ../tests/model { Scene }
 
@@ -11,7 +12,7 @@ pub data Sample { scene: Scene, window: Window, patch: Patch, x: Int, y: Int }
 // Returns none if the scene is too small to have pairs.
 pub fn sample_of(scene: Scene, seed: u32) -> Sample? {
   var rng = random.new(seed), patch = Patch.new()
-  window = try Window.of(scene.image(), scene.options)
+  window = try Window.of(Shape.of(scene.image()), scene.options)
   (x, y) = (rng.below(1 + scene.width / 3), rng.below(1 + scene.height / 3))
   columns = Span { start: x, end: scene.width - rng.below(1 + scene.width / 3) }
   rows = Span { start: y, end: scene.height - rng.below(1 + scene.height / 3) }
@@ -24,7 +25,8 @@ pub fn sample_of(scene: Scene, seed: u32) -> Sample? {
 
 pub fn whole_sample(scene: Scene) -> Sample {
   var patch = Patch.new()
-  window = Window.of(scene.image(), scene.options) else panic("the scene has a small window")
+  window =
+    Window.of(Shape.of(scene.image()), scene.options) else panic("the scene has a small window")
   (columns, rows) = (Span { start: 0, end: scene.width }, Span { start: 0, end: scene.height })
   patch.load(scene.image(), window, columns, rows)
   Sample { scene, window, patch, x: 0, y: 0 }

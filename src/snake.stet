@@ -9,6 +9,7 @@ import ./image { Image }
 import ./keys { PairKey, pairs_of }
 import ./options { Offset, Options, OptionsError, Order }
 import ./pair_row { PairRow }
+import ./shape { Shape }
 import ./table { Capacity, max_pairs }
 import ./tally { Pair, are_same_pairs }
 
@@ -32,45 +33,45 @@ pub TooManyPairs is Shown {
 
 // Whether the options are valid, but the window holds more than 2^30 pairs where it covers as much
 // of the image as it can. The mask is ignored.
-pub spec fn has_too_many_pairs(image: Image, options: Options) -> Bool {
+pub spec fn has_too_many_pairs(shape: Shape, options: Options) -> Bool {
   options.is_valid()
-    and options.offsets.sum(offset => most_pairs_at(image, options, offset)) > 1 << 30
+    and options.offsets.sum(offset => most_pairs_at(shape, options, offset)) > 1 << 30
 }
 
-pub spec fn most_pairs_at(image: Image, options: Options, offset: Offset) -> Int {
+pub spec fn most_pairs_at(shape: Shape, options: Options, offset: Offset) -> Int {
   claim result >= 0
 
-  columns = min(options.window_width, image.width) - max(offset.dx, -offset.dx)
-  rows = min(options.window_height, image.height) - max(offset.dy, -offset.dy)
+  columns = min(options.window_width, shape.width) - max(offset.dx, -offset.dx)
+  rows = min(options.window_height, shape.height) - max(offset.dy, -offset.dy)
   max(columns, 0) * max(rows, 0)
 }
 
-// Whether this plan's windows are the ones that the options ask for, in this image.
-pub spec fn Plan.is_for(self, image: Image, options: Options) -> Bool {
+// Whether this plan's windows are the ones that the options ask for, in any image of this shape.
+pub spec fn Plan.is_for(self, shape: Shape, options: Options) -> Bool {
   @order == options.order
-    and @suits(image)
-    and covers(@layouts, image, options, options.offsets.size)
+    and @suits(shape)
+    and covers(@layouts, shape, options, options.offsets.size)
 }
 
-pub fn Plan.new(image: Image, options: Options) -> Plan {
-  claim if succeeds { result.is_for(image, options) }
+pub fn Plan.new(shape: Shape, options: Options) -> Plan {
+  claim if succeeds { result.is_for(shape, options) }
   claim (fails OptionsError) == not options.is_valid()
-  claim (fails TooManyPairs) == has_too_many_pairs(image, options)
+  claim (fails TooManyPairs) == has_too_many_pairs(shape, options)
 
   options.check()
 
   var layouts = List<Layout>(), capacity: Capacity = 0
   for done, offset in options.offsets {
-    invariant capacity == options.offsets[..done].sum(each => most_pairs_at(image, options, each))
-    invariant every layout in layouts { layout.suits(image, options.order) }
-    invariant covers(layouts, image, options, done)
+    invariant capacity == options.offsets[..done].sum(each => most_pairs_at(shape, options, each))
+    invariant every layout in layouts { layout.suits(shape) }
+    invariant covers(layouts, shape, options, done)
 
-    across = Axis.new(image.width, options.window_width, offset.dx.abs())
-    down = Axis.new(image.height, options.window_height, offset.dy.abs())
+    across = Axis.new(shape.width, options.window_width, offset.dx.abs())
+    down = Axis.new(shape.height, options.window_height, offset.dy.abs())
     pairs = across.longest_span() * down.longest_span()
     capacity = Capacity.of(capacity + pairs) else fail TooManyPairs {}
 
-    proof layout_covers_its_offset(layouts, Layout { offset, across, down }, image, options, done)
+    proof layout_covers_its_offset(layouts, Layout { offset, across, down }, shape, options, done)
 
     // An offset that's longer than the image has no pairs.
     if pairs > 0 { layouts.push(Layout { offset, across, down }) }
@@ -102,7 +103,7 @@ pub fn Plan.costs(self) -> (Int, Int) {
 // Calls visit with the x, the y and the counts of each of an image's windows.
 pub inline fn scan<E>(image: Image, options: Options, visit: fn(Int, Int, PairCounts) fails E)
     fails E | OptionsError | TooManyPairs {
-  plan = Plan.new(image, options)
+  plan = Plan.new(Shape.of(image), options)
   plan.snake(image, options, Span { start: 0, end: image.height }, (x, y, counts) => {
     proof counts_are_fresh(plan, counts, image, options, x, y)
     show(image, options, x, y, counts, visit)
@@ -138,7 +139,7 @@ internal inline fn Plan.snake<E>(
   rows: Span,
   visit: fn(Int, Int, PairCounts) fails E,
 ) fails E {
-  proved require @suits(image) and rows.start <= rows.end
+  proved require @suits(Shape.of(image)) and rows.start <= rows.end
 
   if image.width == 0 or rows.start == rows.end { return }
 
@@ -172,7 +173,7 @@ fn Plan.start(
   options: Options,
   y: Int,
 ) -> List<Track> {
-  proved require @suits(image)
+  proved require @suits(Shape.of(image))
     and counts.pairs() == []
     and counts.differences() == 0
     and counts.order == @order

@@ -1,8 +1,7 @@
 fn is_refused(width: Int, height: Int, window_side: Int, offset_count: Int) -> Bool {
-  pixels = List.filled(width * height, u16(0))
   offsets = List.filled(offset_count, Offset { dx: -1, dy: 0 })
   options = Options { window_width: window_side, window_height: window_side + 1, offsets }
-  _ = Plan.new(Image.new(pixels, width, height), options) catch TooManyPairs {} { return true }
+  _ = Plan.new(Shape { width, height }, options) catch TooManyPairs {} { return true }
   false
 }
 
@@ -15,8 +14,8 @@ test is_refused {
 }
 
 fn rows_per_start(window_width: Int, window_height: Int) -> Int {
-  pixels = List.filled(101 * 200, u16(0))
-  Plan.new(Image.new(pixels, 101, 200), Options { window_width, window_height }).rows_per_start()
+  Plan.new(Shape { width: 101, height: 200 }, Options { window_width, window_height })
+    .rows_per_start()
 }
 
 test rows_per_start {

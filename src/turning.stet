@@ -6,6 +6,7 @@ import ./fresh { Layer, first_pairs, fresh_pairs, picture_of }
 import ./image { Image, Length }
 import ./measured { Items }
 import ./options { Offset, Options, Order }
+import ./shape { Shape }
 import ./snake { has_too_many_pairs, most_pairs_at }
 import ./tally { are_same_pairs, contrast_of, measures_ignore_order, uniformity_of }
 

@@ -4,6 +4,7 @@ import ./binning { binned, has_numbers, is_kept_part, kept, rectangle_is_changed
 import ./fresh { Layer, Picture, cut, first_pairs, fresh_pairs, picture_of }
 import ./image { Image, Length }
 import ./options { Offset, Options, Order }
+import ./shape { Shape }
 import ./tally { Pair }
 
 part proofs/window
@@ -64,35 +65,35 @@ pub spec fn Window.pairs_at(self, picture: Picture, x: Int, y: Int) -> [Pair] {
   pairs_of_blocks(@blocks, @order, picture, x, y)
 }
 
-// Whether it has the pairs that the options ask for, around every pixel of the image.
-pub spec fn Window.is_for(self, image: Image, options: Options) -> Bool {
-  @order == options.order and covers(@blocks, @left, @top, image, options, options.offsets.size)
+// Whether it has the pairs that the options ask for, around every pixel of any image of this shape.
+pub spec fn Window.is_for(self, shape: Shape, options: Options) -> Bool {
+  @order == options.order and covers(@blocks, @left, @top, shape, options, options.offsets.size)
 }
 
 // Returns none if the window is too large, or can't have any pairs. The options have to be valid.
-internal fn Window.of(image: Image, options: Options) -> Window? {
+internal fn Window.of(shape: Shape, options: Options) -> Window? {
   proved require options.is_valid()
-  claim if result is some(window) { window.is_for(image, options) }
+  claim if result is some(window) { window.is_for(shape, options) }
 
-  if image.pixels.is_empty() { return none }
+  if shape.width == 0 or shape.height == 0 { return none }
 
-  (left, width) = fit(options.window_width, image.width)
-  (top, height) = fit(options.window_height, image.height)
+  (left, width) = fit(options.window_width, shape.width)
+  (top, height) = fit(options.window_height, shape.height)
   if width > max_side or height > max_side { return none }
 
   var blocks = List<Block>(), capacity = 0
   for done, offset in options.offsets {
     invariant every block in blocks { block.fits(width, height) }
     invariant capacity == blocks.sum(block => block.width * block.height)
-    invariant covers(blocks, left, top, image, options, done)
+    invariant covers(blocks, left, top, shape, options, done)
 
-    proof long_offset_is_covered(blocks, left, top, image, options, done)
-    if offset.dx.abs() >= image.width or offset.dy.abs() >= image.height { continue }
+    proof long_offset_is_covered(blocks, left, top, shape, options, done)
+    if offset.dx.abs() >= shape.width or offset.dy.abs() >= shape.height { continue }
 
     block = Block { offset, width: width - offset.dx.abs(), height: height - offset.dy.abs() }
     capacity += block.width * block.height
     if capacity > max_window_pairs { return none }
-    proof block_covers_its_offset(blocks, block, left, top, image, options, done)
+    proof block_covers_its_offset(blocks, block, left, top, shape, options, done)
     blocks.push(block)
   }
 

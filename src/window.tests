@@ -1,6 +1,5 @@
 fn window_of(width: Int, height: Int, options: Options) -> Window? {
-  pixels = List.filled(width * height, u16(0))
-  Window.of(Image.new(pixels, width, height), options)
+  Window.of(Shape { width, height }, options)
 }
 
 test "a window has a block of pairs for each offset that fits in the image" {

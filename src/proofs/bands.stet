@@ -75,7 +75,7 @@ proof fn patches_are_loaded(
 ) {
   spec picture = true_patch.picture(window)
 
-  require window.is_for(image, options), 0 <= columns.start, 0 <= rows.start
+  require window.is_for(Shape.of(image), options), 0 <= columns.start, 0 <= rows.start
   require columns.start + loaded.columns <= image.width, rows.start + loaded.rows <= image.height
   require every y in 0..loaded.rows {
     every x in 0..loaded.columns {

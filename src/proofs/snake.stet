@@ -5,8 +5,9 @@ spec fn Layout.layer(self, image: Image, order: Order) -> Layer {
   Layer { picture: picture_of(image), offset: @offset, order }
 }
 
-spec fn Layout.suits(self, image: Image, order: Order) -> Bool {
-  @across.size == @layer(image, order).columns() and @down.size == @layer(image, order).rows()
+spec fn Layout.suits(self, shape: Shape) -> Bool {
+  @across.size == max(shape.width - max(@offset.dx, -@offset.dx), 0)
+    and @down.size == max(shape.height - max(@offset.dy, -@offset.dy), 0)
 }
 
 spec fn Layout.pairs(self, image: Image, order: Order, x: Int, y: Int) -> [Pair] {
@@ -19,13 +20,19 @@ spec fn pairs_in(layouts: [Layout], image: Image, order: Order, x: Int, y: Int) 
   pairs_in(layouts[..layouts.size - 1], image, order, x, y) + last.pairs(image, order, x, y)
 }
 
-// Whether the layouts have the pairs of the first few offsets, wherever the window is.
-spec fn covers(layouts: [Layout], image: Image, options: Options, offsets: Int) -> Bool {
+// Whether the layouts have the pairs of the first few offsets, wherever the window is in any image
+// of this shape.
+spec fn covers(layouts: [Layout], shape: Shape, options: Options, offsets: Int) -> Bool {
   opaque
 
-  every x: Int {
-    every y: Int {
-      pairs_in(layouts, image, options.order, x, y) == first_pairs(image, options, offsets, x, y)
+  every image: Image {
+    every x: Int {
+      every y: Int {
+        if Shape.of(image) == shape {
+          pairs_in(layouts, image, options.order, x, y)
+            == first_pairs(image, options, offsets, x, y)
+        }
+      }
     }
   }
 }
@@ -33,12 +40,12 @@ spec fn covers(layouts: [Layout], image: Image, options: Options, offsets: Int) 
 proof fn layout_covers_its_offset(
   layouts: [Layout],
   layout: Layout,
-  image: Image,
+  shape: Shape,
   options: Options,
   done: Int,
 ) {
-  require 0 <= done < options.offsets.size, covers(layouts, image, options, done)
-  require layout.offset == options.offsets[done], layout.suits(image, options.order)
+  require 0 <= done < options.offsets.size, covers(layouts, shape, options, done)
+  require layout.offset == options.offsets[done], layout.suits(shape)
   require layout.across.first == -((options.window_width - 1) / 2)
   require layout.down.first == -((options.window_height - 1) / 2)
   require layout.across.last + 1 - layout.across.first
@@ -46,15 +53,18 @@ proof fn layout_covers_its_offset(
   require layout.down.last + 1 - layout.down.first
     == options.window_height - max(layout.offset.dy, -layout.offset.dy)
 
-  claim covers(layouts + [layout], image, options, done + 1)
+  claim covers(layouts + [layout], shape, options, done + 1)
   claim if layout.across.size == 0 or layout.down.size == 0 {
-    covers(layouts, image, options, done + 1)
+    covers(layouts, shape, options, done + 1)
   }
 
-  prove every x: Int {
-    every y: Int {
-      (layout.across.size > 0 and layout.down.size > 0)
-        or layout.pairs(image, options.order, x, y) == []
+  prove every image: Image {
+    every x: Int {
+      every y: Int {
+        if Shape.of(image) == shape and (layout.across.size == 0 or layout.down.size == 0) {
+          layout.pairs(image, options.order, x, y) == []
+        }
+      }
     }
   } by {
     empty_layout(layout, image, options.order, x, y)
@@ -62,7 +72,7 @@ proof fn layout_covers_its_offset(
 }
 
 proof fn empty_layout(layout: Layout, image: Image, order: Order, x: Int, y: Int) {
-  require layout.suits(image, order)
+  require layout.suits(Shape.of(image))
 
   claim (layout.across.size > 0 and layout.down.size > 0) or layout.pairs(image, order, x, y) == []
 
@@ -78,10 +88,10 @@ proof fn empty_layout(layout: Layout, image: Image, order: Order, x: Int, y: Int
   fresh.rectangle_fits(layer, 0, 0, cut(top, layer.rows()), cut(bottom, layer.rows()))
 }
 
-pub spec fn Plan.suits(self, image: Image) -> Bool {
+pub spec fn Plan.suits(self, shape: Shape) -> Bool {
   opaque
 
-  every layout in @layouts { layout.suits(image, @order) }
+  every layout in @layouts { layout.suits(shape) }
 }
 
 spec fn Plan.is_followed_by(self, tracks: [Track], image: Image, options: Options, y: Int) -> Bool {
@@ -128,7 +138,7 @@ pub proof fn counts_are_fresh(
   x: Int,
   y: Int,
 ) {
-  require plan.is_for(image, options), plan.is_counted_by(counts, image, options, x, y)
+  require plan.is_for(Shape.of(image), options), plan.is_counted_by(counts, image, options, x, y)
   require Int.min_value() <= x <= Int.max_value(), Int.min_value() <= y <= Int.max_value()
 
   claim counts.are_of(fresh.fresh_pairs(image, options, x, y), options)

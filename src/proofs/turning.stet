@@ -85,22 +85,16 @@ pub spec fn are_turned(turned: Options, options: Options) -> Bool {
 }
 
 // Turning never makes options invalid, or gives a window too many pairs.
-pub proof fn refusals_are_the_same(
-  side: Image,
-  side_options: Options,
-  image: Image,
-  options: Options,
-) {
-  require (side.width, side.height) == (image.height, image.width),
-    are_turned(side_options, options)
+pub proof fn refusals_are_the_same(shape: Shape, side_options: Options, options: Options) {
+  require are_turned(side_options, options)
 
   claim side_options.is_valid() == options.is_valid()
-  claim has_too_many_pairs(side, side_options) == has_too_many_pairs(image, options)
+  claim has_too_many_pairs(shape.turned(), side_options) == has_too_many_pairs(shape, options)
 
   // Each offset has as many pairs as before.
   prove every i, offset in options.offsets {
-    most_pairs_at(side, side_options, side_options.offsets[i])
-      == most_pairs_at(image, options, offset)
+    most_pairs_at(shape.turned(), side_options, side_options.offsets[i])
+      == most_pairs_at(shape, options, offset)
   }
 }
 

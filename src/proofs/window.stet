@@ -1,21 +1,25 @@
 // Why trimming a window, and leaving out its longest offsets, loses no pairs.
 part of window
 
-// Whether the blocks have the pairs of the first few offsets, around every pixel.
+// Whether the blocks have the pairs of the first few offsets, in any image of this shape.
 spec fn covers(
   blocks: [Block],
   left: Int,
   top: Int,
-  image: Image,
+  shape: Shape,
   options: Options,
   offsets: Int,
 ) -> Bool {
   opaque
 
-  every x in 0..image.width {
-    every y in 0..image.height {
-      pairs_of_blocks(blocks, options.order, picture_of(image), x - left, y - top)
-        == first_pairs(image, options, offsets, x, y)
+  every image: Image {
+    every x in 0..shape.width {
+      every y in 0..shape.height {
+        if Shape.of(image) == shape {
+          pairs_of_blocks(blocks, options.order, picture_of(image), x - left, y - top)
+            == first_pairs(image, options, offsets, x, y)
+        }
+      }
     }
   }
 }
@@ -24,30 +28,29 @@ proof fn long_offset_is_covered(
   blocks: [Block],
   left: Int,
   top: Int,
-  image: Image,
+  shape: Shape,
   options: Options,
   done: Int,
 ) {
-  require 0 <= done < options.offsets.size, covers(blocks, left, top, image, options, done)
+  require 0 <= done < options.offsets.size, covers(blocks, left, top, shape, options, done)
 
-  spec layer = Layer {
-    picture: picture_of(image),
-    offset: options.offsets[done],
-    order: options.order,
-  }
+  spec offset = options.offsets[done]
+  spec is_long =
+    max(offset.dx, -offset.dx) >= shape.width or max(offset.dy, -offset.dy) >= shape.height
 
-  claim if layer.columns() == 0 or layer.rows() == 0 {
-    covers(blocks, left, top, image, options, done + 1)
-  }
+  claim if is_long { covers(blocks, left, top, shape, options, done + 1) }
 
-  if layer.columns() == 0 or layer.rows() == 0 {
-    prove every x in 0..image.width {
-      every y in 0..image.height {
-        first_pairs(image, options, done + 1, x, y) == first_pairs(image, options, done, x, y)
+  prove every image: Image {
+    every x in 0..shape.width {
+      every y in 0..shape.height {
+        if is_long and Shape.of(image) == shape {
+          first_pairs(image, options, done + 1, x, y) == first_pairs(image, options, done, x, y)
+        }
       }
-    } by {
-      fresh.window_of_empty_layer(layer, options.window_width, options.window_height, x, y)
     }
+  } by {
+    layer = Layer { picture: picture_of(image), offset, order: options.order }
+    fresh.window_of_empty_layer(layer, options.window_width, options.window_height, x, y)
   }
 }
 
@@ -56,29 +59,33 @@ proof fn block_covers_its_offset(
   block: Block,
   left: Int,
   top: Int,
-  image: Image,
+  shape: Shape,
   options: Options,
   done: Int,
 ) {
-  spec right = min(options.window_width / 2, image.width - 1)
-  spec bottom = min(options.window_height / 2, image.height - 1)
+  spec right = min(options.window_width / 2, shape.width - 1)
+  spec bottom = min(options.window_height / 2, shape.height - 1)
 
-  require 0 <= done < options.offsets.size, covers(blocks, left, top, image, options, done)
+  require 0 <= done < options.offsets.size, covers(blocks, left, top, shape, options, done)
   require options.window_width > 0, options.window_height > 0
-  require left == min((options.window_width - 1) / 2, image.width - 1)
-  require top == min((options.window_height - 1) / 2, image.height - 1)
+  require left == min((options.window_width - 1) / 2, shape.width - 1)
+  require top == min((options.window_height - 1) / 2, shape.height - 1)
   require block.offset == options.offsets[done], block.fits(left + 1 + right, top + 1 + bottom)
 
-  claim covers(blocks + [block], left, top, image, options, done + 1)
+  claim covers(blocks + [block], left, top, shape, options, done + 1)
 
-  layer = Layer { picture: picture_of(image), offset: block.offset, order: options.order }
   (across, down) = (max(block.offset.dx, -block.offset.dx), max(block.offset.dy, -block.offset.dy))
-  prove every x in 0..image.width {
-    every y in 0..image.height {
-      layer.rectangle(x - left, x - left + block.width, y - top, y - top + block.height)
-        == layer.window(options.window_width, options.window_height, x, y)
+  prove every image: Image {
+    every x in 0..shape.width {
+      every y in 0..shape.height {
+        if Shape.of(image) == shape {
+          pairs_of_blocks(blocks + [block], options.order, picture_of(image), x - left, y - top)
+            == first_pairs(image, options, done + 1, x, y)
+        }
+      }
     }
   } by {
+    layer = Layer { picture: picture_of(image), offset: block.offset, order: options.order }
     (whole_x, whole_y) = (x - (options.window_width - 1) / 2, y - (options.window_height - 1) / 2)
     (end_x, end_y) =
       (whole_x + options.window_width - across, whole_y + options.window_height - down)
@@ -94,7 +101,7 @@ proof fn block_covers_its_offset(
 }
 
 pub proof fn window_is_fresh(window: Window, image: Image, options: Options, x: Int, y: Int) {
-  require window.is_for(image, options), 0 <= x < image.width, 0 <= y < image.height
+  require window.is_for(Shape.of(image), options), 0 <= x < image.width, 0 <= y < image.height
 
   claim kept(window.pairs_at(picture_of(image), x - window.left, y - window.top), options)
     == fresh_pairs(image, options, x, y)

@@ -1,0 +1,11 @@
+// An image's size without its pixels, which is all that planning a measurement needs.
+import ./image { Image, Length }
+
+pub data Shape { width: Length, height: Length }
+
+pub fn Shape.of(image: Image) -> Shape { Shape { width: image.width, height: image.height } }
+
+pub fn Shape.pixel_count(self) -> Int { @width * @height }
+
+// The shape of the image on its side.
+pub fn Shape.turned(self) -> Shape { Shape { width: @height, height: @width } }
