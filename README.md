@@ -301,7 +301,7 @@ Only tested:
   pair that it finds.
 - A picture of a 4096 by 4096 map takes under a second (test/picture.stet).
 - What "Comparing scans with bins" says about brightness and strength (tests/comparing.tests).
-- The check under "Is my window on the quick side?" is the one that strips make (src/bands.tests).
+- The check under "Is my window on the quick side?" is the one that strips make (src/method.tests).
 - The wording of a refusal.
 - Options that have bins can be saved as JSON, and read back.
 - Valid input never causes a panic. Indexes and sums that aren't proved safe, and the limits on a

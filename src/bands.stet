@@ -18,39 +18,6 @@ import ./window { Window, blocks_are_changed, window_is_fresh }
 
 part proofs/bands
 
-// What it takes to set up the tables, and to move a strip or a window by one row for one offset,
-// measured in updates of a table.
-const setup_cost = 6000
-const strip_move_cost = 30
-const window_move_cost = 4
-
-// Whether strips can measure an image, and should be quicker than one window at a time. They aren't
-// if it's tiny or very narrow, or if the window is much wider than it's tall.
-pub fn strips_suit(shape: Shape, window: Window) -> Bool {
-  if not chained.fits(window) { return false }
-
-  // Near the end of a row, a single window's edge is outside the image and costs nothing.
-  edges = max(shape.width - window.width / 2, 0)
-  row_cost = window.blocks.sum(block => 2 * block.height * edges + window_move_cost * shape.width)
-  strips_cost(shape, window) < shape.height * row_cost
-}
-
-// The work that strips do on the whole image, in updates of a table.
-pub fn strips_cost(shape: Shape, window: Window) -> Int {
-  step_cost = window.blocks.sum(block => 2 * (block.width + strip_width) + strip_move_cost)
-  steps = shape.width.ceil_div(strip_width) * (shape.height + window.height)
-  setup_cost + steps * step_cost
-}
-
-// A strip takes a window's height to get going, so a band is as tall as a patch if that leaves
-// enough bands for the cores.
-const min_bands = 16
-const min_band_windows = 4
-
-pub fn rows_for_strips(shape: Shape, window: Window) -> Int {
-  max(min(shape.height.ceil_div(min_bands), max_rows), min_band_windows * window.height)
-}
-
 // The three slices are the maps' items for the given rows.
 internal fn measure_band(
   image: Image,

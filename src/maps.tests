@@ -45,28 +45,10 @@ test "and those that strips make with bins" (seed: u32, cut: u8, is_grainy: Bool
 test "and those of an image that's turned on its side" (seed: u32, is_tall: Bool, has_bins: Bool) {
   plain = if is_tall { random_scene(seed, 8, 70) } else { random_scene(seed, 70, 8) }
   scene = if has_bins { plain.with_random_bins(seed) } else { plain }
-  expect_fresh(scene, measure_turned(scene.image(), scene.options))
-}
-
-fn is_turned(width: Int, height: Int, window_width: Int, window_height: Int) -> Bool {
-  (shape, options) = (Shape { width, height }, Options { window_width, window_height })
-  is_quicker_turned(shape, options, Method.of(shape, options))
-}
-
-test is_turned {
-  500, 500, 7, 301    => true
-  500, 500, 7, 9999   => true
-  500, 500, 600, 999  => true
-  500, 500, 250, 64   => true
-  5000, 150, 63, 255  => true
-  500, 500, 200, 3    => false
-  3, 5000, 7, 7       => false
-  500, 500, 301, 7    => false
-  500, 500, 7, 7      => false
-  500, 500, 7, 255    => false
-  500, 500, 301, 301  => false
-  500, 500, 999, 9999 => false
-  100, 5000, 199, 401 => false
-  4, 4, 3, 7          => false
-  0, 500, 7, 301      => false
+  side_options = turning.turned_options(scene.options)
+  method = Method.of(Shape.of(scene.image()).turned(), side_options)
+  expect_fresh(
+    scene,
+    measure_turned(scene.image(), proof_only(scene.options), side_options, method),
+  )
 }

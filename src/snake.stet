@@ -16,10 +16,10 @@ import ./tally { Pair, are_same_pairs }
 part proofs/snake
 
 // Options that have been checked, and fitted to an image's size.
-pub type Plan { layouts: List<Layout>, order: Order, capacity: Capacity }
+pub type Plan { pub readonly layouts: List<Layout>, order: Order, capacity: Capacity }
 
 // Where a window's pairs are, for one offset.
-type Layout { offset: Offset, across: Axis, down: Axis }
+pub data Layout { offset: Offset, across: Axis, down: Axis }
 
 // A window may hold at most 2^30 pairs, over all its offsets. Only its part inside the image
 // counts.
@@ -78,26 +78,6 @@ pub fn Plan.new(shape: Shape, options: Options) -> Plan {
   }
 
   Plan { layouts, order: options.order, capacity }
-}
-
-// About how many rows a snake covers in the time that it takes to count its first window. That's
-// only many if the window is about twice as wide as the image, so that its sides seldom enter it.
-pub fn Plan.rows_per_start(self) -> Int {
-  (start_cost, row_cost) = @costs()
-  if row_cost == 0 { 0 } else { start_cost / row_cost }
-}
-
-// What it takes to count the first window, and then to cover a row, in updates of a table.
-pub fn Plan.costs(self) -> (Int, Int) {
-  var start_cost = 0, row_cost = 0
-  for layout in @layouts {
-    (columns, height) = (layout.across.size, layout.down.longest_span())
-    entering_columns = columns - layout.across.span(0).end
-    start_cost += columns * height
-    row_cost += 2 * (columns + entering_columns * height)
-  }
-
-  (start_cost, row_cost)
 }
 
 // Calls visit with the x, the y and the counts of each of an image's windows.

@@ -12,15 +12,3 @@ test is_refused {
   300, 256, 257, 1 << 14        => false
   300, 257, 257, 1 << 14        => true
 }
-
-fn rows_per_start(window_width: Int, window_height: Int) -> Int {
-  Plan.new(Shape { width: 101, height: 200 }, Options { window_width, window_height })
-    .rows_per_start()
-}
-
-test rows_per_start {
-  7, 7       => 0
-  101, 200   => 0
-  9999, 7    => 3
-  9999, 9999 => 100
-}

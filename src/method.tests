@@ -77,3 +77,38 @@ test "strips can take just the windows that pass the README's check" (seed: u32)
     }
   }
 }
+
+fn is_turned(width: Int, height: Int, window_width: Int, window_height: Int) -> Bool {
+  choose(Shape { width, height }, Options { window_width, window_height }) is :turned(_, _)
+}
+
+test is_turned {
+  500, 500, 7, 301    => true
+  500, 500, 7, 9999   => true
+  500, 500, 600, 999  => true
+  500, 500, 250, 64   => true
+  5000, 150, 63, 255  => true
+  500, 500, 200, 3    => false
+  3, 5000, 7, 7       => false
+  500, 500, 301, 7    => false
+  500, 500, 7, 7      => false
+  500, 500, 7, 255    => false
+  500, 500, 301, 301  => false
+  500, 500, 999, 9999 => false
+  100, 5000, 199, 401 => false
+  4, 4, 3, 7          => false
+  0, 500, 7, 301      => false
+}
+
+fn rows_per_start_of(window_width: Int, window_height: Int) -> Int {
+  rows_per_start(
+    Plan.new(Shape { width: 101, height: 200 }, Options { window_width, window_height })
+  )
+}
+
+test rows_per_start_of {
+  7, 7       => 0
+  101, 200   => 0
+  9999, 7    => 3
+  9999, 9999 => 100
+}
