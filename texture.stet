@@ -10,6 +10,7 @@ import ./src/bins as bins_module
 import ./src/counts as counts_module
 import ./src/image as image_module
 import ./src/maps
+import ./src/measuring
 import ./src/options as options_module
 import ./src/picture
 import ./src/scale as scale_module
@@ -32,7 +33,7 @@ pub type Outside = options_module.Outside
 pub type PairCounts = counts_module.PairCounts
 pub type Scale = scale_module.Scale
 pub type ScaleError = scale_module.ScaleError
-pub type Texture = counts_module.Texture
+pub type Texture = maps.Texture
 pub type TooManyPairs = snake.TooManyPairs
 
 // Returns maps of the contrast and the uniformity around each pixel. A large image uses all cores.
@@ -44,7 +45,7 @@ pub fn measure(image: Image, options: Options = Options {}) -> Maps
   // At every position, the maps have the measures of a fresh count of that window.
   claim if succeeds { result.are_fresh(image, options) }
 
-  maps.measure(image, options)
+  measuring.measure(image, options)
 }
 
 // Calls visit with each pixel's x and y, and the counts of the window around it. It goes right

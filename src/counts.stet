@@ -3,6 +3,7 @@
 import ./binning { binned }
 import ./floats { nearest_float }
 import ./keys { PairKey, key_of, levels_of, pairs_of, unordered_key_of }
+import ./maps { Texture }
 import ./options { Options, Order }
 import ./table { Capacity, PairTable }
 import ./tally { Pair, are_same_pairs, contrast_of, fraction, measures_ignore_order, uniformity_of }
@@ -33,20 +34,6 @@ pub proof fn texture_is_right(counts: PairCounts, pairs: [Pair], options: Option
   }
 
   measures_ignore_order(counts.pairs(), binned(pairs, options), options.order)
-}
-
-// The measures of a window that has at least one valid pair. Each is the float that's nearest to
-// its exact fraction.
-pub data Texture {
-  // The mean squared difference between a pair's levels. It's 0 where the image is flat.
-  contrast: F64,
-
-  // The sum of the squared shares of the table's cells, or angular second moment. It's 1 where the
-  // image is flat, and nears 0 where every pair is different.
-  uniformity: F64,
-
-  // How many valid pairs were measured.
-  pairs: Int,
 }
 
 // Returns the window's measures in constant time, or none if it has no valid pairs.

@@ -50,10 +50,15 @@ pub fn Image.new(pixels: [u16], width: Int, height: Int, mask: [Bool]? = none) -
   Image { width, height, pixels, mask }
 }
 
-// Returns an image of these pixels, which is as wide as this one is high.
-internal fn Image.on_its_side(self, pixels: [u16], mask: [Bool]?) -> Image {
-  proved require pixels.size == @pixels.size
+// Like `new`, for a caller that has proved that the sizes agree.
+internal fn Image.of_proved_size(
+  pixels: [u16],
+  width: Length,
+  height: Length,
+  mask: [Bool]?,
+) -> Image {
+  proved require pixels.size == width * height
   proved require if mask is some(flags) { flags.size == pixels.size }
 
-  Image { width: @height, height: @width, pixels, mask }
+  Image { width, height, pixels, mask }
 }

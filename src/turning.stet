@@ -1,10 +1,13 @@
-// Turns an image and its options on their side, so that rows become columns. Each window then has
-// the pairs that it had before.
+// Measures an image on its side, where rows become columns. With its options turned too, each
+// window has the pairs that it had before.
 import parallel
+import ./bands { measure_in_bands }
 import ./binning { binned, kept }
 import ./fresh { Layer, first_pairs, fresh_pairs, picture_of }
 import ./image { Image, Length }
+import ./maps { Maps }
 import ./measured { Items }
+import ./method { Method }
 import ./options { Offset, Options, Order }
 import ./shape { Shape }
 import ./snake { has_too_many_pairs, most_pairs_at }
@@ -14,6 +17,37 @@ part proofs/turning
 
 // Items are copied in squares of this side, so that reading and writing both stay in the cache.
 const tile = 32
+
+// Turns the image on its side, measures that, and turns the maps back.
+internal fn measure_turned(
+  image: Image,
+  options: ProofOnly<Options>,
+  side_options: Options,
+  method: Method,
+) -> Maps {
+  proved require are_turned(side_options, options)
+  proved require method.is_for(Shape.of(image).turned(), side_options)
+  claim result.are_fresh(image, options)
+
+  (width, height) = (image.width, image.height)
+  pixels = turned(image.pixels, width, height, 0)
+  mask = image.mask.map(flags => turned(flags, width, height, false))
+  side_image = Image.of_proved_size(pixels, height, width, mask)
+  side = measure_in_bands(side_image, side_options, method, method.band_rows(Shape.of(side_image)))
+  contrast = turned(side.contrast, height, width, 0.0)
+  uniformity = turned(side.uniformity, height, width, 0.0)
+  pairs = turned(side.pairs, height, width, 0)
+  proof maps_are_turned_back(
+    Items { top: 0, contrast: side.contrast, uniformity: side.uniformity, pairs: side.pairs },
+    side_image,
+    side_options,
+    Items { top: 0, contrast, uniformity, pairs },
+    image,
+    options,
+  )
+
+  Maps { width, height, contrast, uniformity, pairs }
+}
 
 pub fn turned_options(options: Options) -> Options {
   claim are_turned(result, options)
@@ -27,7 +61,7 @@ pub fn turned_options(options: Options) -> Options {
 }
 
 // Takes items that go row by row, and returns them column by column. `zero` is only a filler.
-pub fn turned<T: Plain>(items: [T], width: Length, height: Length, zero: T) -> List<T> {
+fn turned<T: Plain>(items: [T], width: Length, height: Length, zero: T) -> List<T> {
   require items.size == width * height
 
   claim is_turned(result, items, width, height)

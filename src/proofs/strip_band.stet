@@ -1,5 +1,5 @@
 // How a band's maps are filled in, a row of a patch at a time.
-part of bands
+part of strip_band
 
 // Whether the rows above a patch are done, and its own rows up to its left side. So are the first
 // `done` rows of the patch itself, which is `width` wide.
