@@ -10,7 +10,7 @@ import ./src/floats { float_of_is_exact }
 import ./src/fresh { Layer, Picture, first_pairs, fresh_pairs, picture_of }
 import ./src/image { Image }
 import ./src/maps { Maps }
-import ./src/measured { Items }
+import ./src/measured { is_fresh_at }
 import ./src/options { Options, Order }
 import ./src/picture { GrayPicture, Measure, is_fitted, is_measurable, values_of }
 import ./src/scale { Scale, shades_keep_order }
@@ -33,8 +33,7 @@ pub proof fn just_empty_windows_are_marked(
   claim maps.uniformity[at].is_nan() == is_empty
   claim if float_of_is_exact() { maps.contrast[at].is_nan() == is_empty }
 
-  items = Items { top: 0, contrast: maps.contrast, uniformity: maps.uniformity, pairs: maps.pairs }
-  prove items.are_fresh(image, options, x, y)
+  prove is_fresh_at(maps, image, options, x, y)
   tally.just_empty_windows_are_marked(fresh_pairs(image, options, x, y), options.order)
   tally.just_empty_windows_are_marked(
     binned(fresh_pairs(image, options, x, y), options),
@@ -155,19 +154,7 @@ pub proof fn bins_only_change_uniformity(
 
   masking_leaves_out(image, options, masked, other, options.offsets.size, x, y)
   no_bins_change_nothing(first_pairs(masked, other, options.offsets.size, x, y), other)
-  prove Items {
-    top: 0,
-    contrast: maps.contrast,
-    uniformity: maps.uniformity,
-    pairs: maps.pairs,
-  }.are_fresh(image, options, x, y)
-
-  prove Items {
-    top: 0,
-    contrast: by_hand.contrast,
-    uniformity: by_hand.uniformity,
-    pairs: by_hand.pairs,
-  }.are_fresh(masked, other, x, y)
+  prove is_fresh_at(maps, image, options, x, y) and is_fresh_at(by_hand, masked, other, x, y)
 }
 
 proof fn masking_leaves_out(
@@ -335,10 +322,9 @@ pub proof fn measured_maps_can_be_fitted(
 
   claim values_of(maps, which).all(is_measurable)
 
-  items = Items { top: 0, contrast: maps.contrast, uniformity: maps.uniformity, pairs: maps.pairs }
   prove every at in 0..image.pixels.size { is_measurable(values_of(maps, which)[at]) } by {
     (x, y) = (at % image.width, at / image.width)
-    prove items.are_fresh(image, options, x, y)
+    prove is_fresh_at(maps, image, options, x, y)
     measures_are_in_range(fresh_pairs(image, options, x, y), options.order)
     measures_are_in_range(binned(fresh_pairs(image, options, x, y), options), options.order)
   }

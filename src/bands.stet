@@ -3,9 +3,9 @@ import parallel
 import ./axis { Span }
 import ./image { Image }
 import ./maps { Maps }
-import ./measured { Items, band_is_added }
 import ./method { Method }
 import ./options { Options }
+import ./proofs/band_maps { BandMaps, band_is_added, maps_are_finished }
 import ./shape { Shape }
 import ./single_band
 import ./strip_band
@@ -27,13 +27,10 @@ internal fn measure_in_bands(
   band_size = band_rows * image.width
   bands = if size == 0 { 0 } else { size.ceil_div(band_size) }
   parallel.each_index(bands, band => {
-    invariant Items { top: 0, contrast, uniformity, pairs }.are_fresh_above(
-      image,
-      options,
-      min(band * band_rows, image.height),
-    )
+    invariant BandMaps(0, contrast, uniformity, pairs)
+      .are_fresh_above(image, options, min(band * band_rows, image.height))
 
-    spec before = Items { top: 0, contrast, uniformity, pairs }
+    spec before = BandMaps(0, contrast, uniformity, pairs)
     edit band_contrast = contrast.chunk_up_to(band, band_size)
     edit band_uniformity = uniformity.chunk_up_to(band, band_size)
     edit band_pairs = pairs.chunk_up_to(band, band_size)
@@ -59,17 +56,13 @@ internal fn measure_in_bands(
       )
     }
 
-    spec part = Items {
-      top: rows.start,
-      contrast: band_contrast,
-      uniformity: band_uniformity,
-      pairs: band_pairs,
-    }
-
-    spec after = Items { top: 0, contrast, uniformity, pairs }
+    spec part = BandMaps(rows.start, band_contrast, band_uniformity, band_pairs)
+    spec after = BandMaps(0, contrast, uniformity, pairs)
     proof band_is_added(before, part, after, image, options, rows.end)
   })
 
   prove if image.width > 0 { bands * band_rows >= image.height }
-  Maps { width: image.width, height: image.height, contrast, uniformity, pairs }
+  maps = Maps { width: image.width, height: image.height, contrast, uniformity, pairs }
+  proof maps_are_finished(maps, image, options)
+  maps
 }

@@ -1,6 +1,6 @@
 // What `measure` returns: the measures of the window around each pixel.
 import ./image { Image, Length }
-import ./measured { Items }
+import ./measured { is_fresh_at }
 import ./options { Options }
 
 // The measures of a window that has at least one valid pair. Each is the float that's nearest to
@@ -29,11 +29,12 @@ pub data Maps {
 
 // Whether the maps have the measures of a fresh count at every position.
 pub spec fn Maps.are_fresh(self, image: Image, options: Options) -> Bool {
-  items = Items { top: 0, contrast: @contrast, uniformity: @uniformity, pairs: @pairs }
-  @width == image.width
-    and @height == image.height
-    and items.has_size(image.pixels.size)
-    and items.are_fresh_in(image, options, 0, image.width, 0, image.height)
+  size = image.pixels.size
+  (@width, @height) == (image.width, image.height)
+    and (@contrast.size, @uniformity.size, @pairs.size) == (size, size, size)
+    and every y in 0..image.height {
+      every x in 0..image.width { is_fresh_at(self, image, options, x, y) }
+    }
 }
 
 // Returns the measures of the window around a pixel, or none if it has no valid pairs.

@@ -4,8 +4,8 @@ import ./counts { texture_is_right }
 import ./fresh { fresh_pairs }
 import ./image { Image }
 import ./maps { Texture }
-import ./measured { Items, writing_spoils_nothing }
 import ./options { Options }
+import ./proofs/band_maps { BandMaps, writing_spoils_nothing }
 import ./shape { Shape }
 import ./snake { Plan, comes_before }
 import ./tally
@@ -22,9 +22,7 @@ internal fn measure(
 ) {
   proved require plan.is_for(Shape.of(image), options) and rows.start <= rows.end
   proved require contrast.size == pairs.size and uniformity.size == pairs.size
-  claim Items { top: rows.start, contrast, uniformity, pairs }.are_fresh_above(
-    image, options, rows.end,
-  )
+  claim BandMaps(rows.start, contrast, uniformity, pairs).are_fresh_above(image, options, rows.end)
 
   claim terminates
 
@@ -32,21 +30,19 @@ internal fn measure(
     invariant every row in rows.start..rows.end {
       every column in 0..image.width {
         if comes_before(rows, column, row, x, y) {
-          Items { top: rows.start, contrast, uniformity, pairs }.are_fresh(
-            image, options, column, row,
-          )
+          BandMaps(rows.start, contrast, uniformity, pairs).are_fresh(image, options, column, row)
         }
       }
     }
 
-    spec before = Items { top: rows.start, contrast, uniformity, pairs }
+    spec before = BandMaps(rows.start, contrast, uniformity, pairs)
     at = (y - rows.start) * image.width + x
     texture = counts.texture() else Texture { contrast: F64.nan(), uniformity: F64.nan(), pairs: 0 }
     contrast[at] = texture.contrast
     uniformity[at] = texture.uniformity
     pairs[at] = u32(texture.pairs)
 
-    spec after = Items { top: rows.start, contrast, uniformity, pairs }
+    spec after = BandMaps(rows.start, contrast, uniformity, pairs)
     prove after.are_fresh(image, options, x, y) by {
       snake.counts_are_fresh(plan, counts, image, options, x, y)
       found = fresh_pairs(image, options, x, y)

@@ -5,10 +5,12 @@
 // window's sums are then those of the one on its left, with one column more and one less.
 import ./floats { float_of }
 import ./fresh { Layer, Picture }
-import ./measured { are_measures, is_contrast }
+import ./measured { is_contrast }
 import ./options { Order }
 import ./patch { PairGrid, Patch, grid_has_pair, grid_shows_layer, max_columns, vector_pixels }
-import ./tally { Pair, equal_level_count, matches_of, squared_difference, squared_differences }
+import ./tally {
+  Pair, equal_level_count, matches_of, squared_difference, squared_differences, uniformity_of,
+}
 import ./window { Block, Side, Window, blocks_fit, max_side, max_window_pairs, pairs_of_blocks }
 
 part proofs/sums
@@ -26,14 +28,30 @@ type Columns {
   equal: [u16; column_count] = [0; column_count],
 }
 
+// A window's sums are kept in three parts, which all slide in the same way. The last has the valid
+// pairs in its low half, and the equal ones in its high half.
+const lows_part = 0
+const highs_part = 1
+const counts_part = 2
+const part_count = 3
+
 pub type RowSums {
   // The blocks that have the same width share their columns.
   widths: List<Side>,
   columns: List<Columns>,
 
-  // Each window's lows, its highs, and its valid and equal pairs in the two halves of a number.
-  windows: [[u32; max_columns]; 3] = [[0; max_columns]; 3],
+  windows: [[u32; max_columns]; part_count] = [[0; max_columns]; part_count],
 }
+
+// The sum of the squared differences in the row's window x.
+inline fn RowSums.differences_at(self, x: Int) -> u64 {
+  u64(@windows[lows_part][x]) + (u64(@windows[highs_part][x]) << 16)
+}
+
+// How many valid pairs it has, and how many of those have equal levels.
+inline fn RowSums.valid_at(self, x: Int) -> u32 { @windows[counts_part][x] & 0xffff }
+
+inline fn RowSums.equal_at(self, x: Int) -> u32 { @windows[counts_part][x] >> 16 }
 
 // Whether the sums for the row's window x are exactly those of these pairs.
 pub spec fn RowSums.has_sums(self, x: Int, pairs: [Pair]) -> Bool {
@@ -41,8 +59,8 @@ pub spec fn RowSums.has_sums(self, x: Int, pairs: [Pair]) -> Bool {
 
   0 <= x < max_columns
     and pairs.size <= max_window_pairs
-    and @windows[0][x] + 65_536 * @windows[1][x] == squared_differences(pairs)
-    and @windows[2][x] == pairs.size + 65_536 * equal_level_count(pairs)
+    and @windows[lows_part][x] + 65_536 * @windows[highs_part][x] == squared_differences(pairs)
+    and @windows[counts_part][x] == pairs.size + 65_536 * equal_level_count(pairs)
 }
 
 pub fn RowSums.new(window: Window) -> RowSums {
@@ -220,30 +238,30 @@ const lanes = 16
 simd fn RowSums.add_up(edit self, patch: Patch, window: Window) {
   proved require @suits(window) and every columns in @columns { columns.have_margin() }
   claim identical(@columns, old @columns) and @widths == old @widths
-  claim every part in 0..3 {
+  claim every part in 0..part_count {
     every x in 0..patch.columns {
       wraps_to(window_sum(@columns, @widths, @columns.size, part, x), @windows[part][x])
     }
   }
 
   widths = @widths[..@columns.size]
-  var before = [[u32(0); lanes]; 3]
+  var before = [[u32(0); lanes]; part_count]
   spec first = -(window.width - 1).ceil_div(lanes) * lanes
-  prove every part in 0..3 {
+  prove every part in 0..part_count {
     window_sum(@columns, @widths, @columns.size, part, first - 1) == 0
   }
 
   for vector in -(window.width - 1).ceil_div(lanes)..patch.columns.ceil_div(lanes) {
-    invariant every part in 0..3 {
+    invariant every part in 0..part_count {
       every at in 0..min(vector * lanes, max_columns) {
         wraps_to(window_sum(@columns, @widths, @columns.size, part, at), @windows[part][at])
       }
     }
 
     x = vector * lanes
-    var changes = [[u32(0); lanes]; 3]
+    var changes = [[u32(0); lanes]; part_count]
     for i, columns in @columns {
-      invariant every part in 0..3 {
+      invariant every part in 0..part_count {
         every k in 0..lanes {
           wraps_to(change_at(@columns, @widths, i, part, x + k), changes[part][k])
         }
@@ -252,7 +270,7 @@ simd fn RowSums.add_up(edit self, patch: Patch, window: Window) {
       columns.add_changes(x, widths[i], edit changes)
     }
 
-    for part in 0..3 {
+    for part in 0..part_count {
       invariant every done in 0..part {
         every k in 0..lanes {
           wraps_to(
@@ -277,8 +295,8 @@ simd fn RowSums.add_up(edit self, patch: Patch, window: Window) {
 }
 
 // Adds what these columns change in the sums, from each window's left neighbor to itself.
-inline fn Columns.add_changes(self, x: Int, width: Side, edit changes: [[u32; lanes]; 3]) {
-  claim every part in 0..3 {
+inline fn Columns.add_changes(self, x: Int, width: Side, edit changes: [[u32; lanes]; part_count]) {
+  claim every part in 0..part_count {
     every k in 0..lanes {
       change = @part_at(part, x + k - 1 + width) - @part_at(part, x + k - 1)
       wraps_to((old changes)[part][k] + change, changes[part][k])
@@ -288,11 +306,11 @@ inline fn Columns.add_changes(self, x: Int, width: Side, edit changes: [[u32; la
   back = margin + x - 1
   front = back + width
   for k in 0..lanes {
-    changes[0][k] = changes[0][k] +% @lows[front + k] -% @lows[back + k]
-    changes[1][k] = changes[1][k] +% @highs[front + k] -% @highs[back + k]
+    changes[lows_part][k] = changes[lows_part][k] +% @lows[front + k] -% @lows[back + k]
+    changes[highs_part][k] = changes[highs_part][k] +% @highs[front + k] -% @highs[back + k]
     valid = u32(@valid[front + k]) -% u32(@valid[back + k])
     equal = u32(@equal[front + k]) -% u32(@equal[back + k])
-    changes[2][k] = changes[2][k] +% valid +% (equal <<% 16)
+    changes[counts_part][k] = changes[counts_part][k] +% valid +% (equal <<% 16)
   }
 }
 
@@ -313,9 +331,10 @@ inline fn add_from<back>(items: [u32; lanes]) -> [u32; lanes] {
   sums
 }
 
-// Whether these are the measures of window x, if `matches` is right for it.
+// Whether these are the measures of window x, if `matches` is right for it. See `measure`.
 pub spec fn RowSums.lead_to(
   self,
+  counted: RowSums,
   x: Int,
   order: Order,
   matches: u32,
@@ -325,17 +344,22 @@ pub spec fn RowSums.lead_to(
 ) -> Bool {
   opaque
 
-  every pairs: List<Pair> {
-    if @has_sums(x, pairs) and matches == matches_of(pairs, order) {
-      are_measures(contrast, uniformity, count, pairs, order)
+  (every pairs: List<Pair> {
+    if @has_sums(x, pairs) { is_contrast(contrast, pairs) }
+  })
+    and every pairs: List<Pair> {
+      if counted.has_sums(x, pairs) and matches == matches_of(pairs, order) {
+        count == pairs.size and identical(uniformity, uniformity_of(pairs, order))
+      }
     }
-  }
 }
 
-// Fills in the row's measures. `matches` is what a strip's table counted for each window.
+// Fills in the row's measures. Contrast comes from these sums. The other two come from the sums of
+// what a strip's table counted, and the `matches` that it found in each window.
 pub simd fn RowSums.measure(
   self,
-  window: Window,
+  counted: RowSums,
+  order: Order,
   matches: [u32],
   edit contrast: [F64],
   edit uniformity: [F64],
@@ -345,22 +369,23 @@ pub simd fn RowSums.measure(
   require contrast.size == matches.size, uniformity.size == matches.size, pairs.size == matches.size
 
   claim every x in 0..matches.size {
-    @lead_to(x, window.order, matches[x], contrast[x], uniformity[x], pairs[x])
+    @lead_to(counted, x, order, matches[x], contrast[x], uniformity[x], pairs[x])
   }
 
   var x: Size = 0
   while x + 8 <= matches.size {
-    @measure_at<8>(x, window.order, matches, edit contrast, edit uniformity, edit pairs)
+    @measure_at<8>(counted, x, order, matches, edit contrast, edit uniformity, edit pairs)
     x += 8
   }
 
   for rest in x..matches.size {
-    @measure_at<1>(rest, window.order, matches, edit contrast, edit uniformity, edit pairs)
+    @measure_at<1>(counted, rest, order, matches, edit contrast, edit uniformity, edit pairs)
   }
 }
 
 inline fn RowSums.measure_at<n>(
   self,
+  counted: RowSums,
   x: Int,
   order: Order,
   matches: [u32],
@@ -378,36 +403,35 @@ inline fn RowSums.measure_at<n>(
   }
 
   claim every i in x..x + n {
-    @lead_to(i, order, matches[i], contrast[i], uniformity[i], pairs[i])
+    @lead_to(counted, i, order, matches[i], contrast[i], uniformity[i], pairs[i])
   }
 
   (orders, doubled) = if order is :symmetric { (u32(2), u32(0xffff)) } else { (u32(1), u32(0)) }
   var differences = [0.0; n], squares = [0.0; n], valid = [0.0; n], totals = [0.0; n]
-  for k in 0..n {
-    differences[k] = float_of(u64(@windows[0][x + k]) + (u64(@windows[1][x + k]) << 16))
-  }
+  for k in 0..n { differences[k] = float_of(@differences_at(x + k)) }
+  for k in 0..n { valid[k] = F64(i32(@valid_at(x + k))) }
 
   // n squared is n, plus twice the ways to choose two of n.
-  for k in 0..n { valid[k] = F64(i32(@windows[2][x + k] & 0xffff)) }
   for k in 0..n {
-    cells = (@windows[2][x + k] & 0xffff) + ((@windows[2][x + k] >> 16) & doubled)
+    cells = counted.valid_at(x + k) + (counted.equal_at(x + k) & doubled)
     squares[k] = F64(i32.wrap(cells +% 2 *% matches[x + k]))
   }
 
   for k in 0..n {
-    count = @windows[2][x + k] & 0xffff
+    count = counted.valid_at(x + k)
     totals[k] = F64(i32.wrap(orders *% count *% count))
   }
 
   // These are all exact, so dividing gives the nearest float. With no valid pairs, 0 / 0 gives NaN.
   for k in 0..n { contrast[x + k] = differences[k] / valid[k] }
   for k in 0..n { uniformity[x + k] = squares[k] / totals[k] }
-  for k in 0..n { pairs[x + k] = @windows[2][x + k] & 0xffff }
+  for k in 0..n { pairs[x + k] = counted.valid_at(x + k) }
   prove every i in x..x + n {
-    @lead_to(i, order, matches[i], contrast[i], uniformity[i], pairs[i])
+    @lead_to(counted, i, order, matches[i], contrast[i], uniformity[i], pairs[i])
   } by {
     floats_are_measures(
       self,
+      counted,
       i,
       order,
       matches[i],
@@ -416,26 +440,5 @@ inline fn RowSums.measure_at<n>(
       valid[i - x],
       totals[i - x],
     )
-  }
-}
-
-// Whether this is the contrast of window x.
-pub spec fn RowSums.lead_to_contrast(self, x: Int, contrast: F64) -> Bool {
-  opaque
-
-  every pairs: List<Pair> {
-    if @has_sums(x, pairs) { is_contrast(contrast, pairs) }
-  }
-}
-
-// Fills in only the row's contrast, which needs no table.
-pub simd fn RowSums.measure_contrast(self, edit contrast: [F64]) {
-  require contrast.size <= max_columns
-
-  claim every x in 0..contrast.size { @lead_to_contrast(x, contrast[x]) }
-
-  for x in 0..contrast.size {
-    differences = float_of(u64(@windows[0][x]) + (u64(@windows[1][x]) << 16))
-    contrast[x] = differences / F64(i32(@windows[2][x] & 0xffff))
   }
 }

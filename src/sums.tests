@@ -9,7 +9,7 @@ test "the running sums give a fresh count's measures, from its matches" (seed: u
   for row in 0..sample.patch.rows {
     matches = List.filled_by(size, column => sample.matches_at(column, row))
     sums.move_to(sample.patch, sample.window, row)
-    sums.measure(sample.window, matches, edit contrast, edit uniformity, edit pairs)
+    sums.measure(sums, sample.window.order, matches, edit contrast, edit uniformity, edit pairs)
     for x in 0..size {
       match sample.scene.texture_at(sample.x + x, sample.y + row) {
         some(fresh) => {

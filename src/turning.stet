@@ -6,7 +6,7 @@ import ./binning { binned, kept }
 import ./fresh { Layer, first_pairs, fresh_pairs, picture_of }
 import ./image { Image, Length }
 import ./maps { Maps }
-import ./measured { Items }
+import ./measured { is_fresh_at }
 import ./method { Method }
 import ./options { Offset, Options, Order }
 import ./shape { Shape }
@@ -34,19 +34,16 @@ internal fn measure_turned(
   mask = image.mask.map(flags => turned(flags, width, height, false))
   side_image = Image.of_proved_size(pixels, height, width, mask)
   side = measure_in_bands(side_image, side_options, method, method.band_rows(Shape.of(side_image)))
-  contrast = turned(side.contrast, height, width, 0.0)
-  uniformity = turned(side.uniformity, height, width, 0.0)
-  pairs = turned(side.pairs, height, width, 0)
-  proof maps_are_turned_back(
-    Items { top: 0, contrast: side.contrast, uniformity: side.uniformity, pairs: side.pairs },
-    side_image,
-    side_options,
-    Items { top: 0, contrast, uniformity, pairs },
-    image,
-    options,
-  )
+  maps = Maps {
+    width,
+    height,
+    contrast: turned(side.contrast, height, width, 0.0),
+    uniformity: turned(side.uniformity, height, width, 0.0),
+    pairs: turned(side.pairs, height, width, 0),
+  }
 
-  Maps { width, height, contrast, uniformity, pairs }
+  proof maps_are_turned_back(side, side_image, side_options, maps, image, options)
+  maps
 }
 
 pub fn turned_options(options: Options) -> Options {

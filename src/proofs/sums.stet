@@ -364,8 +364,8 @@ spec fn wraps_to(whole: Int, lane: u32) -> Bool { (whole - lane) % 4_294_967_296
 
 // What a column adds to one of a window's three sums.
 spec fn Columns.part_at(self, part: Int, x: Int) -> Int {
-  if part == 0 { return @value(:low, x) }
-  if part == 1 { @value(:high, x) } else { @value(:valid, x) + 65_536 * @value(:equal, x) }
+  if part == lows_part { return @value(:low, x) }
+  if part == highs_part { @value(:high, x) } else { @value(:valid, x) + 65_536 * @value(:equal, x) }
 }
 
 spec fn Columns.part_between(self, part: Int, left: Int, right: Int) -> Int {
@@ -426,8 +426,12 @@ proof fn changes_add_up(
 }
 
 spec fn part_of(pairs: [Pair], part: Int) -> Int {
-  if part == 0 { return total(pairs, :low) }
-  if part == 1 { total(pairs, :high) } else { total(pairs, :valid) + 65_536 * total(pairs, :equal) }
+  if part == lows_part { return total(pairs, :low) }
+  if part == highs_part {
+    total(pairs, :high)
+  } else {
+    total(pairs, :valid) + 65_536 * total(pairs, :equal)
+  }
 }
 
 // The pairs from `left` up to `right` that the first few blocks have, if they're this wide.
@@ -472,7 +476,13 @@ proof fn shared_part_widens(
   claim shared_part(window, picture, count, width, part, left, left, row) == 0
   claim shared_part(window, picture, count, width, part, left, x + 1, row)
     == shared_part(window, picture, count, width, part, left, x, row)
-      + if part == 0 { low } else if part == 1 { high } else { valid + 65_536 * equal }
+      + if part == lows_part {
+        low
+      } else if part == highs_part {
+        high
+      } else {
+        valid + 65_536 * equal
+      }
 
   if 0 < count <= all {
     shared_part_widens(window, picture, count - 1, width, part, left, x, row)
@@ -593,7 +603,7 @@ proof fn totals_are_sums(pairs: [Pair]) {
 // No window has enough pairs for its sums to wrap around.
 proof fn sums_are_exact(sums: RowSums, patch: Patch, window: Window, row: Int, x: Int) {
   require sums.suits(window), sums.is_at(patch, window, row), 0 <= x < patch.columns, row >= 0
-  require every part in 0..3 {
+  require every part in 0..part_count {
     wraps_to(
       window_sum(sums.columns, sums.widths, sums.columns.size, part, x),
       sums.windows[part][x],
@@ -605,7 +615,7 @@ proof fn sums_are_exact(sums: RowSums, patch: Patch, window: Window, row: Int, x
   claim sums.has_sums(x, pairs)
 
   blocks_fit(window.blocks, window.order, patch.picture(window), x, row)
-  prove every part in 0..3 { sums.windows[part][x] == part_of(pairs, part) } by {
+  prove every part in 0..part_count { sums.windows[part][x] == part_of(pairs, part) } by {
     window_sum_is_shared(sums, patch, window, sums.columns.size, part, x, row)
     blocks_are_shared_out(
       window,
@@ -623,6 +633,7 @@ proof fn sums_are_exact(sums: RowSums, patch: Patch, window: Window, row: Int, x
 
 proof fn floats_are_measures(
   sums: RowSums,
+  counted: RowSums,
   x: Int,
   order: Order,
   matches: u32,
@@ -633,20 +644,20 @@ proof fn floats_are_measures(
 ) {
   require 0 <= x < max_columns
 
-  spec count = sums.windows[2][x] & 0xffff
-  spec cells = count + if order is :symmetric { sums.windows[2][x] >> 16 } else { 0 }
+  spec count = counted.valid_at(x)
+  spec cells = count + if order is :symmetric { counted.equal_at(x) } else { 0 }
   spec whole = if order is :symmetric { 2 * count * count } else { count * count }
 
-  require identical(differences, float_of(u64(sums.windows[0][x] + 65_536 * sums.windows[1][x])))
-  require identical(valid, F64(count))
+  require identical(differences, float_of(sums.differences_at(x)))
+  require identical(valid, F64(sums.valid_at(x)))
   require cells + 2 * matches >= 1 << 31 or identical(squares, F64(Int(cells) + 2 * matches))
   require count > max_window_pairs or identical(total, F64(Int(whole)))
 
-  claim sums.lead_to(x, order, matches, differences / valid, squares / total, count)
+  claim sums.lead_to(counted, x, order, matches, differences / valid, squares / total, count)
 
   prove every pairs: List<Pair> {
-    if sums.has_sums(x, pairs) and matches == matches_of(pairs, order) {
-      are_measures(differences / valid, squares / total, count, pairs, order)
+    if counted.has_sums(x, pairs) and matches == matches_of(pairs, order) {
+      count == pairs.size and identical(squares / total, uniformity_of(pairs, order))
     }
   } by {
     tally.matches_give_squares(pairs, order)

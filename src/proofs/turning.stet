@@ -249,27 +249,27 @@ proof fn measures_are_turned(
 }
 
 // The maps of an image on its side are the image's own, once they're turned back.
-pub proof fn maps_are_turned_back(
-  side_items: Items,
+proof fn maps_are_turned_back(
+  side_maps: Maps,
   side: Image,
   side_options: Options,
-  items: Items,
+  maps: Maps,
   image: Image,
   options: Options,
 ) {
   require is_on_its_side(side, image), are_turned(side_options, options)
-  require side_items.top == 0, items.top == 0
-  require side_items.are_fresh_in(side, side_options, 0, side.width, 0, side.height)
-  require is_turned(items.contrast, side_items.contrast, side.width, side.height)
-  require is_turned(items.uniformity, side_items.uniformity, side.width, side.height)
-  require is_turned(items.pairs, side_items.pairs, side.width, side.height)
+  require (maps.width, maps.height) == (image.width, image.height)
+  require side_maps.are_fresh(side, side_options)
+  require is_turned(maps.contrast, side_maps.contrast, side.width, side.height)
+  require is_turned(maps.uniformity, side_maps.uniformity, side.width, side.height)
+  require is_turned(maps.pairs, side_maps.pairs, side.width, side.height)
 
-  claim items.are_fresh_in(image, options, 0, image.width, 0, image.height)
+  claim maps.are_fresh(image, options)
 
   prove every y in 0..image.height {
-    every x in 0..image.width { items.are_fresh(image, options, x, y) }
+    every x in 0..image.width { is_fresh_at(maps, image, options, x, y) }
   } by {
-    prove side_items.are_fresh(side, side_options, y, x)
+    prove is_fresh_at(side_maps, side, side_options, y, x)
     measures_are_turned(side, side_options, image, options, x, y)
   }
 }
