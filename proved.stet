@@ -16,6 +16,8 @@ import ./src/picture { GrayPicture, Measure, is_fitted, is_measurable, values_of
 import ./src/scale { Scale, shades_keep_order }
 import ./src/tally { Pair, equal_level_squares, squared_differences, squares }
 
+part src/proofs/laws
+
 // A window with no valid pairs is marked in all three maps, and no other is marked in any.
 pub proof fn just_empty_windows_are_marked(
   maps: Maps,
@@ -98,27 +100,6 @@ pub proof fn only_the_window_matters(a: Image, b: Image, options: Options, x: In
   }
 }
 
-proof fn layers_agree(layer: Layer, picture: Picture, width: Int, height: Int, x: Int, y: Int) {
-  require layer.picture.width == picture.width, layer.picture.height == picture.height
-  require every row in 0..picture.height {
-    every column in 0..picture.width {
-      if shows(picture.width, width, x, column) and shows(picture.height, height, y, row) {
-        layer.picture.level_at(column, row) == picture.level_at(column, row)
-      }
-    }
-  }
-
-  spec other = Layer { ..layer, picture }
-
-  claim layer.window(width, height, x, y) == other.window(width, height, x, y)
-
-  (left, top) = (x - (width - 1) / 2, y - (height - 1) / 2)
-  right = left + width - max(layer.offset.dx, -layer.offset.dx)
-  bottom = top + height - max(layer.offset.dy, -layer.offset.dy)
-
-  fresh.rectangle_is_moved(layer, other, 0, 0, left, right, top, bottom)
-}
-
 // Whether `masked` is the image, with the pixels that the options leave out masked by hand.
 spec fn is_masked_by_hand(masked: Image, image: Image, options: Options) -> Bool {
   masked.width == image.width
@@ -155,33 +136,6 @@ pub proof fn bins_only_change_uniformity(
   masking_leaves_out(image, options, masked, other, options.offsets.size, x, y)
   no_bins_change_nothing(first_pairs(masked, other, options.offsets.size, x, y), other)
   prove is_fresh_at(maps, image, options, x, y) and is_fresh_at(by_hand, masked, other, x, y)
-}
-
-proof fn masking_leaves_out(
-  image: Image,
-  options: Options,
-  masked: Image,
-  other: Options,
-  count: Int,
-  x: Int,
-  y: Int,
-) {
-  require is_kept_part(picture_of(masked), picture_of(image), options)
-  require other == Options { ..options, bins: other.bins, outside: :nearer_bin }
-  decreases count
-
-  claim first_pairs(masked, other, count, x, y)
-    == kept(first_pairs(image, options, count, x, y), options)
-
-  if 0 < count <= options.offsets.size {
-    masking_leaves_out(image, options, masked, other, count - 1, x, y)
-    offset = options.offsets[count - 1]
-    (left, top) = (x - (options.window_width - 1) / 2, y - (options.window_height - 1) / 2)
-    right = left + options.window_width - max(offset.dx, -offset.dx)
-    bottom = top + options.window_height - max(offset.dy, -offset.dy)
-    layer = Layer { picture: picture_of(image), offset, order: options.order }
-    rectangle_is_changed(layer, picture_of(masked), options, left, right, top, bottom)
-  }
 }
 
 // In a scan, a number that's past the last bin has a count of 0.
@@ -328,8 +282,4 @@ pub proof fn measured_maps_can_be_fitted(
     measures_are_in_range(fresh_pairs(image, options, x, y), options.order)
     measures_are_in_range(binned(fresh_pairs(image, options, x, y), options), options.order)
   }
-}
-
-proof fn measures_are_in_range(pairs: [Pair], order: Order) {
-  claim is_measurable(tally.contrast_of(pairs)) and is_measurable(tally.uniformity_of(pairs, order))
 }

@@ -4,6 +4,8 @@
 // and the table only has to shift it. Every step can be undone, so no two pairs share a key.
 import ./tally { Pair, is_equal }
 
+part proofs/keys
+
 // The low half of a key is zero just when the two levels are equal. Each step of the scrambling
 // keeps that true, so the table can tell without unpacking the key.
 pub type PairKey = u32
@@ -39,22 +41,6 @@ pub fn has_equal_levels(key: PairKey) -> Bool { u16.wrap(key) == 0 }
 // The pairs that some keys stand for.
 pub spec fn pairs_of(keys: [PairKey]) -> [Pair] { keys.map(key => levels_of(key)) }
 
-// One pair never has two keys.
-pub proof fn keys_differ(a: PairKey, b: PairKey) {
-  claim (levels_of(a) == levels_of(b)) == (a == b)
-  claim has_equal_levels(a) == is_equal(levels_of(a))
-
-  key_comes_back(a)
-}
-
-proof fn key_comes_back(key: PairKey) {
-  claim key_of(levels_of(key).0, levels_of(key).1) == key
-
-  factors_can_be_undone(key)
-  factors_can_be_undone(fold_high_byte(key *% second_inverse))
-  prove scramble(unscramble(key)) == key
-}
-
 fn scramble(bits: u32) -> u32 {
   claim unscramble(result) == bits
   claim (u16.wrap(result) == 0) == (u16.wrap(bits) == 0)
@@ -75,13 +61,4 @@ fn fold_high_byte(bits: u32) -> u32 {
   claim u16.wrap(result) == u16.wrap(bits)
 
   bits ^ ((bits >> 8) & 0x00ff_0000)
-}
-
-proof fn factors_can_be_undone(bits: u32) {
-  claim bits *% first_factor *% first_inverse == bits
-  claim bits *% second_factor *% second_inverse == bits
-  claim bits *% first_inverse *% first_factor == bits
-  claim bits *% second_inverse *% second_factor == bits
-  claim (u16.wrap(bits *% first_factor) == 0) == (u16.wrap(bits) == 0)
-  claim (u16.wrap(bits *% second_factor) == 0) == (u16.wrap(bits) == 0)
 }
