@@ -54,7 +54,7 @@ pub fn Slots.reserve(edit self, wanted: Int) {
     @free.push(0)
     @free[@free_size] = u16(@free.size)
     @free_size += 1
-    proof slot_is_made(old self, before, self)
+    proof slot_is_made(before, self)
   }
 }
 
@@ -156,3 +156,17 @@ inline fn Slots.remove(edit self, departure: Departure, increments: [u16]) -> [u
 
 // Returns how many slots are taken.
 pub fn Slots.taken(self) -> Int { @free.size - @free_size }
+
+// Whenever a table is between two of its pairs, a slot is free just if none of its windows needs
+// it.
+pub proof fn just_needed_slots_are_taken(slots: Slots, ledger: Ledger, held: Held, slot: SlotId) {
+  require slots.keep(ledger, held), 1 <= slot <= slots.free.size
+
+  claim (slots.free_list().count_of(slot) == 0) == ledger.needs(held, slot)
+
+  prove every cell: Cell {
+    if ledger.sweep.holds(held, cell) and ledger.slot_of(cell) == slot { not slots.is_zero(slot) }
+  } by {
+    slot_is_in_use(slots, ledger, held, cell)
+  }
+}

@@ -4,7 +4,9 @@
 // the pairs that had probed past its slot move back. So the table never needs to be rebuilt.
 import masks
 import ./bitmap { clear_bit_if, is_set, set_bit, word_bits }
-import ./keys { PairKey, has_equal_levels, keys_differ, levels_of, pairs_of }
+import ./keys {
+  PairKey, has_equal_levels, key_shows_equal_levels, keys_differ, levels_of, pairs_of,
+}
 import ./tally { Pair, are_same_pairs, squares_after_adding, squares_after_removing, without_one }
 
 part proofs/table
@@ -101,7 +103,7 @@ pub fn PairTable.add(edit self, pairs: [PairKey]) {
     squares += step
     equal_level_squares += if has_equal_levels(key) { step } else { 0 }
     proof squares_after_adding(held, levels_of(key))
-    proof keys_differ(key, key)
+    proof key_shows_equal_levels(key)
     spec held = held + [levels_of(key)]
   }
 
@@ -140,7 +142,7 @@ pub fn PairTable.remove(edit self, pairs: [PairKey]) {
     squares -= step
     equal_level_squares -= if has_equal_levels(key) { step } else { 0 }
     proof squares_after_removing(held, levels_of(key))
-    proof keys_differ(key, key)
+    proof key_shows_equal_levels(key)
     prove pairs_of(pairs[..done + 1]) == pairs_of(pairs[..done]) + [levels_of(key)]
     spec held = without_one(held, levels_of(key))
   }

@@ -317,9 +317,7 @@ proof fn edge_is_stored(
   prove every number in max(ring.oldest(step - 1), 0)..(step + 1) * ring.stride {
     ring.has_node(after, number, ledger.slot_of(ring.cell(number)))
   } by {
-    if number < step * ring.stride {} else {
-      node_is_in_edge(ring, step, number - step * ring.stride)
-    }
+    if number >= step * ring.stride { node_is_in_edge(ring, step, number - step * ring.stride) }
   }
 }
 
@@ -574,7 +572,7 @@ proof fn edge_is_linked(
       or (older.get(ring.place(number)) is some(id)
         and longer.is_link(id, longer.hashes[number], number))
   } by {
-    if number < first {} else {
+    if number >= first {
       node_is_in_edge(ring, step, number - first)
       newest_is_a_link(
         chains,
@@ -670,7 +668,7 @@ proof fn bit_is_listed(
 
   unfold search.is_listing(before, first, mask, end, next)
   one_bit_fewer(mask)
-  if mask == 0 {} else {
+  if mask != 0 {
     prove search.is_candidate(first + bit)
 
     list_skips(search, after, next + 1, first + bit + 1, first + masks.first_set_bit(rest))

@@ -14,10 +14,6 @@ pub proof fn pixel_is_read(image: Image, x: Int, y: Int, at: Int) {
     == if image.mask is some(mask) and mask[at] { none } else { some(image.pixels[at]) }
 }
 
-pub proof fn pair_is_inside(layer: Layer, x: Int, y: Int) {
-  claim if layer.pair_at(x, y) is not none { 0 <= x < layer.columns() and 0 <= y < layer.rows() }
-}
-
 pub proof fn row_splits(layer: Layer, left: Int, middle: Int, right: Int, y: Int) {
   require left <= middle <= right
   decreases right - middle
@@ -25,16 +21,6 @@ pub proof fn row_splits(layer: Layer, left: Int, middle: Int, right: Int, y: Int
   claim layer.row(left, right, y) == layer.row(left, middle, y) + layer.row(middle, right, y)
 
   if middle < right { row_splits(layer, left, middle, right - 1, y) }
-}
-
-pub proof fn rows_split(layer: Layer, left: Int, right: Int, top: Int, middle: Int, bottom: Int) {
-  require top <= middle <= bottom
-  decreases bottom - middle
-
-  claim layer.rectangle(left, right, top, bottom)
-    == layer.rectangle(left, right, top, middle) + layer.rectangle(left, right, middle, bottom)
-
-  if middle < bottom { rows_split(layer, left, right, top, middle, bottom - 1) }
 }
 
 pub proof fn top_row_splits(layer: Layer, left: Int, right: Int, top: Int, bottom: Int) {

@@ -4,9 +4,16 @@ part of keys
 // One pair never has two keys.
 pub proof fn keys_differ(a: PairKey, b: PairKey) {
   claim (levels_of(a) == levels_of(b)) == (a == b)
-  claim has_equal_levels(a) == is_equal(levels_of(a))
 
   key_comes_back(a)
+  key_comes_back(b)
+}
+
+// The table can tell from any key alone whether its levels are equal.
+pub proof fn key_shows_equal_levels(key: PairKey) {
+  claim has_equal_levels(key) == is_equal(levels_of(key))
+
+  key_comes_back(key)
 }
 
 proof fn key_comes_back(key: PairKey) {

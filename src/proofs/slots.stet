@@ -190,20 +190,6 @@ pub spec fn Slots.keep(self, ledger: Ledger, held: Held) -> Bool {
     and @waste_nothing(ledger, held)
 }
 
-// Whenever a table is between two of its pairs, a slot is free just if none of its windows needs
-// it.
-pub proof fn just_needed_slots_are_taken(slots: Slots, ledger: Ledger, held: Held, slot: SlotId) {
-  require slots.keep(ledger, held), 1 <= slot <= slots.free.size
-
-  claim (slots.free_list().count_of(slot) == 0) == ledger.needs(held, slot)
-
-  prove every cell: Cell {
-    if ledger.sweep.holds(held, cell) and ledger.slot_of(cell) == slot { not slots.is_zero(slot) }
-  } by {
-    slot_is_in_use(slots, ledger, held, cell)
-  }
-}
-
 pub proof fn sweep_begins(slots: Slots, sweep: Sweep, rows: Int, row_size: Int) {
   require slots.is_idle(rows, row_size), sweep.is_valid(), sweep.lanes == lanes
   require sweep.size <= row_size, sweep.window.height < rows
@@ -244,7 +230,7 @@ pub spec fn Slots.has_grown(self, before: Slots) -> Bool {
     and (@frees_at_zero() or not before.frees_at_zero())
 }
 
-proof fn slot_is_made(first: Slots, before: Slots, after: Slots) {
+proof fn slot_is_made(before: Slots, after: Slots) {
   require after.counts.size == before.counts.size + lanes, after.free.size == before.free.size + 1
   require every at in 0..after.counts.size { after.counts[at] == (before.counts.get(at) else 0) }
   require 0 <= before.free_size < after.free.size < 65_536, after.free_size == before.free_size + 1

@@ -67,25 +67,9 @@ proof fn layout_covers_its_offset(
       }
     }
   } by {
-    empty_layout(layout, image, options.order, x, y)
+    layer = layout.layer(image, options.order)
+    fresh.window_of_empty_layer(layer, options.window_width, options.window_height, x, y)
   }
-}
-
-proof fn empty_layout(layout: Layout, image: Image, order: Order, x: Int, y: Int) {
-  require layout.suits(Shape.of(image))
-
-  claim (layout.across.size > 0 and layout.down.size > 0) or layout.pairs(image, order, x, y) == []
-
-  layer = layout.layer(image, order)
-  (top, bottom) = (y + layout.down.first, y + layout.down.last + 1)
-  fresh.rectangle_is_cut_off(
-    layer,
-    x + layout.across.first,
-    x + layout.across.last + 1,
-    top,
-    bottom,
-  )
-  fresh.rectangle_fits(layer, 0, 0, cut(top, layer.rows()), cut(bottom, layer.rows()))
 }
 
 pub spec fn Plan.suits(self, shape: Shape) -> Bool {

@@ -441,12 +441,6 @@ pub spec fn Sweep.lane_of(self, at: Int) -> Int {
   if @runs.get(@run_at(at)) is some(run) { min(at - run.start, @lanes - 1) } else { 0 }
 }
 
-pub proof fn place_is_covered(sweep: Sweep, at: Int) {
-  require sweep.is_valid(), 0 <= at < sweep.size
-
-  claim 0 <= sweep.lane_of(at) < sweep.lanes and sweep.covers(sweep.lane_of(at), at)
-}
-
 // Whether no other cell that's held has this one's pair.
 pub spec fn Sweep.is_alone(self, held: Held, cell: Cell) -> Bool {
   opaque
