@@ -317,8 +317,8 @@ maps equal a single scan's on 174 varied scenes, 34 of them with bins (test/stri
 on a 12-megapixel image too, with bins and without, where they also equal a fresh count at about
 28,000 positions (test/large.stet).
 
-To review the proofs, start with the fresh count, which is defined in src/fresh.stet (a window's
-pairs), src/binning.stet (what bins do to them), src/tally.stet (their sums) and src/measured.stet
+To review the proofs, start with the fresh count, which is defined in src/spec/fresh.stet (a window's
+pairs), src/spec/binning.stet (what bins do to them), src/spec/tally.stet (their sums) and src/spec/measured.stet
 (what the maps hold). Then read proved.stet, the claims in texture.stet, src/image.stet,
 src/options.stet, src/bins.stet, src/counts.stet, src/scale.stet and src/picture.stet, those on
 `show` in src/snake.stet and `each` in src/table.stet, and the spec functions that they name. The

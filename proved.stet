@@ -1,20 +1,19 @@
 // What follows from the claims on `measure` and `scan`, which say that they find the pairs of
-// src/fresh.stet and the sums of src/tally.stet. These laws check those two definitions against the
-// spec's own words. The laws at the end are about the pictures that `draw` makes.
-import ./src/axis { shows }
-import ./src/binning {
-  binned, is_kept_part, is_left_out, kept, no_bins_change_nothing, rectangle_is_changed,
-}
+// src/spec/fresh.stet and the sums of src/spec/tally.stet. These laws check those two definitions
+// against the spec's own words. The laws at the end are about the pictures that `draw` makes.
 import ./src/counts { PairCounts }
 import ./src/floats { float_of_is_exact }
-import ./src/fresh { Layer, Picture, first_pairs, fresh_pairs, picture_of }
 import ./src/image { Image }
 import ./src/maps { Maps }
-import ./src/measured { is_fresh_at }
 import ./src/options { Options, Order }
 import ./src/picture { GrayPicture, Measure, is_fitted, is_measurable, values_of }
 import ./src/scale { Scale, shades_keep_order }
-import ./src/tally { Pair, equal_level_squares, squared_differences, squares }
+import ./src/spec/binning {
+  binned, is_kept_part, is_left_out, kept, no_bins_change_nothing, rectangle_is_changed,
+}
+import ./src/spec/fresh { Layer, Raster, first_pairs, fresh_pairs, raster_of, shows }
+import ./src/spec/measured { is_fresh_at }
+import ./src/spec/tally { Pair, equal_level_squares, squared_differences, squares }
 
 part src/proofs/laws
 
@@ -78,7 +77,7 @@ pub proof fn only_the_window_matters(a: Image, b: Image, options: Options, x: In
     every column in 0..a.width {
       if shows(a.width, options.window_width, x, column)
           and shows(a.height, options.window_height, y, row) {
-        picture_of(a).level_at(column, row) == picture_of(b).level_at(column, row)
+        raster_of(a).level_at(column, row) == raster_of(b).level_at(column, row)
       }
     }
   }
@@ -89,13 +88,9 @@ pub proof fn only_the_window_matters(a: Image, b: Image, options: Options, x: In
     first_pairs(a, options, count, x, y) == first_pairs(b, options, count, x, y)
   } by {
     if count > 0 {
-      one = Layer {
-        picture: picture_of(a),
-        offset: options.offsets[count - 1],
-        order: options.order,
-      }
+      one = Layer { raster: raster_of(a), offset: options.offsets[count - 1], order: options.order }
 
-      layers_agree(one, picture_of(b), options.window_width, options.window_height, x, y)
+      layers_agree(one, raster_of(b), options.window_width, options.window_height, x, y)
     }
   }
 }

@@ -3,6 +3,7 @@
 // A pair's position is that of whichever of its pixels is nearer the start of the axis. So the
 // pairs of a window form a rectangle, which is smaller than the window by the offset.
 import ./image { Length }
+import ./spec/fresh { shows }
 
 pub type Axis {
   // The image has pairs at the positions from 0 up to this.
@@ -70,9 +71,4 @@ pub fn Axis.entering(self, from: Length, to: Length) -> Int? {
 
 pub spec fn Axis.holds(self, center: Int, at: Int) -> Bool {
   0 <= at < @size and @first <= at - center <= @last
-}
-
-// Whether a pixel is in the image and in the window around `center`.
-pub spec fn shows(image_length: Int, window_length: Int, center: Int, pixel: Int) -> Bool {
-  0 <= pixel < image_length and -window_length < 2 * (pixel - center) <= window_length
 }

@@ -7,15 +7,15 @@
 import masks
 import ./options { Order }
 import ./patch { PairGrid, Patch, grid_shows_layer }
+import ./proofs/strip_sweep as sweeps {
+  Cell, Sweep, before_step, can_slide, has_matches, keeps_left_of, sweep_of,
+}
 import ./slots as slot_module { Ledger, SlotId, Slots, are_alone, empty_ledger, entering }
+import ./spec/tally { Pair }
 import ./strip {
   Edge, EdgeSize, Path, Step, Strip, edge_size, increments_size, max_edge_size, power_of_two_from,
   strip_width,
 }
-import ./sweep as sweeps {
-  Cell, Sweep, before_step, can_slide, has_matches, keeps_left_of, sweep_of,
-}
-import ./tally { Pair }
 import ./window { Side, Window }
 
 part proofs/chained
@@ -140,7 +140,7 @@ internal simd fn ChainedTable.slide(edit self, patch: Patch, strip: Strip, edit 
 
   proved require @is_ready_for(window) and can_slide(patch, window, strip, lanes)
   claim @is_ready_for(window) and keeps_left_of(old out, out, strip.x)
-  claim has_matches(out, window, patch.picture(window), strip.x, strip.x + lanes)
+  claim has_matches(out, window, patch.raster(window), strip.x, strip.x + lanes)
 
   spec sweep = sweep_of(@edge, patch, strip)
   sources = @start(patch, strip)

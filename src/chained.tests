@@ -1,8 +1,8 @@
 import random
 import texture { Offset, Options }
 import ./patch { max_columns }
-import ../tests/model { Scene, random_scene }
 import ./samples { Sample, sample_of }
+import ../tests/model { Scene, random_scene }
 
 fn expect_fresh_matches(edit table: ChainedTable, sample: Sample, is_upward: Bool) {
   var out = List.filled(max_columns * sample.patch.rows, u32(9999))

@@ -2,10 +2,10 @@
 //
 // The window's left or right edge is then one slice of keys, with its sum ready. So a sideways move
 // reads no pixels and tests no mask, which makes a scan about twice as fast.
-import ./fresh { listed }
 import ./keys { PairKey, levels_of, pairs_of }
 import ./pair_row { PairRow }
-import ./tally { Pair }
+import ./spec/fresh { listed }
+import ./spec/tally { Pair }
 
 part proofs/columns
 

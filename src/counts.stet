@@ -1,12 +1,14 @@
 // The pairs in one window, and the measures that come from their running sums. With bins, the table
 // has the pairs of bin numbers, and only the squared differences are those of the true levels.
-import ./binning { binned }
 import ./floats { nearest_float }
 import ./keys { PairKey, key_of, levels_of, pairs_of, unordered_key_of }
 import ./maps { Texture }
 import ./options { Options, Order }
+import ./spec/binning { binned }
+import ./spec/tally {
+  Pair, are_same_pairs, contrast_of, fraction, measures_ignore_order, uniformity_of,
+}
 import ./table { Capacity, PairTable }
-import ./tally { Pair, are_same_pairs, contrast_of, fraction, measures_ignore_order, uniformity_of }
 
 pub type PairCounts { table: PairTable, pub readonly order: Order, squared_differences: Int = 0 }
 

@@ -6,17 +6,17 @@
 // A slot is 32 bytes, which are either a byte for each of 32 windows or two for each of 16. Slots
 // of 64 bytes are slower, since a load then waits much longer for an earlier store.
 import ./counting { Count, amount_of, count_in, count_out, is_counted_in, is_counted_out }
-import ./fresh
 import ./options { Order }
 import ./patch { PairGrid, Patch, grid_shows_layer, vector_pixels }
 import ./perfect { Course, Hash, Spot, max_slots }
+import ./proofs/strip_sweep as sweeps {
+  Cell, Held, Sweep, before_step, can_slide, has_matches, keeps_left_of, sweep_of,
+}
+import ./spec/fresh
+import ./spec/tally { Pair, weight_of }
 import ./strip {
   Edge, EdgeSize, Run, Step, Strip, increments_size, max_edge_size, power_of_two_from, strip_width,
 }
-import ./sweep as sweeps {
-  Cell, Held, Sweep, before_step, can_slide, has_matches, keeps_left_of, sweep_of,
-}
-import ./tally { Pair, weight_of }
 import ./window { Side, Window, max_side }
 
 part proofs/direct
@@ -101,15 +101,15 @@ internal fn DirectTable.slide(
   edit out: [u32],
 ) -> u16? {
   spec window = old @edge.window
-  spec picture = patch.picture(window)
-  spec course = Course { window, picture, x: strip.x - strip.x % strip_width }
+  spec raster = patch.raster(window)
+  spec course = Course { window, raster, x: strip.x - strip.x % strip_width }
 
   proved require @is_ready_for(window) and can_slide(patch, window, strip, n)
   proved require hash.is_perfect(course) and strip.x + n <= course.x + strip_width
   claim @is_ready_for(window) and keeps_left_of(old out, out, strip.x)
 
   // An overflow is always noticed.
-  claim if result is not none { has_matches(out, window, picture, strip.x, strip.x + n) }
+  claim if result is not none { has_matches(out, window, raster, strip.x, strip.x + n) }
 
   spec sweep = sweep_of(@edge, patch, strip)
   proof {
@@ -194,7 +194,7 @@ simd fn DirectTable.hash_edges(
         edit places = all_places[start..start + lanes]
         edit increments = all_increments[start..start + lanes]
         prove path.index_at(step)
-          == sweep.row(run.block.height, step) * sweep.picture.width + sweep.strip.x + at
+          == sweep.row(run.block.height, step) * sweep.raster.width + sweep.strip.x + at
         hash_pairs<n>(grid, path.index_at(step), @order, hash, plain, edit places, edit increments)
         proof vector_is_hashed<n>(batch, number, at, step, grid, plain, places, increments)
         proof vector_is_stored(

@@ -1,8 +1,8 @@
 import texture { Options }
 import ./patch { max_columns }
 import ./perfect { survey }
-import ../tests/model { Scene, grainy_scene }
 import ./samples { Sample, sample_of, whole_sample }
+import ../tests/model { Scene, grainy_scene }
 
 // Returns false if a lane overflowed.
 fn slides_correctly<C: Count, n>(sample: Sample, is_upward: Bool) -> Bool {

@@ -2,7 +2,7 @@
 //
 // A pair enters and leaves the table once for each row of the window, so it's scrambled once here
 // and the table only has to shift it. Every step can be undone, so no two pairs share a key.
-import ./tally { Pair, is_equal }
+import ./spec/tally { Pair, is_equal }
 
 part proofs/keys
 

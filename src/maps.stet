@@ -1,7 +1,7 @@
 // What `measure` returns: the measures of the window around each pixel.
 import ./image { Image, Length }
-import ./measured { is_fresh_at }
 import ./options { Options }
+import ./spec/measured { is_fresh_at }
 
 // The measures of a window that has at least one valid pair. Each is the float that's nearest to
 // its exact fraction.

@@ -1,12 +1,12 @@
 // Turns one row of an image into the pairs that it has at one offset. This is the only place
 // where the single window reads pixels or the mask.
-import ./binning { counted, kept_differences, numbers_keep_order, one_pair_is_counted }
 import ./bins { Bins }
-import ./fresh { Layer, listed, picture_of, pixel_is_read }
 import ./image { Image }
 import ./keys { PairKey, key_of, levels_of, unordered_key_of }
 import ./options { Offset, Options, Order }
-import ./tally { Pair, squared_difference }
+import ./spec/binning { counted, kept_differences, numbers_keep_order, one_pair_is_counted }
+import ./spec/fresh { Layer, listed, pixel_is_read, raster_of }
+import ./spec/tally { Pair, squared_difference }
 
 // Each list has an item for every position, so that the loops which fill them can be vectorized.
 // Where a pair is masked, its key and its difference mean nothing. With bins, the key is that of
@@ -29,7 +29,7 @@ pub spec fn PairRow.difference_at(self, x: Int) -> Int {
 }
 
 pub spec fn PairRow.layer(self, image: Image) -> Layer {
-  Layer { picture: picture_of(image), offset: @offset, order: @order }
+  Layer { raster: raster_of(image), offset: @offset, order: @order }
 }
 
 // Whether this is a buffer for the image's rows.

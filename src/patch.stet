@@ -2,10 +2,10 @@
 // measured. Whatever is outside the image is masked, so the loops that read it have no borders.
 import ./axis { Span }
 import ./bins { Bins }
-import ./fresh { Layer, Picture, picture_of }
 import ./image { Image }
 import ./options { Offset, Order }
-import ./tally { Pair }
+import ./spec/fresh { Layer, Raster, raster_of }
+import ./spec/tally { Pair }
 import ./window { Block, Window, max_side, pairs_of_blocks }
 
 part proofs/patch
@@ -33,8 +33,8 @@ pub type Patch {
 }
   claim @is_masked.size == @levels.size
 
-pub spec fn Patch.picture(self, window: Window) -> Picture {
-  Picture {
+pub spec fn Patch.raster(self, window: Window) -> Raster {
+  Raster {
     width: @stride,
     height: @rows + window.height - 1,
     levels: @levels,
@@ -57,7 +57,7 @@ pub spec fn Patch.is_like(self, other: Patch) -> Bool {
 
 // The valid pairs of the patch's window (x, y).
 pub spec fn Patch.pairs_at(self, window: Window, x: Int, y: Int) -> [Pair] {
-  window.pairs_at(@picture(window), x, y)
+  window.pairs_at(@raster(window), x, y)
 }
 
 // Neighboring pairs of one row. Where a pair is masked, its levels mean nothing.
@@ -78,7 +78,7 @@ internal fn Patch.load(edit self, image: Image, window: Window, columns: Span, r
   claim every y in 0..@rows {
     every x in 0..@columns {
       (left, top) = (columns.start + x - window.left, rows.start + y - window.top)
-      @pairs_at(window, x, y) == window.pairs_at(picture_of(image), left, top)
+      @pairs_at(window, x, y) == window.pairs_at(raster_of(image), left, top)
     }
   }
 
@@ -94,12 +94,12 @@ internal fn Patch.load(edit self, image: Image, window: Window, columns: Span, r
   spec width = @columns + window.width - 1
   for row in 0..pixel_rows {
     invariant @levels.size == @is_masked.size and @levels.size >= pixel_rows * @stride
-    invariant is_copy(@picture(window), picture_of(image), left, top, width, row)
+    invariant is_copy(@raster(window), raster_of(image), left, top, width, row)
 
-    spec before = @picture(window)
+    spec before = @raster(window)
     @is_masked.chunk(row, @stride).fill(true)
     if not 0 <= top + row < image.height {
-      proof row_is_copied(before, @picture(window), image, left, top, width, row)
+      proof row_is_copied(before, @raster(window), image, left, top, width, row)
       continue
     }
 
@@ -116,19 +116,19 @@ internal fn Patch.load(edit self, image: Image, window: Window, columns: Span, r
       none => @is_masked[to..to + size].fill(false)
     }
 
-    proof row_is_copied(before, @picture(window), image, left, top, width, row)
+    proof row_is_copied(before, @raster(window), image, left, top, width, row)
   }
 
   prove every y in 0..@rows {
     every x in 0..@columns {
-      @pairs_at(window, x, y) == window.pairs_at(picture_of(image), left + x, top + y)
+      @pairs_at(window, x, y) == window.pairs_at(raster_of(image), left + x, top + y)
     }
   } by {
     blocks_are_copied(
       window.blocks,
       window,
-      @picture(window),
-      picture_of(image),
+      @raster(window),
+      raster_of(image),
       left,
       top,
       width,
@@ -181,7 +181,7 @@ pub spec fn PairGrid.shows(self, layer: Layer) -> Bool {
 
   every y in 0..layer.rows() {
     every x in 0..layer.columns() {
-      @pair_at(y * layer.picture.width + x, layer.order) == layer.pair_at(x, y)
+      @pair_at(y * layer.raster.width + x, layer.order) == layer.pair_at(x, y)
     }
   }
 }

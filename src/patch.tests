@@ -1,5 +1,5 @@
-import ../tests/model { random_scene }
 import ./samples { Sample, sample_of }
+import ../tests/model { random_scene }
 
 test "each window of a patch has the valid pairs of the image's window" (seed: u32) {
   Sample { scene, window, patch, x, y } = sample_of(random_scene(seed, 9, 9), seed) else return

@@ -1,9 +1,9 @@
 // Looks for a hash under which no two pairs in a strip's windows collide. There's a small one where
 // the grain is fine, since the levels under the windows are then close together.
-import ./fresh { Picture }
 import ./patch { Column, PairGrid, Patch, grid_has_pair, grid_shows_layer, vector_pixels }
+import ./spec/fresh { Raster }
+import ./spec/tally { Pair }
 import ./strip { power_of_two_from, strip_width }
-import ./tally { Pair }
 import ./window { Window, pairs_of_blocks }
 
 part proofs/perfect
@@ -21,7 +21,7 @@ pub inline fn Hash.slot_of(self, first: u16, second: u16) -> u16 {
 pub type Grain = all_masked | fine(Hash) | coarse
 
 // The part of a patch that a strip slides through, whose first window is at column x.
-pub spec data Course { window: Window, picture: Picture, x: Int }
+pub spec data Course { window: Window, raster: Raster, x: Int }
 
 // A position there, in the pairs of one of the window's blocks.
 pub spec data Spot { block: Int, at: Int, row: Int }
@@ -31,7 +31,7 @@ pub spec fn Course.pair_at(self, spot: Spot) -> Pair? {
 
   block = try @window.blocks.get(spot.block)
   if not 0 <= spot.at < block.width + strip_width - 1 { return none }
-  @window.layer(@picture, block).pair_at(@x + spot.at, spot.row)
+  @window.layer(@raster, block).pair_at(@x + spot.at, spot.row)
 }
 
 pub spec fn Course.is_all_masked(self) -> Bool {
@@ -54,7 +54,7 @@ pub spec fn Hash.is_perfect(self, course: Course) -> Bool {
 
 // Looks at the pairs of the strip that starts at column x. The answer holds for either direction.
 internal simd fn survey(patch: Patch, window: Window, x: Column) -> Grain {
-  spec course = Course { window, picture: patch.picture(window), x }
+  spec course = Course { window, raster: patch.raster(window), x }
 
   proved require patch.has_room_for(window) and x <= patch.columns
   claim if result is :fine(hash) { hash.is_perfect(course) }
@@ -88,7 +88,7 @@ internal simd fn survey(patch: Patch, window: Window, x: Column) -> Grain {
     above = here
   }
 
-  prove course.is_within(course.picture.height, spread, widest)
+  prove course.is_within(course.raster.height, spread, widest)
   proof all_is_surveyed(course, spread, widest)
   if spread < 0 { return :all_masked }
 
@@ -106,7 +106,7 @@ type Extremes { lowest: u16 = 65_535, highest: u16 = 0, widest: u16 = 0 }
 const lanes = vector_pixels
 
 inline fn extremes_of(patch: Patch, window: Window, x: Column, top: Int) -> Extremes {
-  spec course = Course { window, picture: patch.picture(window), x }
+  spec course = Course { window, raster: patch.raster(window), x }
   spec bottom = top + group_rows(window)
 
   proved require patch.has_room_for(window) and x <= patch.columns and top >= 0

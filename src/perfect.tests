@@ -1,6 +1,6 @@
 import texture { Options }
-import ../tests/model { Scene, grainy_scene, terraced_scene }
 import ./samples { Sample, sample_of, whole_sample }
+import ../tests/model { Scene, grainy_scene, terraced_scene }
 
 fn expect_no_collisions(sample: Sample, hash: Hash, row: Int) {
   var owners = Map<u16, (u16, u16)>()

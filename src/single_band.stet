@@ -1,14 +1,14 @@
 // Measures a band of the image with a single window.
 import ./axis { Span }
 import ./counts { texture_is_right }
-import ./fresh { fresh_pairs }
 import ./image { Image }
 import ./maps { Texture }
 import ./options { Options }
 import ./proofs/band_maps { BandMaps, writing_spoils_nothing }
 import ./shape { Shape }
 import ./snake { Plan, comes_before }
-import ./tally
+import ./spec/fresh { fresh_pairs }
+import ./spec/tally
 
 // The three slices are the maps' items for the given rows.
 internal fn measure(

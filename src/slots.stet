@@ -2,8 +2,8 @@
 // same levels, and is free again as soon as the last of them has left.
 import masks
 import ./counting { amount_of, count_in, count_out, is_counted_in, is_counted_out }
+import ./proofs/strip_sweep as sweeps { Cell, Held, Sweep, before_step }
 import ./strip { Step, increments_size, strip_width }
-import ./sweep as sweeps { Cell, Held, Sweep, before_step }
 
 part proofs/slots
 

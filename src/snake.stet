@@ -1,17 +1,19 @@
 // Moves a window over an image: right along a row, down one, left along the next, and so on. Each
 // move deletes the pairs on one edge and adds those on the opposite edge.
 import ./axis { Axis, Span }
-import ./binning { add_up_to, counted, counting_ignores_order, counting_splits, kept_differences }
 import ./columns { Columns }
 import ./counts { PairCounts }
-import ./fresh { Layer, cut, first_pairs, picture_of }
 import ./image { Image }
 import ./keys { PairKey, pairs_of }
 import ./options { Offset, Options, OptionsError, Order }
 import ./pair_row { PairRow }
 import ./shape { Shape }
+import ./spec/binning {
+  add_up_to, counted, counting_ignores_order, counting_splits, kept_differences,
+}
+import ./spec/fresh { Layer, cut, first_pairs, raster_of }
+import ./spec/tally { Pair, are_same_pairs }
 import ./table { Capacity, max_pairs }
-import ./tally { Pair, are_same_pairs }
 
 part proofs/snake
 

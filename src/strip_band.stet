@@ -1,11 +1,11 @@
 // Measures a band of the image with strips of windows, a patch at a time.
 import ./axis { Span }
-import ./fresh { fresh_pairs }
 import ./image { Image }
 import ./options { Options }
 import ./patch { max_columns, max_rows }
 import ./proofs/band_maps { BandMaps, writing_spoils_nothing }
 import ./shape { Shape }
+import ./spec/fresh { fresh_pairs }
 import ./strip_meter { Meter }
 import ./window { Window }
 

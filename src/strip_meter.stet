@@ -3,17 +3,17 @@
 // Contrast comes from the pixels' levels. Uniformity comes from what the tables count, which is
 // those same levels, or with bins, their bin numbers.
 import ./axis { Span }
-import ./binning { binned, has_numbers, is_kept_part, no_bins_change_nothing }
-import ./fresh { fresh_pairs, picture_of }
 import ./image { Image }
-import ./measured { are_measures }
 import ./options { Options }
 import ./patch { Patch, Rows, max_columns }
+import ./proofs/strip_sweep { has_matches, has_matches_at }
 import ./shape { Shape }
+import ./spec/binning { binned, has_numbers, is_kept_part, no_bins_change_nothing }
+import ./spec/fresh { fresh_pairs, raster_of }
+import ./spec/measured { are_measures }
+import ./spec/tally { Pair }
 import ./sums { RowSums }
-import ./sweep { has_matches, has_matches_at }
 import ./tables { Tables }
-import ./tally { Pair }
 import ./window { Window, blocks_are_changed, window_is_fresh }
 
 part proofs/strip_meter
@@ -67,8 +67,8 @@ internal fn Meter.load(
     @numbers.load_bins(@levels, bins)
 
     // What these two did to each pixel, they did to each window's pairs.
-    prove is_kept_part(@levels.picture(window), loaded.picture(window), options)
-    prove has_numbers(@numbers.picture(window), @levels.picture(window), options)
+    prove is_kept_part(@levels.raster(window), loaded.raster(window), options)
+    prove has_numbers(@numbers.raster(window), @levels.raster(window), options)
   }
 
   counted = if options.bins is none { @levels } else { @numbers }

@@ -4,11 +4,11 @@
 // Each column of pairs has its sums, which gain a row and lose one as the windows move down. A
 // window's sums are then those of the one on its left, with one column more and one less.
 import ./floats { float_of }
-import ./fresh { Layer, Picture }
-import ./measured { is_contrast }
 import ./options { Order }
 import ./patch { PairGrid, Patch, grid_has_pair, grid_shows_layer, max_columns, vector_pixels }
-import ./tally {
+import ./spec/fresh { Layer, Raster }
+import ./spec/measured { is_contrast }
+import ./spec/tally {
   Pair, equal_level_count, matches_of, squared_difference, squared_differences, uniformity_of,
 }
 import ./window { Block, Side, Window, blocks_fit, max_side, max_window_pairs, pairs_of_blocks }
@@ -107,7 +107,7 @@ fn Columns.move_blocks(edit self, patch: Patch, window: Window, width: Side, row
 }
 
 simd fn Columns.move_to(edit self, patch: Patch, window: Window, block: Block, row: Int) {
-  spec layer = window.layer(patch.picture(window), block)
+  spec layer = window.layer(patch.raster(window), block)
   spec end = patch.columns + block.width - 1
 
   proved require patch.has_room_for(window) and block.fits(window.width, window.height)

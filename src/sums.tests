@@ -1,5 +1,5 @@
-import ../tests/model { random_scene }
 import ./samples { sample_of }
+import ../tests/model { random_scene }
 
 test "the running sums give a fresh count's measures, from its matches" (seed: u32) {
   sample = sample_of(random_scene(seed, 40, 6), seed) else return

@@ -7,7 +7,9 @@ import ./bitmap { clear_bit_if, is_set, set_bit, word_bits }
 import ./keys {
   PairKey, has_equal_levels, key_shows_equal_levels, keys_differ, levels_of, pairs_of,
 }
-import ./tally { Pair, are_same_pairs, squares_after_adding, squares_after_removing, without_one }
+import ./spec/tally {
+  Pair, are_same_pairs, squares_after_adding, squares_after_removing, without_one,
+}
 
 part proofs/table
 

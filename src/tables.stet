@@ -3,8 +3,8 @@ import ./chained { ChainedTable }
 import ./direct { DirectTable }
 import ./patch { Column, Patch, max_columns }
 import ./perfect { Course, Hash, survey }
+import ./proofs/strip_sweep as sweeps { can_slide, has_matches, keeps_left_of }
 import ./strip { Strip, strip_width }
-import ./sweep as sweeps { can_slide, has_matches, keeps_left_of }
 import ./window { Window }
 
 const half_width = strip_width / 2
@@ -31,7 +31,7 @@ pub spec fn Tables.are_ready_for(self, window: Window) -> Bool {
 spec fn can_hash(patch: Patch, window: Window, strip: Strip, hash: Hash) -> Bool {
   can_slide(patch, window, strip, strip_width)
     and strip.x % strip_width == 0
-    and hash.is_perfect(Course { window, picture: patch.picture(window), x: strip.x })
+    and hash.is_perfect(Course { window, raster: patch.raster(window), x: strip.x })
 }
 
 pub fn Tables.new() -> Tables {
@@ -43,10 +43,10 @@ pub fn Tables.new() -> Tables {
 // Records the matches of all of a patch's windows.
 internal fn Tables.slide_all(edit self, patch: Patch, window: Window, edit out: [u32]) {
   proved require patch.has_room_for(window) and @are_ready_for(window)
-  claim @are_ready_for(window) and has_matches(out, window, patch.picture(window), 0, patch.columns)
+  claim @are_ready_for(window) and has_matches(out, window, patch.raster(window), 0, patch.columns)
 
   for x in 0..patch.columns by strip_width {
-    invariant has_matches(out, window, patch.picture(window), 0, x)
+    invariant has_matches(out, window, patch.raster(window), 0, x)
 
     @slide(patch, window, x, edit out)
   }
@@ -57,7 +57,7 @@ fn Tables.slide(edit self, patch: Patch, window: Window, x: Column, edit out: [u
   proved require patch.has_room_for(window) and x < patch.columns and x % strip_width == 0
   proved require @are_ready_for(window)
   claim @are_ready_for(window) and keeps_left_of(old out, out, x)
-  claim has_matches(out, window, patch.picture(window), x, x + strip_width)
+  claim has_matches(out, window, patch.raster(window), x, x + strip_width)
 
   strip = Strip.new(patch, window, x, x / strip_width % 2 == 1)
   match survey(patch, window, x) {
@@ -72,12 +72,12 @@ fn Tables.slide(edit self, patch: Patch, window: Window, x: Column, edit out: [u
 }
 
 fn record_no_matches(patch: Patch, window: Window, strip: Strip, edit out: [u32]) {
-  spec picture = patch.picture(window)
-  spec course = Course { window, picture, x: strip.x }
+  spec raster = patch.raster(window)
+  spec course = Course { window, raster, x: strip.x }
 
   proved require can_slide(patch, window, strip, strip_width) and course.is_all_masked()
   claim keeps_left_of(old out, out, strip.x)
-  claim has_matches(out, window, picture, strip.x, strip.x + strip_width)
+  claim has_matches(out, window, raster, strip.x, strip.x + strip_width)
 
   for step in 0..strip.steps() {
     invariant every y in 0..strip.rows {
@@ -92,7 +92,7 @@ fn record_no_matches(patch: Patch, window: Window, strip: Strip, edit out: [u32]
 
   prove every y in 0..strip.rows {
     every x in Int(strip.x)..strip.x + strip_width {
-      sweeps.has_matches_at(out, window, picture, x, y)
+      sweeps.has_matches_at(out, window, raster, x, y)
     }
   } by {
     perfect.masked_blocks_are_empty(course, window.blocks.size, x, y)
@@ -102,7 +102,7 @@ fn record_no_matches(patch: Patch, window: Window, strip: Strip, edit out: [u32]
 fn Tables.slide_chained(edit self, patch: Patch, window: Window, strip: Strip, edit out: [u32]) {
   proved require @are_ready_for(window) and can_slide(patch, window, strip, strip_width)
   claim @are_ready_for(window) and keeps_left_of(old out, out, strip.x)
-  claim has_matches(out, window, patch.picture(window), strip.x, strip.x + strip_width)
+  claim has_matches(out, window, patch.raster(window), strip.x, strip.x + strip_width)
 
   var table = @chained.take() else ChainedTable.new(window)
   table.slide(patch, strip, edit out)
@@ -121,7 +121,7 @@ fn Tables.slide_narrow(
   proved require @are_ready_for(window) and can_hash(patch, window, strip, hash)
   claim @are_ready_for(window) and keeps_left_of(old out, out, strip.x)
   claim if result {
-    has_matches(out, window, patch.picture(window), strip.x, strip.x + strip_width)
+    has_matches(out, window, patch.raster(window), strip.x, strip.x + strip_width)
   }
 
   var table = @narrow.take() else DirectTable<u8, strip_width>.new(window)
@@ -141,7 +141,7 @@ fn Tables.slide_wide(
 ) {
   proved require @are_ready_for(window) and can_hash(patch, window, strip, hash)
   claim @are_ready_for(window) and keeps_left_of(old out, out, strip.x)
-  claim has_matches(out, window, patch.picture(window), strip.x, strip.x + strip_width)
+  claim has_matches(out, window, patch.raster(window), strip.x, strip.x + strip_width)
 
   var table = @wide.take() else DirectTable<u16, half_width>.new(window)
   @is_crowded = false
@@ -150,11 +150,11 @@ fn Tables.slide_wide(
     Strip { ..strip, x: strip.x + half_width, is_upward: not strip.is_upward },
   ] {
     invariant table.is_ready_for(window) and keeps_left_of(old out, out, strip.x)
-    invariant has_matches(out, window, patch.picture(window), strip.x, strip.x + done * half_width)
+    invariant has_matches(out, window, patch.raster(window), strip.x, strip.x + done * half_width)
 
     spec before = out
     peak = table.slide(patch, half, hash, edit out) else panic("a window's counts fit in 16 bits")
-    proof sweeps.matches_are_kept(before, out, window, patch.picture(window), strip.x, half.x)
+    proof sweeps.matches_are_kept(before, out, window, patch.raster(window), strip.x, half.x)
     if peak >= crowded_count { @is_crowded = true }
   }
 

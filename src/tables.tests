@@ -1,7 +1,7 @@
 import texture { Options }
 import ./patch { max_columns }
-import ../tests/model { Scene }
 import ./samples { whole_sample }
+import ../tests/model { Scene }
 
 // The strips are flat, fine, fine, coarse and masked. Each region is a little wider than its strip.
 test "each strip gets the quickest table that can count it" {

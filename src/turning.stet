@@ -2,16 +2,16 @@
 // window has the pairs that it had before.
 import parallel
 import ./bands { measure_in_bands }
-import ./binning { binned, kept }
-import ./fresh { Layer, first_pairs, fresh_pairs, picture_of }
 import ./image { Image, Length }
 import ./maps { Maps }
-import ./measured { is_fresh_at }
 import ./method { Method }
 import ./options { Offset, Options, Order }
 import ./shape { Shape }
 import ./snake { has_too_many_pairs, most_pairs_at }
-import ./tally { are_same_pairs, contrast_of, measures_ignore_order, uniformity_of }
+import ./spec/binning { binned, kept }
+import ./spec/fresh { Layer, first_pairs, fresh_pairs, raster_of }
+import ./spec/measured { is_fresh_at }
+import ./spec/tally { are_same_pairs, contrast_of, measures_ignore_order, uniformity_of }
 
 part proofs/turning
 

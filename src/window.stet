@@ -1,11 +1,10 @@
 // A window that's small enough to be counted in the 16-bit lanes of a vector.
-import ./axis { shows }
-import ./binning { binned, has_numbers, is_kept_part, kept, rectangle_is_changed }
-import ./fresh { Layer, Picture, cut, first_pairs, fresh_pairs, picture_of }
 import ./image { Image, Length }
 import ./options { Offset, Options, Order }
 import ./shape { Shape }
-import ./tally { Pair }
+import ./spec/binning { binned, has_numbers, is_kept_part, kept, rectangle_is_changed }
+import ./spec/fresh { Layer, Raster, cut, first_pairs, fresh_pairs, raster_of, shows }
+import ./spec/tally { Pair }
 
 part proofs/window
 
@@ -43,26 +42,26 @@ pub spec fn Block.fits(self, window_width: Int, window_height: Int) -> Bool {
     and @height == window_height - max(@offset.dy, -@offset.dy)
 }
 
-// The valid pairs of some blocks, in the window whose top left pixel is a picture's (x, y).
+// The valid pairs of some blocks, in the window whose top left pixel is a raster's (x, y).
 pub spec fn pairs_of_blocks(
   blocks: [Block],
   order: Order,
-  picture: Picture,
+  raster: Raster,
   x: Int,
   y: Int,
 ) -> [Pair] {
   last = blocks.last() else return []
-  layer = Layer { picture, offset: last.offset, order }
-  pairs_of_blocks(blocks[..blocks.size - 1], order, picture, x, y)
+  layer = Layer { raster, offset: last.offset, order }
+  pairs_of_blocks(blocks[..blocks.size - 1], order, raster, x, y)
     + layer.rectangle(x, x + last.width, y, y + last.height)
 }
 
-pub spec fn Window.layer(self, picture: Picture, block: Block) -> Layer {
-  Layer { picture, offset: block.offset, order: @order }
+pub spec fn Window.layer(self, raster: Raster, block: Block) -> Layer {
+  Layer { raster, offset: block.offset, order: @order }
 }
 
-pub spec fn Window.pairs_at(self, picture: Picture, x: Int, y: Int) -> [Pair] {
-  pairs_of_blocks(@blocks, @order, picture, x, y)
+pub spec fn Window.pairs_at(self, raster: Raster, x: Int, y: Int) -> [Pair] {
+  pairs_of_blocks(@blocks, @order, raster, x, y)
 }
 
 // Whether it has the pairs that the options ask for, around every pixel of any image of this shape.

@@ -2,11 +2,11 @@
 //
 // A finished set of maps is always a `Maps`. A core gets its band as three slices, since a record
 // can't hold a slice that may be edited, and `BandMaps` lets a proof speak of those three together.
-import ../fresh { fresh_pairs }
 import ../image { Image }
 import ../maps { Maps }
-import ../measured { are_measures, is_fresh_at }
 import ../options { Options }
+import ../spec/fresh { fresh_pairs }
+import ../spec/measured { are_measures, is_fresh_at }
 
 // The items of the three maps, for some whole rows of the image from `top` down.
 pub spec data BandMaps { top: Int, contrast: List<F64>, uniformity: List<F64>, pairs: List<u32> }

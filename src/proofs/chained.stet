@@ -57,11 +57,11 @@ proof fn ring_is_valid(ring: Ring) {
   claim 64 <= ring.stride <= ring.size <= max_ring_size and ring.size.is_power_of_two()
   claim sweep.size <= ring.stride and ring.size >= (sweep.window.height + 1) * ring.stride
   claim sweep.strip.window_height == sweep.window.height
-  claim sweep.picture.height == sweep.strip.rows + sweep.window.height - 1
+  claim sweep.raster.height == sweep.strip.rows + sweep.window.height - 1
 }
 
 // The steps in which pairs enter.
-spec fn Ring.steps(self) -> Int { @sweep.picture.height }
+spec fn Ring.steps(self) -> Int { @sweep.raster.height }
 
 // The number of the oldest node that may still be in the windows, once a step's pairs have left.
 spec fn Ring.oldest(self, step: Int) -> Int { (step - @sweep.window.height + 1) * @stride }
@@ -1034,7 +1034,7 @@ proof fn node_gets_a_slot(
 }
 
 proof fn nothing_enters(sweep: Sweep, step: Int) {
-  require sweep.is_valid(), step >= sweep.picture.height
+  require sweep.is_valid(), step >= sweep.raster.height
 
   claim are_alone(sweep, step, 0, sweep.size)
 

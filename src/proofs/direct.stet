@@ -61,7 +61,7 @@ spec fn spot_of(course: Course, sweep: Sweep, cell: Cell) -> Spot {
 spec fn is_on(course: Course, sweep: Sweep) -> Bool {
   sweep.is_valid()
     and course.window == sweep.window
-    and course.picture == sweep.picture
+    and course.raster == sweep.raster
     and course.x <= sweep.strip.x <= course.x + strip_width - sweep.lanes
 }
 
@@ -124,7 +124,7 @@ spec fn is_at<C: Count, n>(
 
 proof fn empty_table_is_stored<C: Count, n>(sweep: Sweep, hash: Hash, counts: [C], step: Int) {
   require sweep.is_valid(), counts.size == max_slots * n
-  require step == 0 or step == sweep.picture.height + sweep.window.height
+  require step == 0 or step == sweep.raster.height + sweep.window.height
 
   claim stores<C, n>(sweep, hash, counts, before_step(step)) == is_clear(counts, 0)
   claim every k: Int { sweep.matches(before_step(step), k) == 0 } by {
@@ -175,7 +175,7 @@ spec fn Ring.index_of(self, cell: Cell) -> Int {
 // Whether the ring has a cell's entry, if that's ever read.
 spec fn Ring.has(self, sweep: Sweep, hash: Hash, cell: Cell) -> Bool {
   is_read = 0 <= cell.at < sweep.size
-    and sweep.window.height - sweep.stay(cell.at) <= cell.step < sweep.picture.height
+    and sweep.window.height - sweep.stay(cell.at) <= cell.step < sweep.raster.height
   not is_read
     or (@places.get(@index_of(cell)) is some(place)
       and @increments.get(@index_of(cell)) is some(increment)
@@ -233,7 +233,7 @@ proof fn idle_steps_are_hashed(
   spec run = sweep.runs[number]
 
   require run.start <= at, batch.is_hashed(places, increments, at, run.end(), from)
-  require to <= from or to <= sweep.window.height - run.block.height or from >= sweep.picture.height
+  require to <= from or to <= sweep.window.height - run.block.height or from >= sweep.raster.height
 
   claim batch.is_hashed(places, increments, at, run.end(), to)
 }
@@ -266,10 +266,10 @@ proof fn vector_is_hashed<n>(
   require sweep.is_valid(), sweep.lanes == n, 0 <= number < sweep.runs.size, at >= 0
 
   spec run = sweep.runs[number]
-  spec index = sweep.row(run.block.height, step) * sweep.picture.width + sweep.strip.x + at
+  spec index = sweep.row(run.block.height, step) * sweep.raster.width + sweep.strip.x + at
 
   require grid.shows(sweep.layer(run)),
-    sweep.window.height - run.block.height <= step < sweep.picture.height
+    sweep.window.height - run.block.height <= step < sweep.raster.height
   require plain.size == lanes, places.size == lanes, increments.size == lanes
   require run.first_increment + 2 * n * run.size <= 65_536
   require every k in 0..lanes {
@@ -410,7 +410,7 @@ proof fn part_has_its_height(sweep: Sweep, part: Part) {
 
   claim part.is_in(sweep) and part.height == sweep.stay(part.start)
   claim sweep.strip.window_height == sweep.window.height
-  claim sweep.picture.height == sweep.strip.rows + sweep.window.height - 1
+  claim sweep.raster.height == sweep.strip.rows + sweep.window.height - 1
 
   prove every at in part.start..part.start + part.size { sweep.stay(at) == part.height }
 }
@@ -428,7 +428,7 @@ proof fn part_is_idle<C: Count, n>(
 
   require sweep.is_valid(),
     part.is_in(sweep),
-    not sweep.window.height - part.height <= entry < sweep.picture.height
+    not sweep.window.height - part.height <= entry < sweep.raster.height
   require phase.has_counts<C, n>(counts, peaks, part.start),
     phase.has_totals<C>(matches, peaks, part.start)
 
@@ -450,7 +450,7 @@ proof fn part_is_in_ring(ring: Ring, phase: Phase, part: Part, entry: Int, row: 
   require entry == if phase.is_entering { phase.step } else { phase.step - part.height }
   require ring.has_phase(phase),
     part.is_in(sweep),
-    sweep.window.height - part.height <= entry < sweep.picture.height
+    sweep.window.height - part.height <= entry < sweep.raster.height
   require ring.rows > 0, row == entry % ring.rows
   require 0 <= start <= ring.places.size - part.size, ring.increments.size == ring.places.size
 

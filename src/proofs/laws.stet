@@ -1,17 +1,17 @@
 // The lemmas that the laws in proved.stet use.
 part of proved
 
-proof fn layers_agree(layer: Layer, picture: Picture, width: Int, height: Int, x: Int, y: Int) {
-  require layer.picture.width == picture.width, layer.picture.height == picture.height
-  require every row in 0..picture.height {
-    every column in 0..picture.width {
-      if shows(picture.width, width, x, column) and shows(picture.height, height, y, row) {
-        layer.picture.level_at(column, row) == picture.level_at(column, row)
+proof fn layers_agree(layer: Layer, raster: Raster, width: Int, height: Int, x: Int, y: Int) {
+  require layer.raster.width == raster.width, layer.raster.height == raster.height
+  require every row in 0..raster.height {
+    every column in 0..raster.width {
+      if shows(raster.width, width, x, column) and shows(raster.height, height, y, row) {
+        layer.raster.level_at(column, row) == raster.level_at(column, row)
       }
     }
   }
 
-  spec other = Layer { ..layer, picture }
+  spec other = Layer { ..layer, raster }
 
   claim layer.window(width, height, x, y) == other.window(width, height, x, y)
 
@@ -31,7 +31,7 @@ proof fn masking_leaves_out(
   x: Int,
   y: Int,
 ) {
-  require is_kept_part(picture_of(masked), picture_of(image), options)
+  require is_kept_part(raster_of(masked), raster_of(image), options)
   require other == Options { ..options, bins: other.bins, outside: :nearer_bin }
   decreases count
 
@@ -44,8 +44,8 @@ proof fn masking_leaves_out(
     (left, top) = (x - (options.window_width - 1) / 2, y - (options.window_height - 1) / 2)
     right = left + options.window_width - max(offset.dx, -offset.dx)
     bottom = top + options.window_height - max(offset.dy, -offset.dy)
-    layer = Layer { picture: picture_of(image), offset, order: options.order }
-    rectangle_is_changed(layer, picture_of(masked), options, left, right, top, bottom)
+    layer = Layer { raster: raster_of(image), offset, order: options.order }
+    rectangle_is_changed(layer, raster_of(masked), options, left, right, top, bottom)
   }
 }
 

@@ -1,10 +1,10 @@
 // Why a patch's windows have the same pairs as the image's.
 part of patch
 
-// Whether a picture's first columns and rows are the original's from (left, top) on.
+// Whether a raster's first columns and rows are the original's from (left, top) on.
 spec fn is_copy(
-  picture: Picture,
-  original: Picture,
+  raster: Raster,
+  original: Raster,
   left: Int,
   top: Int,
   columns: Int,
@@ -12,14 +12,14 @@ spec fn is_copy(
 ) -> Bool {
   every y in 0..rows {
     every x in 0..columns {
-      picture.level_at(x, y) == original.level_at(left + x, top + y)
+      raster.level_at(x, y) == original.level_at(left + x, top + y)
     }
   }
 }
 
 proof fn row_is_copied(
-  before: Picture,
-  after: Picture,
+  before: Raster,
+  after: Raster,
   image: Image,
   left: Int,
   top: Int,
@@ -29,7 +29,7 @@ proof fn row_is_copied(
   spec start = row * after.width
   spec from = (top + row) * image.width + left
 
-  require is_copy(before, picture_of(image), left, top, columns, row)
+  require is_copy(before, raster_of(image), left, top, columns, row)
   require after.width == before.width, after.height == before.height
   require 0 <= columns <= after.width, 0 <= row < after.height
   require after.levels.size == before.levels.size, after.is_masked.size == after.levels.size
@@ -47,40 +47,30 @@ proof fn row_is_copied(
     }
   }
 
-  claim is_copy(after, picture_of(image), left, top, columns, row + 1)
+  claim is_copy(after, raster_of(image), left, top, columns, row + 1)
 }
 
 proof fn blocks_are_copied(
   blocks: [Block],
   window: Window,
-  picture: Picture,
-  original: Picture,
+  raster: Raster,
+  original: Raster,
   left: Int,
   top: Int,
   columns: Int,
   x: Int,
   y: Int,
 ) {
-  require is_copy(picture, original, left, top, columns, picture.height)
+  require is_copy(raster, original, left, top, columns, raster.height)
   require every block in blocks { block.fits(window.width, window.height) }
-  require 0 <= x <= columns - window.width, 0 <= y <= picture.height - window.height
+  require 0 <= x <= columns - window.width, 0 <= y <= raster.height - window.height
 
-  claim pairs_of_blocks(blocks, window.order, picture, x, y)
+  claim pairs_of_blocks(blocks, window.order, raster, x, y)
     == pairs_of_blocks(blocks, window.order, original, left + x, top + y)
 
   if blocks.last() is some(last) {
-    blocks_are_copied(
-      blocks[..blocks.size - 1],
-      window,
-      picture,
-      original,
-      left,
-      top,
-      columns,
-      x,
-      y,
-    )
-    (layer, source) = (window.layer(picture, last), window.layer(original, last))
+    blocks_are_copied(blocks[..blocks.size - 1], window, raster, original, left, top, columns, x, y)
+    (layer, source) = (window.layer(raster, last), window.layer(original, last))
 
     fresh.rectangle_is_moved(layer, source, left, top, x, x + last.width, y, y + last.height)
   }
@@ -91,7 +81,7 @@ pub proof fn grid_shows_layer(patch: Patch, window: Window, block: Block, grid: 
   require patch.has_room_for(window), block.fits(window.width, window.height)
   require grid == patch.grid(block.offset)
 
-  spec layer = window.layer(patch.picture(window), block)
+  spec layer = window.layer(patch.raster(window), block)
 
   claim grid.shows(layer)
 }
@@ -99,5 +89,5 @@ pub proof fn grid_shows_layer(patch: Patch, window: Window, block: Block, grid: 
 pub proof fn grid_has_pair(grid: PairGrid, layer: Layer, x: Int, y: Int) {
   require grid.shows(layer), 0 <= x < layer.columns(), 0 <= y < layer.rows()
 
-  claim grid.pair_at(y * layer.picture.width + x, layer.order) == layer.pair_at(x, y)
+  claim grid.pair_at(y * layer.raster.width + x, layer.order) == layer.pair_at(x, y)
 }

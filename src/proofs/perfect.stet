@@ -20,8 +20,8 @@ proof fn spot_is_inside(course: Course, spot: Spot) {
       and 0 <= spot.at < course.window.blocks[spot.block].width + strip_width - 1
       and 0 <= spot.row
       and spot.row
-        < course.picture.height - course.window.height + course.window.blocks[spot.block].height
-      and spot.row < course.picture.height
+        < course.raster.height - course.window.height + course.window.blocks[spot.block].height
+      and spot.row < course.raster.height
       and (course.window.order is :directed or pair.0 <= pair.1)
   }
 }
@@ -84,8 +84,8 @@ proof fn vector_is_covered(
   require 0 <= next.block < course.window.blocks.size, next.at >= 0, next.at % lanes == 0
 
   spec block = course.window.blocks[next.block]
-  spec layer = course.window.layer(course.picture, block)
-  spec index = next.row * course.picture.width + course.x + next.at
+  spec layer = course.window.layer(course.raster, block)
+  spec index = next.row * course.raster.width + course.x + next.at
 
   require grid.shows(layer), before.cover(course, top, bottom, next)
   require every k in 0..lanes {
@@ -101,7 +101,7 @@ proof fn rows_are_covered(course: Course, top: Int, bottom: Int, next: Spot, fou
   require 0 <= next.block < course.window.blocks.size, found.cover(course, top, bottom, next)
   require next.row >= min(
     bottom,
-    course.picture.height - course.window.height + course.window.blocks[next.block].height,
+    course.raster.height - course.window.height + course.window.blocks[next.block].height,
   )
 
   claim found.cover(course, top, bottom, Spot { block: next.block, at: next.at + lanes, row: top })
@@ -143,7 +143,7 @@ proof fn group_is_within(
 }
 
 proof fn all_is_surveyed(course: Course, spread: Int, widest: Int) {
-  require course.is_within(course.picture.height, spread, widest)
+  require course.is_within(course.raster.height, spread, widest)
 
   claim every spot: Spot {
     if course.pair_at(spot) is some(pair) { spread >= 0 and gap(pair) <= widest }
@@ -178,7 +178,7 @@ proof fn slots_differ(hash: Hash, spread: Int, one: Pair, other: Pair) {
 }
 
 proof fn hash_is_perfect(course: Course, spread: Int, widest: Int, hash: Hash) {
-  require course.is_within(course.picture.height, spread, widest), widest >= 0
+  require course.is_within(course.raster.height, spread, widest), widest >= 0
   require hash.spacing == 1 + if course.window.order is :symmetric { widest } else { 2 * widest }
   require hash.slots.is_power_of_two(), (spread + 1) * hash.spacing <= hash.slots
 
@@ -206,12 +206,12 @@ pub proof fn masked_blocks_are_empty(course: Course, count: Int, x: Int, y: Int)
 
   spec blocks = course.window.blocks[..count]
 
-  claim pairs_of_blocks(blocks, course.window.order, course.picture, x, y) == []
+  claim pairs_of_blocks(blocks, course.window.order, course.raster, x, y) == []
 
   if count > 0 {
     masked_blocks_are_empty(course, count - 1, x, y)
     block = blocks[count - 1]
-    layer = course.window.layer(course.picture, block)
+    layer = course.window.layer(course.raster, block)
     prove every row in y..y + block.height {
       every column in x..x + block.width { layer.pair_at(column, row) is none }
     } by {

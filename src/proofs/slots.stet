@@ -206,7 +206,7 @@ pub proof fn later_cells_have_no_slot(slots: Slots, ledger: Ledger, held: Held) 
 }
 
 pub proof fn sweep_ends(slots: Slots, ledger: Ledger) {
-  spec steps = ledger.sweep.picture.height + ledger.sweep.window.height
+  spec steps = ledger.sweep.raster.height + ledger.sweep.window.height
 
   require slots.keep(ledger, before_step(steps))
 

@@ -2,7 +2,7 @@
 part of snake
 
 spec fn Layout.layer(self, image: Image, order: Order) -> Layer {
-  Layer { picture: picture_of(image), offset: @offset, order }
+  Layer { raster: raster_of(image), offset: @offset, order }
 }
 
 spec fn Layout.suits(self, shape: Shape) -> Bool {

@@ -63,7 +63,7 @@ pub spec fn Meter.is_at(self, options: Options, window: Window, row: Int) -> Boo
   window.order == options.order
     and @levels.has_room_for(window)
     and is_binned(counted, @levels, options, window)
-    and has_matches(@matches, window, counted.picture(window), 0, counted.columns)
+    and has_matches(@matches, window, counted.raster(window), 0, counted.columns)
     and (row == 0 or @level_sums.is_at(@levels, window, row - 1))
     and (row == 0 or options.bins is none or @number_sums.is_at(@numbers, window, row - 1))
 }
@@ -79,7 +79,7 @@ proof fn patches_are_loaded(
   columns: Span,
   rows: Span,
 ) {
-  spec picture = levels.picture(window)
+  spec raster = levels.raster(window)
 
   require window.is_for(Shape.of(image), options), 0 <= columns.start, 0 <= rows.start
   require columns.end <= image.width, rows.end <= image.height
@@ -88,15 +88,15 @@ proof fn patches_are_loaded(
   require every y in 0..loaded.rows {
     every x in 0..loaded.columns {
       (left, top) = (columns.start + x - window.left, rows.start + y - window.top)
-      loaded.pairs_at(window, x, y) == window.pairs_at(picture_of(image), left, top)
+      loaded.pairs_at(window, x, y) == window.pairs_at(raster_of(image), left, top)
     }
   }
 
   require if options.bins is none {
     identical(levels, loaded) and identical(counted, loaded)
   } else {
-    is_kept_part(picture, loaded.picture(window), options)
-      and has_numbers(counted.picture(window), picture, options)
+    is_kept_part(raster, loaded.raster(window), options)
+      and has_numbers(counted.raster(window), raster, options)
   }
 
   claim has_fresh_pairs(levels, image, options, window, columns, rows)
@@ -112,8 +112,8 @@ proof fn patches_are_loaded(
     // The loaded window has a fresh count's pairs, but for those that are still to be left out.
     window_is_fresh(window, image, options, columns.start + x, rows.start + y)
     no_bins_change_nothing(loaded.pairs_at(window, x, y), options)
-    blocks_are_changed(window.blocks, window.order, loaded.picture(window), picture, options, x, y)
-    blocks_are_changed(window.blocks, window.order, picture, counted.picture(window), options, x, y)
+    blocks_are_changed(window.blocks, window.order, loaded.raster(window), raster, options, x, y)
+    blocks_are_changed(window.blocks, window.order, raster, counted.raster(window), options, x, y)
   }
 }
 
@@ -133,7 +133,7 @@ proof fn window_is_measured(
   require window.order == options.order, counted.pairs_at(window, x, y) == binned(pairs, options)
   require meter.level_sums.has_sums(x, pairs)
   require counted_sums.has_sums(x, counted.pairs_at(window, x, y))
-  require has_matches_at(meter.matches, window, counted.picture(window), x, y)
+  require has_matches_at(meter.matches, window, counted.raster(window), x, y)
   require meter.matches.get(y * max_columns + x) is some(matches)
     and meter.level_sums.lead_to(
       counted_sums, x, window.order, matches, contrast, uniformity, count,

@@ -73,7 +73,7 @@ spec fn Terms.are_at(self, layer: Layer, x: Int, y: Int) -> Bool {
 
 proof fn terms_are_read(grid: PairGrid, layer: Layer, terms: Terms, x: Int, y: Int) {
   require grid.shows(layer), x >= 0, 0 <= y < layer.rows()
-  require terms.are_read(grid, y * layer.picture.width + x)
+  require terms.are_read(grid, y * layer.raster.width + x)
 
   claim terms.are_at(layer, x, y)
 
@@ -221,7 +221,7 @@ proof fn vector_is_added(
 // What the blocks of one width have in a column. Those before `done` have moved to `row`.
 spec fn shared_total(
   window: Window,
-  picture: Picture,
+  raster: Raster,
   count: Int,
   width: Int,
   term: Term,
@@ -232,9 +232,9 @@ spec fn shared_total(
   decreases count
 
   if not 0 < count <= window.blocks.size { return 0 }
-  rest = shared_total(window, picture, count - 1, width, term, x, row, done)
+  rest = shared_total(window, raster, count - 1, width, term, x, row, done)
   block = window.blocks[count - 1]
-  layer = window.layer(picture, block)
+  layer = window.layer(raster, block)
   if block.width != width { return rest }
   rest + total_above(layer, term, x, if count <= done { row + 1 } else { row }, block.height)
 }
@@ -244,23 +244,15 @@ spec fn Columns.have(self, patch: Patch, window: Window, width: Int, row: Int, d
 
   @have_margin() and every x in 0..patch.columns + width - 1 {
     every term: Term {
-      @value(term, x) == shared_total(
-        window,
-        patch.picture(window),
-        window.blocks.size,
-        width,
-        term,
-        x,
-        row,
-        done,
-      )
+      @value(term, x)
+        == shared_total(window, patch.raster(window), window.blocks.size, width, term, x, row, done)
     }
   }
 }
 
 proof fn shared_total_changes(
   window: Window,
-  picture: Picture,
+  raster: Raster,
   count: Int,
   width: Int,
   term: Term,
@@ -272,9 +264,9 @@ proof fn shared_total_changes(
   decreases count
 
   spec block = window.blocks[done]
-  spec layer = window.layer(picture, block)
-  spec after = shared_total(window, picture, count, width, term, x, row, done + 1)
-  spec before = shared_total(window, picture, count, width, term, x, row, done)
+  spec layer = window.layer(raster, block)
+  spec after = shared_total(window, raster, count, width, term, x, row, done + 1)
+  spec before = shared_total(window, raster, count, width, term, x, row, done)
 
   claim 0 <= after <= most(term, window.blocks[..count].sum(each => each.width * each.height))
   claim after
@@ -287,7 +279,7 @@ proof fn shared_total_changes(
       }
 
   if count > 0 {
-    shared_total_changes(window, picture, count - 1, width, term, x, row, done)
+    shared_total_changes(window, raster, count - 1, width, term, x, row, done)
   }
 }
 
@@ -313,13 +305,13 @@ proof fn columns_take_a_block(
   require 0 <= done < window.blocks.size, row >= 0, before.have(patch, window, width, row, done)
 
   spec block = window.blocks[done]
-  spec picture = patch.picture(window)
+  spec raster = patch.raster(window)
   spec end = patch.columns + width - 1
 
   require if block.width == width {
     after.have_moved(
       before,
-      window.layer(picture, block),
+      window.layer(raster, block),
       end,
       row,
       block.height,
@@ -335,10 +327,10 @@ proof fn columns_take_a_block(
   prove every x in 0..end {
     every term: Term {
       after.value(term, x)
-        == shared_total(window, picture, window.blocks.size, width, term, x, row, done + 1)
+        == shared_total(window, raster, window.blocks.size, width, term, x, row, done + 1)
     }
   } by {
-    shared_total_changes(window, picture, window.blocks.size, width, term, x, row, done)
+    shared_total_changes(window, raster, window.blocks.size, width, term, x, row, done)
   }
 }
 
@@ -437,7 +429,7 @@ spec fn part_of(pairs: [Pair], part: Int) -> Int {
 // The pairs from `left` up to `right` that the first few blocks have, if they're this wide.
 spec fn shared_part(
   window: Window,
-  picture: Picture,
+  raster: Raster,
   count: Int,
   width: Int,
   part: Int,
@@ -448,15 +440,15 @@ spec fn shared_part(
   decreases count
 
   if not 0 < count <= window.blocks.size { return 0 }
-  rest = shared_part(window, picture, count - 1, width, part, left, right, row)
+  rest = shared_part(window, raster, count - 1, width, part, left, right, row)
   block = window.blocks[count - 1]
   if block.width != width { return rest }
-  rest + part_of(window.layer(picture, block).rectangle(left, right, row, row + block.height), part)
+  rest + part_of(window.layer(raster, block).rectangle(left, right, row, row + block.height), part)
 }
 
 proof fn shared_part_widens(
   window: Window,
-  picture: Picture,
+  raster: Raster,
   count: Int,
   width: Int,
   part: Int,
@@ -468,14 +460,14 @@ proof fn shared_part_widens(
   decreases count
 
   spec all = window.blocks.size
-  spec low = shared_total(window, picture, count, width, :low, x, row, all)
-  spec high = shared_total(window, picture, count, width, :high, x, row, all)
-  spec valid = shared_total(window, picture, count, width, :valid, x, row, all)
-  spec equal = shared_total(window, picture, count, width, :equal, x, row, all)
+  spec low = shared_total(window, raster, count, width, :low, x, row, all)
+  spec high = shared_total(window, raster, count, width, :high, x, row, all)
+  spec valid = shared_total(window, raster, count, width, :valid, x, row, all)
+  spec equal = shared_total(window, raster, count, width, :equal, x, row, all)
 
-  claim shared_part(window, picture, count, width, part, left, left, row) == 0
-  claim shared_part(window, picture, count, width, part, left, x + 1, row)
-    == shared_part(window, picture, count, width, part, left, x, row)
+  claim shared_part(window, raster, count, width, part, left, left, row) == 0
+  claim shared_part(window, raster, count, width, part, left, x + 1, row)
+    == shared_part(window, raster, count, width, part, left, x, row)
       + if part == lows_part {
         low
       } else if part == highs_part {
@@ -485,9 +477,9 @@ proof fn shared_part_widens(
       }
 
   if 0 < count <= all {
-    shared_part_widens(window, picture, count - 1, width, part, left, x, row)
+    shared_part_widens(window, raster, count - 1, width, part, left, x, row)
     block = window.blocks[count - 1]
-    (layer, bottom) = (window.layer(picture, block), row + block.height)
+    (layer, bottom) = (window.layer(raster, block), row + block.height)
     fresh.rectangle_fits(layer, left, left, row, bottom)
     prove every term: Term {
       total(layer.rectangle(left, x + 1, row, bottom), term)
@@ -510,7 +502,7 @@ proof fn total_widens(layer: Layer, term: Term, left: Int, x: Int, top: Int, bot
 // Adds up `shared_part` for window x, over the first few widths.
 spec fn all_parts(
   window: Window,
-  picture: Picture,
+  raster: Raster,
   blocks: Int,
   widths: [Side],
   count: Int,
@@ -522,14 +514,14 @@ spec fn all_parts(
 
   if not 0 < count <= widths.size { return 0 }
   width = widths[count - 1]
-  all_parts(window, picture, blocks, widths, count - 1, part, x, row)
-    + shared_part(window, picture, blocks, width, part, x, x + width, row)
+  all_parts(window, raster, blocks, widths, count - 1, part, x, row)
+    + shared_part(window, raster, blocks, width, part, x, x + width, row)
 }
 
 // Each block is in just one set of columns.
 proof fn blocks_are_shared_out(
   window: Window,
-  picture: Picture,
+  raster: Raster,
   blocks: Int,
   widths: [Side],
   part: Int,
@@ -539,22 +531,22 @@ proof fn blocks_are_shared_out(
   require 0 <= blocks <= window.blocks.size, are_widths_of(widths, window, window.blocks.size)
   decreases blocks
 
-  claim all_parts(window, picture, blocks, widths, widths.size, part, x, row)
-    == part_of(pairs_of_blocks(window.blocks[..blocks], window.order, picture, x, row), part)
+  claim all_parts(window, raster, blocks, widths, widths.size, part, x, row)
+    == part_of(pairs_of_blocks(window.blocks[..blocks], window.order, raster, x, row), part)
 
   if blocks == 0 {
     prove every count in 0..widths.size + 1 {
-      all_parts(window, picture, 0, widths, count, part, x, row) == 0
+      all_parts(window, raster, 0, widths, count, part, x, row) == 0
     }
   } else {
-    blocks_are_shared_out(window, picture, blocks - 1, widths, part, x, row)
+    blocks_are_shared_out(window, raster, blocks - 1, widths, part, x, row)
     block = window.blocks[blocks - 1]
-    pairs = window.layer(picture, block).rectangle(x, x + block.width, row, row + block.height)
+    pairs = window.layer(raster, block).rectangle(x, x + block.width, row, row + block.height)
     at = widths.find(block.width) else 0
     prove at < widths.size and widths[at] == block.width
     prove every count in 0..widths.size + 1 {
-      all_parts(window, picture, blocks, widths, count, part, x, row)
-        == all_parts(window, picture, blocks - 1, widths, count, part, x, row)
+      all_parts(window, raster, blocks, widths, count, part, x, row)
+        == all_parts(window, raster, blocks - 1, widths, count, part, x, row)
           + if at < count { part_of(pairs, part) } else { 0 }
     }
   }
@@ -575,20 +567,20 @@ proof fn window_sum_is_shared(
     row >= 0
   decreases count
 
-  spec picture = patch.picture(window)
+  spec raster = patch.raster(window)
   spec blocks = window.blocks.size
 
   claim window_sum(sums.columns, sums.widths, count, part, x)
-    == all_parts(window, picture, blocks, sums.widths, count, part, x, row)
+    == all_parts(window, raster, blocks, sums.widths, count, part, x, row)
 
   if count > 0 {
     window_sum_is_shared(sums, patch, window, count - 1, part, x, row)
     (columns, width) = (sums.columns[count - 1], sums.widths[count - 1])
     prove every right in x..x + width + 1 {
       columns.part_between(part, x, right)
-        == shared_part(window, picture, blocks, width, part, x, right, row)
+        == shared_part(window, raster, blocks, width, part, x, right, row)
     } by {
-      shared_part_widens(window, picture, blocks, width, part, x, max(right - 1, x), row)
+      shared_part_widens(window, raster, blocks, width, part, x, max(right - 1, x), row)
     }
   }
 }
@@ -614,12 +606,12 @@ proof fn sums_are_exact(sums: RowSums, patch: Patch, window: Window, row: Int, x
 
   claim sums.has_sums(x, pairs)
 
-  blocks_fit(window.blocks, window.order, patch.picture(window), x, row)
+  blocks_fit(window.blocks, window.order, patch.raster(window), x, row)
   prove every part in 0..part_count { sums.windows[part][x] == part_of(pairs, part) } by {
     window_sum_is_shared(sums, patch, window, sums.columns.size, part, x, row)
     blocks_are_shared_out(
       window,
-      patch.picture(window),
+      patch.raster(window),
       window.blocks.size,
       sums.widths,
       part,

@@ -125,7 +125,7 @@ spec fn has_turned_pairs(
 proof fn pixel_is_turned(side: Image, image: Image, x: Int, y: Int) {
   require is_on_its_side(side, image)
 
-  claim picture_of(side).level_at(y, x) == picture_of(image).level_at(x, y)
+  claim raster_of(side).level_at(y, x) == raster_of(image).level_at(x, y)
 
   // These are the two indexes that `is_turned` says have the same item.
   if 0 <= x < image.width and 0 <= y < image.height {
@@ -138,12 +138,12 @@ proof fn pair_is_turned(side: Image, image: Image, offset: Offset, order: Order,
   require is_on_its_side(side, image)
 
   spec other = Layer {
-    picture: picture_of(side),
+    raster: raster_of(side),
     offset: Offset { dx: offset.dy, dy: offset.dx },
     order,
   }
 
-  claim other.pair_at(y, x) == Layer { picture: picture_of(image), offset, order }.pair_at(x, y)
+  claim other.pair_at(y, x) == Layer { raster: raster_of(image), offset, order }.pair_at(x, y)
 
   (first_x, first_y) = (x + max(-offset.dx, 0), y + max(-offset.dy, 0))
   pixel_is_turned(side, image, first_x, first_y)
@@ -206,8 +206,8 @@ proof fn window_is_turned(
   if 0 < count <= options.offsets.size {
     window_is_turned(side, side_options, image, options, count - 1, x, y)
     (offset, order) = (options.offsets[count - 1], options.order)
-    layer = Layer { picture: picture_of(image), offset, order }
-    other = Layer { picture: picture_of(side), offset: side_options.offsets[count - 1], order }
+    layer = Layer { raster: raster_of(image), offset, order }
+    other = Layer { raster: raster_of(side), offset: side_options.offsets[count - 1], order }
     (left, top) = (x - (options.window_width - 1) / 2, y - (options.window_height - 1) / 2)
     right = left + options.window_width - max(offset.dx, -offset.dx)
     bottom = top + options.window_height - max(offset.dy, -offset.dy)

@@ -16,7 +16,7 @@ spec fn covers(
     every x in 0..shape.width {
       every y in 0..shape.height {
         if Shape.of(image) == shape {
-          pairs_of_blocks(blocks, options.order, picture_of(image), x - left, y - top)
+          pairs_of_blocks(blocks, options.order, raster_of(image), x - left, y - top)
             == first_pairs(image, options, offsets, x, y)
         }
       }
@@ -49,7 +49,7 @@ proof fn long_offset_is_covered(
       }
     }
   } by {
-    layer = Layer { picture: picture_of(image), offset, order: options.order }
+    layer = Layer { raster: raster_of(image), offset, order: options.order }
     fresh.window_of_empty_layer(layer, options.window_width, options.window_height, x, y)
   }
 }
@@ -79,13 +79,13 @@ proof fn block_covers_its_offset(
     every x in 0..shape.width {
       every y in 0..shape.height {
         if Shape.of(image) == shape {
-          pairs_of_blocks(blocks + [block], options.order, picture_of(image), x - left, y - top)
+          pairs_of_blocks(blocks + [block], options.order, raster_of(image), x - left, y - top)
             == first_pairs(image, options, done + 1, x, y)
         }
       }
     }
   } by {
-    layer = Layer { picture: picture_of(image), offset: block.offset, order: options.order }
+    layer = Layer { raster: raster_of(image), offset: block.offset, order: options.order }
     (whole_x, whole_y) = (x - (options.window_width - 1) / 2, y - (options.window_height - 1) / 2)
     (end_x, end_y) =
       (whole_x + options.window_width - across, whole_y + options.window_height - down)
@@ -103,17 +103,17 @@ proof fn block_covers_its_offset(
 pub proof fn window_is_fresh(window: Window, image: Image, options: Options, x: Int, y: Int) {
   require window.is_for(Shape.of(image), options), 0 <= x < image.width, 0 <= y < image.height
 
-  claim kept(window.pairs_at(picture_of(image), x - window.left, y - window.top), options)
+  claim kept(window.pairs_at(raster_of(image), x - window.left, y - window.top), options)
     == fresh_pairs(image, options, x, y)
 }
 
-pub proof fn blocks_fit(blocks: [Block], order: Order, picture: Picture, x: Int, y: Int) {
-  claim pairs_of_blocks(blocks, order, picture, x, y).size
+pub proof fn blocks_fit(blocks: [Block], order: Order, raster: Raster, x: Int, y: Int) {
+  claim pairs_of_blocks(blocks, order, raster, x, y).size
     <= blocks.sum(block => block.width * block.height)
 
   if blocks.last() is some(last) {
-    blocks_fit(blocks[..blocks.size - 1], order, picture, x, y)
-    layer = Layer { picture, offset: last.offset, order }
+    blocks_fit(blocks[..blocks.size - 1], order, raster, x, y)
+    layer = Layer { raster, offset: last.offset, order }
     fresh.rectangle_fits(layer, x, x + last.width, y, y + last.height)
   }
 }
@@ -121,21 +121,21 @@ pub proof fn blocks_fit(blocks: [Block], order: Order, picture: Picture, x: Int,
 pub proof fn blocks_are_changed(
   blocks: [Block],
   order: Order,
-  original: Picture,
-  picture: Picture,
+  original: Raster,
+  raster: Raster,
   options: Options,
   x: Int,
   y: Int,
 ) {
   spec before = pairs_of_blocks(blocks, order, original, x, y)
-  spec after = pairs_of_blocks(blocks, order, picture, x, y)
+  spec after = pairs_of_blocks(blocks, order, raster, x, y)
 
-  claim if is_kept_part(picture, original, options) { after == kept(before, options) }
-  claim if has_numbers(picture, original, options) { after == binned(before, options) }
+  claim if is_kept_part(raster, original, options) { after == kept(before, options) }
+  claim if has_numbers(raster, original, options) { after == binned(before, options) }
 
   if blocks.last() is some(last) {
-    blocks_are_changed(blocks[..blocks.size - 1], order, original, picture, options, x, y)
-    layer = Layer { picture: original, offset: last.offset, order }
-    rectangle_is_changed(layer, picture, options, x, x + last.width, y, y + last.height)
+    blocks_are_changed(blocks[..blocks.size - 1], order, original, raster, options, x, y)
+    layer = Layer { raster: original, offset: last.offset, order }
+    rectangle_is_changed(layer, raster, options, x, x + last.width, y, y + last.height)
   }
 }

@@ -1,4 +1,4 @@
-// Why leaving out or binning a picture's pixels does the same to its pairs.
+// Why leaving out or binning a raster's pixels does the same to its pairs.
 part of binning
 
 // What some pairs add to a window's table, and to its sum for contrast.
@@ -57,15 +57,15 @@ pub proof fn no_bins_change_nothing(pairs: [Pair], options: Options) {
   claim if options.bins is none { binned(pairs, options) == pairs }
 }
 
-// Whether a picture is the original, with the pixels that are left out masked.
-pub spec fn is_kept_part(picture: Picture, original: Picture, options: Options) -> Bool {
+// Whether a raster is the original, with the pixels that are left out masked.
+pub spec fn is_kept_part(raster: Raster, original: Raster, options: Options) -> Bool {
   opaque
 
-  picture.width == original.width
-    and picture.height == original.height
-    and every y in 0..picture.height {
-      every x in 0..picture.width {
-        picture.level_at(x, y)
+  raster.width == original.width
+    and raster.height == original.height
+    and every y in 0..raster.height {
+      every x in 0..raster.width {
+        raster.level_at(x, y)
           == if original.level_at(x, y) is some(level) and not is_left_out(level, options) {
             some(level)
           } else {
@@ -75,25 +75,25 @@ pub spec fn is_kept_part(picture: Picture, original: Picture, options: Options) 
     }
 }
 
-// Whether a picture is the original, with numbers in place of its levels.
-pub spec fn has_numbers(picture: Picture, original: Picture, options: Options) -> Bool {
+// Whether a raster is the original, with numbers in place of its levels.
+pub spec fn has_numbers(raster: Raster, original: Raster, options: Options) -> Bool {
   opaque
 
-  picture.width == original.width
-    and picture.height == original.height
-    and every y in 0..picture.height {
-      every x in 0..picture.width {
-        picture.level_at(x, y) == original.level_at(x, y).map(level => number_of(level, options))
+  raster.width == original.width
+    and raster.height == original.height
+    and every y in 0..raster.height {
+      every x in 0..raster.width {
+        raster.level_at(x, y) == original.level_at(x, y).map(level => number_of(level, options))
       }
     }
 }
 
-proof fn pair_is_changed(layer: Layer, picture: Picture, options: Options, x: Int, y: Int) {
+proof fn pair_is_changed(layer: Layer, raster: Raster, options: Options, x: Int, y: Int) {
   spec before = listed(layer.pair_at(x, y))
-  spec after = listed(Layer { ..layer, picture }.pair_at(x, y))
+  spec after = listed(Layer { ..layer, raster }.pair_at(x, y))
 
-  claim if is_kept_part(picture, layer.picture, options) { after == kept(before, options) }
-  claim if has_numbers(picture, layer.picture, options) { after == binned(before, options) }
+  claim if is_kept_part(raster, layer.raster, options) { after == kept(before, options) }
+  claim if has_numbers(raster, layer.raster, options) { after == binned(before, options) }
 }
 
 pub proof fn numbers_keep_order(a: u16, b: u16, options: Options) {
@@ -103,7 +103,7 @@ pub proof fn numbers_keep_order(a: u16, b: u16, options: Options) {
 
 proof fn row_is_changed(
   layer: Layer,
-  picture: Picture,
+  raster: Raster,
   options: Options,
   left: Int,
   right: Int,
@@ -112,20 +112,20 @@ proof fn row_is_changed(
   decreases right - left
 
   spec before = layer.row(left, right, y)
-  spec after = Layer { ..layer, picture }.row(left, right, y)
+  spec after = Layer { ..layer, raster }.row(left, right, y)
 
-  claim if is_kept_part(picture, layer.picture, options) { after == kept(before, options) }
-  claim if has_numbers(picture, layer.picture, options) { after == binned(before, options) }
+  claim if is_kept_part(raster, layer.raster, options) { after == kept(before, options) }
+  claim if has_numbers(raster, layer.raster, options) { after == binned(before, options) }
 
   if left < right {
-    row_is_changed(layer, picture, options, left, right - 1, y)
-    pair_is_changed(layer, picture, options, right - 1, y)
+    row_is_changed(layer, raster, options, left, right - 1, y)
+    pair_is_changed(layer, raster, options, right - 1, y)
   }
 }
 
 pub proof fn rectangle_is_changed(
   layer: Layer,
-  picture: Picture,
+  raster: Raster,
   options: Options,
   left: Int,
   right: Int,
@@ -135,13 +135,13 @@ pub proof fn rectangle_is_changed(
   decreases bottom - top
 
   spec before = layer.rectangle(left, right, top, bottom)
-  spec after = Layer { ..layer, picture }.rectangle(left, right, top, bottom)
+  spec after = Layer { ..layer, raster }.rectangle(left, right, top, bottom)
 
-  claim if is_kept_part(picture, layer.picture, options) { after == kept(before, options) }
-  claim if has_numbers(picture, layer.picture, options) { after == binned(before, options) }
+  claim if is_kept_part(raster, layer.raster, options) { after == kept(before, options) }
+  claim if has_numbers(raster, layer.raster, options) { after == binned(before, options) }
 
   if top < bottom {
-    rectangle_is_changed(layer, picture, options, left, right, top, bottom - 1)
-    row_is_changed(layer, picture, options, left, right, bottom - 1)
+    rectangle_is_changed(layer, raster, options, left, right, top, bottom - 1)
+    row_is_changed(layer, raster, options, left, right, bottom - 1)
   }
 }

@@ -1,18 +1,18 @@
 // Says which pairs each of a strip's windows holds as it slides, and partway through a step. The
 // proofs of both tables rest on this. It's never built.
-import ./counting { Count, amount_of }
-import ./fresh { Layer, Picture, listed }
-import ./patch { PairGrid, Patch, grid_has_pair, max_columns }
-import ./strip { Edge, Path, Run, Strip, are_runs_of, strip_width }
-import ./tally { Pair, are_same_pairs, matches_of, weight_of }
-import ./window { Block, Window, pairs_of_blocks }
+import ../counting { Count, amount_of }
+import ../patch { PairGrid, Patch, grid_has_pair, max_columns }
+import ../spec/fresh { Layer, Raster, listed }
+import ../spec/tally { Pair, are_same_pairs, matches_of, weight_of }
+import ../strip { Edge, Path, Run, Strip, are_runs_of, strip_width }
+import ../window { Block, Window, pairs_of_blocks }
 
-part proofs/sweep
+part strip_sweep_lemmas
 
 // One slide of a strip through a patch. It has a window for each lane.
 pub spec data Sweep {
   window: Window,
-  picture: Picture,
+  raster: Raster,
   strip: Strip,
   runs: List<Run>,
   size: Int,
@@ -27,8 +27,8 @@ pub spec data Cell { at: Int, step: Int }
 pub spec data Held { step: Int, left: Int, entered: Int, late: List<Cell> = [] }
 
 pub spec fn sweep_of<C: Count, n>(edge: Edge<C, n>, patch: Patch, strip: Strip) -> Sweep {
-  picture = patch.picture(edge.window)
-  Sweep { window: edge.window, picture, strip, runs: edge.runs, size: edge.size, lanes: n }
+  raster = patch.raster(edge.window)
+  Sweep { window: edge.window, raster, strip, runs: edge.runs, size: edge.size, lanes: n }
 }
 
 // Whether a strip of this many windows can slide through the patch.
@@ -40,23 +40,17 @@ pub spec fn can_slide(patch: Patch, window: Window, strip: Strip, lanes: Int) ->
 }
 
 // Whether `out` has the matches of the window (x, y).
-pub spec fn has_matches_at(out: [u32], window: Window, picture: Picture, x: Int, y: Int) -> Bool {
+pub spec fn has_matches_at(out: [u32], window: Window, raster: Raster, x: Int, y: Int) -> Bool {
   opaque
 
   out.get(y * max_columns + x) is some(matches)
-    and matches == matches_of(window.pairs_at(picture, x, y), window.order)
+    and matches == matches_of(window.pairs_at(raster, x, y), window.order)
 }
 
 // The same for all of a patch's windows in some columns.
-pub spec fn has_matches(
-  out: [u32],
-  window: Window,
-  picture: Picture,
-  left: Int,
-  right: Int,
-) -> Bool {
-  every y in 0..picture.height - window.height + 1 {
-    every x in left..right { has_matches_at(out, window, picture, x, y) }
+pub spec fn has_matches(out: [u32], window: Window, raster: Raster, left: Int, right: Int) -> Bool {
+  every y in 0..raster.height - window.height + 1 {
+    every x in left..right { has_matches_at(out, window, raster, x, y) }
   }
 }
 
@@ -73,7 +67,7 @@ pub spec fn Sweep.has_recorded(self, out: [u32], step: Int) -> Bool {
   every y in 0..@strip.rows {
     every x in @strip.x..@strip.x + @lanes {
       if (if @strip.is_upward { y > @top(step) } else { y < @top(step) }) {
-        has_matches_at(out, @window, @picture, x, y)
+        has_matches_at(out, @window, @raster, x, y)
       }
     }
   }
@@ -82,9 +76,9 @@ pub spec fn Sweep.has_recorded(self, out: [u32], step: Int) -> Bool {
 // Whether this is where a block's pairs are in its grid, from a position in its run on.
 pub spec fn Sweep.follows(self, path: Path, height: Int, position: Int) -> Bool {
   path.first_step == @window.height - height
-    and path.end_step == @picture.height
+    and path.end_step == @raster.height
     and every step in Int(path.first_step)..path.end_step {
-      path.origin + step * path.pace == @row(height, step) * @picture.width + @strip.x + position
+      path.origin + step * path.pace == @row(height, step) * @raster.width + @strip.x + position
     }
 }
 
@@ -120,12 +114,12 @@ pub spec fn Sweep.is_valid(self) -> Bool {
 
   are_runs_of(@runs, @window, @lanes, @window.blocks.size, @size)
     and @strip.window_height == @window.height
-    and @picture.height == @strip.rows + @window.height - 1
+    and @raster.height == @strip.rows + @window.height - 1
     and 0 < @lanes
-    and @strip.x + @lanes <= min(max_columns, @picture.width - @window.width)
+    and @strip.x + @lanes <= min(max_columns, @raster.width - @window.width)
 }
 
-pub spec fn Sweep.layer(self, run: Run) -> Layer { @window.layer(@picture, run.block) }
+pub spec fn Sweep.layer(self, run: Run) -> Layer { @window.layer(@raster, run.block) }
 
 // The top row of the windows after a step.
 pub spec fn Sweep.top(self, step: Int) -> Int {

@@ -1,26 +1,26 @@
 // Says which pairs a fresh count of a window finds, as plainly as it can. The claims on the sliding
 // code refer to this. It's never built, and it shares no code with what it judges.
 import ./binning { kept }
-import ./image { Image }
-import ./options { Offset, Options, Order }
 import ./tally { Pair, are_same_pairs }
+import ../image { Image }
+import ../options { Offset, Options, Order }
 
 part proofs/fresh
 
 // Pixels and their mask, row by row. This is an image, or a patch of one.
-pub spec data Picture { width: Int, height: Int, levels: List<u16>, is_masked: List<Bool> }
+pub spec data Raster { width: Int, height: Int, levels: List<u16>, is_masked: List<Bool> }
 
-pub spec fn picture_of(image: Image) -> Picture {
+pub spec fn raster_of(image: Image) -> Raster {
   is_masked = match image.mask {
     some(mask) => mask
     none => []
   }
 
-  Picture { width: image.width, height: image.height, levels: image.pixels, is_masked }
+  Raster { width: image.width, height: image.height, levels: image.pixels, is_masked }
 }
 
-// Returns none for a pixel that's masked, or outside the picture.
-pub spec fn Picture.level_at(self, x: Int, y: Int) -> u16? {
+// Returns none for a pixel that's masked, or outside the raster.
+pub spec fn Raster.level_at(self, x: Int, y: Int) -> u16? {
   opaque
 
   if not (0 <= x < @width and 0 <= y < @height) { return none }
@@ -28,16 +28,16 @@ pub spec fn Picture.level_at(self, x: Int, y: Int) -> u16? {
   @levels.get(y * @width + x)
 }
 
-// A picture's pairs at one offset. A pair's position is its left column and its upper row.
-pub spec data Layer { picture: Picture, offset: Offset, order: Order }
+// A raster's pairs at one offset. A pair's position is its left column and its upper row.
+pub spec data Layer { raster: Raster, offset: Offset, order: Order }
 
 // Returns none unless both pixels have levels. A symmetric pair has its lower level first.
 pub spec fn Layer.pair_at(self, x: Int, y: Int) -> Pair? {
   opaque
 
   (first_x, first_y) = (x + max(-@offset.dx, 0), y + max(-@offset.dy, 0))
-  first = try @picture.level_at(first_x, first_y)
-  second = try @picture.level_at(first_x + @offset.dx, first_y + @offset.dy)
+  first = try @raster.level_at(first_x, first_y)
+  second = try @raster.level_at(first_x + @offset.dx, first_y + @offset.dy)
   if @order is :symmetric and first > second { (second, first) } else { (first, second) }
 }
 
@@ -75,7 +75,7 @@ pub spec fn first_pairs(image: Image, options: Options, count: Int, x: Int, y: I
 
   if not 0 < count <= options.offsets.size { return [] }
   layer = Layer {
-    picture: picture_of(image),
+    raster: raster_of(image),
     offset: options.offsets[count - 1],
     order: options.order,
   }
@@ -87,4 +87,9 @@ pub spec fn first_pairs(image: Image, options: Options, count: Int, x: Int, y: I
 // All the valid pairs in the window around (x, y), by their true levels.
 pub spec fn fresh_pairs(image: Image, options: Options, x: Int, y: Int) -> [Pair] {
   kept(first_pairs(image, options, options.offsets.size, x, y), options)
+}
+
+// Whether a pixel is in the image and in the window around `center`.
+pub spec fn shows(image_length: Int, window_length: Int, center: Int, pixel: Int) -> Bool {
+  0 <= pixel < image_length and -window_length < 2 * (pixel - center) <= window_length
 }

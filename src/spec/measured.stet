@@ -1,11 +1,11 @@
 // Says what the maps should hold. This is only for claims, and is never built.
 import ./binning { binned }
-import ./floats { float_of_is_exact }
 import ./fresh { fresh_pairs }
-import ./image { Image }
-import ./maps { Maps }
-import ./options { Options }
 import ./tally { Pair, contrast_of, uniformity_of }
+import ../floats { float_of_is_exact }
+import ../image { Image }
+import ../maps { Maps }
+import ../options { Options }
 
 pub spec fn is_contrast(contrast: F64, pairs: [Pair]) -> Bool {
   identical(contrast, contrast_of(pairs)) or not float_of_is_exact()

@@ -2,15 +2,15 @@
 part of fresh
 
 // The positions of a layer's pairs are below these.
-pub spec fn Layer.columns(self) -> Int { max(@picture.width - max(@offset.dx, -@offset.dx), 0) }
+pub spec fn Layer.columns(self) -> Int { max(@raster.width - max(@offset.dx, -@offset.dx), 0) }
 
-pub spec fn Layer.rows(self) -> Int { max(@picture.height - max(@offset.dy, -@offset.dy), 0) }
+pub spec fn Layer.rows(self) -> Int { max(@raster.height - max(@offset.dy, -@offset.dy), 0) }
 
 pub proof fn pixel_is_read(image: Image, x: Int, y: Int, at: Int) {
   require 0 <= x < image.width, 0 <= y < image.height, at == y * image.width + x
 
   claim 0 <= at < image.pixels.size
-  claim picture_of(image).level_at(x, y)
+  claim raster_of(image).level_at(x, y)
     == if image.mask is some(mask) and mask[at] { none } else { some(image.pixels[at]) }
 }
 
@@ -65,7 +65,7 @@ pub proof fn row_is_cut_off(layer: Layer, left: Int, right: Int, y: Int) {
   if left < right { row_is_cut_off(layer, left, right - 1, y) }
 }
 
-// Only the part of a rectangle that's inside the picture matters.
+// Only the part of a rectangle that's inside the raster matters.
 pub proof fn rectangle_is_cut_off(layer: Layer, left: Int, right: Int, top: Int, bottom: Int) {
   decreases bottom - top
 

@@ -1,7 +1,7 @@
 // Says what bins do to a window's pairs. This is only for claims, and is never built.
-import ./fresh { Layer, Picture, listed }
-import ./options { Options }
+import ./fresh { Layer, Raster, listed }
 import ./tally { Pair, are_same_pairs, squared_difference, squared_differences }
+import ../options { Options }
 
 part proofs/binning
 

@@ -1,7 +1,7 @@
 // The sums that a fresh count makes of a list of pairs. This is only for claims, and is never
 // built.
-import ./floats { nearest_float }
-import ./options { Order }
+import ../floats { nearest_float }
+import ../options { Order }
 
 part proofs/tally
 

@@ -1,5 +1,5 @@
 // How the lanes' pairs change with each cell, and why they're the windows' pairs after a step.
-part of sweep
+part of strip_sweep
 
 // The pairs that are held at one place, from the steps before `end`.
 spec fn Sweep.column(self, held: Held, at: Int, end: Int) -> [Pair] {
@@ -16,7 +16,7 @@ spec fn Sweep.columns(self, held: Held, k: Int, end: Int) -> [Pair] {
 
   if end <= 0 { return [] }
   @columns(held, k, end - 1)
-    + if @covers(k, end - 1) { @column(held, end - 1, @picture.height) } else { [] }
+    + if @covers(k, end - 1) { @column(held, end - 1, @raster.height) } else { [] }
 }
 
 pub proof fn place_has_a_run(sweep: Sweep, at: Int) {
@@ -48,7 +48,7 @@ pub proof fn cell_is_inside(sweep: Sweep, cell: Cell) {
   require sweep.is_valid()
 
   claim if sweep.pair(cell) is not none {
-    sweep.window.height - sweep.stay(cell.at) <= cell.step < sweep.picture.height
+    sweep.window.height - sweep.stay(cell.at) <= cell.step < sweep.raster.height
   }
 
   if 0 <= cell.at < sweep.size {
@@ -70,7 +70,7 @@ proof fn column_changes(sweep: Sweep, less: Held, more: Held, cell: Cell, at: In
 
 proof fn columns_change(sweep: Sweep, less: Held, more: Held, cell: Cell, k: Int, end: Int) {
   require sweep.differ_by(less, more, cell)
-  require sweep.pair(cell) is none or 0 <= cell.step < sweep.picture.height
+  require sweep.pair(cell) is none or 0 <= cell.step < sweep.raster.height
   decreases end
 
   spec added = if cell.at < end and sweep.covers(k, cell.at) {
@@ -83,7 +83,7 @@ proof fn columns_change(sweep: Sweep, less: Held, more: Held, cell: Cell, k: Int
 
   if end > 0 {
     columns_change(sweep, less, more, cell, k, end - 1)
-    column_changes(sweep, less, more, cell, end - 1, sweep.picture.height)
+    column_changes(sweep, less, more, cell, end - 1, sweep.raster.height)
   }
 }
 
@@ -146,7 +146,7 @@ proof fn columns_lack(sweep: Sweep, held: Held, k: Int, pair: Pair, end: Int) {
 
   if end > 0 {
     columns_lack(sweep, held, k, pair, end - 1)
-    prove every step in 0..sweep.picture.height + 1 {
+    prove every step in 0..sweep.raster.height + 1 {
       sweep.column(held, end - 1, step).count_of(pair) == 0
     }
   }
@@ -154,7 +154,7 @@ proof fn columns_lack(sweep: Sweep, held: Held, k: Int, pair: Pair, end: Int) {
 
 // The table is empty before the first step and after the last.
 pub proof fn lane_is_empty(sweep: Sweep, step: Int, k: Int) {
-  require sweep.is_valid(), step == 0 or step == sweep.picture.height + sweep.window.height
+  require sweep.is_valid(), step == 0 or step == sweep.raster.height + sweep.window.height
 
   spec held = before_step(step)
 
@@ -201,12 +201,12 @@ proof fn column_is_the_blocks(sweep: Sweep, number: Int, at: Int, step: Int, end
 }
 
 proof fn column_is_whole(sweep: Sweep, held: Held, at: Int, end: Int) {
-  require sweep.is_valid(), end >= sweep.picture.height
-  decreases end - sweep.picture.height
+  require sweep.is_valid(), end >= sweep.raster.height
+  decreases end - sweep.raster.height
 
-  claim sweep.column(held, at, end) == sweep.column(held, at, sweep.picture.height)
+  claim sweep.column(held, at, end) == sweep.column(held, at, sweep.raster.height)
 
-  if end > sweep.picture.height {
+  if end > sweep.raster.height {
     column_is_whole(sweep, held, at, end - 1)
     cell_is_inside(sweep, Cell { at, step: end - 1 })
   }
@@ -236,7 +236,7 @@ proof fn run_is_the_block(sweep: Sweep, number: Int, k: Int, step: Int, position
     run_is_the_block(sweep, number, k, step, positions - 1)
     cell_is_in_run(sweep, number, Cell { at, step })
     if sweep.covers(k, at) {
-      end = max(step + 1, sweep.picture.height)
+      end = max(step + 1, sweep.raster.height)
       column_is_the_blocks(sweep, number, at, step, end)
       column_is_whole(sweep, held, at, end)
       fresh.columns_split(sweep.layer(run), left, right - 1, right, top, bottom)
@@ -253,7 +253,7 @@ proof fn runs_are_the_blocks(sweep: Sweep, count: Int, k: Int, step: Int) {
 
   claim are_same_pairs(
     sweep.columns(before_step(step + 1), k, end),
-    pairs_of_blocks(blocks, sweep.window.order, sweep.picture, sweep.strip.x + k, sweep.top(step)),
+    pairs_of_blocks(blocks, sweep.window.order, sweep.raster, sweep.strip.x + k, sweep.top(step)),
   )
 
   if count > 0 {
@@ -266,7 +266,7 @@ proof fn runs_are_the_blocks(sweep: Sweep, count: Int, k: Int, step: Int) {
 pub proof fn lane_is_the_window(sweep: Sweep, k: Int, step: Int) {
   require sweep.is_valid(), 0 <= k < sweep.lanes
 
-  spec pairs = sweep.window.pairs_at(sweep.picture, sweep.strip.x + k, sweep.top(step))
+  spec pairs = sweep.window.pairs_at(sweep.raster, sweep.strip.x + k, sweep.top(step))
 
   claim are_same_pairs(sweep.lane(before_step(step + 1), k), pairs)
   claim sweep.matches(before_step(step + 1), k) == matches_of(pairs, sweep.window.order)
@@ -283,7 +283,7 @@ proof fn columns_are_fewer(sweep: Sweep, less: Held, more: Held, k: Int, end: In
 
   if end > 0 {
     columns_are_fewer(sweep, less, more, k, end - 1)
-    prove every step in 0..sweep.picture.height + 1 {
+    prove every step in 0..sweep.raster.height + 1 {
       sweep.column(less, end - 1, step).size <= sweep.column(more, end - 1, step).size
     }
   }
@@ -301,9 +301,9 @@ pub proof fn lane_fits(sweep: Sweep, held: Held, k: Int, step: Int) {
   lane_is_the_window(sweep, k, step)
   tally.sums_ignore_order(
     sweep.lane(before_step(step + 1), k),
-    sweep.window.pairs_at(sweep.picture, x, y),
+    sweep.window.pairs_at(sweep.raster, x, y),
   )
-  window.blocks_fit(sweep.window.blocks, sweep.window.order, sweep.picture, x, y)
+  window.blocks_fit(sweep.window.blocks, sweep.window.order, sweep.raster, x, y)
   prove pairs.size <= sweep.window.capacity
   tally.matches_give_squares(pairs, sweep.window.order)
   prove pairs.size * pairs.size <= 32_767 * 32_767
@@ -342,9 +342,9 @@ pub proof fn cell_is_read(sweep: Sweep, number: Int, grid: PairGrid, cell: Cell,
   spec position = cell.at - run.start
 
   require grid.shows(sweep.layer(run)), run.start <= cell.at < run.end()
-  require sweep.window.height - run.block.height <= cell.step < sweep.picture.height
+  require sweep.window.height - run.block.height <= cell.step < sweep.raster.height
   require index
-    == sweep.row(run.block.height, cell.step) * sweep.picture.width + sweep.strip.x + position
+    == sweep.row(run.block.height, cell.step) * sweep.raster.width + sweep.strip.x + position
 
   claim sweep.pair(cell) == grid.pair_at(index, sweep.window.order)
   claim sweep.stay(cell.at) == run.block.height
@@ -361,7 +361,7 @@ pub proof fn cell_is_read(sweep: Sweep, number: Int, grid: PairGrid, cell: Cell,
 
 pub proof fn path_is_followed(sweep: Sweep, patch: Patch, block: Block, position: Int, path: Path) {
   require sweep.is_valid(),
-    sweep.picture.width == patch.stride,
+    sweep.raster.width == patch.stride,
     path == sweep.strip.path(patch, block, position)
 
   claim sweep.follows(path, block.height, position)
@@ -371,8 +371,8 @@ pub proof fn records_add_up(sweep: Sweep, out: [u32], step: Int) {
   require sweep.is_valid()
 
   claim sweep.has_recorded(out, 0)
-  claim if sweep.has_recorded(out, step) and step >= sweep.picture.height {
-    has_matches(out, sweep.window, sweep.picture, sweep.strip.x, sweep.strip.x + sweep.lanes)
+  claim if sweep.has_recorded(out, step) and step >= sweep.raster.height {
+    has_matches(out, sweep.window, sweep.raster, sweep.strip.x, sweep.strip.x + sweep.lanes)
   }
 }
 
@@ -386,7 +386,7 @@ pub proof fn step_is_recorded(
   require sweep.is_valid(), sweep.strip.has_written(before, after, step, matches)
   require matches.size == sweep.lanes
 
-  spec (window, picture, left) = (sweep.window, sweep.picture, sweep.strip.x)
+  spec (window, raster, left) = (sweep.window, sweep.raster, sweep.strip.x)
 
   claim keeps_left_of(before, after, left)
   claim if sweep.has_recorded(before, step) and sweep.has_totals(before_step(step + 1), matches) {
@@ -396,10 +396,9 @@ pub proof fn step_is_recorded(
   prove every y in 0..sweep.strip.rows {
     every x in left..left + sweep.lanes {
       if y != sweep.top(step) {
-        has_matches_at(after, window, picture, x, y)
-          == has_matches_at(before, window, picture, x, y)
+        has_matches_at(after, window, raster, x, y) == has_matches_at(before, window, raster, x, y)
       } else {
-        has_matches_at(after, window, picture, x, y)
+        has_matches_at(after, window, raster, x, y)
           or not sweep.has_totals(before_step(step + 1), matches)
       }
     }
@@ -412,14 +411,14 @@ pub proof fn matches_are_kept(
   before: [u32],
   after: [u32],
   window: Window,
-  picture: Picture,
+  raster: Raster,
   left: Int,
   right: Int,
 ) {
   require 0 <= left, right <= max_columns, keeps_left_of(before, after, right)
-  require has_matches(before, window, picture, left, right)
+  require has_matches(before, window, raster, left, right)
 
-  claim has_matches(after, window, picture, left, right)
+  claim has_matches(after, window, raster, left, right)
 }
 
 // A step that's been taken in full leaves what the next one starts with.
@@ -463,7 +462,7 @@ proof fn column_has_cell(sweep: Sweep, held: Held, cell: Cell, pair: Pair, at: I
 }
 
 proof fn columns_have_cell(sweep: Sweep, held: Held, cell: Cell, pair: Pair, k: Int, end: Int) {
-  require sweep.holds(held, cell), sweep.pair(cell) == pair, 0 <= cell.step < sweep.picture.height
+  require sweep.holds(held, cell), sweep.pair(cell) == pair, 0 <= cell.step < sweep.raster.height
   decreases end
 
   spec own = Int(cell.at < end and sweep.covers(k, cell.at))
@@ -473,7 +472,7 @@ proof fn columns_have_cell(sweep: Sweep, held: Held, cell: Cell, pair: Pair, k: 
 
   if end > 0 {
     columns_have_cell(sweep, held, cell, pair, k, end - 1)
-    column_has_cell(sweep, held, cell, pair, end - 1, sweep.picture.height)
+    column_has_cell(sweep, held, cell, pair, end - 1, sweep.raster.height)
   }
 }
 
