@@ -168,8 +168,8 @@ all the windows that it's in. Each strip gets the table that suits its levels:
 
 | Grain | Table |
 |-|-|
-| Fine, so that most pairs repeat | src/direct.stet, with a hash that has no collisions in that strip |
-| Anything else | src/chained.stet, where only the pairs that repeat need a slot of counts |
+| Fine, so that most pairs repeat | src/strip_direct_table.stet, with a hash that has no collisions in that strip |
+| Anything else | src/strip_chained_table.stet, where only the pairs that repeat need a slot of counts |
 
 `scan` moves one window on one core, at a cost of one edge for each move. `measure` does that too,
 on all cores, for a tiny or very narrow image, for a very flat window such as 200 by 3, and for a
@@ -320,8 +320,8 @@ on a 12-megapixel image too, with bins and without, where they also equal a fres
 To review the proofs, start with the fresh count, which is defined in src/spec/fresh.stet (a window's
 pairs), src/spec/binning.stet (what bins do to them), src/spec/tally.stet (their sums) and src/spec/measured.stet
 (what the maps hold). Then read proved.stet, the claims in texture.stet, src/image.stet,
-src/options.stet, src/bins.stet, src/counts.stet, src/scale.stet and src/picture.stet, those on
-`show` in src/snake.stet and `each` in src/table.stet, and the spec functions that they name. The
+src/options.stet, src/bins.stet, src/single_counts.stet, src/picture_scale.stet and src/picture.stet, those on
+`show` in src/single_snake.stet and `each` in src/single_table.stet, and the spec functions that they name. The
 lemmas are in src/proofs/.
 
 A first `stet prove` takes about two minutes. A program that imports the package only repeats the

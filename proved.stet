@@ -1,13 +1,13 @@
 // What follows from the claims on `measure` and `scan`, which say that they find the pairs of
 // src/spec/fresh.stet and the sums of src/spec/tally.stet. These laws check those two definitions
 // against the spec's own words. The laws at the end are about the pictures that `draw` makes.
-import ./src/counts { PairCounts }
 import ./src/floats { float_of_is_exact }
 import ./src/image { Image }
 import ./src/maps { Maps }
 import ./src/options { Options, Order }
 import ./src/picture { GrayPicture, Measure, is_fitted, is_measurable, values_of }
-import ./src/scale { Scale, shades_keep_order }
+import ./src/picture_scale { Scale, shades_keep_order }
+import ./src/single_counts { PairCounts }
 import ./src/spec/binning {
   binned, is_kept_part, is_left_out, kept, no_bins_change_nothing, rectangle_is_changed,
 }

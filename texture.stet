@@ -7,15 +7,15 @@
 pub module
 
 import ./src/bins as bins_module
-import ./src/counts as counts_module
 import ./src/image as image_module
 import ./src/maps
 import ./src/measuring
 import ./src/options as options_module
 import ./src/picture
-import ./src/scale as scale_module
+import ./src/picture_scale
 import ./src/shape { Shape }
-import ./src/snake { has_too_many_pairs }
+import ./src/single_counts
+import ./src/single_snake { has_too_many_pairs }
 
 pub type Bins = bins_module.Bins
 pub type BinsError = bins_module.BinsError
@@ -30,11 +30,11 @@ pub type Options = options_module.Options
 pub type OptionsError = options_module.OptionsError
 pub type Order = options_module.Order
 pub type Outside = options_module.Outside
-pub type PairCounts = counts_module.PairCounts
-pub type Scale = scale_module.Scale
-pub type ScaleError = scale_module.ScaleError
+pub type PairCounts = single_counts.PairCounts
+pub type Scale = picture_scale.Scale
+pub type ScaleError = picture_scale.ScaleError
 pub type Texture = maps.Texture
-pub type TooManyPairs = snake.TooManyPairs
+pub type TooManyPairs = single_snake.TooManyPairs
 
 // Returns maps of the contrast and the uniformity around each pixel. A large image uses all cores.
 pub fn measure(image: Image, options: Options = Options {}) -> Maps
@@ -55,7 +55,7 @@ pub fn scan<E>(image: Image, options: Options, visit: fn(Int, Int, PairCounts) f
   claim (fails OptionsError) == not options.is_valid()
   claim (fails TooManyPairs) == has_too_many_pairs(Shape.of(image), options)
 
-  snake.scan(image, options, visit)
+  single_snake.scan(image, options, visit)
 }
 
 // Returns one of the maps as an eight-bit gray picture, from black at the scale's low to white at

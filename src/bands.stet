@@ -1,12 +1,12 @@
 // Measures every window of an image, in bands of rows that run on separate cores.
 import parallel
-import ./axis { Span }
 import ./image { Image }
 import ./maps { Maps }
 import ./method { Method }
 import ./options { Options }
 import ./proofs/band_maps { BandMaps, band_is_added, maps_are_finished }
 import ./shape { Shape }
+import ./single_axis
 import ./single_band
 import ./strip_band
 
@@ -34,7 +34,7 @@ internal fn measure_in_bands(
     edit band_contrast = contrast.chunk_up_to(band, band_size)
     edit band_uniformity = uniformity.chunk_up_to(band, band_size)
     edit band_pairs = pairs.chunk_up_to(band, band_size)
-    rows = Span { start: band * band_rows, end: min((band + 1) * band_rows, image.height) }
+    rows = shape.Span { start: band * band_rows, end: min((band + 1) * band_rows, image.height) }
     match method {
       :strips(window) => strip_band.measure(
         image,

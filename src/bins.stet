@@ -1,5 +1,5 @@
 // Groups a range of gray levels into unbroken runs, which are numbered from 0.
-import ./histogram { Histogram, are_extremes, level_count, unmasked_levels }
+import ./bins_histogram { Histogram, are_extremes, level_count, unmasked_levels }
 import ./image { Image }
 
 part proofs/bins

@@ -1,6 +1,6 @@
 import ./method { Method }
-import ./snake { Plan }
-import ./window { Window }
+import ./single_snake { Plan }
+import ./strip_window { Window }
 import ../tests/model { Scene, grainy_scene, random_scene }
 
 fn expect_fresh_maps(scene: Scene, method: Method, band_rows: Int) {

@@ -2,14 +2,14 @@
 // of how many rows. Every choice gives the same maps, so this only affects the time that they take.
 //
 // All costs are estimates, in updates of a table.
-import ./chained
 import ./options { Options, OptionsError }
-import ./patch { max_rows }
 import ./shape { Shape }
-import ./snake { Plan, TooManyPairs, has_too_many_pairs }
+import ./single_snake { Plan, TooManyPairs, has_too_many_pairs }
 import ./strip { strip_width }
+import ./strip_chained_table
+import ./strip_patch { max_rows }
+import ./strip_window { Window }
 import ./turning { are_turned, turned_options }
-import ./window { Window }
 
 // Strips are far quicker, but they can't take every window, and don't pay on a tiny image.
 pub type Method = strips(Window) | one_window(Plan)
@@ -86,7 +86,7 @@ pub fn Method.of(shape: Shape, options: Options) -> Method {
 // toward the single window. Using `Method.cost` here would change some choices, such as giving
 // strips a window of 200 by 3, so time bench/unusual.stet if you try that.
 fn strips_suit(shape: Shape, window: Window) -> Bool {
-  chained.fits(window) and strips_cost(shape, window) < rough_single_cost(shape, window)
+  strip_chained_table.fits(window) and strips_cost(shape, window) < rough_single_cost(shape, window)
 }
 
 // Strips make about this many updates in the time that a single window takes for one.

@@ -72,7 +72,7 @@ test "strips can take just the windows that pass the README's check" (seed: u32)
         dy: rng.between(1, window_height - 1),
       })
 
-      can_take = Window.of(shape, options) is some(window) and chained.fits(window)
+      can_take = Window.of(shape, options) is some(window) and strip_chained_table.fits(window)
       expect can_take == passes_the_readmes_check(options)
     }
   }

@@ -1,7 +1,7 @@
 // Turns a map into an eight-bit gray picture.
 import ./image { Length }
 import ./maps { Maps }
-import ./scale { Scale, black, white }
+import ./picture_scale { Scale, black, white }
 
 // Which of the maps to draw. `smooth` is the value that it has where the image is flat.
 pub table Measure | smooth: F64 {

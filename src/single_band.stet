@@ -1,12 +1,12 @@
 // Measures a band of the image with a single window.
-import ./axis { Span }
-import ./counts { texture_is_right }
 import ./image { Image }
 import ./maps { Texture }
 import ./options { Options }
 import ./proofs/band_maps { BandMaps, writing_spoils_nothing }
 import ./shape { Shape }
-import ./snake { Plan, comes_before }
+import ./single_axis
+import ./single_counts { texture_is_right }
+import ./single_snake { Plan, comes_before }
 import ./spec/fresh { fresh_pairs }
 import ./spec/tally
 
@@ -15,7 +15,7 @@ internal fn measure(
   image: Image,
   options: Options,
   plan: Plan,
-  rows: Span,
+  rows: shape.Span,
   edit contrast: [F64],
   edit uniformity: [F64],
   edit pairs: [u32],
@@ -44,7 +44,7 @@ internal fn measure(
 
     spec after = BandMaps(rows.start, contrast, uniformity, pairs)
     prove after.are_fresh(image, options, x, y) by {
-      snake.counts_are_fresh(plan, counts, image, options, x, y)
+      single_snake.counts_are_fresh(plan, counts, image, options, x, y)
       found = fresh_pairs(image, options, x, y)
       texture_is_right(counts, found, options)
       tally.just_empty_windows_are_marked(found, options.order)

@@ -6,9 +6,9 @@
 // same levels. A pair that enters makes as many matches as its count was. A symmetric pair of equal
 // levels counts twice, as it does in Haralick's table. So a window's matches are below 2^30, and
 // the wrapping operators on them only ever see sums that fit.
-import ./counting { Count, amount_of }
-import ./patch { Column, Patch, Rows, max_columns, max_rows }
-import ./window { Block, Side, Window, max_side }
+import ./strip_lanes { Count, amount_of }
+import ./strip_patch { Column, Patch, Rows, max_columns, max_rows }
+import ./strip_window { Block, Side, Window, max_side }
 
 part proofs/strip
 

@@ -1,13 +1,13 @@
 // Measures a band of the image with strips of windows, a patch at a time.
-import ./axis { Span }
 import ./image { Image }
 import ./options { Options }
-import ./patch { max_columns, max_rows }
 import ./proofs/band_maps { BandMaps, writing_spoils_nothing }
 import ./shape { Shape }
+import ./single_axis
 import ./spec/fresh { fresh_pairs }
 import ./strip_meter { Meter }
-import ./window { Window }
+import ./strip_patch { max_columns, max_rows }
+import ./strip_window { Window }
 
 part proofs/strip_band
 
@@ -16,7 +16,7 @@ internal fn measure(
   image: Image,
   options: Options,
   window: Window,
-  band: Span,
+  band: shape.Span,
   edit contrast: [F64],
   edit uniformity: [F64],
   edit pairs: [u32],
@@ -29,14 +29,14 @@ internal fn measure(
 
   var meter = Meter.new(window, min(band.end - band.start, max_rows))
   for top in band.start..band.end by max_rows {
-    rows = Span { start: top, end: min(top + max_rows, band.end) }
+    rows = shape.Span { start: top, end: min(top + max_rows, band.end) }
     for left in 0..image.width by max_columns {
       spec so_far = BandMaps(band.start, contrast, uniformity, pairs)
 
       invariant meter.suits(window)
       invariant are_done(so_far, image, options, rows, min(left, image.width), 0, 0)
 
-      columns = Span { start: left, end: min(left + max_columns, image.width) }
+      columns = shape.Span { start: left, end: min(left + max_columns, image.width) }
       width = columns.end - left
       meter.load(image, options, window, columns, rows)
       for row in 0..rows.end - top {

@@ -2,19 +2,19 @@
 //
 // Contrast comes from the pixels' levels. Uniformity comes from what the tables count, which is
 // those same levels, or with bins, their bin numbers.
-import ./axis { Span }
 import ./image { Image }
 import ./options { Options }
-import ./patch { Patch, Rows, max_columns }
 import ./proofs/strip_sweep { has_matches, has_matches_at }
 import ./shape { Shape }
+import ./single_axis
 import ./spec/binning { binned, has_numbers, is_kept_part, no_bins_change_nothing }
 import ./spec/fresh { fresh_pairs, raster_of }
 import ./spec/measured { are_measures }
 import ./spec/tally { Pair }
-import ./sums { RowSums }
-import ./tables { Tables }
-import ./window { Window, blocks_are_changed, window_is_fresh }
+import ./strip_patch { Patch, Rows, max_columns }
+import ./strip_sums { RowSums }
+import ./strip_table_choice { Tables }
+import ./strip_window { Window, blocks_are_changed, window_is_fresh }
 
 part proofs/strip_meter
 
@@ -51,8 +51,8 @@ internal fn Meter.load(
   image: Image,
   options: Options,
   window: Window,
-  columns: Span,
-  rows: Span,
+  columns: shape.Span,
+  rows: shape.Span,
 ) {
   proved require @suits(window) and window.is_for(Shape.of(image), options)
   proved require 0 <= columns.start < columns.end <= image.width

@@ -7,7 +7,7 @@ import ./maps { Maps }
 import ./method { Method }
 import ./options { Offset, Options, Order }
 import ./shape { Shape }
-import ./snake { has_too_many_pairs, most_pairs_at }
+import ./single_snake { has_too_many_pairs, most_pairs_at }
 import ./spec/binning { binned, kept }
 import ./spec/fresh { Layer, first_pairs, fresh_pairs, raster_of }
 import ./spec/measured { is_fresh_at }

@@ -1,4 +1,4 @@
-// Drawing maps as pictures. How one value is rounded is tested in src/scale.tests.
+// Drawing maps as pictures. How one value is rounded is tested in src/picture_scale.tests.
 import random
 import texture { Bins, Image, Maps, Options, Scale }
 import ./model { Fraction, exact_shade, grainy_scene, random_scene }

@@ -1,11 +1,11 @@
 // Says which pairs each of a strip's windows holds as it slides, and partway through a step. The
 // proofs of both tables rest on this. It's never built.
-import ../counting { Count, amount_of }
-import ../patch { PairGrid, Patch, grid_has_pair, max_columns }
 import ../spec/fresh { Layer, Raster, listed }
 import ../spec/tally { Pair, are_same_pairs, matches_of, weight_of }
 import ../strip { Edge, Path, Run, Strip, are_runs_of, strip_width }
-import ../window { Block, Window, pairs_of_blocks }
+import ../strip_lanes { Count, amount_of }
+import ../strip_patch { PairGrid, Patch, grid_has_pair, max_columns }
+import ../strip_window { Block, Window, pairs_of_blocks }
 
 part strip_sweep_lemmas
 

@@ -303,7 +303,7 @@ pub proof fn lane_fits(sweep: Sweep, held: Held, k: Int, step: Int) {
     sweep.lane(before_step(step + 1), k),
     sweep.window.pairs_at(sweep.raster, x, y),
   )
-  window.blocks_fit(sweep.window.blocks, sweep.window.order, sweep.raster, x, y)
+  strip_window.blocks_fit(sweep.window.blocks, sweep.window.order, sweep.raster, x, y)
   prove pairs.size <= sweep.window.capacity
   tally.matches_give_squares(pairs, sweep.window.order)
   prove pairs.size * pairs.size <= 32_767 * 32_767
