@@ -1,6 +1,6 @@
 import ./method { Method }
 import ./single_snake { Plan }
-import ./strip_window { Window }
+import ./strip_window { StripWindow }
 import ../tests/model { Scene, grainy_scene, random_scene }
 
 fn expect_fresh_maps(scene: Scene, method: Method, band_rows: Int) {
@@ -34,14 +34,14 @@ test "so are those with bins" (seed: u32, cut: u8) {
 
 test "so are the maps that strips make" (seed: u32, cut: u8, is_grainy: Bool) {
   scene = if is_grainy { grainy_scene(seed, 70, 10) } else { random_scene(seed, 70, 10) }
-  window = Window.of(Shape.of(scene.image()), scene.options) else return
+  window = StripWindow.of(Shape.of(scene.image()), scene.options) else return
   expect_fresh_maps(scene, :strips(window), 1 + Int(cut) % 11)
 }
 
 test "and those that strips make with bins" (seed: u32, cut: u8, is_grainy: Bool) {
   plain = if is_grainy { grainy_scene(seed, 70, 10) } else { random_scene(seed, 70, 10) }
   scene = plain.with_random_bins(seed)
-  window = Window.of(Shape.of(scene.image()), scene.options) else return
+  window = StripWindow.of(Shape.of(scene.image()), scene.options) else return
   expect_fresh_maps(scene, :strips(window), 1 + Int(cut) % 11)
 }
 

@@ -8,11 +8,11 @@ import ./single_snake { Plan, TooManyPairs, has_too_many_pairs }
 import ./strip { strip_width }
 import ./strip_chained_table
 import ./strip_patch { max_rows }
-import ./strip_window { Window }
+import ./strip_window { StripWindow }
 import ./turning { are_turned, turned_options }
 
 // Strips are far quicker, but they can't take every window, and don't pay on a tiny image.
-pub type Method = strips(Window) | one_window(Plan)
+pub type Method = strips(StripWindow) | one_window(Plan)
 
 // A turned image has its own options and method.
 pub type Choice = upright(Method) | turned(Options, Method)
@@ -72,7 +72,7 @@ pub fn Method.of(shape: Shape, options: Options) -> Method {
   claim (fails TooManyPairs) == has_too_many_pairs(shape, options)
 
   plan = Plan.new(shape, options)
-  if Window.of(shape, options) is some(window) and strips_suit(shape, window) {
+  if StripWindow.of(shape, options) is some(window) and strips_suit(shape, window) {
     return :strips(window)
   }
 
@@ -85,7 +85,7 @@ pub fn Method.of(shape: Shape, options: Options) -> Method {
 // This was tuned with `rough_single_cost`, and with a strip's updates at full price, so it leans
 // toward the single window. Using `Method.cost` here would change some choices, such as giving
 // strips a window of 200 by 3, so time bench/unusual.stet if you try that.
-fn strips_suit(shape: Shape, window: Window) -> Bool {
+fn strips_suit(shape: Shape, window: StripWindow) -> Bool {
   strip_chained_table.fits(window) and strips_cost(shape, window) < rough_single_cost(shape, window)
 }
 
@@ -112,7 +112,7 @@ fn Method.cost(self, shape: Shape) -> i128 {
 const strip_setup_cost = 6000
 const strip_move_cost = 30
 
-fn strips_cost(shape: Shape, window: Window) -> Int {
+fn strips_cost(shape: Shape, window: StripWindow) -> Int {
   step_cost = window.blocks.sum(block => 2 * (block.width + strip_width) + strip_move_cost)
   steps = shape.width.ceil_div(strip_width) * (shape.height + window.height)
   strip_setup_cost + steps * step_cost
@@ -145,7 +145,7 @@ const window_move_cost = 4
 
 // A simpler estimate than `single_cost`, for a window that's small enough for strips. It leaves out
 // the first count, and doesn't cut the window down to the image's height.
-fn rough_single_cost(shape: Shape, window: Window) -> Int {
+fn rough_single_cost(shape: Shape, window: StripWindow) -> Int {
   // Near the end of a row, a single window's edge is outside the image and costs nothing.
   edges = max(shape.width - window.width / 2, 0)
   row_cost = window.blocks.sum(block => 2 * block.height * edges + window_move_cost * shape.width)
@@ -173,7 +173,7 @@ pub fn Method.band_rows(self, shape: Shape) -> Int {
 const min_bands = 16
 const min_band_windows = 4
 
-fn rows_for_strips(shape: Shape, window: Window) -> Int {
+fn rows_for_strips(shape: Shape, window: StripWindow) -> Int {
   max(min(shape.height.ceil_div(min_bands), max_rows), min_band_windows * window.height)
 }
 

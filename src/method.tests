@@ -3,7 +3,7 @@ import ./options { Offset }
 
 fn suits(width: Int, height: Int, window_width: Int, window_height: Int) -> Bool {
   shape = Shape { width, height }
-  Window.of(shape, Options { window_width, window_height }) is some(window)
+  StripWindow.of(shape, Options { window_width, window_height }) is some(window)
     and strips_suit(shape, window)
 }
 
@@ -30,7 +30,7 @@ test "strips take the square windows that the README says" {
   offsets = directions(count)
   shape = Shape { width: 300, height: 300 }
   for side in 1 + count.ceil_div(4)..=longest + 1 {
-    window = Window.of(shape, Options { window_width: side, window_height: side, offsets })
+    window = StripWindow.of(shape, Options { window_width: side, window_height: side, offsets })
     expect (window is some(fitted) and strips_suit(shape, fitted)) == (side <= longest)
   }
 }
@@ -72,7 +72,7 @@ test "strips can take just the windows that pass the README's check" (seed: u32)
         dy: rng.between(1, window_height - 1),
       })
 
-      can_take = Window.of(shape, options) is some(window) and strip_chained_table.fits(window)
+      can_take = StripWindow.of(shape, options) is some(window) and strip_chained_table.fits(window)
       expect can_take == passes_the_readmes_check(options)
     }
   }

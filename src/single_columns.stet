@@ -12,54 +12,54 @@ part proofs/single_columns
 // A column's keys drift toward the end of its space, and move back once in this many rows.
 const spare_slots = 16
 
-pub type Columns { keys: List<PairKey>, columns: List<Column>, space_per_column: Int }
+pub type KeyColumns { keys: List<PairKey>, columns: List<KeyQueue>, space_per_column: Int }
   claim @space_per_column > 0 and @keys.size == @columns.size * @space_per_column
   claim every x in 0..@columns.size { @columns[x].is_sound(@keys, x, @space_per_column) }
 
-// A queue of the keys in `start..end`, with the top row's first.
-type Column { start: Int, end: Int, squared_differences: Int }
+// One column, whose keys are in `start..end`, with the top row's first.
+type KeyQueue { start: Int, end: Int, squared_differences: Int }
 
-pub spec fn Columns.size(self) -> Int { @columns.size }
+pub spec fn KeyColumns.size(self) -> Int { @columns.size }
 
 // The most rows that it can hold.
-pub spec fn Columns.room(self) -> Int { @space_per_column }
+pub spec fn KeyColumns.room(self) -> Int { @space_per_column }
 
-pub spec fn Columns.pairs_at(self, x: Int) -> [Pair] {
+pub spec fn KeyColumns.pairs_at(self, x: Int) -> [Pair] {
   if 0 <= x < @columns.size { @columns[x].pairs(@keys) } else { [] }
 }
 
-pub spec fn Columns.differences_at(self, x: Int) -> Int {
+pub spec fn KeyColumns.differences_at(self, x: Int) -> Int {
   if 0 <= x < @columns.size { @columns[x].squared_differences } else { 0 }
 }
 
 // Returns `size` empty columns, which can hold up to `height` rows at a time.
-pub fn Columns.new(size: Size, height: Size) -> Columns {
+pub fn KeyColumns.new(size: Size, height: Size) -> KeyColumns {
   claim result.size() == size and result.room() >= height
   claim every x in 0..size { result.pairs_at(x) == [] and result.differences_at(x) == 0 }
 
   space_per_column = height + spare_slots
-  Columns {
+  KeyColumns {
     keys: List.filled(size * space_per_column, 0),
     columns: List.filled_by(size, x => {
-      Column { start: x * space_per_column, end: x * space_per_column, squared_differences: 0 }
+      KeyQueue { start: x * space_per_column, end: x * space_per_column, squared_differences: 0 }
     }),
     space_per_column,
   }
 }
 
-pub fn Columns.keys_at(self, x: Int) -> [PairKey] {
+pub fn KeyColumns.keys_at(self, x: Int) -> [PairKey] {
   claim pairs_of(result) == @pairs_at(x)
 
   @keys[@columns[x].start..@columns[x].end]
 }
 
-pub fn Columns.squared_differences_at(self, x: Int) -> Int {
+pub fn KeyColumns.squared_differences_at(self, x: Int) -> Int {
   claim result == @differences_at(x)
 
   @columns[x].squared_differences
 }
 
-internal fn Columns.add_bottom_row(edit self, row: PairRow) {
+internal fn KeyColumns.add_bottom_row(edit self, row: PairRow) {
   proved require every x in 0..@size() { @pairs_at(x).size < @room() }
   claim @size() == (old self).size() and @room() == (old self).room()
   claim every x in 0..@size() {
@@ -91,7 +91,7 @@ internal fn Columns.add_bottom_row(edit self, row: PairRow) {
 }
 
 // `row` has to be the earliest of the rows that are still here.
-internal fn Columns.drop_top_row(edit self, row: PairRow) {
+internal fn KeyColumns.drop_top_row(edit self, row: PairRow) {
   proved require every x in 0..@size() {
     if row.pair_at(x) is some(pair) { @pairs_at(x).first() == pair }
   }

@@ -15,7 +15,8 @@ test "each column has the valid pairs of the last few rows" (seed: u32) {
   }
 
   image = Image.new(pixels, 4, rows, mask)
-  var row = PairRow.new(3, Offset { dx: 1, dy: 0 }, :directed), columns = Columns.new(3, kept_rows)
+  var row = PairRow.new(3, Offset { dx: 1, dy: 0 }, :directed)
+  var columns = KeyColumns.new(3, kept_rows)
   for y in 0..rows {
     if y >= kept_rows {
       row.read(image, Options {}, y - kept_rows)

@@ -4,7 +4,7 @@ import ./image { Image }
 import ./options { Offset, Options, OptionsError, Order }
 import ./shape { Shape }
 import ./single_axis { Axis }
-import ./single_columns { Columns }
+import ./single_columns { KeyColumns }
 import ./single_counts { PairCounts }
 import ./single_keys { PairKey, pairs_of }
 import ./single_pair_row { PairRow }
@@ -247,7 +247,7 @@ inline fn Plan.move_sideways(
 type Track {
   across: Axis,
   down: Axis,
-  columns: Columns,
+  columns: KeyColumns,
   row: PairRow,
 
   // The rows of pairs that are in the columns.
@@ -258,7 +258,7 @@ fn Track.new(layout: Layout, order: Order) -> Track {
   Track {
     across: layout.across,
     down: layout.down,
-    columns: Columns.new(layout.across.size, layout.down.longest_span()),
+    columns: KeyColumns.new(layout.across.size, layout.down.longest_span()),
     row: PairRow.new(layout.across.size, layout.offset, order),
   }
 }

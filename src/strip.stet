@@ -8,7 +8,7 @@
 // the wrapping operators on them only ever see sums that fit.
 import ./strip_lanes { Count, amount_of }
 import ./strip_patch { Column, Patch, Rows, max_columns, max_rows }
-import ./strip_window { Block, Side, Window, max_side }
+import ./strip_window { Block, Side, StripWindow, max_side }
 
 part proofs/strip
 
@@ -21,7 +21,7 @@ pub data Strip { x: Column, is_upward: Bool, rows: Rows, window_height: Side }
 
 pub type Step = Int where -max_side <= it <= max_rows + 2 * max_side
 
-pub fn Strip.new(patch: Patch, window: Window, x: Column, is_upward: Bool) -> Strip {
+pub fn Strip.new(patch: Patch, window: StripWindow, x: Column, is_upward: Bool) -> Strip {
   Strip { x, is_upward, rows: patch.rows, window_height: window.height }
 }
 
@@ -78,7 +78,7 @@ pub type Edge<C: Count, n> {
 
   // Vectors of n lanes, end to end. The first is all zeros, for a masked pair.
   pub readonly increments: List<C>,
-  pub readonly window: ProofOnly<Window>,
+  pub readonly window: ProofOnly<StripWindow>,
 }
   claim are_runs_of(@runs, @window, n, @window.blocks.size, @size)
   claim @increments.size == increments_size and every k in 0..n { amount_of(@increments[k]) == 0 }
@@ -90,11 +90,11 @@ pub type Edge<C: Count, n> {
 // `first_increment` on. The second is for when its levels are equal.
 pub data Run { block: Block, start: EdgeSize, size: EdgeSize, first_increment: u16 }
 
-pub fn edge_size(window: Window, lanes: Int) -> Int {
+pub fn edge_size(window: StripWindow, lanes: Int) -> Int {
   window.blocks.sum(block => block.width + lanes - 1)
 }
 
-pub fn Edge.new(window: Window) -> Edge<C, n> {
+pub fn Edge.new(window: StripWindow) -> Edge<C, n> {
   require n > 0, edge_size(window, n) <= max_edge_size
 
   claim result.window == window and result.size == edge_size(window, n)

@@ -7,7 +7,7 @@ import ./single_axis
 import ./spec/fresh { fresh_pairs }
 import ./strip_meter { Meter }
 import ./strip_patch { max_columns, max_rows }
-import ./strip_window { Window }
+import ./strip_window { StripWindow }
 
 part proofs/strip_band
 
@@ -15,7 +15,7 @@ part proofs/strip_band
 internal fn measure(
   image: Image,
   options: Options,
-  window: Window,
+  window: StripWindow,
   band: shape.Span,
   edit contrast: [F64],
   edit uniformity: [F64],

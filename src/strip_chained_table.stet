@@ -16,7 +16,7 @@ import ./strip {
 }
 import ./strip_chained_slots { Ledger, SlotId, Slots, are_alone, empty_ledger, entering }
 import ./strip_patch { PairGrid, Patch, grid_shows_layer }
-import ./strip_window { Side, Window }
+import ./strip_window { Side, StripWindow }
 
 part proofs/strip_chained_table
 
@@ -56,7 +56,7 @@ pub type ChainedTable {
   claim has_clear_ends(@nodes.older, @stride, @edge.size)
 
 // Whether the table is for this window, and has nothing in it.
-pub spec fn ChainedTable.is_ready_for(self, window: Window) -> Bool {
+pub spec fn ChainedTable.is_ready_for(self, window: StripWindow) -> Bool {
   @edge.window == window
     and @slots.is_idle(@nodes.older.size / @stride, @stride)
     and every id in @heads { id < @next_id - (window.height - 1) * @stride }
@@ -85,11 +85,11 @@ type Nodes {
 type Repeat { node: u16, earlier: u16 }
 
 // Whether a window is small enough for this table.
-pub fn fits(window: Window) -> Bool {
+pub fn fits(window: StripWindow) -> Bool {
   edge_size(window, lanes) <= max_edge_size and ring_size(window) <= max_ring_size
 }
 
-pub fn ChainedTable.new(window: Window) -> ChainedTable {
+pub fn ChainedTable.new(window: StripWindow) -> ChainedTable {
   require fits(window)
 
   claim result.is_ready_for(window)
@@ -121,14 +121,16 @@ pub fn ChainedTable.new(window: Window) -> ChainedTable {
 }
 
 // An edge's last vector may overshoot it, and its links are searched 64 at a time.
-fn stride_of(window: Window) -> Size {
+fn stride_of(window: StripWindow) -> Size {
   claim result.is_power_of_two() and result >= max(edge_size(window, lanes), 64)
 
   last = window.blocks[window.blocks.size - 1].width + lanes - 1
   power_of_two_from(max(edge_size(window, lanes) - last + last.round_up(lanes), 64))
 }
 
-fn ring_size(window: Window) -> Int { stride_of(window) * power_of_two_from(window.height + 1) }
+fn ring_size(window: StripWindow) -> Int {
+  stride_of(window) * power_of_two_from(window.height + 1)
+}
 
 // Where one vector of a strip's edge gets its pairs. One that overshoots its run is overwritten by
 // the next.

@@ -4,7 +4,7 @@ import ./spec/fresh { Raster }
 import ./spec/tally { Pair }
 import ./strip { power_of_two_from, strip_width }
 import ./strip_patch { Column, PairGrid, Patch, grid_has_pair, grid_shows_layer, vector_pixels }
-import ./strip_window { Window, pairs_of_blocks }
+import ./strip_window { StripWindow, pairs_of_blocks }
 
 part proofs/strip_direct_hash
 
@@ -21,7 +21,7 @@ pub inline fn Hash.slot_of(self, first: u16, second: u16) -> u16 {
 pub type Grain = all_masked | fine(Hash) | coarse
 
 // The part of a patch that a strip slides through, whose first window is at column x.
-pub spec data Course { window: Window, raster: Raster, x: Int }
+pub spec data Course { window: StripWindow, raster: Raster, x: Int }
 
 // A position there, in the pairs of one of the window's blocks.
 pub spec data Spot { block: Int, at: Int, row: Int }
@@ -53,7 +53,7 @@ pub spec fn Hash.is_perfect(self, course: Course) -> Bool {
 }
 
 // Looks at the pairs of the strip that starts at column x. The answer holds for either direction.
-internal simd fn survey(patch: Patch, window: Window, x: Column) -> Grain {
+internal simd fn survey(patch: Patch, window: StripWindow, x: Column) -> Grain {
   spec course = Course { window, raster: patch.raster(window), x }
 
   proved require patch.has_room_for(window) and x <= patch.columns
@@ -98,14 +98,14 @@ internal simd fn survey(patch: Patch, window: Window, x: Column) -> Grain {
 }
 
 // A group is at least as tall as the window. Shorter ones than this take longer to look at.
-fn group_rows(window: Window) -> Int { max(window.height, 32) }
+fn group_rows(window: StripWindow) -> Int { max(window.height, 32) }
 
 // The range of some valid pairs' levels, and their largest difference.
 type Extremes { lowest: u16 = 65_535, highest: u16 = 0, widest: u16 = 0 }
 
 const lanes = vector_pixels
 
-inline fn extremes_of(patch: Patch, window: Window, x: Column, top: Int) -> Extremes {
+inline fn extremes_of(patch: Patch, window: StripWindow, x: Column, top: Int) -> Extremes {
   spec course = Course { window, raster: patch.raster(window), x }
   spec bottom = top + group_rows(window)
 

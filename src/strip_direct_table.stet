@@ -17,7 +17,7 @@ import ./strip {
 import ./strip_direct_hash { Course, Hash, Spot, max_slots }
 import ./strip_lanes { Count, amount_of, count_in, count_out, is_counted_in, is_counted_out }
 import ./strip_patch { PairGrid, Patch, grid_shows_layer, vector_pixels }
-import ./strip_window { Side, Window, max_side }
+import ./strip_window { Side, StripWindow, max_side }
 
 part proofs/strip_direct_table
 
@@ -48,7 +48,7 @@ pub type DirectTable<C: Count, n> {
   claim (@last_row + 1).is_power_of_two() and @last_row + 1 >= @edge.window.height + batch_steps
 
 // Whether the table is for this window, and every slot is free.
-pub spec fn DirectTable.is_ready_for(self, window: Window) -> Bool {
+pub spec fn DirectTable.is_ready_for(self, window: StripWindow) -> Bool {
   @edge.window == window and is_clear(@counts, 0)
 }
 
@@ -62,7 +62,7 @@ type Place<n> = u32 where it <= (max_slots - 1) * n
 // Neighboring runs of an edge that stay for as many steps.
 type Part { start: EdgeSize, size: EdgeSize, height: Side }
 
-pub fn DirectTable.new(window: Window) -> DirectTable<C, n> {
+pub fn DirectTable.new(window: StripWindow) -> DirectTable<C, n> {
   claim result.is_ready_for(window)
 
   var edge = Edge<C, n>.new(window), parts = List<Part>()

@@ -13,8 +13,8 @@ import ./spec/measured { are_measures }
 import ./spec/tally { Pair }
 import ./strip_patch { Patch, Rows, max_columns }
 import ./strip_sums { RowSums }
-import ./strip_table_choice { Tables }
-import ./strip_window { Window, blocks_are_changed, window_is_fresh }
+import ./strip_table_choice { StripTables }
+import ./strip_window { StripWindow, blocks_are_changed, window_is_fresh }
 
 part proofs/strip_meter
 
@@ -27,12 +27,12 @@ pub type Meter {
   number_sums: RowSums,
 
   // What the tables counted for each window, in rows of `max_columns`.
-  tables: Tables,
+  tables: StripTables,
   matches: List<u32>,
 }
 
 // Returns a meter for patches of up to this many rows.
-pub fn Meter.new(window: Window, rows: Rows) -> Meter {
+pub fn Meter.new(window: StripWindow, rows: Rows) -> Meter {
   claim result.suits(window)
 
   Meter {
@@ -40,7 +40,7 @@ pub fn Meter.new(window: Window, rows: Rows) -> Meter {
     level_sums: RowSums.new(window),
     numbers: Patch.new(),
     number_sums: RowSums.new(window),
-    tables: Tables.new(),
+    tables: StripTables.new(),
     matches: List.filled(max_columns * rows, 0),
   }
 }
@@ -50,7 +50,7 @@ internal fn Meter.load(
   edit self,
   image: Image,
   options: Options,
-  window: Window,
+  window: StripWindow,
   columns: shape.Span,
   rows: shape.Span,
 ) {
@@ -80,7 +80,7 @@ internal fn Meter.load(
 internal fn Meter.measure_row(
   edit self,
   options: Options,
-  window: Window,
+  window: StripWindow,
   row: Int,
   edit contrast: [F64],
   edit uniformity: [F64],

@@ -7,7 +7,7 @@ import ./shape
 import ./single_axis
 import ./spec/fresh { Layer, Raster, raster_of }
 import ./spec/tally { Pair }
-import ./strip_window { Block, Window, max_side, pairs_of_blocks }
+import ./strip_window { Block, StripWindow, max_side, pairs_of_blocks }
 
 part proofs/strip_patch
 
@@ -18,6 +18,7 @@ pub const vector_pixels = 32
 pub const max_columns = 256
 pub const max_rows = 256
 
+// A position across a patch, and a number of its rows.
 pub type Column = Int where 0 <= it <= max_columns
 pub type Rows = Int where 0 <= it <= max_rows
 
@@ -34,7 +35,7 @@ pub type Patch {
 }
   claim @is_masked.size == @levels.size
 
-pub spec fn Patch.raster(self, window: Window) -> Raster {
+pub spec fn Patch.raster(self, window: StripWindow) -> Raster {
   Raster {
     width: @stride,
     height: @rows + window.height - 1,
@@ -44,7 +45,7 @@ pub spec fn Patch.raster(self, window: Window) -> Raster {
 }
 
 // Whether the patch has every pixel that its strips read.
-pub spec fn Patch.has_room_for(self, window: Window) -> Bool {
+pub spec fn Patch.has_room_for(self, window: StripWindow) -> Bool {
   @stride >= @columns + window.width + vector_pixels
     and @levels.size >= (@rows + window.height - 1) * @stride
 }
@@ -57,7 +58,7 @@ pub spec fn Patch.is_like(self, other: Patch) -> Bool {
 }
 
 // The valid pairs of the patch's window (x, y).
-pub spec fn Patch.pairs_at(self, window: Window, x: Int, y: Int) -> [Pair] {
+pub spec fn Patch.pairs_at(self, window: StripWindow, x: Int, y: Int) -> [Pair] {
   window.pairs_at(@raster(window), x, y)
 }
 
@@ -73,7 +74,7 @@ pub fn Patch.new() -> Patch { Patch {} }
 internal fn Patch.load(
   edit self,
   image: Image,
-  window: Window,
+  window: StripWindow,
   columns: shape.Span,
   rows: shape.Span,
 ) {

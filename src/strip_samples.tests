@@ -2,16 +2,16 @@
 import random
 import ./shape { Shape }
 import ./strip_patch { Patch }
-import ./strip_window { Window }
+import ./strip_window { StripWindow }
 import ../tests/model { Scene }
 
 // A patch of a generated scene, whose first window is centered on (x, y).
-pub data Sample { scene: Scene, window: Window, patch: Patch, x: Int, y: Int }
+pub data Sample { scene: Scene, window: StripWindow, patch: Patch, x: Int, y: Int }
 
 // Returns none if the scene is too small to have pairs.
 pub fn sample_of(scene: Scene, seed: u32) -> Sample? {
   var rng = random.new(seed), patch = Patch.new()
-  window = try Window.of(Shape.of(scene.image()), scene.options)
+  window = try StripWindow.of(Shape.of(scene.image()), scene.options)
   (x, y) = (rng.below(1 + scene.width / 3), rng.below(1 + scene.height / 3))
   columns = shape.Span { start: x, end: scene.width - rng.below(1 + scene.width / 3) }
   rows = shape.Span { start: y, end: scene.height - rng.below(1 + scene.height / 3) }
@@ -24,8 +24,8 @@ pub fn sample_of(scene: Scene, seed: u32) -> Sample? {
 
 pub fn whole_sample(scene: Scene) -> Sample {
   var patch = Patch.new()
-  window =
-    Window.of(Shape.of(scene.image()), scene.options) else panic("the scene has a small window")
+  window = StripWindow.of(Shape.of(scene.image()), scene.options)
+    else panic("the scene has a small window")
   (columns, rows) =
     (shape.Span { start: 0, end: scene.width }, shape.Span { start: 0, end: scene.height })
   patch.load(scene.image(), window, columns, rows)

@@ -14,7 +14,7 @@ import ./strip_patch {
   PairGrid, Patch, grid_has_pair, grid_shows_layer, max_columns, vector_pixels,
 }
 import ./strip_window {
-  Block, Side, Window, blocks_fit, max_side, max_window_pairs, pairs_of_blocks,
+  Block, Side, StripWindow, blocks_fit, max_side, max_window_pairs, pairs_of_blocks,
 }
 
 part proofs/strip_sums
@@ -25,7 +25,7 @@ const column_count = margin + max_columns + max_side + vector_pixels
 
 // The squared differences are added up by their low and high halves, so that no sum needs more than
 // 31 bits for a window. The change from one sum to the next may be negative, and so wraps around.
-type Columns {
+type ColumnSums {
   lows: [u32; column_count] = [0; column_count],
   highs: [u32; column_count] = [0; column_count],
   valid: [u16; column_count] = [0; column_count],
@@ -42,7 +42,7 @@ const part_count = 3
 pub type RowSums {
   // The blocks that have the same width share their columns.
   widths: List<Side>,
-  columns: List<Columns>,
+  columns: List<ColumnSums>,
 
   windows: [[u32; max_columns]; part_count] = [[0; max_columns]; part_count],
 }
@@ -67,17 +67,17 @@ pub spec fn RowSums.has_sums(self, x: Int, pairs: [Pair]) -> Bool {
     and @windows[counts_part][x] == pairs.size + 65_536 * equal_level_count(pairs)
 }
 
-pub fn RowSums.new(window: Window) -> RowSums {
+pub fn RowSums.new(window: StripWindow) -> RowSums {
   claim result.suits(window)
 
   var widths = List<Side>()
   for block in window.blocks { widths.push_unique(block.width) }
 
-  RowSums { columns: List.filled(widths.size, Columns {}), widths }
+  RowSums { columns: List.filled(widths.size, ColumnSums {}), widths }
 }
 
 // Moves to a row of the patch.
-internal fn RowSums.move_to(edit self, patch: Patch, window: Window, row: Int) {
+internal fn RowSums.move_to(edit self, patch: Patch, window: StripWindow, row: Int) {
   proved require @suits(window) and patch.has_room_for(window) and 0 <= row < patch.rows
   proved require row == 0 or @is_at(patch, window, row - 1)
   claim @suits(window) and @is_at(patch, window, row)
@@ -86,7 +86,7 @@ internal fn RowSums.move_to(edit self, patch: Patch, window: Window, row: Int) {
   for i, edit columns in @columns {
     invariant every j in i..@columns.size { identical(@columns[j], (old @columns)[j]) }
 
-    if row == 0 { columns = Columns {} }
+    if row == 0 { columns = ColumnSums {} }
     proof columns_start_a_row(columns, patch, window, @widths[i], row)
     columns.move_blocks(patch, window, @widths[i], row)
   }
@@ -98,7 +98,7 @@ internal fn RowSums.move_to(edit self, patch: Patch, window: Window, row: Int) {
 }
 
 // Moves all the blocks that share these columns.
-fn Columns.move_blocks(edit self, patch: Patch, window: Window, width: Side, row: Int) {
+fn ColumnSums.move_blocks(edit self, patch: Patch, window: StripWindow, width: Side, row: Int) {
   proved require patch.has_room_for(window) and 0 <= row < patch.rows
   proved require @have(patch, window, width, row, 0)
   claim @have(patch, window, width, row, window.blocks.size)
@@ -110,7 +110,7 @@ fn Columns.move_blocks(edit self, patch: Patch, window: Window, width: Side, row
   }
 }
 
-simd fn Columns.move_to(edit self, patch: Patch, window: Window, block: Block, row: Int) {
+simd fn ColumnSums.move_to(edit self, patch: Patch, window: StripWindow, block: Block, row: Int) {
   spec layer = window.layer(patch.raster(window), block)
   spec end = patch.columns + block.width - 1
 
@@ -204,7 +204,7 @@ inline fn Terms.at(grid: PairGrid, index: Int) -> Terms {
   Terms { differences, valid, equal }
 }
 
-inline fn Columns.exchange(edit self, x: Int, gained: Terms, lost: Terms) {
+inline fn ColumnSums.exchange(edit self, x: Int, gained: Terms, lost: Terms) {
   require 0 <= x <= column_count - margin - vector_pixels
 
   claim @have_exchanged(old self, x, gained, lost)
@@ -239,7 +239,7 @@ inline fn Columns.exchange(edit self, x: Int, gained: Terms, lost: Terms) {
 const lanes = 16
 
 // Works out each window's sums from the columns'.
-simd fn RowSums.add_up(edit self, patch: Patch, window: Window) {
+simd fn RowSums.add_up(edit self, patch: Patch, window: StripWindow) {
   proved require @suits(window) and every columns in @columns { columns.have_margin() }
   claim identical(@columns, old @columns) and @widths == old @widths
   claim every part in 0..part_count {
@@ -299,7 +299,12 @@ simd fn RowSums.add_up(edit self, patch: Patch, window: Window) {
 }
 
 // Adds what these columns change in the sums, from each window's left neighbor to itself.
-inline fn Columns.add_changes(self, x: Int, width: Side, edit changes: [[u32; lanes]; part_count]) {
+inline fn ColumnSums.add_changes(
+  self,
+  x: Int,
+  width: Side,
+  edit changes: [[u32; lanes]; part_count],
+) {
   claim every part in 0..part_count {
     every k in 0..lanes {
       change = @part_at(part, x + k - 1 + width) - @part_at(part, x + k - 1)

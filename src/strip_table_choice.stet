@@ -5,7 +5,7 @@ import ./strip_chained_table { ChainedTable }
 import ./strip_direct_hash { Course, Hash, survey }
 import ./strip_direct_table { DirectTable }
 import ./strip_patch { Column, Patch, max_columns }
-import ./strip_window { Window }
+import ./strip_window { StripWindow }
 
 const half_width = strip_width / 2
 
@@ -13,7 +13,7 @@ const half_width = strip_width / 2
 const crowded_count = 224
 
 // Each table is made when a strip first needs it, and is empty between strips.
-pub type Tables {
+pub type StripTables {
   chained: ChainedTable? = none,
   narrow: DirectTable<u8, strip_width>? = none,
   wide: DirectTable<u16, half_width>? = none,
@@ -21,27 +21,27 @@ pub type Tables {
 }
 
 // Whether the tables that have been made are for this window, and empty.
-pub spec fn Tables.are_ready_for(self, window: Window) -> Bool {
+pub spec fn StripTables.are_ready_for(self, window: StripWindow) -> Bool {
   (if @chained is some(table) { table.is_ready_for(window) } else { true })
     and (if @narrow is some(table) { table.is_ready_for(window) } else { true })
     and if @wide is some(table) { table.is_ready_for(window) } else { true }
 }
 
 // Whether the tables can slide the strip, with the hash that its survey chose.
-spec fn can_hash(patch: Patch, window: Window, strip: Strip, hash: Hash) -> Bool {
+spec fn can_hash(patch: Patch, window: StripWindow, strip: Strip, hash: Hash) -> Bool {
   can_slide(patch, window, strip, strip_width)
     and strip.x % strip_width == 0
     and hash.is_perfect(Course { window, raster: patch.raster(window), x: strip.x })
 }
 
-pub fn Tables.new() -> Tables {
-  claim every window: Window { result.are_ready_for(window) }
+pub fn StripTables.new() -> StripTables {
+  claim every window: StripWindow { result.are_ready_for(window) }
 
-  Tables {}
+  StripTables {}
 }
 
 // Records the matches of all of a patch's windows.
-internal fn Tables.slide_all(edit self, patch: Patch, window: Window, edit out: [u32]) {
+internal fn StripTables.slide_all(edit self, patch: Patch, window: StripWindow, edit out: [u32]) {
   proved require patch.has_room_for(window) and @are_ready_for(window)
   claim @are_ready_for(window) and has_matches(out, window, patch.raster(window), 0, patch.columns)
 
@@ -53,7 +53,7 @@ internal fn Tables.slide_all(edit self, patch: Patch, window: Window, edit out: 
 }
 
 // Records the matches of the strip that starts at column x.
-fn Tables.slide(edit self, patch: Patch, window: Window, x: Column, edit out: [u32]) {
+fn StripTables.slide(edit self, patch: Patch, window: StripWindow, x: Column, edit out: [u32]) {
   proved require patch.has_room_for(window) and x < patch.columns and x % strip_width == 0
   proved require @are_ready_for(window)
   claim @are_ready_for(window) and keeps_left_of(old out, out, x)
@@ -71,7 +71,7 @@ fn Tables.slide(edit self, patch: Patch, window: Window, x: Column, edit out: [u
   }
 }
 
-fn record_no_matches(patch: Patch, window: Window, strip: Strip, edit out: [u32]) {
+fn record_no_matches(patch: Patch, window: StripWindow, strip: Strip, edit out: [u32]) {
   spec raster = patch.raster(window)
   spec course = Course { window, raster, x: strip.x }
 
@@ -99,7 +99,13 @@ fn record_no_matches(patch: Patch, window: Window, strip: Strip, edit out: [u32]
   }
 }
 
-fn Tables.slide_chained(edit self, patch: Patch, window: Window, strip: Strip, edit out: [u32]) {
+fn StripTables.slide_chained(
+  edit self,
+  patch: Patch,
+  window: StripWindow,
+  strip: Strip,
+  edit out: [u32],
+) {
   proved require @are_ready_for(window) and can_slide(patch, window, strip, strip_width)
   claim @are_ready_for(window) and keeps_left_of(old out, out, strip.x)
   claim has_matches(out, window, patch.raster(window), strip.x, strip.x + strip_width)
@@ -110,10 +116,10 @@ fn Tables.slide_chained(edit self, patch: Patch, window: Window, strip: Strip, e
 }
 
 // Returns false if a count overflowed.
-fn Tables.slide_narrow(
+fn StripTables.slide_narrow(
   edit self,
   patch: Patch,
-  window: Window,
+  window: StripWindow,
   strip: Strip,
   hash: Hash,
   edit out: [u32],
@@ -131,10 +137,10 @@ fn Tables.slide_narrow(
 }
 
 // Slides half of the strip's windows one way, and the other half back.
-fn Tables.slide_wide(
+fn StripTables.slide_wide(
   edit self,
   patch: Patch,
-  window: Window,
+  window: StripWindow,
   strip: Strip,
   hash: Hash,
   edit out: [u32],

@@ -13,7 +13,7 @@ test "each strip gets the quickest table that can count it" {
   mask = List.filled_by(width * height, at => at % width >= 120)
   options = Options { window_width: 15, window_height: 19 }
   sample = whole_sample(Scene { width, height, pixels, mask, options })
-  var tables = Tables.new(), out = List.filled(max_columns * height, u32(9999))
+  var tables = StripTables.new(), out = List.filled(max_columns * height, u32(9999))
   var states = List<(Bool, Bool)>()
   for x in 0..width by strip_width {
     tables.slide(sample.patch, sample.window, x, edit out)

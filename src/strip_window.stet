@@ -1,4 +1,5 @@
-// A window that's small enough to be counted in the 16-bit lanes of a vector.
+// The window as strips see it, which has to be small enough to be counted in the 16-bit lanes of a
+// vector.
 import ./image { Image, Length }
 import ./options { Offset, Options, Order }
 import ./shape { Shape }
@@ -17,7 +18,7 @@ pub const max_side = 256
 pub type Side = Int where 1 <= it <= max_side
 
 // The window isn't cut off at the border here, since a patch masks whatever lies beyond that.
-pub type Window {
+pub type StripWindow {
   // How far it reaches from its center, to the left and up.
   pub readonly left: Size,
   pub readonly top: Size,
@@ -56,21 +57,21 @@ pub spec fn pairs_of_blocks(
     + layer.rectangle(x, x + last.width, y, y + last.height)
 }
 
-pub spec fn Window.layer(self, raster: Raster, block: Block) -> Layer {
+pub spec fn StripWindow.layer(self, raster: Raster, block: Block) -> Layer {
   Layer { raster, offset: block.offset, order: @order }
 }
 
-pub spec fn Window.pairs_at(self, raster: Raster, x: Int, y: Int) -> [Pair] {
+pub spec fn StripWindow.pairs_at(self, raster: Raster, x: Int, y: Int) -> [Pair] {
   pairs_of_blocks(@blocks, @order, raster, x, y)
 }
 
 // Whether it has the pairs that the options ask for, around every pixel of any image of this shape.
-pub spec fn Window.is_for(self, shape: Shape, options: Options) -> Bool {
+pub spec fn StripWindow.is_for(self, shape: Shape, options: Options) -> Bool {
   @order == options.order and covers(@blocks, @left, @top, shape, options, options.offsets.size)
 }
 
 // Returns none if the window is too large, or can't have any pairs. The options have to be valid.
-internal fn Window.of(shape: Shape, options: Options) -> Window? {
+internal fn StripWindow.of(shape: Shape, options: Options) -> StripWindow? {
   proved require options.is_valid()
   claim if result is some(window) { window.is_for(shape, options) }
 
@@ -97,7 +98,7 @@ internal fn Window.of(shape: Shape, options: Options) -> Window? {
   }
 
   if capacity == 0 { return none }
-  Window { left, top, width, height, blocks, order: options.order, capacity }
+  StripWindow { left, top, width, height, blocks, order: options.order, capacity }
 }
 
 // Returns how far a window reaches before its center, and its length, without the part that's

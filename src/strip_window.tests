@@ -1,5 +1,5 @@
-fn window_of(width: Int, height: Int, options: Options) -> Window? {
-  Window.of(Shape { width, height }, options)
+fn window_of(width: Int, height: Int, options: Options) -> StripWindow? {
+  StripWindow.of(Shape { width, height }, options)
 }
 
 test "a window has a block of pairs for each offset that fits in the image" {

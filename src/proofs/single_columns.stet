@@ -1,22 +1,22 @@
 // Why a column's queue keeps to its own space.
 part of single_columns
 
-spec fn Column.pairs(self, keys: [PairKey]) -> [Pair] {
+spec fn KeyQueue.pairs(self, keys: [PairKey]) -> [Pair] {
   opaque
 
   if 0 <= @start <= @end <= keys.size { pairs_of(keys[@start..@end]) } else { [] }
 }
 
-spec fn Column.is_sound(self, keys: [PairKey], x: Int, space: Int) -> Bool {
+spec fn KeyQueue.is_sound(self, keys: [PairKey], x: Int, space: Int) -> Bool {
   0 <= x * space <= @start <= @end <= x * space + space <= keys.size
     and @pairs(keys).size == @end - @start
 }
 
 proof fn column_grows(
   keys: [PairKey],
-  column: Column,
+  column: KeyQueue,
   new_keys: [PairKey],
-  grown: Column,
+  grown: KeyQueue,
   x: Int,
   space: Int,
   key: PairKey,
@@ -31,7 +31,7 @@ proof fn column_grows(
   claim grown.pairs(new_keys) == column.pairs(keys) + [levels_of(key)]
   claim grown.is_sound(new_keys, x, space)
   claim every i: Int {
-    every other: Column {
+    every other: KeyQueue {
       if i != x and other.is_sound(keys, i, space) {
         other.pairs(new_keys) == other.pairs(keys) and other.is_sound(new_keys, i, space)
       }

@@ -27,7 +27,13 @@ pub spec fn Strip.has_written(
 pub spec fn Run.end(self) -> Int { @start + @size }
 
 // Whether these are the runs of the first few blocks, end to end up to `size`.
-pub spec fn are_runs_of(runs: [Run], window: Window, lanes: Int, blocks: Int, size: Int) -> Bool {
+pub spec fn are_runs_of(
+  runs: [Run],
+  window: StripWindow,
+  lanes: Int,
+  blocks: Int,
+  size: Int,
+) -> Bool {
   runs.size == blocks
     and blocks <= window.blocks.size
     and size == (if blocks == 0 { 0 } else { runs[blocks - 1].end() })
@@ -42,7 +48,7 @@ pub spec fn are_runs_of(runs: [Run], window: Window, lanes: Int, blocks: Int, si
     }
 }
 
-pub spec fn equal_weight_of(window: Window) -> Int {
+pub spec fn equal_weight_of(window: StripWindow) -> Int {
   if window.order is :symmetric { 2 } else { 1 }
 }
 

@@ -19,7 +19,7 @@ spec fn Part.is_of(self, runs: [Run]) -> Bool {
 }
 
 // No pair finds a higher count than this.
-spec fn count_limit<C: Count>(window: Window) -> Int { min(2 * window.capacity, C.most) }
+spec fn count_limit<C: Count>(window: StripWindow) -> Int { min(2 * window.capacity, C.most) }
 
 spec fn is_clear<C: Count>(counts: [C], from: Int) -> Bool {
   every at in max(from, 0)..counts.size { counts[at].widened() == 0 }

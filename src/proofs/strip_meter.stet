@@ -1,7 +1,7 @@
 // Why a meter's windows have a fresh count's pairs, and get their measures.
 part of strip_meter
 
-pub spec fn Meter.suits(self, window: Window) -> Bool {
+pub spec fn Meter.suits(self, window: StripWindow) -> Bool {
   @tables.are_ready_for(window) and @level_sums.suits(window) and @number_sums.suits(window)
 }
 
@@ -10,7 +10,7 @@ pub spec fn Meter.has_row(self, row: Int, size: Int) -> Bool {
 }
 
 // The valid pairs of the patch's window (x, y), by their true levels.
-pub spec fn Meter.pairs_at(self, window: Window, x: Int, y: Int) -> [Pair] {
+pub spec fn Meter.pairs_at(self, window: StripWindow, x: Int, y: Int) -> [Pair] {
   @levels.pairs_at(window, x, y)
 }
 
@@ -19,7 +19,7 @@ pub spec fn Meter.shows(
   self,
   image: Image,
   options: Options,
-  window: Window,
+  window: StripWindow,
   columns: shape.Span,
   rows: shape.Span,
 ) -> Bool {
@@ -30,7 +30,7 @@ spec fn has_fresh_pairs(
   patch: Patch,
   image: Image,
   options: Options,
-  window: Window,
+  window: StripWindow,
   columns: shape.Span,
   rows: shape.Span,
 ) -> Bool {
@@ -44,7 +44,7 @@ spec fn has_fresh_pairs(
 }
 
 // Whether each window of `counted` has the pairs of bins of that window of `levels`.
-spec fn is_binned(counted: Patch, levels: Patch, options: Options, window: Window) -> Bool {
+spec fn is_binned(counted: Patch, levels: Patch, options: Options, window: StripWindow) -> Bool {
   counted.is_like(levels) and every y in 0..levels.rows {
     every x in 0..levels.columns {
       counted.pairs_at(window, x, y) == binned(levels.pairs_at(window, x, y), options)
@@ -58,7 +58,7 @@ spec fn Meter.counted(self, options: Options) -> Patch {
 }
 
 // Whether the patch has been counted, and this row is the next to be measured.
-pub spec fn Meter.is_at(self, options: Options, window: Window, row: Int) -> Bool {
+pub spec fn Meter.is_at(self, options: Options, window: StripWindow, row: Int) -> Bool {
   counted = @counted(options)
   window.order == options.order
     and @levels.has_room_for(window)
@@ -75,7 +75,7 @@ proof fn patches_are_loaded(
   counted: Patch,
   image: Image,
   options: Options,
-  window: Window,
+  window: StripWindow,
   columns: shape.Span,
   rows: shape.Span,
 ) {
@@ -121,7 +121,7 @@ proof fn window_is_measured(
   meter: Meter,
   counted_sums: RowSums,
   options: Options,
-  window: Window,
+  window: StripWindow,
   x: Int,
   y: Int,
   contrast: F64,

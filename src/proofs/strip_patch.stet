@@ -52,7 +52,7 @@ proof fn row_is_copied(
 
 proof fn blocks_are_copied(
   blocks: [Block],
-  window: Window,
+  window: StripWindow,
   raster: Raster,
   original: Raster,
   left: Int,
@@ -77,7 +77,7 @@ proof fn blocks_are_copied(
 }
 
 // A patch's grid for a block has just that block's pairs.
-pub proof fn grid_shows_layer(patch: Patch, window: Window, block: Block, grid: PairGrid) {
+pub proof fn grid_shows_layer(patch: Patch, window: StripWindow, block: Block, grid: PairGrid) {
   require patch.has_room_for(window), block.fits(window.width, window.height)
   require grid == patch.grid(block.offset)
 

@@ -92,7 +92,7 @@ proof fn terms_have_values(terms: Terms, k: Int, pair: Pair?, term: Term) {
   claim terms.value(term, k) == term_at(pair, term)
 }
 
-spec fn Columns.value(self, term: Term, x: Int) -> Int {
+spec fn ColumnSums.value(self, term: Term, x: Int) -> Int {
   opaque
 
   if not 0 <= margin + x < column_count { return 0 }
@@ -104,18 +104,24 @@ spec fn Columns.value(self, term: Term, x: Int) -> Int {
   }
 }
 
-spec fn Columns.have_margin(self) -> Bool {
+spec fn ColumnSums.have_margin(self) -> Bool {
   every x in -margin..0 {
     every term: Term { @value(term, x) == 0 }
   }
 }
 
 // Whether a column's sum is the one that's wanted, provided that a window could have that sum.
-spec fn Columns.reach(self, term: Term, x: Int, wanted: Int) -> Bool {
+spec fn ColumnSums.reach(self, term: Term, x: Int, wanted: Int) -> Bool {
   not 0 <= wanted <= most(term, max_window_pairs) or @value(term, x) == wanted
 }
 
-spec fn Columns.have_exchanged(self, before: Columns, x: Int, gained: Terms, lost: Terms) -> Bool {
+spec fn ColumnSums.have_exchanged(
+  self,
+  before: ColumnSums,
+  x: Int,
+  gained: Terms,
+  lost: Terms,
+) -> Bool {
   every at in -margin..column_count - margin {
     every term: Term {
       if x <= at < x + vector_pixels {
@@ -148,9 +154,9 @@ spec fn total_above(layer: Layer, term: Term, x: Int, row: Int, height: Int) -> 
 
 // Whether the columns before `done` have the layer's rows from `row` up to `bottom`, in place of
 // what they had for the row above. The others, up to `end`, are one row of pairs behind.
-spec fn Columns.have_moved(
+spec fn ColumnSums.have_moved(
   self,
-  first: Columns,
+  first: ColumnSums,
   layer: Layer,
   end: Int,
   row: Int,
@@ -184,9 +190,9 @@ proof fn column_grows(layer: Layer, term: Term, x: Int, top: Int, bottom: Int) {
 }
 
 proof fn vector_is_added(
-  first: Columns,
-  before: Columns,
-  after: Columns,
+  first: ColumnSums,
+  before: ColumnSums,
+  after: ColumnSums,
   gained: Terms,
   lost: Terms,
   layer: Layer,
@@ -220,7 +226,7 @@ proof fn vector_is_added(
 
 // What the blocks of one width have in a column. Those before `done` have moved to `row`.
 spec fn shared_total(
-  window: Window,
+  window: StripWindow,
   raster: Raster,
   count: Int,
   width: Int,
@@ -239,7 +245,14 @@ spec fn shared_total(
   rest + total_above(layer, term, x, if count <= done { row + 1 } else { row }, block.height)
 }
 
-spec fn Columns.have(self, patch: Patch, window: Window, width: Int, row: Int, done: Int) -> Bool {
+spec fn ColumnSums.have(
+  self,
+  patch: Patch,
+  window: StripWindow,
+  width: Int,
+  row: Int,
+  done: Int,
+) -> Bool {
   opaque
 
   @have_margin() and every x in 0..patch.columns + width - 1 {
@@ -251,7 +264,7 @@ spec fn Columns.have(self, patch: Patch, window: Window, width: Int, row: Int, d
 }
 
 proof fn shared_total_changes(
-  window: Window,
+  window: StripWindow,
   raster: Raster,
   count: Int,
   width: Int,
@@ -283,9 +296,15 @@ proof fn shared_total_changes(
   }
 }
 
-proof fn columns_start_a_row(columns: Columns, patch: Patch, window: Window, width: Int, row: Int) {
+proof fn columns_start_a_row(
+  columns: ColumnSums,
+  patch: Patch,
+  window: StripWindow,
+  width: Int,
+  row: Int,
+) {
   require if row == 0 {
-    columns == Columns {}
+    columns == ColumnSums {}
   } else {
     columns.have(patch, window, width, row - 1, window.blocks.size)
   }
@@ -294,10 +313,10 @@ proof fn columns_start_a_row(columns: Columns, patch: Patch, window: Window, wid
 }
 
 proof fn columns_take_a_block(
-  before: Columns,
-  after: Columns,
+  before: ColumnSums,
+  after: ColumnSums,
   patch: Patch,
-  window: Window,
+  window: StripWindow,
   width: Int,
   row: Int,
   done: Int,
@@ -334,19 +353,19 @@ proof fn columns_take_a_block(
   }
 }
 
-spec fn are_widths_of(widths: [Side], window: Window, blocks: Int) -> Bool {
+spec fn are_widths_of(widths: [Side], window: StripWindow, blocks: Int) -> Bool {
   (every i in 0..min(blocks, window.blocks.size) { widths.has(window.blocks[i].width) })
     and every j in 0..widths.size {
       widths[j] <= window.width and every i in 0..j { widths[i] != widths[j] }
     }
 }
 
-pub spec fn RowSums.suits(self, window: Window) -> Bool {
+pub spec fn RowSums.suits(self, window: StripWindow) -> Bool {
   @columns.size == @widths.size and are_widths_of(@widths, window, window.blocks.size)
 }
 
 // Whether the columns have the sums for a row of the patch's windows.
-pub spec fn RowSums.is_at(self, patch: Patch, window: Window, row: Int) -> Bool {
+pub spec fn RowSums.is_at(self, patch: Patch, window: StripWindow, row: Int) -> Bool {
   @columns.size == @widths.size and every i in 0..@columns.size {
     @columns[i].have(patch, window, @widths[i], row, window.blocks.size)
   }
@@ -355,12 +374,12 @@ pub spec fn RowSums.is_at(self, patch: Patch, window: Window, row: Int) -> Bool 
 spec fn wraps_to(whole: Int, lane: u32) -> Bool { (whole - lane) % 4_294_967_296 == 0 }
 
 // What a column adds to one of a window's three sums.
-spec fn Columns.part_at(self, part: Int, x: Int) -> Int {
+spec fn ColumnSums.part_at(self, part: Int, x: Int) -> Int {
   if part == lows_part { return @value(:low, x) }
   if part == highs_part { @value(:high, x) } else { @value(:valid, x) + 65_536 * @value(:equal, x) }
 }
 
-spec fn Columns.part_between(self, part: Int, left: Int, right: Int) -> Int {
+spec fn ColumnSums.part_between(self, part: Int, left: Int, right: Int) -> Int {
   decreases right - left
 
   if right <= left {
@@ -371,7 +390,7 @@ spec fn Columns.part_between(self, part: Int, left: Int, right: Int) -> Int {
 }
 
 // One of the sums for window x, from the first few sets of columns.
-spec fn window_sum(columns: [Columns], widths: [Side], count: Int, part: Int, x: Int) -> Int {
+spec fn window_sum(columns: [ColumnSums], widths: [Side], count: Int, part: Int, x: Int) -> Int {
   opaque
 
   decreases count
@@ -381,12 +400,12 @@ spec fn window_sum(columns: [Columns], widths: [Side], count: Int, part: Int, x:
     + columns[count - 1].part_between(part, x, x + widths[count - 1])
 }
 
-spec fn change_at(columns: [Columns], widths: [Side], count: Int, part: Int, x: Int) -> Int {
+spec fn change_at(columns: [ColumnSums], widths: [Side], count: Int, part: Int, x: Int) -> Int {
   window_sum(columns, widths, count, part, x) - window_sum(columns, widths, count, part, x - 1)
 }
 
 proof fn changes_add_up(
-  columns: [Columns],
+  columns: [ColumnSums],
   widths: [Side],
   part: Int,
   x: Int,
@@ -428,7 +447,7 @@ spec fn part_of(pairs: [Pair], part: Int) -> Int {
 
 // The pairs from `left` up to `right` that the first few blocks have, if they're this wide.
 spec fn shared_part(
-  window: Window,
+  window: StripWindow,
   raster: Raster,
   count: Int,
   width: Int,
@@ -447,7 +466,7 @@ spec fn shared_part(
 }
 
 proof fn shared_part_widens(
-  window: Window,
+  window: StripWindow,
   raster: Raster,
   count: Int,
   width: Int,
@@ -501,7 +520,7 @@ proof fn total_widens(layer: Layer, term: Term, left: Int, x: Int, top: Int, bot
 
 // Adds up `shared_part` for window x, over the first few widths.
 spec fn all_parts(
-  window: Window,
+  window: StripWindow,
   raster: Raster,
   blocks: Int,
   widths: [Side],
@@ -520,7 +539,7 @@ spec fn all_parts(
 
 // Each block is in just one set of columns.
 proof fn blocks_are_shared_out(
-  window: Window,
+  window: StripWindow,
   raster: Raster,
   blocks: Int,
   widths: [Side],
@@ -555,7 +574,7 @@ proof fn blocks_are_shared_out(
 proof fn window_sum_is_shared(
   sums: RowSums,
   patch: Patch,
-  window: Window,
+  window: StripWindow,
   count: Int,
   part: Int,
   x: Int,
@@ -593,7 +612,7 @@ proof fn totals_are_sums(pairs: [Pair]) {
 }
 
 // No window has enough pairs for its sums to wrap around.
-proof fn sums_are_exact(sums: RowSums, patch: Patch, window: Window, row: Int, x: Int) {
+proof fn sums_are_exact(sums: RowSums, patch: Patch, window: StripWindow, row: Int, x: Int) {
   require sums.suits(window), sums.is_at(patch, window, row), 0 <= x < patch.columns, row >= 0
   require every part in 0..part_count {
     wraps_to(

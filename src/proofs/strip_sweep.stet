@@ -5,13 +5,13 @@ import ../spec/tally { Pair, are_same_pairs, matches_of, weight_of }
 import ../strip { Edge, Path, Run, Strip, are_runs_of, strip_width }
 import ../strip_lanes { Count, amount_of }
 import ../strip_patch { PairGrid, Patch, grid_has_pair, max_columns }
-import ../strip_window { Block, Window, pairs_of_blocks }
+import ../strip_window { Block, StripWindow, pairs_of_blocks }
 
 part strip_sweep_lemmas
 
 // One slide of a strip through a patch. It has a window for each lane.
 pub spec data Sweep {
-  window: Window,
+  window: StripWindow,
   raster: Raster,
   strip: Strip,
   runs: List<Run>,
@@ -32,7 +32,7 @@ pub spec fn sweep_of<C: Count, n>(edge: Edge<C, n>, patch: Patch, strip: Strip) 
 }
 
 // Whether a strip of this many windows can slide through the patch.
-pub spec fn can_slide(patch: Patch, window: Window, strip: Strip, lanes: Int) -> Bool {
+pub spec fn can_slide(patch: Patch, window: StripWindow, strip: Strip, lanes: Int) -> Bool {
   patch.has_room_for(window)
     and strip.rows == patch.rows
     and strip.window_height == window.height
@@ -40,7 +40,13 @@ pub spec fn can_slide(patch: Patch, window: Window, strip: Strip, lanes: Int) ->
 }
 
 // Whether `out` has the matches of the window (x, y).
-pub spec fn has_matches_at(out: [u32], window: Window, raster: Raster, x: Int, y: Int) -> Bool {
+pub spec fn has_matches_at(
+  out: [u32],
+  window: StripWindow,
+  raster: Raster,
+  x: Int,
+  y: Int,
+) -> Bool {
   opaque
 
   out.get(y * max_columns + x) is some(matches)
@@ -48,7 +54,13 @@ pub spec fn has_matches_at(out: [u32], window: Window, raster: Raster, x: Int, y
 }
 
 // The same for all of a patch's windows in some columns.
-pub spec fn has_matches(out: [u32], window: Window, raster: Raster, left: Int, right: Int) -> Bool {
+pub spec fn has_matches(
+  out: [u32],
+  window: StripWindow,
+  raster: Raster,
+  left: Int,
+  right: Int,
+) -> Bool {
   every y in 0..raster.height - window.height + 1 {
     every x in left..right { has_matches_at(out, window, raster, x, y) }
   }

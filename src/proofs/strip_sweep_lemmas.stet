@@ -410,7 +410,7 @@ pub proof fn step_is_recorded(
 pub proof fn matches_are_kept(
   before: [u32],
   after: [u32],
-  window: Window,
+  window: StripWindow,
   raster: Raster,
   left: Int,
   right: Int,

@@ -100,7 +100,7 @@ proof fn block_covers_its_offset(
   }
 }
 
-pub proof fn window_is_fresh(window: Window, image: Image, options: Options, x: Int, y: Int) {
+pub proof fn window_is_fresh(window: StripWindow, image: Image, options: Options, x: Int, y: Int) {
   require window.is_for(Shape.of(image), options), 0 <= x < image.width, 0 <= y < image.height
 
   claim kept(window.pairs_at(raster_of(image), x - window.left, y - window.top), options)
