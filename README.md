@@ -311,7 +311,7 @@ Only tested:
   turning the image by hand, `each` with a fresh count, and bins with measuring twice, on the
   windows that test/speed.stet times. A window of 7 by 8191 takes seconds at most (test/tall.stet).
 
-The tests also check what's proved, against a model that was written separately (tests/model.tests)
+The tests also check what's proved, against a model that was written separately (tests/model.stet)
 and the example in Haralick's paper. In the built program, with its vector code and all cores, the
 maps equal a single scan's on 174 varied scenes, 34 of them with bins (test/strips.stet). They do
 on a 12-megapixel image too, with bins and without, where they also equal a fresh count at about

@@ -2,6 +2,7 @@
 // are compared, and with room to spare, so a slow or busy machine passes too.
 import random
 import texture { Bins, Image, Offset, Options }
+import ./support/recount { window_span }
 
 const four_neighbors: List<Offset> = [
   Offset { dx: 1, dy: 0 },
@@ -11,17 +12,17 @@ const four_neighbors: List<Offset> = [
 ]
 
 // An image of even noise, and how to measure it.
-data Scene { width: Size, height: Size, levels: Int, options: Options }
+data Trial { width: Size, height: Size, levels: Int, options: Options }
 
-data TooSlow { scene: Scene, ms: Int, allowed_ms: Int }
-data AnswersDiffer { scene: Scene }
+data TooSlow { trial: Trial, ms: Int, allowed_ms: Int }
+data AnswersDiffer { trial: Trial }
 
 // The other scripts run at the same time, and may hold up any one try.
 const tries = 5
 
 // Fails unless `work` gives the same answer as `baseline`, in at most `ratio` times as long.
 fn expect_to_keep_up<E>(
-  scene: Scene,
+  trial: Trial,
   ratio: Int,
   work: fn(Image, Options) -> Int fails E,
   baseline: fn(Image, Options) -> Int fails E,
@@ -29,17 +30,17 @@ fn expect_to_keep_up<E>(
   for tried in 1..=tries {
     // Each try has new pixels, or the compiler would reuse the first one's answer.
     var rng = random.new(tried)
-    pixels = List.filled_by(scene.width * scene.height, _ => u16(rng.below(scene.levels)))
-    image = Image.new(pixels, scene.width, scene.height)
+    pixels = List.filled_by(trial.width * trial.height, _ => u16(rng.below(trial.levels)))
+    image = Image.new(pixels, trial.width, trial.height)
 
-    (expected, usual) = timed(() => baseline(image, scene.options))
-    (answer, taken) = timed(() => work(image, scene.options))
-    if answer != expected { fail AnswersDiffer { scene } }
+    (expected, usual) = timed(() => baseline(image, trial.options))
+    (answer, taken) = timed(() => work(image, trial.options))
+    if answer != expected { fail AnswersDiffer { trial } }
 
     allowed = usual * ratio
     if taken <= allowed { return }
     if tried == tries {
-      fail TooSlow { scene, ms: taken.ms(), allowed_ms: allowed.ms() }
+      fail TooSlow { trial, ms: taken.ms(), allowed_ms: allowed.ms() }
     }
   }
 }
@@ -75,7 +76,7 @@ fn measure_keeps_up_with_a_scan(width: Size, height: Size) {
   for (window_width, window_height) in windows {
     options = Options { window_width, window_height }
     expect_to_keep_up(
-      Scene { width, height, levels: 4000, options },
+      Trial { width, height, levels: 4000, options },
       3,
       pairs_by_measure,
       pairs_by_scan,
@@ -102,8 +103,8 @@ const few_levels = 4
 fn peaks_by_recounting(image: Image, options: Options) -> Int {
   var total = 0
   for center in 0..image.pixels.size {
-    (left, right) = reach(center % image.width, options.window_width, image.width)
-    (top, bottom) = reach(center / image.width, options.window_height, image.height)
+    (left, right) = window_span(center % image.width, options.window_width, image.width)
+    (top, bottom) = window_span(center / image.width, options.window_height, image.height)
     var counts = [0; few_levels * few_levels]
     for offset in options.offsets {
       for y in top..bottom - offset.dy {
@@ -121,10 +122,6 @@ fn peaks_by_recounting(image: Image, options: Options) -> Int {
   total
 }
 
-fn reach(center: Int, window_length: Int, image_length: Int) -> (Int, Int) {
-  (max(center - (window_length - 1) / 2, 0), min(center + window_length / 2 + 1, image_length))
-}
-
 // A window with few different pairs has to be quick to list, however many pairs it has in all.
 fn each_keeps_up_with_a_recount() {
   var rng = random.new(1)
@@ -135,8 +132,8 @@ fn each_keeps_up_with_a_recount() {
       offsets: copy four_neighbors[..rng.between(1, 4)],
     }
 
-    scene = Scene { width: 96, height: 96, levels: rng.between(1, few_levels), options }
-    expect_to_keep_up(scene, 2, peaks_by_each, peaks_by_recounting)
+    trial = Trial { width: 96, height: 96, levels: rng.between(1, few_levels), options }
+    expect_to_keep_up(trial, 2, peaks_by_each, peaks_by_recounting)
   }
 }
 
@@ -163,8 +160,8 @@ fn digest_by_measuring_twice(image: Image, options: Options) -> Int {
 fn bins_keep_up_with_measuring_twice() {
   for (side, window) in [(2000, 7), (2000, 31), (400, 151)] {
     options = Options { window_width: window, window_height: window }
-    scene = Scene { width: side, height: side, levels: 4000, options }
-    expect_to_keep_up(scene, 2, digest_by_bins, digest_by_measuring_twice)
+    trial = Trial { width: side, height: side, levels: 4000, options }
+    expect_to_keep_up(trial, 2, digest_by_bins, digest_by_measuring_twice)
   }
 }
 
@@ -213,8 +210,8 @@ fn measure_keeps_up_with_turning_by_hand() {
     (window_width, window_height) = if rng.chance(0.75) { (short, long) } else { (long, short) }
     offsets = copy four_neighbors[..rng.between(1, 4)]
     options = Options { window_width, window_height, offsets }
-    scene = Scene { width, height: (1 << 20) / width, levels: [12, 4000][rng.below(2)], options }
-    expect_to_keep_up(scene, 2, digest_by_measure, digest_by_turning)
+    trial = Trial { width, height: (1 << 20) / width, levels: [12, 4000][rng.below(2)], options }
+    expect_to_keep_up(trial, 2, digest_by_measure, digest_by_turning)
   }
 }
 

@@ -1,13 +1,13 @@
 // Compares the maps, which strips of windows make on all cores, with a scan's one window. It runs
 // in the built program, so that it has the vector code, and images that span several patches.
 import random
-import texture { Bins, Image, Offset, Options }
+import texture { Bins, Offset, Options }
+import ../tests/model { Scene }
 
-data Scene { width: Int, height: Int, pixels: List<u16>, mask: List<Bool>, options: Options }
 data Mismatch { scene: Int, x: Int, y: Int }
 
 // The grain changes from one region to the next, so that one image needs each kind of table.
-fn random_scene(edit rng: random.Rng) -> Scene {
+fn patchwork_scene(edit rng: random.Rng) -> Scene {
   (width, height) = (rng.between(20, 600), rng.between(20, 600))
   grains =
     List.filled_by(4, _ => [0.0, 0.4, 1.0, 2.0, 4.0, 15.0, 100.0, 300.0, 9000.0][rng.below(9)])
@@ -26,10 +26,11 @@ fn random_scene(edit rng: random.Rng) -> Scene {
     }
   }
 
-  Scene { width, height, pixels, mask, options: random_options(edit rng) }
+  Scene { width, height, pixels, mask, options: larger_options(edit rng) }
 }
 
-fn random_options(edit rng: random.Rng) -> Options {
+// These windows go up to 70 by 70, far past those of the model's small scenes.
+fn larger_options(edit rng: random.Rng) -> Options {
   longest = [8, 33, 70][rng.below(3)]
   (window_width, window_height) = (rng.between(2, longest), rng.between(2, longest))
   var offsets = List<Offset>()
@@ -45,7 +46,7 @@ fn random_options(edit rng: random.Rng) -> Options {
 }
 
 // The range is between two of the scene's levels, so that some are outside it.
-fn with_random_bins(scene: Scene, edit rng: random.Rng) -> Scene {
+fn with_even_bins(scene: Scene, edit rng: random.Rng) -> Scene {
   ends = List.filled_by(2, _ => scene.pixels[rng.below(scene.pixels.size)]).sorted()
   bins = Bins.of_count(ends[0], ends[1], [1, 2, 8, 64, 5000][rng.below(5)])
   outside: texture.Outside = if rng.chance(0.5) { :nearer_bin } else { :left_out }
@@ -94,7 +95,7 @@ fn terraced_scenes() -> List<Scene> {
 }
 
 fn compare(scene: Scene, number: Int) {
-  image = Image.new(scene.pixels, scene.width, scene.height, scene.mask)
+  image = scene.image()
   maps = texture.measure(image, scene.options)
   texture.scan(image, scene.options, (x, y, counts) => {
     at = y * scene.width + x
@@ -107,10 +108,10 @@ fn compare(scene: Scene, number: Int) {
 
 fn main() {
   var rng = random.new(1)
-  for number in 0..120 { compare(random_scene(edit rng), number) }
+  for number in 0..120 { compare(patchwork_scene(edit rng), number) }
   for number, scene in extreme_scenes() + terraced_scenes() { compare(scene, -1 - number) }
   for number in 120..150 {
-    compare(with_random_bins(random_scene(edit rng), edit rng), number)
+    compare(with_even_bins(patchwork_scene(edit rng), edit rng), number)
   }
 
   // One bin has the highest counts together with the highest contrast, in a checkered scene.

@@ -1,4 +1,5 @@
-// A slow, plain count of one window, written from the spec. It uses only the package's data types.
+// Made-up scenes, and a slow, plain count of one window that's written from the spec. It uses only
+// the package's data types. This isn't a .tests file, so that the scripts in test/ can import it.
 import random
 import texture { Bins, Image, Offset, Options, Texture }
 
