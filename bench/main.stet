@@ -2,7 +2,8 @@
 // neighbors. Each line ends with a digest of its maps, so that two builds can be compared. An
 // argument gives a width of bins to measure with.
 import random
-import texture { Bins, Image, Maps, Offset, Options }
+import texture { Bins, Image, Offset, Options }
+import ../test/support/measuring { digest, four_neighbors }
 
 const side = 4096
 
@@ -20,13 +21,6 @@ const batch: List<Specimen> = [
 ]
 
 const right: List<Offset> = [Offset { dx: 1, dy: 0 }]
-
-const four_neighbors: List<Offset> = [
-  Offset { dx: 1, dy: 0 },
-  Offset { dx: 1, dy: 1 },
-  Offset { dx: 0, dy: 1 },
-  Offset { dx: -1, dy: 1 },
-]
 
 fn scan_pixels(specimen: Specimen, edit rng: random.Rng) -> List<u16> {
   waves = List.filled_by(side, at => (5.0 * F64(at) / F64(side)).sin())
@@ -53,15 +47,6 @@ fn scan_mask(edit rng: random.Rng) -> List<Bool> {
   }
 
   mask
-}
-
-fn digest(maps: Maps) -> u64 {
-  var sum: u64 = 0
-  for at, pairs in maps.pairs {
-    sum = sum *% 31 +% maps.contrast[at].bits() +% 3 *% maps.uniformity[at].bits() +% u64(pairs)
-  }
-
-  sum
 }
 
 // Returns the time that the scan's six sets of maps took.

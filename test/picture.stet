@@ -1,15 +1,12 @@
 // Draws the maps of a 4096 by 4096 scan in the built program, and checks the shades and the time.
 import random
 import texture { GrayPicture, Image, Maps, Measure }
+import ./support/timing { Timing, expect_in_time, timed }
 
 const side = 4096
 
-// The other scripts run at the same time, and may hold up any one try.
-const tries = 5
-
 data WrongPixel { which: Measure, at: Int }
 data WrongScale { which: Measure }
-data TooSlow { which: Measure, ms: Int }
 
 // The noise grows from left to right, and the mask has squares that are larger than the window.
 fn made_up_maps(seed: Int) -> Maps {
@@ -45,20 +42,13 @@ fn check(picture: GrayPicture, maps: Maps, which: Measure) {
 }
 
 fn draw_in_time(which: Measure) {
-  for tried in 1..=tries {
-    // Each try has new maps, or the compiler would reuse the first one's answer.
+  expect_in_time("drawing {which}", tried => {
     maps = made_up_maps(tried)
-    start = Clock.monotonic()
-    picture = texture.draw(maps, which)
-
-    // This is printed so that the compiler can't put the work off until the clock has been read.
-    Console.print("{which}: {picture.scale}, {picture.shades.last() else 0}")
-    taken = Clock.monotonic() - start
-    Console.print("{taken.ms()} ms")
+    (picture, taken) =
+      timed(() => texture.draw(maps, which), drawn => "{drawn.scale}, {drawn.shades.last() else 0}")
     check(picture, maps, which)
-    if taken < 1s { return }
-    if tried == tries { fail TooSlow { which, ms: taken.ms() } }
-  }
+    Timing { taken, allowed: 1s }
+  })
 }
 
 fn main() {

@@ -1,67 +1,44 @@
 // Checks that a call isn't far slower than another way to get the same answer. Only ratios of times
 // are compared, and with room to spare, so a slow or busy machine passes too.
 import random
-import texture { Bins, Image, Offset, Options }
+import texture { Bins, Image, Maps, Offset, Options }
+import ./support/measuring { digest, four_neighbors }
 import ./support/recount { window_span }
-
-const four_neighbors: List<Offset> = [
-  Offset { dx: 1, dy: 0 },
-  Offset { dx: 1, dy: 1 },
-  Offset { dx: 0, dy: 1 },
-  Offset { dx: -1, dy: 1 },
-]
+import ./support/timing { Timing, expect_in_time, timed }
 
 // An image of even noise, and how to measure it.
 data Trial { width: Size, height: Size, levels: Int, options: Options }
 
-data TooSlow { trial: Trial, ms: Int, allowed_ms: Int }
 data AnswersDiffer { trial: Trial }
-
-// The other scripts run at the same time, and may hold up any one try.
-const tries = 5
 
 // Fails unless `work` gives the same answer as `baseline`, in at most `ratio` times as long.
 fn expect_to_keep_up<E>(
   trial: Trial,
   ratio: Int,
-  work: fn(Image, Options) -> Int fails E,
-  baseline: fn(Image, Options) -> Int fails E,
+  work: fn(Image, Options) -> u64 fails E,
+  baseline: fn(Image, Options) -> u64 fails E,
 ) {
-  for tried in 1..=tries {
-    // Each try has new pixels, or the compiler would reuse the first one's answer.
+  expect_in_time("{trial}", tried => {
     var rng = random.new(tried)
     pixels = List.filled_by(trial.width * trial.height, _ => u16(rng.below(trial.levels)))
     image = Image.new(pixels, trial.width, trial.height)
 
-    (expected, usual) = timed(() => baseline(image, trial.options))
-    (answer, taken) = timed(() => work(image, trial.options))
+    (expected, usual) = timed(() => baseline(image, trial.options), number => "{number}")
+    (answer, taken) = timed(() => work(image, trial.options), number => "{number}")
     if answer != expected { fail AnswersDiffer { trial } }
-
-    allowed = usual * ratio
-    if taken <= allowed { return }
-    if tried == tries {
-      fail TooSlow { trial, ms: taken.ms(), allowed_ms: allowed.ms() }
-    }
-  }
+    Timing { taken, allowed: usual * ratio }
+  })
 }
 
-// The answer is printed so that the compiler can't put the work off until the clock has been read.
-fn timed<E>(work: fn() -> Int fails E) -> (Int, Duration) {
-  start = Clock.monotonic()
-  answer = work()
-  Console.print("{answer}")
-  (answer, Clock.monotonic() - start)
-}
-
-fn pairs_by_measure(image: Image, options: Options) -> Int {
-  texture.measure(image, options).pairs.sum(pairs => Int(pairs))
+fn pairs_by_measure(image: Image, options: Options) -> u64 {
+  texture.measure(image, options).pairs.sum(pairs => u64(pairs))
 }
 
 // This keeps each window's measures, as `measure` has to.
-fn pairs_by_scan(image: Image, options: Options) -> Int {
+fn pairs_by_scan(image: Image, options: Options) -> u64 {
   var textures = List<texture.Texture?>()
   texture.scan(image, options, (_, _, counts) => textures.push(counts.texture()))
-  textures.sum(here => here?.pairs else 0)
+  u64(textures.sum(here => here?.pairs else 0))
 }
 
 // Sharing the work among the cores mustn't multiply it, whatever the window's shape. A window
@@ -85,7 +62,7 @@ fn measure_keeps_up_with_a_scan(width: Size, height: Size) {
 }
 
 // Adds up each window's highest count, as a caller would for a measure of their own.
-fn peaks_by_each(image: Image, options: Options) -> Int {
+fn peaks_by_each(image: Image, options: Options) -> u64 {
   var total = 0
   texture.scan(image, options, (_, _, counts) => {
     var peak = 0
@@ -93,14 +70,14 @@ fn peaks_by_each(image: Image, options: Options) -> Int {
     total += peak
   })
 
-  total
+  u64(total)
 }
 
 const few_levels = 4
 
 // The same, by counting each window from nothing in a table of all the pairs of a few levels. No
 // offset may point up.
-fn peaks_by_recounting(image: Image, options: Options) -> Int {
+fn peaks_by_recounting(image: Image, options: Options) -> u64 {
   var total = 0
   for center in 0..image.pixels.size {
     (left, right) = window_span(center % image.width, options.window_width, image.width)
@@ -119,7 +96,7 @@ fn peaks_by_recounting(image: Image, options: Options) -> Int {
     total += counts.max() else 0
   }
 
-  total
+  u64(total)
 }
 
 // A window with few different pairs has to be quick to list, however many pairs it has in all.
@@ -139,21 +116,15 @@ fn each_keeps_up_with_a_recount() {
 
 const bin_width = 256
 
-fn digest(contrast: [F64], uniformity: [F64]) -> Int {
-  var sum: u64 = 0
-  for at in 0..contrast.size { sum +%= contrast[at].bits() +% 3 *% uniformity[at].bits() }
-  Int(sum >> 1)
-}
-
-fn digest_by_bins(image: Image, options: Options) -> Int {
+fn digest_by_bins(image: Image, options: Options) -> u64 {
   maps = texture.measure(image, Options { ..options, bins: Bins.of_width(0, 65_535, bin_width) })
-  digest(maps.contrast, maps.uniformity)
+  digest(maps)
 }
 
-fn digest_by_measuring_twice(image: Image, options: Options) -> Int {
+fn digest_by_measuring_twice(image: Image, options: Options) -> u64 {
   numbers = image.pixels.map(level => level / bin_width)
   binned = texture.measure(Image.new(numbers, image.width, image.height), options)
-  digest(texture.measure(image, options).contrast, binned.uniformity)
+  digest(Maps { ..binned, contrast: texture.measure(image, options).contrast })
 }
 
 // The last window is too large for strips.
@@ -165,26 +136,15 @@ fn bins_keep_up_with_measuring_twice() {
   }
 }
 
-fn digest_by_measure(image: Image, options: Options) -> Int {
-  maps = texture.measure(image, options)
-  digest_of_maps(maps.contrast, maps.uniformity, maps.pairs)
-}
-
-// Unlike `digest`, this depends on where each item is.
-fn digest_of_maps(contrast: [F64], uniformity: [F64], pairs: [u32]) -> Int {
-  var sum: u64 = 0
-  for at, count in pairs {
-    sum = sum *% 31 +% contrast[at].bits() +% 3 *% uniformity[at].bits() +% u64(count)
-  }
-
-  Int(sum >> 1)
+fn digest_by_measure(image: Image, options: Options) -> u64 {
+  digest(texture.measure(image, options))
 }
 
 fn by_columns<T: Plain>(items: [T], width: Int, height: Int) -> List<T> {
   List.filled_by(items.size, at => items[at % height * width + at / height])
 }
 
-fn digest_by_turning(image: Image, options: Options) -> Int {
+fn digest_by_turning(image: Image, options: Options) -> u64 {
   (width, height) = (image.width, image.height)
   pixels = by_columns(image.pixels, width, height)
   maps = texture.measure(Image.new(pixels, height, width), Options {
@@ -193,11 +153,13 @@ fn digest_by_turning(image: Image, options: Options) -> Int {
     offsets: options.offsets.map(offset => Offset { dx: offset.dy, dy: offset.dx }),
   })
 
-  digest_of_maps(
-    by_columns(maps.contrast, height, width),
-    by_columns(maps.uniformity, height, width),
-    by_columns(maps.pairs, height, width),
-  )
+  digest(Maps {
+    width,
+    height,
+    contrast: by_columns(maps.contrast, height, width),
+    uniformity: by_columns(maps.uniformity, height, width),
+    pairs: by_columns(maps.pairs, height, width),
+  })
 }
 
 // A caller never gains much by turning a scan on its side. Some of these windows suit strips one

@@ -2,6 +2,7 @@
 import random
 import texture { Bins, Image, Maps, Offset, Options }
 import ./support/recount { fresh_texture }
+import ./support/timing { expect_within, timed }
 import ../tests/model { Scene }
 
 const side = 4096
@@ -10,18 +11,13 @@ const full_height = Options { window_width: 7, window_height: 8191 }
 // It takes under a second alone, but the other scripts run at the same time.
 const time_limit = 10s
 
-data TooSlow { ms: Int }
 data WrongStripes {}
 data Mismatch { x: Int, y: Int }
 
 fn measure_in_time(pixels: [u16]) -> Maps {
-  start = Clock.monotonic()
-  maps = texture.measure(Image.new(pixels, side, side), full_height)
-
-  // This is printed so that the compiler can't put the work off until the clock has been read.
-  Console.print("{maps.contrast[0]}")
-  taken = Clock.monotonic() - start
-  if taken > time_limit { fail TooSlow { ms: taken.ms() } }
+  image = Image.new(pixels, side, side)
+  (maps, taken) = timed(() => texture.measure(image, full_height), made => "{made.contrast[0]}")
+  expect_within("a window of the full height", taken, time_limit)
   maps
 }
 
