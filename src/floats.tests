@@ -5,7 +5,7 @@ fn expect_exact(whole: u64) { expect float_of(whole).bits() == F64(whole).bits()
 
 test "a number is converted exactly" (bits: u64) { expect_exact(bits >> 12) }
 
-test "so are those around each power of two" {
+test "the numbers around each power of two are converted exactly" {
   power = u64(1) << each(0..52)
   for whole in [power - 1, power, power + 1, 2 * power - 1] { expect_exact(whole) }
 }
@@ -23,7 +23,7 @@ test "a fraction gets the nearest float, whatever the sizes of its parts" (seed:
   }
 }
 
-test "so do the fractions of numbers around each power of two" {
+test "the fractions of numbers around each power of two get the nearest float" {
   var ends: List<Int> = [Int.max_value()]
   for power in 0..63 {
     ends.extend([(1 << power) - 1, 1 << power, (1 << power) + 1])

@@ -14,7 +14,7 @@ fn expect_fresh(scene: Scene, maps: Maps) {
   }
 }
 
-test "the maps are those of a fresh count, wherever the bands begin" (seed: u32, cut: u8) {
+test "a single window's maps are a fresh count's, wherever the bands begin" (seed: u32, cut: u8) {
   scene = random_scene(seed, 10, 14)
   expect_fresh_maps(
     scene,
@@ -23,7 +23,7 @@ test "the maps are those of a fresh count, wherever the bands begin" (seed: u32,
   )
 }
 
-test "so are those with bins" (seed: u32, cut: u8) {
+test "a single window's maps with bins are a fresh count's" (seed: u32, cut: u8) {
   scene = random_scene(seed, 10, 14).with_random_bins(seed)
   expect_fresh_maps(
     scene,
@@ -32,20 +32,20 @@ test "so are those with bins" (seed: u32, cut: u8) {
   )
 }
 
-test "so are the maps that strips make" (seed: u32, cut: u8, is_grainy: Bool) {
+test "the strips' maps are a fresh count's" (seed: u32, cut: u8, is_grainy: Bool) {
   scene = if is_grainy { grainy_scene(seed, 70, 10) } else { random_scene(seed, 70, 10) }
   window = StripWindow.of(Shape.of(scene.image()), scene.options) else return
   expect_fresh_maps(scene, :strips(window), 1 + Int(cut) % 11)
 }
 
-test "and those that strips make with bins" (seed: u32, cut: u8, is_grainy: Bool) {
+test "the strips' maps with bins are a fresh count's" (seed: u32, cut: u8, is_grainy: Bool) {
   plain = if is_grainy { grainy_scene(seed, 70, 10) } else { random_scene(seed, 70, 10) }
   scene = plain.with_random_bins(seed)
   window = StripWindow.of(Shape.of(scene.image()), scene.options) else return
   expect_fresh_maps(scene, :strips(window), 1 + Int(cut) % 11)
 }
 
-test "and those of an image that's turned on its side" (seed: u32, is_tall: Bool, has_bins: Bool) {
+test "a turned image's maps are a fresh count's" (seed: u32, is_tall: Bool, has_bins: Bool) {
   plain = if is_tall { random_scene(seed, 8, 70) } else { random_scene(seed, 70, 8) }
   scene = if has_bins { plain.with_random_bins(seed) } else { plain }
   side_options = turning.turned_options(scene.options)

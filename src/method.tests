@@ -1,13 +1,13 @@
 import random
 import ./options { Offset }
 
-fn suits(width: Int, height: Int, window_width: Int, window_height: Int) -> Bool {
+fn strips_are_chosen(width: Int, height: Int, window_width: Int, window_height: Int) -> Bool {
   shape = Shape { width, height }
   StripWindow.of(shape, Options { window_width, window_height }) is some(window)
     and strips_suit(shape, window)
 }
 
-test suits {
+test strips_are_chosen {
   300, 300, 7, 7     => true
   300, 300, 225, 127 => true
   300, 300, 97, 255  => true
@@ -78,11 +78,11 @@ test "strips can take just the windows that pass the README's check" (seed: u32)
   }
 }
 
-fn is_turned(width: Int, height: Int, window_width: Int, window_height: Int) -> Bool {
+fn image_is_turned(width: Int, height: Int, window_width: Int, window_height: Int) -> Bool {
   choose(Shape { width, height }, Options { window_width, window_height }) is :turned(_, _)
 }
 
-test is_turned {
+test image_is_turned {
   500, 500, 7, 301    => true
   500, 500, 7, 9999   => true
   500, 500, 600, 999  => true

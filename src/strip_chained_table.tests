@@ -18,7 +18,7 @@ fn expect_fresh_matches(edit table: ChainedTable, sample: Sample, is_upward: Boo
   }
 }
 
-test "a strip's matches are a fresh count's" (seed: u32, is_upward: Bool) {
+test "the chained table's matches are a fresh count's" (seed: u32, is_upward: Bool) {
   sample = sample_of(random_scene(seed, 40, 12), seed) else return
   var table = ChainedTable.new(sample.window)
   expect_fresh_matches(edit table, sample, is_upward)
@@ -46,7 +46,7 @@ test "pairs with the same hash are told apart, even as the ids run out" {
   }
 }
 
-test "a slot is free as soon as its counts reach zero" (seed: u32) {
+test "a chained table's slot is free as soon as its counts reach zero" (seed: u32) {
   Sample { patch, window, .. } = sample_of(random_scene(seed, 12, 12), seed) else return
   var table = ChainedTable.new(window), matches = [u32(0); lanes]
   strip = Strip.new(patch, window, 0, false)

@@ -25,7 +25,7 @@ fn expect_perfect_hash(scene: Scene) {
   for row in 0..sample.patch.rows { expect_no_collisions(sample, hash, row) }
 }
 
-test "nor do they where the levels drift down a tall window" (seed: u32) {
+test "no two pairs share a slot where the levels drift down a tall window" (seed: u32) {
   expect_perfect_hash(terraced_scene(seed))
 }
 

@@ -23,7 +23,7 @@ fn slides_correctly<C: Count, n>(sample: Sample, is_upward: Bool) -> Bool {
   true
 }
 
-test "a strip's matches are a fresh count's, and it leaves every slot free" (
+test "the direct table's matches are a fresh count's, and it leaves every slot free" (
   seed: u32,
   is_upward: Bool,
 ) {

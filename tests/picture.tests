@@ -25,7 +25,7 @@ test "contrast is drawn on the scale that's given" {
   expect picture.width == 5 and picture.height == 1 and not picture.is_marked.has(true)
 }
 
-test "so is uniformity" {
+test "uniformity is drawn on the scale that's given" {
   maps = maps_of(steps)
   expect maps.uniformity == [1.0, 3.0 / 8.0, 1.0 / 4.0, 3.0 / 8.0, 1.0]
   expect texture.draw(maps, :uniformity, zero_to_one).shades == [255, 96, 64, 96, 255]
@@ -191,7 +191,7 @@ test "a fit leaves out the windows with under half the most pairs, which are sti
     == [0, 3, 4, 5, 8, 8, 255, 255, 255, 255, 255, 255]
 }
 
-test "such windows set neither end, for either measure" {
+test "windows with under half the most pairs set neither end of a fit, for either measure" {
   maps = maps_with_an_island(7, 7)
   expect_fit(maps, :uniformity, 0.25, 0.5, [255, 28, 0, 28, 255, 255, 0, 0, 0, 255, 255, 255])
   expect_fit(maps, :contrast, 100.0, 400.0, [0, 85, 128, 170, 255, 255, 255, 255, 255, 0, 0, 0])

@@ -25,7 +25,7 @@ test "the counts at every position equal a fresh count" (seed: u32) {
   expect_fresh_counts(random_scene(seed, 12, 12))
 }
 
-test "with bins, they equal a fresh count of the pairs of bins" (seed: u32, is_tall: Bool) {
+test "with bins, the counts equal a fresh count of the pairs of bins" (seed: u32, is_tall: Bool) {
   scene = if is_tall { random_scene(seed, 4, 40) } else { random_scene(seed, 12, 12) }
   expect_fresh_counts(scene.with_random_bins(seed))
 }
