@@ -37,11 +37,29 @@
 - `maps.at` panics for a position outside the image, since none means that a window has no pairs.
 - Maps with a tall window take at most about twice as long as turning the image and its offsets on
   their side by hand, measuring, and turning the maps back.
-- If bins or a scale could be refused for several reasons, any one of them may be given.
-- No width or count of bins is too large. Their low, high and first levels are sixteen-bit.
+- Maps with bins take about as long as binning by hand and measuring twice, or less.
+
+### Bins
+- With divisions rounding down, level v is in bin (v - low) / width for `of_width`. For `of_count`
+  it's in (v - low) × n / (high - low + 1), or in a bin of its own if n exceeds the levels. For
+  `of_first_levels` it's in the last bin that starts at or below it.
+- Both fits range from the lowest unmasked level to the highest, and an even one is as `of_count`.
+- For equal shares, say that b of the N unmasked pixels are below a level and e are at it. Levels
+  that occur share a bin if they have the same n × (2b + e) / (2N), rounded down. Each bin starts at
+  its lowest such level, and ties may leave fewer than n bins.
+- These are refused, with any reason that applies: low above high, a width or count below 1, a list
+  that's empty, doesn't strictly rise or goes past high, and a fit to an image with no unmasked
+  pixel. No width or count is too large. Low, high and the first levels are sixteen-bit.
+- A scan's `count` and `each` go by bin number, and a number past the last bin has a count of 0.
 - Without bins, the option `outside` does nothing.
-- A marked window is drawn white if a perfectly smooth one would be darker than 128 on that scale,
-  and otherwise black.
-- A bad scale is refused even for maps with no pixels. An end of -0.0 isn't negative.
+
+### Pictures
+- A picture has its map's size, even if that has no pixels.
+- A value at or below low is 0, and any other at or above high is 255. The rest are rounded to the
+  nearest shade, and a half goes up, as does anything within 10^-10 of a shade below a half.
+- A fit ignores marked windows, and is 0 to 0 if all are marked. A marked window is white if a
+  perfectly smooth one would be darker than 128 on that scale, and otherwise black.
+- A scale is refused, with any reason that applies, if low is above high or an end is negative,
+  infinite or not a number, even for maps with no pixels. -0.0 isn't negative.
 - A caller can build or edit maps. A window is then marked if it has 0 pairs or its value is NaN, a
   fitted scale is refused just as a given one is, and lists of the wrong size cause a panic.
