@@ -272,6 +272,7 @@ fn Track.start(edit self, edit counts: PairCounts, image: Image, options: Option
   rows = @down.span(y)
   @rows = proof_only(shape.Span { start: rows.start, end: rows.start })
   for row in rows.start..rows.end {
+    // The counts have the pairs of the rows so far.
     invariant has_traded(old counts, counts, [], @pairs(image, 0), options)
 
     @add_row(edit counts, image, options, 0, row)

@@ -31,19 +31,12 @@ internal fn measure(
   for top in band.start..band.end by max_rows {
     rows = shape.Span { start: top, end: min(top + max_rows, band.end) }
     for left in 0..image.width by max_columns {
-      spec so_far = BandMaps(band.start, contrast, uniformity, pairs)
-
-      invariant meter.suits(window)
-      invariant are_done(so_far, image, options, rows, min(left, image.width), 0, 0)
-
       columns = shape.Span { start: left, end: min(left + max_columns, image.width) }
       width = columns.end - left
       meter.load(image, options, window, columns, rows)
       for row in 0..rows.end - top {
         spec before = BandMaps(band.start, contrast, uniformity, pairs)
 
-        invariant meter.suits(window) and meter.is_at(options, window, row)
-        invariant meter.shows(image, options, window, columns, rows)
         invariant are_done(before, image, options, rows, left, width, row)
 
         start = (top + row - band.start) * image.width + left

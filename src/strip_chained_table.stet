@@ -448,6 +448,7 @@ inline fn link_all(edit heads: [NodeId], edit older: [NodeId], hashes: [u16], fi
 
   var at: Size = 0
   while at + 8 <= hashes.size {
+    // The nodes before `at` are in their chains.
     invariant at <= hashes.size and are_linked(old heads, heads, older, hashes, first_id, at)
 
     for i in 0..8 {

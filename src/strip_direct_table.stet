@@ -439,6 +439,7 @@ inline fn Updates.count<n, C: Count>(
       spec is_right = not has_overflowed<C>(peaks)
       var few = [u16(0); n]
       for i in 0..4 {
+        // The counts are up to date as far as this pair.
         invariant phase.has_counts<C, n>(counts, peaks, start + at + i)
         invariant has_overflowed<C>(peaks)
           or (is_right and phase.adds_up<C>(few, start + at, start + at + i))

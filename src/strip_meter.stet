@@ -68,7 +68,7 @@ internal fn Meter.load(
 
     // What these two did to each pixel, they did to each window's pairs.
     prove is_kept_part(@levels.raster(window), loaded.raster(window), options)
-    prove has_numbers(@numbers.raster(window), @levels.raster(window), options)
+      and has_numbers(@numbers.raster(window), @levels.raster(window), options)
   }
 
   counted = if options.bins is none { @levels } else { @numbers }

@@ -83,8 +83,9 @@ internal fn StripWindow.of(shape: Shape, options: Options) -> StripWindow? {
 
   var blocks = List<Block>(), capacity = 0
   for done, offset in options.offsets {
-    invariant every block in blocks { block.fits(width, height) }
     invariant capacity == blocks.sum(block => block.width * block.height)
+
+    // The blocks so far have the pairs of the offsets so far.
     invariant covers(blocks, left, top, shape, options, done)
 
     proof long_offset_is_covered(blocks, left, top, shape, options, done)

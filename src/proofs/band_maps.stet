@@ -124,10 +124,4 @@ pub proof fn maps_are_finished(maps: Maps, image: Image, options: Options) {
   require whole.has_size(image.pixels.size), whole.are_fresh_above(image, options, image.height)
 
   claim maps.are_fresh(image, options)
-
-  prove every y in 0..image.height {
-    every x in 0..image.width { is_fresh_at(maps, image, options, x, y) }
-  } by {
-    prove whole.are_fresh(image, options, x, y)
-  }
 }

@@ -6,7 +6,6 @@ pub proof fn keys_differ(a: PairKey, b: PairKey) {
   claim (levels_of(a) == levels_of(b)) == (a == b)
 
   key_comes_back(a)
-  key_comes_back(b)
 }
 
 // The table can tell from any key alone whether its levels are equal.
