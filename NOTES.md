@@ -45,8 +45,8 @@
   `of_first_levels` it's in the last bin that starts at or below it.
 - Both fits range from the lowest unmasked level to the highest, and an even one is as `of_count`.
 - For equal shares, say that b of the N unmasked pixels are below a level and e are at it. Levels
-  that occur share a bin if they have the same n × (2b + e) / (2N), rounded down. Each bin starts at
-  its lowest such level, and ties may leave fewer than n bins.
+  that occur share a bin if they have the same n × (2b + e) / (2N), rounded down. Each bin starts
+  at its lowest such level, and ties may leave fewer than n bins.
 - These are refused, with any reason that applies: low above high, a width or count below 1, a list
   that's empty, doesn't strictly rise or goes past high, and a fit to an image with no unmasked
   pixel. No width or count is too large. Low, high and the first levels are sixteen-bit.

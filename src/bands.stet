@@ -5,8 +5,7 @@ import ./maps { Maps }
 import ./method { Method }
 import ./options { Options }
 import ./proofs/band_maps { BandMaps, band_is_added, maps_are_finished }
-import ./shape { Shape }
-import ./single_axis
+import ./shape { Shape, Span }
 import ./single_band
 import ./strip_band
 
@@ -34,7 +33,7 @@ internal fn measure_in_bands(
     edit band_contrast = contrast.chunk_up_to(band, band_size)
     edit band_uniformity = uniformity.chunk_up_to(band, band_size)
     edit band_pairs = pairs.chunk_up_to(band, band_size)
-    rows = shape.Span { start: band * band_rows, end: min((band + 1) * band_rows, image.height) }
+    rows = Span { start: band * band_rows, end: min((band + 1) * band_rows, image.height) }
     match method {
       :strips(window) => strip_band.measure(
         image,

@@ -3,7 +3,7 @@
 // A pair's position is that of whichever of its pixels is nearer the start of the axis. So the
 // pairs of a window form a rectangle, which is smaller than the window by the offset.
 import ./image { Length }
-import ./shape
+import ./shape { Span }
 import ./spec/fresh { shows }
 
 pub type Axis {
@@ -37,13 +37,13 @@ pub fn Axis.new(image_length: Length, window_length: Int, gap: Int) -> Axis {
 }
 
 // Returns the positions of the pairs in the window around `center`.
-pub fn Axis.span(self, center: Length) -> shape.Span {
+pub fn Axis.span(self, center: Length) -> Span {
   claim 0 <= result.start <= result.end <= @size
   claim every at: Int { (result.start <= at < result.end) == @holds(center, at) }
   claim result.end - result.start <= @longest_span()
 
   start = (center + @first).clamp(0, @size)
-  shape.Span { start, end: (center + @last + 1).clamp(start, @size) }
+  Span { start, end: (center + @last + 1).clamp(start, @size) }
 }
 
 pub fn Axis.longest_span(self) -> Length { min(@last - @first + 1, @size) }

@@ -3,8 +3,7 @@ import ./image { Image }
 import ./maps { Texture }
 import ./options { Options }
 import ./proofs/band_maps { BandMaps, writing_spoils_nothing }
-import ./shape { Shape }
-import ./single_axis
+import ./shape { Shape, Span }
 import ./single_counts { texture_is_right }
 import ./single_snake { Plan, comes_before }
 import ./spec/fresh { fresh_pairs }
@@ -15,7 +14,7 @@ internal fn measure(
   image: Image,
   options: Options,
   plan: Plan,
-  rows: shape.Span,
+  rows: Span,
   edit contrast: [F64],
   edit uniformity: [F64],
   edit pairs: [u32],

@@ -2,7 +2,7 @@
 // move deletes the pairs on one edge and adds those on the opposite edge.
 import ./image { Image }
 import ./options { Offset, Options, OptionsError, Order }
-import ./shape { Shape }
+import ./shape { Shape, Span }
 import ./single_axis { Axis }
 import ./single_columns { KeyColumns }
 import ./single_counts { PairCounts }
@@ -86,7 +86,7 @@ pub fn Plan.new(shape: Shape, options: Options) -> Plan {
 pub inline fn scan<E>(image: Image, options: Options, visit: fn(Int, Int, PairCounts) fails E)
     fails E | OptionsError | TooManyPairs {
   plan = Plan.new(Shape.of(image), options)
-  plan.snake(image, options, shape.Span { start: 0, end: image.height }, (x, y, counts) => {
+  plan.snake(image, options, Span { start: 0, end: image.height }, (x, y, counts) => {
     proof counts_are_fresh(plan, counts, image, options, x, y)
     show(image, options, x, y, counts, visit)
   })
@@ -109,7 +109,7 @@ inline fn show<E>(
 }
 
 // Whether a snake through these rows visits (x, y) before (next_x, next_y).
-pub spec fn comes_before(rows: shape.Span, x: Int, y: Int, next_x: Int, next_y: Int) -> Bool {
+pub spec fn comes_before(rows: Span, x: Int, y: Int, next_x: Int, next_y: Int) -> Bool {
   y < next_y or (y == next_y and if (y - rows.start) % 2 == 0 { x < next_x } else { x > next_x })
 }
 
@@ -118,7 +118,7 @@ internal inline fn Plan.snake<E>(
   self,
   image: Image,
   options: Options,
-  rows: shape.Span,
+  rows: Span,
   visit: fn(Int, Int, PairCounts) fails E,
 ) fails E {
   proved require @suits(Shape.of(image)) and rows.start <= rows.end
@@ -251,7 +251,7 @@ type Track {
   row: PairRow,
 
   // The rows of pairs that are in the columns.
-  rows: ProofOnly<shape.Span> = proof_only(shape.Span { start: 0, end: 0 }),
+  rows: ProofOnly<Span> = proof_only(Span { start: 0, end: 0 }),
 }
 
 fn Track.new(layout: Layout, order: Order) -> Track {
@@ -270,7 +270,7 @@ fn Track.start(edit self, edit counts: PairCounts, image: Image, options: Option
   claim has_traded(old counts, counts, [], @pairs(image, 0), options)
 
   rows = @down.span(y)
-  @rows = proof_only(shape.Span { start: rows.start, end: rows.start })
+  @rows = proof_only(Span { start: rows.start, end: rows.start })
   for row in rows.start..rows.end {
     // The counts have the pairs of the rows so far.
     invariant has_traded(old counts, counts, [], @pairs(image, 0), options)
@@ -336,7 +336,7 @@ fn Track.add_row(
   @row.read(image, options, row)
   proof columns_gain_a_row(@row.layer(image), options, @rows.start, row)
   @columns.add_bottom_row(@row)
-  @rows = proof_only(shape.Span { ..@rows, end: row + 1 })
+  @rows = proof_only(Span { ..@rows, end: row + 1 })
   (edge, squared_differences) = valid_pairs(@row, @across.span(x))
   proof row_is_read(self, image, options, x, row, @across.span(x))
   proof counting_splits((old self).pairs(image, x), @row_of(image, x, row), options)
@@ -367,7 +367,7 @@ fn Track.remove_row(
     @rows.end,
   )
   @columns.drop_top_row(@row)
-  @rows = proof_only(shape.Span { ..@rows, start: row + 1 })
+  @rows = proof_only(Span { ..@rows, start: row + 1 })
   (edge, squared_differences) = valid_pairs(@row, @across.span(x))
   proof row_is_read(self, image, options, x, row, @across.span(x))
   proof counting_splits(@row_of(image, x, row), @pairs(image, x), options)
@@ -375,7 +375,7 @@ fn Track.remove_row(
 }
 
 // Returns the keys of the valid pairs in part of a row, and the sum of their squared differences.
-fn valid_pairs(row: PairRow, span: shape.Span) -> (List<PairKey>, Int) {
+fn valid_pairs(row: PairRow, span: Span) -> (List<PairKey>, Int) {
   claim pairs_of(result.0) == pairs_between(row, span.start, span.end)
   claim result.1 == differences_between(row, span.start, span.end)
 

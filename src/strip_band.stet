@@ -2,8 +2,7 @@
 import ./image { Image }
 import ./options { Options }
 import ./proofs/band_maps { BandMaps, writing_spoils_nothing }
-import ./shape { Shape }
-import ./single_axis
+import ./shape { Shape, Span }
 import ./spec/fresh { fresh_pairs }
 import ./strip_meter { Meter }
 import ./strip_patch { max_columns, max_rows }
@@ -16,7 +15,7 @@ internal fn measure(
   image: Image,
   options: Options,
   window: StripWindow,
-  band: shape.Span,
+  band: Span,
   edit contrast: [F64],
   edit uniformity: [F64],
   edit pairs: [u32],
@@ -29,9 +28,9 @@ internal fn measure(
 
   var meter = Meter.new(window, min(band.end - band.start, max_rows))
   for top in band.start..band.end by max_rows {
-    rows = shape.Span { start: top, end: min(top + max_rows, band.end) }
+    rows = Span { start: top, end: min(top + max_rows, band.end) }
     for left in 0..image.width by max_columns {
-      columns = shape.Span { start: left, end: min(left + max_columns, image.width) }
+      columns = Span { start: left, end: min(left + max_columns, image.width) }
       width = columns.end - left
       meter.load(image, options, window, columns, rows)
       for row in 0..rows.end - top {

@@ -3,7 +3,7 @@
 import ./spec/fresh { Raster }
 import ./spec/tally { Pair }
 import ./strip { power_of_two_from, strip_width }
-import ./strip_patch { Column, PairGrid, Patch, grid_has_pair, grid_shows_layer, vector_pixels }
+import ./strip_patch { Column, PairGrid, Patch, grid_shows_layer, vector_pixels }
 import ./strip_window { StripWindow, pairs_of_blocks }
 
 part proofs/strip_direct_hash

@@ -5,8 +5,7 @@
 import ./image { Image }
 import ./options { Options }
 import ./proofs/strip_sweep { has_matches, has_matches_at }
-import ./shape { Shape }
-import ./single_axis
+import ./shape { Shape, Span }
 import ./spec/binning { binned, has_numbers, is_kept_part, no_bins_change_nothing }
 import ./spec/fresh { fresh_pairs, raster_of }
 import ./spec/measured { are_measures }
@@ -51,8 +50,8 @@ internal fn Meter.load(
   image: Image,
   options: Options,
   window: StripWindow,
-  columns: shape.Span,
-  rows: shape.Span,
+  columns: Span,
+  rows: Span,
 ) {
   proved require @suits(window) and window.is_for(Shape.of(image), options)
   proved require 0 <= columns.start < columns.end <= image.width

@@ -3,8 +3,7 @@
 import ./bins { Bins }
 import ./image { Image }
 import ./options { Offset, Order }
-import ./shape
-import ./single_axis
+import ./shape { Span }
 import ./spec/fresh { Layer, Raster, raster_of }
 import ./spec/tally { Pair }
 import ./strip_window { Block, StripWindow, max_side, pairs_of_blocks }
@@ -71,13 +70,7 @@ const rows_ahead = 6
 pub fn Patch.new() -> Patch { Patch {} }
 
 // Copies what's under the windows whose centers are in the given columns and rows of the image.
-internal fn Patch.load(
-  edit self,
-  image: Image,
-  window: StripWindow,
-  columns: shape.Span,
-  rows: shape.Span,
-) {
+internal fn Patch.load(edit self, image: Image, window: StripWindow, columns: Span, rows: Span) {
   proved require 0 <= columns.start < columns.end <= image.width
   claim @columns == columns.end - columns.start and @rows == rows.end - rows.start
   claim @has_room_for(window)
@@ -97,10 +90,7 @@ internal fn Patch.load(
   @is_masked.grow_to(pixel_rows * @stride, true)
 
   (left, top) = (columns.start - window.left, rows.start - window.top)
-  inside = shape.Span {
-    start: max(left, 0),
-    end: min(left + @columns + window.width - 1, image.width),
-  }
+  inside = Span { start: max(left, 0), end: min(left + @columns + window.width - 1, image.width) }
 
   size = inside.end - inside.start
   spec width = @columns + window.width - 1

@@ -1,6 +1,6 @@
 // Patches of generated scenes, for the tests of the code that reads a patch.
 import random
-import ./shape { Shape }
+import ./shape { Shape, Span }
 import ./strip_patch { Patch }
 import ./strip_window { StripWindow }
 import ../tests/model { Scene }
@@ -13,11 +13,11 @@ pub fn sample_of(scene: Scene, seed: u32) -> Sample? {
   var rng = random.new(seed), patch = Patch.new()
   window = try StripWindow.of(Shape.of(scene.image()), scene.options)
   (x, y) = (rng.below(1 + scene.width / 3), rng.below(1 + scene.height / 3))
-  columns = shape.Span { start: x, end: scene.width - rng.below(1 + scene.width / 3) }
-  rows = shape.Span { start: y, end: scene.height - rng.below(1 + scene.height / 3) }
+  columns = Span { start: x, end: scene.width - rng.below(1 + scene.width / 3) }
+  rows = Span { start: y, end: scene.height - rng.below(1 + scene.height / 3) }
 
   // A patch is used many times, and mustn't keep anything from before.
-  patch.load(scene.image(), window, shape.Span { start: 0, end: scene.width }, rows)
+  patch.load(scene.image(), window, Span { start: 0, end: scene.width }, rows)
   patch.load(scene.image(), window, columns, rows)
   Sample { scene, window, patch, x, y }
 }
@@ -26,8 +26,7 @@ pub fn whole_sample(scene: Scene) -> Sample {
   var patch = Patch.new()
   window = StripWindow.of(Shape.of(scene.image()), scene.options)
     else panic("the scene has a small window")
-  (columns, rows) =
-    (shape.Span { start: 0, end: scene.width }, shape.Span { start: 0, end: scene.height })
+  (columns, rows) = (Span { start: 0, end: scene.width }, Span { start: 0, end: scene.height })
   patch.load(scene.image(), window, columns, rows)
   Sample { scene, window, patch, x: 0, y: 0 }
 }

@@ -10,9 +10,7 @@ import ./spec/measured { is_contrast }
 import ./spec/tally {
   Pair, equal_level_count, matches_of, squared_difference, squared_differences, uniformity_of,
 }
-import ./strip_patch {
-  PairGrid, Patch, grid_has_pair, grid_shows_layer, max_columns, vector_pixels,
-}
+import ./strip_patch { PairGrid, Patch, grid_shows_layer, max_columns, vector_pixels }
 import ./strip_window {
   Block, Side, StripWindow, blocks_fit, max_side, max_window_pairs, pairs_of_blocks,
 }

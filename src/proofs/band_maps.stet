@@ -6,7 +6,7 @@ import ../image { Image }
 import ../maps { Maps }
 import ../options { Options }
 import ../spec/fresh { fresh_pairs }
-import ../spec/measured { are_measures, is_fresh_at }
+import ../spec/measured { are_measures }
 
 // The items of the three maps, for some whole rows of the image from `top` down.
 pub spec data BandMaps { top: Int, contrast: List<F64>, uniformity: List<F64>, pairs: List<u32> }

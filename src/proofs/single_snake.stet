@@ -315,14 +315,7 @@ spec fn differences_between(row: PairRow, start: Int, end: Int) -> Int {
   differences_between(row, start, end - 1) + row.difference_at(end - 1)
 }
 
-proof fn row_is_read(
-  track: Track,
-  image: Image,
-  options: Options,
-  x: Int,
-  y: Int,
-  span: shape.Span,
-) {
+proof fn row_is_read(track: Track, image: Image, options: Options, x: Int, y: Int, span: Span) {
   require track.row.shows(track.row.layer(image), options, y), track.row.suits(image, options)
   require track.across.size == track.row.keys.size
   require span.start == cut(x + track.across.first, track.across.size)

@@ -7,7 +7,7 @@ spec fn are_done(
   maps: BandMaps,
   image: Image,
   options: Options,
-  rows: shape.Span,
+  rows: Span,
   left: Int,
   width: Int,
   done: Int,

@@ -20,8 +20,8 @@ pub spec fn Meter.shows(
   image: Image,
   options: Options,
   window: StripWindow,
-  columns: shape.Span,
-  rows: shape.Span,
+  columns: Span,
+  rows: Span,
 ) -> Bool {
   has_fresh_pairs(@levels, image, options, window, columns, rows)
 }
@@ -31,8 +31,8 @@ spec fn has_fresh_pairs(
   image: Image,
   options: Options,
   window: StripWindow,
-  columns: shape.Span,
-  rows: shape.Span,
+  columns: Span,
+  rows: Span,
 ) -> Bool {
   (patch.columns, patch.rows) == (columns.end - columns.start, rows.end - rows.start)
     and every y in 0..patch.rows {
@@ -76,8 +76,8 @@ proof fn patches_are_loaded(
   image: Image,
   options: Options,
   window: StripWindow,
-  columns: shape.Span,
-  rows: shape.Span,
+  columns: Span,
+  rows: Span,
 ) {
   spec raster = levels.raster(window)
 

@@ -4,7 +4,7 @@ import ../spec/fresh { Layer, Raster, listed }
 import ../spec/tally { Pair, are_same_pairs, matches_of, weight_of }
 import ../strip { Edge, Path, Run, Strip, are_runs_of, strip_width }
 import ../strip_lanes { Count, amount_of }
-import ../strip_patch { PairGrid, Patch, grid_has_pair, max_columns }
+import ../strip_patch { PairGrid, Patch, max_columns }
 import ../strip_window { Block, StripWindow, pairs_of_blocks }
 
 part strip_sweep_lemmas
