@@ -121,7 +121,8 @@ rough, so use that list to color those pixels or make them transparent.
 
 ## How long it takes
 `measure` uses all cores. These times are for a 4096 by 4096 scan on four cores with AVX-512, from
-bench/main.stet. With only AVX2 they're about a quarter longer.
+bench/main.stet. With only AVX2 they're about a quarter longer. They need the optimized program that
+`stet build` makes, and `stet run` can take over ten times as long.
 
 | Grain's standard deviation | Offsets | 7 by 7 | 15 by 15 | 31 by 31 |
 |-|-|-:|-:|-:|
@@ -199,9 +200,9 @@ They're about calls that don't panic.
   count for each pair.
 - The warnings about bins, the check for quick windows, the wording of refusals and saving options
   as JSON all have tests.
-- `measure` keeps up with a scan, with turning the image by hand and with binning by hand, and
-  `each` keeps up with a fresh count. A window of 7 by 8191 takes seconds at most, and drawing a
-  4096 by 4096 map takes under a second.
+- In an optimized build, `measure` keeps up with a scan, with turning the image by hand and with
+  binning by hand, and `each` keeps up with a fresh count. A window of 7 by 8191 takes seconds at
+  most, and drawing a 4096 by 4096 map takes under a second.
 
 The tests also compare what's proved with a separately written model and with Haralick's example,
 and try the built program on images of up to 16 megapixels.

@@ -1,10 +1,11 @@
 // Checks that a call isn't far slower than another way to get the same answer. Only ratios of times
-// are compared, and with room to spare, so a slow or busy machine passes too.
+// are compared, and with room to spare, so a slow or busy machine passes too. test/speed.sh builds
+// it and runs it.
 import random
 import texture { Bins, Image, Maps, Offset, Options }
-import ./support/measuring { digest, four_neighbors }
-import ./support/recount { window_span }
-import ./support/timing { Timing, expect_in_time, timed }
+import ../test/support/measuring { digest, four_neighbors }
+import ../test/support/recount { window_span }
+import ../test/support/timing { Timing, expect_in_time, timed }
 
 // An image of even noise, and how to measure it.
 data Trial { width: Size, height: Size, levels: Int, options: Options }
